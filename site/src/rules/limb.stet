@@ -1,0 +1,91 @@
+// A limb is its story. Its practice and its moods are added up from that, so they can't be left
+// behind on a wearer.
+import json { Json }
+import ./anatomy { Kind }
+import ./cast { Chore, Mood, Pattern, Who, Word }
+
+// One wearer can give one limb only this many lessons in a chore.
+pub const lessons_per_wearer = 3
+
+pub type Points = Int where 1 <= it <= 2
+
+// A limb that a founder grew is the first edition of its pattern, and its copies are later ones.
+pub data Name is Json { pattern: Pattern, edition: Size = 1 }
+
+pub type Event =
+  | grew
+  | budded(parent: Who, original: Name)
+  | arrived(from: Who, word: Word, in_exchange_for: Name)
+  | learned(chore: Chore, points: Points)
+  | soaked_up(mood: Mood)
+
+pub Event is Json
+
+pub data Entry is Json { day: Int, wearer: Who, event: Event }
+
+pub type Limb { pub readonly name: Name, pub readonly story: List<Entry> }
+
+pub Limb is Json
+
+pub fn Name.title(self) -> Text {
+  numerals = ["", "", " II", " III", " IV", " V", " VI", " VII", " VIII", " IX", " X"]
+  suffix: Text = numerals.get(@edition) else " {@edition}"
+  "{@pattern.title}{suffix}"
+}
+
+pub fn Entry.practice(self, chore: Chore) -> Int {
+  match @event {
+    :learned(learned, points) if learned == chore => points
+    else => 0
+  }
+}
+
+// A founder's limb starts with two drops of its mood, so that one bad day doesn't change it.
+pub fn Limb.grown(pattern: Pattern) -> Limb {
+  grew = Entry { day: 1, wearer: pattern.grower, event: :grew }
+  drop = Entry { ..grew, event: :soaked_up(pattern.mood) }
+  Limb { name: Name { pattern }, story: [grew, drop, drop] }
+}
+
+pub fn Limb.kind(self) -> Kind { @name.pattern.kind }
+
+pub fn Limb.practice(self, chore: Chore) -> Int { @story.sum(entry => entry.practice(chore)) }
+
+pub fn Limb.drops(self, mood: Mood) -> Int {
+  @story.count(entry => entry.event == :soaked_up(mood))
+}
+
+// The mood of which it has soaked up most. A tie goes to the sunnier one.
+pub fn Limb.mood(self) -> Mood {
+  claim every other: Mood { @drops(other) <= @drops(result) }
+
+  var strongest = Mood.cheery
+  if @drops(:calm) > @drops(strongest) { strongest = :calm }
+  if @drops(:grumpy) > @drops(strongest) { strongest = :grumpy }
+  if @drops(:glum) > @drops(strongest) { strongest = :glum }
+  strongest
+}
+
+pub fn Limb.lessons_left(self, teacher: Who, chore: Chore) -> Int {
+  lessons_per_wearer - @story.count(entry => entry.wearer == teacher and entry.practice(chore) > 0)
+}
+
+// This is the only way to change a limb, so nothing is ever taken out of its story.
+pub fn Limb.remember(edit self, entry: Entry) {
+  claim @name == old @name and @story == old @story + [entry]
+  claim every chore: Chore {
+    @practice(chore) == old @practice(chore) + entry.practice(chore)
+  }
+
+  @story.push(entry)
+}
+
+// A copy remembers all that the original does.
+pub fn Limb.copy_for(self, baby: Who, parent: Who, edition: Size, day: Int) -> Limb {
+  claim result.kind() == @kind() and @story.is_prefix_of(result.story)
+  claim every chore: Chore { result.practice(chore) == @practice(chore) }
+  claim every mood: Mood { result.drops(mood) == @drops(mood) }
+
+  budded = Entry { day, wearer: baby, event: :budded(parent, @name) }
+  Limb { name: Name { ..@name, edition }, story: @story + [budded] }
+}

@@ -1,0 +1,25 @@
+fn entry(wearer: Who, event: Event) -> Entry { Entry { day: 1, wearer, event } }
+
+test "practice adds up over wearers, and is kept apart for each chore" {
+  var limb = Limb.grown(:noodle)
+  limb.remember(entry(:odo, :learned(:drum, 2)))
+  limb.remember(entry(:tansy, :learned(:drum, 1)))
+  limb.remember(entry(:tansy, :learned(:climb, 2)))
+  expect Chore.all.map(chore => limb.practice(chore)) == [0, 2, 3]
+  expect limb.lessons_left(:odo, :drum) == 2 and limb.lessons_left(:odo, :climb) == 3
+}
+
+test "a limb's mood is the one it has soaked up most, and a tie goes to the sunnier" {
+  var limb = Limb.grown(:pinch)
+  limb.remember(entry(:brack, :soaked_up(:calm)))
+  expect limb.mood() == :grumpy
+  limb.remember(entry(:brack, :soaked_up(:calm)))
+  expect limb.mood() == :calm and limb.drops(:grumpy) == 2
+}
+
+test "a copy is named after its original" {
+  original = Limb.grown(:old_stick)
+  expect original.name.title() == "Old Stick"
+  expect original.copy_for(:pip, :mossop, 2, 1).name.title() == "Old Stick II"
+  expect Name { pattern: :flip, edition: 11 }.title() == "Flip 11"
+}
