@@ -70,14 +70,28 @@ pub fn Limb.lessons_left(self, teacher: Who, chore: Chore) -> Int {
   lessons_per_wearer - @story.count(entry => entry.wearer == teacher and entry.practice(chore) > 0)
 }
 
-// This is the only way to change a limb, so nothing is ever taken out of its story.
-pub fn Limb.remember(edit self, entry: Entry) {
+// Every change to a limb comes through here, so nothing is ever taken out of its story.
+fn Limb.remember(edit self, entry: Entry) {
   claim @name == old @name and @story == old @story + [entry]
   claim every chore: Chore {
     @practice(chore) == old @practice(chore) + entry.practice(chore)
   }
 
   @story.push(entry)
+}
+
+// A limb takes a drop of its old wearer's mood with it.
+pub fn Limb.hand_over(
+  edit self,
+  from: Who,
+  to: Who,
+  mood: Mood,
+  word: Word,
+  other: Name,
+  day: Int,
+) {
+  @remember(Entry { day, wearer: from, event: :soaked_up(mood) })
+  @remember(Entry { day, wearer: to, event: :arrived(from, word, other) })
 }
 
 // A copy remembers all that the original does.

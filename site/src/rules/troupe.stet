@@ -1,0 +1,138 @@
+// Who wears which limb. The brief's three rules are kept here: no other file can move a limb, make
+// one or write in its story.
+import json { Json }
+import ./anatomy { Build, Socket, can_reach_food }
+import ./cast { Chore, Mood, Pattern, Who, Word }
+import ./limb { Limb, Name }
+
+// A limb's position in the troupe's list, which never changes.
+pub type LimbId = Size
+
+// The limb in each socket of one body.
+pub type Outfit = [LimbId; 4]
+
+pub data Place is Json { wearer: Who, socket: Socket }
+
+pub type Troupe {
+  pub readonly limbs: List<Limb>,
+  pub readonly places: List<Place>,    // Where each limb is.
+  pub readonly outfits: List<Outfit>,  // What each creature wears, in the order of Who's cases.
+}
+  claim @places.size == @limbs.size and cast.founder_count <= @outfits.size <= Who.all.size
+  // Every limb is in a socket of somebody who lives here.
+  claim every id, place in @places {
+    Int(place.wearer) < @outfits.size and @outfits[Int(place.wearer)][Int(place.socket)] == id
+  }
+  // Every socket holds a limb, which is nowhere else.
+  claim every body, outfit in @outfits {
+    every socket, id in outfit {
+      id < @places.size and Int(@places[id].wearer) == body and Int(@places[id].socket) == socket
+    }
+  }
+  // Nobody is ever left unable to eat.
+  claim every outfit in @outfits { can_reach_food(build_of(@limbs, outfit)) }
+
+pub Troupe is Json
+
+// One limb for another, and how each wearer feels as it lets go.
+pub data Swap { given: LimbId, taken: LimbId, word: Word, giver_mood: Mood, taker_mood: Mood }
+
+pub type SwapRefusal = same_wearer | out_of_reach(Who)
+
+fn build_of(limbs: [Limb], outfit: Outfit) -> Build {
+  [
+    limbs[outfit[0]].kind(),
+    limbs[outfit[1]].kind(),
+    limbs[outfit[2]].kind(),
+    limbs[outfit[3]].kind(),
+  ]
+}
+
+pub fn Troupe.new() -> Troupe {
+  claim result.outfits.size == 5 and result.limbs.size == 20
+
+  Troupe {
+    limbs: List.filled_by(20, id => Limb.grown(Pattern.all[id])),
+    places: List.filled_by(20, id => Place { wearer: Who.all[id / 4], socket: Socket.all[id % 4] }),
+    outfits: [[0, 1, 2, 3], [4, 5, 6, 7], [8, 9, 10, 11], [12, 13, 14, 15], [16, 17, 18, 19]],
+  }
+}
+
+pub fn Troupe.everyone(self) -> List<Who> { Who.all.filter(who => @has(who)) }
+
+pub fn Troupe.has(self, who: Who) -> Bool { Int(who) < @outfits.size }
+
+pub fn Troupe.outfit(self, who: Who) -> Outfit { @outfits[Int(who)] }
+
+pub fn Troupe.build(self, who: Who) -> Build { build_of(@limbs, @outfit(who)) }
+
+pub fn Troupe.wearer(self, id: LimbId) -> Who { @places[id].wearer }
+
+pub fn Troupe.find(self, name: Name) -> LimbId? { @limbs.find_where(limb => limb.name == name) }
+
+// What the wearer of `given` would look like with `taken` in its place.
+pub fn Troupe.build_after(self, given: LimbId, taken: LimbId) -> Build {
+  place = @places[given]
+  var build = @build(place.wearer)
+  build[Int(place.socket)] = @limbs[taken].kind()
+  build
+}
+
+// Returns why the two limbs' wearers wouldn't swap them, or none if they would.
+pub fn Troupe.objection(self, given: LimbId, taken: LimbId) -> SwapRefusal? {
+  if @wearer(given) == @wearer(taken) { return :same_wearer }
+  if not can_reach_food(@build_after(given, taken)) { return :out_of_reach(@wearer(given)) }
+  if not can_reach_food(@build_after(taken, given)) { return :out_of_reach(@wearer(taken)) }
+  none
+}
+
+pub fn Troupe.swap(edit self, swap: Swap, day: Int) {
+  require swap.given < @limbs.size and swap.taken < @limbs.size
+
+  // It's refused only for a limb's own wearer, or for the sake of somebody's dinner.
+  claim succeeds
+    == (old @wearer(swap.given) != old @wearer(swap.taken)
+      and can_reach_food(old @build_after(swap.given, swap.taken))
+      and can_reach_food(old @build_after(swap.taken, swap.given)))
+  claim if fails { identical(self, old self) }
+
+  // No limb is made or lost, and each keeps its practice, its moods and its story.
+  claim @limbs.size == old @limbs.size and @outfits.size == old @outfits.size
+  claim every id, was in old @limbs { is_continued(was, @limbs[id]) }
+  claim every id, was in old @limbs {
+    every chore: Chore { @limbs[id].practice(chore) == was.practice(chore) }
+  }
+
+  // The two change places, and the rest stay where they are.
+  claim if succeeds {
+    @places[swap.given] == old @places[swap.taken]
+      and @places[swap.taken] == old @places[swap.given]
+  }
+
+  claim every id, place in old @places {
+    id == swap.given or id == swap.taken or @places[id] == place
+  }
+
+  (given, taken) = (swap.given, swap.taken)
+  if @objection(given, taken) is some(refusal) { fail refusal }
+
+  (from, to) = (@places[given], @places[taken])
+  (given_name, taken_name) = (@limbs[given].name, @limbs[taken].name)
+  @limbs[given].hand_over(from.wearer, to.wearer, swap.giver_mood, swap.word, taken_name, day)
+  @limbs[taken].hand_over(to.wearer, from.wearer, swap.taker_mood, swap.word, given_name, day)
+  (@places[given], @places[taken]) = (to, from)
+  @outfits[Int(to.wearer)][Int(to.socket)] = given
+  @outfits[Int(from.wearer)][Int(from.socket)] = taken
+}
+
+// It's the same limb, and it has forgotten nothing.
+pub spec fn is_continued(was: Limb, now: Limb) -> Bool {
+  now.name == was.name and was.story.is_prefix_of(now.story)
+}
+
+// The brief's rule, in its own words.
+pub proof fn has_exactly_one_wearer(troupe: Troupe, id: LimbId) {
+  require id < troupe.limbs.size
+  claim troupe.has(troupe.wearer(id))
+  claim every body, outfit in troupe.outfits { outfit.has(id) == (body == Int(troupe.wearer(id))) }
+}

@@ -1,0 +1,52 @@
+import json
+
+fn id(pattern: Pattern) -> LimbId { Int(pattern) }
+
+fn hello(given: Pattern, taken: Pattern) -> Swap {
+  Swap { given: id(given), taken: id(taken), word: :hello, giver_mood: :glum, taker_mood: :calm }
+}
+
+fn worn_by(troupe: Troupe, who: Who) -> List<Text> {
+  troupe.outfit(who).map(worn => troupe.limbs[worn].name.title())
+}
+
+test "each founder starts out in the limbs that it grew" {
+  troupe = Troupe()
+  for pattern in Pattern.all { expect troupe.wearer(id(pattern)) == pattern.grower }
+  expect troupe.everyone().map(who => anatomy.reach(troupe.build(who))) == [5, 4, 4, 4, 4]
+}
+
+test "each limb goes into the socket that the other has left" {
+  var troupe = Troupe()
+  troupe.swap(hello(:flit, :flop), 1)
+  expect worn_by(troupe, :tansy) == ["Flop", "Snip", "Tiptoe", "Lanky"]
+  expect worn_by(troupe, :odo) == ["Noodle", "Drizzle", "Flip", "Flit"]
+}
+
+test "each limb takes a drop of its old wearer's mood" {
+  var troupe = Troupe()
+  troupe.swap(hello(:flit, :flop), 1)
+  expect Mood.all.map(mood => troupe.limbs[id(:flit)].drops(mood)) == [2, 0, 0, 1]
+  expect Mood.all.map(mood => troupe.limbs[id(:flop)].drops(mood)) == [0, 1, 0, 2]
+}
+
+test "either side refuses a swap that would put the berries out of its reach" {
+  var troupe = Troupe()
+  expect troupe.swap(hello(:snip, :flop), 1) fails :out_of_reach(:tansy)
+  expect troupe.swap(hello(:flit, :knuckles), 1) fails :out_of_reach(:brack)
+  expect troupe.swap(hello(:flit, :snip), 1) fails :same_wearer
+}
+
+test "a spare limb stops being spare once its twin has gone" {
+  var troupe = Troupe()
+  troupe.swap(hello(:noodle, :flit), 1)
+  expect troupe.swap(hello(:drizzle, :sigh), 1) fails :out_of_reach(:odo)
+}
+
+test "a save isn't loaded if a limb has two wearers, or if somebody can't eat" {
+  saved = json.encode(Troupe())
+  expect json.try_decode<Troupe>(saved) == Troupe()
+  expect json.try_decode<Troupe>(saved.replace("[4,5,6,7]", "[0,5,6,7]")) is none
+  expect json.try_decode<Troupe>(saved.replace("[4,5,6,7]", "[99,5,6,7]")) is none
+  expect json.try_decode<Troupe>(saved.replace(`"snip"`, `"flit"`)) is none
+}
