@@ -80,6 +80,12 @@ fn Limb.remember(edit self, entry: Entry) {
   @story.push(entry)
 }
 
+// Work leaves its practice in a limb, and a drop of the worker's mood too.
+pub fn Limb.learn(edit self, teacher: Who, chore: Chore, points: Points, mood: Mood, day: Int) {
+  @remember(Entry { day, wearer: teacher, event: :learned(chore, points) })
+  @remember(Entry { day, wearer: teacher, event: :soaked_up(mood) })
+}
+
 // A limb takes a drop of its old wearer's mood with it.
 pub fn Limb.hand_over(
   edit self,

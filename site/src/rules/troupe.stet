@@ -3,7 +3,7 @@
 import json { Json }
 import ./anatomy { Build, Socket, can_reach_food }
 import ./cast { Chore, Mood, Pattern, Who, Word }
-import ./limb { Limb, Name }
+import ./limb { Limb, Name, Points }
 
 // A limb's position in the troupe's list, which never changes.
 pub type LimbId = Size
@@ -123,6 +123,65 @@ pub fn Troupe.swap(edit self, swap: Swap, day: Int) {
   (@places[given], @places[taken]) = (to, from)
   @outfits[Int(to.wearer)][Int(to.socket)] = given
   @outfits[Int(from.wearer)][Int(from.socket)] = taken
+}
+
+// A lesson is worth double in the teacher's knack.
+pub fn lesson_points(teacher: Who, chore: Chore) -> Points {
+  if teacher.knack == chore { 2 } else { 1 }
+}
+
+// The limb's wearer does a chore with it.
+pub fn Troupe.teach(edit self, worker: LimbId, chore: Chore, mood: Mood, day: Int) {
+  require worker < @limbs.size
+
+  // The practice goes to the limb that did the work, for that chore, and nowhere else.
+  spec points = if (old @places[worker]).wearer.knack == chore { 2 } else { 1 }
+  claim every id, was in old @limbs {
+    every other: Chore {
+      gain = if id == worker and other == chore { points } else { 0 }
+      @limbs[id].practice(other) == was.practice(other) + gain
+    }
+  }
+
+  claim every id, was in old @limbs { is_continued(was, @limbs[id]) }
+  claim @places == old @places and @outfits == old @outfits
+
+  teacher = @wearer(worker)
+  @limbs[worker].learn(teacher, chore, lesson_points(teacher, chore), mood, day)
+}
+
+pub fn Troupe.has_room(self) -> Bool { @outfits.size < Who.all.size }
+
+// Adds a baby, who wears copies of the parent's limbs, and returns who it is.
+pub fn Troupe.bud(edit self, parent: Who, day: Int) -> Who {
+  require @has(parent) and @has_room()
+
+  // There's one more creature and four more limbs, and nobody else's limbs are touched.
+  claim Int(result) == old @outfits.size and @outfits.size == old @outfits.size + 1
+  claim @limbs.size == old @limbs.size + 4
+  claim (old @limbs).is_prefix_of(@limbs) and (old @places).is_prefix_of(@places)
+  claim every socket in 0..4 {
+    is_copy(@limbs[@outfits[Int(parent)][socket]], @limbs[@outfits[Int(result)][socket]])
+  }
+
+  baby = Who.all[@outfits.size]
+  first = @limbs.size
+  outfit = @outfit(parent)
+  for socket in Socket.all {
+    original = @limbs[outfit[Int(socket)]]
+    edition = 1 + @limbs.count(limb => limb.name.pattern == original.name.pattern)
+    @limbs.push(original.copy_for(baby, parent, edition, day))
+    @places.push(Place { wearer: baby, socket })
+  }
+
+  @outfits.push([first, first + 1, first + 2, first + 3])
+  baby
+}
+
+spec fn is_copy(original: Limb, other: Limb) -> Bool {
+  other.kind() == original.kind()
+    and (every chore: Chore { other.practice(chore) == original.practice(chore) })
+    and (every mood: Mood { other.drops(mood) == original.drops(mood) })
 }
 
 // It's the same limb, and it has forgotten nothing.

@@ -50,3 +50,35 @@ test "a save isn't loaded if a limb has two wearers, or if somebody can't eat" {
   expect json.try_decode<Troupe>(saved.replace("[4,5,6,7]", "[99,5,6,7]")) is none
   expect json.try_decode<Troupe>(saved.replace(`"snip"`, `"flit"`)) is none
 }
+
+fn drumming_of(troupe: Troupe, who: Who) -> List<Int> {
+  troupe.outfit(who).map(worn => troupe.limbs[worn].practice(:drum))
+}
+
+test "practice leaves with the limb, and the next wearer adds to it" {
+  var troupe = Troupe()
+  troupe.teach(id(:noodle), :drum, :calm, 1)
+  expect drumming_of(troupe, :odo) == [2, 0, 0, 0]
+  troupe.swap(hello(:noodle, :flit), 1)
+  expect drumming_of(troupe, :odo) == [0, 0, 0, 0]
+  troupe.teach(id(:noodle), :drum, :calm, 1)
+  expect drumming_of(troupe, :tansy) == [3, 0, 0, 0]
+}
+
+test "a baby has copies of what its parent wears now, which then learn apart" {
+  var troupe = Troupe()
+  troupe.teach(id(:noodle), :drum, :calm, 1)
+  troupe.swap(hello(:noodle, :flit), 1)
+  expect troupe.bud(:tansy, 2) == :pip
+  expect worn_by(troupe, :pip) == ["Noodle II", "Snip II", "Tiptoe II", "Lanky II"]
+  troupe.teach(troupe.outfit(:pip)[0], :drum, :calm, 2)
+  expect drumming_of(troupe, :pip) == [3, 0, 0, 0] and drumming_of(troupe, :tansy) == [2, 0, 0, 0]
+}
+
+test "a limb and its copy on one parent give the baby two more editions" {
+  var troupe = Troupe()
+  _ = troupe.bud(:tansy, 1)
+  troupe.swap(Swap { ..hello(:flit, :flit), taken: troupe.outfit(:pip)[2] }, 1)
+  _ = troupe.bud(:tansy, 1)
+  expect worn_by(troupe, :nib) == ["Tiptoe III", "Snip III", "Tiptoe IV", "Lanky III"]
+}
