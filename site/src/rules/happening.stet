@@ -1,0 +1,28 @@
+// The things that can happen in the yard, as its diary keeps them.
+import json { Json }
+import ./cast { Mood, Who, Word }
+import ./limb { Name }
+
+pub const moments_per_day = 16
+
+// `mood` is the one that the listener caught from the gift.
+pub data Trade is Json {
+  speaker: Who,
+  listener: Who,
+  given: Name,
+  taken: Name,
+  word: Word,
+  mood: Mood,
+}
+
+pub type Happening = ate(Who) | traded(Trade)
+
+pub Happening is Json
+
+// Time is counted in moments, and each happening takes one.
+pub data Note is Json { key moment: Size, happening: Happening }
+
+pub fn day_of(moment: Size) -> Int { moment / moments_per_day + 1 }
+
+// A trade that had something to say, and didn't leave the listener glum, earns both a heart.
+pub fn Trade.is_heartfelt(self) -> Bool { @word != :hello and @mood != :glum }

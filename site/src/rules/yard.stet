@@ -1,0 +1,120 @@
+// The whole game: the creatures, what they wear, and what they have yet to say to each other.
+import json { Json }
+import ./cast { Who, Word }
+import ./creature { Creature, full_belly }
+import ./happening { Happening, Note, Trade, day_of, moments_per_day }
+import ./troupe { LimbId, Swap, Troupe, is_continued }
+
+const diary_length = 60
+
+// Thanks or an apology that one creature owes another.
+pub data Debt is Json { from: Who, to: Who, word: Word }
+
+pub type Yard {
+  pub readonly troupe: Troupe,
+  pub readonly creatures: List<Creature>,  // These are in the order of Who's cases.
+  pub readonly debts: List<Debt>,
+  pub readonly moment: Size = 0,
+  pub readonly diary: List<Note> = [],
+}
+  claim @creatures.size == @troupe.outfits.size
+  claim every debt in @debts { @troupe.has(debt.from) and @troupe.has(debt.to) }
+  // Whatever happens, no limb is lost, and none forgets anything.
+  claim every method { keeps_every_limb(old @troupe, @troupe) }
+
+pub Yard is Json
+
+pub type Refusal = not_hungry
+
+spec fn keeps_every_limb(was: Troupe, now: Troupe) -> Bool {
+  was.limbs.size <= now.limbs.size
+    and every id, limb in was.limbs { is_continued(limb, now.limbs[id]) }
+}
+
+// The first morning has a little of everything in it, so that there's something to do at once.
+pub fn Yard.new() -> Yard {
+  Yard {
+    troupe: Troupe(),
+    creatures: [
+      Creature { shape: :mound, mood: :calm, belly: 4, hearts: 1 },
+      Creature { shape: :pear, mood: :cheery, belly: 1, hearts: 1 },
+      Creature { shape: :dome, mood: :glum, belly: 3 },
+      Creature { shape: :block, mood: :grumpy, belly: 3 },
+      Creature { shape: :drop, mood: :cheery, belly: 4, hearts: 1 },
+    ],
+    debts: [Debt { from: :brack, to: :wimple, word: :sorry }],
+  }
+}
+
+pub fn Yard.day(self) -> Int { day_of(@moment) }
+
+pub fn Yard.creature(self, who: Who) -> Creature { @creatures[Int(who)] }
+
+pub fn Yard.feed(edit self, who: Who) {
+  require @troupe.has(who)
+  claim @troupe == old @troupe
+  claim fails == (old @creature(who).belly == full_belly)
+
+  if @creature(who).belly == full_belly { fail Refusal.not_hungry }
+  @creatures[Int(who)].eat(who)
+  @record(:ate(who))
+}
+
+// What a trade between these two would say. The most pressing thing comes first.
+pub fn Yard.word_for(self, speaker: Who, listener: Who) -> Word {
+  if @debts.has(Debt { from: speaker, to: listener, word: :sorry }) { return :sorry }
+  if @creature(listener).mood == :glum { return :comfort }
+  if @debts.has(Debt { from: speaker, to: listener, word: :thanks }) { return :thanks }
+  :hello
+}
+
+// The wearer of `given` speaks to the wearer of `taken`, who catches the mood of the gift.
+pub fn Yard.trade(edit self, given: LimbId, taken: LimbId) {
+  require given < @troupe.limbs.size and taken < @troupe.limbs.size
+  claim succeeds == (old @troupe.objection(given, taken) is none)
+  claim if fails { identical(self, old self) }
+  claim @troupe.limbs.size == old @troupe.limbs.size
+  claim if succeeds {
+    @troupe.wearer(given) == old @troupe.wearer(taken)
+      and @troupe.wearer(taken) == old @troupe.wearer(given)
+  }
+
+  claim every id, was in old @troupe.limbs {
+    every chore: cast.Chore { @troupe.limbs[id].practice(chore) == was.practice(chore) }
+  }
+
+  (speaker, listener) = (@troupe.wearer(given), @troupe.wearer(taken))
+  word = @word_for(speaker, listener)
+  trade = Trade {
+    speaker,
+    listener,
+    given: @troupe.limbs[given].name,
+    taken: @troupe.limbs[taken].name,
+    word,
+    mood: @troupe.limbs[given].mood(),
+  }
+
+  (giver_mood, taker_mood) = (@creature(speaker).mood, @creature(listener).mood)
+  @troupe.swap(Swap { given, taken, word, giver_mood, taker_mood }, @day())
+  @hear(trade)
+  @record(:traded(trade))
+}
+
+fn Yard.hear(edit self, trade: Trade) {
+  @debts.retain(debt => debt != Debt { from: trade.speaker, to: trade.listener, word: trade.word })
+  @creatures[Int(trade.listener)].mood = trade.mood
+  if trade.is_heartfelt() {
+    @creatures[Int(trade.speaker)].take_to_heart()
+    @creatures[Int(trade.listener)].take_to_heart()
+  }
+}
+
+// Writes the diary and moves the clock on. Everyone wakes a little hungrier.
+fn Yard.record(edit self, happening: Happening) {
+  @diary.push(Note { moment: @moment, happening })
+  if @diary.size > diary_length { _ = @diary.remove(0) }
+  @moment += 1
+  if @moment % moments_per_day == 0 {
+    for edit creature in @creatures { creature.get_hungrier() }
+  }
+}
