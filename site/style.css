@@ -1,5 +1,6 @@
 @import "stet/look";
 @import "./art.css";
+@import "./scenery.css";
 
 @palette { color: #a8432f; gray: warm }
 

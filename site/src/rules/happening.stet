@@ -24,5 +24,16 @@ pub data Note is Json { key moment: Size, happening: Happening }
 
 pub fn day_of(moment: Size) -> Int { moment / moments_per_day + 1 }
 
+pub type TimeOfDay = morning | afternoon | evening | night
+
+pub fn time_of_day(moment: Size) -> TimeOfDay {
+  match moment % moments_per_day {
+    0..=4 => :morning
+    5..=10 => :afternoon
+    11..=13 => :evening
+    else => :night
+  }
+}
+
 // A trade that had something to say, and didn't leave the listener glum, earns both a heart.
 pub fn Trade.is_heartfelt(self) -> Bool { @word != :hello and @mood != :glum }

@@ -1,0 +1,29 @@
+// Where things are in the picture of the yard.
+import ../rules/cast { Who }
+
+pub const width = 1200.0
+pub const height = 750.0
+
+// A place to stand. Things that are further back are drawn smaller.
+pub data Spot { x: F64, y: F64, scale: F64 = 1.0 }
+
+pub const rug = Spot { x: 600.0, y: 505.0 }
+pub const bush = Spot { x: 400.0, y: 375.0, scale: 0.85 }
+pub const tree = Spot { x: 130.0, y: 375.0, scale: 0.85 }
+pub const drum = Spot { x: 830.0, y: 375.0, scale: 0.85 }
+pub const patch = Spot { x: 1070.0, y: 375.0, scale: 0.85 }
+
+pub table home(who: Who) -> Spot {
+  :mossop  => Spot { x: 325.0, y: 545.0 }
+  :tansy   => Spot { x: 875.0, y: 550.0 }
+  :odo     => Spot { x: 165.0, y: 700.0 }
+  :brack   => Spot { x: 600.0, y: 708.0 }
+  :wimple  => Spot { x: 1035.0, y: 700.0 }
+  :pip     => Spot { x: 385.0, y: 712.0 }
+  :nib     => Spot { x: 815.0, y: 712.0 }
+  :dumpkin => Spot { x: 110.0, y: 525.0 }
+  :fen     => Spot { x: 1090.0, y: 525.0 }
+  :tuppy   => Spot { x: 615.0, y: 385.0, scale: 0.85 }
+}
+
+pub fn Spot.transform(self) -> Text { "translate({@x} {@y}) scale({@scale})" }
