@@ -1,7 +1,48 @@
 @import "stet/look";
 @import "./art.css";
 @import "./scenery.css";
+@import "./card.css";
 
 @palette { color: #a8432f; gray: warm }
 
-:root { --ink: #3b2c2a }
+:root {
+  --ink: #3b2c2a;
+  --paper: #fffaf0;
+  --rule: #e3d5bb;
+  --radius: 10px;
+  --font-heading: "Iowan Old Style", "Palatino Linotype", Palatino, Georgia, serif;
+}
+
+body { background: #f6ecd8 }
+.page { max-width: 88rem; margin: auto; padding: 0 1.25rem 3rem; color: var(--ink); background: none }
+
+.masthead { display: flex; flex-wrap: wrap; align-items: center; gap: .25rem 1rem; padding: .7rem 0 }
+.masthead h1 { font-size: 1.8rem; font-style: italic }
+.clock { margin-inline-end: auto; color: var(--muted-foreground); font-family: var(--font-heading); font-size: 1.1rem }
+
+main { display: grid; grid-template-columns: minmax(0, 1fr) 23.5rem; gap: 1.1rem; align-items: start }
+.stage, .care { border: 2px solid var(--ink); border-radius: 16px; background: var(--paper); overflow: hidden }
+.stage { margin: 0 }
+.stage figcaption { border-top: 2px solid var(--ink); padding: .6rem 1.1rem; color: var(--ink) }
+.caption { display: grid; align-items: center; min-height: 2.7em; font: 1.12rem/1.35 var(--font-heading) }
+
+.mood { padding: .05rem .55rem; border-radius: 1rem; background: var(--mood); font-size: .82rem; font-weight: 600 }
+.mood-cheery { --mood: #ffdf7e }
+.mood-calm { --mood: #bfe3b4 }
+.mood-grumpy { --mood: #f7b49f }
+.mood-glum { --mood: #bccbe8 }
+
+.pips { display: inline-flex; gap: 3px }
+.pips i { width: var(--pip, 14px); height: var(--pip, 14px); border-radius: 50%; background: var(--rule) }
+.pips .filled { background: var(--filled, var(--ink)) }
+
+@media (max-width: 60rem) {
+  .page { padding-inline: .6rem }
+  .masthead h1 { font-size: 1.4rem }
+  main { grid-template-columns: minmax(0, 1fr); gap: .7rem }
+  .caption { font-size: 1rem; min-height: 4.1em }
+}
+
+@media (prefers-reduced-motion: reduce) {
+  svg, svg * { animation: none !important; transition: none !important }
+}

@@ -1,11 +1,39 @@
-import ./rules/yard { Yard }
+import widgets/toasts
+import ./game
+import ./rules/happening { time_of_day }
+import ./views/card { Card }
 import ./views/picture { Picture }
-
-const first_morning = Yard()
+import ./words/narrator
 
 view Page() {
-  <main class="light">
+  <div class="light page">
+    <Masthead/>
+    <main>
+      <figure class="stage">
+        <Picture yard={game.yard}/>
+        <Caption/>
+      </figure>
+      <Card/>
+    </main>
+    <toasts.ToastList/>
+  </div>
+}
+
+view Masthead() {
+  <header class="masthead">
     <h1>"Lend Me Your Arm"</h1>
-    <Picture yard={first_morning}/>
-  </main>
+    <p class="clock">"Day {game.yard.day()}, {time_of_day(game.yard.moment).name}"</p>
+  </header>
+}
+
+view Caption() {
+  <figcaption>
+    <p role="status" class="caption">
+      if game.yard.diary.last() is some(note) {
+        {narrator.tell(note.happening)}
+      } else {
+        "Five odd creatures live here. Their only way of saying anything is to swap a limb."
+      }
+    </p>
+  </figcaption>
 }

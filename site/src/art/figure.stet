@@ -3,6 +3,7 @@ import math
 import ../rules/anatomy { Socket }
 import ../rules/cast { Mood, Who }
 import ../rules/limb { Limb }
+import ../rules/troupe { LimbId }
 import ../rules/yard { Yard }
 import ./bodies { Body }
 import ./limbs { LimbShape, drawn_length }
@@ -38,7 +39,7 @@ fn leg_lift(limb: Limb, hips: F64) -> F64 {
   min(hips / drawn_length(limb.kind().length), 1.0).acos() * 180.0 / math.pi
 }
 
-pub view Figure(yard: Yard, who: Who) {
+pub view Figure(yard: Yard, who: Who, on.limb: LimbId) {
   live hips = hip_height(yard, who)
 
   <g class="figure" data-who={who.name}>
@@ -46,12 +47,15 @@ pub view Figure(yard: Yard, who: Who) {
     <g class="upright">
       <g transform="translate(0 {-@hips})"><Body who={who} creature={yard.creature(who)}/></g>
       for socket in Socket.all {
-        limb = yard.troupe.limbs[yard.troupe.outfit(who)[Int(socket)]]
+        id = yard.troupe.outfit(who)[Int(socket)]
+        limb = yard.troupe.limbs[id]
         (x, y) = joint(yard, who, socket)
         lift = if socket.is_arm { arm_lift(limb.mood()) } else { leg_lift(limb, @hips) }
         <g
           class="limb feels-{limb.mood().name}"
           class.arm={socket.is_arm}
+          role="presentation"
+          on.click={on.limb(id)}
           data-limb={limb.name.title()}
           transform="translate({x} {y}) scale({side_of(socket)} 1)"
         >

@@ -1,7 +1,9 @@
-// The picture of the yard, with everyone in it.
+// The picture of the yard, with everyone in it. Whatever can be picked here with a pointer can
+// also be picked on the card with the keys.
 import ../art/figure { Figure }
 import ../art/ground
 import ../art/scenery { Scenery }
+import ../game
 import ../rules/cast { Who }
 import ../rules/happening { time_of_day }
 import ../rules/yard { Yard }
@@ -25,11 +27,15 @@ view Resident(yard: Yard, who: Who) {
 
   <g
     class="resident"
+    class.picked={who == game.who}
+    role="presentation"
+    on.click={game.pick(who)}
     style.translate="{@spot.x}px {@spot.y}px"
     style.scale={@spot.scale}
     style.--offbeat="{-730 * Int(who)}ms"
   >
-    <Figure yard={yard} who={who}/>
-    <text class="name-tag" y="30">{who.title}</text>
+    <ellipse class="halo" rx="60" ry="13"/>
+    <Figure yard={yard} who={who} on.limb={game.pick_limb(value)}/>
+    <text class="name-tag" y="35">{who.title}</text>
   </g>
 }

@@ -1,0 +1,26 @@
+/* The card for looking after one creature. */
+.roster { display: grid; grid-template-columns: repeat(5, 1fr); gap: 2px; padding: .4rem .4rem; background: #f9efd9 }
+.roster [role=tab] { display: grid; justify-items: center; gap: 0; height: auto; padding: .2rem 0; border-radius: 10px; font-size: .8rem }
+.roster [role=tab][aria-selected=true] { background: white; box-shadow: inset 0 0 0 2px var(--ink) }
+.roster .face-icon { width: 40px; height: 42px }
+
+.care-panel { display: grid; gap: .7rem; padding: .7rem 1rem 1rem }
+.care-panel > header { display: flex; align-items: center; gap: .5rem }
+.care-panel > header h2 { font-size: 1.5rem }
+.care-panel > header small { margin-inline-start: auto; color: var(--muted-foreground) }
+
+.needs { display: grid; grid-template-columns: 1fr 1fr; gap: 1rem }
+.need { display: flex; align-items: center; gap: .5rem }
+.need button { flex: 1; padding-inline: .4rem }
+.belly { --filled: #d63e6c }
+
+.outfit { display: grid; grid-template-columns: repeat(4, 1fr); gap: .35rem }
+.tile {
+  display: grid; justify-items: center; align-content: start; gap: 0; padding: .3rem .1rem;
+  border: 2px solid var(--rule); border-radius: 10px; background: white;
+  font-size: .84rem; line-height: 1.25; text-align: center;
+}
+.tile:hover { border-color: #b9a37c }
+.tile[aria-pressed=true] { border-color: var(--ink); background: #fff1c9 }
+.tile .limb-icon { width: 52px; height: 52px }
+.tile small { color: var(--muted-foreground); font-size: .74rem }

@@ -1,0 +1,32 @@
+// The saved yard, and which creature and limb the player is looking at.
+import storage
+import widgets/toasts
+import ./rules/anatomy { Socket }
+import ./rules/cast { Who }
+import ./rules/moves { Move }
+import ./rules/troupe { LimbId }
+import ./rules/yard { Yard }
+
+live saved = storage.slot("yard", Yard())
+pub live yard = @saved.value
+
+var picked = Who.tansy
+pub var socket = Socket.left_arm
+
+// A baby that was picked may be gone, if a new yard has been started since.
+pub live who = if @yard.troupe.has(@picked) { @picked } else { Who.mossop }
+pub live limb_id = @yard.troupe.outfit(@who)[Int(@socket)]
+
+pub fn pick(creature: Who) { @picked = creature }
+
+pub fn pick_limb(id: LimbId) {
+  place = @yard.troupe.places[id]
+  (@picked, @socket) = (place.wearer, place.socket)
+}
+
+// The page only offers moves that the rules allow, so a refusal means that it was out of date.
+pub fn play(move: Move) {
+  @saved.change(it => moves.play(edit it, move)) catch _ {
+    toasts.show("The yard has just changed, so that can’t be done now.")
+  }
+}

@@ -1,0 +1,19 @@
+// Steps and questions that the page's tests share.
+import test_tabs { BrowserTab, css, role }
+
+pub fn pick(tab: BrowserTab, name: Str) { tab.click(role(:tab, name)) }
+
+pub fn caption(tab: BrowserTab) -> Text { tab.texts(css(".caption")).join("") }
+
+// The limbs on the card.
+pub fn listed(tab: BrowserTab) -> List<Text> { tab.texts(css(".outfit b")) }
+
+// The limbs that a creature is drawn with in the yard.
+pub fn drawn(tab: BrowserTab, who: Str) -> List<Text> {
+  List.filled_by(4, i => {
+    limb = css(".picture [data-who={who}] .limb:nth-child({i + 2})")
+    tab.attribute(limb, "data-limb") else "nothing"
+  })
+}
+
+pub fn pips(tab: BrowserTab, kind: Str) -> Int { tab.count(css(".care .{kind} .filled")) }

@@ -1,0 +1,69 @@
+// The card beside the yard, from which the player looks after one creature.
+import icons { Icon }
+import widgets/tabs
+import ../art/bodies { FaceIcon }
+import ../art/limbs { LimbIcon }
+import ../game
+import ../rules/anatomy { Socket }
+import ../rules/creature { full_belly }
+import ./marks { MoodBadge, Pips }
+
+pub view Card() {
+  <aside class="care" aria-label="Look after a creature">
+    <tabs.Tabs
+      id="roster"
+      class="roster"
+      aria-label="Creatures"
+      items={game.yard.troupe.everyone()}
+      selected={game.who}
+      on.select={game.pick(value)}
+    >
+      view label(who) {
+        <FaceIcon who={who} creature={game.yard.creature(who)}/>
+        <span>{who.title}</span>
+      }
+    </tabs.Tabs>
+    <tabs.Panel id="roster" class="care-panel">
+      <Portrait/>
+      <Outfit/>
+    </tabs.Panel>
+  </aside>
+}
+
+view Portrait() {
+  live creature = game.yard.creature(game.who)
+
+  <header>
+    <h2>{game.who.title}</h2>
+    <MoodBadge mood={@creature.mood}/>
+    <small>"Has a knack for {game.who.knack.activity}"</small>
+  </header>
+  <div class="needs">
+    <div class="need">
+      <Pips class="belly" label="Belly" count={@creature.belly} most={full_belly}/>
+      <button disabled={@creature.belly == full_belly} on.click={game.play(:feed(game.who))}>
+        <Icon name={icons.cherry}/>
+        if @creature.belly == full_belly { "Full" } else { "Feed" }
+      </button>
+    </div>
+  </div>
+}
+
+view Outfit() {
+  <div class="outfit" role="group" aria-label="Limbs">
+    for socket in Socket.all {
+      id = game.yard.troupe.outfit(game.who)[Int(socket)]
+      limb = game.yard.troupe.limbs[id]
+      <button
+        class="plain tile"
+        aria-label="{limb.name.title()}, {socket.title}"
+        aria-pressed={socket == game.socket}
+        on.click={game.pick_limb(id)}
+      >
+        <LimbIcon limb={limb}/>
+        <b>{limb.name.title()}</b>
+        <small>{socket.title}</small>
+      </button>
+    }
+  </div>
+}
