@@ -24,3 +24,7 @@
 .tile[aria-pressed=true] { border-color: var(--ink); background: #fff1c9 }
 .tile .limb-icon { width: 52px; height: 52px }
 .tile small { color: var(--muted-foreground); font-size: .74rem }
+
+.picked-limb h3 { font-size: 1.2rem }
+.limb-buttons { display: flex; gap: .5rem }
+.limb-buttons button { flex: 1 }

@@ -2,6 +2,7 @@
 @import "./art.css";
 @import "./scenery.css";
 @import "./card.css";
+@import "./dialogs.css";
 
 @palette { color: #a8432f; gray: warm }
 
@@ -13,7 +14,11 @@
   --font-heading: "Iowan Old Style", "Palatino Linotype", Palatino, Georgia, serif;
 }
 
-body { background: #f6ecd8 }
+html, body { background: #f6ecd8 }
+p { margin: 0 }
+h1, h2, h3 { margin: 0; color: var(--ink); font-family: var(--font-heading) }
+button:not(.plain, .primary, .ghost, .link, [role=tab]) { background: #f1e2c2 }
+button:not(.plain, .primary, .ghost, .link, [role=tab], :disabled):hover { background: #e9d4a6 }
 .page { max-width: 88rem; margin: auto; padding: 0 1.25rem 3rem; color: var(--ink); background: none }
 
 .masthead { display: flex; flex-wrap: wrap; align-items: center; gap: .25rem 1rem; padding: .7rem 0 }

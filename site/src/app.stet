@@ -1,8 +1,10 @@
 import widgets/toasts
 import ./game
 import ./rules/happening { time_of_day }
+import ./trading
 import ./views/card { Card }
 import ./views/picture { Picture }
+import ./views/trade_dialog { TradeDialog }
 import ./words/narrator
 
 view Page() {
@@ -15,6 +17,7 @@ view Page() {
       </figure>
       <Card/>
     </main>
+    if trading.draft is some(draft) { <TradeDialog draft={draft}/> }
     <toasts.ToastList/>
   </div>
 }

@@ -13,7 +13,7 @@ test "a creature is picked from the roster, or by its body or a limb in the pict
   tab = open_tab("/")
   pick(tab, "Brack")
   expect listed(tab) == ["Pinch", "Knuckles", "Clip", "Clop"]
-  expect tab.texts(css(".care header .mood")) == ["grumpy"]
+  expect tab.texts(css(".care h2 + .mood")) == ["grumpy"]
   tab.click(css(".picture [data-who=odo] .body"))
   expect tab.texts(css(".care h2")) == ["Odo"]
   tab.click(css(".picture [data-limb=Stomp]"))

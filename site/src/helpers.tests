@@ -17,3 +17,19 @@ pub fn drawn(tab: BrowserTab, who: Str) -> List<Text> {
 }
 
 pub fn pips(tab: BrowserTab, kind: Str) -> Int { tab.count(css(".care .{kind} .filled")) }
+
+pub fn pick_limb(tab: BrowserTab, name: Str) { tab.click(css(".outfit b", text: name)) }
+
+// Opens the trade dialog and fills it in, but doesn't confirm it.
+pub fn propose(tab: BrowserTab, speaker: Str, given: Str, listener: Str, taken: Str) {
+  pick(tab, speaker)
+  pick_limb(tab, given)
+  tab.click("Trade it")
+  tab.click("Trade with {listener}")
+  tab.click(css(".offers b", text: taken))
+}
+
+pub fn trade(tab: BrowserTab, speaker: Str, given: Str, listener: Str, taken: Str) {
+  propose(tab, speaker, given, listener, taken)
+  tab.click("Swap")
+}

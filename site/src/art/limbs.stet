@@ -1,14 +1,14 @@
 // Draws limbs. Each hangs down from its joint at the origin, and points its toes to the right.
 import ../rules/anatomy { Kind }
-import ../rules/limb { Limb }
+import ../rules/limb { Limb, Name }
 
 // How far a limb of this many notches is drawn from its joint.
 pub fn drawn_length(notches: Int) -> F64 { 14.0 + 18.0 * F64(notches) }
 
 // A limb keeps the color of whoever first grew it.
-pub view LimbShape(limb: Limb) {
-  <g class="limb-shape dye-{limb.name.pattern.grower.name}">
-    <Outline kind={limb.kind()}/>
+pub view LimbShape(name: Name) {
+  <g class="limb-shape dye-{name.pattern.grower.name}">
+    <Outline kind={name.pattern.kind}/>
     <circle class="joint" r="6.5"/>
     <path class="detail" d="M-2 -2 l4 4 m0 -4 l-4 4"/>
   </g>
@@ -19,7 +19,7 @@ pub view LimbIcon(limb: Limb) {
   live length = drawn_length(limb.kind().length)
 
   <svg class="limb-icon" viewBox="-38 -38 76 76" aria-hidden="true">
-    <g transform="rotate(-30) translate(-2 {3.0 - @length / 2.0})"><LimbShape limb={limb}/></g>
+    <g transform="rotate(-30) translate(-2 {3.0 - @length / 2.0})"><LimbShape name={limb.name}/></g>
   </svg>
 }
 

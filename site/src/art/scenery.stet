@@ -1,5 +1,6 @@
 // Draws the yard behind the creatures. Its colors are in scenery.css.
 import ./ground
+import ./look { berry_level }
 
 pub view Scenery() {
   <Sky/>
@@ -88,7 +89,7 @@ view Bush() {
     class="leaves dark lined"
     d="M-72 -158 a24 24 0 0 1 10 -44 a34 34 0 0 1 58 -20 a36 36 0 0 1 64 6 a28 28 0 0 1 34 40 a22 22 0 0 1 -36 18 a34 30 0 0 1 -44 0 a34 30 0 0 1 -44 0 a30 26 0 0 1 -42 0Z"
   />
-  for x in [-56, -18, 22] { <g transform="translate({x} -140)"><Berries/></g> }
+  for x in [-56, -18, 22] { <g transform="translate({x} {-berry_level})"><Berries/></g> }
 }
 
 pub view Berries() {

@@ -6,6 +6,8 @@ import ../art/limbs { LimbIcon }
 import ../game
 import ../rules/anatomy { Socket }
 import ../rules/creature { full_belly }
+import ../trading
+import ../words/advice
 import ./marks { MoodBadge, Pips }
 
 pub view Card() {
@@ -26,6 +28,7 @@ pub view Card() {
     <tabs.Panel id="roster" class="care-panel">
       <Portrait/>
       <Outfit/>
+      <PickedLimb/>
     </tabs.Panel>
   </aside>
 }
@@ -65,5 +68,21 @@ view Outfit() {
         <small>{socket.title}</small>
       </button>
     }
+  </div>
+}
+
+view PickedLimb() {
+  live limb = game.yard.troupe.limbs[game.limb_id]
+
+  <header class="picked-limb">
+    <h3>{@limb.name.title()}</h3>
+    <MoodBadge mood={@limb.mood()}/>
+    <small>"A {@limb.kind().noun} that {advice.uses(@limb.kind())}"</small>
+  </header>
+  <div class="limb-buttons">
+    <button class="primary" on.click={trading.offer(game.limb_id)}>
+      <Icon name={icons.arrow_left_right}/>
+      "Trade it"
+    </button>
   </div>
 }

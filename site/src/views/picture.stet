@@ -2,6 +2,7 @@
 // also be picked on the card with the keys.
 import ../art/figure { Figure }
 import ../art/ground
+import ../art/look { look_of }
 import ../art/scenery { Scenery }
 import ../game
 import ../rules/cast { Who }
@@ -35,7 +36,7 @@ view Resident(yard: Yard, who: Who) {
     style.--offbeat="{-730 * Int(who)}ms"
   >
     <ellipse class="halo" rx="60" ry="13"/>
-    <Figure yard={yard} who={who} on.limb={game.pick_limb(value)}/>
+    <Figure look={look_of(yard, who)} on.limb={game.pick_limb(value)}/>
     <text class="name-tag" y="35">{who.title}</text>
   </g>
 }

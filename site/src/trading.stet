@@ -1,0 +1,54 @@
+// The trade that the player is arranging.
+import ./game
+import ./rules/cast { Who }
+import ./rules/troupe { LimbId }
+
+pub data Draft { speaker: Who, listener: Who, given: LimbId? = none, taken: LimbId? = none }
+
+var started: Draft? = none
+
+// Another tab may change the yard meanwhile, so this leaves out whatever no longer fits it.
+pub live draft = still_true(@started)
+
+fn still_true(started: Draft?) -> Draft? {
+  was = try started
+  troupe = game.yard.troupe
+  if not troupe.has(was.speaker) or not troupe.has(was.listener) { return none }
+  Draft { ..was, given: if_worn(was.given, was.speaker), taken: if_worn(was.taken, was.listener) }
+}
+
+fn if_worn(id: LimbId?, who: Who) -> LimbId? {
+  if game.yard.troupe.outfit(who).has(try id) { id } else { none }
+}
+
+pub fn open(draft: Draft) { @started = draft }
+
+// Offers a limb to whoever its wearer has most to say to.
+pub fn offer(given: LimbId) {
+  speaker = game.yard.troupe.wearer(given)
+  others = game.yard.troupe.everyone().filter(who => who != speaker)
+  listener = others.first_where(who => game.yard.word_for(speaker, who) != :hello) else others[0]
+  open(Draft { speaker, listener, given })
+}
+
+pub fn close() { @started = none }
+
+pub fn choose_listener(listener: Who) {
+  if edit @started is some(started) { started.listener = listener }
+}
+
+pub fn choose_limb(id: LimbId) {
+  if edit @started is some(started) {
+    if game.yard.troupe.wearer(id) == started.speaker {
+      started.given = id
+    } else {
+      started.taken = id
+    }
+  }
+}
+
+pub fn confirm() {
+  Draft { given: some(given), taken: some(taken), .. } = @draft else return
+  close()
+  game.play(:trade(given, taken))
+}

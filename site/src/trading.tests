@@ -1,0 +1,59 @@
+import test_tabs { BrowserTab, css, open_tab, wait }
+import ./helpers { caption, drawn, listed, propose, trade }
+
+with test_tabs
+
+fn verdict(tab: BrowserTab) -> Text { tab.texts(css(".verdict")).join("") }
+
+test "Tansy comforts Odo with a wing" {
+  tab = open_tab("/")
+  tab.click("Trade it")
+  expect tab.texts(css(".trade h2")) == ["“There, there,” Tansy would say to Odo"]
+  expect verdict(tab) == "Choose a limb for Odo to give back." and tab.is_disabled("Swap")
+  tab.click("Flop")
+  expect verdict(tab) == "Both agree. Odo will catch Flit’s cheery mood."
+  tab.click("Swap")
+  wait(5s)
+  expect caption(tab)
+    == "“There, there,” says Tansy to Odo, by trading Flit for Flop. "
+      + "Odo catches Flit’s good cheer."
+  expect listed(tab) == ["Flop", "Snip", "Tiptoe", "Lanky"] and drawn(tab, "tansy") == listed(tab)
+  expect drawn(tab, "odo") == ["Noodle", "Drizzle", "Flip", "Flit"]
+}
+
+test "a trade that would starve somebody can't be made, and the dialog says who and why" {
+  tab = open_tab("/")
+  propose(tab, "Tansy", "Snip", "Odo", "Flop")
+  expect verdict(tab) == "Tansy won’t agree, since it would have no arm that can pick berries."
+  expect tab.texts(css(".reach"))
+    == ["Leg 3 + arm 0 = reach 3 (needs 4)", "Leg 1 + arm 3 = reach 4 (needs 4)"]
+  expect tab.is_disabled("Swap")
+  expect tab.texts(css(".refused b")) == ["Snip", "Flip", "Flop"]
+
+  tab.click("Trade with Brack")
+  tab.click("Knuckles")
+  expect verdict(tab) == "Brack won’t agree, since it would fall 1 notch short of the berries."
+  tab.click("Pinch")
+  expect not tab.is_disabled("Swap")
+}
+
+test "turning to another friend drops the limb that was chosen from the last one" {
+  tab = open_tab("/")
+  propose(tab, "Tansy", "Flit", "Odo", "Flop")
+  tab.click("Trade with Mossop")
+  expect verdict(tab) == "Choose a limb for Mossop to give back." and tab.is_disabled("Swap")
+}
+
+test "a trade that's called off changes nothing" {
+  tab = open_tab("/")
+  propose(tab, "Tansy", "Flit", "Odo", "Flop")
+  tab.press("escape")
+  expect tab.count(css(".trade")) == 0 and listed(tab) == ["Flit", "Snip", "Tiptoe", "Lanky"]
+}
+
+test "a limb that another tab trades away is no longer on offer" {
+  (first, second) = (open_tab("/"), open_tab("/"))
+  propose(first, "Tansy", "Flit", "Odo", "Flop")
+  trade(second, "Tansy", "Flit", "Wimple", "Sigh")
+  expect verdict(first) == "Choose a limb for Tansy to give." and first.is_disabled("Swap")
+}

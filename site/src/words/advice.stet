@@ -1,0 +1,42 @@
+// Sentences that tell the player what a choice would lead to.
+import ../rules/anatomy { Build, berry_height }
+import ../rules/troupe { LimbId }
+import ../rules/yard { Yard }
+
+pub fn reach_sum(build: Build) -> Text {
+  (leg, arm) = (anatomy.best_leg(build), anatomy.best_arm(build))
+  "Leg {leg} + arm {arm} = reach {anatomy.reach(build)} (needs {berry_height})"
+}
+
+pub fn verdict(yard: Yard, given: LimbId, taken: LimbId) -> Text {
+  troupe = yard.troupe
+  match troupe.objection(given, taken) {
+    some(:same_wearer) => "It takes two to trade."
+    some(:out_of_reach(who)) => {
+      is_speaker = who == troupe.wearer(given)
+      build = if is_speaker {
+        troupe.build_after(given, taken)
+      } else {
+        troupe.build_after(taken, given)
+      }
+
+      "{who.title} won’t agree, since it would {shortfall(build)}."
+    }
+    none => {
+      gift = troupe.limbs[given]
+      "Both agree. {troupe.wearer(taken).title} will catch {gift.name.title()}’s {gift.mood().name} mood."
+    }
+  }
+}
+
+fn shortfall(build: Build) -> Text {
+  if anatomy.best_arm(build) == 0 { return "have no arm that can pick berries" }
+  if anatomy.best_leg(build) == 0 { return "have no leg to stand on" }
+  "fall {(berry_height - anatomy.reach(build)).with_noun("notch", "notches")} short of the berries"
+}
+
+pub fn uses(kind: anatomy.Kind) -> Text {
+  if kind.grips and kind.stands { return "grips or stands {kind.length}" }
+  if kind.grips { return "grips {kind.length}" }
+  if kind.stands { "stands {kind.length}" } else { "just flaps" }
+}
