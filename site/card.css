@@ -28,3 +28,14 @@
 .picked-limb h3 { font-size: 1.2rem }
 .limb-buttons { display: flex; gap: .5rem }
 .limb-buttons button { flex: 1 }
+
+.chores { display: grid; gap: .45rem; margin: 0; padding: 0; list-style: none }
+.chores li { display: grid; grid-template-columns: 5.8rem 1fr; column-gap: .7rem; align-items: center; margin: 0 }
+.chores button { grid-row: span 2; justify-content: start; padding-inline: .6rem 0 }
+.chores small { color: var(--muted-foreground); line-height: 1.2 }
+.skill { display: flex; align-items: center; gap: .5rem; font-size: .84rem }
+.skill b { flex: 0 0 5.9rem; font-weight: 600; white-space: nowrap }
+.bar { display: flex; flex: 1; gap: 1.5px }
+.bar i { flex: 1; height: 10px; border-radius: 2px; background: var(--rule); transition: background .4s }
+.bar i:nth-child(5n) { margin-inline-end: 3px }
+.bar .filled { background: #d1891b }

@@ -1,5 +1,5 @@
 import test_tabs { css, open_tab }
-import ./helpers { caption, drawn, listed, pick, pips }
+import ./helpers { caption, drawn, listed, pick, pick_limb, pips, skills, trade }
 
 with test_tabs
 
@@ -34,4 +34,33 @@ test "a second tab sees the same yard" {
   (first, second) = (open_tab("/"), open_tab("/"))
   first.click("Feed")
   expect pips(second, "belly") == 4
+}
+
+test "practice stays in the limb that did the work, and goes where it goes" {
+  tab = open_tab("/")
+  pick(tab, "Mossop")
+  pick_limb(tab, "Mitten")
+  for _ in 0..3 { tab.click("Dig") }
+  expect caption(tab).starts_with("Mossop digs a tidy hole, and Mitten keeps the practice (+2).")
+  tab.click("Drum")
+  expect skills(tab) == ["6 · handy", "0 · untried", "1 · clumsy"]
+  expect tab.count(css("[data-chore=dig] .filled")) == 6
+  expect tab.texts(css(".chores small")) == [
+    "Needs a new wearer to learn more",
+    "Mossop is too hungry to work",
+    "Mossop is too hungry to work",
+  ]
+  expect tab.is_disabled("Dig") and tab.is_disabled("Drum")
+
+  trade(tab, "Mossop", "Mitten", "Wimple", "Sigh")
+  expect skills(tab) == ["0 · untried", "0 · untried", "0 · untried"]
+  pick(tab, "Wimple")
+  pick_limb(tab, "Mitten")
+  tab.click("Dig")
+  expect skills(tab) == ["7 · handy", "0 · untried", "1 · clumsy"]
+  expect tab.texts(css(".chores small")) == [
+    "2 lessons of +1 left with Wimple",
+    "3 lessons of +1 left with Wimple",
+    "3 lessons of +2 left with Wimple",
+  ]
 }

@@ -26,7 +26,8 @@ pub fn pick_limb(id: LimbId) {
 
 // The page only offers moves that the rules allow, so a refusal means that it was out of date.
 pub fn play(move: Move) {
-  @saved.change(it => moves.play(edit it, move)) catch _ {
+  luck = u32(Random.below(1_000_000_000))
+  @saved.change(it => moves.play(edit it, move, luck)) catch _ {
     toasts.show("The yard has just changed, so that can’t be done now.")
   }
 }

@@ -33,3 +33,6 @@ pub fn trade(tab: BrowserTab, speaker: Str, given: Str, listener: Str, taken: St
   propose(tab, speaker, given, listener, taken)
   tab.click("Swap")
 }
+
+// The picked limb's practice in digging, climbing and drumming.
+pub fn skills(tab: BrowserTab) -> List<Text> { tab.texts(css(".chores .skill b")) }

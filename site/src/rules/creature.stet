@@ -22,7 +22,11 @@ pub fn Creature.eat(edit self, who: Who) {
 
 pub fn Creature.get_hungrier(edit self) {
   @belly = max(@belly - 1, 0)
-  if @belly == 0 and @mood != :glum { @mood = :grumpy }
+  if @belly == 0 { @get_cross() }
+}
+
+pub fn Creature.get_cross(edit self) {
+  if @mood != :glum { @mood = :grumpy }
 }
 
 pub fn Creature.take_to_heart(edit self) { @hearts = min(@hearts + 1, hearts_to_bud) }

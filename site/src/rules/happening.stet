@@ -1,7 +1,7 @@
 // The things that can happen in the yard, as its diary keeps them.
 import json { Json }
-import ./cast { Mood, Who, Word }
-import ./limb { Name }
+import ./cast { Chore, Mood, Who, Word }
+import ./limb { Name, Points }
 
 pub const moments_per_day = 16
 
@@ -15,7 +15,22 @@ pub data Trade is Json {
   mood: Mood,
 }
 
-pub type Happening = ate(Who) | traded(Trade)
+// What a chore did to somebody who was standing by.
+pub type Aside = bothered(Who) | delighted(Who)
+
+pub Aside is Json
+
+// `practice` is the limb's total in this chore, with the new `points` in it.
+pub data Work is Json {
+  who: Who,
+  limb: Name,
+  chore: Chore,
+  points: Points,
+  practice: Int,
+  aside: Aside? = none,
+}
+
+pub type Happening = ate(Who) | traded(Trade) | worked(Work)
 
 pub Happening is Json
 

@@ -7,6 +7,19 @@ import ./cast { Chore, Mood, Pattern, Who, Word }
 // One wearer can give one limb only this many lessons in a chore.
 pub const lessons_per_wearer = 3
 
+// How good a limb is at a chore, and the practice that it takes to get there.
+pub table Rank | practice: Int {
+  untried      | 0
+  clumsy       | 1
+  handy        | 5
+  deft         | 10
+  masterly     | 15
+}
+
+pub fn rank_of(practice: Int) -> Rank {
+  Rank.all.last_where(rank => rank.practice <= practice) else :untried
+}
+
 pub type Points = Int where 1 <= it <= 2
 
 // A limb that a founder grew is the first edition of its pattern, and its copies are later ones.

@@ -1,9 +1,10 @@
 // The whole game: the creatures, what they wear, and what they have yet to say to each other.
 import json { Json }
-import ./cast { Who, Word }
+import ./cast { Chore, Who, Word }
 import ./creature { Creature, full_belly }
-import ./happening { Happening, Note, Trade, day_of, moments_per_day }
-import ./troupe { LimbId, Swap, Troupe, is_continued }
+import ./happening { Aside, Happening, Note, Trade, Work, day_of, moments_per_day }
+import ./limb { Rank }
+import ./troupe { LimbId, Swap, Troupe, is_continued, lesson_points }
 
 const diary_length = 60
 
@@ -24,7 +25,7 @@ pub type Yard {
 
 pub Yard is Json
 
-pub type Refusal = not_hungry
+pub type Refusal = not_hungry | too_hungry | no_lessons_left
 
 spec fn keeps_every_limb(was: Troupe, now: Troupe) -> Bool {
   was.limbs.size <= now.limbs.size
@@ -60,6 +61,80 @@ pub fn Yard.feed(edit self, who: Who) {
   @record(:ate(who))
 }
 
+// Returns why the limb's wearer can't do this chore with it now, or none if it can.
+pub fn Yard.excuse(self, worker: LimbId, chore: Chore) -> Refusal? {
+  who = @troupe.wearer(worker)
+  if @troupe.limbs[worker].lessons_left(who, chore) <= 0 { return :no_lessons_left }
+  if @creature(who).belly == 0 { return :too_hungry }
+  none
+}
+
+pub fn Yard.work(edit self, worker: LimbId, chore: Chore, bystander: Who?) {
+  require worker < @troupe.limbs.size
+  require if bystander is some(other) { @troupe.has(other) }
+  claim if fails { identical(self, old self) }
+  claim @troupe.places == old @troupe.places
+
+  // The limb that did the work gets better at that chore, and nothing else changes anyone's
+  // practice.
+  claim every id, was in old @troupe.limbs {
+    every other: Chore {
+      now = @troupe.limbs[id].practice(other)
+      if succeeds and id == worker and other == chore {
+        now > was.practice(other)
+      } else {
+        now == was.practice(other)
+      }
+    }
+  }
+
+  if @excuse(worker, chore) is some(refusal) { fail refusal }
+
+  who = @troupe.wearer(worker)
+  aside = bystander.map(other => @aside_for(other, worker, chore))
+  @troupe.teach(worker, chore, @creature(who).mood, @day())
+  @creatures[Int(who)].get_hungrier()
+  if aside is some(felt) { @feel(felt, who) }
+
+  name = @troupe.limbs[worker].name
+  practice = @troupe.limbs[worker].practice(chore)
+  @record(:worked(Work {
+    who,
+    limb: name,
+    chore,
+    points: lesson_points(who, chore),
+    practice,
+    aside,
+  }))
+}
+
+// It's a pleasure to watch a skilled limb at work, unless that limb has a temper.
+fn Yard.aside_for(self, bystander: Who, worker: LimbId, chore: Chore) -> Aside {
+  limb = @troupe.limbs[worker]
+  is_graceful = limb.practice(chore) >= Rank.handy.practice and limb.mood() != :grumpy
+  if is_graceful { :delighted(bystander) } else { :bothered(bystander) }
+}
+
+fn Yard.feel(edit self, aside: Aside, cause: Who) {
+  match aside {
+    :bothered(other) => {
+      @creatures[Int(other)].get_cross()
+      @owe(Debt { from: cause, to: other, word: :sorry })
+    }
+    :delighted(other) => {
+      @creatures[Int(other)].mood = :cheery
+      @owe(Debt { from: other, to: cause, word: :thanks })
+    }
+  }
+}
+
+// One apology covers any number of mishaps, and nobody owes anything to itself.
+fn Yard.owe(edit self, debt: Debt) {
+  require @troupe.has(debt.from) and @troupe.has(debt.to)
+
+  if debt.from != debt.to and not @debts.has(debt) { @debts.push(debt) }
+}
+
 // What a trade between these two would say. The most pressing thing comes first.
 pub fn Yard.word_for(self, speaker: Who, listener: Who) -> Word {
   if @debts.has(Debt { from: speaker, to: listener, word: :sorry }) { return :sorry }
@@ -80,7 +155,7 @@ pub fn Yard.trade(edit self, given: LimbId, taken: LimbId) {
   }
 
   claim every id, was in old @troupe.limbs {
-    every chore: cast.Chore { @troupe.limbs[id].practice(chore) == was.practice(chore) }
+    every chore: Chore { @troupe.limbs[id].practice(chore) == was.practice(chore) }
   }
 
   (speaker, listener) = (@troupe.wearer(given), @troupe.wearer(taken))

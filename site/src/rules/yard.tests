@@ -50,3 +50,41 @@ test "everyone wakes hungrier, and the diary keeps the last sixty happenings" {
   for _ in 0..50 { yard.trade(id(:stomp), id(:welly)) }
   expect yard.diary.map(note => Int(note.moment)) == List.filled_by(60, i => i + 6)
 }
+
+test "a wearer gives three lessons in a chore, and then the limb needs another" {
+  var yard = Yard()
+  for _ in 0..3 { yard.work(id(:mitten), :dig, none) }
+  expect yard.work(id(:mitten), :dig, none) fails :no_lessons_left
+  yard.trade(id(:mitten), id(:sigh))
+  yard.work(id(:mitten), :dig, none)
+  expect yard.troupe.limbs[id(:mitten)].practice(:dig) == 7
+
+  // Going back to an old wearer doesn't bring its lessons back.
+  yard.trade(id(:mitten), id(:sigh))
+  expect yard.work(id(:mitten), :dig, none) fails :no_lessons_left
+}
+
+test "work empties a belly, and the limb soaks up the mood that it began in" {
+  var yard = Yard()
+  yard.work(id(:lanky), :climb, none)
+  expect yard.creature(:tansy).mood == :grumpy and yard.troupe.limbs[id(:lanky)].drops(:cheery) == 1
+  expect yard.work(id(:lanky), :climb, none) fails :too_hungry
+}
+
+test "a clumsy limb bothers a bystander, and a handy one delights it" {
+  var yard = Yard()
+  for _ in 0..3 { yard.work(id(:mitten), :dig, :tansy) }
+  expect yard.creature(:tansy).mood == :grumpy
+  expect yard.debts[1..] == [Debt { from: :mossop, to: :tansy, word: :sorry }]
+  yard.trade(id(:mitten), id(:sigh))
+  yard.work(id(:mitten), :dig, :odo)
+  expect yard.creature(:odo).mood == :cheery and yard.word_for(:odo, :wimple) == :thanks
+}
+
+test "a grumpy limb bothers a bystander however skilled it is" {
+  var yard = Yard()
+  for _ in 0..3 { yard.work(id(:pinch), :dig, none) }
+  yard.trade(id(:pinch), id(:mitten))
+  yard.work(id(:pinch), :dig, :tansy)
+  expect yard.word_for(:mossop, :tansy) == :sorry
+}

@@ -5,10 +5,11 @@ import ../art/bodies { FaceIcon }
 import ../art/limbs { LimbIcon }
 import ../game
 import ../rules/anatomy { Socket }
+import ../rules/cast { Chore }
 import ../rules/creature { full_belly }
 import ../trading
 import ../words/advice
-import ./marks { MoodBadge, Pips }
+import ./marks { MoodBadge, Pips, Skill, chore_icon }
 
 pub view Card() {
   <aside class="care" aria-label="Look after a creature">
@@ -79,10 +80,27 @@ view PickedLimb() {
     <MoodBadge mood={@limb.mood()}/>
     <small>"A {@limb.kind().noun} that {advice.uses(@limb.kind())}"</small>
   </header>
+  <ul class="chores">
+    for chore in Chore.all { <ChoreRow chore={chore}/> }
+  </ul>
   <div class="limb-buttons">
     <button class="primary" on.click={trading.offer(game.limb_id)}>
       <Icon name={icons.arrow_left_right}/>
       "Trade it"
     </button>
   </div>
+}
+
+view ChoreRow(chore: Chore) {
+  <li data-chore={chore.name}>
+    <button
+      disabled={game.yard.excuse(game.limb_id, chore) is not none}
+      on.click={game.play(:work(game.limb_id, chore))}
+    >
+      <Icon name={chore_icon(chore)}/>
+      {chore.verb}
+    </button>
+    <Skill practice={game.yard.troupe.limbs[game.limb_id].practice(chore)}/>
+    <small>{advice.next_lesson(game.yard, game.limb_id, chore)}</small>
+  </li>
 }

@@ -1,5 +1,7 @@
 // Small marks that several views share.
-import ../rules/cast { Mood }
+import icons
+import ../rules/cast { Chore, Mood }
+import ../rules/limb { Rank, rank_of }
 
 pub view MoodBadge(mood: Mood) {
   <span class="mood mood-{mood.name}">{mood.name}</span>
@@ -10,4 +12,22 @@ pub view Pips(label: Str, count: Int, most: Int, ...span) {
   <span class="pips" role="img" aria-label="{label}: {count} of {most}" ...>
     for i in 0..most { <i class.filled={i < count}></i> }
   </span>
+}
+
+// A limb's practice in one chore, as a bar that's full when it's masterly.
+pub view Skill(practice: Int) {
+  <span class="skill">
+    <span class="bar" aria-hidden="true">
+      for i in 0..Rank.masterly.practice { <i class.filled={i < practice}></i> }
+    </span>
+    <b>"{practice} · {rank_of(practice).name}"</b>
+  </span>
+}
+
+pub fn chore_icon(chore: Chore) -> icons.Drawing {
+  match chore {
+    :dig => icons.shovel
+    :climb => icons.tree_deciduous
+    :drum => icons.drum
+  }
 }

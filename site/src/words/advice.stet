@@ -1,6 +1,7 @@
 // Sentences that tell the player what a choice would lead to.
 import ../rules/anatomy { Build, berry_height }
-import ../rules/troupe { LimbId }
+import ../rules/cast { Chore }
+import ../rules/troupe { LimbId, lesson_points }
 import ../rules/yard { Yard }
 
 pub fn reach_sum(build: Build) -> Text {
@@ -39,4 +40,16 @@ pub fn uses(kind: anatomy.Kind) -> Text {
   if kind.grips and kind.stands { return "grips or stands {kind.length}" }
   if kind.grips { return "grips {kind.length}" }
   if kind.stands { "stands {kind.length}" } else { "just flaps" }
+}
+
+// What the next lesson in a chore would give, or why there can't be one.
+pub fn next_lesson(yard: Yard, id: LimbId, chore: Chore) -> Text {
+  who = yard.troupe.wearer(id)
+  left = yard.troupe.limbs[id].lessons_left(who, chore)
+  match yard.excuse(id, chore) {
+    some(:no_lessons_left) => "Needs a new wearer to learn more"
+    some(_) => "{who.title} is too hungry to work"
+    none =>
+      "{left.with_noun("lesson", "lessons")} of +{lesson_points(who, chore)} left with {who.title}"
+  }
 }

@@ -1,9 +1,12 @@
 // Puts what happens into sentences.
-import ../rules/happening { Happening, Trade }
+import ../rules/cast { Chore }
+import ../rules/happening { Happening, Trade, Work }
+import ../rules/limb { Rank, rank_of }
 
 pub fn tell(happening: Happening) -> Text {
   match happening {
     :ate(who) => "{who.title} stretches up to the berries, and eats until full."
+    :worked(work) => tell_work(work)
     :traded(trade) => "{tell_exchange(trade)} {tell_answer(trade)}"
   }
 }
@@ -21,4 +24,43 @@ fn tell_answer(trade: Trade) -> Text {
     :grumpy => "{listener} catches {gift}’s temper."
     :glum => "It was kindly meant, but {gift} leaves {listener} glum."
   }
+}
+
+fn tell_work(work: Work) -> Text {
+  (who, limb) = (work.who.title, work.limb.title())
+  rank = rank_of(work.practice)
+  effort = "{who} {feat(work.chore, rank)}, and {limb} keeps the practice (+{work.points})."
+  match work.aside {
+    some(:bothered(other)) => "{effort} {other.title} {mishap(work.chore)}, and is owed an apology."
+    some(:delighted(other)) =>
+      "{effort} {other.title} {treat(work.chore)}, and wants to say thanks."
+    none => effort
+  }
+}
+
+table feat(chore: Chore, rank: Rank) -> Str {
+  :dig   | :untried or :clumsy => "scrabbles at the soil"
+  :dig   | :handy              => "digs a tidy hole"
+  :dig   | :deft               => "digs down past the roots"
+  :dig   | :masterly           => "digs as if the ground were custard"
+  :climb | :untried or :clumsy => "scrambles a little way up the tree"
+  :climb | :handy              => "climbs to the first fork"
+  :climb | :deft               => "swings up among the leaves"
+  :climb | :masterly           => "strolls to the very top of the tree"
+  :drum  | :untried or :clumsy => "thumps the drum, more or less in time"
+  :drum  | :handy              => "keeps a steady beat"
+  :drum  | :deft               => "rattles off a jig"
+  :drum  | :masterly           => "drums until the fence hums along"
+}
+
+table mishap(chore: Chore) -> Str {
+  :dig   => "gets a faceful of dirt"
+  :climb => "is hit by a falling pear"
+  :drum  => "is jolted out of a daydream"
+}
+
+table treat(chore: Chore) -> Str {
+  :dig   => "is shown a splendid worm"
+  :climb => "is tossed a blossom"
+  :drum  => "can’t help dancing"
 }
