@@ -1,6 +1,7 @@
 @import "stet/look";
 @import "./art.css";
 @import "./scenery.css";
+@import "./stage.css";
 @import "./card.css";
 @import "./dialogs.css";
 

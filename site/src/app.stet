@@ -1,6 +1,7 @@
 import widgets/toasts
 import ./game
 import ./rules/happening { time_of_day }
+import ./stage
 import ./trading
 import ./views/card { Card }
 import ./views/picture { Picture }
@@ -12,7 +13,7 @@ view Page() {
     <Masthead/>
     <main>
       <figure class="stage">
-        <Picture yard={game.yard}/>
+        <Picture yard={stage.yard}/>
         <Caption/>
       </figure>
       <Card/>

@@ -6,8 +6,9 @@ import ./rules/cast { Who }
 import ./rules/moves { Move }
 import ./rules/troupe { LimbId }
 import ./rules/yard { Yard }
+import ./stage
 
-live saved = storage.slot("yard", Yard())
+live saved = storage.slot("yard", Yard(), on.outside_change: stage.clear())
 pub live yard = @saved.value
 
 var picked = Who.tansy
@@ -27,7 +28,14 @@ pub fn pick_limb(id: LimbId) {
 // The page only offers moves that the rules allow, so a refusal means that it was out of date.
 pub fn play(move: Move) {
   luck = u32(Random.below(1_000_000_000))
-  @saved.change(it => moves.play(edit it, move, luck)) catch _ {
+  was = @saved.change(it => {
+    before = copy it
+    moves.play(edit it, move, luck)
+    before
+  }) catch _ {
     toasts.show("The yard has just changed, so that can’t be done now.")
+    return
   }
+
+  if @yard.diary.last() is some(note) { stage.perform(was, note.happening) }
 }

@@ -38,12 +38,9 @@ pub fn choose_listener(listener: Who) {
 }
 
 pub fn choose_limb(id: LimbId) {
+  wearer = game.yard.troupe.wearer(id)
   if edit @started is some(started) {
-    if game.yard.troupe.wearer(id) == started.speaker {
-      started.given = id
-    } else {
-      started.taken = id
-    }
+    if wearer == started.speaker { started.given = id } else { started.taken = id }
   }
 }
 

@@ -1,13 +1,19 @@
 // Draws a whole creature in the limbs that it wears, standing on the origin.
 import math
 import ../rules/anatomy { Socket }
-import ../rules/cast { Mood }
+import ../rules/cast { Chore, Mood }
 import ../rules/troupe { LimbId }
 import ./bodies { Body }
 import ./limbs { LimbShape, drawn_length }
 import ./look { Look, side_of }
 
-pub type Pose = resting | reaching
+// A limb that's being caught starts `right` and `down` of its socket.
+pub type Pose =
+  | resting
+  | walking
+  | reaching
+  | working(socket: Socket, chore: Chore)
+  | catching(socket: Socket, right: F64, down: F64)
 
 // An arm shows its own mood by how high it's held, in degrees from hanging straight down.
 table arm_lift(mood: Mood) -> F64 {
@@ -17,9 +23,19 @@ table arm_lift(mood: Mood) -> F64 {
   :glum   => 22.0
 }
 
+table working_lift(chore: Chore, is_arm: Bool) -> F64 {
+  :dig   | true  => 25.0
+  :dig   | false => 50.0
+  :climb | true  => 150.0
+  :climb | false => 60.0
+  :drum  | true  => 75.0
+  :drum  | false => 100.0
+}
+
 fn lift_of(look: Look, socket: Socket, pose: Pose) -> F64 {
   limb = look.limbs[Int(socket)]
   if pose == :reaching and look.picking_arm() == socket { return 174.0 }
+  if pose is :working(busy, chore) and busy == socket { return working_lift(chore, socket.is_arm) }
   if socket.is_arm { return arm_lift(limb.mood) }
 
   // A leg that's too long to hang from these hips sticks out, so that it stays above the ground.
@@ -28,28 +44,48 @@ fn lift_of(look: Look, socket: Socket, pose: Pose) -> F64 {
 }
 
 pub view Figure(look: Look, pose: Pose = :resting, on.limb: LimbId) {
-  <g class="figure" class.reaching={pose == :reaching} data-who={look.who.name}>
+  <g
+    class="figure"
+    class.walking={pose is :walking}
+    class.reaching={pose is :reaching}
+    class.working={pose is :working(_, _)}
+    class.climb={pose is :working(_, :climb)}
+    data-who={look.who.name}
+  >
     <ellipse class="shadow" rx="46" ry="8"/>
     <g class="upright">
       <g transform="translate(0 {-look.hip_height()})">
         <Body who={look.who} creature={look.creature}/>
       </g>
       for socket in Socket.all {
-        limb = look.limbs[Int(socket)]
-        (x, y) = look.joint(socket)
-        <g
-          class="limb feels-{limb.mood.name}"
-          class.arm={socket.is_arm}
-          role="presentation"
-          on.click={on.limb(limb.id)}
-          data-limb={limb.name.title()}
-          transform="translate({x} {y}) scale({side_of(socket)} 1)"
-        >
-          <g class="lift" style.rotate="{-lift_of(look, socket, pose)}deg">
-            <g class="fidget"><LimbShape name={limb.name}/></g>
-          </g>
-        </g>
+        <WornLimb look={look} socket={socket} pose={pose} on.limb={on.limb(value)}/>
       }
+    </g>
+  </g>
+}
+
+view WornLimb(look: Look, socket: Socket, pose: Pose, on.limb: LimbId) {
+  live limb = look.limbs[Int(socket)]
+  live joint = look.joint(socket)
+  live flight = match pose {
+    :catching(caught, right, down) if caught == socket => some((right, down))
+    else => none
+  }
+
+  <g
+    class="limb feels-{@limb.mood.name}"
+    class.arm={socket.is_arm}
+    class.at-work={pose is :working(busy, _) and busy == socket}
+    class.in-flight={@flight is not none}
+    style.--from-x="{@flight?.0 else 0.0}px"
+    style.--from-y="{@flight?.1 else 0.0}px"
+    role="presentation"
+    on.click={on.limb(@limb.id)}
+    data-limb={@limb.name.title()}
+    transform="translate({@joint.0} {@joint.1}) scale({side_of(socket)} 1)"
+  >
+    <g class="lift" style.rotate="{-lift_of(look, socket, pose)}deg">
+      <g class="fidget"><LimbShape name={@limb.name}/></g>
     </g>
   </g>
 }

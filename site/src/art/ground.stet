@@ -14,16 +14,20 @@ pub const drum = Spot { x: 830.0, y: 375.0, scale: 0.85 }
 pub const patch = Spot { x: 1070.0, y: 375.0, scale: 0.85 }
 
 pub table home(who: Who) -> Spot {
-  :mossop  => Spot { x: 325.0, y: 545.0 }
-  :tansy   => Spot { x: 875.0, y: 550.0 }
+  :mossop  => Spot { x: 295.0, y: 545.0 }
+  :tansy   => Spot { x: 905.0, y: 550.0 }
   :odo     => Spot { x: 165.0, y: 700.0 }
   :brack   => Spot { x: 600.0, y: 708.0 }
   :wimple  => Spot { x: 1035.0, y: 700.0 }
   :pip     => Spot { x: 385.0, y: 712.0 }
   :nib     => Spot { x: 815.0, y: 712.0 }
-  :dumpkin => Spot { x: 110.0, y: 525.0 }
-  :fen     => Spot { x: 1090.0, y: 525.0 }
+  :dumpkin => Spot { x: 100.0, y: 515.0 }
+  :fen     => Spot { x: 1100.0, y: 515.0 }
   :tuppy   => Spot { x: 615.0, y: 385.0, scale: 0.85 }
 }
 
 pub fn Spot.transform(self) -> Text { "translate({@x} {@y}) scale({@scale})" }
+
+pub fn Spot.moved(self, right: F64, down: F64) -> Spot {
+  Spot { ..self, x: @x + right, y: @y + down }
+}

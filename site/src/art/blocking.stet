@@ -1,0 +1,77 @@
+// Where each creature stands during a scene, and what it does there.
+import ../rules/cast { Who }
+import ../rules/happening { Happening, Trade, Work }
+import ../rules/limb { rank_of }
+import ../rules/yard { Yard }
+import ./figure { Pose }
+import ./ground { Spot }
+import ./look { look_of, side_of }
+
+pub type Beat = gathering | acting | leaving
+
+pub data Scene { moment: Size, happening: Happening, beat: Beat }
+
+pub data Part { spot: Spot, pose: Pose = :resting }
+
+// Two friends who meet on the rug stand this far apart.
+const rug_gap = 190.0
+
+pub fn part_of(yard: Yard, who: Who, scene: Scene?) -> Part {
+  home = ground.home(who)
+  playing = scene else return Part { spot: home }
+  part = acted_part(yard, who, playing.happening) else return Part { spot: home }
+  match playing.beat {
+    :gathering => Part { spot: on_the_ground(part), pose: :walking }
+    :acting => part
+    :leaving => Part { spot: home, pose: :walking }
+  }
+}
+
+fn on_the_ground(part: Part) -> Spot {
+  if part.pose is :working(_, :climb) { ground.tree } else { part.spot }
+}
+
+fn acted_part(yard: Yard, who: Who, happening: Happening) -> Part? {
+  match happening {
+    :ate(eater) if eater == who => Part { spot: ground.bush.moved(-15.0, 2.0), pose: :reaching }
+    :worked(work) if work.who == who => working_part(yard, work)
+    :traded(trade) if who == trade.speaker or who == trade.listener =>
+      trading_part(yard, who, trade)
+    else => none
+  }
+}
+
+// A worker stands so that its working limb is on the side of the work.
+fn working_part(yard: Yard, work: Work) -> Part? {
+  socket = yard.troupe.places[try yard.troupe.find(work.limb)].socket
+  spot = match work.chore {
+    :dig => ground.patch.moved(-20.0 - 62.0 * side_of(socket), 8.0)
+    :drum => ground.drum.moved(-72.0 * side_of(socket), 8.0)
+    :climb => ground.tree.moved(0.0, -52.0 * F64(Int(rank_of(work.practice))))
+  }
+
+  Part { spot, pose: :working(socket, work.chore) }
+}
+
+// The limb that a trader has just been given flies in from the socket that it left.
+fn trading_part(yard: Yard, who: Who, trade: Trade) -> Part? {
+  (friend, gained, lost) = if who == trade.speaker {
+    (trade.listener, trade.taken, trade.given)
+  } else {
+    (trade.speaker, trade.given, trade.taken)
+  }
+
+  own_socket = yard.troupe.places[try yard.troupe.find(gained)].socket
+  friends_socket = yard.troupe.places[try yard.troupe.find(lost)].socket
+  (to_x, to_y) = look_of(yard, who).joint(own_socket)
+  (from_x, from_y) = look_of(yard, friend).joint(friends_socket)
+  spot = rug_place(who, friend)
+  distance = rug_place(friend, who).x - spot.x
+  Part { spot, pose: :catching(own_socket, distance + from_x - to_x, from_y - to_y) }
+}
+
+// Each takes the end of the rug that's nearer its home, so that their paths don't cross.
+fn rug_place(who: Who, friend: Who) -> Spot {
+  is_on_the_left = ground.home(who).x < ground.home(friend).x
+  ground.rug.moved(if is_on_the_left { -rug_gap / 2.0 } else { rug_gap / 2.0 }, 4.0)
+}

@@ -1,0 +1,53 @@
+// Draws what flies about during a scene. The motion is in stage.css.
+import ../rules/cast { Chore }
+import ../rules/happening { Happening, Work }
+import ./ground { Spot }
+
+pub view Effects(happening: Happening) {
+  match happening {
+    :worked(work) => <WorkEffects work={work}/>
+    :traded(trade) => <Saying text={trade.word.saying}/>
+    else => {}
+  }
+}
+
+table source_of(chore: Chore) -> Spot {
+  :dig   => ground.patch.moved(-20.0, -8.0)
+  :climb => ground.tree.moved(20.0, -200.0)
+  :drum  => ground.drum.moved(0.0, -60.0)
+}
+
+view WorkEffects(work: Work) {
+  <g class="effects" transform={source_of(work.chore).transform()}>
+    for i in 0..7 {
+      <g
+        class="speck {work.chore.name}"
+        style.--spread="{(i * 3 % 7 - 3) * 30}px"
+        style.animation-delay="{i * 130}ms"
+      >
+        match work.chore {
+          :dig => <circle class="soil lined" r={4 + i % 3}/>
+          :climb => <path class="leaves lined" d="M-9 0 q9 -12 18 0 q-9 12 -18 0Z"/>
+          :drum => <path class="note" d="M0 0 V-22 l10 5 v6 l-7 -3 V2 a7 5.5 0 1 1 -3 -4.5Z"/>
+        }
+      </g>
+    }
+    <text
+      class="gain"
+      x={if work.chore == :climb { 170 } else { 0 }}
+      y={if work.chore == :dig { -190 } else { -130 }}
+    >
+      "{work.limb.title()} +{work.points}"
+    </text>
+  </g>
+}
+
+// The words are only a translation, so they hang between the two, and come from neither mouth.
+view Saying(text: Str) {
+  <g class="effects" transform={ground.rug.moved(0.0, -232.0).transform()}>
+    <g class="saying">
+      <rect class="pale" x="-112" y="-30" width="224" height="56" rx="28"/>
+      <text y="7">"“{text}”"</text>
+    </g>
+  </g>
+}

@@ -1,0 +1,41 @@
+import test_tabs { BrowserTab, css, open_tab, wait }
+import ./helpers { drawn, listed, pick, trade }
+
+with test_tabs
+
+fn is_at(tab: BrowserTab, who: Str, place: Str) -> Bool {
+  (tab.attribute(css(".resident[data-resident={who}]"), "style") else "").contains(place)
+}
+
+test "two friends walk to the rug in their old limbs, swap there, and go home" {
+  tab = open_tab("/")
+  trade(tab, "Tansy", "Flit", "Odo", "Flop")
+  expect is_at(tab, "odo", "505px 509px") and is_at(tab, "tansy", "695px 509px")
+  expect drawn(tab, "tansy")[0] == "Flit" and tab.count(css(".in-flight")) == 0
+  wait(1s)
+  expect drawn(tab, "tansy")[0] == "Flop" and tab.count(css(".in-flight")) == 2
+  expect tab.texts(css(".saying")) == ["“There, there”"]
+  wait(4s)
+  expect is_at(tab, "odo", "165px 700px") and tab.count(css(".saying")) == 0
+}
+
+test "the limb that's drawn at work is the one that gains the practice" {
+  tab = open_tab("/")
+  pick(tab, "Odo")
+  tab.click("Flip, Left leg")
+  tab.click("Drum")
+  wait(1s)
+  expect tab.attribute(css(".at-work"), "data-limb") == "Flip"
+  expect tab.texts(css(".gain")) == ["Flip +2"]
+}
+
+test "a scene that's cut short by another, or by a reload, loses nothing" {
+  tab = open_tab("/")
+  trade(tab, "Tansy", "Flit", "Odo", "Flop")
+  tab.click("Feed")
+  expect drawn(tab, "tansy")[0] == "Flop" and tab.count(css(".picture .limb")) == 20
+  trade(tab, "Tansy", "Flop", "Wimple", "Sigh")
+  tab.reload()
+  expect drawn(tab, "tansy") == ["Sigh", "Snip", "Tiptoe", "Lanky"]
+  expect listed(tab) == drawn(tab, "tansy")
+}

@@ -1,0 +1,27 @@
+/* How creatures move while they act something out. */
+.resident { transition: translate .9s ease-in-out, scale .9s ease-in-out }
+.figure.walking .upright { animation: waddle .3s ease-in-out infinite alternate }
+.resident:has(.working) :is(.name-tag, .halo), .figure.climb .shadow { opacity: 0 }
+.picture .reaching .upright { animation: munch .45s ease-in-out infinite alternate }
+.figure .limb.at-work .fidget { animation: swing .16s ease-in-out infinite alternate; --swing: 26deg }
+.limb.in-flight { animation: fly 1.1s ease-in-out }
+.figure .limb.in-flight .fidget { animation: tumble 1.1s ease-in-out; animation-delay: 0s !important }
+
+.effects { pointer-events: none }
+.effects text { font: italic 600 28px var(--font-heading); fill: var(--ink); text-anchor: middle }
+.effects .gain { stroke: #fffaf0; stroke-width: 7; stroke-linejoin: round; paint-order: stroke; animation: pop .4s }
+.saying { animation: pop .5s }
+.note { fill: var(--ink) }
+.speck { opacity: 0; animation: rise .9s ease-out infinite }
+.speck.climb { animation: fall 1.4s ease-in infinite }
+
+@keyframes waddle { from { rotate: -5deg } to { rotate: 5deg; translate: 0 -5px } }
+@keyframes munch { to { scale: .97 1.05 } }
+@keyframes fly {
+  from { translate: var(--from-x) var(--from-y) }
+  50% { translate: calc(var(--from-x) / 2) calc(var(--from-y) / 2 - 110px + var(--from-x) / 8) }
+}
+@keyframes tumble { from { rotate: -360deg } 50% { scale: 1.4 } }
+@keyframes pop { from { scale: .3; opacity: 0 } 70% { scale: 1.08 } }
+@keyframes rise { from, 70% { opacity: 1 } to { translate: var(--spread) -105px } }
+@keyframes fall { from, 80% { opacity: 1 } to { translate: var(--spread) 200px; rotate: 200deg } }
