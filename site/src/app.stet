@@ -1,8 +1,10 @@
 import widgets/toasts
 import ./game
+import ./reading
 import ./rules/happening { time_of_day }
 import ./stage
 import ./trading
+import ./views/biography_dialog { BiographyDialog }
 import ./views/card { Card }
 import ./views/picture { Picture }
 import ./views/trade_dialog { TradeDialog }
@@ -19,6 +21,7 @@ view Page() {
       <Card/>
     </main>
     if trading.draft is some(draft) { <TradeDialog draft={draft}/> }
+    if reading.limb_id is some(id) { <BiographyDialog id={id}/> }
     <toasts.ToastList/>
   </div>
 }

@@ -2,20 +2,20 @@
 import json { Json }
 import ./anatomy { Kind }
 
-pub table Chore | verb: Str | activity: Str | past: Str {
-  dig           | "Dig"     | "digging"     | "dug"
-  climb         | "Climb"   | "climbing"    | "climbed"
-  drum          | "Drum"    | "drumming"    | "drummed"
+pub table Chore | verb: Str | activity: Str {
+  dig           | "Dig"     | "digging"
+  climb         | "Climb"   | "climbing"
+  drum          | "Drum"    | "drumming"
 }
 
 pub type Mood = cheery | calm | grumpy | glum
 
 // What a trade can say.
-pub table Word | saying: Str    | as_a: Str {
-  comfort      | "There, there" | "a comfort"
-  thanks       | "Thank you"    | "thanks"
-  sorry        | "I’m sorry"    | "an apology"
-  hello        | "Hello"        | "a hello"
+pub table Word | saying: Str {
+  comfort      | "There, there"
+  thanks       | "Thank you"
+  sorry        | "I’m sorry"
+  hello        | "Hello"
 }
 
 pub const founder_count = 5

@@ -4,6 +4,7 @@ import widgets/tabs
 import ../art/bodies { FaceIcon }
 import ../art/limbs { LimbIcon }
 import ../game
+import ../reading
 import ../rules/anatomy { Socket }
 import ../rules/cast { Chore }
 import ../rules/creature { full_belly }
@@ -88,6 +89,7 @@ view PickedLimb() {
       <Icon name={icons.arrow_left_right}/>
       "Trade it"
     </button>
+    <button on.click={reading.open(@limb.name)}><Icon name={icons.book_open}/>"Biography"</button>
   </div>
 }
 

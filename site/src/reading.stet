@@ -1,0 +1,19 @@
+// Which limb's biography is open.
+import ./game
+import ./rules/limb { Name }
+import ./rules/troupe { LimbId }
+
+var opened: Name? = none
+
+// This is none for a copy that's gone, if another tab has started a new yard.
+pub live limb_id: LimbId? = if @opened is some(name) { game.yard.troupe.find(name) } else { none }
+
+pub fn open(name: Name) { @opened = name }
+
+pub fn close() { @opened = none }
+
+// Goes to the limb that's `step` further on, and round again after the last.
+pub fn turn(step: Int) {
+  limbs = game.yard.troupe.limbs
+  open(limbs[((@limb_id else return) + step).floor_mod(limbs.size)].name)
+}

@@ -1,0 +1,40 @@
+import test_tabs { css, open_tab }
+import ./helpers { pick, trade }
+
+with test_tabs
+
+test "a biography tells what each wearer left in the limb" {
+  tab = open_tab("/")
+  pick(tab, "Odo")
+  tab.click("Drum")
+  tab.click("Drum")
+  tab.click("Dig")
+  trade(tab, "Tansy", "Flit", "Odo", "Noodle")
+  tab.click("Biography")
+  expect tab.texts(css(".whereabouts")) == ["A tentacle, now serving as Tansy’s left arm."]
+  expect tab.texts(css(".totals .skill b")) == ["1 · clumsy", "0 · untried", "4 · clumsy"]
+  expect tab.texts(css(".drops b")) == ["0", "2", "0", "4"]
+  expect tab.texts(css(".chapters h3")) == ["With Odo from day 1", "With Tansy from day 1"]
+  expect tab.texts(css(".chapters p")) == [
+    "Grew on Odo, longer ago than anyone can remember.",
+    "Practiced digging (+1) and drumming (+4). Soaked up 2 drops of calm and 4 drops of gloom.",
+    "Went from Odo to Tansy, in a trade that said “There, there.” Flit went the other way.",
+    "Still settling in.",
+  ]
+}
+
+test "biographies link to each other, and can be leafed through" {
+  tab = open_tab("/")
+  trade(tab, "Mossop", "Mitten", "Wimple", "Sigh")
+  tab.click("Biography")
+  expect tab.texts(css(".biography h2")) == ["The life of Sigh"]
+  tab.click(css(".chapters button"))
+  expect tab.texts(css(".biography h2")) == ["The life of Mitten"] and tab.is_focused("Close")
+  tab.click("Previous limb")
+  tab.click("Previous limb")
+  expect tab.texts(css(".biography h2")) == ["The life of Stomp"]
+  tab.click("Next limb")
+  expect tab.is_visible("Limb 1 of 20")
+  tab.click("Close")
+  expect tab.count(css(".biography")) == 0
+}

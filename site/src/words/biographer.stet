@@ -1,0 +1,47 @@
+// Puts a limb's chapters into sentences.
+import ../rules/biography { Chapter }
+import ../rules/cast { Chore, Mood }
+
+pub fn tell_opening(chapter: Chapter) -> Text {
+  wearer = chapter.opening.wearer.title
+  match chapter.opening.event {
+    :budded(parent, _) => "Budded on {wearer}, when {parent.title} had a baby."
+    :arrived(from, word, _) =>
+      "Went from {from.title} to {wearer}, in a trade that said “{word.saying}.”"
+    else => "Grew on {wearer}, longer ago than anyone can remember."
+  }
+}
+
+pub fn tell_stay(chapter: Chapter) -> Text {
+  lessons = Chore.all
+    .filter(chore => chapter.practice(chore) > 0)
+    .map(chore => "{chore.activity} (+{chapter.practice(chore)})")
+  moods = Mood.all
+    .filter(mood => chapter.drops(mood) > 0)
+    .map(mood => "{chapter.drops(mood).with_noun("drop", "drops")} of {essence(mood)}")
+
+  var sentences = List<Text>()
+  if not lessons.is_empty() { sentences.push("Practiced {listing(lessons)}.") }
+  if not moods.is_empty() { sentences.push("Soaked up {listing(moods)}.") }
+  if sentences.is_empty() { "Still settling in." } else { sentences.join(" ") }
+}
+
+pub table essence(mood: Mood) -> Str {
+  :cheery => "cheer"
+  :calm   => "calm"
+  :grumpy => "temper"
+  :glum   => "gloom"
+}
+
+pub table habit(mood: Mood) -> Str {
+  :cheery => "It waves at everything."
+  :calm   => "It sways, even when there’s no wind."
+  :grumpy => "It twitches, and means it."
+  :glum   => "It droops, and would rather not discuss it."
+}
+
+// Joins words as in "a, b and c".
+fn listing(words: [Text]) -> Text {
+  if words.size < 2 { return words.join("") }
+  "{words[..words.size - 1].join(", ")} and {words[words.size - 1]}"
+}
