@@ -7,12 +7,15 @@
 .care-panel { display: grid; gap: .7rem; padding: .7rem 1rem 1rem }
 .care-panel > header { display: flex; align-items: center; gap: .5rem }
 .care-panel > header h2 { font-size: 1.5rem }
-.care-panel > header small { margin-inline-start: auto; color: var(--muted-foreground) }
+.care-panel > header small { display: grid; margin-inline-start: auto; line-height: 1.15; text-align: end; color: var(--muted-foreground) }
 
-.needs { display: grid; grid-template-columns: 1fr 1fr; gap: 1rem }
+.needs { display: grid; grid-template-columns: 1fr 1fr; gap: .3rem 1rem }
 .need { display: flex; align-items: center; gap: .5rem }
 .need button { flex: 1; padding-inline: .4rem }
 .belly { --filled: #d63e6c }
+.hearts { --filled: #dd4360; --pip: 17px }
+.hearts.pips i { border-radius: 0; clip-path: path("M8.5 16 C-7 6 3 -4 8.5 4 C14 -4 24 6 8.5 16Z") }
+.budding { grid-column: span 2; color: var(--muted-foreground); font-size: .78rem }
 
 .outfit { display: grid; grid-template-columns: repeat(4, 1fr); gap: .35rem }
 .tile {

@@ -6,6 +6,7 @@
 .figure .limb.at-work .fidget { animation: swing .16s ease-in-out infinite alternate; --swing: 26deg }
 .limb.in-flight { animation: fly 1.1s ease-in-out }
 .figure .limb.in-flight .fidget { animation: tumble 1.1s ease-in-out; animation-delay: 0s !important }
+.figure.sprouting { animation: sprout 1.4s cubic-bezier(.3, 1.4, .5, 1) }
 
 .effects { pointer-events: none }
 .effects text { font: italic 600 28px var(--font-heading); fill: var(--ink); text-anchor: middle }
@@ -13,7 +14,7 @@
 .saying { animation: pop .5s }
 .note { fill: var(--ink) }
 .speck { opacity: 0; animation: rise .9s ease-out infinite }
-.speck.climb { animation: fall 1.4s ease-in infinite }
+.speck.falling { animation: fall 1.4s ease-in infinite }
 
 @keyframes waddle { from { rotate: -5deg } to { rotate: 5deg; translate: 0 -5px } }
 @keyframes munch { to { scale: .97 1.05 } }
@@ -22,6 +23,7 @@
   50% { translate: calc(var(--from-x) / 2) calc(var(--from-y) / 2 - 110px + var(--from-x) / 8) }
 }
 @keyframes tumble { from { rotate: -360deg } 50% { scale: 1.4 } }
+@keyframes sprout { from { translate: -190px -130px; scale: .05 } 45% { translate: -160px -170px; scale: .55 } }
 @keyframes pop { from { scale: .3; opacity: 0 } 70% { scale: 1.08 } }
 @keyframes rise { from, 70% { opacity: 1 } to { translate: var(--spread) -105px } }
 @keyframes fall { from, 80% { opacity: 1 } to { translate: var(--spread) 200px; rotate: 200deg } }

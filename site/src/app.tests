@@ -1,5 +1,7 @@
-import test_tabs { css, open_tab }
-import ./helpers { caption, drawn, listed, pick, pick_limb, pips, skills, trade }
+import test_tabs { css, open_tab, wait }
+import ./helpers {
+  caption, drawn, fill_tansys_hearts, listed, pick, pick_limb, pips, skills, trade,
+}
 
 with test_tabs
 
@@ -63,4 +65,24 @@ test "practice stays in the limb that did the work, and goes where it goes" {
     "3 lessons of +1 left with Wimple",
     "3 lessons of +2 left with Wimple",
   ]
+}
+
+test "a baby buds with copies of the borrowed limbs, and of their practice" {
+  tab = open_tab("/")
+  expect tab.is_disabled("Bud") and pips(tab, "hearts") == 1
+  fill_tansys_hearts(tab)
+  expect pips(tab, "hearts") == 3
+  tab.click("Climb")
+  tab.click("Bud")
+  expect pips(tab, "hearts") == 0 and tab.is_disabled("Bud")
+  expect listed(tab) == ["Flop", "Snip", "Tiptoe", "Lanky"] and skills(tab)[1] == "2 · clumsy"
+
+  wait(5s)
+  pick(tab, "Pip")
+  expect listed(tab) == ["Flop II", "Snip II", "Tiptoe II", "Lanky II"]
+  expect drawn(tab, "pip") == listed(tab) and skills(tab)[1] == "2 · clumsy"
+  expect tab.is_visible("Budded from Tansy")
+  tab.click("Biography")
+  expect tab.count(css(".chapters li")) == 5 and tab.count(css(".chapters .inherited")) == 4
+  expect tab.is_visible("Budded on Pip, when Tansy had a baby. It’s a copy of Flop.")
 }

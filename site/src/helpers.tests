@@ -36,3 +36,10 @@ pub fn trade(tab: BrowserTab, speaker: Str, given: Str, listener: Str, taken: St
 
 // The picked limb's practice in digging, climbing and drumming.
 pub fn skills(tab: BrowserTab) -> List<Text> { tab.texts(css(".chores .skill b")) }
+
+// Tansy earns two hearts by comforting Odo twice, and ends up wearing Flop.
+pub fn fill_tansys_hearts(tab: BrowserTab) {
+  trade(tab, "Tansy", "Flit", "Odo", "Flop")
+  trade(tab, "Tansy", "Flop", "Odo", "Flit")
+  trade(tab, "Tansy", "Flit", "Odo", "Flop")
+}

@@ -16,7 +16,21 @@ pub data Part { spot: Spot, pose: Pose = :resting }
 // Two friends who meet on the rug stand this far apart.
 const rug_gap = 190.0
 
+const baby_scale = 0.62
+
 pub fn part_of(yard: Yard, who: Who, scene: Scene?) -> Part {
+  var part = grown_part(yard, who, scene)
+  if yard.is_baby(who) {
+    part.spot.scale *= baby_scale
+
+    // The rules go by limbs and not by size, so a baby jumps for the berries.
+    if part.pose == :reaching { part.spot = part.spot.moved(0.0, -45.0) }
+  }
+
+  part
+}
+
+fn grown_part(yard: Yard, who: Who, scene: Scene?) -> Part {
   home = ground.home(who)
   playing = scene else return Part { spot: home }
   part = acted_part(yard, who, playing.happening) else return Part { spot: home }
@@ -37,6 +51,8 @@ fn acted_part(yard: Yard, who: Who, happening: Happening) -> Part? {
     :worked(work) if work.who == who => working_part(yard, work)
     :traded(trade) if who == trade.speaker or who == trade.listener =>
       trading_part(yard, who, trade)
+    :budded(parent, _) if parent == who => Part { spot: ground.rug.moved(-50.0, 4.0) }
+    :budded(_, baby) if baby == who => Part { spot: ground.rug.moved(95.0, 8.0), pose: :sprouting }
     else => none
   }
 }

@@ -7,6 +7,7 @@ pub view Effects(happening: Happening) {
   match happening {
     :worked(work) => <WorkEffects work={work}/>
     :traded(trade) => <Saying text={trade.word.saying}/>
+    :budded(_, _) => <Confetti/>
     else => {}
   }
 }
@@ -20,17 +21,13 @@ table source_of(chore: Chore) -> Spot {
 view WorkEffects(work: Work) {
   <g class="effects" transform={source_of(work.chore).transform()}>
     for i in 0..7 {
-      <g
-        class="speck {work.chore.name}"
-        style.--spread="{(i * 3 % 7 - 3) * 30}px"
-        style.animation-delay="{i * 130}ms"
-      >
+      <Speck index={i} is_falling={work.chore == :climb}>
         match work.chore {
           :dig => <circle class="soil lined" r={4 + i % 3}/>
           :climb => <path class="leaves lined" d="M-9 0 q9 -12 18 0 q-9 12 -18 0Z"/>
           :drum => <path class="note" d="M0 0 V-22 l10 5 v6 l-7 -3 V2 a7 5.5 0 1 1 -3 -4.5Z"/>
         }
-      </g>
+      </Speck>
     }
     <text
       class="gain"
@@ -49,5 +46,25 @@ view Saying(text: Str) {
       <rect class="pale" x="-112" y="-30" width="224" height="56" rx="28"/>
       <text y="7">"“{text}”"</text>
     </g>
+  </g>
+}
+
+view Confetti() {
+  <g class="effects" transform={ground.rug.moved(60.0, -120.0).transform()}>
+    for i in 0..7 {
+      <Speck index={i}><path class="berry" d="M0 9 C-19 -3 -7 -15 0 -6 C7 -15 19 -3 0 9Z"/></Speck>
+    }
+  </g>
+}
+
+// One of seven things that fan out in turn.
+view Speck(index: Int, is_falling: Bool = false, children: view()) {
+  <g
+    class="speck"
+    class.falling={is_falling}
+    style.--spread="{(index * 3 % 7 - 3) * 30}px"
+    style.animation-delay="{index * 130}ms"
+  >
+    children()
   </g>
 }

@@ -12,6 +12,7 @@ pub type Pose =
   | resting
   | walking
   | reaching
+  | sprouting
   | working(socket: Socket, chore: Chore)
   | catching(socket: Socket, right: F64, down: F64)
 
@@ -48,6 +49,7 @@ pub view Figure(look: Look, pose: Pose = :resting, on.limb: LimbId) {
     class="figure"
     class.walking={pose is :walking}
     class.reaching={pose is :reaching}
+    class.sprouting={pose is :sprouting}
     class.working={pose is :working(_, _)}
     class.climb={pose is :working(_, :climb)}
     data-who={look.who.name}

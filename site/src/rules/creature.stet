@@ -12,7 +12,15 @@ pub type Shape = mound | pear | dome | block | drop
 
 pub Shape is Json
 
-pub data Creature is Json { shape: Shape, mood: Mood, belly: Belly, hearts: Hearts = 0 }
+pub data Birth is Json { parent: Who, moment: Size }
+
+pub data Creature is Json {
+  shape: Shape,
+  mood: Mood,
+  belly: Belly,
+  hearts: Hearts = 0,
+  birth: Birth? = none,  // This is none for a founder.
+}
 
 // A meal puts a creature back in its usual mood, but gloom takes a friend to lift.
 pub fn Creature.eat(edit self, who: Who) {

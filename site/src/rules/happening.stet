@@ -30,7 +30,7 @@ pub data Work is Json {
   aside: Aside? = none,
 }
 
-pub type Happening = ate(Who) | traded(Trade) | worked(Work)
+pub type Happening = ate(Who) | traded(Trade) | worked(Work) | budded(parent: Who, baby: Who)
 
 pub Happening is Json
 

@@ -4,7 +4,7 @@ import ./cast { Chore, Who }
 import ./troupe { LimbId }
 import ./yard { Yard }
 
-pub type Move = feed(Who) | work(LimbId, Chore) | trade(given: LimbId, taken: LimbId)
+pub type Move = feed(Who) | work(LimbId, Chore) | trade(given: LimbId, taken: LimbId) | bud(Who)
 
 // The move names a baby or a limb that isn't here, as when another tab has started a new yard.
 pub data NotHere {}
@@ -15,6 +15,7 @@ pub fn play(edit yard: Yard, move: Move, luck: u32) {
   var dice = random.new(luck)
   match move {
     :feed(who) => yard.feed(who)
+    :bud(who) => yard.bud(who)
     :work(id, chore) => yard.work(id, chore, bystander(yard, yard.troupe.wearer(id), edit dice))
     :trade(given, taken) => yard.trade(given, taken)
   }
@@ -28,7 +29,7 @@ fn bystander(yard: Yard, worker: Who, edit dice: Rng) -> Who? {
 
 fn is_all_here(yard: Yard, move: Move) -> Bool {
   match move {
-    :feed(who) => yard.troupe.has(who)
+    :feed(who) | :bud(who) => yard.troupe.has(who)
     :work(id, _) => id < yard.troupe.limbs.size
     :trade(given, taken) => max(given, taken) < yard.troupe.limbs.size
   }

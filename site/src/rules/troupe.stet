@@ -178,7 +178,7 @@ pub fn Troupe.bud(edit self, parent: Who, day: Int) -> Who {
   baby
 }
 
-spec fn is_copy(original: Limb, other: Limb) -> Bool {
+pub spec fn is_copy(original: Limb, other: Limb) -> Bool {
   other.kind() == original.kind()
     and (every chore: Chore { other.practice(chore) == original.practice(chore) })
     and (every mood: Mood { other.drops(mood) == original.drops(mood) })

@@ -1,12 +1,13 @@
 // The whole game: the creatures, what they wear, and what they have yet to say to each other.
 import json { Json }
 import ./cast { Chore, Who, Word }
-import ./creature { Creature, full_belly }
+import ./creature { Birth, Creature, full_belly, hearts_to_bud }
 import ./happening { Aside, Happening, Note, Trade, Work, day_of, moments_per_day }
 import ./limb { Rank }
-import ./troupe { LimbId, Swap, Troupe, is_continued, lesson_points }
+import ./troupe { LimbId, Swap, Troupe, is_continued, is_copy, lesson_points }
 
 const diary_length = 60
+const childhood = 2 * moments_per_day
 
 // Thanks or an apology that one creature owes another.
 pub data Debt is Json { from: Who, to: Who, word: Word }
@@ -25,7 +26,7 @@ pub type Yard {
 
 pub Yard is Json
 
-pub type Refusal = not_hungry | too_hungry | no_lessons_left
+pub type Refusal = not_hungry | too_hungry | no_lessons_left | no_room | too_young | too_few_hearts
 
 spec fn keeps_every_limb(was: Troupe, now: Troupe) -> Bool {
   was.limbs.size <= now.limbs.size
@@ -182,6 +183,39 @@ fn Yard.hear(edit self, trade: Trade) {
     @creatures[Int(trade.speaker)].take_to_heart()
     @creatures[Int(trade.listener)].take_to_heart()
   }
+}
+
+pub fn Yard.is_baby(self, who: Who) -> Bool {
+  @creature(who).birth is some(birth) and @moment - birth.moment < childhood
+}
+
+// Returns why this creature can't bud now, or none if it can.
+pub fn Yard.bar_to_budding(self, who: Who) -> Refusal? {
+  if not @troupe.has_room() { return :no_room }
+  if @is_baby(who) { return :too_young }
+  if @creature(who).hearts < hearts_to_bud { return :too_few_hearts }
+  none
+}
+
+pub fn Yard.bud(edit self, parent: Who) {
+  require @troupe.has(parent)
+  claim if fails { identical(self, old self) }
+  claim (old @troupe.limbs).is_prefix_of(@troupe.limbs)
+  claim if succeeds {
+    @creatures.size == old @creatures.size + 1
+      and every socket, id in @troupe.outfits[@creatures.size - 1] {
+        is_copy(@troupe.limbs[@troupe.outfits[Int(parent)][socket]], @troupe.limbs[id])
+      }
+  }
+
+  if @bar_to_budding(parent) is some(refusal) { fail refusal }
+
+  (day, shape) = (@day(), @creature(parent).shape)
+  birth = Birth { parent, moment: @moment }
+  baby = @troupe.bud(parent, day)
+  @creatures.push(Creature { shape, mood: baby.temperament, belly: 2, birth })
+  @creatures[Int(parent)].hearts = 0
+  @record(:budded(parent, baby))
 }
 
 // Writes the diary and moves the clock on. Everyone wakes a little hungrier.

@@ -88,3 +88,44 @@ test "a grumpy limb bothers a bystander however skilled it is" {
   yard.work(id(:pinch), :dig, :tansy)
   expect yard.word_for(:mossop, :tansy) == :sorry
 }
+
+// Tansy comforts Odo, brings the gloom back with a glum limb, and comforts Odo again.
+fn with_tansy_ready() -> Yard {
+  var yard = Yard()
+  yard.trade(id(:flit), id(:flop))
+  yard.trade(id(:flop), id(:flit))
+  yard.trade(id(:flit), id(:flop))
+  yard
+}
+
+test "budding takes three hearts, and uses them up" {
+  var yard = with_tansy_ready()
+  expect yard.bud(:odo) fails :too_few_hearts
+  yard.bud(:tansy)
+  expect hearts(yard) == [1, 0, 2, 0, 1, 0] and yard.creature(:pip).shape == :pear
+  expect yard.bud(:tansy) fails :too_few_hearts
+}
+
+test "a baby can't bud for two days" {
+  var yard = with_tansy_ready()
+  yard.bud(:tansy)
+  yard.creatures[Int(Who.pip)].hearts = 3
+  for _ in 0..31 {
+    expect yard.bud(:pip) fails :too_young
+    yard.trade(id(:stomp), id(:welly))
+  }
+
+  yard.bud(:pip)
+}
+
+test "the yard has room for ten" {
+  var yard = Yard()
+  for _ in 0..5 {
+    yard.creatures[0].hearts = 3
+    yard.bud(:mossop)
+  }
+
+  yard.creatures[0].hearts = 3
+  expect yard.bud(:mossop) fails :no_room
+  expect yard.creatures.size == 10 and yard.troupe.limbs.size == 40
+}

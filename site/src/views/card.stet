@@ -7,7 +7,7 @@ import ../game
 import ../reading
 import ../rules/anatomy { Socket }
 import ../rules/cast { Chore }
-import ../rules/creature { full_belly }
+import ../rules/creature { full_belly, hearts_to_bud }
 import ../trading
 import ../words/advice
 import ./marks { MoodBadge, Pips, Skill, chore_icon }
@@ -37,11 +37,15 @@ pub view Card() {
 
 view Portrait() {
   live creature = game.yard.creature(game.who)
+  live can_bud = game.yard.bar_to_budding(game.who) is none
 
   <header>
     <h2>{game.who.title}</h2>
     <MoodBadge mood={@creature.mood}/>
-    <small>"Has a knack for {game.who.knack.activity}"</small>
+    <small>
+      if @creature.birth is some(birth) { <span>"Budded from {birth.parent.title}"</span> }
+      <span>"Has a knack for {game.who.knack.activity}"</span>
+    </small>
   </header>
   <div class="needs">
     <div class="need">
@@ -51,6 +55,14 @@ view Portrait() {
         if @creature.belly == full_belly { "Full" } else { "Feed" }
       </button>
     </div>
+    <div class="need">
+      <Pips class="hearts" label="Hearts" count={@creature.hearts} most={hearts_to_bud}/>
+      <button class.primary={@can_bud} disabled={not @can_bud} on.click={game.play(:bud(game.who))}>
+        <Icon name={icons.sprout}/>
+        "Bud"
+      </button>
+    </div>
+    <small class="budding">{advice.budding(game.yard, game.who)}</small>
   </div>
 }
 

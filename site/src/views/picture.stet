@@ -44,6 +44,6 @@ view Resident(yard: Yard, who: Who) {
   >
     <ellipse class="halo" rx="60" ry="13"/>
     <Figure look={look_of(yard, who)} pose={@part.pose} on.limb={game.pick_limb(value)}/>
-    <text class="name-tag" y="35">{who.title}</text>
+    <text class="name-tag" y="35" style.scale={1.0 / @part.spot.scale}>{who.title}</text>
   </g>
 }

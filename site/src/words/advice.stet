@@ -1,6 +1,6 @@
 // Sentences that tell the player what a choice would lead to.
 import ../rules/anatomy { Build, berry_height }
-import ../rules/cast { Chore }
+import ../rules/cast { Chore, Who }
 import ../rules/troupe { LimbId, lesson_points }
 import ../rules/yard { Yard }
 
@@ -51,5 +51,14 @@ pub fn next_lesson(yard: Yard, id: LimbId, chore: Chore) -> Text {
     some(_) => "{who.title} is too hungry to work"
     none =>
       "{left.with_noun("lesson", "lessons")} of +{lesson_points(who, chore)} left with {who.title}"
+  }
+}
+
+pub fn budding(yard: Yard, who: Who) -> Text {
+  match yard.bar_to_budding(who) {
+    some(:no_room) => "The yard is full, so there’s no room for another baby."
+    some(:too_young) => "{who.title} is still a baby, and too young to bud."
+    some(_) => "Comfort, thanks and apologies earn hearts. Three make a baby."
+    none => "A baby will have copies of the limbs that {who.title} wears now."
   }
 }

@@ -7,6 +7,9 @@ pub fn tell(happening: Happening) -> Text {
   match happening {
     :ate(who) => "{who.title} stretches up to the berries, and eats until full."
     :worked(work) => tell_work(work)
+    :budded(parent, baby) =>
+      "{parent.title} buds! Little {baby.title} has copies of all four limbs, "
+        + "with everything that they know and feel."
     :traded(trade) => "{tell_exchange(trade)} {tell_answer(trade)}"
   }
 }
