@@ -18,8 +18,8 @@
 html, body { background: #f6ecd8 }
 p { margin: 0 }
 h1, h2, h3 { margin: 0; color: var(--ink); font-family: var(--font-heading) }
-button:not(.plain, .primary, .ghost, .link, [role=tab]) { background: #f1e2c2 }
-button:not(.plain, .primary, .ghost, .link, [role=tab], :disabled):hover { background: #e9d4a6 }
+:is(.care-panel, dialog footer) button:not(.plain, .primary) { background: #f1e2c2 }
+:is(.care-panel, dialog footer) button:not(.plain, .primary, :disabled):hover { background: #e9d4a6 }
 .page { max-width: 88rem; margin: auto; padding: 0 1.25rem 3rem; color: var(--ink); background: none }
 
 .masthead { display: flex; flex-wrap: wrap; align-items: center; gap: .25rem 1rem; padding: .7rem 0 }
@@ -28,9 +28,14 @@ button:not(.plain, .primary, .ghost, .link, [role=tab], :disabled):hover { backg
 
 main { display: grid; grid-template-columns: minmax(0, 1fr) 23.5rem; gap: 1.1rem; align-items: start }
 .stage, .care { border: 2px solid var(--ink); border-radius: 16px; background: var(--paper); overflow: hidden }
-.stage { margin: 0 }
-.stage figcaption { border-top: 2px solid var(--ink); padding: .6rem 1.1rem; color: var(--ink) }
+.narration { border-top: 2px solid var(--ink); padding: .6rem 1.1rem; color: var(--ink) }
 .caption { display: grid; align-items: center; min-height: 2.7em; font: 1.12rem/1.35 var(--font-heading) }
+
+.minds { display: flex; flex-wrap: wrap; align-items: center; gap: .4rem; min-height: 3.3rem; padding: .55rem 1.1rem; background: #f9efd9; outline: none }
+.minds h2 { margin-inline-end: .3rem; font-size: 1rem }
+.minds p { color: var(--muted-foreground) }
+.stage .minds button { border: 1.5px solid var(--ink); border-radius: 2rem; background: color-mix(in srgb, var(--dye) 35%, white) }
+.stage .minds button:hover { background: color-mix(in srgb, var(--dye) 60%, white) }
 
 .mood { padding: .05rem .55rem; border-radius: 1rem; background: var(--mood); font-size: .82rem; font-weight: 600 }
 .mood-cheery { --mood: #ffdf7e }

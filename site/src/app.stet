@@ -6,6 +6,7 @@ import ./stage
 import ./trading
 import ./views/biography_dialog { BiographyDialog }
 import ./views/card { Card }
+import ./views/minds { Minds }
 import ./views/picture { Picture }
 import ./views/trade_dialog { TradeDialog }
 import ./words/narrator
@@ -14,10 +15,11 @@ view Page() {
   <div class="light page">
     <Masthead/>
     <main>
-      <figure class="stage">
+      <div class="stage">
         <Picture yard={stage.yard}/>
         <Caption/>
-      </figure>
+        <Minds/>
+      </div>
       <Card/>
     </main>
     if trading.draft is some(draft) { <TradeDialog draft={draft}/> }
@@ -34,7 +36,7 @@ view Masthead() {
 }
 
 view Caption() {
-  <figcaption>
+  <div class="narration">
     <p role="status" class="caption">
       if game.yard.diary.last() is some(note) {
         {narrator.tell(note.happening)}
@@ -42,5 +44,5 @@ view Caption() {
         "Five odd creatures live here. Their only way of saying anything is to swap a limb."
       }
     </p>
-  </figcaption>
+  </div>
 }

@@ -86,3 +86,21 @@ test "a baby buds with copies of the borrowed limbs, and of their practice" {
   expect tab.count(css(".chapters li")) == 5 and tab.count(css(".chapters .inherited")) == 4
   expect tab.is_visible("Budded on Pip, when Tansy had a baby. It’s a copy of Flop.")
 }
+
+test "each wish has a button that sees to it, and goes once it's met" {
+  tab = open_tab("/")
+  expect tab.texts(css(".minds button"))
+    == ["Help Tansy comfort Odo", "Help Brack apologize to Wimple", "Feed Tansy"]
+  expect tab.count(css("[data-resident=odo] .gloom")) == 1 and tab.count(css(".thought")) == 2
+  tab.click("Feed Tansy")
+  tab.click("Help Brack apologize to Wimple")
+  expect tab.texts(css(".trade h2")) == ["“I’m sorry,” Brack would say to Wimple"]
+  tab.click("Clip")
+  tab.click("Stomp")
+  tab.click("Swap")
+  trade(tab, "Tansy", "Flit", "Odo", "Flop")
+  wait(5s)
+  expect tab.count(css(".minds button")) + tab.count(css(".gloom")) + tab.count(css(".thought"))
+    == 0
+  expect tab.is_visible("Nothing at all. It’s a good moment to teach a chore.")
+}

@@ -68,3 +68,13 @@ view Speck(index: Int, is_falling: Bool = false, children: view()) {
     children()
   </g>
 }
+
+pub view RainCloud() {
+  <g class="gloom">
+    <path class="rain" d="M-16 4 v26 M-2 -1 v26 M13 6 v22"/>
+    <path
+      class="lined"
+      d="M-24 2 a11 11 0 0 1 1 -22 a16 16 0 0 1 29 -5 a12 12 0 0 1 18 9 a9 9 0 0 1 0 18Z"
+    />
+  </g>
+}

@@ -195,3 +195,15 @@ pub proof fn has_exactly_one_wearer(troupe: Troupe, id: LimbId) {
   claim troupe.has(troupe.wearer(id))
   claim every body, outfit in troupe.outfits { outfit.has(id) == (body == Int(troupe.wearer(id))) }
 }
+
+// The rule about food could have left two creatures with no trade to make, and so with no way to
+// speak. It never does, since each can always spare its weaker arm.
+pub proof fn can_always_speak(troupe: Troupe, speaker: Who, listener: Who) {
+  require troupe.has(speaker) and troupe.has(listener) and speaker != listener
+  claim troupe.objection(weaker_arm(troupe, speaker), weaker_arm(troupe, listener)) is none
+}
+
+fn weaker_arm(troupe: Troupe, who: Who) -> LimbId {
+  build = troupe.build(who)
+  troupe.outfit(who)[if build[0].as_arm() <= build[1].as_arm() { 0 } else { 1 }]
+}

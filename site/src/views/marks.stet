@@ -2,6 +2,7 @@
 import icons
 import ../rules/cast { Chore, Mood }
 import ../rules/limb { Rank, rank_of }
+import ../rules/wishes { Wish }
 
 pub view MoodBadge(mood: Mood) {
   <span class="mood mood-{mood.name}">{mood.name}</span>
@@ -29,5 +30,15 @@ pub fn chore_icon(chore: Chore) -> icons.Drawing {
     :dig => icons.shovel
     :climb => icons.tree_deciduous
     :drum => icons.drum
+  }
+}
+
+pub fn wish_icon(wish: Wish) -> icons.Drawing {
+  match wish {
+    :say(_, _, :comfort) => icons.umbrella
+    :say(_, _, :sorry) => icons.bandage
+    :say(_, _, _) => icons.gift
+    :eat(_) => icons.cherry
+    :bud(_) => icons.sprout
   }
 }

@@ -1,7 +1,8 @@
 // The picture of the yard, with everyone in it. Whatever can be picked here with a pointer can
 // also be picked on the card with the keys.
+import icons { Icon }
 import ../art/blocking { part_of }
-import ../art/effects { Effects }
+import ../art/effects { Effects, RainCloud }
 import ../art/figure { Figure }
 import ../art/ground
 import ../art/look { look_of }
@@ -9,10 +10,14 @@ import ../art/scenery { Scenery }
 import ../game
 import ../rules/cast { Who }
 import ../rules/happening { time_of_day }
+import ../rules/wishes { Wish }
 import ../rules/yard { Yard }
 import ../stage
+import ./marks { wish_icon }
 
 pub view Picture(yard: Yard) {
+  live on_their_minds = wishes.wishes(yard)
+
   <svg
     class="picture {time_of_day(yard.moment).name}"
     viewBox="0 0 {ground.width} {ground.height}"
@@ -21,7 +26,11 @@ pub view Picture(yard: Yard) {
   >
     <Scenery/>
     for who in yard.troupe.everyone().sorted_by(who => ground.home(who).y) {
-      <Resident yard={yard} who={who}/>
+      <Resident
+        yard={yard}
+        who={who}
+        wish={@on_their_minds.first_where(wish => wish.owner() == who)}
+      />
     }
     if stage.scene is some(scene) and scene.beat == :acting {
       <Effects key={scene.moment} happening={scene.happening}/>
@@ -29,7 +38,9 @@ pub view Picture(yard: Yard) {
   </svg>
 }
 
-view Resident(yard: Yard, who: Who) {
+view Resident(yard: Yard, who: Who, wish: Wish?) {
+  live look = look_of(yard, who)
+  live crown = -112.0 - @look.hip_height()
   live part = part_of(yard, who, stage.scene)
 
   <g
@@ -43,7 +54,14 @@ view Resident(yard: Yard, who: Who) {
     style.--offbeat="{-730 * Int(who)}ms"
   >
     <ellipse class="halo" rx="60" ry="13"/>
-    <Figure look={look_of(yard, who)} pose={@part.pose} on.limb={game.pick_limb(value)}/>
+    <Figure look={@look} pose={@part.pose} on.limb={game.pick_limb(value)}/>
+    if yard.creature(who).mood == :glum { <g transform="translate(0 {@crown})"><RainCloud/></g> }
+    if @part.pose == :resting and wish is some(thought) {
+      <g class="thought" transform="translate(58 {@crown + 8.0})">
+        <path class="pale" d="M-19 30 a3 3 0 1 0 .1 0 M0 -21 a21 21 0 1 0 .1 0"/>
+        <svg x="-13" y="-13" width="26" height="26"><Icon name={wish_icon(thought)}/></svg>
+      </g>
+    }
     <text class="name-tag" y="35" style.scale={1.0 / @part.spot.scale}>{who.title}</text>
   </g>
 }

@@ -1,7 +1,8 @@
 // Sentences that tell the player what a choice would lead to.
 import ../rules/anatomy { Build, berry_height }
-import ../rules/cast { Chore, Who }
+import ../rules/cast { Chore, Who, Word }
 import ../rules/troupe { LimbId, lesson_points }
+import ../rules/wishes { Wish }
 import ../rules/yard { Yard }
 
 pub fn reach_sum(build: Build) -> Text {
@@ -58,7 +59,22 @@ pub fn budding(yard: Yard, who: Who) -> Text {
   match yard.bar_to_budding(who) {
     some(:no_room) => "The yard is full, so there’s no room for another baby."
     some(:too_young) => "{who.title} is still a baby, and too young to bud."
-    some(_) => "Comfort, thanks and apologies earn hearts. Three make a baby."
-    none => "A baby will have copies of the limbs that {who.title} wears now."
+    some(_) => "Kind trades earn hearts, and three make a baby."
+    none => "A baby will have copies of these four limbs."
   }
+}
+
+pub fn tell_wish(wish: Wish) -> Text {
+  match wish {
+    :say(speaker, listener, word) => "Help {speaker.title} {verb_for(word)} {listener.title}"
+    :eat(who) => "Feed {who.title}"
+    :bud(who) => "Let {who.title} bud"
+  }
+}
+
+table verb_for(word: Word) -> Str {
+  :comfort => "comfort"
+  :thanks  => "thank"
+  :sorry   => "apologize to"
+  :hello   => "greet"
 }
