@@ -1,7 +1,8 @@
 // Where each creature stands during a scene, and what it does there.
+import ../rules/anatomy { Socket }
 import ../rules/cast { Who }
 import ../rules/happening { Happening, Trade, Work }
-import ../rules/limb { rank_of }
+import ../rules/limb { Name, rank_of }
 import ../rules/yard { Yard }
 import ./figure { Pose }
 import ./ground { Spot }
@@ -53,13 +54,28 @@ fn acted_part(yard: Yard, who: Who, happening: Happening) -> Part? {
       trading_part(yard, who, trade)
     :budded(parent, _) if parent == who => Part { spot: ground.rug.moved(-50.0, 4.0) }
     :budded(_, baby) if baby == who => Part { spot: ground.rug.moved(95.0, 8.0), pose: :sprouting }
+    :befell(:tripped(mover, other) | :shared(mover, other)) if mover == who => beside(other, who)
+    :befell(:swayed(wearer, limb, _)) if wearer == who => stirred_part(yard, who, limb)
     else => none
   }
 }
 
+fn beside(host: Who, visitor: Who) -> Part {
+  home = ground.home(host)
+  Part { spot: home.moved(if ground.home(visitor).x < home.x { -115.0 } else { 115.0 }, 0.0) }
+}
+
+fn stirred_part(yard: Yard, who: Who, limb: Name) -> Part? {
+  Part { spot: ground.home(who), pose: :stirred(try socket_of(yard, limb)) }
+}
+
+fn socket_of(yard: Yard, limb: Name) -> Socket? {
+  yard.troupe.places[try yard.troupe.find(limb)].socket
+}
+
 // A worker stands so that its working limb is on the side of the work.
 fn working_part(yard: Yard, work: Work) -> Part? {
-  socket = yard.troupe.places[try yard.troupe.find(work.limb)].socket
+  socket = try socket_of(yard, work.limb)
   spot = match work.chore {
     :dig => ground.patch.moved(-20.0 - 62.0 * side_of(socket), 8.0)
     :drum => ground.drum.moved(-72.0 * side_of(socket), 8.0)
@@ -77,8 +93,8 @@ fn trading_part(yard: Yard, who: Who, trade: Trade) -> Part? {
     (trade.speaker, trade.given, trade.taken)
   }
 
-  own_socket = yard.troupe.places[try yard.troupe.find(gained)].socket
-  friends_socket = yard.troupe.places[try yard.troupe.find(lost)].socket
+  own_socket = try socket_of(yard, gained)
+  friends_socket = try socket_of(yard, lost)
   (to_x, to_y) = look_of(yard, who).joint(own_socket)
   (from_x, from_y) = look_of(yard, friend).joint(friends_socket)
   spot = rug_place(who, friend)

@@ -1,5 +1,5 @@
 // Draws what flies about during a scene. The motion is in stage.css.
-import ../rules/cast { Chore }
+import ../rules/cast { Chore, Who }
 import ../rules/happening { Happening, Work }
 import ./ground { Spot }
 
@@ -8,6 +8,8 @@ pub view Effects(happening: Happening) {
     :worked(work) => <WorkEffects work={work}/>
     :traded(trade) => <Saying text={trade.word.saying}/>
     :budded(_, _) => <Confetti/>
+    :befell(:tripped(_, other)) => <Noise who={other} text="squash"/>
+    :befell(:shared(_, to)) => <Noise who={to} text="munch, munch"/>
     else => {}
   }
 }
@@ -46,6 +48,12 @@ view Saying(text: Str) {
       <rect class="pale" x="-112" y="-30" width="224" height="56" rx="28"/>
       <text y="7">"“{text}”"</text>
     </g>
+  </g>
+}
+
+view Noise(who: Who, text: Str) {
+  <g class="effects" transform={ground.home(who).moved(0.0, -185.0).transform()}>
+    <text class="gain">{text}</text>
   </g>
 }
 

@@ -13,6 +13,7 @@ pub type Pose =
   | walking
   | reaching
   | sprouting
+  | stirred(socket: Socket)
   | working(socket: Socket, chore: Chore)
   | catching(socket: Socket, right: F64, down: F64)
 
@@ -77,7 +78,7 @@ view WornLimb(look: Look, socket: Socket, pose: Pose, on.limb: LimbId) {
   <g
     class="limb feels-{@limb.mood.name}"
     class.arm={socket.is_arm}
-    class.at-work={pose is :working(busy, _) and busy == socket}
+    class.at-work={pose is :working(busy, _) | :stirred(busy) and busy == socket}
     class.in-flight={@flight is not none}
     style.--from-x="{@flight?.0 else 0.0}px"
     style.--from-y="{@flight?.1 else 0.0}px"

@@ -30,7 +30,21 @@ pub data Work is Json {
   aside: Aside? = none,
 }
 
-pub type Happening = ate(Who) | traded(Trade) | worked(Work) | budded(parent: Who, baby: Who)
+// The small things that give creatures something to say.
+pub type Chance =
+  | clouded(Who)
+  | tripped(who: Who, over: Who)
+  | shared(from: Who, to: Who)
+  | swayed(who: Who, by: Name, mood: Mood)
+
+pub Chance is Json
+
+pub type Happening =
+  | ate(Who)
+  | traded(Trade)
+  | worked(Work)
+  | budded(parent: Who, baby: Who)
+  | befell(Chance)
 
 pub Happening is Json
 

@@ -2,7 +2,7 @@
 import json { Json }
 import ./cast { Chore, Who, Word }
 import ./creature { Birth, Creature, full_belly, hearts_to_bud }
-import ./happening { Aside, Happening, Note, Trade, Work, day_of, moments_per_day }
+import ./happening { Aside, Chance, Happening, Note, Trade, Work, day_of, moments_per_day }
 import ./limb { Rank }
 import ./troupe { LimbId, Swap, Troupe, is_continued, is_copy, lesson_points }
 
@@ -183,6 +183,22 @@ fn Yard.hear(edit self, trade: Trade) {
     @creatures[Int(trade.speaker)].take_to_heart()
     @creatures[Int(trade.listener)].take_to_heart()
   }
+}
+
+pub fn Yard.befall(edit self, chance: Chance) {
+  claim @troupe == old @troupe
+
+  match chance {
+    :clouded(who) => @creatures[Int(who)].mood = :glum
+    :swayed(who, _, mood) => @creatures[Int(who)].mood = mood
+    :tripped(who, other) => @feel(:bothered(other), who)
+    :shared(from, to) => {
+      @creatures[Int(to)].eat(to)
+      @owe(Debt { from: to, to: from, word: :thanks })
+    }
+  }
+
+  @record(:befell(chance))
 }
 
 pub fn Yard.is_baby(self, who: Who) -> Bool {

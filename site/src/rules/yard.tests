@@ -129,3 +129,13 @@ test "the yard has room for ten" {
   expect yard.bud(:mossop) fails :no_room
   expect yard.creatures.size == 10 and yard.troupe.limbs.size == 40
 }
+
+test "chance gives creatures something to say" {
+  var yard = Yard()
+  yard.befall(:shared(:mossop, :tansy))
+  expect yard.creature(:tansy).belly == 4 and yard.word_for(:tansy, :mossop) == :thanks
+  yard.befall(:tripped(:tansy, :mossop))
+  expect yard.creature(:mossop).mood == :grumpy and yard.word_for(:tansy, :mossop) == :sorry
+  yard.befall(:clouded(:wimple))
+  expect yard.word_for(:tansy, :wimple) == :comfort and yard.word_for(:brack, :wimple) == :sorry
+}

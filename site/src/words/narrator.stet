@@ -1,6 +1,6 @@
 // Puts what happens into sentences.
-import ../rules/cast { Chore }
-import ../rules/happening { Happening, Trade, Work }
+import ../rules/cast { Chore, Mood }
+import ../rules/happening { Chance, Happening, Trade, Work }
 import ../rules/limb { Rank, rank_of }
 
 pub fn tell(happening: Happening) -> Text {
@@ -10,6 +10,7 @@ pub fn tell(happening: Happening) -> Text {
     :budded(parent, baby) =>
       "{parent.title} buds! Little {baby.title} has copies of all four limbs, "
         + "with everything that they know and feel."
+    :befell(chance) => tell_chance(chance)
     :traded(trade) => "{tell_exchange(trade)} {tell_answer(trade)}"
   }
 }
@@ -27,6 +28,25 @@ fn tell_answer(trade: Trade) -> Text {
     :grumpy => "{listener} catches {gift}’s temper."
     :glum => "It was kindly meant, but {gift} leaves {listener} glum."
   }
+}
+
+fn tell_chance(chance: Chance) -> Text {
+  match chance {
+    :clouded(who) => "A small cloud takes a liking to {who.title}, who goes all glum."
+    :tripped(who, other) =>
+      "{who.title} loses track of a leg, and treads on {other.title}. That calls for an apology."
+    :shared(from, to) =>
+      "{from.title} brings berries to hungry {to.title}, who wants to say thanks."
+    :swayed(who, limb, mood) =>
+      "{limb.title()} remembers {memory(mood)}, and {who.title} turns {mood.name}."
+  }
+}
+
+table memory(mood: Mood) -> Str {
+  :cheery => "a very good morning"
+  :calm   => "a long nap in the sun"
+  :grumpy => "an old grudge"
+  :glum   => "a wet afternoon"
 }
 
 fn tell_work(work: Work) -> Text {

@@ -1,0 +1,44 @@
+// Lets the creatures get on with their lives whenever the player leaves them alone for a bit.
+import storage
+import ./game
+import ./reading
+import ./trading
+
+const quiet_time = 10s
+
+// A newcomer needs time to read the page before anything moves.
+const first_quiet_time = 30s
+
+// The yard dozes off after this many whims, so that a forgotten tab doesn't play the game through.
+const most_whims = 24
+
+live paused = storage.slot("paused", false)
+pub live is_paused = @paused.value
+
+var touches = 0
+var whims = 0
+pub live is_dozing = @whims >= most_whims
+
+pub fn set_paused(is_paused: Bool) { @paused.set(is_paused) }
+
+// This listens on the window, since some widgets keep their clicks from the elements around them.
+task notice_player {
+  loop {
+    await Window.wait_for(["pointerdown", "click", "keydown"])
+    @touches += 1
+    @whims = 0
+  }
+}
+
+task potter {
+  run while not @is_paused and not @is_dozing and trading.draft is none and reading.limb_id is none
+  restart on @touches
+
+  loop {
+    await sleep(if game.yard.moment == 0 { first_quiet_time } else { quiet_time })
+    if Window.is_visible() {
+      game.play(:wait)
+      @whims += 1
+    }
+  }
+}

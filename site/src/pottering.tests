@@ -1,0 +1,45 @@
+import json
+import test_tabs { BrowserTab, open_tab, role, wait }
+import ./rules/yard { Yard }
+
+with test_tabs
+
+fn moments_passed(tab: BrowserTab) -> Int {
+  json.decode<Yard>(tab.stored(:local, "yard") else return 0).moment
+}
+
+test "left alone, the creatures do something every ten seconds, and then doze off" {
+  tab = open_tab("/")
+  wait(29s)
+  expect moments_passed(tab) == 0
+  wait(12s)
+  expect moments_passed(tab) == 2
+  wait(1h)
+  expect moments_passed(tab) == 24
+    and tab.is_visible("Everyone has dozed off. Click anywhere to wake them.")
+  tab.click(role(:tab, "Mossop"))
+  wait(11s)
+  expect moments_passed(tab) == 25
+}
+
+test "nothing happens behind the player's back" {
+  tab = open_tab("/")
+  tab.click("Trade it")
+  wait(5m)
+  tab.click("Never mind")
+  tab.click("Biography")
+  wait(5m)
+  tab.click("Close")
+  tab.hide()
+  wait(5m)
+  tab.show()
+  tab.click("Pause")
+  tab.reload()
+  wait(5m)
+  expect moments_passed(tab) == 0
+  tab.click("Wait a moment")
+  expect moments_passed(tab) == 1
+  tab.click("Resume")
+  wait(11s)
+  expect moments_passed(tab) == 2
+}

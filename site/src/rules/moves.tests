@@ -1,0 +1,75 @@
+import json
+import ./anatomy { Socket }
+
+// A move whose limbs are given by who wears them, so that generated ones mostly make sense.
+type Step = feed(u8) | work(u8, Socket, Chore) | trade(u8, Socket, u8, Socket) | bud(u8) | wait
+
+fn resident(yard: Yard, number: u8) -> Who { Who.all[Int(number) % yard.creatures.size] }
+
+fn worn(yard: Yard, number: u8, socket: Socket) -> LimbId {
+  yard.troupe.outfit(resident(yard, number))[Int(socket)]
+}
+
+fn move_for(yard: Yard, step: Step) -> Move {
+  match step {
+    :feed(who) => :feed(resident(yard, who))
+    :work(who, socket, chore) => :work(worn(yard, who, socket), chore)
+    :trade(a, own, b, other) => :trade(worn(yard, a, own), worn(yard, b, other))
+    :bud(who) => :bud(resident(yard, who))
+    :wait => :wait
+  }
+}
+
+// Checks the brief's rules from outside, and the things about a yard that aren't proved.
+fn check(yard: Yard) {
+  worn_ids = yard.troupe.everyone().flat_map(who => yard.troupe.outfit(who).map(id => Int(id)))
+  expect worn_ids.sorted() == List.filled_by(4 * yard.creatures.size, id => id)
+  for id, limb in yard.troupe.limbs {
+    expect yard.troupe.find(limb.name) == id
+    expect limb.story.last()?.wearer == yard.troupe.wearer(id)
+    expect every who in Who.all {
+      every chore in Chore.all { limb.lessons_left(who, chore) >= 0 }
+    }
+  }
+
+  expect json.try_decode<Yard>(json.encode(yard)) == yard
+}
+
+test "any run of moves leaves a sound yard, and a refused move changes nothing" (
+  steps: List<(Step, u32)>,
+) {
+  var yard = Yard()
+  for (step, luck) in steps {
+    was = copy yard
+    play(edit yard, move_for(yard, step), luck) catch _ {
+      expect step != :wait and yard == was
+      continue
+    }
+
+    expect yard.moment == was.moment + 1
+  }
+
+  check(yard)
+}
+
+test "left to themselves, creatures say every kind of thing, and keep up with what's unsaid" {
+  var yard = Yard(), said = Set<cast.Word>()
+  for turn in 0..300 {
+    play(edit yard, :wait, u32(turn))
+    if yard.diary.last()?.happening is some(:traded(trade)) { said.add(trade.word) }
+    expect yard.debts.size <= 5
+    if turn % 40 == 39 {
+      play(edit yard, :bud(resident(yard, u8(turn / 40))), 0) catch _ { continue }
+    }
+  }
+
+  expect said.size == 4 and yard.creatures.size == 10
+  check(yard)
+}
+
+test "a move that names somebody who isn't here is refused" {
+  var yard = Yard()
+  expect play(edit yard, :feed(:pip), 0) fails NotHere {}
+  expect play(edit yard, :work(20, :dig), 0) fails NotHere {}
+  expect play(edit yard, :trade(0, 20), 0) fails NotHere {}
+}
