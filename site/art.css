@@ -32,6 +32,10 @@
 .pupil { fill: var(--ink) }
 .open-mouth { fill: #8c3a45; stroke-width: 2 }
 .shadow { fill: #23401c; opacity: .18 }
+.dots { stroke: var(--ink); stroke-width: 6; stroke-linecap: round }
+.hill-face { opacity: .6 }
+.hill-face :is(.white, .detail) { stroke-width: 1.1 }
+.hill-face .dots { stroke-width: 4 }
 
 .tube path { fill: none }
 .tube .edge { stroke-width: 11.5 }

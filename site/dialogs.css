@@ -38,6 +38,7 @@ dialog.biography { width: 38rem; max-width: calc(100vw - 1rem); max-height: 90dv
 .frontispiece > div { display: grid; gap: .25rem }
 .frontispiece h2 { font-size: 1.7rem; font-style: italic }
 .frontispiece .limb-icon { width: 7rem; height: 7rem; padding: .7rem; border: 2px solid var(--ink); border-radius: 50%; background: #dff0f3 }
+.find { color: var(--muted-foreground); font-style: italic }
 .totals { display: flex; flex-wrap: wrap; align-items: center; gap: .7rem 1rem; padding: .8rem 0; margin: 0; border-block: 1px solid var(--rule) }
 .totals dl { display: grid; flex: 1 1 18rem; grid-template-columns: auto 1fr; gap: .2rem .7rem; margin: 0; align-items: center }
 .totals :is(dt, dd) { margin: 0; font-size: .88rem; text-transform: none }

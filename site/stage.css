@@ -11,6 +11,7 @@
 .effects { pointer-events: none }
 .effects text { font: italic 600 28px var(--font-heading); fill: var(--ink); text-anchor: middle }
 .effects .gain { stroke: #fffaf0; stroke-width: 7; stroke-linejoin: round; paint-order: stroke; animation: pop .4s }
+.picture .keepsake { animation: pop .8s }
 .saying { animation: pop .5s }
 .note { fill: var(--ink) }
 .speck { opacity: 0; animation: rise .9s ease-out infinite }

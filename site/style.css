@@ -3,6 +3,7 @@
 @import "./scenery.css";
 @import "./stage.css";
 @import "./card.css";
+@import "./album.css";
 @import "./dialogs.css";
 
 @palette { color: #a8432f; gray: warm }
@@ -27,7 +28,7 @@ h1, h2, h3 { margin: 0; color: var(--ink); font-family: var(--font-heading) }
 .clock { margin-inline-end: auto; color: var(--muted-foreground); font-family: var(--font-heading); font-size: 1.1rem }
 
 main { display: grid; grid-template-columns: minmax(0, 1fr) 23.5rem; gap: 1.1rem; align-items: start }
-.stage, .care { border: 2px solid var(--ink); border-radius: 16px; background: var(--paper); overflow: hidden }
+.stage, .care, .album { border: 2px solid var(--ink); border-radius: 16px; background: var(--paper); overflow: hidden }
 .narration { border-top: 2px solid var(--ink); padding: .6rem 1.1rem; color: var(--ink) }
 .caption { display: grid; align-items: center; min-height: 2.7em; font: 1.12rem/1.35 var(--font-heading) }
 

@@ -10,6 +10,7 @@ import ./views/biography_dialog { BiographyDialog }
 import ./views/card { Card }
 import ./views/minds { Minds }
 import ./views/picture { Picture }
+import ./views/shelf { Shelf }
 import ./views/trade_dialog { TradeDialog }
 import ./words/narrator
 
@@ -23,6 +24,7 @@ view Page() {
         <Minds/>
       </div>
       <Card/>
+      <div class="album"><Shelf/></div>
     </main>
     if trading.draft is some(draft) { <TradeDialog draft={draft}/> }
     if reading.limb_id is some(id) { <BiographyDialog id={id}/> }

@@ -104,3 +104,20 @@ test "each wish has a button that sees to it, and goes once it's met" {
     == 0
   expect tab.is_visible("Nothing at all. It’s a good moment to teach a chore.")
 }
+
+test "a keepsake turns up in the yard, on the shelf and in its finder's biography, just once" {
+  tab = open_tab("/")
+  expect tab.count(css(".picture .keepsake")) == 0
+  pick(tab, "Mossop")
+  tab.click("Dig")
+  expect caption(tab).contains("Up comes a spare button!")
+  pick_limb(tab, "Mitten")
+  for _ in 0..3 { tab.click("Dig") }
+  wait(5s)
+  expect tab.texts(css(".shelf .found b")) == ["a spare button", "a teapot, still warm"]
+  expect tab.texts(css(".shelf .found small"))
+    == ["Old Stick, on Mossop, day 1", "Mitten, on Mossop, day 1"]
+  expect tab.has_text(css(".tally"), "2 of 12 found.") and tab.count(css(".picture .keepsake")) == 2
+  tab.click(css(".shelf button", text: "Mitten"))
+  expect tab.texts(css(".find")) == ["On day 1 it found a teapot, still warm."]
+}

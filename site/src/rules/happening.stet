@@ -1,6 +1,7 @@
 // The things that can happen in the yard, as its diary keeps them.
 import json { Json }
 import ./cast { Chore, Mood, Who, Word }
+import ./keepsakes { Keepsake }
 import ./limb { Name, Points }
 
 pub const moments_per_day = 16
@@ -28,6 +29,7 @@ pub data Work is Json {
   points: Points,
   practice: Int,
   aside: Aside? = none,
+  found: Keepsake? = none,
 }
 
 // The small things that give creatures something to say.

@@ -3,6 +3,7 @@ import json { Json }
 import ./cast { Chore, Who, Word }
 import ./creature { Birth, Creature, full_belly, hearts_to_bud }
 import ./happening { Aside, Chance, Happening, Note, Trade, Work, day_of, moments_per_day }
+import ./keepsakes { Find }
 import ./limb { Rank }
 import ./troupe { LimbId, Swap, Troupe, is_continued, is_copy, lesson_points }
 
@@ -16,6 +17,7 @@ pub type Yard {
   pub readonly troupe: Troupe,
   pub readonly creatures: List<Creature>,  // These are in the order of Who's cases.
   pub readonly debts: List<Debt>,
+  pub readonly finds: List<Find> = [],
   pub readonly moment: Size = 0,
   pub readonly diary: List<Note> = [],
 }
@@ -97,16 +99,13 @@ pub fn Yard.work(edit self, worker: LimbId, chore: Chore, bystander: Who?) {
   @creatures[Int(who)].get_hungrier()
   if aside is some(felt) { @feel(felt, who) }
 
-  name = @troupe.limbs[worker].name
+  limb = @troupe.limbs[worker].name
   practice = @troupe.limbs[worker].practice(chore)
-  @record(:worked(Work {
-    who,
-    limb: name,
-    chore,
-    points: lesson_points(who, chore),
-    practice,
-    aside,
-  }))
+  found = keepsakes.next_find(@finds, chore, practice)
+  if found is some(keepsake) { @finds.push(Find { keepsake, limb, who, day: @day() }) }
+
+  points = lesson_points(who, chore)
+  @record(:worked(Work { who, limb, chore, points, practice, aside, found }))
 }
 
 // It's a pleasure to watch a skilled limb at work, unless that limb has a temper.

@@ -139,3 +139,22 @@ test "chance gives creatures something to say" {
   yard.befall(:clouded(:wimple))
   expect yard.word_for(:tansy, :wimple) == :comfort and yard.word_for(:brack, :wimple) == :sorry
 }
+
+test "one limb finds all four of a chore's keepsakes, each once, by going round the yard" {
+  var yard = Yard(), found_at = List<Int>()
+  for next in [Pattern.pinch, Pattern.flit, Pattern.sigh, Pattern.flop] {
+    for _ in 0..3 {
+      yard.work(id(:mitten), :dig, none)
+      if yard.diary.last()?.happening is some(:worked(work)) {
+        if work.found is not none { found_at.push(work.practice) }
+        yard.feed(work.who)
+      }
+    }
+
+    yard.trade(id(:mitten), id(next))
+  }
+
+  expect found_at == [2, 6, 10, 15]
+  expect yard.finds.map(find => (find.keepsake, find.who))
+    == [(:button, :mossop), (:teapot, :mossop), (:fossil, :brack), (:pond, :tansy)]
+}

@@ -37,6 +37,9 @@ pub view BiographyDialog(id: LimbId) {
           "{@place.socket.title.lower_ascii()}."
         </p>
         <p><MoodBadge mood={@limb.mood()}/>" {biographer.habit(@limb.mood())}"</p>
+        for find in game.yard.finds if find.limb == @limb.name key find.keepsake {
+          <p class="find">"On day {find.day} it found {find.keepsake.title}."</p>
+        }
       </div>
     </div>
     <Totals limb={@limb}/>

@@ -5,6 +5,7 @@ import ../art/blocking { part_of }
 import ../art/effects { Effects, RainCloud }
 import ../art/figure { Figure }
 import ../art/ground
+import ../art/curios { KeepsakeShape, spot_of }
 import ../art/look { look_of }
 import ../art/scenery { Scenery }
 import ../game
@@ -25,6 +26,11 @@ pub view Picture(yard: Yard) {
     aria-label="A yard with {yard.creatures.size} creatures in it"
   >
     <Scenery/>
+    for find in yard.finds key find.keepsake {
+      <g transform={spot_of(find.keepsake).transform()}>
+        <KeepsakeShape keepsake={find.keepsake}/>
+      </g>
+    }
     for who in yard.troupe.everyone().sorted_by(who => ground.home(who).y) {
       <Resident
         yard={yard}

@@ -52,13 +52,19 @@ table memory(mood: Mood) -> Str {
 fn tell_work(work: Work) -> Text {
   (who, limb) = (work.who.title, work.limb.title())
   rank = rank_of(work.practice)
-  effort = "{who} {feat(work.chore, rank)}, and {limb} keeps the practice (+{work.points})."
+  var told = "{who} {feat(work.chore, rank)}, and {limb} keeps the practice (+{work.points})."
+  if work.found is some(keepsake) { told.add(" {discovery(work.chore)} {keepsake.title}!") }
   match work.aside {
-    some(:bothered(other)) => "{effort} {other.title} {mishap(work.chore)}, and is owed an apology."
-    some(:delighted(other)) =>
-      "{effort} {other.title} {treat(work.chore)}, and wants to say thanks."
-    none => effort
+    some(:bothered(other)) => "{told} {other.title} {mishap(work.chore)}, and is owed an apology."
+    some(:delighted(other)) => "{told} {other.title} {treat(work.chore)}, and wants to say thanks."
+    none => told
   }
+}
+
+table discovery(chore: Chore) -> Str {
+  :dig   => "Up comes"
+  :climb => "Down comes"
+  :drum  => "And who’s that listening? It’s"
 }
 
 table feat(chore: Chore, rank: Rank) -> Str {

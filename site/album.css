@@ -1,0 +1,17 @@
+/* The album under the yard. */
+.album { grid-column: 1 / -1; padding: .6rem 1.1rem 1.1rem }
+.tally { margin: .2rem 0 .8rem; font: 1.05rem var(--font-heading) }
+.shelf { display: grid; grid-template-columns: repeat(4, 1fr); gap: .5rem; margin: 0; padding: 0; list-style: none }
+.shelf li { display: grid; grid-template-columns: 4rem 1fr; align-content: center; column-gap: .6rem; margin: 0; padding: .4rem .6rem; border: 2px dashed var(--rule); border-radius: 12px; color: var(--muted-foreground) }
+.shelf li.found { border-style: solid; background: white; color: var(--ink) }
+.shelf svg { grid-row: span 2; width: 4rem }
+.shelf li:not(.found) svg { filter: brightness(0); opacity: .12 }
+.shelf b { align-self: end; font-family: var(--font-heading); font-size: 1.05rem; line-height: 1.15 }
+.shelf b::first-letter { text-transform: uppercase }
+.shelf .link { font-size: inherit }
+
+@media (max-width: 60rem) {
+  .album { padding-inline: .6rem }
+  .shelf { grid-template-columns: 1fr 1fr }
+  .shelf li { grid-template-columns: 1fr; justify-items: center; text-align: center }
+}
