@@ -6,11 +6,11 @@ import ./reading
 import ./rules/happening { time_of_day }
 import ./stage
 import ./trading
+import ./views/album { Album }
 import ./views/biography_dialog { BiographyDialog }
 import ./views/card { Card }
 import ./views/minds { Minds }
 import ./views/picture { Picture }
-import ./views/shelf { Shelf }
 import ./views/trade_dialog { TradeDialog }
 import ./words/narrator
 
@@ -24,7 +24,7 @@ view Page() {
         <Minds/>
       </div>
       <Card/>
-      <div class="album"><Shelf/></div>
+      <Album/>
     </main>
     if trading.draft is some(draft) { <TradeDialog draft={draft}/> }
     if reading.limb_id is some(id) { <BiographyDialog id={id}/> }

@@ -1,5 +1,9 @@
 // Steps and questions that the page's tests share.
-import test_tabs { BrowserTab, css, role }
+import json
+import test_tabs { BrowserTab, css, open_tab, role }
+import ./rules/cast { Chore }
+import ./rules/moves
+import ./rules/yard { Yard }
 
 pub fn pick(tab: BrowserTab, name: Str) { tab.click(role(:tab, name)) }
 
@@ -42,4 +46,30 @@ pub fn fill_tansys_hearts(tab: BrowserTab) {
   trade(tab, "Tansy", "Flit", "Odo", "Flop")
   trade(tab, "Tansy", "Flop", "Odo", "Flit")
   trade(tab, "Tansy", "Flit", "Odo", "Flop")
+}
+
+// A yard that has lived by itself for a long time, and has budded whenever it could.
+pub fn old_yard(turns: Int) -> Yard {
+  var yard = Yard()
+  for turn in 0..turns {
+    luck = u32(turn)
+    parent = yard.troupe.everyone().first_where(who => yard.bar_to_budding(who) is none)
+    if parent is some(who) { moves.play(edit yard, :bud(who), luck) }
+    moves.play(edit yard, :wait, luck)
+
+    // The first three limbs each take every lesson that they can in one chore.
+    chore = Chore.all[turn % 3]
+    if yard.excuse(Int(chore), chore) is none {
+      moves.play(edit yard, :work(Int(chore), chore), luck)
+    }
+  }
+
+  yard
+}
+
+pub fn open_with(yard: Yard) -> BrowserTab {
+  tab = open_tab("/")
+  tab.store(:local, "yard", json.encode(yard))
+  tab.reload()
+  tab
 }
