@@ -26,6 +26,9 @@
 .detail.faint { opacity: .35 }
 .joint, .white, .lid { stroke-width: 1.8 }
 .joint + .detail { stroke-width: 1.2 }
+.medal.handy { fill: #dd9a62 }
+.medal.deft { fill: #eef2f6; scale: 1.12 }
+.medal.masterly { fill: #ffd21f; scale: 1.3 }
 .suckers { stroke: #fff6e0; stroke-width: 4; stroke-linecap: round; opacity: .8 }
 .suckers.large { stroke-width: 7; opacity: .5 }
 .white, .glint { fill: white }

@@ -19,7 +19,7 @@
 
 .outfit { display: grid; grid-template-columns: repeat(4, 1fr); gap: .35rem }
 .tile {
-  display: grid; justify-items: center; align-content: start; gap: 0; padding: .3rem .1rem;
+  position: relative; display: grid; justify-items: center; align-content: start; gap: 0; padding: .3rem .1rem;
   border: 2px solid var(--rule); border-radius: 10px; background: white;
   font-size: .84rem; line-height: 1.25; text-align: center;
 }
@@ -27,6 +27,9 @@
 .tile[aria-pressed=true] { border-color: var(--ink); background: #fff1c9 }
 .tile .limb-icon { width: 52px; height: 52px }
 .tile small { color: var(--muted-foreground); font-size: .74rem }
+.talents { position: absolute; top: 2px; right: 3px; display: grid; color: #8a5708; font-size: .72rem; font-weight: 700 }
+.talents span { display: flex; align-items: center; justify-content: end; gap: 1px }
+.talents svg { width: 11px; height: 11px }
 
 .picked-limb h3 { font-size: 1.2rem }
 .limb-buttons { display: flex; gap: .5rem }

@@ -55,10 +55,14 @@ test "practice stays in the limb that did the work, and goes where it goes" {
   expect tab.is_disabled("Dig") and tab.is_disabled("Drum")
 
   trade(tab, "Mossop", "Mitten", "Wimple", "Sigh")
+  pick(tab, "Mossop")
   expect skills(tab) == ["0 · untried", "0 · untried", "0 · untried"]
+  expect tab.count(css(".outfit .talents span")) == 0
   pick(tab, "Wimple")
-  pick_limb(tab, "Mitten")
   tab.click("Dig")
+  expect tab.texts(css(".outfit .talents span")) == ["7", "1"]
+  expect tab.count(css(".picture .medal")) == 1
+    and tab.count(css("[data-who=wimple] .medal.handy")) == 1
   expect skills(tab) == ["7 · handy", "0 · untried", "1 · clumsy"]
   expect tab.texts(css(".chores small")) == [
     "2 lessons of +1 left with Wimple",

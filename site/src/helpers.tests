@@ -46,6 +46,8 @@ pub fn fill_tansys_hearts(tab: BrowserTab) {
   trade(tab, "Tansy", "Flit", "Odo", "Flop")
   trade(tab, "Tansy", "Flop", "Odo", "Flit")
   trade(tab, "Tansy", "Flit", "Odo", "Flop")
+  pick(tab, "Tansy")
+  pick_limb(tab, "Flop")
 }
 
 // A yard that has lived by itself for a long time, and has budded whenever it could.

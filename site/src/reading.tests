@@ -10,6 +10,7 @@ test "a biography tells what each wearer left in the limb" {
   tab.click("Drum")
   tab.click("Dig")
   trade(tab, "Tansy", "Flit", "Odo", "Noodle")
+  pick(tab, "Tansy")
   tab.click("Biography")
   expect tab.texts(css(".whereabouts")) == ["A tentacle, now serving as Tansy’s left arm."]
   expect tab.texts(css(".totals .skill b")) == ["1 · clumsy", "0 · untried", "4 · clumsy"]
@@ -26,6 +27,7 @@ test "a biography tells what each wearer left in the limb" {
 test "biographies link to each other, and can be leafed through" {
   tab = open_tab("/")
   trade(tab, "Mossop", "Mitten", "Wimple", "Sigh")
+  pick(tab, "Mossop")
   tab.click("Biography")
   expect tab.texts(css(".biography h2")) == ["The life of Sigh"]
   tab.click(css(".chapters button"))

@@ -44,8 +44,10 @@ pub fn choose_limb(id: LimbId) {
   }
 }
 
+// The card follows the gift to its new wearer, who may have more to teach it.
 pub fn confirm() {
   Draft { given: some(given), taken: some(taken), .. } = @draft else return
   close()
   game.play(:trade(given, taken))
+  game.pick_limb(given)
 }

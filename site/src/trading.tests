@@ -17,8 +17,9 @@ test "Tansy comforts Odo with a wing" {
   expect caption(tab)
     == "“There, there,” says Tansy to Odo, by trading Flit for Flop. "
       + "Odo catches Flit’s good cheer."
-  expect listed(tab) == ["Flop", "Snip", "Tiptoe", "Lanky"] and drawn(tab, "tansy") == listed(tab)
-  expect drawn(tab, "odo") == ["Noodle", "Drizzle", "Flip", "Flit"]
+  expect listed(tab) == ["Noodle", "Drizzle", "Flip", "Flit"] and drawn(tab, "odo") == listed(tab)
+  expect tab.texts(css(".outfit [aria-pressed=true] b")) == ["Flit"]
+  expect drawn(tab, "tansy") == ["Flop", "Snip", "Tiptoe", "Lanky"]
 }
 
 test "a trade that would starve somebody can't be made, and the dialog says who and why" {

@@ -88,7 +88,7 @@ view WornLimb(look: Look, socket: Socket, pose: Pose, on.limb: LimbId) {
     transform="translate({@joint.0} {@joint.1}) scale({side_of(socket)} 1)"
   >
     <g class="lift" style.rotate="{-lift_of(look, socket, pose)}deg">
-      <g class="fidget"><LimbShape name={@limb.name}/></g>
+      <g class="fidget"><LimbShape name={@limb.name} rank={@limb.rank}/></g>
     </g>
   </g>
 }

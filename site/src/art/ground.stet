@@ -17,10 +17,10 @@ pub table home(who: Who) -> Spot {
   :mossop  => Spot { x: 295.0, y: 545.0 }
   :tansy   => Spot { x: 905.0, y: 550.0 }
   :odo     => Spot { x: 165.0, y: 700.0 }
-  :brack   => Spot { x: 600.0, y: 708.0 }
+  :brack   => Spot { x: 600.0, y: 706.0 }
   :wimple  => Spot { x: 1035.0, y: 700.0 }
-  :pip     => Spot { x: 385.0, y: 712.0 }
-  :nib     => Spot { x: 815.0, y: 712.0 }
+  :pip     => Spot { x: 385.0, y: 706.0 }
+  :nib     => Spot { x: 815.0, y: 706.0 }
   :dumpkin => Spot { x: 100.0, y: 515.0 }
   :fen     => Spot { x: 1100.0, y: 515.0 }
   :tuppy   => Spot { x: 615.0, y: 385.0, scale: 0.85 }

@@ -1,16 +1,23 @@
 // Draws limbs. Each hangs down from its joint at the origin, and points its toes to the right.
 import ../rules/anatomy { Kind }
-import ../rules/limb { Limb, Name }
+import ../rules/limb { Limb, Name, Rank }
 
 // How far a limb of this many notches is drawn from its joint.
 pub fn drawn_length(notches: Int) -> F64 { 14.0 + 18.0 * F64(notches) }
 
-// A limb keeps the color of whoever first grew it.
-pub view LimbShape(name: Name) {
+// A limb keeps the color of whoever first grew it. The button that fastens it shows its rank.
+pub view LimbShape(name: Name, rank: Rank) {
   <g class="limb-shape dye-{name.pattern.grower.name}">
     <Outline kind={name.pattern.kind}/>
-    <circle class="joint" r="6.5"/>
-    <path class="detail" d="M-2 -2 l4 4 m0 -4 l-4 4"/>
+    if rank is :untried | :clumsy {
+      <circle class="joint" r="6.5"/>
+      <path class="detail" d="M-2 -2 l4 4 m0 -4 l-4 4"/>
+    } else {
+      <path
+        class="joint medal {rank.name}"
+        d="M0 11 L-3.5 4.5 L-10.5 3.5 L-5.5 -2 L-6.5 -9 L0 -6 L6.5 -9 L5.5 -2 L10.5 3.5 L3.5 4.5Z"
+      />
+    }
   </g>
 }
 
@@ -19,7 +26,9 @@ pub view LimbIcon(limb: Limb) {
   live length = drawn_length(limb.kind().length)
 
   <svg class="limb-icon" viewBox="-38 -38 76 76" aria-hidden="true">
-    <g transform="rotate(-30) translate(-2 {3.0 - @length / 2.0})"><LimbShape name={limb.name}/></g>
+    <g transform="rotate(-30) translate(-2 {3.0 - @length / 2.0})">
+      <LimbShape name={limb.name} rank={limb.best_rank()}/>
+    </g>
   </svg>
 }
 

@@ -2,7 +2,7 @@
 import ../rules/anatomy { Build, Socket }
 import ../rules/cast { Mood, Who }
 import ../rules/creature { Creature }
-import ../rules/limb { Name }
+import ../rules/limb { Name, Rank }
 import ../rules/troupe { LimbId }
 import ../rules/yard { Yard }
 import ./bodies
@@ -11,14 +11,14 @@ import ./limbs { drawn_length }
 const shoulder_height = 40.0
 const hip_width = 17.0
 
-pub data LimbLook { id: LimbId, name: Name, mood: Mood }
+pub data LimbLook { id: LimbId, name: Name, mood: Mood, rank: Rank }
 
 // The limbs are in the order of the sockets.
 pub data Look { who: Who, creature: Creature, limbs: List<LimbLook> }
 
 fn limb_look(yard: Yard, id: LimbId) -> LimbLook {
   limb = yard.troupe.limbs[id]
-  LimbLook { id, name: limb.name, mood: limb.mood() }
+  LimbLook { id, name: limb.name, mood: limb.mood(), rank: limb.best_rank() }
 }
 
 pub fn look_of(yard: Yard, who: Who) -> Look {

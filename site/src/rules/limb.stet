@@ -64,6 +64,11 @@ pub fn Limb.kind(self) -> Kind { @name.pattern.kind }
 
 pub fn Limb.practice(self, chore: Chore) -> Int { @story.sum(entry => entry.practice(chore)) }
 
+// Its rank in whichever chore it's best at.
+pub fn Limb.best_rank(self) -> Rank {
+  rank_of(Chore.all.map(chore => @practice(chore)).max() else 0)
+}
+
 pub fn Limb.drops(self, mood: Mood) -> Int {
   @story.count(entry => entry.event == :soaked_up(mood))
 }

@@ -10,7 +10,7 @@ import ../rules/cast { Chore }
 import ../rules/creature { full_belly, hearts_to_bud }
 import ../trading
 import ../words/advice
-import ./marks { MoodBadge, Pips, Skill, chore_icon }
+import ./marks { MoodBadge, Pips, Skill, Talents, chore_icon }
 
 pub view Card() {
   <aside class="care" aria-label="Look after a creature">
@@ -78,6 +78,7 @@ view Outfit() {
         on.click={game.pick_limb(id)}
       >
         <LimbIcon limb={limb}/>
+        <Talents limb={limb}/>
         <b>{limb.name.title()}</b>
         <small>{socket.title}</small>
       </button>

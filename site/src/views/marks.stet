@@ -1,7 +1,7 @@
 // Small marks that several views share.
-import icons
+import icons { Icon }
 import ../rules/cast { Chore, Mood }
-import ../rules/limb { Rank, rank_of }
+import ../rules/limb { Limb, Rank, rank_of }
 import ../rules/wishes { Wish }
 
 pub view MoodBadge(mood: Mood) {
@@ -22,6 +22,15 @@ pub view Skill(practice: Int) {
       for i in 0..Rank.masterly.practice { <i class.filled={i < practice}></i> }
     </span>
     <b>"{practice} · {rank_of(practice).name}"</b>
+  </span>
+}
+
+// The practice that a limb has, in the corner of its tile.
+pub view Talents(limb: Limb) {
+  <span class="talents">
+    for chore in Chore.all if limb.practice(chore) > 0 {
+      <span title={chore.activity}><Icon name={chore_icon(chore)}/>"{limb.practice(chore)}"</span>
+    }
   </span>
 }
 

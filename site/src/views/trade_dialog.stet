@@ -12,7 +12,7 @@ import ../rules/cast { Who }
 import ../rules/troupe { LimbId }
 import ../trading { Draft }
 import ../words/advice
-import ./marks { MoodBadge }
+import ./marks { MoodBadge, Talents }
 
 pub view TradeDialog(draft: Draft) {
   live word = game.yard.word_for(draft.speaker, draft.listener)
@@ -90,6 +90,7 @@ view Offer(id: LimbId, is_chosen: Bool, other: LimbId?) {
     on.click={trading.choose_limb(id)}
   >
     <LimbIcon limb={@limb}/>
+    <Talents limb={@limb}/>
     <b>{@limb.name.title()}</b>
     <small>{advice.uses(@limb.kind())}</small>
     <MoodBadge mood={@limb.mood()}/>
