@@ -52,3 +52,10 @@ dialog.biography { width: 38rem; max-width: calc(100vw - 1rem); max-height: 90dv
 .chapters li.inherited { border-inline-start-style: dotted; font-style: italic }
 .chapters h3 { font-size: 1.1rem; line-height: 20px; margin-bottom: .2rem }
 .chapters small, .chapters .stay { color: var(--muted-foreground); font-weight: normal }
+
+/* The guide. */
+dialog.guide { width: 36rem; max-width: calc(100vw - 1rem) }
+.guide h2 { outline: none }
+.guide h3 { margin: .9rem 0 .15rem; font-size: 1.1rem }
+.guide p.muted { margin-top: .9rem }
+.guide footer { display: flex; flex-wrap: wrap; justify-content: space-between; gap: .5rem; margin-top: 1rem }

@@ -21,16 +21,18 @@ p { margin: 0 }
 h1, h2, h3 { margin: 0; color: var(--ink); font-family: var(--font-heading) }
 :is(.care-panel, dialog footer) button:not(.plain, .primary) { background: #f1e2c2 }
 :is(.care-panel, dialog footer) button:not(.plain, .primary, :disabled):hover { background: #e9d4a6 }
-.page { max-width: 88rem; margin: auto; padding: 0 1.25rem 3rem; color: var(--ink); background: none }
+/* The page is no wider than lets the whole stage fit in the window's height. */
+.page { max-width: clamp(68rem, 160vh + 8rem, 100rem); margin: auto; padding: 0 1.25rem 3rem; color: var(--ink); background: none }
 
 .masthead { display: flex; flex-wrap: wrap; align-items: center; gap: .25rem 1rem; padding: .7rem 0 }
 .masthead h1 { font-size: 1.8rem; font-style: italic }
 .clock { margin-inline-end: auto; color: var(--muted-foreground); font-family: var(--font-heading); font-size: 1.1rem }
+.controls { display: flex }
+.page > .alert { margin-bottom: .8rem }
 
 main { display: grid; grid-template-columns: minmax(0, 1fr) 23.5rem; gap: 1.1rem; align-items: start }
 .stage, .care, .album { border: 2px solid var(--ink); border-radius: 16px; background: var(--paper); overflow: hidden }
-.narration { border-top: 2px solid var(--ink); padding: .6rem 1.1rem; color: var(--ink) }
-.caption { display: grid; align-items: center; min-height: 2.7em; font: 1.12rem/1.35 var(--font-heading) }
+.caption { display: grid; align-items: center; min-height: 4.1rem; padding: .4rem 1.1rem; border-top: 2px solid var(--ink); font: 1.12rem/1.35 var(--font-heading) }
 
 .minds { display: flex; flex-wrap: wrap; align-items: center; gap: .4rem; min-height: 3.3rem; padding: .55rem 1.1rem; background: #f9efd9; outline: none }
 .minds h2 { margin-inline-end: .3rem; font-size: 1rem }
@@ -50,9 +52,22 @@ main { display: grid; grid-template-columns: minmax(0, 1fr) 23.5rem; gap: 1.1rem
 
 @media (max-width: 60rem) {
   .page { padding-inline: .6rem }
-  .masthead h1 { font-size: 1.4rem }
-  main { grid-template-columns: minmax(0, 1fr); gap: .7rem }
-  .caption { font-size: 1rem; min-height: 4.1em }
+  .masthead { gap: 0 1rem; padding-block: .4rem .2rem }
+  .masthead h1 { flex-basis: 100%; font-size: 1.5rem }
+  .controls span { display: none }
+  main { grid-template-columns: minmax(0, 1fr); gap: .6rem }
+  .stage { display: contents }
+  .theater { border: 2px solid var(--ink); border-radius: 16px; background: var(--paper); overflow: hidden }
+  .caption { min-height: 4.9rem; padding-inline: .7rem; font-size: .95rem; line-height: 1.25 }
+  .minds { flex-wrap: nowrap; padding: 0; overflow-x: auto; background: none; white-space: nowrap }
+  .minds > * { flex: none }
+  .minds p { flex: 1; white-space: normal }
+}
+
+/* On a phone the picture stays in view, so that you can watch what the card's buttons do. */
+@media (max-width: 34rem) and (min-height: 40rem) {
+  .theater { position: sticky; top: 0; z-index: 5 }
+  html { scroll-padding-top: 25rem }
 }
 
 @media (prefers-reduced-motion: reduce) {

@@ -1,14 +1,16 @@
-import icons { Icon }
+// A yard of creatures who talk by trading limbs. README.md says how the files fit together.
+import widgets/dialog
 import widgets/toasts
 import ./game
 import ./pottering
 import ./reading
-import ./rules/happening { time_of_day }
 import ./stage
 import ./trading
 import ./views/album { Album }
 import ./views/biography_dialog { BiographyDialog }
 import ./views/card { Card }
+import ./views/guide_dialog { GuideDialog }
+import ./views/masthead { Masthead }
 import ./views/minds { Minds }
 import ./views/picture { Picture }
 import ./views/trade_dialog { TradeDialog }
@@ -17,10 +19,17 @@ import ./words/narrator
 view Page() {
   <div class="light page">
     <Masthead/>
+    if game.is_save_unreadable {
+      <p class="alert warning" role="alert">
+        "Your saved yard couldn’t be read, so this is a new one."
+      </p>
+    }
     <main>
       <div class="stage">
-        <Picture yard={stage.yard}/>
-        <Caption/>
+        <div class="theater">
+          <Picture yard={stage.yard}/>
+          <p role="status" class="caption">{narration()}</p>
+        </div>
         <Minds/>
       </div>
       <Card/>
@@ -28,34 +37,18 @@ view Page() {
     </main>
     if trading.draft is some(draft) { <TradeDialog draft={draft}/> }
     if reading.limb_id is some(id) { <BiographyDialog id={id}/> }
+    if reading.is_guide_open { <GuideDialog on.close={reading.show_guide(false)}/> }
+    <dialog.ConfirmDialog/>
     <toasts.ToastList/>
   </div>
 }
 
-view Masthead() {
-  <header class="masthead">
-    <h1>"Lend Me Your Arm"</h1>
-    <p class="clock">"Day {game.yard.day()}, {time_of_day(game.yard.moment).name}"</p>
-    <button class="ghost" on.click={game.play(:wait)}>
-      <Icon name={icons.hourglass}/>"Wait a moment"
-    </button>
-    <button class="ghost" on.click={pottering.set_paused(not pottering.is_paused)}>
-      <Icon name={if pottering.is_paused { icons.play } else { icons.pause }}/>
-      if pottering.is_paused { "Resume" } else { "Pause" }
-    </button>
-  </header>
-}
+fn narration() -> Text {
+  if pottering.is_dozing {
+    return "Everyone has dozed off. Click anywhere to wake them."
+  }
 
-view Caption() {
-  <div class="narration">
-    <p role="status" class="caption">
-      if pottering.is_dozing {
-        "Everyone has dozed off. Click anywhere to wake them."
-      } else if game.yard.diary.last() is some(note) {
-        {narrator.tell(note.happening)}
-      } else {
-        "Five odd creatures live here. Their only way of saying anything is to swap a limb."
-      }
-    </p>
-  </div>
+  if game.yard.diary.last() is some(note) { return narrator.tell(note.happening) }
+  "Five odd creatures live here, and their only way of saying anything is to swap a limb. "
+    + "Odo is under a cloud this morning. Could somebody lend an arm?"
 }

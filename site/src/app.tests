@@ -1,6 +1,7 @@
 import test_tabs { css, open_tab, wait }
 import ./helpers {
-  caption, drawn, fill_tansys_hearts, listed, pick, pick_limb, pips, skills, trade,
+  caption, drawn, fill_tansys_hearts, listed, old_yard, open_with, pick, pick_limb, pips, skills,
+  trade,
 }
 
 with test_tabs
@@ -124,4 +125,69 @@ test "a keepsake turns up in the yard, on the shelf and in its finder's biograph
   expect tab.has_text(css(".tally"), "2 of 12 found.") and tab.count(css(".picture .keepsake")) == 2
   tab.click(css(".shelf button", text: "Mitten"))
   expect tab.texts(css(".find")) == ["On day 1 it found a teapot, still warm."]
+}
+
+test "a new yard is only started once the player is sure, and other tabs follow" {
+  (tab, other) = (open_tab("/"), open_tab("/"))
+  fill_tansys_hearts(tab)
+  tab.click("Bud")
+  pick(other, "Pip")
+  other.click("Trade it")
+
+  tab.click("How it works")
+  tab.click("Start a new yard")
+  tab.click("Keep this one")
+  expect tab.count(css(".roster [role=tab]")) == 6
+  tab.click("Start a new yard")
+  tab.click("Start over")
+  expect tab.count(css("dialog")) == 0 and listed(tab) == ["Flit", "Snip", "Tiptoe", "Lanky"]
+  expect other.count(css("dialog")) == 0 and other.count(css(".picture .figure")) == 5
+  expect other.texts(css(".care h2")) == ["Mossop"]
+}
+
+test "a damaged save is owned up to" {
+  tab = open_tab("/")
+  notice = "Your saved yard couldn’t be read, so this is a new one."
+  tab.click("Feed")
+  expect not tab.is_visible(notice)
+  tab.store(:local, "yard", (tab.stored(:local, "yard") else "").replace("[4,5,6,7]", "[0,5,6,7]"))
+  tab.reload()
+  expect tab.is_visible(notice) and drawn(tab, "tansy") == ["Flit", "Snip", "Tiptoe", "Lanky"]
+}
+
+test "the game goes on if the browser can't save it" {
+  tab = open_tab("/")
+  tab.set_storage_full(true)
+  tab.click("Feed")
+  tab.click("Climb")
+  expect pips(tab, "belly") == 3 and skills(tab)[1] == "2 · clumsy"
+}
+
+test "the clock goes round in sixteen moments" {
+  tab = open_tab("/")
+  var times = List<Text>()
+  for _ in 0..4 {
+    for _ in 0..5 { tab.click("Wait a moment") }
+    times.append(tab.texts(css(".clock")))
+  }
+
+  expect times == ["Day 1, afternoon", "Day 1, afternoon", "Day 1, night", "Day 2, morning"]
+}
+
+test "a full yard and its dialogs fit a phone" {
+  tab = open_with(old_yard(200))
+  tab.resize(360, 740)
+  expect not tab.overflows_horizontally(css("html"))
+  for button in ["Trade it", "Biography", "How it works"] {
+    tab.click(button)
+    expect not tab.overflows_horizontally(css("dialog"))
+    tab.press("escape")
+  }
+}
+
+test "random clicking breaks nothing" {
+  set_time_limit(120s)
+  tab = open_with(old_yard(60))
+  tab.run_random_steps(150)
+  expect tab.count(css(".picture .limb")) == 4 * tab.count(css(".picture .figure"))
 }

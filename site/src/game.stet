@@ -10,6 +10,7 @@ import ./stage
 
 live saved = storage.slot("yard", Yard(), on.outside_change: stage.clear())
 pub live yard = @saved.value
+pub live is_save_unreadable = @saved.is_unreadable
 
 var picked = Who.tansy
 pub var socket = Socket.left_arm
@@ -23,6 +24,12 @@ pub fn pick(creature: Who) { @picked = creature }
 pub fn pick_limb(id: LimbId) {
   place = @yard.troupe.places[id]
   (@picked, @socket) = (place.wearer, place.socket)
+}
+
+pub fn start_over() {
+  stage.clear()
+  @saved.set(Yard())
+  (@picked, @socket) = (Who.tansy, Socket.left_arm)
 }
 
 // The page only offers moves that the rules allow, so a refusal means that it was out of date.

@@ -31,7 +31,10 @@ task notice_player {
 }
 
 task potter {
-  run while not @is_paused and not @is_dozing and trading.draft is none and reading.limb_id is none
+  run while not @is_paused
+    and not @is_dozing
+    and trading.draft is none
+    and not reading.is_anything_open
   restart on @touches
 
   loop {

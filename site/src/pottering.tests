@@ -30,6 +30,9 @@ test "nothing happens behind the player's back" {
   tab.click("Biography")
   wait(5m)
   tab.click("Close")
+  tab.click("How it works")
+  wait(5m)
+  tab.click("Back to the yard")
   tab.hide()
   wait(5m)
   tab.show()

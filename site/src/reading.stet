@@ -1,4 +1,4 @@
-// Which limb's biography is open.
+// What the player is reading, which may be a limb's biography or the guide.
 import ./game
 import ./rules/limb { Name }
 import ./rules/troupe { LimbId }
@@ -7,6 +7,12 @@ var opened: Name? = none
 
 // This is none for a copy that's gone, if another tab has started a new yard.
 pub live limb_id: LimbId? = if @opened is some(name) { game.yard.troupe.find(name) } else { none }
+
+pub var is_guide_open = false
+
+pub live is_anything_open = @is_guide_open or @limb_id is not none
+
+pub fn show_guide(is_open: Bool) { @is_guide_open = is_open }
 
 pub fn open(name: Name) { @opened = name }
 

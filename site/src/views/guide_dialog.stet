@@ -1,0 +1,58 @@
+// Says how the yard works, and lets the player start a new one.
+import widgets/dialog
+import ../game
+import ../rules/anatomy { berry_height }
+import ../rules/limb { lessons_per_wearer }
+
+pub view GuideDialog(on.close) {
+  action start_over() {
+    skip if running
+
+    is_sure = await dialog.confirm(
+      "Start a new yard?",
+      detail: "Every baby, keepsake and biography in this one will be gone for good.",
+      accept: "Start over",
+      decline: "Keep this one",
+      is_destructive: true,
+    )
+
+    if is_sure {
+      game.start_over()
+      await on.close()
+    }
+  }
+
+  <dialog.Dialog class="guide" aria-label="How the yard works" on.close={on.close()}>
+    <h2 tabindex="-1" autofocus>"How the yard works"</h2>
+    <h3>"Limbs do the learning"</h3>
+    <p>
+      "Pick a creature and a limb, and teach it to dig, climb or drum. The practice stays in that "
+      "limb. Each wearer has only {lessons_per_wearer} lessons to give it in a chore, worth double "
+      "in the wearer’s knack, so a masterly limb is one that has been passed around."
+    </p>
+    <h3>"Limbs do the talking"</h3>
+    <p>
+      "A trade says whatever needs saying: sorry, there there, thank you, or just hello. The "
+      "listener catches the mood of the gift, so choose a sunny one. A limb soaks up a drop of its "
+      "wearer’s mood whenever it works or is traded."
+    </p>
+    <h3>"Dinner comes first"</h3>
+    <p>
+      "The berries hang {berry_height} notches up. It takes a leg that stands and an arm that grips "
+      "to get them, and nobody agrees to a trade that would leave it short. Work makes creatures "
+      "hungry, and so does each night."
+    </p>
+    <h3>"Kindness makes babies"</h3>
+    <p>
+      "Comfort, thanks and apologies earn both friends a heart, unless the gift is glum. With three "
+      "hearts a creature can bud, and the baby has copies of whatever it’s wearing."
+    </p>
+    <p class="muted">
+      "Nobody can come to harm, and the yard waits in this browser while you’re away."
+    </p>
+    <footer>
+      <button on.click={start_over()}>"Start a new yard"</button>
+      <button class="primary" on.click={on.close()}>"Back to the yard"</button>
+    </footer>
+  </dialog.Dialog>
+}
