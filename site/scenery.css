@@ -31,7 +31,7 @@
 .morning .sky { fill: #fbe7c6 }
 .morning .sun { fill: #ffc96b; translate: 600px 170px }
 .evening .sky { fill: #f6b9a0 }
-.evening .sun { fill: #ff9b6a; translate: 960px 175px }
+.evening .sun { fill: #ff9b6a; translate: 740px 180px }
 .evening .far-hill { fill: #b7a9a8 }
 .evening .lawn { fill: #b9c97e }
 .evening .mown { fill: #c5d189 }

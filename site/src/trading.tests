@@ -1,5 +1,5 @@
 import test_tabs { BrowserTab, css, open_tab, wait }
-import ./helpers { caption, drawn, listed, propose, trade }
+import ./helpers { caption, drawn, listed, pick, propose, trade }
 
 with test_tabs
 
@@ -9,7 +9,7 @@ test "Tansy comforts Odo with a wing" {
   tab = open_tab("/")
   tab.click("Trade it")
   expect tab.texts(css(".trade h2")) == ["“There, there,” Tansy would say to Odo"]
-  expect verdict(tab) == "Choose a limb for Odo to give back." and tab.is_disabled("Swap")
+  expect verdict(tab) == "Choose a limb for Odo to give for Flit." and tab.is_disabled("Swap")
   tab.click("Flop")
   expect verdict(tab) == "Both agree. Odo will catch Flit’s cheery mood."
   tab.click("Swap")
@@ -42,7 +42,7 @@ test "turning to another friend drops the limb that was chosen from the last one
   tab = open_tab("/")
   propose(tab, "Tansy", "Flit", "Odo", "Flop")
   tab.click("Trade with Mossop")
-  expect verdict(tab) == "Choose a limb for Mossop to give back." and tab.is_disabled("Swap")
+  expect verdict(tab) == "Choose a limb for Mossop to give for Flit." and tab.is_disabled("Swap")
 }
 
 test "a trade that's called off changes nothing" {
@@ -56,5 +56,16 @@ test "a limb that another tab trades away is no longer on offer" {
   (first, second) = (open_tab("/"), open_tab("/"))
   propose(first, "Tansy", "Flit", "Odo", "Flop")
   trade(second, "Tansy", "Flit", "Wimple", "Sigh")
-  expect verdict(first) == "Choose a limb for Tansy to give." and first.is_disabled("Swap")
+  expect verdict(first) == "Choose a limb for Tansy to give for Flop." and first.is_disabled("Swap")
+}
+
+test "the dialog says so when nothing could be given for a limb" {
+  tab = open_tab("/")
+  trade(tab, "Odo", "Drizzle", "Tansy", "Flit")
+  pick(tab, "Odo")
+  tab.click("Trade it")
+  tab.click("Trade with Brack")
+  expect tab.texts(css(".refused b")) == ["Pinch", "Knuckles", "Clip", "Clop"]
+  expect verdict(tab)
+    == "Whatever Brack gave for Noodle, somebody couldn’t reach the berries. Try another limb or friend."
 }

@@ -106,8 +106,9 @@ view Verdict(draft: Draft) {
     <p role="status" class="verdict">
       match (draft.given, draft.taken) {
         (some(given), some(taken)) => "{advice.verdict(game.yard, given, taken)}"
-        (none, _) => "Choose a limb for {draft.speaker.title} to give."
-        else => "Choose a limb for {draft.listener.title} to give back."
+        (some(given), none) => "{advice.ask_for_limb(game.yard, draft.listener, given)}"
+        (none, some(taken)) => "{advice.ask_for_limb(game.yard, draft.speaker, taken)}"
+        (none, none) => "Choose a limb from each of them."
       }
     </p>
     <button on.click={trading.close()}>"Never mind"</button>

@@ -10,6 +10,16 @@ pub fn reach_sum(build: Build) -> Text {
   "Leg {leg} + arm {arm} = reach {anatomy.reach(build)} (needs {berry_height})"
 }
 
+// Asks `who` for a limb to swap for the one that's already chosen, unless none would do.
+pub fn ask_for_limb(yard: Yard, who: Who, chosen: LimbId) -> Text {
+  name = yard.troupe.limbs[chosen].name.title()
+  if yard.troupe.outfit(who).any(id => yard.troupe.objection(id, chosen) is none) {
+    return "Choose a limb for {who.title} to give for {name}."
+  }
+
+  "Whatever {who.title} gave for {name}, somebody couldn’t reach the berries. Try another limb or friend."
+}
+
 pub fn verdict(yard: Yard, given: LimbId, taken: LimbId) -> Text {
   troupe = yard.troupe
   match troupe.objection(given, taken) {
