@@ -1,6 +1,7 @@
 // A yard of creatures who talk by trading limbs. README.md says how the files fit together.
 import widgets/dialog
 import widgets/toasts
+import ./carrying
 import ./game
 import ./pottering
 import ./reading
@@ -17,7 +18,7 @@ import ./views/trade_dialog { TradeDialog }
 import ./words/narrator
 
 view Page() {
-  <div class="light page">
+  <div class="light page" role="presentation" on.keydown.escape={carrying.cancel()}>
     <Masthead/>
     if game.is_save_unreadable {
       <p class="alert warning" role="alert">
@@ -50,5 +51,5 @@ fn narration() -> Text {
 
   if game.yard.diary.last() is some(note) { return narrator.tell(note.happening) }
   "Five odd creatures live here, and their only way of saying anything is to swap a limb. "
-    + "Odo is under a cloud this morning. Could somebody lend an arm?"
+    + "Odo is under a cloud this morning. Try dragging somebody’s arm over to help."
 }

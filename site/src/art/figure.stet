@@ -2,6 +2,7 @@
 import math
 import ../rules/anatomy { Socket }
 import ../rules/cast { Chore, Mood }
+import ../rules/limb { Name }
 import ../rules/troupe { LimbId }
 import ./bodies { Body }
 import ./limbs { LimbShape, drawn_length }
@@ -45,7 +46,7 @@ fn lift_of(look: Look, socket: Socket, pose: Pose) -> F64 {
   min(look.hip_height() / length, 1.0).acos() * 180.0 / math.pi
 }
 
-pub view Figure(look: Look, pose: Pose = :resting, on.limb: LimbId) {
+pub view Figure(look: Look, pose: Pose = :resting, on.limb: LimbId, on.grab: Name) {
   <g
     class="figure"
     class.walking={pose is :walking}
@@ -61,13 +62,19 @@ pub view Figure(look: Look, pose: Pose = :resting, on.limb: LimbId) {
         <Body who={look.who} creature={look.creature}/>
       </g>
       for socket in Socket.all {
-        <WornLimb look={look} socket={socket} pose={pose} on.limb={on.limb(value)}/>
+        <WornLimb
+          look={look}
+          socket={socket}
+          pose={pose}
+          on.limb={on.limb(value)}
+          on.grab={on.grab(value)}
+        />
       }
     </g>
   </g>
 }
 
-view WornLimb(look: Look, socket: Socket, pose: Pose, on.limb: LimbId) {
+view WornLimb(look: Look, socket: Socket, pose: Pose, on.limb: LimbId, on.grab: Name) {
   live limb = look.limbs[Int(socket)]
   live joint = look.joint(socket)
   live flight = match pose {
@@ -84,6 +91,8 @@ view WornLimb(look: Look, socket: Socket, pose: Pose, on.limb: LimbId) {
     style.--from-y="{@flight?.1 else 0.0}px"
     role="presentation"
     on.click={on.limb(@limb.id)}
+    on.pointerdown={if event.button == 0 { on.grab(@limb.name) }}
+    on.pointermove={}
     data-limb={@limb.name.title()}
     transform="translate({@joint.0} {@joint.1}) scale({side_of(socket)} 1)"
   >

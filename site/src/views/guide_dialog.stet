@@ -32,6 +32,7 @@ pub view GuideDialog(on.close) {
     </p>
     <h3>"Limbs do the talking"</h3>
     <p>
+      "Drag a limb to a friend, or press “Trade it.” "
       "A trade says whatever needs saying: sorry, there there, thank you, or just hello. The "
       "listener catches the mood of the gift, so choose a sunny one. A limb soaks up a drop of its "
       "wearer’s mood whenever it works or is traded."

@@ -1,13 +1,15 @@
-// The picture of the yard, with everyone in it. Whatever can be picked here with a pointer can
-// also be picked on the card with the keys.
+// The picture of the yard, with everyone in it. Whatever can be done here with a pointer can
+// also be done on the card with the keys.
 import icons { Icon }
 import ../art/blocking { part_of }
 import ../art/effects { Effects, RainCloud }
 import ../art/figure { Figure }
 import ../art/ground
 import ../art/curios { KeepsakeShape, spot_of }
+import ../art/limbs { LimbShape }
 import ../art/look { look_of }
 import ../art/scenery { Scenery }
+import ../carrying
 import ../game
 import ../rules/cast { Who }
 import ../rules/happening { time_of_day }
@@ -24,6 +26,9 @@ pub view Picture(yard: Yard) {
     viewBox="0 0 {ground.width} {ground.height}"
     role="img"
     aria-label="A yard with {yard.creatures.size} creatures in it"
+    on.pointermove={carrying.move(event)}
+    on.pointerup={carrying.drop()}
+    on.pointercancel={carrying.cancel()}
   >
     <Scenery/>
     for find in yard.finds key find.keepsake {
@@ -41,6 +46,11 @@ pub view Picture(yard: Yard) {
     if stage.scene is some(scene) and scene.beat == :acting {
       <Effects key={scene.moment} happening={scene.happening}/>
     }
+    if carrying.carried is some(limb) {
+      <g class="carried" transform="translate({limb.x} {limb.y}) scale(1.3)">
+        <g class="dangle"><LimbShape name={limb.name} rank={:untried}/></g>
+      </g>
+    }
   </svg>
 }
 
@@ -51,6 +61,7 @@ view Resident(yard: Yard, who: Who, wish: Wish?) {
 
   <g
     class="resident"
+    class.wanted={carrying.target == who}
     class.picked={who == game.who}
     data-resident={who.name}
     role="presentation"
@@ -60,7 +71,12 @@ view Resident(yard: Yard, who: Who, wish: Wish?) {
     style.--offbeat="{-730 * Int(who)}ms"
   >
     <ellipse class="halo" rx="60" ry="13"/>
-    <Figure look={@look} pose={@part.pose} on.limb={game.pick_limb(value)}/>
+    <Figure
+      look={@look}
+      pose={@part.pose}
+      on.limb={game.pick_limb(value)}
+      on.grab={carrying.grab(value)}
+    />
     if yard.creature(who).mood == :glum { <g transform="translate(0 {@crown})"><RainCloud/></g> }
     if @part.pose == :resting and wish is some(thought) {
       <g class="thought" transform="translate(58 {@crown + 8.0})">
