@@ -1,9 +1,10 @@
 // Acts out each happening in the picture. The yard has been changed and saved by then, so a scene
 // that's cut short loses nothing.
+import ./art/blocking { Beat, Scene }
 import ./game
 import ./rules/happening { Happening }
 import ./rules/yard { Yard }
-import ./art/blocking { Beat, Scene }
+import ./sound
 
 // This is the time that stage.css gives a creature to walk anywhere.
 const walking_time = 900ms
@@ -24,6 +25,7 @@ pub action perform(was: Yard, happening: Happening) {
   }
 
   @before = none
+  sound.accompany(happening)
   await play_beat(was, happening, :acting, acting_time)
   await play_beat(was, happening, :leaving, walking_time)
   @scene = none

@@ -39,3 +39,13 @@ test "a scene that's cut short by another, or by a reload, loses nothing" {
   expect drawn(tab, "tansy") == ["Sigh", "Snip", "Tiptoe", "Lanky"]
   expect listed(tab) == drawn(tab, "tansy")
 }
+
+test "a scene plays through with the sound on" {
+  tab = open_tab("/")
+  tab.click("Play sounds")
+  tab.click("Drum")
+  wait(1s)
+  expect tab.texts(css(".gain")) == ["Flit +1"]
+  tab.click("Mute")
+  expect tab.is_visible("Play sounds")
+}

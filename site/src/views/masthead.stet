@@ -4,6 +4,7 @@ import ../game
 import ../pottering
 import ../reading
 import ../rules/happening { time_of_day }
+import ../sound
 
 pub view Masthead() {
   <header class="masthead">
@@ -15,6 +16,11 @@ pub view Masthead() {
         icon={if pottering.is_paused { icons.play } else { icons.pause }}
         label={if pottering.is_paused { "Resume" } else { "Pause" }}
         on.press={pottering.set_paused(not pottering.is_paused)}
+      />
+      <Control
+        icon={if sound.is_on { icons.volume_x } else { icons.volume_2 }}
+        label={if sound.is_on { "Mute" } else { "Play sounds" }}
+        on.press={sound.toggle()}
       />
       <Control
         icon={icons.circle_question_mark}
