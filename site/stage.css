@@ -18,10 +18,10 @@
 .speck.falling { animation: fall 1.4s ease-in infinite }
 
 .gloom { fill: #9aa8c0; animation: pop .6s }
-.rain { stroke: #4f86c2; stroke-width: 2.5; stroke-linecap: round; stroke-dasharray: 5 9; animation: rain .6s linear infinite }
+.rain { stroke: #4f86c2; stroke-width: 2.5; stroke-linecap: round; stroke-dasharray: 5 9; animation: rain .8s linear infinite }
 .thought { color: var(--ink); font-size: 26px }
 
-@keyframes rain { to { stroke-dashoffset: -14 } }
+@keyframes rain { from { translate: 0 -8px } 70% { opacity: 1 } to { translate: 0 6px; opacity: 0 } }
 @keyframes waddle { from { rotate: -5deg } to { rotate: 5deg; translate: 0 -5px } }
 @keyframes munch { to { scale: .97 1.05 } }
 @keyframes fly {
