@@ -57,7 +57,7 @@
 .feels-cheery:not(.arm) .fidget { animation: tap 2.2s ease-in-out infinite }
 .fidget { animation-delay: var(--offbeat, 0s) !important }
 .upright { animation: breathe 2.4s ease-in-out var(--offbeat, 0s) infinite alternate }
-.eye { animation: blink 5.5s linear var(--offbeat, 0s) infinite }
+.figure .eye { animation: blink 5.5s linear var(--offbeat, 0s) infinite }
 
 @keyframes swing { from { rotate: calc(-1 * var(--swing)) } to { rotate: var(--swing) } }
 @keyframes twitch { 0%, 20%, 100% { rotate: 0deg } 4%, 12% { rotate: -11deg } 8%, 16% { rotate: 4deg } }

@@ -52,9 +52,9 @@
 .name-tag { font: 600 21px var(--font-heading); fill: var(--ink); text-anchor: middle }
 .resident { cursor: pointer }
 .halo { fill: #fffbe0; stroke: var(--ink); stroke-width: 2; stroke-dasharray: 5 6; opacity: 0; transition: opacity .2s }
-.resident:hover .halo { opacity: .4 }
-.resident.picked .halo { opacity: .9 }
-.resident.wanted .halo { fill: #ffdf7e; opacity: 1; scale: 1.3 }
+.resident:hover:not(.busy) .halo { opacity: .4 }
+.resident.picked:not(.busy) .halo { opacity: .9 }
+.picture .resident.wanted .halo { fill: #ffdf7e; opacity: 1; scale: 1.3 }
 .picture .limb { cursor: grab; touch-action: none }
 .carried { pointer-events: none; filter: drop-shadow(0 8px 4px #0004) }
 .dangle { animation: swing .5s ease-in-out infinite alternate; --swing: 14deg }

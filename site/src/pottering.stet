@@ -17,7 +17,7 @@ pub live is_paused = @paused.value
 
 var touches = 0
 var whims = 0
-pub live is_dozing = @whims >= most_whims
+pub var is_dozing = false
 
 pub fn set_paused(is_paused: Bool) { @paused.set(is_paused) }
 
@@ -26,7 +26,7 @@ task notice_player {
   loop {
     await Window.wait_for(["pointerdown", "click", "keydown"])
     @touches += 1
-    @whims = 0
+    (@whims, @is_dozing) = (0, false)
   }
 }
 
@@ -39,7 +39,9 @@ task potter {
 
   loop {
     await sleep(if game.yard.moment == 0 { first_quiet_time } else { quiet_time })
-    if Window.is_visible() {
+    if @whims >= most_whims {
+      @is_dozing = true
+    } else if Window.is_visible() {
       game.play(:wait)
       @whims += 1
     }

@@ -43,7 +43,7 @@ view WorkEffects(work: Work) {
 
 // The words are only a translation, so they hang between the two, and come from neither mouth.
 view Saying(text: Str) {
-  <g class="effects" transform={ground.rug.moved(0.0, -232.0).transform()}>
+  <g class="effects" transform={ground.rug.moved(0.0, -285.0).transform()}>
     <g class="saying">
       <rect class="pale" x="-112" y="-30" width="224" height="56" rx="28"/>
       <text y="7">"“{text}”"</text>

@@ -52,7 +52,6 @@ pub view Figure(look: Look, pose: Pose = :resting, on.limb: LimbId, on.grab: Nam
     class.walking={pose is :walking}
     class.reaching={pose is :reaching}
     class.sprouting={pose is :sprouting}
-    class.working={pose is :working(_, _)}
     class.climb={pose is :working(_, :climb)}
     data-who={look.who.name}
   >

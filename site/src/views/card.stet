@@ -92,7 +92,7 @@ view PickedLimb() {
   <header class="picked-limb">
     <h3>{@limb.name.title()}</h3>
     <MoodBadge mood={@limb.mood()}/>
-    <small>"A {@limb.kind().noun} that {advice.uses(@limb.kind())}"</small>
+    <small>{advice.describe(@limb.kind())}</small>
   </header>
   <ul class="chores">
     for chore in Chore.all { <ChoreRow chore={chore}/> }

@@ -11,6 +11,7 @@ import ../art/look { look_of }
 import ../art/scenery { Scenery }
 import ../carrying
 import ../game
+import ../pottering
 import ../rules/cast { Who }
 import ../rules/happening { time_of_day }
 import ../rules/wishes { Wish }
@@ -23,6 +24,7 @@ pub view Picture(yard: Yard) {
 
   <svg
     class="picture {time_of_day(yard.moment).name}"
+    class.dozing={pottering.is_dozing}
     viewBox="0 0 {ground.width} {ground.height}"
     role="img"
     aria-label="A yard with {yard.creatures.size} creatures in it"
@@ -62,6 +64,7 @@ view Resident(yard: Yard, who: Who, wish: Wish?) {
   <g
     class="resident"
     class.wanted={carrying.target == who}
+    class.busy={@part.pose != :resting}
     class.picked={who == game.who}
     data-resident={who.name}
     role="presentation"

@@ -1,5 +1,5 @@
 // Sentences that tell the player what a choice would lead to.
-import ../rules/anatomy { Build, berry_height }
+import ../rules/anatomy { Build, Kind, berry_height }
 import ../rules/cast { Chore, Who, Word }
 import ../rules/troupe { LimbId, lesson_points }
 import ../rules/wishes { Wish }
@@ -47,10 +47,21 @@ fn shortfall(build: Build) -> Text {
   "fall {(berry_height - anatomy.reach(build)).with_noun("notch", "notches")} short of the berries"
 }
 
-pub fn uses(kind: anatomy.Kind) -> Text {
-  if kind.grips and kind.stands { return "grips or stands {kind.length}" }
-  if kind.grips { return "grips {kind.length}" }
-  if kind.stands { "stands {kind.length}" } else { "just flaps" }
+table ability(grips: Bool, stands: Bool) -> Str {
+  true  | true  => "grips or stands"
+  true  | false => "grips"
+  false | true  => "stands"
+  false | false => "just flaps"
+}
+
+// What a limb adds to its wearer's reach, in few enough words for a tile.
+pub fn uses(kind: Kind) -> Text {
+  can_do = ability(kind.grips, kind.stands)
+  if kind.grips or kind.stands { "{can_do} {kind.length}" } else { can_do }
+}
+
+pub fn describe(kind: Kind) -> Text {
+  "A {kind.length}-notch {kind.noun} that {ability(kind.grips, kind.stands)}"
 }
 
 // What the next lesson in a chore would give, or why there can't be one.
