@@ -143,6 +143,11 @@ test "a new yard is only started once the player is sure, and other tabs follow"
   expect tab.count(css("dialog")) == 0 and listed(tab) == ["Flit", "Snip", "Tiptoe", "Lanky"]
   expect other.count(css("dialog")) == 0 and other.count(css(".picture .figure")) == 5
   expect other.texts(css(".care h2")) == ["Mossop"]
+
+  // The trade that was being arranged for the old Pip doesn't come back with the new one.
+  fill_tansys_hearts(tab)
+  tab.click("Bud")
+  expect other.count(css(".picture .figure")) == 6 and other.count(css("dialog")) == 0
 }
 
 test "a damaged save is owned up to" {

@@ -8,6 +8,13 @@ var opened: Name? = none
 // This is none for a copy that's gone, if another tab has started a new yard.
 pub live limb_id: LimbId? = if @opened is some(name) { game.yard.troupe.find(name) } else { none }
 
+// Otherwise the biography would open again by itself, when a new copy took the missing one's name.
+task forget_missing_limb {
+  run while @opened is not none and @limb_id is none
+
+  close()
+}
+
 pub var is_guide_open = false
 
 pub live is_anything_open = @is_guide_open or @limb_id is not none

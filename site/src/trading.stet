@@ -10,6 +10,13 @@ var started: Draft? = none
 // Another tab may change the yard meanwhile, so this leaves out whatever no longer fits it.
 pub live draft = still_true(@started)
 
+// Otherwise the dialog would open again by itself, when a new baby took the missing one's name.
+task forget_lapsed_draft {
+  run while @started is not none and @draft is none
+
+  close()
+}
+
 fn still_true(started: Draft?) -> Draft? {
   was = try started
   troupe = game.yard.troupe
