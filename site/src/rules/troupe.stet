@@ -40,6 +40,8 @@ pub data Swap { given: LimbId, taken: LimbId, word: Word, giver_mood: Mood, take
 pub type SwapRefusal = same_wearer | out_of_reach(Who)
 
 fn build_of(limbs: [Limb], outfit: Outfit) -> Build {
+  claim every socket, id in outfit { result[socket] == limbs[id].kind() }
+
   [
     limbs[outfit[0]].kind(),
     limbs[outfit[1]].kind(),
@@ -72,6 +74,10 @@ pub fn Troupe.find(self, name: Name) -> LimbId? { @limbs.find_where(limb => limb
 
 // What the wearer of `given` would look like with `taken` in its place.
 pub fn Troupe.build_after(self, given: LimbId, taken: LimbId) -> Build {
+  claim every socket, id in @outfit(@wearer(given)) {
+    result[socket] == @limbs[if id == given { taken } else { id }].kind()
+  }
+
   place = @places[given]
   var build = @build(place.wearer)
   build[Int(place.socket)] = @limbs[taken].kind()
@@ -101,6 +107,10 @@ pub fn Troupe.swap(edit self, swap: Swap, day: Int) {
   claim every id, was in old @limbs { is_continued(was, @limbs[id]) }
   claim every id, was in old @limbs {
     every chore: Chore { @limbs[id].practice(chore) == was.practice(chore) }
+  }
+
+  claim every id, was in old @limbs {
+    every mood: Mood { @limbs[id].drops(mood) >= was.drops(mood) }
   }
 
   // The two change places, and the rest stay where they are.
