@@ -158,3 +158,13 @@ test "one limb finds all four of a chore's keepsakes, each once, by going round 
   expect yard.finds.map(find => (find.keepsake, find.who))
     == [(:button, :mossop), (:teapot, :mossop), (:fossil, :brack), (:pond, :tansy)]
 }
+
+test "a trade and a budding are written down under the day on which they happen" {
+  var yard = with_tansy_ready()
+  for _ in 0..13 { yard.trade(id(:stomp), id(:welly)) }
+  expect yard.troupe.limbs[id(:stomp)].story.last()?.day == 1
+  yard.trade(id(:stomp), id(:welly))
+  yard.bud(:tansy)
+  expect yard.troupe.limbs[id(:stomp)].story.last()?.day == 2
+  expect yard.troupe.limbs[20].story.last()?.day == 2
+}
