@@ -1,6 +1,7 @@
 // A yard of creatures who talk by trading limbs. README.md says how the files fit together.
 import widgets/dialog
 import widgets/toasts
+import widgets/tooltips
 import ./carrying
 import ./game
 import ./pottering
@@ -41,6 +42,7 @@ view Page() {
     if reading.is_guide_open { <GuideDialog on.close={reading.show_guide(false)}/> }
     <dialog.ConfirmDialog/>
     <toasts.ToastList/>
+    <tooltips.Tooltips/>
   </div>
 }
 

@@ -10,7 +10,9 @@ pub view MoodBadge(mood: Mood) {
 
 // A row of `most` marks, of which `count` are filled.
 pub view Pips(label: Str, count: Int, most: Int, ...span) {
-  <span class="pips" role="img" aria-label="{label}: {count} of {most}" ...>
+  live summary = "{label}: {count} of {most}"
+
+  <span class="pips" role="img" aria-label={@summary} data-tip={@summary} ...>
     for i in 0..most { <i class.filled={i < count}></i> }
   </span>
 }
@@ -29,7 +31,9 @@ pub view Skill(practice: Int) {
 pub view Talents(limb: Limb) {
   <span class="talents">
     for chore in Chore.all if limb.practice(chore) > 0 {
-      <span title={chore.activity}><Icon name={chore_icon(chore)}/>"{limb.practice(chore)}"</span>
+      <span data-tip="Practice in {chore.activity}">
+        <Icon name={chore_icon(chore)}/>"{limb.practice(chore)}"
+      </span>
     }
   </span>
 }
