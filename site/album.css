@@ -4,12 +4,34 @@
 .album-panel { min-height: 19rem; padding-top: .8rem }
 
 .tally { margin: .2rem 0 .8rem; font: 1.05rem var(--font-heading) }
-.shelf { display: grid; grid-template-columns: repeat(4, 1fr); gap: .5rem; margin: 0; padding: 0; list-style: none }
-.shelf li { display: grid; grid-template-columns: 4rem 1fr; align-content: center; column-gap: .6rem; margin: 0; padding: .4rem .6rem; border: 2px dashed var(--rule); border-radius: 12px; color: var(--muted-foreground) }
+.shelf {
+  display: grid;
+  grid-template-columns: repeat(4, 1fr);
+  gap: .5rem;
+  margin: 0;
+  padding: 0;
+  list-style: none;
+}
+.shelf li {
+  display: grid;
+  grid-template-columns: 4rem 1fr;
+  align-content: center;
+  column-gap: .6rem;
+  margin: 0;
+  padding: .4rem .6rem;
+  border: 2px dashed var(--rule);
+  border-radius: 12px;
+  color: var(--muted-foreground);
+}
 .shelf li.found { border-style: solid; background: white; color: var(--ink) }
 .shelf svg { grid-row: span 2; width: 4rem }
 .shelf li:not(.found) svg { filter: brightness(0); opacity: .12 }
-.shelf b { align-self: end; font-family: var(--font-heading); font-size: 1.05rem; line-height: 1.15 }
+.shelf b {
+  align-self: end;
+  font-family: var(--font-heading);
+  font-size: 1.05rem;
+  line-height: 1.15;
+}
 .shelf b::first-letter { text-transform: uppercase }
 .shelf .link { font-size: inherit }
 
@@ -17,7 +39,15 @@
 .limb-name .limb-icon { width: 30px; height: 30px }
 
 .diary { max-height: 26rem; margin: 0; padding: 0; overflow-y: auto; list-style: none }
-.diary li { display: grid; grid-template-columns: 8.5rem 1fr; align-items: baseline; gap: .6rem; margin: 0; padding: .4rem 0; border-bottom: 1px solid var(--rule) }
+.diary li {
+  display: grid;
+  grid-template-columns: 8.5rem 1fr;
+  align-items: baseline;
+  gap: .6rem;
+  margin: 0;
+  padding: .4rem 0;
+  border-bottom: 1px solid var(--rule);
+}
 .diary small { color: var(--muted-foreground) }
 .diary span { font: 1.05rem/1.35 var(--font-heading) }
 

@@ -60,7 +60,11 @@
 .figure .eye { animation: blink 5.5s linear var(--offbeat, 0s) infinite }
 
 @keyframes swing { from { rotate: calc(-1 * var(--swing)) } to { rotate: var(--swing) } }
-@keyframes twitch { 0%, 20%, 100% { rotate: 0deg } 4%, 12% { rotate: -11deg } 8%, 16% { rotate: 4deg } }
+@keyframes twitch {
+  0%, 20%, 100% { rotate: 0deg }
+  4%, 12% { rotate: -11deg }
+  8%, 16% { rotate: 4deg }
+}
 @keyframes tap { 0%, 20%, 40%, 100% { rotate: 0deg } 10%, 30% { rotate: -13deg } }
 @keyframes breathe { to { scale: 1.01 1.025 } }
 @keyframes blink { 0%, 95%, 100% { scale: 1 1 } 97.5% { scale: 1 .1 } }

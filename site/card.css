@@ -1,13 +1,33 @@
 /* The card for looking after one creature. */
-.roster { display: grid; grid-template-columns: repeat(5, 1fr); gap: 2px; padding: .4rem .4rem; background: #f9efd9 }
-.roster [role=tab] { display: grid; justify-items: center; gap: 0; height: auto; padding: .2rem 0; border-radius: 10px; font-size: .8rem }
+.roster {
+  display: grid;
+  grid-template-columns: repeat(5, 1fr);
+  gap: 2px;
+  padding: .4rem .4rem;
+  background: #f9efd9;
+}
+.roster [role=tab] {
+  display: grid;
+  justify-items: center;
+  gap: 0;
+  height: auto;
+  padding: .2rem 0;
+  border-radius: 10px;
+  font-size: .8rem;
+}
 .roster [role=tab][aria-selected=true] { background: white; box-shadow: inset 0 0 0 2px var(--ink) }
 .roster .face-icon { width: 40px; height: 42px }
 
 .care-panel { display: grid; gap: .7rem; padding: .7rem 1rem 1rem }
 .care-panel > header { display: flex; align-items: center; gap: .5rem }
 .care-panel > header h2 { font-size: 1.5rem }
-.care-panel > header small { display: grid; margin-inline-start: auto; line-height: 1.15; text-align: end; color: var(--muted-foreground) }
+.care-panel > header small {
+  display: grid;
+  margin-inline-start: auto;
+  line-height: 1.15;
+  text-align: end;
+  color: var(--muted-foreground);
+}
 
 .needs { display: grid; grid-template-columns: 1fr 1fr; gap: .3rem 1rem }
 .need { display: flex; align-items: center; gap: .5rem }
@@ -19,15 +39,32 @@
 
 .outfit { display: grid; grid-template-columns: repeat(4, 1fr); gap: .35rem }
 .tile {
-  position: relative; display: grid; justify-items: center; align-content: start; gap: 0; padding: .3rem .1rem;
-  border: 2px solid var(--rule); border-radius: 10px; background: white;
-  font-size: .84rem; line-height: 1.25; text-align: center;
+  position: relative;
+  display: grid;
+  justify-items: center;
+  align-content: start;
+  gap: 0;
+  padding: .3rem .1rem;
+  border: 2px solid var(--rule);
+  border-radius: 10px;
+  background: white;
+  font-size: .84rem;
+  line-height: 1.25;
+  text-align: center;
 }
 .tile:hover { border-color: #b9a37c }
 .tile[aria-pressed=true] { border-color: var(--ink); background: #fff1c9 }
 .tile .limb-icon { width: 52px; height: 52px }
 .tile small { color: var(--muted-foreground); font-size: .74rem }
-.talents { position: absolute; top: 2px; right: 3px; display: grid; color: #8a5708; font-size: .72rem; font-weight: 700 }
+.talents {
+  position: absolute;
+  top: 2px;
+  right: 3px;
+  display: grid;
+  color: #8a5708;
+  font-size: .72rem;
+  font-weight: 700;
+}
 .talents span { display: flex; align-items: center; justify-content: end; gap: 1px }
 .talents svg { width: 11px; height: 11px }
 
@@ -36,12 +73,24 @@
 .limb-buttons button { flex: 1 }
 
 .chores { display: grid; gap: .45rem; margin: 0; padding: 0; list-style: none }
-.chores li { display: grid; grid-template-columns: 5.8rem 1fr; column-gap: .7rem; align-items: center; margin: 0 }
+.chores li {
+  display: grid;
+  grid-template-columns: 5.8rem 1fr;
+  column-gap: .7rem;
+  align-items: center;
+  margin: 0;
+}
 .chores button { grid-row: span 2; justify-content: start; padding-inline: .6rem 0 }
 .chores small { color: var(--muted-foreground); line-height: 1.2 }
 .skill { display: flex; align-items: center; gap: .5rem; font-size: .84rem }
 .skill b { flex: 0 0 5.9rem; font-weight: 600; white-space: nowrap }
 .bar { display: flex; flex: 1; gap: 1.5px }
-.bar i { flex: 1; height: 10px; border-radius: 2px; background: var(--rule); transition: background .4s }
+.bar i {
+  flex: 1;
+  height: 10px;
+  border-radius: 2px;
+  background: var(--rule);
+  transition: background .4s;
+}
 .bar i:nth-child(5n) { margin-inline-end: 3px }
 .bar .filled { background: #d1891b }

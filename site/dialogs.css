@@ -1,9 +1,26 @@
-dialog { border: 2px solid var(--ink); border-radius: 16px; background: var(--paper); color: var(--ink) }
+dialog {
+  border: 2px solid var(--ink);
+  border-radius: 16px;
+  background: var(--paper);
+  color: var(--ink);
+}
 dialog h2 { font-size: 1.4rem }
 
 /* Arranging a trade. */
-dialog.trade { width: 52rem; max-width: calc(100vw - 1rem); max-height: calc(100dvh - 1rem); padding: 1.1rem 1.2rem 0 }
-.listeners { display: grid; grid-auto-flow: column; grid-auto-columns: minmax(4.7rem, 1fr); gap: .35rem; margin: .7rem 0; overflow-x: auto }
+dialog.trade {
+  width: 52rem;
+  max-width: calc(100vw - 1rem);
+  max-height: calc(100dvh - 1rem);
+  padding: 1.1rem 1.2rem 0;
+}
+.listeners {
+  display: grid;
+  grid-auto-flow: column;
+  grid-auto-columns: minmax(4.7rem, 1fr);
+  gap: .35rem;
+  margin: .7rem 0;
+  overflow-x: auto;
+}
 .listeners .face-icon { width: 36px; height: 38px }
 .sides { display: grid; grid-template-columns: 1fr 1fr; gap: 1rem; margin: 0 }
 .side { display: grid; gap: .3rem; align-content: start }
@@ -18,7 +35,18 @@ dialog.trade { width: 52rem; max-width: calc(100vw - 1rem); max-height: calc(100
 .offers .tile { grid-template-rows: auto auto 1fr auto; align-content: stretch }
 .tile.refused { border-style: dashed; background: none }
 .tile.refused .limb-icon { opacity: .35 }
-.trade footer { position: sticky; bottom: 0; display: flex; flex-wrap: wrap; align-items: center; justify-content: end; gap: .5rem; margin: 0; padding: .8rem 0 1rem; background: var(--paper) }
+.trade footer {
+  position: sticky;
+  bottom: 0;
+  display: flex;
+  flex-wrap: wrap;
+  align-items: center;
+  justify-content: end;
+  gap: .5rem;
+  margin: 0;
+  padding: .8rem 0 1rem;
+  background: var(--paper);
+}
 .verdict { flex: 1 1 18rem; font: 1.08rem/1.3 var(--font-heading) }
 
 @media (max-width: 40rem) {
@@ -31,23 +59,81 @@ dialog.trade { width: 52rem; max-width: calc(100vw - 1rem); max-height: calc(100
 }
 
 /* A limb's biography. It hangs from the top, so that its buttons stay put as pages turn. */
-dialog.biography { width: 38rem; max-width: calc(100vw - 1rem); max-height: 90dvh; margin-top: 5dvh; padding: .6rem 1.4rem 1.2rem }
-.biography nav { display: flex; align-items: center; gap: .2rem; margin-inline: -.6rem; color: var(--muted-foreground) }
+dialog.biography {
+  width: 38rem;
+  max-width: calc(100vw - 1rem);
+  max-height: 90dvh;
+  margin-top: 5dvh;
+  padding: .6rem 1.4rem 1.2rem;
+}
+.biography nav {
+  display: flex;
+  align-items: center;
+  gap: .2rem;
+  margin-inline: -.6rem;
+  color: var(--muted-foreground);
+}
 .biography nav .end { margin-inline-start: auto }
 .frontispiece { display: flex; align-items: center; gap: 1.1rem; margin: .4rem 0 1rem }
 .frontispiece > div { display: grid; gap: .25rem }
 .frontispiece h2 { font-size: 1.7rem; font-style: italic }
-.frontispiece .limb-icon { width: 7rem; height: 7rem; padding: .7rem; border: 2px solid var(--ink); border-radius: 50%; background: #dff0f3 }
+.frontispiece .limb-icon {
+  width: 7rem;
+  height: 7rem;
+  padding: .7rem;
+  border: 2px solid var(--ink);
+  border-radius: 50%;
+  background: #dff0f3;
+}
 .find { color: var(--muted-foreground); font-style: italic }
-.totals { display: flex; flex-wrap: wrap; align-items: center; gap: .7rem 1rem; padding: .8rem 0; margin: 0; border-block: 1px solid var(--rule) }
-.totals dl { display: grid; flex: 1 1 18rem; grid-template-columns: auto 1fr; gap: .2rem .7rem; margin: 0; align-items: center }
+.totals {
+  display: flex;
+  flex-wrap: wrap;
+  align-items: center;
+  gap: .7rem 1rem;
+  padding: .8rem 0;
+  margin: 0;
+  border-block: 1px solid var(--rule);
+}
+.totals dl {
+  display: grid;
+  flex: 1 1 18rem;
+  grid-template-columns: auto 1fr;
+  gap: .2rem .7rem;
+  margin: 0;
+  align-items: center;
+}
 .totals :is(dt, dd) { margin: 0; font-size: .88rem; text-transform: none }
 .drops { display: flex; gap: .3rem; margin: 0; padding: 0; list-style: none }
-.drops li { display: grid; width: 3.3rem; margin: 0; padding: .3rem 0; border-radius: 10px; background: var(--mood); font-size: .76rem; text-align: center }
+.drops li {
+  display: grid;
+  width: 3.3rem;
+  margin: 0;
+  padding: .3rem 0;
+  border-radius: 10px;
+  background: var(--mood);
+  font-size: .76rem;
+  text-align: center;
+}
 .drops b { font-size: 1.15rem }
 .chapters { margin: 1rem 0 0 .6rem; padding: 0; list-style: none }
-.chapters li { position: relative; margin: 0; padding: 0 0 1rem 1.3rem; border-inline-start: 4px solid var(--dye) }
-.chapters li::before { content: ""; position: absolute; top: 0; left: -12px; width: 20px; height: 20px; border: 2px solid var(--ink); border-radius: 50%; background: var(--dye) }
+.chapters li {
+  position: relative;
+  margin: 0;
+  padding: 0 0 1rem 1.3rem;
+  border-inline-start: 4px solid var(--dye);
+}
+.chapters li::before {
+  content: "";
+  position: absolute;
+  top: 0;
+  left: -12px;
+  width: 20px;
+  height: 20px;
+  border: 2px solid var(--ink);
+  border-radius: 50%;
+  background: var(--dye);
+}
 .chapters li:last-child { padding-bottom: 0; border-color: transparent }
 .chapters li.inherited { border-inline-start-style: dotted; font-style: italic }
 .chapters h3 { font-size: 1.1rem; line-height: 20px; margin-bottom: .2rem }
@@ -58,4 +144,10 @@ dialog.guide { width: 36rem; max-width: calc(100vw - 1rem) }
 .guide h2 { outline: none }
 .guide h3 { margin: .9rem 0 .15rem; font-size: 1.1rem }
 .guide p.muted { margin-top: .9rem }
-.guide footer { display: flex; flex-wrap: wrap; justify-content: space-between; gap: .5rem; margin-top: 1rem }
+.guide footer {
+  display: flex;
+  flex-wrap: wrap;
+  justify-content: space-between;
+  gap: .5rem;
+  margin-top: 1rem;
+}

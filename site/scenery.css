@@ -51,7 +51,14 @@
 .picture { display: block; width: 100%; user-select: none }
 .name-tag { font: 600 21px var(--font-heading); fill: var(--ink); text-anchor: middle }
 .resident { cursor: pointer }
-.halo { fill: #fffbe0; stroke: var(--ink); stroke-width: 2; stroke-dasharray: 5 6; opacity: 0; transition: opacity .2s }
+.halo {
+  fill: #fffbe0;
+  stroke: var(--ink);
+  stroke-width: 2;
+  stroke-dasharray: 5 6;
+  opacity: 0;
+  transition: opacity .2s;
+}
 .resident:hover:not(.busy) .halo { opacity: .4 }
 .resident.picked:not(.busy) .halo { opacity: .9 }
 .picture .resident.wanted .halo { fill: #ffdf7e; opacity: 1; scale: 1.3 }

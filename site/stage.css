@@ -5,14 +5,26 @@
 .dozing .figure .eye { animation: none; scale: 1 .1 }
 .dozing .figure .limb .fidget { animation: none }
 .picture .reaching .upright { animation: munch .45s ease-in-out infinite alternate }
-.figure .limb.at-work .fidget { animation: swing .16s ease-in-out infinite alternate; --swing: 26deg }
+.figure .limb.at-work .fidget {
+  animation: swing .16s ease-in-out infinite alternate;
+  --swing: 26deg;
+}
 .limb.in-flight { animation: fly 1.1s ease-in-out }
-.figure .limb.in-flight .fidget { animation: tumble 1.1s ease-in-out; animation-delay: 0s !important }
+.figure .limb.in-flight .fidget {
+  animation: tumble 1.1s ease-in-out;
+  animation-delay: 0s !important;
+}
 .figure.sprouting { animation: sprout 1.4s cubic-bezier(.3, 1.4, .5, 1) }
 
 .effects { pointer-events: none }
 .effects text { font: italic 600 28px var(--font-heading); fill: var(--ink); text-anchor: middle }
-.effects .gain { stroke: #fffaf0; stroke-width: 7; stroke-linejoin: round; paint-order: stroke; animation: pop .4s }
+.effects .gain {
+  stroke: #fffaf0;
+  stroke-width: 7;
+  stroke-linejoin: round;
+  paint-order: stroke;
+  animation: pop .4s;
+}
 .picture .keepsake { animation: pop .8s }
 .saying { animation: pop .5s }
 .note { fill: var(--ink) }
@@ -20,10 +32,20 @@
 .speck.falling { animation: fall 1.4s ease-in infinite }
 
 .gloom { fill: #9aa8c0; animation: pop .6s }
-.rain { stroke: #4f86c2; stroke-width: 2.5; stroke-linecap: round; stroke-dasharray: 5 9; animation: rain .8s linear infinite }
+.rain {
+  stroke: #4f86c2;
+  stroke-width: 2.5;
+  stroke-linecap: round;
+  stroke-dasharray: 5 9;
+  animation: rain .8s linear infinite;
+}
 .thought { color: var(--ink); font-size: 26px }
 
-@keyframes rain { from { translate: 0 -8px } 70% { opacity: 1 } to { translate: 0 6px; opacity: 0 } }
+@keyframes rain {
+  from { translate: 0 -8px }
+  70% { opacity: 1 }
+  to { translate: 0 6px; opacity: 0 }
+}
 @keyframes waddle { from { rotate: -5deg } to { rotate: 5deg; translate: 0 -5px } }
 @keyframes munch { to { scale: .97 1.05 } }
 @keyframes fly {
@@ -31,7 +53,10 @@
   50% { translate: calc(var(--from-x) / 2) calc(var(--from-y) / 2 - 110px + var(--from-x) / 8) }
 }
 @keyframes tumble { from { rotate: -360deg } 50% { scale: 1.4 } }
-@keyframes sprout { from { translate: -190px -130px; scale: .05 } 45% { translate: -160px -170px; scale: .55 } }
+@keyframes sprout {
+  from { translate: -190px -130px; scale: .05 }
+  45% { translate: -160px -170px; scale: .55 }
+}
 @keyframes pop { from { scale: .3; opacity: 0 } 70% { scale: 1.08 } }
 @keyframes rise { from, 70% { opacity: 1 } to { translate: var(--spread) -105px } }
 @keyframes fall { from, 80% { opacity: 1 } to { translate: var(--spread) 200px; rotate: 200deg } }

@@ -20,34 +20,94 @@ html, body { background: #f6ecd8 }
 p { margin: 0 }
 h1, h2, h3 { margin: 0; color: var(--ink); font-family: var(--font-heading) }
 :is(.care-panel, dialog footer) button:not(.plain, .primary) { background: #f1e2c2 }
-:is(.care-panel, dialog footer) button:not(.plain, .primary, :disabled):hover { background: #e9d4a6 }
+:is(.care-panel, dialog footer) button:not(.plain, .primary, :disabled):hover {
+  background: #e9d4a6;
+}
 /* The page is no wider than lets the whole stage fit in the window's height. */
-.page { max-width: clamp(68rem, 160vh + 8rem, 100rem); margin: auto; padding: 0 1.25rem 3rem; color: var(--ink); background: none }
+.page {
+  max-width: clamp(68rem, 160vh + 8rem, 100rem);
+  margin: auto;
+  padding: 0 1.25rem 3rem;
+  color: var(--ink);
+  background: none;
+}
 
-.masthead { display: flex; flex-wrap: wrap; align-items: center; gap: .25rem 1rem; padding: .7rem 0 }
+.masthead {
+  display: flex;
+  flex-wrap: wrap;
+  align-items: center;
+  gap: .25rem 1rem;
+  padding: .7rem 0;
+}
 .masthead h1 { font-size: 1.8rem; font-style: italic }
-.clock { margin-inline-end: auto; color: var(--muted-foreground); font-family: var(--font-heading); font-size: 1.1rem }
+.clock {
+  margin-inline-end: auto;
+  color: var(--muted-foreground);
+  font-family: var(--font-heading);
+  font-size: 1.1rem;
+}
 .controls { display: flex }
 .page > .alert { margin-bottom: .8rem }
 
-main { display: grid; grid-template-columns: minmax(0, 1fr) 23.5rem; gap: 1.1rem; align-items: start }
-.stage, .care, .album { border: 2px solid var(--ink); border-radius: 16px; background: var(--paper); overflow: hidden }
-.caption { display: grid; align-items: center; min-height: 4.1rem; padding: .4rem 1.1rem; border-top: 2px solid var(--ink); font: 1.12rem/1.35 var(--font-heading) }
+main {
+  display: grid;
+  grid-template-columns: minmax(0, 1fr) 23.5rem;
+  gap: 1.1rem;
+  align-items: start;
+}
+.stage, .care, .album {
+  border: 2px solid var(--ink);
+  border-radius: 16px;
+  background: var(--paper);
+  overflow: hidden;
+}
+.caption {
+  display: grid;
+  align-items: center;
+  min-height: 4.1rem;
+  padding: .4rem 1.1rem;
+  border-top: 2px solid var(--ink);
+  font: 1.12rem/1.35 var(--font-heading);
+}
 
-.minds { display: flex; flex-wrap: wrap; align-items: center; gap: .4rem; min-height: 3.3rem; padding: .55rem 1.1rem; background: #f9efd9; outline: none }
+.minds {
+  display: flex;
+  flex-wrap: wrap;
+  align-items: center;
+  gap: .4rem;
+  min-height: 3.3rem;
+  padding: .55rem 1.1rem;
+  background: #f9efd9;
+  outline: none;
+}
 .minds h2 { margin-inline-end: .3rem; font-size: 1rem }
 .minds p { color: var(--muted-foreground) }
-.stage .minds button { border: 1.5px solid var(--ink); border-radius: 2rem; background: color-mix(in srgb, var(--dye) 35%, white) }
+.stage .minds button {
+  border: 1.5px solid var(--ink);
+  border-radius: 2rem;
+  background: color-mix(in srgb, var(--dye) 35%, white);
+}
 .stage .minds button:hover { background: color-mix(in srgb, var(--dye) 60%, white) }
 
-.mood { padding: .05rem .55rem; border-radius: 1rem; background: var(--mood); font-size: .82rem; font-weight: 600 }
+.mood {
+  padding: .05rem .55rem;
+  border-radius: 1rem;
+  background: var(--mood);
+  font-size: .82rem;
+  font-weight: 600;
+}
 .mood-cheery { --mood: #ffdf7e }
 .mood-calm { --mood: #bfe3b4 }
 .mood-grumpy { --mood: #f7b49f }
 .mood-glum { --mood: #bccbe8 }
 
 .pips { display: inline-flex; gap: 3px }
-.pips i { width: var(--pip, 14px); height: var(--pip, 14px); border-radius: 50%; background: var(--rule) }
+.pips i {
+  width: var(--pip, 14px);
+  height: var(--pip, 14px);
+  border-radius: 50%;
+  background: var(--rule);
+}
 .pips .filled { background: var(--filled, var(--ink)) }
 
 @media (max-width: 60rem) {
@@ -57,7 +117,12 @@ main { display: grid; grid-template-columns: minmax(0, 1fr) 23.5rem; gap: 1.1rem
   .controls span { display: none }
   main { grid-template-columns: minmax(0, 1fr); gap: .6rem }
   .stage { display: contents }
-  .theater { border: 2px solid var(--ink); border-radius: 16px; background: var(--paper); overflow: hidden }
+  .theater {
+    border: 2px solid var(--ink);
+    border-radius: 16px;
+    background: var(--paper);
+    overflow: hidden;
+  }
   .caption { min-height: 4.9rem; padding-inline: .7rem; font-size: .95rem; line-height: 1.25 }
   .minds { flex-wrap: nowrap; padding: 0; overflow-x: auto; background: none; white-space: nowrap }
   .minds > * { flex: none }
