@@ -1,5 +1,5 @@
 /* The album under the yard. */
-.album { grid-column: 1 / -1; padding: .6rem 1.1rem 1.1rem }
+.album { margin-top: 1rem; padding: .6rem 1.1rem 1.1rem }
 .album [role=tab] { font: 600 1.1rem var(--font-heading) }
 .album-panel { min-height: 19rem; padding-top: .8rem }
 

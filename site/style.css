@@ -49,7 +49,7 @@ h1, h2, h3 { margin: 0; color: var(--ink); font-family: var(--font-heading) }
 .controls { display: flex }
 .page > .alert { margin-bottom: .8rem }
 
-main {
+.playground {
   display: grid;
   grid-template-columns: minmax(0, 1fr) 23.5rem;
   gap: 1.1rem;
@@ -115,7 +115,7 @@ main {
   .masthead { gap: 0 1rem; padding-block: .4rem .2rem }
   .masthead h1 { flex-basis: 100%; font-size: 1.5rem }
   .controls span { display: none }
-  main { grid-template-columns: minmax(0, 1fr); gap: .6rem }
+  .playground { grid-template-columns: minmax(0, 1fr); gap: .6rem }
   .stage { display: contents }
   .theater {
     border: 2px solid var(--ink);

@@ -27,14 +27,16 @@ view Page() {
       </p>
     }
     <main>
-      <div class="stage">
-        <div class="theater">
-          <Picture yard={stage.yard}/>
-          <p role="status" class="caption">{narration()}</p>
+      <div class="playground">
+        <div class="stage">
+          <div class="theater">
+            <Picture yard={stage.yard}/>
+            <p role="status" class="caption">{narration()}</p>
+          </div>
+          <Minds/>
         </div>
-        <Minds/>
+        <Card/>
       </div>
-      <Card/>
       <Album/>
     </main>
     if trading.draft is some(draft) { <TradeDialog draft={draft}/> }
