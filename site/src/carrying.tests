@@ -1,9 +1,12 @@
-import test_tabs { BrowserTab, css, open_tab }
+import test_tabs { BrowserTab, css, open_blank_tab, open_tab }
+import ./art/ground
 import ./helpers { drawn }
 
 with test_tabs
 
 fn joint_of(limb: Str) -> Text { css(".picture [data-limb={limb}] .joint + .detail") }
+
+fn body_of(who: Str) -> Text { css(".picture [data-who={who}] .body") }
 
 fn lift(tab: BrowserTab, limb: Str) {
   tab.hover(joint_of(limb))
@@ -38,4 +41,90 @@ test "a limb that's dropped on the grass or on its own wearer, or let go with Es
   tab.press("escape")
   tab.pointer_up()
   expect tab.count(css(".carried")) + tab.count(css(".trade")) == 0
+}
+
+fn open_touch_screen(width: Int) -> BrowserTab {
+  tab = open_blank_tab()
+  tab.add_touch_screen()
+  tab.resize(width, 800)
+  tab.visit("/")
+  tab
+}
+
+// This is in the picture's units.
+fn middle_of(tab: BrowserTab, target: Str) -> (F64, F64) {
+  (frame, box) = (tab.bounding_box(css(".picture")), tab.bounding_box(target))
+  scale = ground.width / frame.width
+  ((box.x + box.width / 2.0 - frame.x) * scale, (box.y + box.height / 2.0 - frame.y) * scale)
+}
+
+fn touch(tab: BrowserTab, target: Str) {
+  (x, y) = middle_of(tab, target)
+  tab.finger_down(css(".picture"), x, y)
+}
+
+fn slide_to(tab: BrowserTab, target: Str) {
+  (x, y) = middle_of(tab, target)
+  tab.finger_move(css(".picture"), x, y)
+}
+
+// The picture itself is no guide to this, since it sticks to the top of a phone's screen.
+fn scrolled(tab: BrowserTab) -> F64 { -tab.bounding_box(css(".masthead")).y }
+
+fn is_carried_at(tab: BrowserTab, x: F64, y: F64) -> Bool {
+  transform = tab.attribute(css(".carried"), "transform") else ""
+  numbers = transform.replace("translate(", "").replace(")", "").words().list()
+  [some(at_x), some(at_y), ..] = numbers.map(number => number.to_float()) else return false
+  (at_x - x).hypot(at_y - y) < 5.0
+}
+
+fn is_all_put_back(tab: BrowserTab) -> Bool {
+  tab.count(css(".carried")) + tab.count(css(".wanted")) + tab.count(css("dialog")) == 0
+}
+
+test "a finger carries a limb to a friend, on a phone or a tablet" {
+  tab = open_touch_screen(each(390, 1024))
+  touch(tab, joint_of("Flit"))
+  slide_to(tab, body_of("odo"))
+  expect tab.count(css(".carried")) == 1 and tab.attribute(css(".wanted"), "data-resident") == "odo"
+  tab.finger_up()
+  expect tab.texts(css(".trade h2")) == ["“There, there,” Tansy would say to Odo"]
+  expect tab.texts(css(".offers [aria-pressed=true] b")) == ["Flit"]
+  expect drawn(tab, "tansy")[0] == "Flit"
+}
+
+test "a limb follows a finger up to the sky while the page stays still, and then goes back" {
+  tab = open_touch_screen(390)
+  touch(tab, joint_of("Clip"))
+  tab.finger_move(css(".picture"), 600.0, 60.0)
+  expect is_carried_at(tab, 600.0, 60.0) and scrolled(tab) == 0.0
+  tab.finger_up()
+  expect is_all_put_back(tab) and drawn(tab, "brack")[2] == "Clip"
+}
+
+test "a swipe from the rug, the grass or the sky scrolls the page, and a tap still picks" {
+  tab = open_touch_screen(390)
+  (x, y) = each((ground.rug.x, ground.rug.y), (420.0, 640.0), (900.0, 150.0))
+  tab.finger_down(css(".picture"), x, y)
+  tab.finger_move(css(".picture"), x, y - 300.0)
+  expect scrolled(tab) > 0.0 and is_all_put_back(tab)
+  tab.finger_up()
+  tab.tap(joint_of("Dainty"))
+  expect tab.texts(css(".care h2")) == ["Wimple"] and is_all_put_back(tab)
+  expect tab.texts(css(".outfit [aria-pressed=true] b")) == ["Dainty"]
+  tab.tap(body_of("odo"))
+  expect tab.texts(css(".care h2")) == ["Odo"] and is_all_put_back(tab)
+}
+
+test "an interrupted touch puts the limb back, and the next one works" {
+  tab = open_touch_screen(390)
+  touch(tab, joint_of("Dainty"))
+  slide_to(tab, body_of("brack"))
+  expect tab.count(css(".carried")) == 1
+  tab.cancel_touch()
+  expect is_all_put_back(tab)
+  touch(tab, joint_of("Dainty"))
+  slide_to(tab, body_of("brack"))
+  tab.finger_up()
+  expect tab.texts(css(".trade h2")) == ["“Hello,” Wimple would say to Brack"]
 }
