@@ -1,10 +1,11 @@
 import test_tabs { BrowserTab, css, open_blank_tab, open_tab }
 import ./art/ground
 import ./helpers { drawn }
+import ./rules/cast { Pattern }
 
 with test_tabs
 
-fn joint_of(limb: Str) -> Text { css(".picture [data-limb={limb}] .joint + .detail") }
+fn joint_of(limb: Str) -> Text { css(".picture [data-limb='{limb}'] .joint + .detail") }
 
 fn body_of(who: Str) -> Text { css(".picture [data-who={who}] .body") }
 
@@ -127,4 +128,36 @@ test "an interrupted touch puts the limb back, and the next one works" {
   slide_to(tab, body_of("brack"))
   tab.finger_up()
   expect tab.texts(css(".trade h2")) == ["“Hello,” Wimple would say to Brack"]
+}
+
+// What's carried and who's marked, and all that the page says.
+fn seen(tab: BrowserTab) -> (Int, List<Text>, Text) {
+  (tab.count(css(".carried")), tab.texts(css(".wanted .name-tag, .picked .name-tag")), tab.screen())
+}
+
+test "whichever limb is dragged, wherever to, a finger does what a mouse does, and nothing is traded" {
+  set_time_limit(120s)
+  (finger, mouse) = (open_touch_screen(390), open_tab("/", browser: "desk"))
+  mouse.resize(390, 800)
+  founders = ["mossop", "tansy", "odo", "brack", "wimple"]
+  places = founders.map(who => body_of(who)) + [css(".rug-middle"), css(".caption")]
+  for i, limb in Pattern.all {
+    place = places[i % places.size]
+    touch(finger, joint_of(limb.title))
+    slide_to(finger, css(".sun"))
+    slide_to(finger, place)
+    lift(mouse, limb.title)
+    (x, y) = middle_of(mouse, place)
+    mouse.point_at(css(".picture"), x, y)
+    expect finger.count(css(".carried")) == 1 and scrolled(finger) == 0.0
+    expect seen(finger) == seen(mouse)
+
+    finger.finger_up()
+    mouse.pointer_up()
+    expect seen(finger) == seen(mouse)
+    for tab in [finger, mouse] {
+      tab.press("escape")
+      expect is_all_put_back(tab) and drawn(tab, limb.grower.name)[i % 4] == limb.title
+    }
+  }
 }
