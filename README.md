@@ -6,9 +6,9 @@ them, teach them to dig, climb and drum, and help them comfort, thank and apolog
     stet run --watch    # serves it at http://127.0.0.1:8080
 
 Pick a creature and one of its limbs, and use the card beside the yard. To trade, drag a limb onto a
-friend, or press **Trade it**. Practice stays in the limb, and each wearer has only so much to teach
-it, so finding all twelve keepsakes means passing limbs around. Every limb has a **Biography**. Left
-alone, the creatures trade by themselves. The yard is saved in your browser.
+friend, with a mouse or a finger, or press **Trade it**. Practice stays in the limb, and each wearer
+has only so much to teach it, so finding all twelve keepsakes means passing limbs around. Every limb
+has a **Biography**. Left alone, the creatures trade by themselves. The yard is saved in your browser.
 
 It's written in Stet, whose pages are experimental. It has only been tried in Chromium.
 
@@ -45,6 +45,13 @@ listened to the sound.
 
     stet prove --thorough
     stet test --thorough --scripts
+
+## What the page has to do
+
+- **Whatever a mouse can do in the picture, a finger can.** A touch that begins on a limb carries it,
+  and the page stays still. A tap picks, and a swipe that begins anywhere else scrolls.
+- **A drag only proposes a trade.** However it ends, every limb stays on its wearer until **Swap** is
+  pressed. Letting go anywhere but on a friend, Escape or an interrupted touch opens nothing.
 
 ## Where the brief was silent
 

@@ -62,6 +62,6 @@
 .resident:hover:not(.busy) .halo { opacity: .4 }
 .resident.picked:not(.busy) .halo { opacity: .9 }
 .picture .resident.wanted .halo { fill: #ffdf7e; opacity: 1; scale: 1.3 }
-.picture .limb { cursor: grab; touch-action: none }
+.picture .limb { cursor: grab }
 .carried { pointer-events: none; filter: drop-shadow(0 8px 4px #0004) }
 .dangle { animation: swing .5s ease-in-out infinite alternate; --swing: 14deg }

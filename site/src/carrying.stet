@@ -20,6 +20,7 @@ var grabbed: Name? = none
 var start: Carried? = none
 pub var carried: Carried? = none
 
+pub live is_held = @grabbed is not none
 pub live target = if @carried is some(limb) { friend_under(limb) } else { none }
 
 pub fn grab(name: Name) {
@@ -34,10 +35,12 @@ pub fn move(event: PointerEvent) {
   if @carried is not none or distance(now, first.x, first.y) >= least_drag { @carried = now }
 }
 
+// Letting go of a limb also picks it, since a touch that holds one doesn't end in a click.
 pub fn drop() {
-  (limb, friend) = (@carried, @target)
+  (name, friend) = (@grabbed, @target)
   cancel()
-  given = game.yard.troupe.find(limb?.name else return) else return
+  given = game.yard.troupe.find(name else return) else return
+  game.pick_limb(given)
   listener = friend else return
   trading.open(Draft { speaker: game.yard.troupe.wearer(given), listener, given })
 }

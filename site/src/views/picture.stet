@@ -28,6 +28,9 @@ pub view Picture(yard: Yard) {
     viewBox="0 0 {ground.width} {ground.height}"
     role="img"
     aria-label="A yard with {yard.creatures.size} creatures in it"
+    // This keeps the page from scrolling under a held limb. The touch-action style can't, since
+    // Chromium ignores it on a shape, and on the whole picture it would stop every swipe.
+    on.touchstart={if carrying.is_held { event.prevent_default() }}
     on.pointermove={carrying.move(event)}
     on.pointerup={carrying.drop()}
     on.pointercancel={carrying.cancel()}
