@@ -161,3 +161,31 @@ test "whichever limb is dragged, wherever to, a finger does what a mouse does, a
     }
   }
 }
+
+test "a second finger doesn't move, drop or take over the limb that the first is carrying" {
+  tab = open_touch_screen(390)
+  (x, y) = middle_of(tab, each(css(".rug-middle"), body_of("wimple"), joint_of("Clip")))
+  touch(tab, joint_of("Flit"))
+  tab.finger_move(css(".picture"), 165.0, 620.0)
+  tab.finger_down(css(".picture"), x, y, finger: 2)
+  tab.finger_move(css(".picture"), 295.0, 465.0, finger: 2)
+  expect is_carried_at(tab, 165.0, 620.0) and scrolled(tab) == 0.0
+  tab.finger_up(finger: 2)
+  expect is_carried_at(tab, 165.0, 620.0) and tab.count(css("dialog")) == 0
+  tab.finger_up()
+  expect tab.texts(css(".trade h2")) == ["“There, there,” Tansy would say to Odo"]
+  expect tab.texts(css(".offers [aria-pressed=true] b")) == ["Flit"]
+}
+
+test "a tap that slips by 8 pixels, in any direction, is still a tap" {
+  tab = open_touch_screen(each(360, 1024))
+  slip = 8.0 * ground.width / tab.bounding_box(css(".picture")).width
+  for (limb, right, down) in [("Clip", 1, 0), ("Flit", -1, 0), ("Flop", 0, 1), ("Sigh", 0, -1)] {
+    (x, y) = middle_of(tab, joint_of(limb))
+    tab.finger_down(css(".picture"), x, y)
+    tab.finger_move(css(".picture"), x + slip * F64(right), y + slip * F64(down))
+    expect is_all_put_back(tab)
+    tab.finger_up()
+    expect is_all_put_back(tab) and tab.texts(css(".outfit [aria-pressed=true] b")) == [limb]
+  }
+}
