@@ -49,7 +49,8 @@ listened to the sound.
 ## What the page has to do
 
 - **Whatever a mouse can do in the picture, a finger can.** A touch that begins on a limb carries it,
-  and the page stays still. A tap picks, and a swipe that begins anywhere else scrolls.
+  and the page stays still. A tap picks, and a swipe that begins anywhere else scrolls. Other fingers
+  are ignored while one holds a limb.
 - **A drag only proposes a trade.** However it ends, every limb stays on its wearer until **Swap** is
   pressed. Letting go anywhere but on a friend, Escape or an interrupted touch opens nothing.
 

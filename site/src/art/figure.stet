@@ -46,7 +46,7 @@ fn lift_of(look: Look, socket: Socket, pose: Pose) -> F64 {
   min(look.hip_height() / length, 1.0).acos() * 180.0 / math.pi
 }
 
-pub view Figure(look: Look, pose: Pose = :resting, on.limb: LimbId, on.grab: Name) {
+pub view Figure(look: Look, pose: Pose = :resting, on.limb: LimbId, on.grab: (Name, PointerEvent)) {
   <g
     class="figure"
     class.walking={pose is :walking}
@@ -73,7 +73,7 @@ pub view Figure(look: Look, pose: Pose = :resting, on.limb: LimbId, on.grab: Nam
   </g>
 }
 
-view WornLimb(look: Look, socket: Socket, pose: Pose, on.limb: LimbId, on.grab: Name) {
+view WornLimb(look: Look, socket: Socket, pose: Pose, on.limb: LimbId, on.grab: (Name, PointerEvent)) {
   live limb = look.limbs[Int(socket)]
   live joint = look.joint(socket)
   live flight = match pose {
@@ -90,7 +90,7 @@ view WornLimb(look: Look, socket: Socket, pose: Pose, on.limb: LimbId, on.grab: 
     style.--from-y="{@flight?.1 else 0.0}px"
     role="presentation"
     on.click={on.limb(@limb.id)}
-    on.pointerdown={if event.button == 0 { on.grab(@limb.name) }}
+    on.pointerdown={if event.button == 0 { on.grab((@limb.name, event)) }}
     on.pointermove={}
     data-limb={@limb.name.title()}
     transform="translate({@joint.0} {@joint.1}) scale({side_of(socket)} 1)"

@@ -32,8 +32,8 @@ pub view Picture(yard: Yard) {
     // Chromium ignores it on a shape, and on the whole picture it would stop every swipe.
     on.touchstart={if carrying.is_held { event.prevent_default() }}
     on.pointermove={carrying.move(event)}
-    on.pointerup={carrying.drop()}
-    on.pointercancel={carrying.cancel()}
+    on.pointerup={carrying.drop(event)}
+    on.pointercancel={carrying.interrupt(event)}
   >
     <Scenery/>
     for find in yard.finds key find.keepsake {
@@ -81,7 +81,7 @@ view Resident(yard: Yard, who: Who, wish: Wish?) {
       look={@look}
       pose={@part.pose}
       on.limb={game.pick_limb(value)}
-      on.grab={carrying.grab(value)}
+      on.grab={carrying.grab(value.0, value.1)}
     />
     if yard.creature(who).mood == :glum { <g transform="translate(0 {@crown})"><RainCloud/></g> }
     if @part.pose == :resting and wish is some(thought) {
