@@ -1,4 +1,4 @@
-import test_tabs { BrowserTab, css, open_blank_tab, open_tab }
+import test_tabs { BrowserTab, css, open_blank_tab, open_tab, wait }
 import ./art/ground
 import ./helpers { drawn }
 import ./rules/cast { Pattern }
@@ -188,4 +188,15 @@ test "a tap that slips by 8 pixels, in any direction, is still a tap" {
     tab.finger_up()
     expect is_all_put_back(tab) and tab.texts(css(".outfit [aria-pressed=true] b")) == [limb]
   }
+}
+
+test "nobody trades while the player makes up their mind with a limb in hand" {
+  tab = open_tab("/")
+  lift(tab, "Flit")
+  tab.hover(body_of("odo"))
+  wait(5m)
+  tab.pointer_up()
+  expect drawn(tab, "tansy") == ["Flit", "Snip", "Tiptoe", "Lanky"]
+  expect drawn(tab, "odo") == ["Noodle", "Drizzle", "Flip", "Flop"]
+  expect tab.texts(css(".trade h2")) == ["“There, there,” Tansy would say to Odo"]
 }
