@@ -200,3 +200,25 @@ test "nobody trades while the player makes up their mind with a limb in hand" {
   expect drawn(tab, "odo") == ["Noodle", "Drizzle", "Flip", "Flop"]
   expect tab.texts(css(".trade h2")) == ["“There, there,” Tansy would say to Odo"]
 }
+
+type Ending = on_a_friend | on_the_rug | where_it_was | escaped | interrupted
+
+test "however a long drag ends, the yard is just as it was, and then life goes on" {
+  set_time_limit(120s)
+  tab = open_touch_screen(390)
+  tab.click("Feed")
+  wait(5s)
+  for ending in Ending.all {
+    before = tab.stored(:local, "yard")
+    touch(tab, joint_of("Dainty"))
+    if ending != :where_it_was { slide_to(tab, css(".rug-middle")) }
+    wait(25s)
+    if ending == :on_a_friend { slide_to(tab, body_of("tansy")) }
+    if ending == :escaped { tab.press("escape") }
+    if ending == :interrupted { tab.cancel_touch() } else { tab.finger_up() }
+    if tab.count(css(".trade")) == 1 { tab.click("Never mind") }
+    expect tab.stored(:local, "yard") == before and is_all_put_back(tab)
+    wait(15s)
+    expect tab.stored(:local, "yard") != before
+  }
+}
