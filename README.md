@@ -67,8 +67,8 @@ listened to the sound.
   then on they learn apart. Budding is the only way that limbs are made.
 - **Budding** takes three hearts and one parent. A baby grows up in two days, and the yard holds ten.
 - **Time** passes only when something happens, and sixteen happenings make a day. After ten quiet
-  seconds the creatures act by themselves, unless the yard is paused, hidden or behind a dialog.
-  They doze off after 24 such whims. Nobody starves.
+  seconds the creatures act by themselves, unless a limb is being held, or the yard is paused, hidden
+  or behind a dialog. They doze off after 24 such whims. Nobody starves.
 - **Biographies are never trimmed,** so a save grows by about 220 bytes a happening, and fills a
   browser's 5 MB after some 20,000. Play then goes on, but isn't saved. The diary keeps the last 60.
 

@@ -1,5 +1,6 @@
 // Lets the creatures get on with their lives whenever the player leaves them alone for a bit.
 import storage
+import ./carrying
 import ./game
 import ./reading
 import ./trading
@@ -33,6 +34,7 @@ task notice_player {
 task potter {
   run while not @is_paused
     and not @is_dozing
+    and not carrying.is_held
     and trading.draft is none
     and not reading.is_anything_open
   restart on @touches
