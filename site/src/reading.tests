@@ -1,5 +1,5 @@
 import test_tabs { css, open_tab }
-import ./helpers { pick, trade }
+import ./helpers { fill_tansys_hearts, pick, trade }
 
 with test_tabs
 
@@ -39,4 +39,20 @@ test "biographies link to each other, and can be leafed through" {
   expect tab.is_visible("Limb 1 of 20")
   tab.click("Close")
   expect tab.count(css(".biography")) == 0
+}
+
+test "a copy isn't still settling in with its original's wearer, though the original is" {
+  tab = open_tab("/")
+  fill_tansys_hearts(tab)
+  tab.click("Bud")
+  pick(tab, "Pip")
+  tab.click("Biography")
+  expect tab.texts(css(".biography h2")) == ["The life of Flop II"]
+  expect tab.texts(css(".chapters h3"))[3..]
+    == ["With Tansy from day 1, in a memory from before it was copied", "With Pip from day 1"]
+  expect tab.texts(css(".stay"))[3..] == ["Nothing rubbed off on it here.", "Still settling in."]
+
+  tab.click(css(".chapters button", text: "Flop"))
+  expect tab.texts(css(".chapters h3"))[3..] == ["With Tansy from day 1"]
+  expect tab.texts(css(".stay"))[3..] == ["Still settling in."]
 }
