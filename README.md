@@ -27,8 +27,8 @@ It's written in Stet, whose pages are experimental. It has only been tried in Ch
   did it and to no other, and a swap changes no limb's practice. Adding up a limb's practice from
   its story is only tested.
 - **A limb forgets nothing.** Nothing that happens in a yard removes a limb, or anything from the
-  story that holds its lessons and moods. A biography's chapters have all of that story, in order.
-  Only starting a new yard throws limbs away.
+  story that holds its lessons and moods. A biography's chapters have all of that story, in order,
+  and all but the last are marked as over. Only starting a new yard throws limbs away.
 - **A baby's limbs are copies of what its parent is wearing,** with the same kinds, practice and
   moods. Nobody else's limbs are touched.
 
@@ -53,6 +53,8 @@ listened to the sound.
   are ignored while one holds a limb.
 - **A drag only proposes a trade.** However it ends, every limb stays on its wearer until **Swap** is
   pressed. Letting go anywhere but on a friend, Escape or an interrupted touch opens nothing.
+- **Only a limb's present stay says "Still settling in."** An earlier one in which it picked up
+  nothing says "Nothing rubbed off on it here."
 
 ## Where the brief was silent
 

@@ -3,7 +3,7 @@ import ./cast { Chore, Mood, Who }
 import ./limb { Entry, Limb }
 
 // The first entry says how the limb came to this wearer, and the rest is what happened there.
-pub data Chapter { opening: Entry, rest: List<Entry> = [] }
+pub data Chapter { opening: Entry, rest: List<Entry> = [], is_over: Bool = false }
 
 fn opens_chapter(entry: Entry) -> Bool { entry.event is :grew | :budded(_, _) | :arrived(_, _, _) }
 
@@ -11,10 +11,14 @@ pub fn chapters(limb: Limb) -> List<Chapter> {
   // A biography leaves nothing out, makes nothing up, and keeps the order.
   claim result.flat_map(chapter => [chapter.opening] + chapter.rest) == limb.story
 
+  // Every stay is over but the last.
+  claim every i, chapter in result { chapter.is_over == (i < result.size - 1) }
+
   var done = List<Chapter>()
   var current = Chapter { opening: limb.story.first() else return [] }
   for entry in limb.story[1..] {
     if opens_chapter(entry) {
+      current.is_over = true
       done.push(current)
       current = Chapter { opening: entry }
     } else {

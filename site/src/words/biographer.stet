@@ -23,7 +23,8 @@ pub fn tell_stay(chapter: Chapter) -> Text {
   var sentences = List<Text>()
   if not lessons.is_empty() { sentences.push("Practiced {listing(lessons)}.") }
   if not moods.is_empty() { sentences.push("Soaked up {listing(moods)}.") }
-  if sentences.is_empty() { "Still settling in." } else { sentences.join(" ") }
+  if not sentences.is_empty() { return sentences.join(" ") }
+  if chapter.is_over { "Nothing rubbed off on it here." } else { "Still settling in." }
 }
 
 pub table essence(mood: Mood) -> Str {
