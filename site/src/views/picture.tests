@@ -1,0 +1,55 @@
+import json { Json }
+import test_tabs { BoundingBox, BrowserTab, css, open_tab }
+import ../art/bodies { shoulder_width }
+import ../rules/anatomy { Socket }
+import ../rules/cast { Mood, Pattern }
+import ../rules/creature { Creature, Shape }
+import ../rules/limb { Entry, Name }
+import ../rules/troupe { Outfit, Place }
+import ../rules/yard { Debt }
+
+with test_tabs
+
+// Only play can dress a Yard, so these tests write a save by hand.
+data SavedLimb is Json { name: Name, story: List<Entry> }
+data SavedTroupe is Json { limbs: List<SavedLimb>, places: List<Place>, outfits: List<Outfit> }
+data SavedYard is Json { troupe: SavedTroupe, creatures: List<Creature>, debts: List<Debt> }
+
+// Shows ten of the broadest creatures, all in the same outfit, and all with limbs in one mood.
+fn dress_everyone(tab: BrowserTab, outfit: [Pattern], mood: Mood) {
+  shape = Shape.all.max_by(shape => shoulder_width(shape)) else panic("there are shapes")
+  places = Who.all.flat_map(wearer => Socket.all.map(socket => Place { wearer, socket }))
+  limbs = places.map(place => SavedLimb {
+    name: Name { pattern: outfit[Int(place.socket)], edition: Int(place.wearer) + 1 },
+    story: [Entry { day: 1, wearer: place.wearer, event: :soaked_up(mood) }],
+  })
+
+  outfits = List<Outfit>.filled_by(10, i => [4 * i, 4 * i + 1, 4 * i + 2, 4 * i + 3])
+  creatures = List.filled(10, Creature { shape, mood, belly: 0 })
+  troupe = SavedTroupe { limbs, places, outfits }
+  tab.store(:local, "yard", json.encode(SavedYard { troupe, creatures, debts: [] }))
+  expect tab.count(css(".picture .limb.feels-{mood.name}")) == 40
+}
+
+// The boxes of the matches that cross the frame, or come within `margin` pixels of it.
+fn cut_off(tab: BrowserTab, target: Str, margin: F64 = 0.0) -> List<BoundingBox> {
+  frame = tab.bounding_box(css(".picture"))
+  tab.bounding_boxes(target).filter(
+    box => min(box.x - frame.x, frame.x + frame.width - box.x - box.width) < margin
+      or min(box.y - frame.y, frame.y + frame.height - box.y - box.height) < margin
+  )
+}
+
+// A test's browser holds the fidgeting still. A grumpy arm is already held straight out, so no
+// fidget, breath or inked edge takes a limb more than this many pixels further than it goes.
+const room_to_fidget = 7.0
+
+test "Dumpkin's tentacle and Fen's twig are inside the frame, in any mood" {
+  tab = open_tab("/")
+  for mood in Mood.all {
+    dress_everyone(tab, [:drizzle, :old_stick, :muffin, :welly], mood)
+    for who in ["dumpkin", "fen"] {
+      expect cut_off(tab, css(".picture [data-who={who}]"), margin: room_to_fidget) == []
+    }
+  }
+}
