@@ -1,7 +1,7 @@
 import json { Json }
 import test_tabs { BoundingBox, BrowserTab, css, open_tab }
 import ../art/bodies { shoulder_width }
-import ../rules/anatomy { Socket }
+import ../rules/anatomy { Kind, Socket }
 import ../rules/cast { Mood, Pattern }
 import ../rules/creature { Creature, Shape }
 import ../rules/limb { Entry, Name }
@@ -50,6 +50,26 @@ test "Dumpkin's tentacle and Fen's twig are inside the frame, in any mood" {
     dress_everyone(tab, [:drizzle, :old_stick, :muffin, :welly], mood)
     for who in ["dumpkin", "fen"] {
       expect cut_off(tab, css(".picture [data-who={who}]"), margin: room_to_fidget) == []
+    }
+  }
+}
+
+test "everyone at home is wholly inside the frame, whatever they wear and however it feels" {
+  set_time_limit(120s)
+  tab = open_tab("/")
+  for kind in Kind.all {
+    worn = Pattern.all.first_where(pattern => pattern.kind == kind) else panic("somebody grew one")
+    for mood in Mood.all {
+      // The other arm and leg keep the berries in reach, on the lowest hips and on the highest.
+      for outfit in [
+        [worn, :noodle, worn, :muffin],
+        [:noodle, worn, :muffin, worn],
+        [worn, :noodle, worn, :lanky],
+        [:noodle, worn, :lanky, worn],
+      ] {
+        dress_everyone(tab, outfit, mood)
+        expect cut_off(tab, css(".picture :is(.figure, .thought)"), margin: room_to_fidget) == []
+      }
     }
   }
 }
