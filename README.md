@@ -55,6 +55,7 @@ listened to the sound.
   pressed. Letting go anywhere but on a friend, Escape or an interrupted touch opens nothing.
 - **Only a limb's present stay says "Still settling in."** An earlier one in which it picked up
   nothing says "Nothing rubbed off on it here."
+- **A creature at home is wholly inside the picture,** whatever it wears.
 
 ## Where the brief was silent
 

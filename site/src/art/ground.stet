@@ -21,8 +21,8 @@ pub table home(who: Who) -> Spot {
   :wimple  => Spot { x: 1035.0, y: 700.0 }
   :pip     => Spot { x: 385.0, y: 706.0 }
   :nib     => Spot { x: 815.0, y: 706.0 }
-  :dumpkin => Spot { x: 100.0, y: 515.0 }
-  :fen     => Spot { x: 1100.0, y: 515.0 }
+  :dumpkin => Spot { x: 120.0, y: 492.0, scale: 0.9 }
+  :fen     => Spot { x: 1080.0, y: 492.0, scale: 0.9 }
   :tuppy   => Spot { x: 615.0, y: 385.0, scale: 0.85 }
 }
 
