@@ -1,6 +1,7 @@
 import json { Json }
 import test_tabs { BoundingBox, BrowserTab, css, open_tab }
 import ../art/bodies { shoulder_width }
+import ../helpers { old_yard, open_with }
 import ../rules/anatomy { Kind, Socket }
 import ../rules/cast { Mood, Pattern }
 import ../rules/creature { Creature, Shape }
@@ -71,5 +72,20 @@ test "everyone at home is wholly inside the frame, whatever they wear and howeve
         expect cut_off(tab, css(".picture :is(.figure, .thought)"), margin: room_to_fidget) == []
       }
     }
+  }
+}
+
+fn expect_readable_names(tab: BrowserTab, count: Int) {
+  names = tab.bounding_boxes(css(".name-tag"))
+  expect names.size == count and names.filter(name => name.height < 11.0) == []
+  expect cut_off(tab, css(".name-tag")) == []
+  for i, name in names { expect not names[..i].any(other => other.overlaps(name)) }
+}
+
+test "on a phone, all ten names are large enough to read, inside the frame and apart" {
+  tab = open_with(old_yard(200))
+  for (width, height) in [(360, 740), (390, 800)] {
+    tab.resize(width, height)
+    expect_readable_names(tab, 10)
   }
 }
