@@ -89,3 +89,15 @@ test "on a phone, all ten names are large enough to read, inside the frame and a
     expect_readable_names(tab, 10)
   }
 }
+
+// The picture is also small in a window that's only just wide enough for the card beside it, and a
+// short window narrows the whole page.
+test "the names can be read at any width from 360, among five, ten or ten with babies" {
+  set_time_limit(120s)
+  yard = old_yard(each(0, 35, 200))
+  tab = open_with(yard)
+  for width in List.filled_by(40, i => 360 + 25 * i) + [960, 961, 1920] {
+    tab.resize(width, if width % 2 == 0 { 800 } else { 400 })
+    expect_readable_names(tab, yard.creatures.size)
+  }
+}
