@@ -56,6 +56,8 @@ listened to the sound.
 - **Only a limb's present stay says "Still settling in."** An earlier one in which it picked up
   nothing says "Nothing rubbed off on it here."
 - **A creature at home is wholly inside the picture,** whatever it wears.
+- **The names are at least 11 pixels tall** in a window that's 360 wide or more. While everyone is at
+  home, they're inside the frame and clear of each other.
 
 ## Where the brief was silent
 

@@ -49,7 +49,14 @@
 @keyframes drift { from { translate: -60px 0 } to { translate: 60px 0 } }
 
 .picture { display: block; width: 100%; user-select: none }
-.name-tag { font: 600 21px var(--font-heading); fill: var(--ink); text-anchor: middle }
+.theater { container-type: inline-size }
+/* A px here is one of the picture's 1200 units. So once the picture is narrower than 650 pixels,
+   the names take more of them, which keeps their type over 11 pixels on the screen. */
+.name-tag {
+  font: 600 max(21px, 62px - 6.3cqw) var(--font-heading);
+  fill: var(--ink);
+  text-anchor: middle;
+}
 .resident { cursor: pointer }
 .halo {
   fill: #fffbe0;

@@ -77,6 +77,10 @@ view Resident(yard: Yard, who: Who, wish: Wish?) {
     style.--offbeat="{-730 * Int(who)}ms"
   >
     <ellipse class="halo" rx="60" ry="13"/>
+    // Larger type starts higher, to stay inside the frame, and goes under the feet that it meets.
+    <text class="name-tag" y="40.25" dy="-.25em" style.scale={1.0 / @part.spot.scale}>
+      {who.title}
+    </text>
     <Figure
       look={@look}
       pose={@part.pose}
@@ -90,6 +94,5 @@ view Resident(yard: Yard, who: Who, wish: Wish?) {
         <svg x="-13" y="-13" width="26" height="26"><Icon name={wish_icon(thought)}/></svg>
       </g>
     }
-    <text class="name-tag" y="35" style.scale={1.0 / @part.spot.scale}>{who.title}</text>
   </g>
 }
