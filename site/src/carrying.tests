@@ -1,6 +1,6 @@
 import test_tabs { BrowserTab, css, open_blank_tab, open_tab, wait }
 import ./art/ground
-import ./helpers { drawn }
+import ./helpers { drawn, fill_tansys_hearts, trade }
 import ./rules/cast { Pattern }
 
 with test_tabs
@@ -221,4 +221,37 @@ test "however a long drag ends, the yard is just as it was, and then life goes o
     wait(15s)
     expect tab.stored(:local, "yard") != before
   }
+}
+
+test "a finger carries a baby's small limb too" {
+  tab = open_touch_screen(390)
+  fill_tansys_hearts(tab)
+  tab.click("Bud")
+  wait(5s)
+  touch(tab, joint_of("Tiptoe II"))
+  slide_to(tab, body_of("mossop"))
+  tab.finger_up()
+  expect tab.texts(css(".trade h2")) == ["“Hello,” Pip would say to Mossop"]
+  expect tab.texts(css(".offers [aria-pressed=true] b")) == ["Tiptoe II"]
+}
+
+// On a phone, the test's own finger_down would scroll back to the top of the sticky picture.
+test "a tablet's page that has been scrolled stays where it is under a carried limb" {
+  tab = open_touch_screen(1024)
+  tab.scroll_by(css(".caption"), 0.0, 40.0)
+  touch(tab, joint_of("Flit"))
+  tab.finger_move(css(".picture"), 165.0, 620.0)
+  expect scrolled(tab) == 40.0 and is_carried_at(tab, 165.0, 620.0)
+}
+
+test "a finger keeps hold of a limb that's redrawn under it, as a scene plays out" {
+  tab = open_touch_screen(390)
+  trade(tab, "Tansy", "Flit", "Odo", "Flop")
+  touch(tab, css(".picture [data-limb=Flit] .skin"))
+  wait(5s)
+  tab.finger_move(css(".picture"), 600.0, 60.0)
+  expect is_carried_at(tab, 600.0, 60.0)
+  slide_to(tab, body_of("brack"))
+  tab.finger_up()
+  expect tab.texts(css(".trade h2")) == ["“Hello,” Odo would say to Brack"]
 }
