@@ -15,7 +15,8 @@ It's written in Stet, whose pages are experimental. It has only been tried in Ch
 ## The rules, and what's proved
 
 `stet prove` proves these for every yard and every call that returns. The claims are in
-[troupe.stet](site/src/rules/troupe.stet) and [yard.stet](site/src/rules/yard.stet).
+[troupe.stet](site/src/rules/troupe.stet), [yard.stet](site/src/rules/yard.stet) and
+[biography.stet](site/src/rules/biography.stet).
 
 - **A swap never creates or loses a limb.** The two limbs change places, and the rest stay put. A
   swap that's refused changes nothing.
@@ -39,9 +40,10 @@ that it couldn't be read, and starts a new one.
 
 Everything else: which word a trade says, the creatures' moods, hunger and hearts, the limit on
 lessons, keepsakes, what creatures do by themselves, and all that the page shows and does. Page
-tests read back the card, the picture's limbs, the dialogs and the album, and try dragging, reloads,
-two tabs, a damaged save and a phone's screen. The animation was checked by eye, and nobody has
-listened to the sound.
+tests read back the card, the picture's limbs, the dialogs and the album, and try dragging by mouse
+and by finger, reloads, two tabs, a damaged save and a phone's screen. They measure the names and the
+creatures against the frame, with the fidgeting held still. The fingers are Chromium's simulated
+ones, the animation was checked by eye, and nobody has listened to the sound.
 
     stet prove --thorough
     stet test --thorough --scripts
