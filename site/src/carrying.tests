@@ -135,7 +135,7 @@ fn seen(tab: BrowserTab) -> (Int, List<Text>, Text) {
   (tab.count(css(".carried")), tab.texts(css(".wanted .name-tag, .picked .name-tag")), tab.screen())
 }
 
-test "whichever limb is dragged, wherever to, a finger does what a mouse does, and nothing is traded" {
+test "whichever limb is dragged, and wherever to, a finger does just what a mouse does" {
   set_time_limit(120s)
   (finger, mouse) = (open_touch_screen(390), open_tab("/", browser: "desk"))
   mouse.resize(390, 800)

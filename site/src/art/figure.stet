@@ -73,7 +73,13 @@ pub view Figure(look: Look, pose: Pose = :resting, on.limb: LimbId, on.grab: (Na
   </g>
 }
 
-view WornLimb(look: Look, socket: Socket, pose: Pose, on.limb: LimbId, on.grab: (Name, PointerEvent)) {
+view WornLimb(
+  look: Look,
+  socket: Socket,
+  pose: Pose,
+  on.limb: LimbId,
+  on.grab: (Name, PointerEvent),
+) {
   live limb = look.limbs[Int(socket)]
   live joint = look.joint(socket)
   live flight = match pose {
