@@ -7,9 +7,17 @@ pub data Chapter { opening: Entry, rest: List<Entry> = [], is_over: Bool = false
 
 fn opens_chapter(entry: Entry) -> Bool { entry.event is :grew | :budded(_, _) | :arrived(_, _, _) }
 
+// A lesson or a drop of a mood, which a limb picks up during a stay.
+spec fn is_picked_up(entry: Entry) -> Bool { entry.event is :learned(_, _) | :soaked_up(_) }
+
 pub fn chapters(limb: Limb) -> List<Chapter> {
   // A biography leaves nothing out, makes nothing up, and keeps the order.
   claim result.flat_map(chapter => [chapter.opening] + chapter.rest) == limb.story
+
+  // A new chapter begins just where the limb came to a wearer.
+  claim every i, chapter in result {
+    (i == 0 or not is_picked_up(chapter.opening)) and chapter.rest.all(is_picked_up)
+  }
 
   // Every stay is over but the last.
   claim every i, chapter in result { chapter.is_over == (i < result.size - 1) }

@@ -62,7 +62,14 @@ pub fn Limb.grown(pattern: Pattern) -> Limb {
 
 pub fn Limb.kind(self) -> Kind { @name.pattern.kind }
 
-pub fn Limb.practice(self, chore: Chore) -> Int { @story.sum(entry => entry.practice(chore)) }
+pub fn Limb.practice(self, chore: Chore) -> Int {
+  // It's the sum of the limb's lessons in that chore, whoever gave them.
+  claim result
+    == @story.count(entry => entry.event == :learned(chore, 1))
+      + 2 * @story.count(entry => entry.event == :learned(chore, 2))
+
+  @story.sum(entry => entry.practice(chore))
+}
 
 // Its rank in whichever chore it's best at.
 pub fn Limb.best_rank(self) -> Rank {
@@ -70,12 +77,18 @@ pub fn Limb.best_rank(self) -> Rank {
 }
 
 pub fn Limb.drops(self, mood: Mood) -> Int {
+  // The claims about moods are all stated by way of this, so it has one of its own.
+  claim result == @story.count(entry => entry.event is :soaked_up(drop) and drop == mood)
+
   @story.count(entry => entry.event == :soaked_up(mood))
 }
 
 // The mood of which it has soaked up most. A tie goes to the sunnier one.
 pub fn Limb.mood(self) -> Mood {
   claim every other: Mood { @drops(other) <= @drops(result) }
+  claim every other: Mood {
+    if Int(other) < Int(result) { @drops(other) < @drops(result) }
+  }
 
   var strongest = Mood.cheery
   if @drops(:calm) > @drops(strongest) { strongest = :calm }
