@@ -37,8 +37,18 @@ pub Event is Json
 pub data Entry is Json { day: Int, wearer: Who, event: Event }
 
 pub type Limb { pub readonly name: Name, pub readonly story: List<Entry> }
+  // No wearer gives it more than three lessons in a chore, however often it comes back.
+  claim every teacher in Who.all {
+    every chore in Chore.all { lessons_in(@story, teacher, chore) <= 3 }
+  }
 
 pub Limb is Json
+
+pub spec fn lessons_in(story: [Entry], teacher: Who, chore: Chore) -> Int {
+  story.count(
+    entry => entry.wearer == teacher and entry.event is :learned(taught, _) and taught == chore
+  )
+}
 
 pub fn Name.title(self) -> Text {
   numerals = ["", "", " II", " III", " IV", " V", " VI", " VII", " VIII", " IX", " X"]
@@ -98,11 +108,14 @@ pub fn Limb.mood(self) -> Mood {
 }
 
 pub fn Limb.lessons_left(self, teacher: Who, chore: Chore) -> Int {
+  claim result == 3 - lessons_in(@story, teacher, chore)
+
   lessons_per_wearer - @story.count(entry => entry.wearer == teacher and entry.practice(chore) > 0)
 }
 
 // Every change to a limb comes through here, so nothing is ever taken out of its story.
 fn Limb.remember(edit self, entry: Entry) {
+  proved require if entry.event is :learned(chore, _) { @lessons_left(entry.wearer, chore) > 0 }
   claim @name == old @name and @story == old @story + [entry]
   claim every chore: Chore {
     @practice(chore) == old @practice(chore) + entry.practice(chore)
@@ -113,6 +126,8 @@ fn Limb.remember(edit self, entry: Entry) {
 
 // Work leaves its practice in a limb, and a drop of the worker's mood too.
 pub fn Limb.learn(edit self, teacher: Who, chore: Chore, points: Points, mood: Mood, day: Int) {
+  proved require @lessons_left(teacher, chore) > 0
+
   @remember(Entry { day, wearer: teacher, event: :learned(chore, points) })
   @remember(Entry { day, wearer: teacher, event: :soaked_up(mood) })
 }

@@ -23,3 +23,15 @@ test "a copy is named after its original" {
   expect original.copy_for(:pip, :mossop, 2, 1).name.title() == "Old Stick II"
   expect Name { pattern: :flip, edition: 11 }.title() == "Flip 11"
 }
+
+fn loads_with(lessons: [(Who, Chore)]) -> Bool {
+  story = lessons.map(((teacher, chore)) => entry(teacher, :learned(chore, 1)))
+  json.try_decode<Limb>(`{"name":{"pattern":"flit"},"story":` + json.encode(story) + "}")
+    is not none
+}
+
+test "a saved limb isn't loaded if one wearer has given it a fourth lesson in a chore" {
+  three = List<(Who, Chore)>.filled(3, (:tuppy, :drum))
+  expect loads_with(three + [(:tuppy, :dig), (:tansy, :drum)])
+  expect not loads_with(three + [(:tansy, :drum), (:tuppy, :drum)])
+}

@@ -3,7 +3,7 @@
 import json { Json }
 import ./anatomy { Build, Socket, can_reach_food }
 import ./cast { Chore, Mood, Pattern, Who, Word }
-import ./limb { Limb, Name, Points }
+import ./limb { Entry, Limb, Name, Points }
 
 // A limb's position in the troupe's list, which never changes.
 pub type LimbId = Size
@@ -143,6 +143,7 @@ pub fn lesson_points(teacher: Who, chore: Chore) -> Points {
 // The limb's wearer does a chore with it.
 pub fn Troupe.teach(edit self, worker: LimbId, chore: Chore, mood: Mood, day: Int) {
   require worker < @limbs.size
+  proved require @limbs[worker].lessons_left(@wearer(worker), chore) > 0
 
   // The practice goes to the limb that did the work, for that chore, and nowhere else.
   spec points = if (old @places[worker]).wearer.knack == chore { 2 } else { 1 }
@@ -153,6 +154,15 @@ pub fn Troupe.teach(edit self, worker: LimbId, chore: Chore, mood: Mood, day: In
     }
   }
 
+  // It counts as one of the wearer's lessons, and the limb soaks up a drop of the wearer's mood.
+  spec wearer = (old @places[worker]).wearer
+  claim @limbs[worker].story
+    == old @limbs[worker].story + [
+      Entry { day, wearer, event: :learned(chore, points) },
+      Entry { day, wearer, event: :soaked_up(mood) },
+    ]
+
+  claim every id, was in old @limbs { id == worker or @limbs[id] == was }
   claim every id, was in old @limbs { is_continued(was, @limbs[id]) }
   claim @places == old @places and @outfits == old @outfits
 
