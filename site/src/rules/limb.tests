@@ -24,6 +24,14 @@ test "a copy is named after its original" {
   expect Name { pattern: :flip, edition: 11 }.title() == "Flip 11"
 }
 
+// A yard has forty limbs at most, so these are all the names that it could have.
+test "no two names are written alike" {
+  titles = Pattern.all.flat_map(
+    pattern => List.filled_by(40, i => Name { pattern, edition: i + 1 }.title())
+  )
+  expect Set.of(titles).size == 800
+}
+
 fn loads_with(lessons: [(Who, Chore)]) -> Bool {
   story = lessons.map(((teacher, chore)) => entry(teacher, :learned(chore, 1)))
   json.try_decode<Limb>(`{"name":{"pattern":"flit"},"story":` + json.encode(story) + "}")

@@ -31,6 +31,11 @@ pub type Troupe {
   }
   // Nobody is ever left unable to eat.
   claim every outfit in @outfits { can_reach_food(build_of(@limbs, outfit)) }
+  // No two limbs have one name, since that's how the picture, a drag and a link find them.
+  // allow(slow-guard): the claims above leave room for only forty limbs.
+  claim are_named_apart(@limbs)
+  // A limb's story ends with whoever is wearing it.
+  claim every id, limb in @limbs { limb.story.last()?.wearer == @places[id].wearer }
 
 pub Troupe is Json
 
@@ -48,6 +53,14 @@ fn build_of(limbs: [Limb], outfit: Outfit) -> Build {
     limbs[outfit[2]].kind(),
     limbs[outfit[3]].kind(),
   ]
+}
+
+// It also says that no edition is skipped, which is why the next one's name is always free.
+spec fn are_named_apart(limbs: [Limb]) -> Bool {
+  every id, limb in limbs {
+    (every earlier in 0..id { limbs[earlier].name != limb.name })
+      and 1 <= limb.name.edition <= limbs.count(other => other.name.pattern == limb.name.pattern)
+  }
 }
 
 pub fn Troupe.new() -> Troupe {
@@ -70,7 +83,13 @@ pub fn Troupe.build(self, who: Who) -> Build { build_of(@limbs, @outfit(who)) }
 
 pub fn Troupe.wearer(self, id: LimbId) -> Who { @places[id].wearer }
 
-pub fn Troupe.find(self, name: Name) -> LimbId? { @limbs.find_where(limb => limb.name == name) }
+pub fn Troupe.find(self, name: Name) -> LimbId? {
+  // A name leads to the limb that has it, and never to another.
+  claim every id, limb in @limbs { (result == id) == (limb.name == name) }
+  claim if result is some(id) { id < @limbs.size }
+
+  @limbs.find_where(limb => limb.name == name)
+}
 
 // What the wearer of `given` would look like with `taken` in its place.
 pub fn Troupe.build_after(self, given: LimbId, taken: LimbId) -> Build {
@@ -187,7 +206,16 @@ pub fn Troupe.bud(edit self, parent: Who, day: Int) -> Who {
   baby = Who.all[@outfits.size]
   first = @limbs.size
   outfit = @outfit(parent)
-  for socket in Socket.all {
+  for done, socket in Socket.all {
+    invariant @limbs.size == first + done and @places.size == first + done
+    invariant (old @limbs).is_prefix_of(@limbs) and (old @places).is_prefix_of(@places)
+    invariant are_named_apart(@limbs)
+    invariant every i in 0..done {
+      is_copy(old @limbs[outfit[i]], @limbs[first + i])
+        and @limbs[first + i].story.last()?.wearer == baby
+        and @places[first + i] == Place { wearer: baby, socket: Socket.all[i] }
+    }
+
     original = @limbs[outfit[Int(socket)]]
     edition = 1 + @limbs.count(limb => limb.name.pattern == original.name.pattern)
     @limbs.push(original.copy_for(baby, parent, edition, day))

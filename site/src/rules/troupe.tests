@@ -49,6 +49,29 @@ test "a save isn't loaded if a limb has two wearers, or if somebody can't eat" {
   expect json.try_decode<Troupe>(saved.replace("[4,5,6,7]", "[0,5,6,7]")) is none
   expect json.try_decode<Troupe>(saved.replace("[4,5,6,7]", "[99,5,6,7]")) is none
   expect json.try_decode<Troupe>(saved.replace(`"snip"`, `"flit"`)) is none
+
+  // These leave every name different, so only the reach decides.
+  expect json.try_decode<Troupe>(exchanged(saved, `"snip"`, `"pinch"`)) is not none
+  expect json.try_decode<Troupe>(exchanged(saved, `"snip"`, `"sigh"`)) is none
+}
+
+fn exchanged(text: Str, one: Str, other: Str) -> Text {
+  text.replace(one, "\n").replace(other, one).replace("\n", other)
+}
+
+test "a save isn't loaded if two limbs have one name, or if a later copy would take one's name" {
+  var troupe = Troupe()
+  _ = troupe.bud(:tansy, 1)
+  saved = json.encode(troupe)
+  expect json.try_decode<Troupe>(saved) == troupe
+  edited = saved.replace(`"lanky","edition":2`, `"lanky","edition":` + each("0", "1", "3"))
+  expect json.try_decode<Troupe>(edited) is none
+}
+
+test "a save isn't loaded if a limb's story ends with somebody who isn't wearing it" {
+  saved = json.encode(Troupe())
+  edited = saved.replace(`"wearer":"odo","event"`, `"wearer":"tansy","event"`)
+  expect json.try_decode<Troupe>(edited) is none
 }
 
 fn drumming_of(troupe: Troupe, who: Who) -> List<Int> {

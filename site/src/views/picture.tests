@@ -20,9 +20,10 @@ data SavedYard is Json { troupe: SavedTroupe, creatures: List<Creature>, debts: 
 fn dress_everyone(tab: BrowserTab, outfit: [Pattern], mood: Mood) {
   shape = Shape.all.max_by(shape => shoulder_width(shape)) else panic("there are shapes")
   places = Who.all.flat_map(wearer => Socket.all.map(socket => Place { wearer, socket }))
-  limbs = places.map(place => SavedLimb {
-    name: Name { pattern: outfit[Int(place.socket)], edition: Int(place.wearer) + 1 },
-    story: [Entry { day: 1, wearer: place.wearer, event: :soaked_up(mood) }],
+  patterns = places.map(place => outfit[Int(place.socket)])
+  limbs = List.filled_by(40, id => SavedLimb {
+    name: Name { pattern: patterns[id], edition: patterns[..id + 1].count(p => p == patterns[id]) },
+    story: [Entry { day: 1, wearer: places[id].wearer, event: :soaked_up(mood) }],
   })
 
   outfits = List<Outfit>.filled_by(10, i => [4 * i, 4 * i + 1, 4 * i + 2, 4 * i + 3])
