@@ -23,6 +23,18 @@ pub type Yard {
 }
   claim @creatures.size == @troupe.outfits.size
   claim every debt in @debts { @troupe.has(debt.from) and @troupe.has(debt.to) }
+  // A debt is thanks or an apology to somebody else, and is owed only once.
+  claim every debt in @debts { debt.from != debt.to and debt.word is :sorry | :thanks }
+  // allow(slow-guard): it stops at the first repeat, and there are only 180 different debts.
+  claim every i, debt in @debts { every earlier in 0..i { @debts[earlier] != debt } }
+  // No keepsake is found twice.
+  // allow(slow-guard): it stops at the first repeat, and there are only twelve keepsakes.
+  claim every i, find in @finds {
+    every earlier in 0..i { @finds[earlier].keepsake != find.keepsake }
+  }
+  // The diary has the last sixty happenings, with none left out.
+  claim @diary.size == min(@moment, 60)
+  claim every i, note in @diary { note.moment == @moment - @diary.size + i }
   // Whatever happens, no limb is lost, and none forgets anything.
   claim every method { keeps_every_limb(old @troupe, @troupe) }
 
@@ -131,6 +143,7 @@ fn Yard.feel(edit self, aside: Aside, cause: Who) {
 // One apology covers any number of mishaps, and nobody owes anything to itself.
 fn Yard.owe(edit self, debt: Debt) {
   require @troupe.has(debt.from) and @troupe.has(debt.to)
+  proved require debt.word is :sorry | :thanks
 
   if debt.from != debt.to and not @debts.has(debt) { @debts.push(debt) }
 }
