@@ -105,6 +105,16 @@ pub fn Troupe.build_after(self, given: LimbId, taken: LimbId) -> Build {
 
 // Returns why the two limbs' wearers wouldn't swap them, or none if they would.
 pub fn Troupe.objection(self, given: LimbId, taken: LimbId) -> SwapRefusal? {
+  // Two creatures refuse only for the sake of a dinner, and it's the one that would go without.
+  spec giver = @places[given].wearer
+  spec taker = @places[taken].wearer
+  spec giver_eats = can_reach_food(@build_after(given, taken))
+  spec taker_eats = can_reach_food(@build_after(taken, given))
+  claim (result is none) == (giver != taker and giver_eats and taker_eats)
+  claim if result is some(:out_of_reach(who)) {
+    (who == giver and not giver_eats) or (who == taker and not taker_eats)
+  }
+
   if @wearer(given) == @wearer(taken) { return :same_wearer }
   if not can_reach_food(@build_after(given, taken)) { return :out_of_reach(@wearer(given)) }
   if not can_reach_food(@build_after(taken, given)) { return :out_of_reach(@wearer(taken)) }
@@ -139,7 +149,7 @@ pub fn Troupe.swap(edit self, swap: Swap, day: Int) {
   }
 
   claim every id, place in old @places {
-    id == swap.given or id == swap.taken or @places[id] == place
+    id == swap.given or id == swap.taken or (@places[id] == place and @limbs[id] == old @limbs[id])
   }
 
   (given, taken) = (swap.given, swap.taken)

@@ -1,11 +1,12 @@
 // The whole game: the creatures, what they wear, and what they have yet to say to each other.
 import json { Json }
 import ./cast { Chore, Who, Word }
+import ./changes { is_budding, is_lesson, is_swap }
 import ./creature { Birth, Creature, full_belly, hearts_to_bud }
 import ./happening { Aside, Chance, Happening, Note, Trade, Work, day_of, moments_per_day }
 import ./keepsakes { Find }
-import ./limb { Rank }
-import ./troupe { LimbId, Swap, Troupe, is_continued, is_copy, lesson_points }
+import ./limb { Rank, lessons_in }
+import ./troupe { LimbId, Swap, Troupe, is_continued, lesson_points }
 
 const diary_length = 60
 const childhood = 2 * moments_per_day
@@ -26,7 +27,9 @@ pub type Yard {
   // A debt is thanks or an apology to somebody else, and is owed only once.
   claim every debt in @debts { debt.from != debt.to and debt.word is :sorry | :thanks }
   // allow(slow-guard): it stops at the first repeat, and there are only 180 different debts.
-  claim every i, debt in @debts { every earlier in 0..i { @debts[earlier] != debt } }
+  claim every i, debt in @debts {
+    every earlier in 0..i { @debts[earlier] != debt }
+  }
   // No keepsake is found twice.
   // allow(slow-guard): it stops at the first repeat, and there are only twelve keepsakes.
   claim every i, find in @finds {
@@ -70,6 +73,7 @@ pub fn Yard.feed(edit self, who: Who) {
   require @troupe.has(who)
   claim @troupe == old @troupe
   claim fails == (old @creature(who).belly == full_belly)
+  claim if fails { identical(self, old self) }
 
   if @creature(who).belly == full_belly { fail Refusal.not_hungry }
   @creatures[Int(who)].eat(who)
@@ -78,6 +82,11 @@ pub fn Yard.feed(edit self, who: Who) {
 
 // Returns why the limb's wearer can't do this chore with it now, or none if it can.
 pub fn Yard.excuse(self, worker: LimbId, chore: Chore) -> Refusal? {
+  spec wearer = @troupe.places[worker].wearer
+  claim (result is none)
+    == (lessons_in(@troupe.limbs[worker].story, wearer, chore) < 3
+      and @creatures[Int(wearer)].belly > 0)
+
   who = @troupe.wearer(worker)
   if @troupe.limbs[worker].lessons_left(who, chore) <= 0 { return :no_lessons_left }
   if @creature(who).belly == 0 { return :too_hungry }
@@ -88,20 +97,8 @@ pub fn Yard.work(edit self, worker: LimbId, chore: Chore, bystander: Who?) {
   require worker < @troupe.limbs.size
   require if bystander is some(other) { @troupe.has(other) }
   claim if fails { identical(self, old self) }
-  claim @troupe.places == old @troupe.places
-
-  // The limb that did the work gets better at that chore, and nothing else changes anyone's
-  // practice.
-  claim every id, was in old @troupe.limbs {
-    every other: Chore {
-      now = @troupe.limbs[id].practice(other)
-      if succeeds and id == worker and other == chore {
-        now > was.practice(other)
-      } else {
-        now == was.practice(other)
-      }
-    }
-  }
+  claim succeeds == (old @excuse(worker, chore) is none)
+  claim if succeeds { is_lesson(old @troupe, @troupe, worker, chore) }
 
   if @excuse(worker, chore) is some(refusal) { fail refusal }
 
@@ -161,15 +158,7 @@ pub fn Yard.trade(edit self, given: LimbId, taken: LimbId) {
   require given < @troupe.limbs.size and taken < @troupe.limbs.size
   claim succeeds == (old @troupe.objection(given, taken) is none)
   claim if fails { identical(self, old self) }
-  claim @troupe.limbs.size == old @troupe.limbs.size
-  claim if succeeds {
-    @troupe.wearer(given) == old @troupe.wearer(taken)
-      and @troupe.wearer(taken) == old @troupe.wearer(given)
-  }
-
-  claim every id, was in old @troupe.limbs {
-    every chore: Chore { @troupe.limbs[id].practice(chore) == was.practice(chore) }
-  }
+  claim if succeeds { is_swap(old @troupe, @troupe, given, taken) }
 
   (speaker, listener) = (@troupe.wearer(given), @troupe.wearer(taken))
   word = @word_for(speaker, listener)
@@ -219,6 +208,13 @@ pub fn Yard.is_baby(self, who: Who) -> Bool {
 
 // Returns why this creature can't bud now, or none if it can.
 pub fn Yard.bar_to_budding(self, who: Who) -> Refusal? {
+  // It takes three hearts, room for a tenth, and two days of sixteen happenings to grow up.
+  spec creature = @creatures[Int(who)]
+  claim (result is none)
+    == (creature.hearts == 3
+      and @creatures.size < 10
+      and if creature.birth is some(birth) { @moment >= birth.moment + 32 })
+
   if not @troupe.has_room() { return :no_room }
   if @is_baby(who) { return :too_young }
   if @creature(who).hearts < hearts_to_bud { return :too_few_hearts }
@@ -228,12 +224,9 @@ pub fn Yard.bar_to_budding(self, who: Who) -> Refusal? {
 pub fn Yard.bud(edit self, parent: Who) {
   require @troupe.has(parent)
   claim if fails { identical(self, old self) }
-  claim (old @troupe.limbs).is_prefix_of(@troupe.limbs)
+  claim succeeds == (old @bar_to_budding(parent) is none)
   claim if succeeds {
-    @creatures.size == old @creatures.size + 1
-      and every socket, id in @troupe.outfits[@creatures.size - 1] {
-        is_copy(@troupe.limbs[@troupe.outfits[Int(parent)][socket]], @troupe.limbs[id])
-      }
+    is_budding(old @troupe, @troupe, parent) and @creature(parent).hearts == 0
   }
 
   if @bar_to_budding(parent) is some(refusal) { fail refusal }
