@@ -11,7 +11,18 @@ pub type Whim = trade(given: LimbId, taken: LimbId) | work(LimbId, Chore) | befa
 // With this many things unsaid, nothing new happens until one of them has been.
 const most_unsaid = 3
 
+spec fn is_allowed(yard: Yard, whim: Whim) -> Bool {
+  match whim {
+    :trade(given, taken) => yard.troupe.objection(given, taken) is none
+    :work(id, chore) => yard.excuse(id, chore) is none
+    :befall(_) => true
+  }
+}
+
 pub fn choose(yard: Yard, edit dice: Rng) -> Whim {
+  // A creature never sets out to do what it would then refuse.
+  claim is_allowed(yard, result)
+
   unsaid = wishes.wishes(yard).filter(wish => wish is :say(_, _, _))
   if dice.below(most_unsaid + 1) <= unsaid.size
       and dice.choice(unsaid) is some(:say(speaker, listener, _)) {
@@ -36,6 +47,8 @@ pub fn choose(yard: Yard, edit dice: Rng) -> Whim {
 
 // A creature gives a sunny limb if it can spare one.
 fn speech(yard: Yard, speaker: Who, listener: Who, edit dice: Rng) -> Whim {
+  claim is_allowed(yard, result)
+
   sunny = sunny_trades(yard, speaker, listener)
   choices = if sunny.is_empty() { agreeable_trades(yard, speaker, listener) } else { sunny }
   (given, taken) = dice.choice(choices) else panic("can_always_speak proves that there's a trade")
@@ -44,6 +57,8 @@ fn speech(yard: Yard, speaker: Who, listener: Who, edit dice: Rng) -> Whim {
 
 // A limb that knows a chore drags its wearer off to do it.
 fn itch(yard: Yard, who: Who, edit dice: Rng) -> Whim? {
+  claim if result is some(whim) { is_allowed(yard, whim) }
+
   var choices = List<Whim>()
   for id in yard.troupe.outfit(who) {
     for chore in Chore.all {

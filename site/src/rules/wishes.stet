@@ -40,6 +40,8 @@ fn comforter(yard: Yard, who: Who) -> Who {
 
 // Every pair of limbs that these two would agree to swap, with the speaker's first.
 pub fn agreeable_trades(yard: Yard, speaker: Who, listener: Who) -> List<(LimbId, LimbId)> {
+  claim every trade in result { yard.troupe.objection(trade.0, trade.1) is none }
+
   var trades = List<(LimbId, LimbId)>()
   for given in yard.troupe.outfit(speaker) {
     for taken in yard.troupe.outfit(listener) {

@@ -40,12 +40,16 @@ pub type Yard {
   claim every i, note in @diary { note.moment == @moment - @diary.size + i }
   // Whatever happens, no limb is lost, and none forgets anything.
   claim every method { keeps_every_limb(old @troupe, @troupe) }
+  // Each happening takes one moment, and a refusal changes nothing.
+  claim every pub method {
+    if fails { identical(self, old self) } else { @moment == old @moment + 1 }
+  }
 
 pub Yard is Json
 
 pub type Refusal = not_hungry | too_hungry | no_lessons_left | no_room | too_young | too_few_hearts
 
-spec fn keeps_every_limb(was: Troupe, now: Troupe) -> Bool {
+pub spec fn keeps_every_limb(was: Troupe, now: Troupe) -> Bool {
   was.limbs.size <= now.limbs.size
     and every id, limb in was.limbs { is_continued(limb, now.limbs[id]) }
 }
@@ -73,7 +77,6 @@ pub fn Yard.feed(edit self, who: Who) {
   require @troupe.has(who)
   claim @troupe == old @troupe
   claim fails == (old @creature(who).belly == full_belly)
-  claim if fails { identical(self, old self) }
 
   if @creature(who).belly == full_belly { fail Refusal.not_hungry }
   @creatures[Int(who)].eat(who)
@@ -96,7 +99,6 @@ pub fn Yard.excuse(self, worker: LimbId, chore: Chore) -> Refusal? {
 pub fn Yard.work(edit self, worker: LimbId, chore: Chore, bystander: Who?) {
   require worker < @troupe.limbs.size
   require if bystander is some(other) { @troupe.has(other) }
-  claim if fails { identical(self, old self) }
   claim succeeds == (old @excuse(worker, chore) is none)
   claim if succeeds { is_lesson(old @troupe, @troupe, worker, chore) }
 
@@ -157,7 +159,6 @@ pub fn Yard.word_for(self, speaker: Who, listener: Who) -> Word {
 pub fn Yard.trade(edit self, given: LimbId, taken: LimbId) {
   require given < @troupe.limbs.size and taken < @troupe.limbs.size
   claim succeeds == (old @troupe.objection(given, taken) is none)
-  claim if fails { identical(self, old self) }
   claim if succeeds { is_swap(old @troupe, @troupe, given, taken) }
 
   (speaker, listener) = (@troupe.wearer(given), @troupe.wearer(taken))
@@ -223,7 +224,6 @@ pub fn Yard.bar_to_budding(self, who: Who) -> Refusal? {
 
 pub fn Yard.bud(edit self, parent: Who) {
   require @troupe.has(parent)
-  claim if fails { identical(self, old self) }
   claim succeeds == (old @bar_to_budding(parent) is none)
   claim if succeeds {
     is_budding(old @troupe, @troupe, parent) and @creature(parent).hearts == 0
