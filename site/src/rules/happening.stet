@@ -21,6 +21,12 @@ pub type Aside = bothered(Who) | delighted(Who)
 
 pub Aside is Json
 
+pub fn Aside.bystander(self) -> Who {
+  match self {
+    :bothered(who) | :delighted(who) => who
+  }
+}
+
 // `practice` is the limb's total in this chore, with the new `points` in it.
 pub data Work is Json {
   who: Who,

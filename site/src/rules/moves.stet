@@ -25,6 +25,9 @@ pub fn play(edit yard: Yard, move: Move, luck: u32) {
   claim if succeeds { is_carried_out(move, old yard.troupe, yard.troupe) }
   claim keeps_every_limb(old yard.troupe, yard.troupe)
 
+  // No yard that loads can make a move crash, until its clock overflows.
+  claim never panics except [Yard.record]
+
   if not is_all_here(yard, move) { fail NotHere {} }
 
   var dice = random.new(luck)
@@ -43,6 +46,8 @@ pub fn play(edit yard: Yard, move: Move, luck: u32) {
 
 // One chore in four has somebody standing by.
 fn bystander(yard: Yard, id: LimbId, edit dice: Rng) -> Who? {
+  require id < yard.troupe.limbs.size
+
   others = yard.troupe.everyone().filter(who => who != yard.troupe.wearer(id))
   if dice.below(4) == 0 { dice.choice(others) } else { none }
 }

@@ -77,11 +77,23 @@ pub fn Troupe.everyone(self) -> List<Who> { Who.all.filter(who => @has(who)) }
 
 pub fn Troupe.has(self, who: Who) -> Bool { Int(who) < @outfits.size }
 
-pub fn Troupe.outfit(self, who: Who) -> Outfit { @outfits[Int(who)] }
+pub fn Troupe.outfit(self, who: Who) -> Outfit {
+  require @has(who)
+  claim every socket, id in result {
+    @places[id] == Place { wearer: who, socket: Socket.all[socket] }
+  }
+
+  @outfits[Int(who)]
+}
 
 pub fn Troupe.build(self, who: Who) -> Build { build_of(@limbs, @outfit(who)) }
 
-pub fn Troupe.wearer(self, id: LimbId) -> Who { @places[id].wearer }
+pub fn Troupe.wearer(self, id: LimbId) -> Who {
+  require id < @limbs.size
+  claim @has(result) and @outfits[Int(result)].has(id)
+
+  @places[id].wearer
+}
 
 pub fn Troupe.find(self, name: Name) -> LimbId? {
   // A name leads to the limb that has it, and never to another.

@@ -12,10 +12,12 @@ pub type Whim = trade(given: LimbId, taken: LimbId) | work(LimbId, Chore) | befa
 const most_unsaid = 3
 
 spec fn is_allowed(yard: Yard, whim: Whim) -> Bool {
+  troupe = yard.troupe
   match whim {
-    :trade(given, taken) => yard.troupe.objection(given, taken) is none
-    :work(id, chore) => yard.excuse(id, chore) is none
-    :befall(_) => true
+    :trade(given, taken) =>
+      max(given, taken) < troupe.limbs.size and troupe.objection(given, taken) is none
+    :work(id, chore) => id < troupe.limbs.size and yard.excuse(id, chore) is none
+    :befall(chance) => yard.can_befall(chance)
   }
 }
 
@@ -47,6 +49,7 @@ pub fn choose(yard: Yard, edit dice: Rng) -> Whim {
 
 // A creature gives a sunny limb if it can spare one.
 fn speech(yard: Yard, speaker: Who, listener: Who, edit dice: Rng) -> Whim {
+  proved require yard.troupe.has(speaker) and yard.troupe.has(listener) and speaker != listener
   claim is_allowed(yard, result)
 
   sunny = sunny_trades(yard, speaker, listener)
@@ -57,6 +60,7 @@ fn speech(yard: Yard, speaker: Who, listener: Who, edit dice: Rng) -> Whim {
 
 // A limb that knows a chore drags its wearer off to do it.
 fn itch(yard: Yard, who: Who, edit dice: Rng) -> Whim? {
+  require yard.troupe.has(who)
   claim if result is some(whim) { is_allowed(yard, whim) }
 
   var choices = List<Whim>()
@@ -72,6 +76,8 @@ fn itch(yard: Yard, who: Who, edit dice: Rng) -> Whim? {
 
 // The mood that a limb has kept gets into its wearer.
 fn seep(yard: Yard, who: Who, edit dice: Rng) -> Whim? {
+  require yard.troupe.has(who)
+
   limb = yard.troupe.limbs[try dice.choice(yard.troupe.outfit(who))]
   if yard.creature(who).mood is :glum or limb.mood() == yard.creature(who).mood { return none }
   :befall(:swayed(who, limb.name, limb.mood()))

@@ -1,11 +1,18 @@
 // What the creatures have on their minds, and the trades by which they could say it.
 import ./cast { Who, Word }
-import ./troupe { LimbId }
+import ./troupe { LimbId, can_always_speak }
 import ./yard { Yard }
 
 pub type Wish = say(speaker: Who, listener: Who, word: Word) | eat(Who) | bud(Who)
 
 pub fn wishes(yard: Yard) -> List<Wish> {
+  // Anything that's to be said is between two creatures who live here.
+  claim every wish in result {
+    if wish is :say(speaker, listener, _) {
+      yard.troupe.has(speaker) and yard.troupe.has(listener) and speaker != listener
+    }
+  }
+
   everyone = yard.troupe.everyone()
   var all = List<Wish>()
   for who in everyone {
@@ -32,6 +39,9 @@ pub fn wishes(yard: Yard) -> List<Wish> {
 // Whoever is best placed to help: a friend with a sunny limb to spare, and the more cheerful the
 // better.
 fn comforter(yard: Yard, who: Who) -> Who {
+  require yard.troupe.has(who)
+  claim yard.troupe.has(result) and result != who
+
   friends = yard.troupe.everyone().filter(friend => friend != who)
   friends.min_by(
     friend => (sunny_trades(yard, friend, who).is_empty(), Int(yard.creature(friend).mood))
@@ -40,8 +50,15 @@ fn comforter(yard: Yard, who: Who) -> Who {
 
 // Every pair of limbs that these two would agree to swap, with the speaker's first.
 pub fn agreeable_trades(yard: Yard, speaker: Who, listener: Who) -> List<(LimbId, LimbId)> {
-  claim every trade in result { yard.troupe.objection(trade.0, trade.1) is none }
+  require yard.troupe.has(speaker) and yard.troupe.has(listener)
+  claim every trade in result {
+    max(trade.0, trade.1) < yard.troupe.limbs.size
+      and yard.troupe.objection(trade.0, trade.1) is none
+  }
 
+  claim result.is_empty() == (speaker == listener)
+
+  proof if speaker != listener { can_always_speak(yard.troupe, speaker, listener) }
   var trades = List<(LimbId, LimbId)>()
   for given in yard.troupe.outfit(speaker) {
     for taken in yard.troupe.outfit(listener) {
@@ -54,6 +71,8 @@ pub fn agreeable_trades(yard: Yard, speaker: Who, listener: Who) -> List<(LimbId
 
 // Those of them that would leave the listener cheery or calm.
 pub fn sunny_trades(yard: Yard, speaker: Who, listener: Who) -> List<(LimbId, LimbId)> {
+  require yard.troupe.has(speaker) and yard.troupe.has(listener)
+
   agreeable_trades(yard, speaker, listener)
     .filter(((given, _)) => yard.troupe.limbs[given].mood() is :cheery | :calm)
 }

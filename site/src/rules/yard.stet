@@ -71,7 +71,11 @@ pub fn Yard.new() -> Yard {
 
 pub fn Yard.day(self) -> Int { day_of(@moment) }
 
-pub fn Yard.creature(self, who: Who) -> Creature { @creatures[Int(who)] }
+pub fn Yard.creature(self, who: Who) -> Creature {
+  require @troupe.has(who)
+
+  @creatures[Int(who)]
+}
 
 pub fn Yard.feed(edit self, who: Who) {
   require @troupe.has(who)
@@ -127,6 +131,8 @@ fn Yard.aside_for(self, bystander: Who, worker: LimbId, chore: Chore) -> Aside {
 }
 
 fn Yard.feel(edit self, aside: Aside, cause: Who) {
+  require @troupe.has(cause) and @troupe.has(aside.bystander())
+
   match aside {
     :bothered(other) => {
       @creatures[Int(other)].get_cross()
@@ -149,6 +155,8 @@ fn Yard.owe(edit self, debt: Debt) {
 
 // What a trade between these two would say. The most pressing thing comes first.
 pub fn Yard.word_for(self, speaker: Who, listener: Who) -> Word {
+  require @troupe.has(listener)
+
   if @debts.has(Debt { from: speaker, to: listener, word: :sorry }) { return :sorry }
   if @creature(listener).mood == :glum { return :comfort }
   if @debts.has(Debt { from: speaker, to: listener, word: :thanks }) { return :thanks }
@@ -187,7 +195,16 @@ fn Yard.hear(edit self, trade: Trade) {
   }
 }
 
+// A chance can only befall those who live here.
+pub fn Yard.can_befall(self, chance: Chance) -> Bool {
+  match chance {
+    :clouded(who) | :swayed(who, _, _) => @troupe.has(who)
+    :tripped(who, other) | :shared(who, other) => @troupe.has(who) and @troupe.has(other)
+  }
+}
+
 pub fn Yard.befall(edit self, chance: Chance) {
+  require @can_befall(chance)
   claim @troupe == old @troupe
 
   match chance {
@@ -204,11 +221,15 @@ pub fn Yard.befall(edit self, chance: Chance) {
 }
 
 pub fn Yard.is_baby(self, who: Who) -> Bool {
+  require @troupe.has(who)
+
   @creature(who).birth is some(birth) and @moment - birth.moment < childhood
 }
 
 // Returns why this creature can't bud now, or none if it can.
 pub fn Yard.bar_to_budding(self, who: Who) -> Refusal? {
+  require @troupe.has(who)
+
   // It takes three hearts, room for a tenth, and two days of sixteen happenings to grow up.
   spec creature = @creatures[Int(who)]
   claim (result is none)
