@@ -18,6 +18,30 @@ import ./views/picture { Picture }
 import ./views/trade_dialog { TradeDialog }
 import ./words/narrator
 
+// These cover every handler, action and task, including any that's added later.
+
+// The saved yard changes only by a move, or by starting over once the player has said yes.
+claim never uses Storage.set except [game.save_move, game.save_new_yard, pottering.set_paused]
+claim before game.save_new_yard() { dialog.confirm returned true }
+
+// Nothing in the picture makes a move, so a drag leaves the saved yard alone.
+claim never uses game.save_move except [
+  Card,
+  Minds,
+  Masthead,
+  trade_dialog.SwapButton,
+  pottering.potter,
+]
+
+// The player's only way to trade is to press Swap, which trades the pair that was chosen.
+claim never uses trading.chosen_pair except [trade_dialog.SwapButton]
+
+claim before game.save_move(move, _) {
+  if move is :trade(given, taken) {
+    any trading.chosen_pair returned some(pair) { pair == (given, taken) }
+  }
+}
+
 view Page() {
   <div class="light page" role="presentation" on.keydown.escape={carrying.cancel()}>
     <Masthead/>

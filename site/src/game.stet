@@ -28,21 +28,30 @@ pub fn pick_limb(id: LimbId) {
 
 pub fn start_over() {
   stage.clear()
-  @saved.set(Yard())
+  save_new_yard()
   (@picked, @socket) = (Who.tansy, Socket.left_arm)
 }
 
 // The page only offers moves that the rules allow, so a refusal means that it was out of date.
 pub fn play(move: Move) {
   luck = u32(Random.below(1_000_000_000))
-  was = @saved.change(it => {
-    before = copy it
-    moves.play(edit it, move, luck)
-    before
-  }) catch _ {
+  was = save_move(move, luck) catch _ {
     toasts.show("The yard has just changed, so that can’t be done now.")
     return
   }
 
   if @yard.diary.last() is some(note) { stage.perform(was, note.happening) }
+}
+
+// The claims in app.stet let only these two write the saved yard, and can't see what they write, so
+// keep them this small.
+fn save_new_yard() { @saved.set(Yard()) }
+
+// Returns the yard as it was before the move.
+fn save_move(move: Move, luck: u32) -> Yard {
+  @saved.change(it => {
+    before = copy it
+    moves.play(edit it, move, luck)
+    before
+  })
 }

@@ -51,9 +51,11 @@ pub fn choose_limb(id: LimbId) {
   }
 }
 
+fn chosen_pair() -> (LimbId, LimbId)? { (try @draft?.given, try @draft?.taken) }
+
 // The card follows the gift to its new wearer, who may have more to teach it.
 pub fn confirm() {
-  Draft { given: some(given), taken: some(taken), .. } = @draft else return
+  (given, taken) = chosen_pair() else return
   close()
   game.play(:trade(given, taken))
   game.pick_limb(given)

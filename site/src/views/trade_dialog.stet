@@ -112,9 +112,14 @@ view Verdict(draft: Draft) {
       }
     </p>
     <button on.click={trading.close()}>"Never mind"</button>
-    <button class="primary" disabled={not @is_agreed} on.click={trading.confirm()}>
-      <Icon name={icons.arrow_left_right}/>
-      "Swap"
-    </button>
+    <SwapButton is_agreed={@is_agreed}/>
   </footer>
+}
+
+// This is a view of its own so that the claims in app.stet can name it.
+view SwapButton(is_agreed: Bool) {
+  <button class="primary" disabled={not is_agreed} on.click={trading.confirm()}>
+    <Icon name={icons.arrow_left_right}/>
+    "Swap"
+  </button>
 }
