@@ -148,7 +148,8 @@ pub fn Limb.hand_over(
 
 // A copy remembers all that the original does.
 pub fn Limb.copy_for(self, baby: Who, parent: Who, edition: Size, day: Int) -> Limb {
-  claim result.kind() == @kind() and @story.is_prefix_of(result.story)
+  claim result.name == Name { pattern: @name.pattern, edition }
+  claim result.story == @story + [Entry { day, wearer: baby, event: :budded(parent, @name) }]
   claim every chore: Chore { result.practice(chore) == @practice(chore) }
   claim every mood: Mood { result.drops(mood) == @drops(mood) }
 

@@ -154,6 +154,12 @@ pub fn Troupe.swap(edit self, swap: Swap, day: Int) {
     every mood: Mood { @limbs[id].drops(mood) >= was.drops(mood) }
   }
 
+  // Each takes a drop of its old wearer's mood, and its story says where it went, and why.
+  claim if succeeds {
+    is_handed_over(old self, self, swap.given, swap.taken, swap.giver_mood, swap.word, day)
+      and is_handed_over(old self, self, swap.taken, swap.given, swap.taker_mood, swap.word, day)
+  }
+
   // The two change places, and the rest stay where they are.
   claim if succeeds {
     @places[swap.given] == old @places[swap.taken]
@@ -174,6 +180,17 @@ pub fn Troupe.swap(edit self, swap: Swap, day: Int) {
   (@places[given], @places[taken]) = (to, from)
   @outfits[Int(to.wearer)][Int(to.socket)] = given
   @outfits[Int(from.wearer)][Int(from.socket)] = taken
+
+  // The two have the builds that they agreed to, and everyone else has the one it had. Without
+  // this, the proof that they can all still eat is slow.
+  prove every id, was in old @limbs { @limbs[id].name == was.name }
+  prove build_of(@limbs, @outfits[Int(from.wearer)]) == old @build_after(swap.given, swap.taken)
+  prove build_of(@limbs, @outfits[Int(to.wearer)]) == old @build_after(swap.taken, swap.given)
+  prove every body, outfit in @outfits {
+    body == Int(from.wearer)
+      or body == Int(to.wearer)
+      or build_of(@limbs, outfit) == build_of(old @limbs, old @outfits[body])
+  }
 }
 
 // A lesson is worth double in the teacher's knack.
@@ -249,9 +266,27 @@ pub fn Troupe.bud(edit self, parent: Who, day: Int) -> Who {
 }
 
 pub spec fn is_copy(original: Limb, other: Limb) -> Bool {
-  other.kind() == original.kind()
+  other.name.pattern == original.name.pattern
+    and original.story.is_prefix_of(other.story)
     and (every chore: Chore { other.practice(chore) == original.practice(chore) })
     and (every mood: Mood { other.drops(mood) == original.drops(mood) })
+}
+
+pub spec fn is_handed_over(
+  was: Troupe,
+  now: Troupe,
+  id: LimbId,
+  other: LimbId,
+  mood: Mood,
+  word: Word,
+  day: Int,
+) -> Bool {
+  (from, to) = (was.places[id].wearer, was.places[other].wearer)
+  now.limbs[id].story
+    == was.limbs[id].story + [
+      Entry { day, wearer: from, event: :soaked_up(mood) },
+      Entry { day, wearer: to, event: :arrived(from, word, was.limbs[other].name) },
+    ]
 }
 
 // It's the same limb, and it has forgotten nothing.

@@ -5,8 +5,8 @@ import ./changes { is_budding, is_lesson, is_swap }
 import ./creature { Birth, Creature, full_belly, hearts_to_bud }
 import ./happening { Aside, Chance, Happening, Note, Trade, Work, day_of, moments_per_day }
 import ./keepsakes { Find }
-import ./limb { Rank, lessons_in }
-import ./troupe { LimbId, Swap, Troupe, is_continued, lesson_points }
+import ./limb { Entry, Rank, lessons_in }
+import ./troupe { LimbId, Swap, Troupe, is_continued, is_handed_over, lesson_points }
 
 const diary_length = 60
 const childhood = 2 * moments_per_day
@@ -106,6 +106,13 @@ pub fn Yard.work(edit self, worker: LimbId, chore: Chore, bystander: Who?) {
   claim succeeds == (old @excuse(worker, chore) is none)
   claim if succeeds { is_lesson(old @troupe, @troupe, worker, chore) }
 
+  // The limb soaks up the mood that its wearer began in.
+  spec wearer = old @troupe.wearer(worker)
+  claim if succeeds {
+    @troupe.limbs[worker].story.last()
+      == Entry { day: old @day(), wearer, event: :soaked_up(old @creatures[Int(wearer)].mood) }
+  }
+
   if @excuse(worker, chore) is some(refusal) { fail refusal }
 
   who = @troupe.wearer(worker)
@@ -168,6 +175,15 @@ pub fn Yard.trade(edit self, given: LimbId, taken: LimbId) {
   require given < @troupe.limbs.size and taken < @troupe.limbs.size
   claim succeeds == (old @troupe.objection(given, taken) is none)
   claim if succeeds { is_swap(old @troupe, @troupe, given, taken) }
+
+  // Each limb leaves with a drop of its own wearer's mood, and remembers what was said.
+  spec giver = old @troupe.wearer(given)
+  spec taker = old @troupe.wearer(taken)
+  claim if succeeds {
+    (was, said, day) = (old @troupe, old @word_for(giver, taker), old @day())
+    is_handed_over(was, @troupe, given, taken, old @creatures[Int(giver)].mood, said, day)
+      and is_handed_over(was, @troupe, taken, given, old @creatures[Int(taker)].mood, said, day)
+  }
 
   (speaker, listener) = (@troupe.wearer(given), @troupe.wearer(taken))
   word = @word_for(speaker, listener)
