@@ -1,0 +1,258 @@
+// A plain version of the game, to compare the yard with. It keeps running totals where the yard
+// keeps stories, and shares only the cast's tables with it, so don't merge the two.
+import random { Rng }
+import ./cast { Chore, Mood, Pattern, Who, Word }
+import ./happening { Aside, Chance, Happening, Trade, Work }
+import ./keepsakes { Find, Keepsake }
+import ./limb { Name }
+import ./yard { Debt, Yard }
+
+type Step = feed(Who) | work(Size, Chore, Who?) | trade(Size, Size) | bud(Who) | befall(Chance)
+
+data Part { name: Name, practice: [Int; 3], drops: [Int; 4], lessons: List<(Who, Chore)> = [] }
+data Body { mood: Mood, belly: Int, hearts: Int, grown_at: Int = 0 }
+
+// `worn` has the limb in each socket, four to a creature.
+data Model {
+  parts: List<Part>,
+  worn: List<Size>,
+  bodies: List<Body>,
+  debts: List<Debt>,
+  finds: List<Find> = [],
+  moment: Int = 0,
+}
+
+fn first_morning() -> Model {
+  var parts =
+    Pattern.all.map(pattern => Part { name: Name { pattern }, practice: [0; 3], drops: [0; 4] })
+  for edit part in parts { part.drops[Int(part.name.pattern.mood)] = 2 }
+  bodies = [
+    (Mood.calm, 4, 1),
+    (:cheery, 1, 1),
+    (:glum, 3, 0),
+    (:grumpy, 3, 0),
+    (:cheery, 4, 1),
+  ].map(((mood, belly, hearts)) => Body { mood, belly, hearts })
+  debts: List<Debt> = [Debt { from: :brack, to: :wimple, word: :sorry }]
+  Model { parts, worn: List<Size>.filled_by(20, id => id), bodies, debts }
+}
+
+fn Part.mood(self) -> Mood { Mood.all.sorted_by(mood => -@drops[Int(mood)])[0] }
+
+fn Body.eat(edit self, who: Who) {
+  @belly = 4
+  if @mood != :glum { @mood = who.temperament }
+}
+
+fn Body.tire(edit self) {
+  if @belly > 0 { @belly -= 1 }
+  if @belly == 0 and @mood != :glum { @mood = :grumpy }
+}
+
+fn Model.socket(self, id: Size) -> Int { @worn.find(id) else panic("every limb is worn") }
+
+fn Model.wearer(self, id: Size) -> Who { Who.all[@socket(id) / 4] }
+
+fn Model.can_eat(self, who: Who) -> Bool {
+  kinds = @worn[4 * Int(who)..][..4].map(id => @parts[id].name.pattern.kind)
+  kinds[..2].any(
+    arm => kinds[2..].any(leg => arm.grips and leg.stands and arm.length + leg.length > 3)
+  )
+}
+
+fn Model.owe(edit self, from: Who, to: Who, word: Word) {
+  if not @debts.has(Debt { from, to, word }) { @debts.push(Debt { from, to, word }) }
+}
+
+fn Model.bother(edit self, who: Who, other: Who) {
+  if @bodies[Int(other)].mood != :glum { @bodies[Int(other)].mood = :grumpy }
+  @owe(who, other, :sorry)
+}
+
+fn Model.work(edit self, id: Size, chore: Chore, bystander: Who?) -> Happening? {
+  (who, was) = (@wearer(id), copy @parts[id])
+  lessons = was.lessons.count(lesson => lesson == (who, chore))
+  if lessons == 3 or @bodies[Int(who)].belly == 0 { return none }
+
+  points = if who.knack == chore { 2 } else { 1 }
+  @parts[id].practice[Int(chore)] += points
+  @parts[id].drops[Int(@bodies[Int(who)].mood)] += 1
+  @parts[id].lessons.push((who, chore))
+  @bodies[Int(who)].tire()
+
+  var aside: Aside? = none
+  if bystander is some(other) {
+    if was.practice[Int(chore)] < 5 or was.mood() == :grumpy {
+      aside = :bothered(other)
+      @bother(who, other)
+    } else {
+      aside = :delighted(other)
+      @bodies[Int(other)].mood = :cheery
+      @owe(other, who, :thanks)
+    }
+  }
+
+  (limb, practice) = (was.name, @parts[id].practice[Int(chore)])
+  earlier = @finds.count(find => find.keepsake.chore == chore)
+  is_lucky = practice >= [1, 5, 10, 15, Int.max_value()][earlier]
+  found = if is_lucky { some(Keepsake.all[4 * Int(chore) + earlier]) } else { none }
+  if found is some(keepsake) {
+    @finds.push(Find { keepsake, limb, who, day: @moment / 16 + 1 })
+  }
+
+  :worked(Work { who, limb, chore, points, practice, aside, found })
+}
+
+fn Model.trade(edit self, given: Size, taken: Size) -> Happening? {
+  (speaker, listener, mood) = (@wearer(given), @wearer(taken), @parts[given].mood())
+  @worn.swap(@socket(given), @socket(taken))
+  if speaker == listener or not @can_eat(speaker) or not @can_eat(listener) { return none }
+
+  owed = @debts.filter(debt => (debt.from, debt.to) == (speaker, listener)).map(debt => debt.word)
+  word: Word = match (owed.has(:sorry), @bodies[Int(listener)].mood, owed.has(:thanks)) {
+    (true, _, _) => :sorry
+    (_, :glum, _) => :comfort
+    (_, _, true) => :thanks
+    else => :hello
+  }
+
+  @debts.retain(debt => (debt.from, debt.to, debt.word) != (speaker, listener, word))
+  for (id, who) in [(given, speaker), (taken, listener)] {
+    edit body = @bodies[Int(who)]
+    @parts[id].drops[Int(body.mood)] += 1
+    if word != :hello and mood != :glum and body.hearts < 3 { body.hearts += 1 }
+  }
+
+  @bodies[Int(listener)].mood = mood
+  :traded(Trade {
+    speaker,
+    listener,
+    given: @parts[given].name,
+    taken: @parts[taken].name,
+    word,
+    mood,
+  })
+}
+
+fn Model.bud(edit self, parent: Who) -> Happening? {
+  baby = try Who.all.get(@bodies.size)
+  if @bodies[Int(parent)].hearts < 3 or @moment < @bodies[Int(parent)].grown_at { return none }
+
+  for socket in 0..4 {
+    var part = copy @parts[@worn[4 * Int(parent) + socket]]
+    while @parts.any(other => other.name == part.name) { part.name.edition += 1 }
+    @worn.push(@parts.size)
+    @parts.push(part)
+  }
+
+  @bodies[Int(parent)].hearts = 0
+  @bodies.push(Body { mood: baby.temperament, belly: 2, hearts: 0, grown_at: @moment + 32 })
+  :budded(parent, baby)
+}
+
+fn Model.befall(edit self, chance: Chance) -> Happening? {
+  match chance {
+    :clouded(who) => @bodies[Int(who)].mood = :glum
+    :swayed(who, _, mood) => @bodies[Int(who)].mood = mood
+    :tripped(who, other) => @bother(who, other)
+    :shared(from, to) => {
+      @bodies[Int(to)].eat(to)
+      @owe(to, from, :thanks)
+    }
+  }
+
+  :befell(chance)
+}
+
+fn Model.feed(edit self, who: Who) -> Happening? {
+  if @bodies[Int(who)].belly == 4 { return none }
+  @bodies[Int(who)].eat(who)
+  :ate(who)
+}
+
+// Returns none if the step is refused.
+fn Model.after(take self, step: Step) -> (Model, Happening)? {
+  happening = try match step {
+    :feed(who) => @feed(who)
+    :work(id, chore, bystander) => @work(id, chore, bystander)
+    :trade(given, taken) => @trade(given, taken)
+    :bud(who) => @bud(who)
+    :befall(chance) => @befall(chance)
+  }
+
+  @moment += 1
+  if @moment % 16 == 0 {
+    for edit body in @bodies { body.tire() }
+  }
+
+  (self, happening)
+}
+
+fn take_step(edit yard: Yard, step: Step) {
+  match step {
+    :feed(who) => yard.feed(who)
+    :work(id, chore, bystander) => yard.work(id, chore, bystander)
+    :trade(given, taken) => yard.trade(given, taken)
+    :bud(who) => yard.bud(who)
+    :befall(chance) => yard.befall(chance)
+  }
+}
+
+// Most chores go to the first two limbs, so that they use up their lessons and find the keepsakes.
+fn any_step(model: Model, edit dice: Rng) -> Step {
+  id = dice.below(if dice.chance(0.7) { 2 } else { model.parts.size })
+  who = model.wearer(id)
+  other = Who.all[(Int(who) + 1 + dice.below(model.bodies.size - 1)) % model.bodies.size]
+  match dice.below(20) {
+    0..=5 => :work(id, Chore.all[dice.below(3)], if dice.chance(0.5) { other } else { none })
+    6..=11 => :trade(id, dice.below(model.parts.size))
+    12..=13 => :feed(who)
+    14..=15 => :bud(other)
+    16 => :befall(:clouded(other))
+    17 => :befall(:tripped(who, other))
+    18 => :befall(:shared(other, who))
+    else => :befall(:swayed(who, model.parts[id].name, Mood.all[dice.below(4)]))
+  }
+}
+
+fn expect_alike(yard: Yard, model: Model) {
+  expect yard.creatures.map(it => (it.mood, Int(it.belly), Int(it.hearts)))
+    == model.bodies.map(it => (it.mood, it.belly, it.hearts))
+  expect yard.troupe.outfits.flat_map(outfit => outfit) == model.worn
+  expect yard.debts == model.debts and yard.finds == model.finds
+}
+
+// Returns the yard that the steps end in.
+fn compare(seed: u32, steps: Int) -> Yard {
+  var yard = Yard(), model = first_morning(), dice = random.new(seed)
+  for _ in 0..steps {
+    step = any_step(model, edit dice)
+    if model.after(step) is some((next, happening)) {
+      expect take_step(edit yard, step) succeeds
+      expect yard.diary.last()?.happening == happening
+      model = next
+    } else {
+      expect take_step(edit yard, step) fails
+    }
+
+    expect_alike(yard, model)
+  }
+
+  for id, limb in yard.troupe.limbs {
+    part = model.parts[id]
+    expect limb.name == part.name and limb.mood() == part.mood()
+    expect Chore.all.map(chore => limb.practice(chore)) == part.practice
+    expect Mood.all.map(mood => limb.drops(mood)) == part.drops
+  }
+
+  yard
+}
+
+test "the yard agrees with the plain version, whatever happens" (seed: u32) {
+  _ = compare(seed, 200)
+}
+
+test "they still agree once the yard is full, and every keepsake has been found" {
+  yard = compare(each(1, 2, 3), 1500)
+  expect yard.creatures.size == 10 and yard.finds.size == 12
+}
