@@ -43,3 +43,13 @@ test "a saved limb isn't loaded if one wearer has given it a fourth lesson in a 
   expect loads_with(three + [(:tuppy, :dig), (:tansy, :drum)])
   expect not loads_with(three + [(:tansy, :drum), (:tuppy, :drum)])
 }
+
+test "a limb's rank is that of its best chore" {
+  var limb = Limb.grown(:noodle)
+  expect limb.best_rank() == :untried
+  limb.remember(entry(:tansy, :learned(:dig, 1)))
+  for _ in 0..2 { limb.remember(entry(:odo, :learned(:drum, 2))) }
+  expect limb.best_rank() == :clumsy
+  limb.remember(entry(:tansy, :learned(:drum, 1)))
+  expect limb.best_rank() == :handy
+}

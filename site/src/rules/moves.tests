@@ -73,3 +73,14 @@ test "a move that names somebody who isn't here is refused" {
   expect play(edit yard, :work(20, :dig), 0) fails NotHere {}
   expect play(edit yard, :trade(0, 20), 0) fails NotHere {}
 }
+
+test "about one chore in four has a bystander, who may be anyone but the worker" {
+  yard = Yard()
+  var dice = random.new(1), seen = List<Who>()
+  for _ in 0..400 {
+    if bystander(yard, worn(yard, 2, :left_arm), edit dice) is some(who) { seen.push(who) }
+  }
+
+  expect 75 <= seen.size <= 125
+  expect Who.all.filter(who => seen.has(who)) == [:mossop, :tansy, :brack, :wimple]
+}
