@@ -255,3 +255,16 @@ test "a finger keeps hold of a limb that's redrawn under it, as a scene plays ou
   tab.finger_up()
   expect tab.texts(css(".trade h2")) == ["“Hello,” Odo would say to Brack"]
 }
+
+test "a baby's limb that's gone by the time it's dropped opens nothing" {
+  (tab, other) = (open_tab("/"), open_tab("/"))
+  fill_tansys_hearts(tab)
+  tab.click("Bud")
+  wait(5s)
+  lift(tab, "Tiptoe II")
+  tab.hover(body_of("mossop"))
+  expect tab.count(css(".wanted")) == 1
+  for button in ["How it works", "Start a new yard", "Start over"] { other.click(button) }
+  tab.pointer_up()
+  expect is_all_put_back(tab) and tab.count(css(".picture .limb")) == 20
+}

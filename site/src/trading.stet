@@ -58,5 +58,7 @@ pub fn confirm() {
   (given, taken) = chosen_pair() else return
   close()
   game.play(:trade(given, taken))
-  game.pick_limb(given)
+
+  // A tab that was out of date may only now have learned that a new yard was started.
+  if given < game.yard.troupe.limbs.size { game.pick_limb(given) }
 }

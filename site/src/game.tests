@@ -1,0 +1,97 @@
+import json
+import test_tabs { BrowserTab, css, open_tab, wait }
+import ./helpers { drawn, fill_tansys_hearts, propose }
+import ./rules/cast { Chore, Pattern }
+
+with test_tabs
+
+fn saved_yard(tab: BrowserTab) -> Yard { json.decode<Yard>(tab.stored(:local, "yard") else "") }
+
+// No claim follows a press on the card as far as the rules, so this tries every limb.
+test "a chore's button teaches the picked limb that chore, and no other limb" {
+  tab = open_tab("/")
+  pattern = each(Pattern.all)
+  (id, chore) = (Int(pattern), Chore.all[Int(pattern) % 3])
+  helpers.pick(tab, pattern.grower.title)
+  helpers.pick_limb(tab, pattern.title)
+  tab.click(chore.verb)
+  for other, limb in saved_yard(tab).troupe.limbs {
+    known = Chore.all.filter(it => limb.practice(it) > 0)
+    expect known == Chore.all.filter(it => other == id and it == chore)
+  }
+}
+
+const out_of_date = "The yard has just changed, so that can’t be done now."
+
+// A tab that's frozen doesn't hear of another's saves, so it goes on showing its old buttons.
+fn save_unheard(tab: BrowserTab, newer: Yard) {
+  tab.store(:local, "yard", json.encode(newer), is_heard: false)
+}
+
+test "a tab that's out of date adds its move to the newest yard" {
+  tab = open_tab("/")
+  var newer = Yard()
+  newer.trade(Int(Pattern.mitten), Int(Pattern.sigh))
+  save_unheard(tab, newer)
+  tab.click("Feed")
+  newer.feed(:tansy)
+  expect saved_yard(tab) == newer and not tab.is_visible(out_of_date)
+}
+
+test "a tab that's out of date can't make a trade that would now starve somebody" {
+  tab = open_tab("/")
+  propose(tab, "Tansy", "Flit", "Odo", "Noodle")
+  var newer = Yard()
+  newer.trade(Int(Pattern.drizzle), Int(Pattern.sigh))
+  save_unheard(tab, newer)
+  tab.click("Swap")
+  expect tab.is_visible(out_of_date) and saved_yard(tab) == newer
+  expect drawn(tab, "odo") == ["Noodle", "Sigh", "Flip", "Flop"]
+}
+
+test "a tab that's out of date can't trade the limb of a baby who's gone" {
+  tab = open_tab("/")
+  fill_tansys_hearts(tab)
+  tab.click("Bud")
+  propose(tab, "Pip", "Flop II", "Wimple", "Sigh")
+  save_unheard(tab, Yard())
+  tab.click("Swap")
+  expect tab.is_visible(out_of_date) and saved_yard(tab) == Yard()
+  expect tab.count(css("dialog")) == 0 and tab.count(css(".picture .limb")) == 20
+}
+
+test "two tabs that arrange trades at once both get theirs" {
+  (first, second) = (open_tab("/"), open_tab("/"))
+  propose(first, "Tansy", "Flit", "Odo", "Flop")
+  propose(second, "Odo", "Flip", "Wimple", "Sigh")
+  second.click("Swap")
+  expect first.is_disabled("Swap")
+  first.click("Drizzle")
+  first.click("Swap")
+  wait(5s)
+  for tab in [first, second] {
+    expect drawn(tab, "odo") == ["Noodle", "Flit", "Sigh", "Flop"]
+    expect drawn(tab, "tansy")[0] == "Drizzle" and drawn(tab, "wimple")[1] == "Flip"
+  }
+}
+
+test "three tabs that potter at once lose none of each other's happenings" {
+  tabs = [open_tab("/"), open_tab("/"), open_tab("/")]
+  for tab in tabs { tab.show() }
+  wait(1h)
+  expect saved_yard(tabs[0]).moment == 3 * 24
+  for tab in tabs { expect drawn(tab, "odo") == drawn(tabs[0], "odo") }
+}
+
+test "a copy's biography closes for good when another tab starts a new yard" {
+  (tab, other) = (open_tab("/"), open_tab("/"))
+  fill_tansys_hearts(tab)
+  tab.click("Bud")
+  helpers.pick(other, "Pip")
+  other.click("Biography")
+  expect other.is_visible("The life of Flop II")
+  for button in ["How it works", "Start a new yard", "Start over"] { tab.click(button) }
+  fill_tansys_hearts(tab)
+  tab.click("Bud")
+  expect drawn(other, "pip")[0] == "Flop II" and other.count(css("dialog")) == 0
+}
