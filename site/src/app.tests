@@ -110,6 +110,15 @@ test "each wish has a button that sees to it, and goes once it's met" {
   expect tab.is_visible("Nothing at all. It’s a good moment to teach a chore.")
 }
 
+test "a wish to bud is met by its own button" {
+  tab = open_tab("/")
+  fill_tansys_hearts(tab)
+  pick(tab, "Brack")
+  tab.click("Let Tansy bud")
+  pick(tab, "Pip")
+  expect tab.is_visible("Budded from Tansy") and not tab.is_visible("Let Tansy bud")
+}
+
 test "a keepsake turns up in the yard, on the shelf and in its finder's biography, just once" {
   tab = open_tab("/")
   expect tab.count(css(".picture .keepsake")) == 0

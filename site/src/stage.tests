@@ -1,5 +1,5 @@
 import test_tabs { BrowserTab, css, open_tab, wait }
-import ./helpers { drawn, listed, pick, trade }
+import ./helpers { drawn, fill_tansys_hearts, listed, pick, trade }
 
 with test_tabs
 
@@ -48,4 +48,14 @@ test "a scene plays through with the sound on" {
   expect tab.texts(css(".gain")) == ["Flit +1"]
   tab.click("Mute")
   expect tab.is_visible("Play sounds")
+}
+
+test "a scene stops when another tab starts a new yard, so nobody is drawn in a limb that's gone" {
+  (tab, other) = (open_tab("/"), open_tab("/"))
+  fill_tansys_hearts(tab)
+  tab.click("Bud")
+  trade(tab, "Pip", "Flop II", "Wimple", "Sigh")
+  expect tab.count(css(".picture .limb")) == 24 and tab.count(css(".busy")) == 2
+  for button in ["How it works", "Start a new yard", "Start over"] { other.click(button) }
+  expect tab.count(css(".picture .limb")) == 20 and tab.count(css(".busy")) == 0
 }

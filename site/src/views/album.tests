@@ -19,6 +19,16 @@ test "the register has each limb once, with its wearer and its practice" {
   expect tab.is_visible("The life of Noodle")
 }
 
+test "the register has each chore's practice in its own column" {
+  tab = open_tab("/")
+  pick(tab, "Mossop")
+  for chore in ["Dig", "Dig", "Climb", "Feed", "Drum", "Drum"] { tab.click(chore) }
+  tab.click(role(:tab, "Every limb"))
+  tab.type(css(".album input[type=search]"), "old stick")
+  expect tab.texts(css(".album tbody td"))
+    == ["Old Stick", "twig", "Mossop", "calm", "4", "1", "2", "1"]
+}
+
 test "a copy's wearers don't include the original's" {
   tab = open_tab("/")
   fill_tansys_hearts(tab)
