@@ -14,36 +14,67 @@ It's written in Stet, whose pages are experimental. It has only been tried in Ch
 
 ## The rules, and what's proved
 
-`stet prove` proves these for every yard and every call that returns. The claims are in
-[troupe.stet](site/src/rules/troupe.stet), [yard.stet](site/src/rules/yard.stet) and
-[biography.stet](site/src/rules/biography.stet).
+`stet prove` proves these for every yard. Begin with `play` in [moves.stet](site/src/rules/moves.stet),
+which is what the page calls, and the claims below the types in [yard.stet](site/src/rules/yard.stet),
+[troupe.stet](site/src/rules/troupe.stet) and [limb.stet](site/src/rules/limb.stet).
 
-- **A swap never creates or loses a limb.** The two limbs change places, and the rest stay put. A
-  swap that's refused changes nothing.
-- **Each limb has exactly one wearer,** and is in exactly one socket.
+- **A swap never creates or loses a limb.** The two limbs change places, and the rest are untouched.
+- **Each limb has exactly one wearer,** and is in exactly one socket. Its story ends with that wearer.
 - **A creature agrees to a trade only if it can still reach food.** Every creature can always reach
   the berries, and a trade between two creatures is refused for no other reason. Any two always
   have some trade that they'd agree to, so the rule never leaves anyone speechless.
-- **Practice always travels with the limb that earned it.** A chore adds practice to the limb that
-  did it and to no other, and a swap changes no limb's practice. Adding up a limb's practice from
-  its story is only tested.
-- **A limb forgets nothing.** Nothing that happens in a yard removes a limb, or anything from the
-  story that holds its lessons and moods. A biography's chapters have all of that story, in order,
-  and all but the last are marked as over. Only starting a new yard throws limbs away.
-- **A baby's limbs are copies of what its parent is wearing,** with the same kinds, practice and
-  moods. Nobody else's limbs are touched.
+- **Practice always travels with the limb that earned it.** A limb's practice is the sum of the
+  lessons in its story. A chore adds 1, or 2 in the wearer's knack, to the limb that did it and to no
+  other, and a swap changes no limb's practice. No wearer gives a limb over three lessons in a chore.
+- **A limb keeps its wearers' moods.** It takes a drop of its own wearer's mood when it works or is
+  traded, and shows the one that it has most of.
+- **A limb forgets nothing.** No move removes a limb, or anything from its story. A biography's
+  chapters have all of that story, in order, with one for each stay, and all but the last are marked
+  as over.
+- **A baby's limbs are copies of what its parent is wearing,** with the same kinds, practice, moods
+  and memories. The old limbs are untouched, and stay where they are.
+- **No two limbs have one name,** and looking up a name finds the limb that has it.
+- **A move is done to the limbs that it names,** whenever the rules allow it. One that's refused
+  changes nothing. Waiting is never refused, and leads to one trade or one chore at most.
+- **No move panics,** apart from the step that writes the diary, whose clock could overflow.
+- **Nothing is owed twice or to oneself,** no keepsake is found twice, and the diary skips no moment.
 
-A saved yard is checked as it loads. If a limb has two wearers or somebody can't eat, the page says
-that it couldn't be read, and starts a new one.
+The claims in [app.stet](site/src/app.stet) cover every handler and task, including any added later.
+
+- **The saved yard changes only by a move, or by starting over** once the player has said yes.
+- **Nothing in the picture makes a move,** so a drag doesn't write the saved yard.
+- **The player's only way to trade is Swap,** which asks for the pair that the dialog's draft gives.
+
+### Where the proofs stop
+
+- Three small functions may write to storage, and what they write is only tested: `save_move` and
+  `save_new_yard` in game.stet, and `set_paused`. So is the way from a press to its move: that the
+  card and the dialog name the limbs that were picked, and that `game.play` passes the move on.
+- That the creatures wait while a limb is held is only tested.
+- The tables of kinds and of the cast count as part of the claims, and so do `Troupe.has`,
+  `Limb.kind`, `Yard.creature`, `Yard.day` and `Yard.word_for`. Those are only tested.
+- A browser can still lose limbs. Its storage can fill up, it can be killed before it has written a
+  save, and if two tabs save within a few milliseconds, one move may be lost.
+- A move names a limb by its number. If a tab has missed both a new yard and a baby in it, a move on
+  the old baby's limb goes to the new one's.
+
+### What's checked as the page runs
+
+A saved yard is checked as it loads, against the rules above on wearers, reach, names, the limit on
+lessons, debts, keepsakes and the diary. If it breaks one, the page says that it couldn't be read,
+and starts a new one. The first save that couldn't be read is kept in storage, as `yard.unread`.
+Nothing checks that the rest of a loaded story really happened.
 
 ## What's only tested
 
-Everything else: which word a trade says, the creatures' moods, hunger and hearts, the limit on
-lessons, keepsakes, what creatures do by themselves, and all that the page shows and does. Page
-tests read back the card, the picture's limbs, the dialogs and the album, and try dragging by mouse
-and by finger, reloads, two tabs, a damaged save and a phone's screen. They measure the names and the
-creatures against the frame, with the fidgeting held still. The fingers are Chromium's simulated
-ones, the animation was checked by eye, and nobody has listened to the sound.
+Everything else: which word a trade says, the creatures' moods, hunger and hearts, which keepsake
+turns up, what the diary says, what creatures choose to do by themselves, and all that the page shows.
+[model.tests](site/src/rules/model.tests) plays thousands of random games beside a plain version of
+the rules. Page tests read back the card, the picture's limbs, the dialogs and the album, and try
+dragging by mouse and by finger, reloads, tabs that act at once or are out of date, damaged saves and
+a phone's screen. They measure the names and the creatures against the frame, with the fidgeting held
+still. The fingers are Chromium's simulated ones, the animation was checked by eye, and nobody has
+listened to the sound.
 
     stet prove --thorough
     stet test --thorough --scripts
@@ -67,7 +98,7 @@ ones, the animation was checked by eye, and nobody has listened to the sound.
   Any limb fits any socket, but a hoof is no use as an arm. A baby's size doesn't count.
 - **Lessons.** A wearer can give a limb three in each chore. Each is worth 1, or 2 in its knack.
 - **Moods.** A limb soaks up a drop of its wearer's mood when it works or is traded, and shows the
-  one that it has most of. Whoever is spoken to catches the mood of the gift.
+  one that it has most of, or the sunnier in a tie. Whoever is spoken to catches the mood of the gift.
 - **Words.** A trade says sorry if that's owed, or else comforts a glum friend, or else says any
   thanks that are owed. Otherwise it's a hello.
 - **A copy starts with the original's practice and memories,** and the original keeps its own. From
