@@ -60,6 +60,39 @@ test "a tab that's out of date can't trade the limb of a baby who's gone" {
   expect tab.count(css("dialog")) == 0 and tab.count(css(".picture .limb")) == 20
 }
 
+test "a tab that's out of date doesn't trade for creatures that its dialog didn't show" {
+  tab = open_tab("/")
+  propose(tab, "Tansy", "Flit", "Odo", "Flop")
+  var newer = Yard()
+  newer.trade(Int(Pattern.flit), Int(Pattern.sigh))
+  newer.trade(Int(Pattern.flop), Int(Pattern.mitten))
+  save_unheard(tab, newer)
+  tab.click("Swap")
+  expect helpers.caption(tab).contains("trading Flop for Mitten")
+  expect tab.is_visible(out_of_date) and saved_yard(tab) == newer
+}
+
+test "a lesson for an old baby's limb doesn't go to a new baby's" {
+  tab = open_tab("/")
+  fill_tansys_hearts(tab)
+  tab.click("Bud")
+  helpers.pick(tab, "Pip")
+  helpers.pick_limb(tab, "Flop II")
+
+  // In the new yard, Tansy buds while wearing Sigh.
+  var newer = Yard()
+  for _ in 0..3 {
+    newer.trade(newer.troupe.outfit(:tansy)[0], newer.troupe.outfit(:odo)[3])
+  }
+
+  newer.trade(Int(Pattern.flop), Int(Pattern.sigh))
+  newer.bud(:tansy)
+  save_unheard(tab, newer)
+  tab.click("Dig")
+  expect helpers.caption(tab).starts_with("Tansy buds!")
+  expect tab.is_visible(out_of_date) and saved_yard(tab) == newer
+}
+
 test "two tabs that arrange trades at once both get theirs" {
   (first, second) = (open_tab("/"), open_tab("/"))
   propose(first, "Tansy", "Flit", "Odo", "Flop")
