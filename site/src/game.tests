@@ -2,6 +2,8 @@ import json
 import test_tabs { BrowserTab, css, open_tab, wait }
 import ./helpers { drawn, fill_tansys_hearts, propose }
 import ./rules/cast { Chore, Pattern }
+import ./rules/limb { Name }
+import ./rules/wishes
 
 with test_tabs
 
@@ -127,4 +129,86 @@ test "a copy's biography closes for good when another tab starts a new yard" {
   fill_tansys_hearts(tab)
   tab.click("Bud")
   expect drawn(other, "pip")[0] == "Flop II" and other.count(css("dialog")) == 0
+}
+
+// Lets the creatures live by themselves for a while, and have one baby.
+fn lived_in(take yard: Yard, turns: Int, seed: Int) -> Yard {
+  for turn in 0..turns {
+    moves.play(edit yard, :wait, u32(100 * seed + turn))
+    parent = yard.troupe.everyone().first_where(who => yard.bar_to_budding(who) is none)
+    if yard.creatures.size == 5 and parent is some(who) { yard.bud(who) }
+  }
+
+  yard
+}
+
+// The limbs that took part in the latest happening, and who wore each as it began.
+fn took_part(yard: Yard) -> List<(Name, Who)> {
+  match yard.diary.last()?.happening {
+    some(:worked(work)) => [(work.limb, work.who)]
+    some(:traded(trade)) => [(trade.given, trade.speaker), (trade.taken, trade.listener)]
+    some(:budded(parent, _)) => on_show(yard, yard.troupe.outfit(parent))
+    else => []
+  }
+}
+
+fn on_show(yard: Yard, ids: [LimbId]) -> List<(Name, Who)> {
+  ids.map(id => (yard.troupe.limbs[id].name, yard.troupe.wearer(id)))
+}
+
+type Press = dig | swap | bud | wish_to_bud
+
+// Gets ready for a press, and returns its button and the limbs that the page shows for it.
+fn prepare(tab: BrowserTab, yard: Yard, who: Who, press: Press) -> (Text, List<LimbId>)? {
+  troupe = yard.troupe
+  helpers.pick(tab, who.title)
+  match press {
+    :dig => {
+      id = try troupe.outfit(who).first_where(id => yard.excuse(id, :dig) is none)
+      helpers.pick_limb(tab, troupe.limbs[id].name.title())
+      ("Dig", [id])
+    }
+    :swap => {
+      friend = Who.all[(Int(who) + 1) % yard.creatures.size]
+      (given, taken) = wishes.agreeable_trades(yard, who, friend)[0]
+      (gift, other) = (troupe.limbs[given].name.title(), troupe.limbs[taken].name.title())
+      propose(tab, who.title, gift, friend.title, other)
+      ("Swap", [given, taken])
+    }
+    :bud | :wish_to_bud => {
+      if yard.bar_to_budding(who) is not none { return none }
+      (if press == :bud { "Bud" } else { "Let {who.title} bud" }, copy troupe.outfit(who))
+    }
+  }
+}
+
+test "whatever a tab has missed, a press is done to the limbs and wearers it showed, or refused" {
+  set_time_limit(120s)
+  press = each(Press.all)
+  tab = open_tab("/")
+  tab.click("Pause")
+  var done = 0, refused = 0
+  for seed in 0..4 {
+    seen = lived_in(Yard(), 40, seed)
+
+    // It has missed a few happenings, or a whole new yard.
+    newer = if seed < 3 { lived_in(seen, 2 + 2 * seed, 9) } else { lived_in(Yard(), 40, 9) }
+    for who in seen.troupe.everyone() {
+      tab.store(:local, "yard", json.encode(seen))
+      (button, ids) = prepare(tab, seen, who, press) else continue
+      save_unheard(tab, newer)
+      tab.click(button)
+      if saved_yard(tab) == newer {
+        expect tab.is_visible(out_of_date)
+        refused += 1
+      } else {
+        expect took_part(saved_yard(tab)) == on_show(seen, ids)
+        done += 1
+      }
+
+      wait(6s)
+    }
+  }
+
+  expect done > 0 and refused > 0
 }
