@@ -34,8 +34,9 @@ which is what the page calls, and the claims below the types in [yard.stet](site
 - **A baby's limbs are copies of what its parent is wearing,** with the same kinds, practice, moods
   and memories. The old limbs are untouched, and stay where they are.
 - **No two limbs have one name,** and looking up a name finds the limb that has it.
-- **A move is done to the limbs that it names,** whenever the rules allow it. One that's refused
-  changes nothing. Waiting is never refused, and leads to one trade or one chore at most.
+- **A move is done to the limbs and wearers that it names,** whenever the rules allow it. If another
+  tab has moved one of those limbs to a new wearer, it's refused. One that's refused changes nothing.
+  Waiting is never refused, and leads to one trade or one chore at most.
 - **No move panics,** apart from the step that writes the diary, whose clock could overflow.
 - **Nothing is owed twice or to oneself,** no keepsake is found twice, and the diary skips no moment.
 
@@ -55,8 +56,6 @@ The claims in [app.stet](site/src/app.stet) cover every handler and task, includ
   `Limb.kind`, `Yard.creature`, `Yard.day` and `Yard.word_for`. Those are only tested.
 - A browser can still lose limbs. Its storage can fill up, it can be killed before it has written a
   save, and if two tabs save within a few milliseconds, one move may be lost.
-- A move names a limb by its number. If a tab has missed both a new yard and a baby in it, a move on
-  the old baby's limb goes to the new one's.
 
 ### What's checked as the page runs
 

@@ -56,13 +56,13 @@ pub fn old_yard(turns: Int) -> Yard {
   for turn in 0..turns {
     luck = u32(turn)
     parent = yard.troupe.everyone().first_where(who => yard.bar_to_budding(who) is none)
-    if parent is some(who) { moves.play(edit yard, :bud(who), luck) }
+    if parent is some(who) { moves.play(edit yard, moves.budding(yard, who), luck) }
     moves.play(edit yard, :wait, luck)
 
     // The first three limbs each take every lesson that they can in one chore.
     chore = Chore.all[turn % 3]
     if yard.excuse(Int(chore), chore) is none {
-      moves.play(edit yard, :work(Int(chore), chore), luck)
+      moves.play(edit yard, :work(yard.troupe.worn(Int(chore)), chore), luck)
     }
   }
 

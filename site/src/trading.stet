@@ -1,7 +1,7 @@
 // The trade that the player is arranging.
 import ./game
 import ./rules/cast { Who }
-import ./rules/troupe { LimbId }
+import ./rules/troupe { LimbId, Worn }
 
 pub data Draft { speaker: Who, listener: Who, given: LimbId? = none, taken: LimbId? = none }
 
@@ -51,7 +51,10 @@ pub fn choose_limb(id: LimbId) {
   }
 }
 
-fn chosen_pair() -> (LimbId, LimbId)? { (try @draft?.given, try @draft?.taken) }
+fn chosen_pair() -> (Worn, Worn)? {
+  troupe = game.yard.troupe
+  (troupe.worn(try @draft?.given), troupe.worn(try @draft?.taken))
+}
 
 // The card follows the gift to its new wearer, who may have more to teach it.
 pub fn confirm() {
@@ -60,5 +63,5 @@ pub fn confirm() {
   game.play(:trade(given, taken))
 
   // A tab that was out of date may only now have learned that a new yard was started.
-  if given < game.yard.troupe.limbs.size { game.pick_limb(given) }
+  if game.yard.troupe.find(given.name) is some(id) { game.pick_limb(id) }
 }

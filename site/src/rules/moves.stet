@@ -2,19 +2,25 @@
 import random { Rng }
 import ./cast { Chore, Who }
 import ./changes { is_budding, is_lesson, is_swap }
-import ./troupe { LimbId, Troupe }
+import ./happening { Happening }
+import ./limb { Name }
+import ./troupe { LimbId, Troupe, Worn }
 import ./whims
 import ./yard { Yard, keeps_every_limb }
 
+// A move says what the player saw, as another tab may have changed the yard since then.
 pub type Move =
   | feed(Who)
-  | work(LimbId, Chore)
-  | trade(given: LimbId, taken: LimbId)
-  | bud(Who)
+  | work(Worn, Chore)
+  | trade(given: Worn, taken: Worn)
+  | bud(parent: Who, wearing: List<Name>)
   | wait
 
-// The move names a baby or a limb that isn't here, as when another tab has started a new yard.
+// The move names a baby or a limb that isn't here, or a limb that has changed wearers.
 pub data NotHere {}
+
+// The move by which a creature buds in the limbs that it has on now.
+pub fn budding(yard: Yard, parent: Who) -> Move { :bud(parent, yard.troupe.names_on(parent)) }
 
 pub fn play(edit yard: Yard, move: Move, luck: u32) {
   // A move is made whenever the rules allow it, and one that's refused changes nothing.
@@ -25,17 +31,29 @@ pub fn play(edit yard: Yard, move: Move, luck: u32) {
   claim if succeeds { is_carried_out(move, old yard.troupe, yard.troupe) }
   claim keeps_every_limb(old yard.troupe, yard.troupe)
 
+  // The diary agrees with the player about who ate, worked, spoke, listened or budded.
+  claim if succeeds {
+    yard.diary.last() is some(note) and is_as_asked(move, note.happening)
+  }
+
   // No yard that loads can make a move crash, until its clock overflows.
   claim never panics except [Yard.record]
 
-  if not is_all_here(yard, move) { fail NotHere {} }
-
   var dice = random.new(luck)
   match move {
-    :feed(who) => yard.feed(who)
-    :bud(who) => yard.bud(who)
-    :work(id, chore) => yard.work(id, chore, bystander(yard, id, edit dice))
-    :trade(given, taken) => yard.trade(given, taken)
+    :feed(who) => {
+      if not yard.troupe.has(who) { fail NotHere {} }
+      yard.feed(who)
+    }
+    :bud(who, wearing) => {
+      if not yard.troupe.has(who) or yard.troupe.names_on(who) != wearing { fail NotHere {} }
+      yard.bud(who)
+    }
+    :work(limb, chore) => {
+      id = id_of(yard, limb)
+      yard.work(id, chore, bystander(yard, id, edit dice))
+    }
+    :trade(given, taken) => yard.trade(id_of(yard, given), id_of(yard, taken))
     :wait => match whims.choose(yard, edit dice) {
       :work(id, chore) => yard.work(id, chore, bystander(yard, id, edit dice))
       :trade(given, taken) => yard.trade(given, taken)
@@ -52,23 +70,19 @@ fn bystander(yard: Yard, id: LimbId, edit dice: Rng) -> Who? {
   if dice.below(4) == 0 { dice.choice(others) } else { none }
 }
 
-fn is_all_here(yard: Yard, move: Move) -> Bool {
-  match move {
-    :feed(who) | :bud(who) => yard.troupe.has(who)
-    :wait => true
-    :work(id, _) => id < yard.troupe.limbs.size
-    :trade(given, taken) => max(given, taken) < yard.troupe.limbs.size
-  }
-}
+fn id_of(yard: Yard, limb: Worn) -> LimbId { yard.troupe.locate(limb) else fail NotHere {} }
 
 spec fn is_allowed(yard: Yard, move: Move) -> Bool {
-  count = yard.troupe.limbs.size
+  troupe = yard.troupe
   match move {
     :feed(who) => Int(who) < yard.creatures.size and yard.creatures[Int(who)].belly < 4
-    :work(id, chore) => id < count and yard.excuse(id, chore) is none
-    :trade(given, taken) =>
-      given < count and taken < count and yard.troupe.objection(given, taken) is none
-    :bud(who) => Int(who) < yard.creatures.size and yard.bar_to_budding(who) is none
+    :work(limb, chore) => troupe.locate(limb) is some(id) and yard.excuse(id, chore) is none
+    :trade(given, taken) => troupe.locate(given) is some(one)
+      and troupe.locate(taken) is some(other)
+      and troupe.objection(one, other) is none
+    :bud(who, wearing) => Int(who) < yard.creatures.size
+      and troupe.names_on(who) == wearing
+      and yard.bar_to_budding(who) is none
     :wait => true
   }
 }
@@ -77,9 +91,11 @@ spec fn is_allowed(yard: Yard, move: Move) -> Bool {
 spec fn is_carried_out(move: Move, was: Troupe, now: Troupe) -> Bool {
   match move {
     :feed(_) => now == was
-    :work(id, chore) => is_lesson(was, now, id, chore)
-    :trade(given, taken) => is_swap(was, now, given, taken)
-    :bud(who) => is_budding(was, now, who)
+    :work(limb, chore) => was.locate(limb) is some(id) and is_lesson(was, now, id, chore)
+    :trade(given, taken) => was.locate(given) is some(one)
+      and was.locate(taken) is some(other)
+      and is_swap(was, now, one, other)
+    :bud(who, _) => is_budding(was, now, who)
     :wait => now == was
       or (any id: LimbId {
         any chore: Chore { is_lesson(was, now, id, chore) }
@@ -87,5 +103,18 @@ spec fn is_carried_out(move: Move, was: Troupe, now: Troupe) -> Bool {
       or (any given: LimbId {
         any taken: LimbId { is_swap(was, now, given, taken) }
       })
+  }
+}
+
+spec fn is_as_asked(move: Move, happening: Happening) -> Bool {
+  match move {
+    :feed(who) => happening == :ate(who)
+    :work(limb, chore) => happening is :worked(work)
+      and (work.who, work.limb, work.chore) == (limb.wearer, limb.name, chore)
+    :trade(given, taken) => happening is :traded(trade)
+      and (trade.speaker, trade.given) == (given.wearer, given.name)
+      and (trade.listener, trade.taken) == (taken.wearer, taken.name)
+    :bud(who, _) => happening is :budded(parent, _) and parent == who
+    :wait => true
   }
 }

@@ -13,9 +13,10 @@ fn worn(yard: Yard, number: u8, socket: Socket) -> LimbId {
 fn move_for(yard: Yard, step: Step) -> Move {
   match step {
     :feed(who) => :feed(resident(yard, who))
-    :work(who, socket, chore) => :work(worn(yard, who, socket), chore)
-    :trade(a, own, b, other) => :trade(worn(yard, a, own), worn(yard, b, other))
-    :bud(who) => :bud(resident(yard, who))
+    :work(who, socket, chore) => :work(yard.troupe.worn(worn(yard, who, socket)), chore)
+    :trade(a, own, b, other) =>
+      :trade(yard.troupe.worn(worn(yard, a, own)), yard.troupe.worn(worn(yard, b, other)))
+    :bud(who) => budding(yard, resident(yard, who))
     :wait => :wait
   }
 }
@@ -59,7 +60,7 @@ test "left to themselves, creatures say every kind of thing, and keep up with wh
     if yard.diary.last()?.happening is some(:traded(trade)) { said.add(trade.word) }
     expect yard.debts.size <= 5
     if turn % 40 == 39 {
-      play(edit yard, :bud(resident(yard, u8(turn / 40))), 0) catch _ { continue }
+      play(edit yard, budding(yard, resident(yard, u8(turn / 40))), 0) catch _ { continue }
     }
   }
 
@@ -70,8 +71,10 @@ test "left to themselves, creatures say every kind of thing, and keep up with wh
 test "a move that names somebody who isn't here is refused" {
   var yard = Yard()
   expect play(edit yard, :feed(:pip), 0) fails NotHere {}
-  expect play(edit yard, :work(20, :dig), 0) fails NotHere {}
-  expect play(edit yard, :trade(0, 20), 0) fails NotHere {}
+  expect play(edit yard, :bud(:pip, yard.troupe.names_on(:tansy)), 0) fails NotHere {}
+  gone = Worn { name: Name { pattern: :flit, edition: 2 }, wearer: :tansy }
+  expect play(edit yard, :work(gone, :dig), 0) fails NotHere {}
+  expect play(edit yard, :trade(yard.troupe.worn(0), gone), 0) fails NotHere {}
 }
 
 test "about one chore in four has a bystander, who may be anyone but the worker" {

@@ -13,6 +13,9 @@ pub type Outfit = [LimbId; 4]
 
 pub data Place is Json { wearer: Who, socket: Socket }
 
+// A limb on its wearer, as somebody saw it.
+pub data Worn { name: Name, wearer: Who }
+
 pub type Troupe {
   pub readonly limbs: List<Limb>,
   pub readonly places: List<Place>,    // Where each limb is.
@@ -101,6 +104,33 @@ pub fn Troupe.find(self, name: Name) -> LimbId? {
   claim if result is some(id) { id < @limbs.size }
 
   @limbs.find_where(limb => limb.name == name)
+}
+
+pub fn Troupe.worn(self, id: LimbId) -> Worn {
+  require id < @limbs.size
+  claim @locate(result) == id
+
+  Worn { name: @limbs[id].name, wearer: @wearer(id) }
+}
+
+// Returns none if the limb is gone, or has moved on to another wearer.
+pub fn Troupe.locate(self, worn: Worn) -> LimbId? {
+  claim every id, limb in @limbs {
+    (result == id) == (limb.name == worn.name and @places[id].wearer == worn.wearer)
+  }
+
+  claim if result is some(id) { id < @limbs.size }
+
+  id = try @find(worn.name)
+  if @wearer(id) == worn.wearer { id } else { none }
+}
+
+// These are in the order of the sockets.
+pub fn Troupe.names_on(self, who: Who) -> List<Name> {
+  require @has(who)
+  claim result.size == 4 and every socket, id in @outfit(who) { result[socket] == @limbs[id].name }
+
+  @outfit(who).map(id => @limbs[id].name)
 }
 
 // What the wearer of `given` would look like with `taken` in its place.

@@ -8,6 +8,7 @@ import ../reading
 import ../rules/anatomy { Socket }
 import ../rules/cast { Chore }
 import ../rules/creature { full_belly, hearts_to_bud }
+import ../rules/moves
 import ../trading
 import ../words/advice
 import ./marks { MoodBadge, Pips, Skill, Talents, chore_icon }
@@ -57,7 +58,7 @@ view Portrait() {
     </div>
     <div class="need">
       <Pips class="hearts" label="Hearts" count={@creature.hearts} most={hearts_to_bud}/>
-      <button class.primary={@can_bud} disabled={not @can_bud} on.click={game.play(:bud(game.who))}>
+      <button class.primary={@can_bud} disabled={not @can_bud} on.click={game.play(moves.budding(game.yard, game.who))}>
         <Icon name={icons.sprout}/>
         "Bud"
       </button>
@@ -110,7 +111,7 @@ view ChoreRow(chore: Chore) {
   <li data-chore={chore.name}>
     <button
       disabled={game.yard.excuse(game.limb_id, chore) is not none}
-      on.click={game.play(:work(game.limb_id, chore))}
+      on.click={game.play(:work(game.yard.troupe.worn(game.limb_id), chore))}
     >
       <Icon name={chore_icon(chore)}/>
       {chore.verb}

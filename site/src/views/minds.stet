@@ -1,6 +1,7 @@
 // The row of buttons under the picture, with one for each thing that somebody wishes for.
 import icons { Icon }
 import ../game
+import ../rules/moves
 import ../rules/wishes { Wish }
 import ../trading { Draft }
 import ../words/advice
@@ -28,6 +29,6 @@ fn attend_to(wish: Wish) {
   match wish {
     :say(speaker, listener, _) => trading.open(Draft { speaker, listener })
     :eat(who) => game.play(:feed(who))
-    :bud(who) => game.play(:bud(who))
+    :bud(who) => game.play(moves.budding(game.yard, who))
   }
 }
