@@ -268,3 +268,17 @@ test "a baby's limb that's gone by the time it's dropped opens nothing" {
   tab.pointer_up()
   expect is_all_put_back(tab) and tab.count(css(".picture .limb")) == 20
 }
+
+test "a finger that lifts outside the picture lets go of a baby's limb that's gone" {
+  (tab, other) = (open_touch_screen(1024), open_tab("/"))
+  fill_tansys_hearts(tab)
+  tab.click("Bud")
+  wait(5s)
+  touch(tab, joint_of("Tiptoe II"))
+  slide_to(tab, css(".rug-middle"))
+  for button in ["How it works", "Start a new yard", "Start over"] { other.click(button) }
+  slide_to(tab, css(".caption"))
+  tab.finger_up()
+  tab.tap(body_of("brack"))
+  expect tab.texts(css(".care h2")) == ["Brack"] and is_all_put_back(tab)
+}
