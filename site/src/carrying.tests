@@ -282,3 +282,38 @@ test "a finger that lifts outside the picture lets go of a baby's limb that's go
   tab.tap(body_of("brack"))
   expect tab.texts(css(".care h2")) == ["Brack"] and is_all_put_back(tab)
 }
+
+// Pip wears a copy and a founder's limb, so a new yard takes away the limb, or just its wearer.
+test "whatever becomes of a carried limb, and wherever the press ends, life goes on afterward" {
+  set_time_limit(120s)
+  (is_finger, limb) = (each(true, false), each("Tiptoe II", "Sigh", "Dainty"))
+  tab = open_touch_screen(1024)
+  fill_tansys_hearts(tab)
+  tab.click("Bud")
+  trade(tab, "Pip", "Flop II", "Wimple", "Sigh")
+  with_baby = tab.stored(:local, "yard")
+  for place in [".rug-middle", ".caption", ".care h2"] {
+    tab.store(:local, "yard", with_baby)
+    if is_finger {
+      touch(tab, joint_of(limb))
+      slide_to(tab, css(".sun"))
+    } else {
+      lift(tab, limb)
+    }
+
+    expect tab.count(css(".carried")) == 1
+    tab.store(:local, "yard", none)
+    (x, y) = middle_of(tab, css(place))
+    if is_finger {
+      tab.finger_move(css(".picture"), x, y)
+      tab.finger_up()
+    } else {
+      tab.point_at(css(".picture"), x, y)
+      tab.pointer_up()
+    }
+
+    expect is_all_put_back(tab)
+    wait(31s)
+    expect tab.stored(:local, "yard") is not none
+  }
+}
