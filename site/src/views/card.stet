@@ -58,7 +58,11 @@ view Portrait() {
     </div>
     <div class="need">
       <Pips class="hearts" label="Hearts" count={@creature.hearts} most={hearts_to_bud}/>
-      <button class.primary={@can_bud} disabled={not @can_bud} on.click={game.play(moves.budding(game.yard, game.who))}>
+      <button
+        class.primary={@can_bud}
+        disabled={not @can_bud}
+        on.click={game.play(moves.budding(game.yard, game.who))}
+      >
         <Icon name={icons.sprout}/>
         "Bud"
       </button>
