@@ -84,7 +84,8 @@ listened to the sound.
   and the page stays still. A tap picks, and a swipe that begins anywhere else scrolls. Other fingers
   are ignored while one holds a limb.
 - **A drag only proposes a trade.** However it ends, every limb stays on its wearer until **Swap** is
-  pressed. Letting go anywhere but on a friend, Escape or an interrupted touch opens nothing.
+  pressed. Letting go away from every friend, Escape or an interrupted touch opens nothing.
+- **A limb is held only while its finger or button is down,** wherever the press ends.
 - **Only a limb's present stay says "Still settling in."** An earlier one in which it picked up
   nothing says "Nothing rubbed off on it here."
 - **A creature at home is wholly inside the picture,** whatever it wears.

@@ -1,5 +1,6 @@
 // The limb that the player is dragging across the picture. Dropping it on a friend only proposes a
 // trade, so the limb never leaves its wearer here.
+import browser
 import ./art/blocking { part_of }
 import ./art/ground
 import ./game
@@ -55,8 +56,18 @@ pub fn drop(event: PointerEvent) {
   trading.open(Draft { speaker: game.yard.troupe.wearer(given), listener, given })
 }
 
-pub fn interrupt(event: PointerEvent) {
-  if grip_of(event) is not none { cancel() }
+// The picture doesn't hear every press end. The limb's wearer may have gone, or a menu may have
+// taken the release.
+task let_go_with_pointer {
+  run while @is_held
+
+  window.on_pointerup(event => let_go_if_up(event))
+  window.on_pointercancel(event => let_go_if_up(event))
+  window.on_pointermove(event => let_go_if_up(event))
+}
+
+fn let_go_if_up(event: browser.PointerEvent) {
+  if @grip?.pointer == event.pointer_id and event.buttons == 0 { cancel() }
 }
 
 pub fn cancel() { (@grip, @carried) = (none, none) }

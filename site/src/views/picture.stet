@@ -33,7 +33,6 @@ pub view Picture(yard: Yard) {
     on.touchstart={if carrying.is_held { event.prevent_default() }}
     on.pointermove={carrying.move(event)}
     on.pointerup={carrying.drop(event)}
-    on.pointercancel={carrying.interrupt(event)}
   >
     <Scenery/>
     for find in yard.finds key find.keepsake {
