@@ -46,3 +46,12 @@ test "nothing happens behind the player's back" {
   wait(11s)
   expect moments_passed(tab) == 2
 }
+
+test "the creatures don't replace a save that couldn't be read, or take down its notice" {
+  tab = open_tab("/")
+  tab.store(:local, "yard", "a yard from some other version")
+  tab.reload()
+  wait(1m)
+  expect tab.is_visible("Your saved yard couldn’t be read, so this is a new one.")
+  expect tab.stored(:local, "yard") == "a yard from some other version"
+}
