@@ -55,3 +55,27 @@ test "the creatures don't replace a save that couldn't be read, or take down its
   expect tab.is_visible("Your saved yard couldn’t be read, so this is a new one.")
   expect tab.stored(:local, "yard") == "a yard from some other version"
 }
+
+type Discovery = on_loading | while_open | on_waking
+
+test "however a save turns unreadable, it stays until the player makes a move" {
+  tab = open_tab("/")
+  tab.click("Feed")
+  sound = tab.stored(:local, "yard") else ""
+  damaged = each(sound.first_bytes(500), sound.replace("tansy", "somebody_new"))
+  discovery = each(Discovery.all)
+  tab.hide()
+  tab.store(:local, "yard", damaged, is_heard: discovery == :while_open)
+  tab.show()
+  if discovery == :on_loading { tab.reload() }
+
+  for buttons in [["Trade it", "Never mind"], ["Biography", "Close"], ["Pause", "Resume"]] {
+    wait(1h)
+    expect tab.stored(:local, "yard") == damaged and tab.count(role(:alert)) == 1
+    for button in buttons { tab.click(button) }
+  }
+
+  tab.click("Feed")
+  wait(11s)
+  expect moments_passed(tab) == 2 and tab.stored(:local, "yard.unread") == damaged
+}
