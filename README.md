@@ -61,7 +61,8 @@ The claims in [app.stet](site/src/app.stet) cover every handler and task, includ
 
 A saved yard is checked as it loads, against the rules above on wearers, reach, names, the limit on
 lessons, debts, keepsakes and the diary. If it breaks one, the page says that it couldn't be read,
-and starts a new one. The first save that couldn't be read is kept in storage, as `yard.unread`.
+and shows a new one, or else the one that it already had open. The creatures then wait for the
+player's next move, which puts the save aside in storage as `yard.unread`, `yard.unread.2` and so on.
 Nothing checks that the rest of a loaded story really happened.
 
 ## What's only tested

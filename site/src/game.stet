@@ -26,6 +26,12 @@ pub fn pick_limb(id: LimbId) {
   (@picked, @socket) = (place.wearer, place.socket)
 }
 
+// This looks in storage, since a tab that has been frozen may not have heard of the latest save.
+pub fn can_read_save() -> Bool {
+  @saved.read_again()
+  not @is_save_unreadable
+}
+
 pub fn start_over() {
   stage.clear()
   save_new_yard()

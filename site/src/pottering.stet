@@ -41,6 +41,10 @@ task potter {
 
   loop {
     await sleep(if game.yard.moment == 0 { first_quiet_time } else { quiet_time })
+
+    // A move takes the place of a save that can't be read, so the first is left to the player.
+    if not game.can_read_save() { continue }
+
     if @whims >= most_whims {
       @is_dozing = true
     } else if Window.is_visible() {

@@ -75,7 +75,9 @@ test "however a save turns unreadable, it stays until the player makes a move" {
     for button in buttons { tab.click(button) }
   }
 
-  tab.click("Feed")
+  // A tab that was already open goes on from the yard that it had, with its one meal.
+  tab.click("Climb")
   wait(11s)
-  expect moments_passed(tab) == 2 and tab.stored(:local, "yard.unread") == damaged
+  expect moments_passed(tab) == if discovery == :on_loading { 2 } else { 3 }
+  expect tab.stored(:local, "yard.unread") == damaged
 }
