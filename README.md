@@ -37,7 +37,7 @@ which is what the page calls, and the claims below the types in [yard.stet](site
 - **A move is done to the limbs and wearers that it names,** whenever the rules allow it. If another
   tab has moved one of those limbs to a new wearer, it's refused. One that's refused changes nothing.
   Waiting is never refused, and leads to one trade or one chore at most.
-- **No move panics,** apart from the step that writes the diary, whose clock could overflow.
+- **No move panics,** unless the clock overflows, which takes an edited save.
 - **Nothing is owed twice or to oneself,** no keepsake is found twice, and the diary skips no moment.
 
 The claims in [app.stet](site/src/app.stet) cover every handler and task, including any added later.

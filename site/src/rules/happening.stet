@@ -59,6 +59,9 @@ pub Happening is Json
 // Time is counted in moments, and each happening takes one.
 pub data Note is Json { key moment: Size, happening: Happening }
 
+// This is a function of its own so that it can be the one exception to a move's `never panics`.
+pub fn next_moment(moment: Size) -> Size { moment + 1 }
+
 pub fn day_of(moment: Size) -> Int { moment / moments_per_day + 1 }
 
 pub type TimeOfDay = morning | afternoon | evening | night

@@ -37,7 +37,7 @@ pub fn play(edit yard: Yard, move: Move, luck: u32) {
   }
 
   // No yard that loads can make a move crash, until its clock overflows.
-  claim never panics except [Yard.record]
+  claim never panics except [happening.next_moment]
 
   var dice = random.new(luck)
   match move {

@@ -3,7 +3,9 @@ import json { Json }
 import ./cast { Chore, Who, Word }
 import ./changes { is_budding, is_lesson, is_swap }
 import ./creature { Birth, Creature, full_belly, hearts_to_bud }
-import ./happening { Aside, Chance, Happening, Note, Trade, Work, day_of, moments_per_day }
+import ./happening {
+  Aside, Chance, Happening, Note, Trade, Work, day_of, moments_per_day, next_moment,
+}
 import ./keepsakes { Find }
 import ./limb { Entry, Rank, lessons_in }
 import ./troupe { LimbId, Swap, Troupe, is_continued, is_handed_over, lesson_points }
@@ -280,7 +282,7 @@ pub fn Yard.bud(edit self, parent: Who) {
 fn Yard.record(edit self, happening: Happening) {
   @diary.push(Note { moment: @moment, happening })
   if @diary.size > diary_length { _ = @diary.remove(0) }
-  @moment += 1
+  @moment = next_moment(@moment)
   if @moment % moments_per_day == 0 {
     for edit creature in @creatures { creature.get_hungrier() }
   }
