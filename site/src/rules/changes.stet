@@ -44,6 +44,7 @@ pub spec fn is_budding(was: Troupe, now: Troupe, parent: Who) -> Bool {
     and was.limbs.is_prefix_of(now.limbs)
     and was.places.is_prefix_of(now.places)
     and every socket, id in now.outfits[was.outfits.size] {
-      id >= was.limbs.size and is_copy(was.limbs[was.outfits[Int(parent)][socket]], now.limbs[id])
+      id >= was.limbs.size
+        and is_copy(was.limbs[was.outfits[Int(parent)][socket]], now.limbs[id], parent)
     }
 }

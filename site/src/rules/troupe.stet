@@ -269,7 +269,7 @@ pub fn Troupe.bud(edit self, parent: Who, day: Int) -> Who {
   claim @limbs.size == old @limbs.size + 4
   claim (old @limbs).is_prefix_of(@limbs) and (old @places).is_prefix_of(@places)
   claim every socket in 0..4 {
-    is_copy(@limbs[@outfits[Int(parent)][socket]], @limbs[@outfits[Int(result)][socket]])
+    is_copy(@limbs[@outfits[Int(parent)][socket]], @limbs[@outfits[Int(result)][socket]], parent)
   }
 
   baby = Who.all[@outfits.size]
@@ -280,7 +280,7 @@ pub fn Troupe.bud(edit self, parent: Who, day: Int) -> Who {
     invariant (old @limbs).is_prefix_of(@limbs) and (old @places).is_prefix_of(@places)
     invariant are_named_apart(@limbs)
     invariant every i in 0..done {
-      is_copy(old @limbs[outfit[i]], @limbs[first + i])
+      is_copy(old @limbs[outfit[i]], @limbs[first + i], parent)
         and @limbs[first + i].story.last()?.wearer == baby
         and @places[first + i] == Place { wearer: baby, socket: Socket.all[i] }
     }
@@ -295,9 +295,12 @@ pub fn Troupe.bud(edit self, parent: Who, day: Int) -> Who {
   baby
 }
 
-pub spec fn is_copy(original: Limb, other: Limb) -> Bool {
+// Its story is the original's, and then only that it budded from that limb, on that parent.
+pub spec fn is_copy(original: Limb, other: Limb, parent: Who) -> Bool {
   other.name.pattern == original.name.pattern
     and original.story.is_prefix_of(other.story)
+    and other.story.size == original.story.size + 1
+    and other.story[original.story.size].event == :budded(parent, original.name)
     and (every chore: Chore { other.practice(chore) == original.practice(chore) })
     and (every mood: Mood { other.drops(mood) == original.drops(mood) })
 }
