@@ -81,3 +81,15 @@ test "however a save turns unreadable, it stays until the player makes a move" {
   expect moments_passed(tab) == if discovery == :on_loading { 2 } else { 3 }
   expect tab.stored(:local, "yard.unread") == damaged
 }
+
+test "the creatures go on from a yard that the browser couldn't save, and it's saved when it can be" {
+  tab = open_tab("/")
+  tab.click("Feed")
+  tab.set_storage_full(true)
+  tab.click("Climb")
+  wait(35s)
+  expect moments_passed(tab) == 1
+  tab.set_storage_full(false)
+  wait(10s)
+  expect moments_passed(tab) == 6
+}
