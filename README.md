@@ -12,6 +12,22 @@ has a **Biography**. Left alone, the creatures trade by themselves. The yard is 
 
 It's written in Stet, whose pages are experimental. It has only been tried in Chromium.
 
+## Questions for the owner
+
+The brief says nothing of saving, and play can be lost in these ways. Each was tried in Chromium.
+
+1. **Should a save outlast a crash?** A browser that's killed can lose its last minute, which was
+   twelve moves in a trial. Stet's `:unsent` area would keep them, but every player's save would
+   have to move there, and an older version of the page wouldn't find it.
+2. **What should happen when storage is full,** after some 20,000 happenings? The page says so once.
+   Play then goes on unsaved, and a reload loses it. The warning could stay up, or old chapters could
+   be trimmed, though a limb would then forget.
+3. **May starting over erase a save that can't be read?** It doesn't today. One of over 2.5 MB leaves
+   no room for its own copy, so nothing is saved, and the creatures don't act by themselves, until
+   the site's data is cleared.
+4. **Should only one window play at a time?** If two save within a few milliseconds, one's move is
+   lost. And one's creatures don't wait for a dialog or a held limb in the other.
+
 ## The rules, and what's proved
 
 `stet prove` proves these for every yard. Begin with `play` in [moves.stet](site/src/rules/moves.stet),
@@ -21,8 +37,8 @@ which is what the page calls, and the claims below the types in [yard.stet](site
 - **A swap never creates or loses a limb.** The two limbs change places, and the rest are untouched.
 - **Each limb has exactly one wearer,** and is in exactly one socket. Its story ends with that wearer.
 - **A creature agrees to a trade only if it can still reach food.** Every creature can always reach
-  the berries, and a trade between two creatures is refused for no other reason. Any two always
-  have some trade that they'd agree to, so the rule never leaves anyone speechless.
+  the berries, and two creatures turn a trade down for no other reason. Any two always have some
+  trade that they'd agree to, so the rule never leaves anyone speechless.
 - **Practice always travels with the limb that earned it.** A limb's practice is the sum of the
   lessons in its story. A chore adds 1, or 2 in the wearer's knack, to the limb that did it and to no
   other, and a swap changes no limb's practice. No wearer gives a limb over three lessons in a chore.
@@ -51,11 +67,10 @@ The claims in [app.stet](site/src/app.stet) cover every handler and task, includ
 - Three small functions may write to storage, and what they write is only tested: `save_move` and
   `save_new_yard` in game.stet, and `set_paused`. So is the way from a press to its move: that the
   card and the dialog name the limbs that were picked, and that `game.play` passes the move on.
-- That the creatures wait while a limb is held is only tested.
+- That the creatures wait while a limb is held, or while the save can't be read, is only tested.
 - The tables of kinds and of the cast count as part of the claims, and so do `Troupe.has`,
   `Limb.kind`, `Yard.creature`, `Yard.day` and `Yard.word_for`. Those are only tested.
-- A browser can still lose limbs. Its storage can fill up, it can be killed before it has written a
-  save, and if two tabs save within a few milliseconds, one move may be lost.
+- A browser can still lose a save, in the ways that the questions above give.
 
 ### What's checked as the page runs
 
@@ -68,13 +83,13 @@ Nothing checks that the rest of a loaded story really happened.
 ## What's only tested
 
 Everything else: which word a trade says, the creatures' moods, hunger and hearts, which keepsake
-turns up, what the diary says, what creatures choose to do by themselves, and all that the page shows.
+turns up, the diary's wording, what creatures choose to do by themselves, and all that the page shows.
 [model.tests](site/src/rules/model.tests) plays thousands of random games beside a plain version of
 the rules. Page tests read back the card, the picture's limbs, the dialogs and the album, and try
 dragging by mouse and by finger, reloads, tabs that act at once or are out of date, damaged saves and
 a phone's screen. They measure the names and the creatures against the frame, with the fidgeting held
-still. The fingers are Chromium's simulated ones, the animation was checked by eye, and nobody has
-listened to the sound.
+still. The fingers are Chromium's simulated ones, a mouse whose release never arrives was tried by
+hand, the animation was checked by eye, and nobody has listened to the sound.
 
     stet prove --thorough
     stet test --thorough --scripts
