@@ -1,13 +1,11 @@
 import json
 import test_tabs { BrowserTab, css, open_tab, wait }
-import ./helpers { drawn, fill_tansys_hearts, propose }
+import ./helpers { drawn, fill_tansys_hearts, propose, saved_yard }
 import ./rules/cast { Chore, Pattern }
 import ./rules/limb { Name }
 import ./rules/wishes
 
 with test_tabs
-
-fn saved_yard(tab: BrowserTab) -> Yard { json.decode<Yard>(tab.stored(:local, "yard") else "") }
 
 // No claim follows a press on the card as far as the rules, so this tries every limb.
 test "a chore's button teaches the picked limb that chore, and no other limb" {

@@ -75,3 +75,7 @@ pub fn open_with(yard: Yard) -> BrowserTab {
   tab.reload()
   tab
 }
+
+pub fn saved_yard(tab: BrowserTab) -> Yard {
+  json.decode<Yard>(tab.stored(:local, "yard") else "")
+}
