@@ -1,5 +1,5 @@
 // What the page does, and says, when the yard can't be read or can't be saved.
-import test_tabs { BrowserTab, css, open_blank_tab, role, wait }
+import test_tabs { BrowserTab, css, open_blank_tab, open_tab, role, wait }
 import ./helpers { drawn, saved_yard, trade }
 import ./rules/yard { Yard }
 
@@ -25,6 +25,11 @@ fn ask_to_start_over(tab: BrowserTab) {
   tab.click("Start a new yard")
 }
 
+fn start_over(tab: BrowserTab) {
+  ask_to_start_over(tab)
+  tab.click("Start over")
+}
+
 fn warns_of_erasing(tab: BrowserTab) -> Bool {
   tab.has_text(css("dialog.confirm"), erasing_warning)
 }
@@ -46,8 +51,75 @@ test "starting over gets a player past an unreadable save that's too large to pu
 test "starting over puts a small unreadable save aside" {
   tab = open_on("not a yard")
   expect alerts(tab) == [new_yard_notice]
-  ask_to_start_over(tab)
-  tab.click("Start over")
+  start_over(tab)
   expect tab.stored(:local, "yard.unread") == "not a yard"
   expect saved_yard(tab) == Yard() and alerts(tab) == []
+}
+
+type Spoiling = before_loading | while_open | while_frozen | after_failed_save | after_starting_over
+
+fn open_and_spoil(spoiling: Spoiling, nonsense: Str) -> BrowserTab {
+  tab = open_tab("/")
+  tab.click("Feed")
+  if spoiling == :after_failed_save {
+    tab.set_storage_full(true)
+    tab.click("Climb")
+    tab.set_storage_full(false)
+  }
+
+  if spoiling == :after_starting_over { start_over(tab) }
+  tab.store(:local, "yard", nonsense, is_heard: spoiling != :while_frozen)
+  if spoiling == :before_loading { tab.reload() }
+  tab
+}
+
+// The keys that a text is stored under.
+fn copies_of(tab: BrowserTab, text: Str) -> List<Text> {
+  tab.stored_keys(:local).filter(key => tab.stored(:local, key) == text)
+}
+
+test "only a yes erases an unreadable save, and only for want of room, and then all is well" {
+  set_time_limit(120s)
+  (spoiling, has_room, is_played_on) = (each(Spoiling.all), each(true, false), each(false, true))
+  nonsense = if has_room { "not a yard" } else { huge_nonsense() }
+  tab = open_and_spoil(spoiling, nonsense)
+  tab.store(:local, "yard.unread", "an earlier one")
+  ask_to_start_over(tab)
+  expect warns_of_erasing(tab)
+  tab.click("Keep this one")
+  tab.click("Back to the yard")
+  if is_played_on { tab.click("Wait a moment") }
+  wait(15s)
+  expect copies_of(tab, nonsense).size == 1
+
+  start_over(tab)
+  expect copies_of(tab, nonsense) == if has_room { ["yard.unread.2"] } else { [] }
+  expect tab.stored(:local, "yard.unread") == "an earlier one"
+  expect saved_yard(tab) == Yard() and alerts(tab) == []
+  wait(31s)
+  expect saved_yard(tab).moment == 1
+}
+
+test "a save that turns unreadable behind the question isn't erased without a warning" {
+  set_time_limit(120s)
+  is_heard = each(true, false)
+  tab = open_tab("/")
+  tab.click("Feed")
+  ask_to_start_over(tab)
+  expect not warns_of_erasing(tab)
+  tab.store(:local, "yard", huge_nonsense(), is_heard)
+  expect warns_of_erasing(tab) == is_heard
+  tab.click("Start over")
+  expect copies_of(tab, huge_nonsense()) == if is_heard { [] } else { ["yard"] }
+}
+
+test "two tabs that both start over put the save aside once, and share the new yard" {
+  (first, second) = (open_on("not a yard"), open_tab("/"))
+  for tab in [first, second] { ask_to_start_over(tab) }
+  first.click("Start over")
+  expect not warns_of_erasing(second)
+  second.click("Start over")
+  expect first.stored_keys(:local) == ["yard", "yard.unread"]
+  expect copies_of(first, "not a yard") == ["yard.unread"]
+  expect saved_yard(first) == Yard() and alerts(first) + alerts(second) == []
 }
