@@ -22,10 +22,7 @@ The brief says nothing of saving, and play can be lost in these ways. Each was t
 2. **What should happen when storage is full,** after some 20,000 happenings? The page says so once.
    Play then goes on unsaved, and a reload loses it. The warning could stay up, or old chapters could
    be trimmed, though a limb would then forget.
-3. **May starting over erase a save that can't be read?** It doesn't today. One of over 2.5 MB leaves
-   no room for its own copy, so nothing is saved, and the creatures don't act by themselves, until
-   the site's data is cleared.
-4. **Should only one window play at a time?** If two save within a few milliseconds, one's move is
+3. **Should only one window play at a time?** If two save within a few milliseconds, one's move is
    lost. And one's creatures don't wait for a dialog or a held limb in the other.
 
 ## The rules, and what's proved
@@ -59,14 +56,19 @@ which is what the page calls, and the claims below the types in [yard.stet](site
 The claims in [app.stet](site/src/app.stet) cover every handler and task, including any added later.
 
 - **The saved yard changes only by a move, or by starting over** once the player has said yes.
+- **Starting over removes an unreadable save only after a yes,** and after trying to put it aside. If
+  that fails, it's removed only if the question warned that it might be erased.
 - **Nothing in the picture makes a move,** so a drag doesn't write the saved yard.
 - **The player's only way to trade is Swap,** which asks for the pair that the dialog's draft gives.
 
 ### Where the proofs stop
 
-- Three small functions may write to storage, and what they write is only tested: `save_move` and
-  `save_new_yard` in game.stet, and `set_paused`. So is the way from a press to its move: that the
-  card and the dialog name the limbs that were picked, and that `game.play` passes the move on.
+- Five small functions may write to storage, and what they write is only tested: `save_move`,
+  `save_new_yard`, `remove_save` and `put_aside` in game.stet, and `set_paused`. So is the way from a
+  press to its move: that the card and the dialog name the limbs that were picked, and that
+  `game.play` passes the move on.
+- Telling that a save is unreadable is only tested. So is that saving a move or a new yard never
+  writes over one without a copy, which Stet's storage sees to.
 - That the creatures wait while a limb is held, or while the save can't be read, is only tested.
 - The tables of kinds and of the cast count as part of the claims, and so do `Troupe.has`,
   `Limb.kind`, `Yard.creature`, `Yard.day` and `Yard.word_for`. Those are only tested.
@@ -77,8 +79,8 @@ The claims in [app.stet](site/src/app.stet) cover every handler and task, includ
 A saved yard is checked as it loads, against the rules above on wearers, reach, names, the limit on
 lessons, debts, keepsakes and the diary. If it breaks one, the page says that it couldn't be read,
 and shows a new one, or else the one that it already had open. The creatures then wait for the
-player's next move, which puts the save aside in storage as `yard.unread`, `yard.unread.2` and so on.
-Nothing checks that the rest of a loaded story really happened.
+player to move or start over. Either puts the save aside in storage as `yard.unread`, `yard.unread.2`
+and so on. Nothing checks that the rest of a loaded story really happened.
 
 ## What's only tested
 
@@ -96,6 +98,9 @@ hand, the animation was checked by eye, and nobody has listened to the sound.
 
 ## What the page has to do
 
+- **An unreadable save is never erased unless the player has agreed to start over,** and then only if
+  there's no room to put it aside. While the save is unreadable, the question adds "The save that
+  couldn't be read may be erased too." After a yes, the new yard is saved as usual.
 - **Whatever a mouse can do in the picture, a finger can.** A touch that begins on a limb carries it,
   and the page stays still. A tap picks, and a swipe that begins anywhere else scrolls. Other fingers
   are ignored while one holds a limb.

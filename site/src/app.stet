@@ -21,8 +21,23 @@ import ./words/narrator
 // These cover every handler, action and task, including any that's added later.
 
 // The saved yard changes only by a move, or by starting over once the player has said yes.
-claim never uses Storage.set except [game.save_move, game.save_new_yard, pottering.set_paused]
+claim never uses Storage.set except [
+  game.save_move,
+  game.save_new_yard,
+  game.remove_save,
+  game.put_aside,
+  pottering.set_paused,
+]
+
 claim before game.save_new_yard() { dialog.confirm returned true }
+
+// A save is removed only after a yes, and a try at putting it aside. If that failed, the question
+// must have warned that it might be erased.
+claim before game.remove_save() { dialog.confirm returned true and game.put_aside called }
+claim before game.remove_save() {
+  game.put_aside returned true
+    or dialog.confirm(detail: guide_dialog.loss_with_erasing) returned true
+}
 
 // Nothing in the picture makes a move, so a drag leaves the saved yard alone.
 claim never uses game.save_move except [

@@ -1,4 +1,5 @@
 // The saved yard, and which creature and limb the player is looking at.
+import json
 import storage
 import widgets/toasts
 import ./rules/anatomy { Socket }
@@ -8,7 +9,9 @@ import ./rules/troupe { LimbId }
 import ./rules/yard { Yard }
 import ./stage
 
-live saved = storage.slot("yard", Yard(), on.outside_change: stage.clear())
+const save_key = "yard"
+
+live saved = storage.slot(save_key, Yard(), on.outside_change: stage.clear())
 pub live yard = @saved.value
 pub live is_save_unreadable = @saved.is_unreadable
 
@@ -32,8 +35,18 @@ pub fn can_read_save() -> Bool {
   not @is_save_unreadable
 }
 
-pub fn start_over() {
+// What's in storage now, if it isn't a yard. The slot can't say, once a save has failed.
+pub fn unreadable_save() -> Text? {
+  text = try Storage.get(:local, save_key)
+  if json.try_decode<Yard>(text) is none { text } else { none }
+}
+
+pub fn start_over(may_erase: Bool) {
   stage.clear()
+
+  // The slot would leave an unreadable save in place if it had no room for a copy, or if the yard
+  // that it shows is a new one already.
+  if unreadable_save() is some(text) and (put_aside(text) or may_erase) { remove_save() }
   save_new_yard()
   (@picked, @socket) = (Who.tansy, Socket.left_arm)
 }
@@ -49,9 +62,23 @@ pub fn play(move: Move) {
   if @yard.diary.last() is some(note) { stage.perform(was, note.happening) }
 }
 
-// The claims in app.stet let only these two write the saved yard, and can't see what they write, so
-// keep them this small.
+// The claims in app.stet let only the functions below write a yard to storage, and can't see what
+// they write, so keep them this small.
 fn save_new_yard() { @saved.set(Yard()) }
+
+fn remove_save() { _ = Storage.set(:local, save_key, none) }
+
+// Copies a save to where a move would have put it. Returns false if there's no room.
+fn put_aside(text: Str) -> Bool {
+  var key = "{save_key}.unread", number = 1
+  while Storage.get(:local, key) is some(earlier) {
+    if earlier == text { return true }
+    number += 1
+    key = "{save_key}.unread.{number}"
+  }
+
+  Storage.set(:local, key, text)
+}
 
 // Returns the yard as it was before the move.
 fn save_move(move: Move, luck: u32) -> Yard {

@@ -95,7 +95,7 @@ test "only a yes erases an unreadable save, and only for want of room, and then 
   start_over(tab)
   expect copies_of(tab, nonsense) == if has_room { ["yard.unread.2"] } else { [] }
   expect tab.stored(:local, "yard.unread") == "an earlier one"
-  expect saved_yard(tab) == Yard() and alerts(tab) == []
+  expect saved_yard(tab) == Yard() and alerts(tab) == [] and tab.count(css("dialog")) == 0
   wait(31s)
   expect saved_yard(tab).moment == 1
 }

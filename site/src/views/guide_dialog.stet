@@ -4,21 +4,31 @@ import ../game
 import ../rules/anatomy { berry_height }
 import ../rules/limb { lessons_per_wearer }
 
-pub view GuideDialog(on.close) {
-  action start_over() {
-    skip if running
+const loss = "Every baby, keepsake and biography in this one will be gone for good."
+pub const loss_with_erasing = loss + " The save that couldn’t be read may be erased too."
 
+pub view GuideDialog(on.close) {
+  var is_asking = false
+
+  // The question is put afresh if the save turns unreadable, or is mended, while it's open.
+  task ask_to_start_over {
+    run while @is_asking
+    restart on game.is_save_unreadable
+
+    may_erase = game.unreadable_save() is not none
     is_sure = await dialog.confirm(
       "Start a new yard?",
-      detail: "Every baby, keepsake and biography in this one will be gone for good.",
+      detail: if may_erase { loss_with_erasing } else { loss },
       accept: "Start over",
       decline: "Keep this one",
       is_destructive: true,
     )
 
     if is_sure {
-      game.start_over()
+      game.start_over(may_erase)
       await on.close()
+    } else {
+      @is_asking = false
     }
   }
 
@@ -52,7 +62,7 @@ pub view GuideDialog(on.close) {
       "Nobody can come to harm, and the yard waits in this browser while you’re away."
     </p>
     <footer>
-      <button on.click={start_over()}>"Start a new yard"</button>
+      <button on.click={@is_asking = true}>"Start a new yard"</button>
       <button class="primary" on.click={on.close()}>"Back to the yard"</button>
     </footer>
   </dialog.Dialog>
