@@ -1,11 +1,12 @@
 // What the page does, and says, when the yard can't be read or can't be saved.
-import test_tabs { BrowserTab, css, open_blank_tab, open_tab, role, wait }
+import test_tabs { BoundingBox, BrowserTab, css, open_blank_tab, open_tab, role, wait }
 import ./helpers { drawn, saved_yard, trade }
 import ./rules/yard { Yard }
 
 with test_tabs
 
 const new_yard_notice = "Your saved yard couldn’t be read, so this is a new one."
+const unsaved_warning = "This yard isn’t being saved, so a reload will lose what happens now."
 const erasing_warning = "The save that couldn’t be read may be erased too."
 
 // A browser has room for this once, but not twice.
@@ -122,4 +123,48 @@ test "two tabs that both start over put the save aside once, and share the new y
   expect first.stored_keys(:local) == ["yard", "yard.unread"]
   expect copies_of(first, "not a yard") == ["yard.unread"]
   expect saved_yard(first) == Yard() and alerts(first) + alerts(second) == []
+}
+
+fn diary(tab: BrowserTab) -> List<Text> {
+  tab.click(role(:tab, "Diary"))
+  tab.texts(css(".diary li"))
+}
+
+fn is_in_view(box: BoundingBox, width: Int, height: Int) -> Bool {
+  min(box.x, box.y) >= 0.0 and box.x + box.width <= F64(width) and box.y + box.height <= F64(height)
+}
+
+test "the warning stays in view from a failed save until one works, which keeps everything" {
+  set_time_limit(120s)
+  tab = open_tab("/")
+  tab.resize(360, 640)
+  for button in ["Pause", "Feed"] { tab.click(button) }
+  tab.set_storage_full(true)
+  trade(tab, "Tansy", "Flit", "Odo", "Flop")
+  expect alerts(tab) == [unsaved_warning]
+  for _ in 0..10 {
+    tab.click("Wait a moment")
+    expect alerts(tab) == [unsaved_warning] and tab.count(css("[role=alert] button")) == 0
+  }
+
+  for down in [-9999.0, 9999.0] {
+    tab.scroll_by(css(".caption"), 0.0, down)
+    expect (tab.bounding_box(css(".masthead")).y < -640.0) == (down > 0.0)
+    expect is_in_view(tab.bounding_box(role(:alert)), 360, 640)
+  }
+
+  tab.set_storage_full(false)
+  tab.click("Wait a moment")
+  expect alerts(tab) == []
+  tab.reload()
+  expect diary(tab).size == 13
+}
+
+test "a move leaves a huge unreadable save alone, and the page owns up to both troubles" {
+  set_time_limit(120s)
+  tab = open_on(huge_nonsense())
+  ask_to_start_over(tab)
+  for button in ["Keep this one", "Back to the yard", "Feed"] { tab.click(button) }
+  expect copies_of(tab, huge_nonsense()) == ["yard"]
+  expect alerts(tab) == [new_yard_notice, unsaved_warning]
 }
