@@ -34,6 +34,7 @@ claim before game.save_new_yard() { dialog.confirm returned true }
 // A save is removed only after a yes, and a try at putting it aside. If that failed, the question
 // must have warned that it might be erased.
 claim before game.remove_save() { dialog.confirm returned true and game.put_aside called }
+
 claim before game.remove_save() {
   game.put_aside returned true
     or dialog.confirm(detail: guide_dialog.loss_with_erasing) returned true

@@ -76,6 +76,4 @@ pub fn open_with(yard: Yard) -> BrowserTab {
   tab
 }
 
-pub fn saved_yard(tab: BrowserTab) -> Yard {
-  json.decode<Yard>(tab.stored(:local, "yard") else "")
-}
+pub fn saved_yard(tab: BrowserTab) -> Yard { json.decode<Yard>(tab.stored(:local, "yard") else "") }

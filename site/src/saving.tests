@@ -1,7 +1,9 @@
 // What the page does, and says, when the yard can't be read or can't be saved.
+import random
 import test_tabs { BoundingBox, BrowserTab, css, open_blank_tab, open_tab, role, wait }
-import ./helpers { drawn, saved_yard, trade }
+import ./helpers { drawn, old_yard, open_with, saved_yard, trade }
 import ./rules/yard { Yard }
+import ./words/narrator
 
 with test_tabs
 
@@ -167,4 +169,81 @@ test "a move leaves a huge unreadable save alone, and the page owns up to both t
   for button in ["Keep this one", "Back to the yard", "Feed"] { tab.click(button) }
   expect copies_of(tab, huge_nonsense()) == ["yard"]
   expect alerts(tab) == [new_yard_notice, unsaved_warning]
+}
+
+type Step = move | whim | pause_or_resume | start_over | fill_or_free
+
+// Whether a reload would bring back what the page shows.
+fn is_all_stored(tab: BrowserTab) -> Bool {
+  stored = saved_yard(tab).diary.reversed().map(note => narrator.tell(note.happening))
+  tab.texts(css(".diary span")) == stored
+    and tab.is_visible("Resume") == (tab.stored(:local, "paused") == "true")
+}
+
+test "whatever is done as storage fills and empties, the page warns just when a reload would lose it" {
+  set_time_limit(120s)
+  var luck = random.new(each(1, 2, 3, 4))
+  tab = open_tab("/")
+  for button in ["Pause", "Feed", role(:tab, "Diary")] { tab.click(button) }
+  var is_full = false, warnings = 0
+  for _ in 0..40 {
+    step = Step.all[luck.below(Step.all.size)]
+    match step {
+      :move => tab.click("Wait a moment")
+      :whim => wait(10s)
+      :pause_or_resume => tab.click(if tab.is_visible("Pause") { "Pause" } else { "Resume" })
+      :start_over => start_over(tab)
+      :fill_or_free => {
+        is_full = not is_full
+        tab.set_storage_full(is_full)
+      }
+    }
+
+    expect alerts(tab) == if is_all_stored(tab) { [] } else { [unsaved_warning] }
+    if step is :move | :start_over and not is_full { expect alerts(tab) == [] }
+    warnings += alerts(tab).size
+  }
+
+  expect warnings > 0
+}
+
+test "of two tabs that play on while storage is full, the one that's left unsaved goes on saying so" {
+  (first, second) = (open_tab("/"), open_tab("/"))
+  for tab in [first, second] {
+    tab.set_storage_full(true)
+    tab.click("Feed")
+  }
+
+  for tab in [first, second] {
+    tab.set_storage_full(false)
+    tab.click("Dig")
+  }
+
+  expect alerts(first) == [] and alerts(second) == [unsaved_warning]
+}
+
+test "the warning is clear of every button and dialog, in a window of any shape" {
+  set_time_limit(120s)
+  (width, height) = each((360, 640), (640, 360), (1366, 768))
+  tab = open_with(old_yard(200))
+  tab.resize(width, height)
+  tab.set_storage_full(true)
+  tab.click("Wait a moment")
+  warning = tab.bounding_box(unsaved_warning)
+  expect is_in_view(warning, width, height)
+  for _ in 0..30 {
+    tab.press("tab")
+    if tab.count(css("button:focus")) == 1 {
+      expect not tab.bounding_box(css("button:focus")).overlaps(warning)
+    }
+  }
+
+  tab.scroll_by(css(".album"), 0.0, 9999.0)
+  expect tab.bounding_box(unsaved_warning) == warning
+  expect not tab.bounding_box(css("main")).overlaps(warning)
+  for button in ["Trade it", "Biography", "How it works"] {
+    tab.click(button)
+    expect not tab.bounding_box(css("dialog")).overlaps(warning)
+    tab.press("escape")
+  }
 }
