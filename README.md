@@ -19,10 +19,7 @@ The brief says nothing of saving, and play can be lost in these ways. Each was t
 1. **Should a save outlast a crash?** A browser that's killed can lose its last minute, which was
    twelve moves in a trial. Stet's `:unsent` area would keep them, but every player's save would
    have to move there, and an older version of the page wouldn't find it.
-2. **What should happen when storage is full,** after some 20,000 happenings? The page says so once.
-   Play then goes on unsaved, and a reload loses it. The warning could stay up, or old chapters could
-   be trimmed, though a limb would then forget.
-3. **Should only one window play at a time?** If two save within a few milliseconds, one's move is
+2. **Should only one window play at a time?** If two save within a few milliseconds, one's move is
    lost. And one's creatures don't wait for a dialog or a held limb in the other.
 
 ## The rules, and what's proved
@@ -98,6 +95,10 @@ hand, the animation was checked by eye, and nobody has listened to the sound.
 
 ## What the page has to do
 
+- **Whenever the page has failed to save what the player sees, it says so.** From a failed save until
+  one works, it shows "This yard isn't being saved, so a reload will lose what happens now." That
+  can't be dismissed, and stays at the foot of the window, clear of the buttons and dialogs. Play goes
+  on, and the first save that works keeps all of it. A Pause or Resume that can't be saved counts too.
 - **An unreadable save is never erased unless the player has agreed to start over,** and then only if
   there's no room to put it aside. While the save is unreadable, the question adds "The save that
   couldn't be read may be erased too." After a yes, the new yard is saved as usual.

@@ -13,6 +13,7 @@
   --paper: #fffaf0;
   --rule: #e3d5bb;
   --radius: 10px;
+  --warning-height: 0px;
   --font-heading: "Iowan Old Style", "Palatino Linotype", Palatino, Georgia, serif;
 }
 
@@ -27,7 +28,7 @@ h1, h2, h3 { margin: 0; color: var(--ink); font-family: var(--font-heading) }
 .page {
   max-width: clamp(68rem, 160vh + 8rem, 100rem);
   margin: auto;
-  padding: 0 1.25rem 3rem;
+  padding: 0 1.25rem calc(3rem + var(--warning-height));
   color: var(--ink);
   background: none;
 }
@@ -48,6 +49,29 @@ h1, h2, h3 { margin: 0; color: var(--ink); font-family: var(--font-heading) }
 }
 .controls { display: flex }
 .page > .alert { margin-bottom: .8rem }
+
+/* The warning has the foot of the window to itself, so nothing moves under a finger as it comes. */
+.unsaved {
+  position: fixed;
+  inset: auto 0 0;
+  z-index: 6;
+  display: grid;
+  place-items: center;
+  min-height: var(--warning-height);
+  padding: .25rem .8rem;
+  background: #a8321f;
+  color: white;
+  font-weight: 600;
+  line-height: 1.25;
+  text-align: center;
+}
+:root:has(.unsaved) { --warning-height: 3rem; scroll-padding-bottom: 3.5rem }
+:root:has(.unsaved) dialog {
+  bottom: var(--warning-height);
+  max-height: calc(95dvh - var(--warning-height) - .5rem);
+}
+:root:has(.unsaved) dialog::backdrop { bottom: var(--warning-height) }
+:root:has(.unsaved) .toasts { --toasts-inset: auto 1rem calc(var(--warning-height) + 1rem) auto }
 
 .playground {
   display: grid;

@@ -66,6 +66,11 @@ view Page() {
         "Your saved yard couldn’t be read, so this is a new one."
       </p>
     }
+    if game.has_save_failed or pottering.has_save_failed {
+      <p class="unsaved" role="alert">
+        "This yard isn’t being saved, so a reload will lose what happens now."
+      </p>
+    }
     <main>
       <div class="playground">
         <div class="stage">

@@ -2,6 +2,7 @@
 import json
 import storage
 import widgets/toasts
+import ./pottering
 import ./rules/anatomy { Socket }
 import ./rules/cast { Who }
 import ./rules/moves { Move }
@@ -11,9 +12,10 @@ import ./stage
 
 const save_key = "yard"
 
-live saved = storage.slot(save_key, Yard(), on.outside_change: stage.clear())
+live saved = storage.slot(save_key, Yard(), shows_notice: false, on.outside_change: stage.clear())
 pub live yard = @saved.value
 pub live is_save_unreadable = @saved.is_unreadable
+pub live has_save_failed = @saved.has_failed
 
 var picked = Who.tansy
 pub var socket = Socket.left_arm
@@ -48,6 +50,7 @@ pub fn start_over(may_erase: Bool) {
   // that it shows is a new one already.
   if unreadable_save() is some(text) and (put_aside(text) or may_erase) { remove_save() }
   save_new_yard()
+  pottering.save_pause_if_failed()
   (@picked, @socket) = (Who.tansy, Socket.left_arm)
 }
 
@@ -59,6 +62,7 @@ pub fn play(move: Move) {
     return
   }
 
+  pottering.save_pause_if_failed()
   if @yard.diary.last() is some(note) { stage.perform(was, note.happening) }
 }
 

@@ -13,14 +13,20 @@ const first_quiet_time = 30s
 // The yard dozes off after this many whims, so that a forgotten tab doesn't play the game through.
 const most_whims = 24
 
-live paused = storage.slot("paused", false)
+live paused = storage.slot("paused", false, shows_notice: false)
 pub live is_paused = @paused.value
+pub live has_save_failed = @paused.has_failed
 
 var touches = 0
 var whims = 0
 pub var is_dozing = false
 
 pub fn set_paused(is_paused: Bool) { @paused.set(is_paused) }
+
+// This goes with each save of the yard, so that the first one that works leaves nothing unsaved.
+pub fn save_pause_if_failed() {
+  if @has_save_failed { set_paused(@is_paused) }
+}
 
 // This listens on the window, since some widgets keep their clicks from the elements around them.
 task notice_player {

@@ -229,7 +229,7 @@ test "the warning is clear of every button and dialog, in a window of any shape"
   tab.resize(width, height)
   tab.set_storage_full(true)
   tab.click("Wait a moment")
-  warning = tab.bounding_box(unsaved_warning)
+  warning = tab.bounding_box(role(:alert))
   expect is_in_view(warning, width, height)
   for _ in 0..30 {
     tab.press("tab")
@@ -239,7 +239,7 @@ test "the warning is clear of every button and dialog, in a window of any shape"
   }
 
   tab.scroll_by(css(".album"), 0.0, 9999.0)
-  expect tab.bounding_box(unsaved_warning) == warning
+  expect tab.bounding_box(role(:alert)) == warning
   expect not tab.bounding_box(css("main")).overlaps(warning)
   for button in ["Trade it", "Biography", "How it works"] {
     tab.click(button)
