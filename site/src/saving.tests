@@ -8,6 +8,10 @@ import ./words/narrator
 with test_tabs
 
 const new_yard_notice = "Your saved yard couldn’t be read, so this is a new one."
+
+const kept_yard_notice =
+  "Your saved yard couldn’t be read, so this is the one that was already open."
+
 const unsaved_warning = "This yard isn’t being saved, so a reload will lose what happens now."
 const erasing_warning = "The save that couldn’t be read may be erased too."
 
@@ -246,4 +250,15 @@ test "the warning is clear of every button and dialog, in a window of any shape"
     expect not tab.bounding_box(css("dialog")).overlaps(warning)
     tab.press("escape")
   }
+}
+
+test "the notice calls a yard new after a reload, but not while the old one is still open" {
+  tab = open_tab("/")
+  tab.click("Pause")
+  trade(tab, "Tansy", "Flit", "Odo", "Flop")
+  wait(5s)
+  tab.store(:local, "yard", "not a yard")
+  expect drawn(tab, "odo")[3] == "Flit" and alerts(tab) == [kept_yard_notice]
+  tab.reload()
+  expect drawn(tab, "odo")[3] == "Flop" and alerts(tab) == [new_yard_notice]
 }
