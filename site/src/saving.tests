@@ -1,4 +1,5 @@
 // What the page does, and says, when the yard can't be read or can't be saved.
+import json
 import random
 import test_tabs { BoundingBox, BrowserTab, css, open_blank_tab, open_tab, role, wait }
 import ./helpers { drawn, old_yard, open_with, saved_yard, trade }
@@ -261,4 +262,49 @@ test "the notice calls a yard new after a reload, but not while the old one is s
   expect drawn(tab, "odo")[3] == "Flit" and alerts(tab) == [kept_yard_notice]
   tab.reload()
   expect drawn(tab, "odo")[3] == "Flop" and alerts(tab) == [new_yard_notice]
+}
+
+type History = untouched | played | started_over | spoiled_before | mended_elsewhere | unsaved
+
+test "whatever an open page has been through, it says that it kept its yard when the save spoils" {
+  (history, is_heard) = (each(History.all), each(true, false))
+  tab = if history is :untouched | :played | :unsaved { open_tab("/") } else { open_on("rubbish") }
+  match history {
+    :untouched => {}
+    :played | :spoiled_before => tab.click("Feed")
+    :started_over => start_over(tab)
+    :mended_elsewhere => tab.store(:local, "yard", json.encode(old_yard(3)))
+    :unsaved => {
+      tab.set_storage_full(true)
+      tab.click("Feed")
+    }
+  }
+
+  (before, others) = (diary(tab), alerts(tab))
+  tab.store(:local, "yard", "not a yard", is_heard)
+
+  // A tab that was frozen finds out when its creatures next look.
+  if not is_heard { wait(31s) }
+  expect diary(tab) == before and alerts(tab) == [kept_yard_notice] + others
+}
+
+test "a yard that was started in place of an unreadable save is called new, even once it's played" {
+  tab = open_tab("/")
+  tab.click("Feed")
+  if each(true, false) {
+    tab.store(:local, "yard", "not a yard")
+    tab.reload()
+    tab.set_storage_full(true)
+  } else {
+    // The question didn't warn, so the save has to stay.
+    ask_to_start_over(tab)
+    tab.store(:local, "yard", "not a yard", is_heard: false)
+    tab.set_storage_full(true)
+    tab.click("Start over")
+  }
+
+  for _ in 0..2 {
+    tab.click("Wait a moment")
+    expect alerts(tab) == [new_yard_notice, unsaved_warning]
+  }
 }
