@@ -102,6 +102,8 @@ hand, the animation was checked by eye, and nobody has listened to the sound.
 - **An unreadable save is never erased unless the player has agreed to start over,** and then only if
   there's no room to put it aside. While the save is unreadable, the question adds "The save that
   couldn't be read may be erased too." After a yes, the new yard is saved as usual.
+- **The notice of an unreadable save says which yard is on show.** It's "a new one" if the page opened
+  on that save, and "the one that was already open" if the page kept its yard, even an untouched one.
 - **Whatever a mouse can do in the picture, a finger can.** A touch that begins on a limb carries it,
   and the page stays still. A tap picks, and a swipe that begins anywhere else scrolls. Other fingers
   are ignored while one holds a limb.

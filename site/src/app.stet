@@ -63,7 +63,11 @@ view Page() {
     <Masthead/>
     if game.is_save_unreadable {
       <p class="alert warning" role="alert">
-        "Your saved yard couldn’t be read, so this is a new one."
+        if game.is_stand_in {
+          "Your saved yard couldn’t be read, so this is a new one."
+        } else {
+          "Your saved yard couldn’t be read, so this is the one that was already open."
+        }
       </p>
     }
     if game.has_save_failed or pottering.has_save_failed {

@@ -14,8 +14,22 @@ const save_key = "yard"
 
 live saved = storage.slot(save_key, Yard(), shows_notice: false, on.outside_change: stage.clear())
 pub live yard = @saved.value
-pub live is_save_unreadable = @saved.is_unreadable
 pub live has_save_failed = @saved.has_failed
+
+// The slot stops following storage once a save has failed, so the page then looks for itself.
+var seen_after_failing: Text? = none
+live other_tabs = storage.watch(save_key, on.outside_change: look_at_save())
+live has_seen_unreadable = @seen_after_failing is some(text) and not is_yard(text)
+pub live is_save_unreadable = @saved.is_unreadable or (@has_save_failed and @has_seen_unreadable)
+
+// Whether this yard was started in place of an unreadable save, and not kept from before it.
+pub var is_stand_in = @saved.is_unreadable
+
+task forget_standing_in {
+  run while @is_stand_in and not @is_save_unreadable
+
+  @is_stand_in = false
+}
 
 var picked = Who.tansy
 pub var socket = Socket.left_arm
@@ -34,13 +48,20 @@ pub fn pick_limb(id: LimbId) {
 // This looks in storage, since a tab that has been frozen may not have heard of the latest save.
 pub fn can_read_save() -> Bool {
   @saved.read_again()
+  look_at_save()
   not @is_save_unreadable
 }
 
-// What's in storage now, if it isn't a yard. The slot can't say, once a save has failed.
+fn look_at_save() {
+  @seen_after_failing = if @has_save_failed { Storage.get(:local, save_key) } else { none }
+}
+
+fn is_yard(text: Str) -> Bool { json.try_decode<Yard>(text) is not none }
+
+// What's in storage now, if it isn't a yard.
 pub fn unreadable_save() -> Text? {
   text = try Storage.get(:local, save_key)
-  if json.try_decode<Yard>(text) is none { text } else { none }
+  if is_yard(text) { none } else { text }
 }
 
 pub fn start_over(may_erase: Bool) {
@@ -50,6 +71,8 @@ pub fn start_over(may_erase: Bool) {
   // that it shows is a new one already.
   if unreadable_save() is some(text) and (put_aside(text) or may_erase) { remove_save() }
   save_new_yard()
+  look_at_save()
+  @is_stand_in = @is_save_unreadable
   pottering.save_pause_if_failed()
   (@picked, @socket) = (Who.tansy, Socket.left_arm)
 }
