@@ -102,3 +102,27 @@ test "the names can be read at any width from 360, among five, ten or ten with b
     expect_readable_names(tab, yard.creatures.size)
   }
 }
+
+// The parts that are painted over a name, and the thought bubbles that meet one. A later part of
+// the picture is painted over an earlier one.
+fn in_the_way(tab: BrowserTab) -> List<BoundingBox> {
+  names = tab.bounding_boxes(css(".name-tag"))
+  parts = tab.bounding_boxes(css(".picture :is(.name-tag, .body, .limb, .gloom, .thought, .halo)"))
+  bubbles = tab.bounding_boxes(css(".thought"))
+  expect names.size == 10 and bubbles.size == 10
+  names.flat_map(name => {
+    later = parts[(parts.find(name) else panic("names are parts")) + 1..]
+    (later + bubbles).filter(part => part.overlaps(name))
+  })
+}
+
+test "ten who stand on stilts and have something in mind leave every name and bubble clear" {
+  set_time_limit(120s)
+  tab = open_tab("/")
+  dress_everyone(tab, [:drizzle, :noodle, :lanky, :welly], :cheery)
+  for (width, height) in [(360, 640), (1366, 768)] {
+    tab.resize(width, height)
+    expect_readable_names(tab, 10)
+    expect in_the_way(tab) == []
+  }
+}
