@@ -1,6 +1,6 @@
 import test_tabs { BrowserTab, css, open_blank_tab, open_tab, wait }
 import ./art/ground
-import ./helpers { drawn, fill_tansys_hearts, trade }
+import ./helpers { drawn, fill_tansys_hearts, middle_of, trade }
 import ./rules/cast { Pattern }
 
 with test_tabs
@@ -50,13 +50,6 @@ fn open_touch_screen(width: Int) -> BrowserTab {
   tab.resize(width, 800)
   tab.visit("/")
   tab
-}
-
-// This is in the picture's units.
-fn middle_of(tab: BrowserTab, target: Str) -> (F64, F64) {
-  (frame, box) = (tab.bounding_box(css(".picture")), tab.bounding_box(target))
-  scale = ground.width / frame.width
-  ((box.x + box.width / 2.0 - frame.x) * scale, (box.y + box.height / 2.0 - frame.y) * scale)
 }
 
 fn touch(tab: BrowserTab, target: Str) {

@@ -1,6 +1,7 @@
 // Steps and questions that the page's tests share.
 import json
 import test_tabs { BrowserTab, css, open_tab, role }
+import ./art/ground
 import ./rules/cast { Chore }
 import ./rules/moves
 import ./rules/yard { Yard }
@@ -77,3 +78,10 @@ pub fn open_with(yard: Yard) -> BrowserTab {
 }
 
 pub fn saved_yard(tab: BrowserTab) -> Yard { json.decode<Yard>(tab.stored(:local, "yard") else "") }
+
+// This is in the picture's units.
+pub fn middle_of(tab: BrowserTab, target: Str) -> (F64, F64) {
+  (frame, box) = (tab.bounding_box(css(".picture")), tab.bounding_box(target))
+  scale = ground.width / frame.width
+  ((box.x + box.width / 2.0 - frame.x) * scale, (box.y + box.height / 2.0 - frame.y) * scale)
+}

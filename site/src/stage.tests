@@ -1,5 +1,5 @@
 import test_tabs { BrowserTab, css, open_tab, wait }
-import ./helpers { drawn, fill_tansys_hearts, listed, pick, trade }
+import ./helpers { drawn, fill_tansys_hearts, listed, pick, saved_yard, trade }
 
 with test_tabs
 
@@ -58,4 +58,19 @@ test "a scene stops when another tab starts a new yard, so nobody is drawn in a 
   expect tab.count(css(".picture .limb")) == 24 and tab.count(css(".busy")) == 2
   for button in ["How it works", "Start a new yard", "Start over"] { other.click(button) }
   expect tab.count(css(".picture .limb")) == 20 and tab.count(css(".busy")) == 0
+}
+
+test "a name goes only while its creature is away from home, so a limb's sway doesn't hide it" {
+  set_time_limit(120s)
+  tab = open_tab("/")
+  trade(tab, "Tansy", "Flit", "Odo", "Flop")
+  expect tab.texts(css(".name-tag")).sorted() == ["Brack", "Mossop", "Wimple"]
+  while saved_yard(tab).diary.last()?.happening is not some(:befell(:swayed(_, _, _))) {
+    tab.click("Wait a moment")
+  }
+
+  for _ in 0..4 {
+    expect tab.count(css(".busy")) == 1 and tab.count(css(".name-tag")) == 5
+    wait(1s)
+  }
 }

@@ -1,7 +1,7 @@
 import json { Json }
-import test_tabs { BoundingBox, BrowserTab, css, open_tab }
+import test_tabs { BoundingBox, BrowserTab, css, open_blank_tab, open_tab }
 import ../art/bodies { shoulder_width }
-import ../helpers { old_yard, open_with }
+import ../helpers { middle_of, old_yard, open_with }
 import ../rules/anatomy { Kind, Socket }
 import ../rules/cast { Mood, Pattern }
 import ../rules/creature { Creature, Shape }
@@ -124,5 +124,75 @@ test "ten who stand on stilts and have something in mind leave every name and bu
     tab.resize(width, height)
     expect_readable_names(tab, 10)
     expect in_the_way(tab) == []
+  }
+}
+
+test "no name or bubble is covered, on legs of any length, in any mood and at any width" {
+  set_time_limit(120s)
+  leg = each(Pattern.muffin, Pattern.welly, Pattern.lanky)
+  tab = open_tab("/")
+  for mood in Mood.all {
+    dress_everyone(tab, [:drizzle, :noodle, leg, leg], mood)
+    for width in [360, 480, 680, 961, 1366] {
+      tab.resize(width, 800)
+      expect in_the_way(tab) == []
+    }
+  }
+}
+
+test "a limb under a name can be tapped and dragged, by a mouse or a finger" {
+  set_time_limit(120s)
+  is_finger = each(false, true)
+  tab = open_blank_tab()
+  tab.add_touch_screen()
+  tab.resize(360, 800)
+  tab.visit("/")
+  dress_everyone(tab, [:drizzle, :noodle, :lanky, :welly], :cheery)
+  names = tab.bounding_boxes(css(".name-tag"))
+  var tried = 0
+  for who in Who.all {
+    for i, limb in helpers.drawn(tab, who.name)[..2] {
+      suckers = css(".picture [data-who={who.name}] .limb:nth-child({i + 2}) .suckers")
+      box = tab.bounding_box(suckers)
+      middle = BoundingBox {
+        x: box.x + box.width / 2.0,
+        y: box.y + box.height / 2.0,
+        width: 0.1,
+        height: 0.1,
+      }
+
+      if not names.any(name => name.overlaps(middle)) { continue }
+
+      tried += 1
+      (x, y) = middle_of(tab, suckers)
+      for is_drag in [false, true] {
+        helpers.pick(tab, "Tuppy")
+        if is_finger {
+          tab.finger_down(css(".picture"), x, y)
+          if is_drag { tab.finger_move(css(".picture"), 600.0, 60.0) }
+        } else {
+          tab.point_at(css(".picture"), x, y)
+          tab.pointer_down()
+          if is_drag { tab.point_at(css(".picture"), 600.0, 60.0) }
+        }
+
+        expect (tab.count(css(".carried")) == 1) == is_drag
+        if is_finger { tab.finger_up() } else { tab.pointer_up() }
+        expect tab.texts(css(".outfit [aria-pressed=true] b")) == [limb]
+      }
+    }
+  }
+
+  expect tried > 0
+}
+
+test "a click on a name picks its creature" {
+  tab = open_tab("/")
+  for who in [Who.odo, Who.mossop] {
+    (x, y) = middle_of(tab, css(".name-tag", text: who.title))
+    tab.point_at(css(".picture"), x, y)
+    tab.pointer_down()
+    tab.pointer_up()
+    expect tab.texts(css(".care h2")) == [who.title]
   }
 }
