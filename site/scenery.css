@@ -52,11 +52,20 @@
 .theater { container-type: inline-size }
 /* A px here is one of the picture's 1200 units. So once the picture is narrower than 650 pixels,
    the names take more of them, which keeps their type over 11 pixels on the screen. */
-.name-tag {
+.name-tag, .name-target {
   font: 600 max(21px, 62px - 6.3cqw) var(--font-heading);
-  fill: var(--ink);
   text-anchor: middle;
 }
+/* The pale edge keeps the letters apart from whatever is behind them. */
+.name-tag {
+  fill: var(--ink);
+  stroke: var(--paper);
+  stroke-width: .2em;
+  stroke-linejoin: round;
+  paint-order: stroke;
+  pointer-events: none;
+}
+.name-target { visibility: hidden; pointer-events: all; cursor: pointer }
 .resident { cursor: pointer }
 .halo {
   fill: #fffbe0;
@@ -66,7 +75,7 @@
   opacity: 0;
   transition: opacity .2s;
 }
-.resident:hover:not(.busy) .halo { opacity: .4 }
+.resident:is(:hover, .hovered):not(.busy) .halo { opacity: .4 }
 .resident.picked:not(.busy) .halo { opacity: .9 }
 .picture .resident.wanted .halo { fill: #ffdf7e; opacity: 1; scale: 1.3 }
 .picture .limb { cursor: grab }

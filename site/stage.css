@@ -1,7 +1,7 @@
 /* How creatures move while they act something out. */
 .resident { transition: translate .9s ease-in-out, scale .9s ease-in-out }
 .figure.walking .upright { animation: waddle .3s ease-in-out infinite alternate }
-.resident.busy :is(.name-tag, .halo), .figure.climb .shadow { opacity: 0 }
+.resident.busy .halo, .figure.climb .shadow { opacity: 0 }
 .dozing .figure .eye { animation: none; scale: 1 .1 }
 .dozing .figure .limb .fidget { animation: none }
 .picture .reaching .upright { animation: munch .45s ease-in-out infinite alternate }

@@ -124,8 +124,14 @@ test "an interrupted touch puts the limb back, and the next one works" {
 }
 
 // What's carried and who's marked, and all that the page says.
-fn seen(tab: BrowserTab) -> (Int, List<Text>, Text) {
-  (tab.count(css(".carried")), tab.texts(css(".wanted .name-tag, .picked .name-tag")), tab.screen())
+fn seen(tab: BrowserTab) -> (Int, List<Text?>, Text) {
+  marked = [css(".wanted"), css(".picked")].map(mark => if tab.count(mark) == 0 {
+    none
+  } else {
+    tab.attribute(mark, "data-resident")
+  })
+
+  (tab.count(css(".carried")), marked, tab.screen())
 }
 
 test "whichever limb is dragged, and wherever to, a finger does just what a mouse does" {

@@ -31,6 +31,12 @@ pub fn part_of(yard: Yard, who: Who, scene: Scene?) -> Part {
   part
 }
 
+// This includes the walk there and back.
+pub fn is_away(yard: Yard, who: Who, scene: Scene?) -> Bool {
+  playing = scene else return false
+  acted_part(yard, who, playing.happening) is some(part) and part.spot != ground.home(who)
+}
+
 fn grown_part(yard: Yard, who: Who, scene: Scene?) -> Part {
   home = ground.home(who)
   playing = scene else return Part { spot: home }

@@ -21,9 +21,18 @@ pub table home(who: Who) -> Spot {
   :wimple  => Spot { x: 1035.0, y: 700.0 }
   :pip     => Spot { x: 385.0, y: 706.0 }
   :nib     => Spot { x: 815.0, y: 706.0 }
-  :dumpkin => Spot { x: 120.0, y: 492.0, scale: 0.9 }
-  :fen     => Spot { x: 1080.0, y: 492.0, scale: 0.9 }
+  :dumpkin => Spot { x: 120.0, y: 476.0, scale: 0.9 }
+  :fen     => Spot { x: 1080.0, y: 476.0, scale: 0.9 }
   :tuppy   => Spot { x: 615.0, y: 385.0, scale: 0.85 }
+}
+
+// Where a thought bubble floats, from its thinker's feet. It has to keep off the neighbors' names:
+// Odo and Nib have one on their right, and Odo and Wimple have one overhead.
+pub fn thought_spot(who: Who, crown: F64) -> Spot {
+  Spot {
+    x: if who is :odo | :nib { -58.0 } else { 58.0 },
+    y: if who is :odo | :wimple { max(crown + 8.0, -158.0) } else { crown + 8.0 },
+  }
 }
 
 pub fn Spot.transform(self) -> Text { "translate({@x} {@y}) scale({@scale})" }

@@ -1,7 +1,7 @@
 // The picture of the yard, with everyone in it. Whatever can be done here with a pointer can
 // also be done on the card with the keys.
 import icons { Icon }
-import ../art/blocking { part_of }
+import ../art/blocking { is_away, part_of }
 import ../art/effects { Effects, RainCloud }
 import ../art/figure { Figure }
 import ../art/ground
@@ -20,6 +20,8 @@ import ../stage
 import ./marks { wish_icon }
 
 pub view Picture(yard: Yard) {
+  var hovered_name: Who? = none
+
   live on_their_minds = wishes.wishes(yard)
 
   <svg
@@ -40,12 +42,27 @@ pub view Picture(yard: Yard) {
         <KeepsakeShape keepsake={find.keepsake}/>
       </g>
     }
+    // A name is seen above everyone, but pressed below them, so that it never takes a limb's press.
+    for who in yard.troupe.everyone() {
+      <NameText
+        who={who}
+        class="name-target"
+        role="presentation"
+        on.click={game.pick(who)}
+        on.pointerenter={@hovered_name = who}
+        on.pointerleave={@hovered_name = none}
+      />
+    }
     for who in yard.troupe.everyone().sorted_by(who => ground.home(who).y) {
       <Resident
         yard={yard}
         who={who}
         wish={@on_their_minds.first_where(wish => wish.owner() == who)}
+        is_hovered={@hovered_name == who}
       />
+    }
+    for who in yard.troupe.everyone() if not is_away(yard, who, stage.scene) {
+      <NameText who={who} class="name-tag"/>
     }
     if stage.scene is some(scene) and scene.beat == :acting {
       <Effects key={scene.moment} happening={scene.happening}/>
@@ -58,7 +75,14 @@ pub view Picture(yard: Yard) {
   </svg>
 }
 
-view Resident(yard: Yard, who: Who, wish: Wish?) {
+view NameText(who: Who, ...text) {
+  live home = ground.home(who)
+
+  // Larger type starts higher, to stay inside the frame.
+  <text x={@home.x} y={@home.y + 40.25} dy="-.25em" ...>{who.title}</text>
+}
+
+view Resident(yard: Yard, who: Who, wish: Wish?, is_hovered: Bool) {
   live look = look_of(yard, who)
   live crown = -112.0 - @look.hip_height()
   live part = part_of(yard, who, stage.scene)
@@ -67,6 +91,7 @@ view Resident(yard: Yard, who: Who, wish: Wish?) {
     class="resident"
     class.wanted={carrying.target == who}
     class.busy={@part.pose != :resting}
+    class.hovered={is_hovered}
     class.picked={who == game.who}
     data-resident={who.name}
     role="presentation"
@@ -76,10 +101,6 @@ view Resident(yard: Yard, who: Who, wish: Wish?) {
     style.--offbeat="{-730 * Int(who)}ms"
   >
     <ellipse class="halo" rx="60" ry="13"/>
-    // Larger type starts higher, to stay inside the frame, and goes under the feet that it meets.
-    <text class="name-tag" y="40.25" dy="-.25em" style.scale={1.0 / @part.spot.scale}>
-      {who.title}
-    </text>
     <Figure
       look={@look}
       pose={@part.pose}
@@ -88,8 +109,9 @@ view Resident(yard: Yard, who: Who, wish: Wish?) {
     />
     if yard.creature(who).mood == :glum { <g transform="translate(0 {@crown})"><RainCloud/></g> }
     if @part.pose == :resting and wish is some(thought) {
-      <g class="thought" transform="translate(58 {@crown + 8.0})">
-        <path class="pale" d="M-19 30 a3 3 0 1 0 .1 0 M0 -21 a21 21 0 1 0 .1 0"/>
+      spot = ground.thought_spot(who, @crown)
+      <g class="thought" transform={spot.transform()}>
+        <path class="pale" d="M{-spot.x / 3.0} 30 a3 3 0 1 0 .1 0 M0 -21 a21 21 0 1 0 .1 0"/>
         <svg x="-13" y="-13" width="26" height="26"><Icon name={wish_icon(thought)}/></svg>
       </g>
     }
