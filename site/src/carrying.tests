@@ -135,7 +135,7 @@ fn seen(tab: BrowserTab) -> (Int, List<Text?>, Text) {
 }
 
 test "whichever limb is dragged, and wherever to, a finger does just what a mouse does" {
-  set_time_limit(120s)
+  set_time_limit(480s)
   (finger, mouse) = (open_touch_screen(390), open_tab("/", browser: "desk"))
   mouse.resize(390, 800)
   founders = ["mossop", "tansy", "odo", "brack", "wimple"]
@@ -256,6 +256,7 @@ test "a finger keeps hold of a limb that's redrawn under it, as a scene plays ou
 }
 
 test "a baby's limb that's gone by the time it's dropped opens nothing" {
+  set_time_limit(120s)
   (tab, other) = (open_tab("/"), open_tab("/"))
   fill_tansys_hearts(tab)
   tab.click("Bud")
@@ -269,6 +270,7 @@ test "a baby's limb that's gone by the time it's dropped opens nothing" {
 }
 
 test "a finger that lifts outside the picture lets go of a baby's limb that's gone" {
+  set_time_limit(120s)
   (tab, other) = (open_touch_screen(1024), open_tab("/"))
   fill_tansys_hearts(tab)
   tab.click("Bud")

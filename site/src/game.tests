@@ -109,6 +109,7 @@ test "two tabs that arrange trades at once both get theirs" {
 }
 
 test "three tabs that potter at once lose none of each other's happenings" {
+  set_time_limit(120s)
   tabs = [open_tab("/"), open_tab("/"), open_tab("/")]
   for tab in tabs { tab.show() }
   wait(1h)

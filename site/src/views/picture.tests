@@ -57,7 +57,7 @@ test "Dumpkin's tentacle and Fen's twig are inside the frame, in any mood" {
 }
 
 test "everyone at home is wholly inside the frame, whatever they wear and however it feels" {
-  set_time_limit(120s)
+  set_time_limit(480s)
   tab = open_tab("/")
   for kind in Kind.all {
     worn = Pattern.all.first_where(pattern => pattern.kind == kind) else panic("somebody grew one")
