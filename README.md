@@ -12,15 +12,17 @@ has a **Biography**. Left alone, the creatures trade by themselves. The yard is 
 
 It's written in Stet, whose pages are experimental. It has only been tried in Chromium.
 
-## Questions for the owner
+## Limits
 
-The brief says nothing of saving, and play can be lost in these ways. Each was tried in Chromium.
-
-1. **Should a save outlast a crash?** A browser that's killed can lose its last minute, which was
-   twelve moves in a trial. Stet's `:unsent` area would keep them, but every player's save would
-   have to move there, and an older version of the page wouldn't find it.
-2. **Should only one window play at a time?** If two save within a few milliseconds, one's move is
-   lost. And one's creatures don't wait for a dialog or a held limb in the other.
+- **A browser that's killed may lose its last minute** of saves.
+- **Biographies are never trimmed to make room.** A save grows by about 220 bytes a happening, and
+  fills a browser's 5 MB after some 20,000. Play then goes on unsaved, and the page says so.
+- **Several windows may play at once,** but two saves in the same instant may lose a move. One
+  window's creatures don't wait for a dialog or a held limb in another. And if a window has unsaved
+  play when the save is changed from outside, it stays unsaved, with its warning, until it's reloaded
+  or starts over.
+- **A dropped limb goes to the nearest body,** as the halo shows, so the tip of a long arm can count
+  as a neighbor's.
 
 ## The rules, and what's proved
 
@@ -69,7 +71,7 @@ The claims in [app.stet](site/src/app.stet) cover every handler and task, includ
 - That the creatures wait while a limb is held, or while the save can't be read, is only tested.
 - The tables of kinds and of the cast count as part of the claims, and so do `Troupe.has`,
   `Limb.kind`, `Yard.creature`, `Yard.day` and `Yard.word_for`. Those are only tested.
-- A browser can still lose a save, in the ways that the questions above give.
+- A browser can still lose a save, in the ways that the limits above give.
 
 ### What's checked as the page runs
 
@@ -77,7 +79,8 @@ A saved yard is checked as it loads, against the rules above on wearers, reach, 
 lessons, debts, keepsakes and the diary. If it breaks one, the page says that it couldn't be read,
 and shows a new one, or else the one that it already had open. The creatures then wait for the
 player to move or start over. Either puts the save aside in storage as `yard.unread`, `yard.unread.2`
-and so on. Nothing checks that the rest of a loaded story really happened.
+and so on. If there's no room for that, a move leaves it where it is, and goes unsaved. Nothing checks
+that the rest of a loaded story really happened.
 
 ## What's only tested
 
@@ -85,10 +88,12 @@ Everything else: which word a trade says, the creatures' moods, hunger and heart
 turns up, the diary's wording, what creatures choose to do by themselves, and all that the page shows.
 [model.tests](site/src/rules/model.tests) plays thousands of random games beside a plain version of
 the rules. Page tests read back the card, the picture's limbs, the dialogs and the album, and try
-dragging by mouse and by finger, reloads, tabs that act at once or are out of date, damaged saves and
-a phone's screen. They measure the names and the creatures against the frame, with the fidgeting held
-still. The fingers are Chromium's simulated ones, a mouse whose release never arrives was tried by
-hand, the animation was checked by eye, and nobody has listened to the sound.
+dragging by mouse and by finger, reloads, tabs that act at once or are out of date, and a phone's
+screen. [saving.tests](site/src/saving.tests) tries damaged saves and full storage, and checks that the
+warning shows just when a reload would lose something. Others measure the names and the creatures
+against the frame, and the names against all that could cover them, with the fidgeting held still and
+in one font. The fingers are Chromium's simulated ones, a mouse whose release never arrives was tried
+by hand, the animation was checked by eye, and nobody has listened to the sound.
 
     stet prove --thorough
     stet test --thorough --scripts
@@ -135,8 +140,7 @@ hand, the animation was checked by eye, and nobody has listened to the sound.
 - **Time** passes only when something happens, and sixteen happenings make a day. After ten quiet
   seconds the creatures act by themselves, unless a limb is being held, or the yard is paused, hidden
   or behind a dialog. They doze off after 24 such whims. Nobody starves.
-- **Biographies are never trimmed,** so a save grows by about 220 bytes a happening, and fills a
-  browser's 5 MB after some 20,000. Play then goes on, but isn't saved. The diary keeps the last 60.
+- **The diary** keeps the last 60 happenings.
 
 ## The code
 
@@ -150,5 +154,5 @@ hand, the animation was checked by eye, and nobody has listened to the sound.
 
 It uses Stet's look, icons, dialogs, tabs, toasts, tooltips and data table. It leaves out
 extra/sortable, which reorders lists, and extra/gestures, which pans and zooms, since dragging a limb
-does neither. A biography is a flat list, so it doesn't need extra/tree_view. The page keeps its
-paper colors in dark mode, as a picture book would.
+does neither. The warning of unsaved play isn't a toast, since any toast can be dismissed. A biography
+is a flat list, so it doesn't need extra/tree_view. The page keeps its paper colors in dark mode, as a picture book would.
