@@ -155,4 +155,5 @@ by hand, the animation was checked by eye, and nobody has listened to the sound.
 It uses Stet's look, icons, dialogs, tabs, toasts, tooltips and data table. It leaves out
 extra/sortable, which reorders lists, and extra/gestures, which pans and zooms, since dragging a limb
 does neither. The warning of unsaved play isn't a toast, since any toast can be dismissed. A biography
-is a flat list, so it doesn't need extra/tree_view. The page keeps its paper colors in dark mode, as a picture book would.
+is a flat list, so it doesn't need extra/tree_view. The page keeps its paper colors in dark mode, as
+a picture book would.

@@ -185,7 +185,7 @@ fn is_all_stored(tab: BrowserTab) -> Bool {
     and tab.is_visible("Resume") == (tab.stored(:local, "paused") == "true")
 }
 
-test "whatever is done as storage fills and empties, the page warns just when a reload would lose it" {
+test "as storage fills and empties, the page warns just when a reload would lose something" {
   set_time_limit(120s)
   var luck = random.new(each(1, 2, 3, 4))
   tab = open_tab("/")
@@ -212,7 +212,7 @@ test "whatever is done as storage fills and empties, the page warns just when a 
   expect warnings > 0
 }
 
-test "of two tabs that play on while storage is full, the one that's left unsaved goes on saying so" {
+test "of two tabs that play on with storage full, the one that's left unsaved goes on saying so" {
   (first, second) = (open_tab("/"), open_tab("/"))
   for tab in [first, second] {
     tab.set_storage_full(true)
