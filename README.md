@@ -125,6 +125,33 @@ by hand, the animation was checked by eye, and nobody has listened to the sound.
 - **A name never gets in the way of a limb.** A press there goes to the limb. Elsewhere on the name,
   it picks the creature.
 
+## Dreams and loans
+
+- **Every creature has three dreams,** which come true in turn. They need 5 practice in its knack, 10
+  in the next chore, going round dig, climb, drum, and 15 in the remaining one.
+- **A dream needs a borrowed limb that's made for its chore.** A claw, paw or flipper digs. A
+  tentacle, twig, wing or spring climbs. A hand, hoof, boot or stilt drums. A creature's own limb or a
+  stand-in never counts. Lessons and keepsakes suit any limb.
+- **Lending** is a trade that says "Borrow mine", settles no debt and earns no heart. The lender wears
+  the friend's limb as a stand-in. A creature is in one loan at most, on either side.
+- **While a loan is out,** the borrowed limb wears a ribbon in the lender's color. Its two limbs take
+  lessons, but can't be traded or lent. **Trade it** or a drag still opens the dialog, which says why.
+  The two creatures trade their other limbs only if they'd also reach food once it's given back. A
+  baby's copies are on no loan.
+- **Living a dream** takes a moment and a pip of belly. With an empty belly, its button and its wish
+  are shown but can't be pressed. The limb gains a cheery drop, and a pennant goes up for good. The
+  dreamer ends up cheery, even if the dream, or the night that it ends, leaves its belly empty.
+- **Giving back** is a trade in which the borrower speaks, so the lender catches the limb's mood. It
+  settles no debt. After a dream on that loan it says "Thank you", and both gain a heart, whatever the
+  moods. Otherwise it says "All yours again", and earns none.
+- **A loan falls due** after sixteen more happenings. The next thing that the creatures do by
+  themselves is then to give back the oldest due loan, even if its dream is still to be lived. They
+  never give back earlier, lend or live a dream by themselves.
+- **The card names the friends' limbs that would do for a dream,** whether or not they can be spared.
+  It leaves out any that would go back to the dreamer at the end of a loan.
+- **Pennants** are inside the frame, and hide no name, limb or keepsake.
+- **A save from before there were loans** opens with none, and with every dream to come.
+
 ## Where the brief was silent
 
 - **Reach** is the longest leg that stands plus the longest arm that grips, and the berries need 4.
