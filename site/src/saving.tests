@@ -42,6 +42,20 @@ fn warns_of_erasing(tab: BrowserTab) -> Bool {
   tab.has_text(css("dialog.confirm"), erasing_warning)
 }
 
+// The page wrote this before it had dreams or loans, so don't bring it up to date.
+const yard_before_loans: Str = embed "yard_before_loans.json"
+
+test "a yard of ten that was saved before there were loans opens as it was, and plays on" {
+  tab = open_on(yard_before_loans)
+  expect alerts(tab) == [] and tab.count(css(".picture .figure")) == 10
+  expect drawn(tab, "mossop") == ["Noodle", "Pinch", "Mitten", "Lanky II"]
+  expect drawn(tab, "tuppy") == ["Flit III", "Knuckles II", "Sigh II", "Clop II"]
+  expect tab.count(css(".picture .keepsake")) == 5 and tab.is_visible("Day 4, afternoon")
+  expect helpers.caption(tab) == "Pip brings berries to hungry Wimple, who wants to say thanks."
+  tab.click("Wait a moment")
+  expect saved_yard(tab).moment == 55 and tab.stored(:local, "yard.unread") is none
+}
+
 test "starting over gets a player past an unreadable save that's too large to put aside" {
   set_time_limit(120s)
   tab = open_on(huge_nonsense())
