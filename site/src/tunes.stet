@@ -19,10 +19,12 @@ pub fn tune_for(happening: Happening) -> List<Tone> {
 }
 
 table phrase(word: Word) -> List<Int> {
-  :comfort => [7, 4, 7, 4, 12]
-  :thanks  => [4, 7, 12, 16]
-  :sorry   => [8, 7, 3, 7]
-  :hello   => [7, 12]
+  :comfort   => [7, 4, 7, 4, 12]
+  :thanks    => [4, 7, 12, 16]
+  :sorry     => [8, 7, 3, 7]
+  :hello     => [7, 12]
+  :lend      => [12, 9, 7]
+  :give_back => [7, 9, 7, 0]
 }
 
 fn evenly(pitches: [Int], gap: F64) -> List<Tone> {

@@ -5,7 +5,13 @@ import ./limb { Entry, Limb }
 // The first entry says how the limb came to this wearer, and the rest is what happened there.
 pub data Chapter { opening: Entry, rest: List<Entry> = [], is_over: Bool = false }
 
-fn opens_chapter(entry: Entry) -> Bool { entry.event is :grew | :budded(_, _) | :arrived(_, _, _) }
+fn opens_chapter(entry: Entry) -> Bool {
+  match entry.event {
+    :grew | :budded(_, _) | :arrived(_, _, _) => true
+    :lent(_, _) | :stood_in(_, _) | :given_back(_, _, _) => true
+    :learned(_, _) | :soaked_up(_) => false
+  }
+}
 
 // A lesson or a drop of a mood, which a limb picks up during a stay.
 spec fn is_picked_up(entry: Entry) -> Bool { entry.event is :learned(_, _) | :soaked_up(_) }

@@ -16,6 +16,8 @@ pub table Word | saying: Str {
   thanks       | "Thank you"
   sorry        | "I’m sorry"
   hello        | "Hello"
+  lend         | "Borrow mine"
+  give_back    | "All yours again"
 }
 
 pub const founder_count = 5

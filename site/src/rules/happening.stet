@@ -3,6 +3,7 @@ import json { Json }
 import ./cast { Chore, Mood, Who, Word }
 import ./keepsakes { Keepsake }
 import ./limb { Name, Points }
+import ./troupe { Terms }
 
 pub const moments_per_day = 16
 
@@ -14,6 +15,7 @@ pub data Trade is Json {
   taken: Name,
   word: Word,
   mood: Mood,
+  terms: Terms = :for_keeps,
 }
 
 // What a chore did to somebody who was standing by.
@@ -75,5 +77,12 @@ pub fn time_of_day(moment: Size) -> TimeOfDay {
   }
 }
 
-// A trade that had something to say, and didn't leave the listener glum, earns both a heart.
-pub fn Trade.is_heartfelt(self) -> Bool { @word != :hello and @mood != :glum }
+// A swap that had something to say, and didn't leave the listener glum, earns both a heart. So do
+// the thanks for a loan, whatever the moods.
+pub fn Trade.is_heartfelt(self) -> Bool {
+  match @terms {
+    :for_keeps => @word != :hello and @mood != :glum
+    :loan => false
+    :giving_back => @word == :thanks
+  }
+}

@@ -31,8 +31,23 @@ pub type Event =
   | arrived(from: Who, word: Word, in_exchange_for: Name)
   | learned(chore: Chore, points: Points)
   | soaked_up(mood: Mood)
+  | lent(from: Who, stand_in: Name)
+  | stood_in(from: Who, lent: Name)
+  | given_back(from: Who, word: Word, in_exchange_for: Name)
 
 pub Event is Json
+
+// The ways in which a trade can bring a limb to a new wearer.
+pub type Passage = swapped | lent | standing_in | given_back
+
+pub fn Passage.event(self, from: Who, word: Word, other: Name) -> Event {
+  match self {
+    :swapped => :arrived(from, word, other)
+    :lent => :lent(from, other)
+    :standing_in => :stood_in(from, other)
+    :given_back => :given_back(from, word, other)
+  }
+}
 
 pub data Entry is Json { day: Int, wearer: Who, event: Event }
 
@@ -141,9 +156,10 @@ pub fn Limb.hand_over(
   word: Word,
   other: Name,
   day: Int,
+  passage: Passage = :swapped,
 ) {
   @remember(Entry { day, wearer: from, event: :soaked_up(mood) })
-  @remember(Entry { day, wearer: to, event: :arrived(from, word, other) })
+  @remember(Entry { day, wearer: to, event: passage.event(from, word, other) })
 }
 
 // A copy remembers all that the original does.

@@ -7,10 +7,20 @@ import ./keepsakes { Find, Keepsake }
 import ./limb { Name }
 import ./yard { Debt, Yard }
 
-type Step = feed(Who) | work(Size, Chore, Who?) | trade(Size, Size) | bud(Who) | befall(Chance)
+type Step =
+  | feed(Who)
+  | work(Size, Chore, Who?)
+  | trade(Size, Size)
+  | lend(Size, Size)
+  | give_back(Who)
+  | bud(Who)
+  | befall(Chance)
 
 data Part { name: Name, practice: [Int; 3], drops: [Int; 4], lessons: List<(Who, Chore)> = [] }
 data Body { mood: Mood, belly: Int, hearts: Int, grown_at: Int = 0 }
+
+// A lent limb and its stand-in, and where in `worn` each came from.
+data Iou { lent: Size, stand_in: Size, lent_from: Int, stand_in_from: Int }
 
 // `worn` has the limb in each socket, four to a creature.
 data Model {
@@ -20,6 +30,7 @@ data Model {
   debts: List<Debt>,
   finds: List<Find> = [],
   moment: Int = 0,
+  ious: List<Iou> = [],
 }
 
 fn first_morning() -> Model {
@@ -58,6 +69,18 @@ fn Model.can_eat(self, who: Who) -> Bool {
   kinds[..2].any(
     arm => kinds[2..].any(leg => arm.grips and leg.stands and arm.length + leg.length > 3)
   )
+}
+
+fn Model.send_home(edit self, iou: Iou) {
+  @worn[iou.lent_from] = iou.lent
+  @worn[iou.stand_in_from] = iou.stand_in
+}
+
+// Everyone can eat now, and could if every loan were given back.
+fn Model.is_fed(self) -> Bool {
+  var later = copy self
+  for iou in @ious { later.send_home(iou) }
+  Who.all[..@bodies.size].all(who => @can_eat(who) and later.can_eat(who))
 }
 
 fn Model.owe(edit self, from: Who, to: Who, word: Word) {
@@ -103,11 +126,37 @@ fn Model.work(edit self, id: Size, chore: Chore, bystander: Who?) -> Happening? 
   :worked(Work { who, limb, chore, points, practice, aside, found })
 }
 
-fn Model.trade(edit self, given: Size, taken: Size) -> Happening? {
+// Swaps two limbs, with what that does to moods, and says hello.
+fn Model.exchange(edit self, given: Size, taken: Size) -> Trade? {
   (speaker, listener, mood) = (@wearer(given), @wearer(taken), @parts[given].mood())
-  @worn.swap(@socket(given), @socket(taken))
-  if speaker == listener or not @can_eat(speaker) or not @can_eat(listener) { return none }
+  if @ious.any(iou => [given, taken].any(id => id == iou.lent or id == iou.stand_in)) {
+    return none
+  }
 
+  @worn.swap(@socket(given), @socket(taken))
+  if speaker == listener or not @is_fed() { return none }
+
+  @parts[given].drops[Int(@bodies[Int(speaker)].mood)] += 1
+  @parts[taken].drops[Int(@bodies[Int(listener)].mood)] += 1
+  @bodies[Int(listener)].mood = mood
+  Trade {
+    speaker,
+    listener,
+    given: @parts[given].name,
+    taken: @parts[taken].name,
+    word: :hello,
+    mood,
+  }
+}
+
+fn Model.give_hearts(edit self, trade: Trade) {
+  for who in [trade.speaker, trade.listener] {
+    if @bodies[Int(who)].hearts < 3 { @bodies[Int(who)].hearts += 1 }
+  }
+}
+
+fn Model.trade(edit self, given: Size, taken: Size) -> Happening? {
+  (speaker, listener) = (@wearer(given), @wearer(taken))
   owed = @debts.filter(debt => (debt.from, debt.to) == (speaker, listener)).map(debt => debt.word)
   word: Word = match (owed.has(:sorry), @bodies[Int(listener)].mood, owed.has(:thanks)) {
     (true, _, _) => :sorry
@@ -117,21 +166,27 @@ fn Model.trade(edit self, given: Size, taken: Size) -> Happening? {
   }
 
   @debts.retain(debt => (debt.from, debt.to, debt.word) != (speaker, listener, word))
-  for (id, who) in [(given, speaker), (taken, listener)] {
-    edit body = @bodies[Int(who)]
-    @parts[id].drops[Int(body.mood)] += 1
-    if word != :hello and mood != :glum and body.hearts < 3 { body.hearts += 1 }
-  }
+  trade = try @exchange(given, taken)
+  if word != :hello and trade.mood != :glum { @give_hearts(trade) }
+  :traded(Trade { ..trade, word })
+}
 
-  @bodies[Int(listener)].mood = mood
-  :traded(Trade {
-    speaker,
-    listener,
-    given: @parts[given].name,
-    taken: @parts[taken].name,
-    word,
-    mood,
-  })
+fn Model.lend(edit self, lent: Size, stand_in: Size) -> Happening? {
+  bound = @ious.flat_map(iou => [@wearer(iou.lent), @wearer(iou.stand_in)])
+  if bound.has(@wearer(lent)) or bound.has(@wearer(stand_in)) { return none }
+
+  iou = Iou { lent, stand_in, lent_from: @socket(lent), stand_in_from: @socket(stand_in) }
+  trade = try @exchange(lent, stand_in)
+  @ious.push(iou)
+  :traded(Trade { ..trade, word: :lend, terms: :loan })
+}
+
+fn Model.give_back(edit self, who: Who) -> Happening? {
+  at = try @ious.find_where(iou => @wearer(iou.lent) == who)
+  iou = @ious.remove(at)
+  trade = @exchange(iou.lent, iou.stand_in) else panic("a loan can always be given back")
+  @send_home(iou)
+  :traded(Trade { ..trade, word: :give_back, terms: :giving_back })
 }
 
 fn Model.bud(edit self, parent: Who) -> Happening? {
@@ -176,6 +231,8 @@ fn Model.after(take self, step: Step) -> (Model, Happening)? {
     :feed(who) => @feed(who)
     :work(id, chore, bystander) => @work(id, chore, bystander)
     :trade(given, taken) => @trade(given, taken)
+    :lend(given, taken) => @lend(given, taken)
+    :give_back(who) => @give_back(who)
     :bud(who) => @bud(who)
     :befall(chance) => @befall(chance)
   }
@@ -193,6 +250,8 @@ fn take_step(edit yard: Yard, step: Step) {
     :feed(who) => yard.feed(who)
     :work(id, chore, bystander) => yard.work(id, chore, bystander)
     :trade(given, taken) => yard.trade(given, taken)
+    :lend(given, taken) => yard.lend(given, taken)
+    :give_back(who) => yard.give_back(who)
     :bud(who) => yard.bud(who)
     :befall(chance) => yard.befall(chance)
   }
@@ -203,7 +262,7 @@ fn any_step(model: Model, edit dice: Rng) -> Step {
   id = dice.below(if dice.chance(0.7) { 2 } else { model.parts.size })
   who = model.wearer(id)
   other = Who.all[(Int(who) + 1 + dice.below(model.bodies.size - 1)) % model.bodies.size]
-  match dice.below(20) {
+  match dice.below(24) {
     0..=5 => :work(id, Chore.all[dice.below(3)], if dice.chance(0.5) { other } else { none })
     6..=11 => :trade(id, dice.below(model.parts.size))
     12..=13 => :feed(who)
@@ -211,6 +270,9 @@ fn any_step(model: Model, edit dice: Rng) -> Step {
     16 => :befall(:clouded(other))
     17 => :befall(:tripped(who, other))
     18 => :befall(:shared(other, who))
+    19..=20 => :lend(id, dice.below(model.parts.size))
+    21 => :give_back(who)
+    22 => :give_back(other)
     else => :befall(:swayed(who, model.parts[id].name, Mood.all[dice.below(4)]))
   }
 }
@@ -220,6 +282,8 @@ fn expect_alike(yard: Yard, model: Model) {
     == model.bodies.map(it => (it.mood, it.belly, it.hearts))
   expect yard.troupe.outfits.flat_map(outfit => outfit) == model.worn
   expect yard.debts == model.debts and yard.finds == model.finds
+  expect yard.loans.map(it => (it.lent, it.stand_in))
+    == model.ious.map(it => (it.lent, it.stand_in))
 }
 
 // Returns the yard that the steps end in.

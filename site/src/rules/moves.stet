@@ -79,7 +79,7 @@ spec fn is_allowed(yard: Yard, move: Move) -> Bool {
     :work(limb, chore) => troupe.locate(limb) is some(id) and yard.excuse(id, chore) is none
     :trade(given, taken) => troupe.locate(given) is some(one)
       and troupe.locate(taken) is some(other)
-      and troupe.objection(one, other) is none
+      and yard.objection(one, other) is none
     :bud(who, wearing) => Int(who) < yard.creatures.size
       and troupe.names_on(who) == wearing
       and yard.bar_to_budding(who) is none

@@ -3,7 +3,7 @@
 import json { Json }
 import ./anatomy { Build, Socket, can_reach_food }
 import ./cast { Chore, Mood, Pattern, Who, Word }
-import ./limb { Entry, Limb, Name, Points }
+import ./limb { Entry, Limb, Name, Passage, Points }
 
 // A limb's position in the troupe's list, which never changes.
 pub type LimbId = Size
@@ -42,8 +42,24 @@ pub type Troupe {
 
 pub Troupe is Json
 
+// The kinds of trade, and how each goes down in the stories of the limbs that are given and taken.
+pub table Terms | given: Passage | taken: Passage {
+  for_keeps     | :swapped       | :swapped
+  loan          | :lent          | :standing_in
+  giving_back   | :given_back    | :given_back
+}
+
+pub Terms is Json
+
 // One limb for another, and how each wearer feels as it lets go.
-pub data Swap { given: LimbId, taken: LimbId, word: Word, giver_mood: Mood, taker_mood: Mood }
+pub data Swap {
+  given: LimbId,
+  taken: LimbId,
+  word: Word,
+  giver_mood: Mood,
+  taker_mood: Mood,
+  terms: Terms = :for_keeps,
+}
 
 pub type SwapRefusal = same_wearer | out_of_reach(Who)
 
@@ -185,10 +201,7 @@ pub fn Troupe.swap(edit self, swap: Swap, day: Int) {
   }
 
   // Each takes a drop of its old wearer's mood, and its story says where it went, and why.
-  claim if succeeds {
-    is_handed_over(old self, self, swap.given, swap.taken, swap.giver_mood, swap.word, day)
-      and is_handed_over(old self, self, swap.taken, swap.given, swap.taker_mood, swap.word, day)
-  }
+  claim if succeeds { is_written_down(old self, self, swap, day) }
 
   // The two change places, and the rest stay where they are.
   claim if succeeds {
@@ -200,13 +213,29 @@ pub fn Troupe.swap(edit self, swap: Swap, day: Int) {
     id == swap.given or id == swap.taken or (@places[id] == place and @limbs[id] == old @limbs[id])
   }
 
-  (given, taken) = (swap.given, swap.taken)
+  (given, taken, word, terms) = (swap.given, swap.taken, swap.word, swap.terms)
   if @objection(given, taken) is some(refusal) { fail refusal }
 
   (from, to) = (@places[given], @places[taken])
-  (given_name, taken_name) = (@limbs[given].name, @limbs[taken].name)
-  @limbs[given].hand_over(from.wearer, to.wearer, swap.giver_mood, swap.word, taken_name, day)
-  @limbs[taken].hand_over(to.wearer, from.wearer, swap.taker_mood, swap.word, given_name, day)
+  (gift, other) = (@limbs[given].name, @limbs[taken].name)
+  @limbs[given].hand_over(
+    from.wearer,
+    to.wearer,
+    swap.giver_mood,
+    word,
+    other,
+    day,
+    passage: terms.given,
+  )
+  @limbs[taken].hand_over(
+    to.wearer,
+    from.wearer,
+    swap.taker_mood,
+    word,
+    gift,
+    day,
+    passage: terms.taken,
+  )
   (@places[given], @places[taken]) = (to, from)
   @outfits[Int(to.wearer)][Int(to.socket)] = given
   @outfits[Int(from.wearer)][Int(from.socket)] = taken
@@ -305,20 +334,27 @@ pub spec fn is_copy(original: Limb, other: Limb, parent: Who) -> Bool {
     and (every mood: Mood { other.drops(mood) == original.drops(mood) })
 }
 
-pub spec fn is_handed_over(
+pub spec fn is_written_down(was: Troupe, now: Troupe, swap: Swap, day: Int) -> Bool {
+  (given, taken, word, terms) = (swap.given, swap.taken, swap.word, swap.terms)
+  is_handed_over(was, now, given, taken, swap.giver_mood, word, terms.given, day)
+    and is_handed_over(was, now, taken, given, swap.taker_mood, word, terms.taken, day)
+}
+
+spec fn is_handed_over(
   was: Troupe,
   now: Troupe,
   id: LimbId,
   other: LimbId,
   mood: Mood,
   word: Word,
+  passage: Passage,
   day: Int,
 ) -> Bool {
   (from, to) = (was.places[id].wearer, was.places[other].wearer)
   now.limbs[id].story
     == was.limbs[id].story + [
       Entry { day, wearer: from, event: :soaked_up(mood) },
-      Entry { day, wearer: to, event: :arrived(from, word, was.limbs[other].name) },
+      Entry { day, wearer: to, event: passage.event(from, word, was.limbs[other].name) },
     ]
 }
 
@@ -332,16 +368,4 @@ pub proof fn has_exactly_one_wearer(troupe: Troupe, id: LimbId) {
   require id < troupe.limbs.size
   claim troupe.has(troupe.wearer(id))
   claim every body, outfit in troupe.outfits { outfit.has(id) == (body == Int(troupe.wearer(id))) }
-}
-
-// The rule about food could have left two creatures with no trade to make, and so with no way to
-// speak. It never does, since each can always spare its weaker arm.
-pub proof fn can_always_speak(troupe: Troupe, speaker: Who, listener: Who) {
-  require troupe.has(speaker) and troupe.has(listener) and speaker != listener
-  claim troupe.objection(weaker_arm(troupe, speaker), weaker_arm(troupe, listener)) is none
-}
-
-fn weaker_arm(troupe: Troupe, who: Who) -> LimbId {
-  build = troupe.build(who)
-  troupe.outfit(who)[if build[0].as_arm() <= build[1].as_arm() { 0 } else { 1 }]
 }

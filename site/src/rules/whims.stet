@@ -15,7 +15,7 @@ spec fn is_allowed(yard: Yard, whim: Whim) -> Bool {
   troupe = yard.troupe
   match whim {
     :trade(given, taken) =>
-      max(given, taken) < troupe.limbs.size and troupe.objection(given, taken) is none
+      max(given, taken) < troupe.limbs.size and yard.objection(given, taken) is none
     :work(id, chore) => id < troupe.limbs.size and yard.excuse(id, chore) is none
     :befall(chance) => yard.can_befall(chance)
   }

@@ -1,7 +1,7 @@
 // What the creatures have on their minds, and the trades by which they could say it.
 import ./cast { Who, Word }
-import ./troupe { LimbId, can_always_speak }
-import ./yard { Yard }
+import ./troupe { LimbId }
+import ./yard { Yard, can_always_speak }
 
 pub type Wish = say(speaker: Who, listener: Who, word: Word) | eat(Who) | bud(Who)
 
@@ -52,17 +52,16 @@ fn comforter(yard: Yard, who: Who) -> Who {
 pub fn agreeable_trades(yard: Yard, speaker: Who, listener: Who) -> List<(LimbId, LimbId)> {
   require yard.troupe.has(speaker) and yard.troupe.has(listener)
   claim every trade in result {
-    max(trade.0, trade.1) < yard.troupe.limbs.size
-      and yard.troupe.objection(trade.0, trade.1) is none
+    max(trade.0, trade.1) < yard.troupe.limbs.size and yard.objection(trade.0, trade.1) is none
   }
 
   claim result.is_empty() == (speaker == listener)
 
-  proof if speaker != listener { can_always_speak(yard.troupe, speaker, listener) }
+  proof if speaker != listener { can_always_speak(yard, speaker, listener) }
   var trades = List<(LimbId, LimbId)>()
   for given in yard.troupe.outfit(speaker) {
     for taken in yard.troupe.outfit(listener) {
-      if yard.troupe.objection(given, taken) is none { trades.push((given, taken)) }
+      if yard.objection(given, taken) is none { trades.push((given, taken)) }
     }
   }
 

@@ -1,5 +1,6 @@
 // The whole game: the creatures, what they wear, and what they have yet to say to each other.
 import json { Json }
+import ./anatomy { Build, can_reach_food }
 import ./cast { Chore, Who, Word }
 import ./changes { is_budding, is_lesson, is_swap }
 import ./creature { Birth, Creature, full_belly, hearts_to_bud }
@@ -8,7 +9,8 @@ import ./happening {
 }
 import ./keepsakes { Find }
 import ./limb { Entry, Rank, lessons_in }
-import ./troupe { LimbId, Swap, Troupe, is_continued, is_handed_over, lesson_points }
+import ./loan { Loan, Objection, can_be_given_back }
+import ./troupe { LimbId, Swap, Terms, Troupe, is_continued, is_written_down, lesson_points }
 
 const diary_length = 60
 const childhood = 2 * moments_per_day
@@ -23,6 +25,7 @@ pub type Yard {
   pub readonly finds: List<Find> = [],
   pub readonly moment: Size = 0,
   pub readonly diary: List<Note> = [],
+  pub readonly loans: List<Loan> = [],  // The oldest comes first.
 }
   claim @creatures.size == @troupe.outfits.size
   claim every debt in @debts { @troupe.has(debt.from) and @troupe.has(debt.to) }
@@ -40,6 +43,17 @@ pub type Yard {
   // The diary has the last sixty happenings, with none left out.
   claim @diary.size == min(@moment, 60)
   claim every i, note in @diary { note.moment == @moment - @diary.size + i }
+  // A loan can always be given back, and both creatures can then reach food.
+  claim every loan in @loans { can_be_given_back(@troupe, loan) and loan.moment <= @moment }
+  // Nobody is in two loans, on either side.
+  // allow(slow-guard): it stops at the first clash, and ten creatures can have only five loans.
+  claim every i, loan in @loans {
+    every earlier in 0..i {
+      not @loans[earlier].binds(loan.lender)
+        and not @loans[earlier].binds(loan.borrower)
+        and @loans[earlier].moment <= loan.moment
+    }
+  }
   // Whatever happens, no limb is lost, and none forgets anything.
   claim every method { keeps_every_limb(old @troupe, @troupe) }
   // Each happening takes one moment, and a refusal changes nothing.
@@ -49,7 +63,14 @@ pub type Yard {
 
 pub Yard is Json
 
-pub type Refusal = not_hungry | too_hungry | no_lessons_left | no_room | too_young | too_few_hearts
+pub type Refusal =
+  | not_hungry
+  | too_hungry
+  | no_lessons_left
+  | no_room
+  | too_young
+  | too_few_hearts
+  | nothing_borrowed
 
 pub spec fn keeps_every_limb(was: Troupe, now: Troupe) -> Bool {
   was.limbs.size <= now.limbs.size
@@ -172,23 +193,142 @@ pub fn Yard.word_for(self, speaker: Who, listener: Who) -> Word {
   :hello
 }
 
-// The wearer of `given` speaks to the wearer of `taken`, who catches the mood of the gift.
+// The loan that a creature is in, on either side.
+pub fn Yard.loan_of(self, who: Who) -> Loan? {
+  claim every loan in @loans {
+    (result == loan) == (who == loan.lender or who == loan.borrower)
+  }
+
+  claim if result is some(loan) { @loans.has(loan) }
+
+  @loans.first_where(loan => loan.binds(who))
+}
+
+// The loan on which a creature has borrowed a limb.
+pub fn Yard.borrowing(self, who: Who) -> Loan? {
+  claim every loan in @loans { (result == loan) == (who == loan.borrower) }
+  claim if result is some(loan) { @loans.has(loan) }
+
+  loan = try @loan_of(who)
+  if loan.borrower == who { loan } else { none }
+}
+
+// Whether a limb has been lent, or is standing in for one that has.
+pub fn Yard.is_on_loan(self, id: LimbId) -> Bool {
+  claim result == any loan in @loans { id == loan.lent or id == loan.stand_in }
+
+  @loans.any(loan => loan.holds(id))
+}
+
+// What the wearer of `given` would look like with `taken` in its place, and any loan given back.
+pub fn Yard.build_later(self, given: LimbId, taken: LimbId) -> Build {
+  require given < @troupe.limbs.size and taken < @troupe.limbs.size
+
+  who = @troupe.wearer(given)
+  var build = @troupe.build_after(given, taken)
+  if @loan_of(who) is some(loan) {
+    (worn, own) = loan.limbs_of(who)
+    build[Int(@troupe.places[worn].socket)] = @troupe.limbs[own].kind()
+  }
+
+  build
+}
+
+// Returns why the two limbs' wearers wouldn't swap them, or none if they would.
+pub fn Yard.objection(self, given: LimbId, taken: LimbId) -> Objection? {
+  require given < @troupe.limbs.size and taken < @troupe.limbs.size
+  claim (result is none)
+    == (@troupe.objection(given, taken) is none
+      and not @is_on_loan(given)
+      and not @is_on_loan(taken)
+      and can_reach_food(@build_later(given, taken))
+      and can_reach_food(@build_later(taken, given)))
+
+  if @is_on_loan(given) { return :on_loan(given) }
+  if @is_on_loan(taken) { return :on_loan(taken) }
+  if @troupe.objection(given, taken) is some(refusal) { return :as_usual(refusal) }
+
+  (giver, taker) = (@troupe.wearer(given), @troupe.wearer(taken))
+  if not can_reach_food(@build_later(given, taken)) { return :out_of_reach_later(giver) }
+  if not can_reach_food(@build_later(taken, given)) { return :out_of_reach_later(taker) }
+  none
+}
+
+// Returns why `given` wouldn't be lent, with `taken` as its stand-in, or none if it would.
+pub fn Yard.objection_to_lending(self, given: LimbId, taken: LimbId) -> Objection? {
+  require given < @troupe.limbs.size and taken < @troupe.limbs.size
+
+  (lender, borrower) = (@troupe.wearer(given), @troupe.wearer(taken))
+  if @loan_of(lender) is not none { return :in_a_loan(lender) }
+  if @loan_of(borrower) is not none { return :in_a_loan(borrower) }
+  @objection(given, taken)
+}
+
+// The wearer of `given` speaks to the wearer of `taken`, and each keeps the other's limb.
 pub fn Yard.trade(edit self, given: LimbId, taken: LimbId) {
   require given < @troupe.limbs.size and taken < @troupe.limbs.size
-  claim succeeds == (old @troupe.objection(given, taken) is none)
-  claim if succeeds { is_swap(old @troupe, @troupe, given, taken) }
+  claim succeeds == (old @objection(given, taken) is none)
+  claim @loans == old @loans
 
-  // Each limb leaves with a drop of its own wearer's mood, and remembers what was said.
-  spec giver = old @troupe.wearer(given)
-  spec taker = old @troupe.wearer(taken)
-  claim if succeeds {
-    (was, said, day) = (old @troupe, old @word_for(giver, taker), old @day())
-    is_handed_over(was, @troupe, given, taken, old @creatures[Int(giver)].mood, said, day)
-      and is_handed_over(was, @troupe, taken, given, old @creatures[Int(taker)].mood, said, day)
-  }
+  spec said = old @word_for(@troupe.wearer(given), @troupe.wearer(taken))
+  claim if succeeds { is_traded(old self, self, given, taken, said, :for_keeps) }
+
+  if @objection(given, taken) is some(objection) { fail objection }
 
   (speaker, listener) = (@troupe.wearer(given), @troupe.wearer(taken))
   word = @word_for(speaker, listener)
+  @exchange(given, taken, word, :for_keeps)
+  @debts.retain(debt => debt != Debt { from: speaker, to: listener, word })
+}
+
+// The wearer of `given` lends it, and wears `taken` as a stand-in.
+pub fn Yard.lend(edit self, given: LimbId, taken: LimbId) {
+  require given < @troupe.limbs.size and taken < @troupe.limbs.size
+  claim succeeds == (old @objection_to_lending(given, taken) is none)
+  claim if succeeds { is_traded(old self, self, given, taken, :lend, :loan) }
+  claim @debts == old @debts
+
+  if @objection_to_lending(given, taken) is some(objection) { fail objection }
+
+  (lender, borrower) = (@troupe.wearer(given), @troupe.wearer(taken))
+  loan = Loan { lender, borrower, lent: given, stand_in: taken, moment: @moment }
+  @exchange(given, taken, :lend, :loan)
+  @loans.push(loan)
+}
+
+pub fn Yard.give_back(edit self, borrower: Who) {
+  // Nothing can stand in a borrower's way.
+  claim succeeds == any loan in old @loans { loan.borrower == borrower }
+  claim @debts == old @debts
+
+  loan = @borrowing(borrower) else fail Refusal.nothing_borrowed
+  @loans.retain(other => other.borrower != borrower)
+  @exchange(loan.lent, loan.stand_in, :give_back, :giving_back)
+}
+
+// The two limbs have changed places. Each left with a drop of its own wearer's mood, and remembers
+// what was said, and on what terms.
+spec fn is_traded(
+  was: Yard,
+  now: Yard,
+  given: LimbId,
+  taken: LimbId,
+  word: Word,
+  terms: Terms,
+) -> Bool {
+  giver_mood = was.creatures[Int(was.troupe.places[given].wearer)].mood
+  taker_mood = was.creatures[Int(was.troupe.places[taken].wearer)].mood
+  swap = Swap { given, taken, word, giver_mood, taker_mood, terms }
+  is_swap(was.troupe, now.troupe, given, taken)
+    and is_written_down(was.troupe, now.troupe, swap, was.day())
+}
+
+// Every trade comes through here. The wearer of `taken` catches the mood of the gift.
+fn Yard.exchange(edit self, given: LimbId, taken: LimbId, word: Word, terms: Terms) {
+  proved require given < @troupe.limbs.size and taken < @troupe.limbs.size
+  proved require @objection(given, taken) is none
+
+  (speaker, listener) = (@troupe.wearer(given), @troupe.wearer(taken))
   trade = Trade {
     speaker,
     listener,
@@ -196,16 +336,16 @@ pub fn Yard.trade(edit self, given: LimbId, taken: LimbId) {
     taken: @troupe.limbs[taken].name,
     word,
     mood: @troupe.limbs[given].mood(),
+    terms,
   }
 
   (giver_mood, taker_mood) = (@creature(speaker).mood, @creature(listener).mood)
-  @troupe.swap(Swap { given, taken, word, giver_mood, taker_mood }, @day())
+  @troupe.swap(Swap { given, taken, word, giver_mood, taker_mood, terms }, @day())
   @hear(trade)
   @record(:traded(trade))
 }
 
 fn Yard.hear(edit self, trade: Trade) {
-  @debts.retain(debt => debt != Debt { from: trade.speaker, to: trade.listener, word: trade.word })
   @creatures[Int(trade.listener)].mood = trade.mood
   if trade.is_heartfelt() {
     @creatures[Int(trade.speaker)].take_to_heart()
@@ -285,5 +425,22 @@ fn Yard.record(edit self, happening: Happening) {
   @moment = next_moment(@moment)
   if @moment % moments_per_day == 0 {
     for edit creature in @creatures { creature.get_hungrier() }
+  }
+}
+
+// The rules about food and loans could have left two creatures with no trade to make, and so with
+// no way to speak. They never do, since each always has a limb to spare.
+pub proof fn can_always_speak(yard: Yard, speaker: Who, listener: Who) {
+  require yard.troupe.has(speaker) and yard.troupe.has(listener) and speaker != listener
+  claim yard.objection(spare_limb(yard, speaker), spare_limb(yard, listener)) is none
+}
+
+// This is the weaker arm, or the weaker leg if an arm is on loan.
+fn spare_limb(yard: Yard, who: Who) -> LimbId {
+  (build, outfit) = (yard.troupe.build(who), yard.troupe.outfit(who))
+  if yard.is_on_loan(outfit[0]) or yard.is_on_loan(outfit[1]) {
+    outfit[if build[2].as_leg() <= build[3].as_leg() { 2 } else { 3 }]
+  } else {
+    outfit[if build[0].as_arm() <= build[1].as_arm() { 0 } else { 1 }]
   }
 }

@@ -94,8 +94,10 @@ pub fn tell_wish(wish: Wish) -> Text {
 }
 
 table verb_for(word: Word) -> Str {
-  :comfort => "comfort"
-  :thanks  => "thank"
-  :sorry   => "apologize to"
-  :hello   => "greet"
+  :comfort   => "comfort"
+  :thanks    => "thank"
+  :sorry     => "apologize to"
+  :hello     => "greet"
+  :lend      => "lend to"
+  :give_back => "give back to"
 }
