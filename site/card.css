@@ -94,3 +94,17 @@
 }
 .bar i:nth-child(5n) { margin-inline-end: 3px }
 .bar .filled { background: #d1891b }
+
+.loan {
+  display: flex;
+  align-items: center;
+  gap: .5rem;
+  padding: .45rem .6rem;
+  border-inline-start: 5px solid var(--dye);
+  border-radius: 10px;
+  background: color-mix(in srgb, var(--dye) 16%, white);
+  font-size: .84rem;
+  line-height: 1.25;
+}
+.loan p { flex: 1 }
+.loan button { flex: none; padding-inline: .6rem }

@@ -47,7 +47,9 @@ dialog.trade {
   padding: .8rem 0 1rem;
   background: var(--paper);
 }
-.verdict { flex: 1 1 18rem; font: 1.08rem/1.3 var(--font-heading) }
+.verdicts { flex: 1 1 18rem }
+.verdict { font: 1.08rem/1.3 var(--font-heading) }
+.lending { color: var(--muted-foreground); font-size: .88rem; line-height: 1.25 }
 
 @media (max-width: 40rem) {
   dialog.trade { padding-inline: .7rem }

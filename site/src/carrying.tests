@@ -27,6 +27,21 @@ test "a limb that's dropped on a friend is offered to it, but not yet traded" {
   expect tab.count(css(".carried")) == 0 and drawn(tab, "wimple")[0] == "Dainty"
 }
 
+test "a limb that's on loan can't be traded by a drag, and the dialog says why" {
+  tab = helpers.open_paused()
+  helpers.lend(tab, "Odo", "Noodle", "Tansy", "Flit")
+  wait(5s)
+  for (limb, role) in [("Noodle", "on loan"), ("Flit", "a stand-in")] {
+    lift(tab, limb)
+    tab.hover(body_of("wimple"))
+    tab.pointer_up()
+    expect tab.has_text(css(".verdict"), "{limb} is {role}, so it can’t be traded or lent")
+    tab.click("Dainty")
+    expect tab.is_disabled("Swap") and tab.is_disabled("Lend")
+    tab.click("Never mind")
+  }
+}
+
 test "a limb that's dropped on the grass or on its own wearer, or let go with Escape, goes back" {
   tab = open_tab("/")
   for place in [".rug-middle", "[data-who=wimple] .body"] {

@@ -39,6 +39,17 @@ pub fn trade(tab: BrowserTab, speaker: Str, given: Str, listener: Str, taken: St
   tab.click("Swap")
 }
 
+pub fn lend(tab: BrowserTab, lender: Str, lent: Str, borrower: Str, stand_in: Str) {
+  propose(tab, lender, lent, borrower, stand_in)
+  tab.click("Lend")
+}
+
+pub fn open_paused() -> BrowserTab {
+  tab = open_tab("/")
+  tab.click("Pause")
+  tab
+}
+
 // The picked limb's practice in digging, climbing and drumming.
 pub fn skills(tab: BrowserTab) -> List<Text> { tab.texts(css(".chores .skill b")) }
 

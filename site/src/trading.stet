@@ -1,6 +1,7 @@
 // The trade that the player is arranging.
 import ./game
 import ./rules/cast { Who }
+import ./rules/moves { Move }
 import ./rules/troupe { LimbId, Worn }
 
 pub data Draft { speaker: Who, listener: Who, given: LimbId? = none, taken: LimbId? = none }
@@ -56,11 +57,20 @@ fn chosen_pair() -> (Worn, Worn)? {
   (troupe.worn(try @draft?.given), troupe.worn(try @draft?.taken))
 }
 
-// The card follows the gift to its new wearer, who may have more to teach it.
-pub fn confirm() {
+pub fn swap() {
   (given, taken) = chosen_pair() else return
+  confirm(:trade(given, taken), given)
+}
+
+pub fn lend() {
+  (given, taken) = chosen_pair() else return
+  confirm(:lend(given, taken), given)
+}
+
+// The card follows the gift to its new wearer, who may have more to teach it.
+fn confirm(move: Move, given: Worn) {
   close()
-  game.play(:trade(given, taken))
+  game.play(move)
 
   // A tab that was out of date may only now have learned that a new yard was started.
   if game.yard.troupe.find(given.name) is some(id) { game.pick_limb(id) }

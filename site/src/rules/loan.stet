@@ -7,12 +7,8 @@ import ./troupe { LimbId, SwapRefusal, Troupe }
 // `moment` is the one in which the limb was lent.
 pub data Loan is Json { lender: Who, borrower: Who, lent: LimbId, stand_in: LimbId, moment: Size }
 
-// Why two creatures won't swap or lend.
-pub type Objection =
-  | as_usual(SwapRefusal)
-  | on_loan(LimbId)
-  | out_of_reach_later(Who)
-  | in_a_loan(Who)
+// Why two creatures won't swap two limbs.
+pub type Objection = as_usual(SwapRefusal) | on_loan(LimbId) | out_of_reach_later(Who)
 
 pub fn Loan.binds(self, who: Who) -> Bool { who == @lender or who == @borrower }
 

@@ -40,8 +40,8 @@ test "neither limb of a loan can move, and neither creature can be in another" {
   expect yard.trade(id(:noodle), id(:dainty)) fails :on_loan(_)
   expect yard.trade(id(:sigh), id(:flit)) fails :on_loan(_)
   expect yard.trade(id(:noodle), id(:flit)) fails :on_loan(_)
-  expect yard.lend(id(:flop), id(:stomp)) fails :in_a_loan(:odo)
-  expect yard.lend(id(:stomp), id(:lanky)) fails :in_a_loan(:tansy)
+  expect yard.lend(id(:flop), id(:stomp)) fails :wont_lend
+  expect yard.lend(id(:stomp), id(:lanky)) fails :wont_lend
 }
 
 test "a borrower or a lender won't trade what it'll need once the loan is given back" {

@@ -4,7 +4,8 @@ import ./cast { Chore, Who }
 import ./changes { is_budding, is_lesson, is_swap }
 import ./happening { Happening }
 import ./limb { Name }
-import ./troupe { LimbId, Troupe, Worn }
+import ./loan { Loan }
+import ./troupe { LimbId, Terms, Troupe, Worn }
 import ./whims
 import ./yard { Yard, keeps_every_limb }
 
@@ -13,14 +14,20 @@ pub type Move =
   | feed(Who)
   | work(Worn, Chore)
   | trade(given: Worn, taken: Worn)
+  | lend(given: Worn, taken: Worn)
+  | give_back(borrowed: Worn, stand_in: Worn)
   | bud(parent: Who, wearing: List<Name>)
   | wait
 
-// The move names a baby or a limb that isn't here, or a limb that has changed wearers.
+// The move names a baby, a limb or a loan that isn't here, or a limb that has changed wearers.
 pub data NotHere {}
 
 // The move by which a creature buds in the limbs that it has on now.
 pub fn budding(yard: Yard, parent: Who) -> Move { :bud(parent, yard.troupe.names_on(parent)) }
+
+pub fn giving_back(yard: Yard, loan: Loan) -> Move {
+  :give_back(yard.troupe.worn(loan.lent), yard.troupe.worn(loan.stand_in))
+}
 
 pub fn play(edit yard: Yard, move: Move, luck: u32) {
   // A move is made whenever the rules allow it, and one that's refused changes nothing.
@@ -54,6 +61,15 @@ pub fn play(edit yard: Yard, move: Move, luck: u32) {
       yard.work(id, chore, bystander(yard, id, edit dice))
     }
     :trade(given, taken) => yard.trade(id_of(yard, given), id_of(yard, taken))
+    :lend(given, taken) => yard.lend(id_of(yard, given), id_of(yard, taken))
+    :give_back(borrowed, stand_in) => {
+      loan = yard.borrowing(borrowed.wearer) else fail NotHere {}
+      if (loan.lent, loan.stand_in) != (id_of(yard, borrowed), id_of(yard, stand_in)) {
+        fail NotHere {}
+      }
+
+      yard.give_back(loan.borrower)
+    }
     :wait => match whims.choose(yard, edit dice) {
       :work(id, chore) => yard.work(id, chore, bystander(yard, id, edit dice))
       :trade(given, taken) => yard.trade(given, taken)
@@ -80,6 +96,12 @@ spec fn is_allowed(yard: Yard, move: Move) -> Bool {
     :trade(given, taken) => troupe.locate(given) is some(one)
       and troupe.locate(taken) is some(other)
       and yard.objection(one, other) is none
+    :lend(given, taken) => troupe.locate(given) is some(one)
+      and troupe.locate(taken) is some(other)
+      and yard.can_lend(one, other)
+    :give_back(borrowed, stand_in) => any loan in yard.loans {
+      troupe.locate(borrowed) == loan.lent and troupe.locate(stand_in) == loan.stand_in
+    }
     :bud(who, wearing) => Int(who) < yard.creatures.size
       and troupe.names_on(who) == wearing
       and yard.bar_to_budding(who) is none
@@ -92,7 +114,8 @@ spec fn is_carried_out(move: Move, was: Troupe, now: Troupe) -> Bool {
   match move {
     :feed(_) => now == was
     :work(limb, chore) => was.locate(limb) is some(id) and is_lesson(was, now, id, chore)
-    :trade(given, taken) => was.locate(given) is some(one)
+    :trade(given, taken) | :lend(given, taken) | :give_back(given, taken) => was.locate(given)
+        is some(one)
       and was.locate(taken) is some(other)
       and is_swap(was, now, one, other)
     :bud(who, _) => is_budding(was, now, who)
@@ -111,10 +134,17 @@ spec fn is_as_asked(move: Move, happening: Happening) -> Bool {
     :feed(who) => happening == :ate(who)
     :work(limb, chore) => happening is :worked(work)
       and (work.who, work.limb, work.chore) == (limb.wearer, limb.name, chore)
-    :trade(given, taken) => happening is :traded(trade)
-      and (trade.speaker, trade.given) == (given.wearer, given.name)
-      and (trade.listener, trade.taken) == (taken.wearer, taken.name)
+    :trade(given, taken) => is_trade_of(given, taken, :for_keeps, happening)
+    :lend(given, taken) => is_trade_of(given, taken, :loan, happening)
+    :give_back(given, taken) => is_trade_of(given, taken, :giving_back, happening)
     :bud(who, _) => happening is :budded(parent, _) and parent == who
     :wait => true
   }
+}
+
+spec fn is_trade_of(given: Worn, taken: Worn, terms: Terms, happening: Happening) -> Bool {
+  happening is :traded(trade)
+    and trade.terms == terms
+    and (trade.speaker, trade.given) == (given.wearer, given.name)
+    and (trade.listener, trade.taken) == (taken.wearer, taken.name)
 }

@@ -2,7 +2,14 @@ import json
 import ./anatomy { Socket }
 
 // A move whose limbs are given by who wears them, so that generated ones mostly make sense.
-type Step = feed(u8) | work(u8, Socket, Chore) | trade(u8, Socket, u8, Socket) | bud(u8) | wait
+type Step =
+  | feed(u8)
+  | work(u8, Socket, Chore)
+  | trade(u8, Socket, u8, Socket)
+  | lend(u8, Socket, u8, Socket)
+  | give_back(u8)
+  | bud(u8)
+  | wait
 
 fn resident(yard: Yard, number: u8) -> Who { Who.all[Int(number) % yard.creatures.size] }
 
@@ -16,6 +23,10 @@ fn move_for(yard: Yard, step: Step) -> Move {
     :work(who, socket, chore) => :work(yard.troupe.worn(worn(yard, who, socket)), chore)
     :trade(a, own, b, other) =>
       :trade(yard.troupe.worn(worn(yard, a, own)), yard.troupe.worn(worn(yard, b, other)))
+    :lend(a, own, b, other) =>
+      :lend(yard.troupe.worn(worn(yard, a, own)), yard.troupe.worn(worn(yard, b, other)))
+    :give_back(_) if yard.loans.is_empty() => :wait
+    :give_back(number) => giving_back(yard, yard.loans[Int(number) % yard.loans.size])
     :bud(who) => budding(yard, resident(yard, who))
     :wait => :wait
   }
@@ -43,7 +54,7 @@ test "any run of moves leaves a sound yard, and a refused move changes nothing" 
   for (step, luck) in steps {
     was = copy yard
     play(edit yard, move_for(yard, step), luck) catch _ {
-      expect step != :wait and yard == was
+      expect step is not :wait | :give_back(_) and yard == was
       continue
     }
 
@@ -86,4 +97,26 @@ test "about one chore in four has a bystander, who may be anyone but the worker"
 
   expect 75 <= seen.size <= 125
   expect Who.all.filter(who => seen.has(who)) == [:mossop, :tansy, :brack, :wimple]
+}
+
+test "giving back is refused unless both limbs are still on one loan" {
+  var yard = Yard()
+  (noodle, flit, snip) =
+    (worn(yard, 2, :left_arm), worn(yard, 1, :left_arm), worn(yard, 1, :right_arm))
+  yard.lend(noodle, flit)
+  stale = giving_back(yard, yard.loans[0])
+  expect play(
+    edit yard,
+    :give_back(yard.troupe.worn(flit), yard.troupe.worn(noodle)),
+    0,
+  ) fails NotHere {}
+  play(edit yard, stale, 0)
+  expect play(edit yard, stale, 0) fails NotHere {}
+
+  // The same two limbs are swapped for keeps, and then Noodle is lent for another stand-in.
+  yard.trade(noodle, flit)
+  expect play(edit yard, stale, 0) fails NotHere {}
+  yard.trade(noodle, flit)
+  yard.lend(noodle, snip)
+  expect play(edit yard, stale, 0) fails NotHere {}
 }

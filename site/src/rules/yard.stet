@@ -70,6 +70,7 @@ pub type Refusal =
   | no_room
   | too_young
   | too_few_hearts
+  | wont_lend
   | nothing_borrowed
 
 pub spec fn keeps_every_limb(was: Troupe, now: Troupe) -> Bool {
@@ -254,14 +255,17 @@ pub fn Yard.objection(self, given: LimbId, taken: LimbId) -> Objection? {
   none
 }
 
-// Returns why `given` wouldn't be lent, with `taken` as its stand-in, or none if it would.
-pub fn Yard.objection_to_lending(self, given: LimbId, taken: LimbId) -> Objection? {
+// Two creatures lend whatever they'd swap, unless either is in a loan already.
+pub fn Yard.can_lend(self, given: LimbId, taken: LimbId) -> Bool {
   require given < @troupe.limbs.size and taken < @troupe.limbs.size
+  claim result
+    == (@troupe.objection(given, taken) is none and every loan in @loans {
+      not loan.binds(@troupe.wearer(given)) and not loan.binds(@troupe.wearer(taken))
+    })
 
-  (lender, borrower) = (@troupe.wearer(given), @troupe.wearer(taken))
-  if @loan_of(lender) is not none { return :in_a_loan(lender) }
-  if @loan_of(borrower) is not none { return :in_a_loan(borrower) }
-  @objection(given, taken)
+  @loan_of(@troupe.wearer(given)) is none
+    and @loan_of(@troupe.wearer(taken)) is none
+    and @objection(given, taken) is none
 }
 
 // The wearer of `given` speaks to the wearer of `taken`, and each keeps the other's limb.
@@ -284,11 +288,11 @@ pub fn Yard.trade(edit self, given: LimbId, taken: LimbId) {
 // The wearer of `given` lends it, and wears `taken` as a stand-in.
 pub fn Yard.lend(edit self, given: LimbId, taken: LimbId) {
   require given < @troupe.limbs.size and taken < @troupe.limbs.size
-  claim succeeds == (old @objection_to_lending(given, taken) is none)
+  claim succeeds == old @can_lend(given, taken)
   claim if succeeds { is_traded(old self, self, given, taken, :lend, :loan) }
   claim @debts == old @debts
 
-  if @objection_to_lending(given, taken) is some(objection) { fail objection }
+  if not @can_lend(given, taken) { fail Refusal.wont_lend }
 
   (lender, borrower) = (@troupe.wearer(given), @troupe.wearer(taken))
   loan = Loan { lender, borrower, lent: given, stand_in: taken, moment: @moment }

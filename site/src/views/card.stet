@@ -8,6 +8,7 @@ import ../reading
 import ../rules/anatomy { Socket }
 import ../rules/cast { Chore }
 import ../rules/creature { full_belly, hearts_to_bud }
+import ../rules/loan { Loan }
 import ../rules/moves
 import ../trading
 import ../words/advice
@@ -32,6 +33,7 @@ pub view Card() {
       <Portrait/>
       <Outfit/>
       <PickedLimb/>
+      if game.yard.loan_of(game.who) is some(loan) { <LoanNote loan={loan}/> }
     </tabs.Panel>
   </aside>
 }
@@ -123,4 +125,16 @@ view ChoreRow(chore: Chore) {
     <Skill practice={game.yard.troupe.limbs[game.limb_id].practice(chore)}/>
     <small>{advice.next_lesson(game.yard, game.limb_id, chore)}</small>
   </li>
+}
+
+view LoanNote(loan: Loan) {
+  <section class="loan dye-{loan.lender.name}" aria-label="Loan">
+    <p>{advice.tell_loan(game.yard, loan)}</p>
+    if loan.borrower == game.who {
+      <button on.click={game.play(moves.giving_back(game.yard, loan))}>
+        <Icon name={icons.undo_2}/>
+        "Give it back"
+      </button>
+    }
+  </section>
 }

@@ -80,7 +80,8 @@ view ReachTest(look: Look) {
 
 view Offer(id: LimbId, is_chosen: Bool, other: LimbId?) {
   live limb = game.yard.troupe.limbs[id]
-  live is_refused = other is some(partner) and game.yard.troupe.objection(id, partner) is not none
+  live is_refused = game.yard.is_on_loan(id)
+    or (other is some(partner) and game.yard.objection(id, partner) is not none)
 
   <button
     class="plain tile"
@@ -100,26 +101,45 @@ view Offer(id: LimbId, is_chosen: Bool, other: LimbId?) {
 view Verdict(draft: Draft) {
   live is_agreed = draft.given is some(given)
     and draft.taken is some(taken)
-    and game.yard.troupe.objection(given, taken) is none
+    and game.yard.objection(given, taken) is none
+  live is_lendable =
+    draft.given is some(given) and draft.taken is some(taken) and game.yard.can_lend(given, taken)
 
   <footer>
-    <p role="status" class="verdict">
-      match (draft.given, draft.taken) {
-        (some(given), some(taken)) => "{advice.verdict(game.yard, given, taken)}"
-        (some(given), none) => "{advice.ask_for_limb(game.yard, draft.listener, given)}"
-        (none, some(taken)) => "{advice.ask_for_limb(game.yard, draft.speaker, taken)}"
-        (none, none) => "Choose a limb from each of them."
-      }
-    </p>
+    <div role="status" class="verdicts">
+      <p class="verdict">
+        match (draft.given, draft.taken) {
+          (some(given), some(taken)) => "{advice.verdict(game.yard, given, taken)}"
+          (some(given), none) => "{advice.ask_for_limb(game.yard, draft.listener, given)}"
+          (none, some(taken)) => "{advice.ask_for_limb(game.yard, draft.speaker, taken)}"
+          (none, none) => "Choose a limb from each of them."
+        }
+      </p>
+      <p class="lending">
+        if @is_lendable and draft.given is some(given) and draft.taken is some(taken) {
+          {advice.offer_to_lend(game.yard, given, taken)}
+        } else {
+          {advice.bar_to_lending(game.yard, draft.speaker, draft.listener)}
+        }
+      </p>
+    </div>
     <button on.click={trading.close()}>"Never mind"</button>
+    <LendButton is_agreed={@is_lendable}/>
     <SwapButton is_agreed={@is_agreed}/>
   </footer>
 }
 
-// This is a view of its own so that the claims in app.stet can name it.
+// These two are views of their own so that the claims in app.stet can name them.
 view SwapButton(is_agreed: Bool) {
-  <button class="primary" disabled={not is_agreed} on.click={trading.confirm()}>
+  <button class="primary" disabled={not is_agreed} on.click={trading.swap()}>
     <Icon name={icons.arrow_left_right}/>
     "Swap"
+  </button>
+}
+
+view LendButton(is_agreed: Bool) {
+  <button disabled={not is_agreed} on.click={trading.lend()}>
+    <Icon name={icons.ribbon}/>
+    "Lend"
   </button>
 }

@@ -1,6 +1,7 @@
 // Sentences that tell the player what a choice would lead to.
 import ../rules/anatomy { Build, Kind, berry_height }
 import ../rules/cast { Chore, Who, Word }
+import ../rules/loan { Loan }
 import ../rules/troupe { LimbId, lesson_points }
 import ../rules/wishes { Wish }
 import ../rules/yard { Yard }
@@ -12,33 +13,64 @@ pub fn reach_sum(build: Build) -> Text {
 
 // Asks `who` for a limb to swap for the one that's already chosen, unless none would do.
 pub fn ask_for_limb(yard: Yard, who: Who, chosen: LimbId) -> Text {
-  name = yard.troupe.limbs[chosen].name.title()
-  if yard.troupe.outfit(who).any(id => yard.troupe.objection(id, chosen) is none) {
-    return "Choose a limb for {who.title} to give for {name}."
-  }
+  if yard.is_on_loan(chosen) { return tell_held(yard, chosen) }
 
-  "Whatever {who.title} gave for {name}, somebody couldn’t reach the berries. Try another limb or friend."
+  name = yard.troupe.limbs[chosen].name.title()
+  objections = yard.troupe.outfit(who).map(id => yard.objection(id, chosen))
+  if objections.has(none) { return "Choose a limb for {who.title} to give for {name}." }
+
+  could = if objections.any(it => it is some(:on_loan(_))) { "is free to give" } else { "gave" }
+  is_later = objections.any(it => it is some(:out_of_reach_later(_)))
+  when = if is_later { ", now or once a loan is given back" } else { "" }
+  "Whatever {who.title} {could} for {name}, somebody couldn’t reach the berries{when}. Try another limb or friend."
 }
 
 pub fn verdict(yard: Yard, given: LimbId, taken: LimbId) -> Text {
   troupe = yard.troupe
-  match troupe.objection(given, taken) {
-    some(:same_wearer) => "It takes two to trade."
-    some(:out_of_reach(who)) => {
-      is_speaker = who == troupe.wearer(given)
-      build = if is_speaker {
-        troupe.build_after(given, taken)
-      } else {
-        troupe.build_after(taken, given)
-      }
-
-      "{who.title} won’t agree, since it would {shortfall(build)}."
+  match yard.objection(given, taken) {
+    some(:as_usual(:same_wearer)) => "It takes two to trade."
+    some(:as_usual(:out_of_reach(who))) => {
+      (own, other) = if who == troupe.wearer(given) { (given, taken) } else { (taken, given) }
+      "{who.title} won’t agree, since it would {shortfall(troupe.build_after(own, other))}."
     }
+    some(:out_of_reach_later(who)) => {
+      (own, other) = if who == troupe.wearer(given) { (given, taken) } else { (taken, given) }
+      tell_later_shortfall(yard, own, other)
+    }
+    some(:on_loan(id)) => tell_held(yard, id)
     none => {
       gift = troupe.limbs[given]
       "Both agree. {troupe.wearer(taken).title} will catch {gift.name.title()}’s {gift.mood().name} mood."
     }
   }
+}
+
+fn tell_later_shortfall(yard: Yard, own: LimbId, other: LimbId) -> Text {
+  who = yard.troupe.wearer(own)
+  loan = yard.loan_of(who) else panic("without a loan, its reach would stay as it is")
+  returning = yard.troupe.limbs[loan.limbs_of(who).1].name.title()
+  now = anatomy.reach(yard.troupe.build_after(own, other))
+  later = anatomy.reach(yard.build_later(own, other))
+  "{who.title} won’t agree. Its reach would be {now} now, but {later} with {returning} back, "
+    + "and the berries need {berry_height}."
+}
+
+fn tell_held(yard: Yard, id: LimbId) -> Text {
+  role = if yard.loans.any(loan => loan.lent == id) { "on loan" } else { "a stand-in" }
+  "{yard.troupe.limbs[id].name.title()} is {role}, so it can’t be traded or lent until the loan is given back."
+}
+
+pub fn offer_to_lend(yard: Yard, given: LimbId, taken: LimbId) -> Text {
+  (lent, stand_in) = (yard.troupe.limbs[given].name.title(), yard.troupe.limbs[taken].name.title())
+  "Or {yard.troupe.wearer(given).title} can say “{Word.lend.saying},” "
+    + "and lend {lent}, with {stand_in} as a stand-in."
+}
+
+// This is empty if they could lend any limbs that they could swap.
+pub fn bar_to_lending(yard: Yard, lender: Who, borrower: Who) -> Text {
+  if yard.loan_of(lender) is not none { return "{lender.title} is already in a loan, so it can’t lend." }
+  if yard.loan_of(borrower) is none { return "" }
+  "{borrower.title} is already in a loan, so it can’t borrow."
 }
 
 fn shortfall(build: Build) -> Text {
@@ -100,4 +132,11 @@ table verb_for(word: Word) -> Str {
   :hello     => "greet"
   :lend      => "lend to"
   :give_back => "give back to"
+}
+
+// Who has whose limb.
+pub fn tell_loan(yard: Yard, loan: Loan) -> Text {
+  (lender, borrower) = (loan.lender.title, loan.borrower.title)
+  "{borrower} has {lender}’s {yard.troupe.limbs[loan.lent].name.title()} on loan, and "
+    + "{lender} has {borrower}’s {yard.troupe.limbs[loan.stand_in].name.title()} as a stand-in."
 }

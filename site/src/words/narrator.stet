@@ -16,8 +16,14 @@ pub fn tell(happening: Happening) -> Text {
 }
 
 fn tell_exchange(trade: Trade) -> Text {
-  "“{trade.word.saying},” says {trade.speaker.title} to {trade.listener.title}, by trading "
-    + "{trade.given.title()} for {trade.taken.title()}."
+  (given, taken) = (trade.given.title(), trade.taken.title())
+  deed = match trade.terms {
+    :for_keeps => "trading {given} for {taken}"
+    :loan => "lending {given}, and wearing {taken} as a stand-in"
+    :giving_back => "giving {given} back, and taking {taken} home"
+  }
+
+  "“{trade.word.saying},” says {trade.speaker.title} to {trade.listener.title}, by {deed}."
 }
 
 fn tell_answer(trade: Trade) -> Text {
