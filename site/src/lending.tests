@@ -12,6 +12,12 @@ fn verdicts(tab: BrowserTab) -> List<Text> {
   tab.texts(css(".verdicts p")).filter(text => text != "")
 }
 
+// The classes of the ribbon that a limb is drawn with in the yard.
+fn ribbon(tab: BrowserTab, limb: Str) -> Text? {
+  target = css(".picture [data-limb='{limb}'] .ribbon")
+  if tab.count(target) == 0 { none } else { tab.attribute(target, "class") }
+}
+
 fn is_refused(tab: BrowserTab) -> Bool { tab.is_disabled("Swap") and tab.is_disabled("Lend") }
 
 test "a limb is lent and given back, and both cards say who has whose" {
@@ -37,6 +43,18 @@ test "a limb is lent and given back, and both cards say who has whose" {
     == "“All yours again,” says Brack to Mossop, by giving Mitten back, and taking Pinch home. "
       + "Mossop settles into Mitten’s calm."
   expect listed(tab) == ["Pinch", "Knuckles", "Clip", "Clop"] and tab.count(css(".loan")) == 0
+}
+
+test "a borrowed limb wears a ribbon in its lender's color, whoever grew it, until it's given back" {
+  tab = open_paused()
+  trade(tab, "Mossop", "Mitten", "Wimple", "Sigh")
+  lend(tab, "Wimple", "Mitten", "Brack", "Pinch")
+  wait(5s)
+  expect ribbon(tab, "Mitten") == "ribbon dye-wimple" and tab.count(css(".picture .ribbon")) == 1
+  expect tab.count(css(".outfit [aria-pressed=true] .ribbon.dye-wimple")) == 1
+  tab.click("Give it back")
+  wait(5s)
+  expect tab.count(css(".ribbon")) == 0
 }
 
 test "a loan ties up its two limbs and its two creatures, and the dialog says why" {
@@ -99,6 +117,8 @@ test "a baby's copy of a borrowed limb is its own" {
   lend(tab, "Odo", "Noodle", "Tansy", "Flop")
   expect pips(tab, "hearts") == 3
   tab.click("Bud")
+  wait(5s)
+  expect ribbon(tab, "Noodle") == "ribbon dye-odo" and ribbon(tab, "Noodle II") is none
   pick(tab, "Pip")
   expect listed(tab)[0] == "Noodle II" and tab.count(css(".loan")) == 0
   propose(tab, "Pip", "Noodle II", "Wimple", "Sigh")

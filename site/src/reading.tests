@@ -56,3 +56,22 @@ test "a copy isn't still settling in with its original's wearer, though the orig
   expect tab.texts(css(".chapters h3"))[3..] == ["With Tansy from day 1"]
   expect tab.texts(css(".stay"))[3..] == ["Still settling in."]
 }
+
+test "a biography marks a stay that was a loan or a stand-in's" {
+  tab = open_tab("/")
+  helpers.lend(tab, "Odo", "Noodle", "Tansy", "Flit")
+  tab.click("Give it back")
+  tab.click("Biography")
+  expect tab.texts(css(".chapters h3"))
+    == ["With Tansy from day 1", "A stand-in with Odo from day 1", "With Tansy from day 1"]
+  expect tab.texts(css(".chapters h3 + p"))[1..] == [
+    "Went from Tansy to Odo, to stand in for a limb on loan. Noodle went the other way.",
+    "Went back from Odo to Tansy, when a loan ended with “All yours again.” Noodle went the other way.",
+  ]
+
+  tab.click(css(".chapters li:last-child button"))
+  expect tab.texts(css(".chapters h3"))
+    == ["With Odo from day 1", "On loan to Tansy from day 1", "With Odo from day 1"]
+  expect tab.texts(css(".chapters h3 + p"))[1]
+    == "Lent by Odo to Tansy, in a trade that said “Borrow mine.” Flit stood in for it."
+}

@@ -102,7 +102,7 @@ view WornLimb(
     transform="translate({@joint.0} {@joint.1}) scale({side_of(socket)} 1)"
   >
     <g class="lift" style.rotate="{-lift_of(look, socket, pose)}deg">
-      <g class="fidget"><LimbShape name={@limb.name} rank={@limb.rank}/></g>
+      <g class="fidget"><LimbShape name={@limb.name} rank={@limb.rank} lender={@limb.lender}/></g>
     </g>
   </g>
 }

@@ -1,14 +1,17 @@
 // Draws limbs. Each hangs down from its joint at the origin, and points its toes to the right.
 import ../rules/anatomy { Kind }
+import ../rules/cast { Who }
 import ../rules/limb { Limb, Name, Rank }
 
 // How far a limb of this many notches is drawn from its joint.
 pub fn drawn_length(notches: Int) -> F64 { 14.0 + 18.0 * F64(notches) }
 
-// A limb keeps the color of whoever first grew it. The button that fastens it shows its rank.
-pub view LimbShape(name: Name, rank: Rank) {
+// A limb keeps the color of whoever first grew it. The button that fastens it shows its rank, and
+// a borrowed one wears its lender's ribbon.
+pub view LimbShape(name: Name, rank: Rank, lender: Who?) {
   <g class="limb-shape dye-{name.pattern.grower.name}">
     <Outline kind={name.pattern.kind}/>
+    if lender is some(who) { <Ribbon lender={who}/> }
     if rank is :untried | :clumsy {
       <circle class="joint" r="6.5"/>
       <path class="detail" d="M-2 -2 l4 4 m0 -4 l-4 4"/>
@@ -22,14 +25,26 @@ pub view LimbShape(name: Name, rank: Rank) {
 }
 
 // A limb by itself, for a list or a button.
-pub view LimbIcon(limb: Limb) {
+pub view LimbIcon(limb: Limb, lender: Who?) {
   live length = drawn_length(limb.kind().length)
 
   <svg class="limb-icon" viewBox="-38 -38 76 76" aria-hidden="true">
     <g transform="rotate(-30) translate(-2 {3.0 - @length / 2.0})">
-      <LimbShape name={limb.name} rank={limb.best_rank()}/>
+      <LimbShape name={limb.name} rank={limb.best_rank()} lender={lender}/>
     </g>
   </svg>
+}
+
+// The pale edge sets it off from a limb of its own color.
+view Ribbon(lender: Who) {
+  bow =
+    "M0 0 L-9 15 l6 -1 l2 4Z M0 0 L11 14 l-6 0 l-1 4Z M0 0 C-21 -17 -21 13 0 0 C21 -17 21 13 0 0Z"
+
+  <g class="ribbon dye-{lender.name}" transform="translate(0 15)">
+    <path class="hem" d={bow}/>
+    <path class="skin" d={bow}/>
+    <circle class="pale" r="3.2"/>
+  </g>
 }
 
 view Outline(kind: Kind) {

@@ -11,14 +11,20 @@ import ./limbs { drawn_length }
 const shoulder_height = 40.0
 const hip_width = 17.0
 
-pub data LimbLook { id: LimbId, name: Name, mood: Mood, rank: Rank }
+pub data LimbLook { id: LimbId, name: Name, mood: Mood, rank: Rank, lender: Who? = none }
 
 // The limbs are in the order of the sockets.
 pub data Look { who: Who, creature: Creature, limbs: List<LimbLook> }
 
 fn limb_look(yard: Yard, id: LimbId) -> LimbLook {
   limb = yard.troupe.limbs[id]
-  LimbLook { id, name: limb.name, mood: limb.mood(), rank: limb.best_rank() }
+  LimbLook {
+    id,
+    name: limb.name,
+    mood: limb.mood(),
+    rank: limb.best_rank(),
+    lender: yard.lender_of(id),
+  }
 }
 
 pub fn look_of(yard: Yard, who: Who) -> Look {

@@ -29,7 +29,7 @@ pub view BiographyDialog(id: LimbId) {
       </button>
     </nav>
     <div class="frontispiece">
-      <LimbIcon limb={@limb}/>
+      <LimbIcon limb={@limb} lender={game.yard.lender_of(id)}/>
       <div>
         <h2>"The life of {@limb.name.title()}"</h2>
         <p class="whereabouts">
@@ -77,7 +77,7 @@ view Chapters(limb: Limb) {
 view ChapterRow(chapter: Chapter, is_inherited: Bool) {
   <li class="dye-{chapter.opening.wearer.name}" class.inherited={is_inherited}>
     <h3>
-      "With {chapter.opening.wearer.title} "
+      "{biographer.heading(chapter)} "
       <small>
         "from day {chapter.opening.day}"
         if is_inherited { ", in a memory from before it was copied" }
@@ -87,7 +87,10 @@ view ChapterRow(chapter: Chapter, is_inherited: Bool) {
       {biographer.tell_opening(chapter)}
       match chapter.opening.event {
         :budded(_, original) => { " It’s a copy of " <LimbLink name={original}/> "." }
-        :arrived(_, _, other) => { " " <LimbLink name={other}/> " went the other way." }
+        :arrived(_, _, other) | :given_back(_, _, other) | :stood_in(_, other) => {
+          " " <LimbLink name={other}/> " went the other way."
+        }
+        :lent(_, stand_in) => { " " <LimbLink name={stand_in}/> " stood in for it." }
         else => {}
       }
     </p>

@@ -84,7 +84,7 @@ view Outfit() {
         aria-pressed={socket == game.socket}
         on.click={game.pick_limb(id)}
       >
-        <LimbIcon limb={limb}/>
+        <LimbIcon limb={limb} lender={game.yard.lender_of(id)}/>
         <Talents limb={limb}/>
         <b>{limb.name.title()}</b>
         <small>{socket.title}</small>

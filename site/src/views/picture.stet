@@ -68,8 +68,9 @@ pub view Picture(yard: Yard) {
       <Effects key={scene.moment} happening={scene.happening}/>
     }
     if carrying.carried is some(limb) {
+      lender = if yard.troupe.find(limb.name) is some(id) { yard.lender_of(id) } else { none }
       <g class="carried" transform="translate({limb.x} {limb.y}) scale(1.3)">
-        <g class="dangle"><LimbShape name={limb.name} rank={:untried}/></g>
+        <g class="dangle"><LimbShape name={limb.name} rank={:untried} lender={lender}/></g>
       </g>
     }
   </svg>

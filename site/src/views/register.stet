@@ -67,7 +67,7 @@ view NameCell(id: LimbId) {
   live limb = game.yard.troupe.limbs[id]
 
   <button class="link limb-name" on.click={reading.open(@limb.name)}>
-    <LimbIcon limb={@limb}/>
+    <LimbIcon limb={@limb} lender={game.yard.lender_of(id)}/>
     {@limb.name.title()}
   </button>
 }

@@ -90,7 +90,7 @@ view Offer(id: LimbId, is_chosen: Bool, other: LimbId?) {
     aria-pressed={is_chosen}
     on.click={trading.choose_limb(id)}
   >
-    <LimbIcon limb={@limb}/>
+    <LimbIcon limb={@limb} lender={game.yard.lender_of(id)}/>
     <Talents limb={@limb}/>
     <b>{@limb.name.title()}</b>
     <small>{advice.uses(@limb.kind())}</small>

@@ -1,6 +1,15 @@
 // Puts a limb's chapters into sentences.
 import ../rules/biography { Chapter }
-import ../rules/cast { Chore, Mood }
+import ../rules/cast { Chore, Mood, Word }
+
+pub fn heading(chapter: Chapter) -> Text {
+  wearer = chapter.opening.wearer.title
+  match chapter.opening.event {
+    :lent(_, _) => "On loan to {wearer}"
+    :stood_in(_, _) => "A stand-in with {wearer}"
+    else => "With {wearer}"
+  }
+}
 
 pub fn tell_opening(chapter: Chapter) -> Text {
   wearer = chapter.opening.wearer.title
@@ -8,6 +17,10 @@ pub fn tell_opening(chapter: Chapter) -> Text {
     :budded(parent, _) => "Budded on {wearer}, when {parent.title} had a baby."
     :arrived(from, word, _) =>
       "Went from {from.title} to {wearer}, in a trade that said “{word.saying}.”"
+    :lent(from, _) => "Lent by {from.title} to {wearer}, in a trade that said “{Word.lend.saying}.”"
+    :stood_in(from, _) => "Went from {from.title} to {wearer}, to stand in for a limb on loan."
+    :given_back(from, word, _) =>
+      "Went back from {from.title} to {wearer}, when a loan ended with “{word.saying}.”"
     else => "Grew on {wearer}, longer ago than anyone can remember."
   }
 }
