@@ -2,7 +2,7 @@
 import test_tabs { BrowserTab, css, wait }
 import ./helpers {
   caption, drawn, fill_tansys_hearts, lend, listed, open_paused, pick, pick_limb, pips, propose,
-  trade,
+  saved_yard, trade,
 }
 
 with test_tabs
@@ -33,7 +33,7 @@ test "a limb is lent and given back, and both cards say who has whose" {
       + "Brack settles into Mitten’s calm."
   for name in ["Mossop", "Brack"] {
     pick(tab, name)
-    expect tab.texts(css(".loan p"))
+    expect tab.texts(css(".loan span:first-child"))
       == ["Brack has Mossop’s Mitten on loan, and Mossop has Brack’s Pinch as a stand-in."]
     expect tab.is_visible("Give it back") == (name == "Brack")
   }
@@ -109,6 +109,24 @@ test "the dialog says so when a loan leaves nothing that could be given for a li
   expect verdicts(tab)[0]
     == "Whatever Odo is free to give for Snip, somebody couldn’t reach the berries, "
       + "now or once a loan is given back. Try another limb or friend."
+}
+
+test "a loan falls due after sixteen more happenings, and the creatures then give it back" {
+  tab = open_paused()
+  lend(tab, "Odo", "Noodle", "Tansy", "Flit")
+  for left in reverse 1..=16 {
+    expect not tab.is_visible("Help Tansy give Noodle back")
+    expect tab.texts(css(".term")) == ["It falls due in {left.with_noun("moment", "moments")}."]
+    tab.click("Wait a moment")
+    troupe = saved_yard(tab).troupe
+    expect [troupe.names_on(:tansy)[0].title(), troupe.names_on(:odo)[0].title()]
+      == ["Noodle", "Flit"]
+  }
+
+  expect tab.is_visible("Help Tansy give Noodle back") and tab.is_visible("It’s due back.")
+  tab.click(each("Wait a moment", "Help Tansy give Noodle back"))
+  expect caption(tab).starts_with("“All yours again,” says Tansy to Odo, by giving Noodle back")
+  expect listed(tab)[0] == "Flit" and not tab.is_visible("Help Tansy give Noodle back")
 }
 
 test "a baby's copy of a borrowed limb is its own" {

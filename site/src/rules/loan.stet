@@ -4,6 +4,9 @@ import json { Json }
 import ./cast { Who }
 import ./troupe { LimbId, SwapRefusal, Troupe }
 
+// A loan falls due once this many more things have happened.
+pub const loan_length = 16
+
 // `moment` is the one in which the limb was lent.
 pub data Loan is Json { lender: Who, borrower: Who, lent: LimbId, stand_in: LimbId, moment: Size }
 
@@ -11,6 +14,13 @@ pub data Loan is Json { lender: Who, borrower: Who, lent: LimbId, stand_in: Limb
 pub type Objection = as_usual(SwapRefusal) | on_loan(LimbId) | out_of_reach_later(Who)
 
 pub fn Loan.binds(self, who: Who) -> Bool { who == @lender or who == @borrower }
+
+pub fn Loan.is_due(self, now: Size) -> Bool {
+  // The lending itself took a moment, which isn't one of the sixteen.
+  claim result == (now >= @moment + 1 + 16)
+
+  now - @moment > loan_length
+}
 
 pub fn Loan.holds(self, id: LimbId) -> Bool { id == @lent or id == @stand_in }
 

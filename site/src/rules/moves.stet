@@ -74,6 +74,7 @@ pub fn play(edit yard: Yard, move: Move, luck: u32) {
       :work(id, chore) => yard.work(id, chore, bystander(yard, id, edit dice))
       :trade(given, taken) => yard.trade(given, taken)
       :befall(chance) => yard.befall(chance)
+      :give_back(borrower) => yard.give_back(borrower)
     }
   }
 }

@@ -1,5 +1,6 @@
 import json
 import ./anatomy { Socket }
+import ./wishes
 
 // A move whose limbs are given by who wears them, so that generated ones mostly make sense.
 type Step =
@@ -119,4 +120,23 @@ test "giving back is refused unless both limbs are still on one loan" {
   yard.trade(noodle, flit)
   yard.lend(noodle, snip)
   expect play(edit yard, stale, 0) fails NotHere {}
+}
+
+test "by themselves the creatures give loans back as they fall due, oldest first" (luck: u16) {
+  var yard = Yard()
+  yard.lend(worn(yard, 2, :left_arm), worn(yard, 1, :left_arm))
+  yard.lend(worn(yard, 0, :right_arm), worn(yard, 3, :left_arm))
+  both = copy yard.loans
+  for turn in 0..15 {
+    play(edit yard, :wait, u32(luck) + u32(turn))
+    expect yard.loans == both
+  }
+
+  // The player's move leaves both due at once.
+  yard.befall(:clouded(:wimple))
+  expect wishes.wishes(yard)[..2] == [:give_back(both[0]), :give_back(both[1])]
+  play(edit yard, :wait, luck)
+  expect yard.loans == both[1..]
+  play(edit yard, :wait, luck)
+  expect yard.loans == []
 }

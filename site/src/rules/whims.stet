@@ -6,7 +6,11 @@ import ./troupe { LimbId }
 import ./wishes { agreeable_trades, sunny_trades }
 import ./yard { Yard }
 
-pub type Whim = trade(given: LimbId, taken: LimbId) | work(LimbId, Chore) | befall(Chance)
+pub type Whim =
+  | trade(given: LimbId, taken: LimbId)
+  | work(LimbId, Chore)
+  | befall(Chance)
+  | give_back(borrower: Who)
 
 // With this many things unsaid, nothing new happens until one of them has been.
 const most_unsaid = 3
@@ -18,12 +22,24 @@ spec fn is_allowed(yard: Yard, whim: Whim) -> Bool {
       max(given, taken) < troupe.limbs.size and yard.objection(given, taken) is none
     :work(id, chore) => id < troupe.limbs.size and yard.excuse(id, chore) is none
     :befall(chance) => yard.can_befall(chance)
+    :give_back(borrower) => yard.borrowing(borrower) is not none
   }
 }
 
 pub fn choose(yard: Yard, edit dice: Rng) -> Whim {
   // A creature never sets out to do what it would then refuse.
   claim is_allowed(yard, result)
+
+  // It gives back the oldest loan as soon as that's due, and never gives one back earlier.
+  claim if yard.loans.first() is some(oldest) and oldest.is_due(yard.moment) {
+    result == :give_back(oldest.borrower)
+  } else {
+    result is not :give_back(_)
+  }
+
+  if yard.loans.first() is some(oldest) and oldest.is_due(yard.moment) {
+    return :give_back(oldest.borrower)
+  }
 
   unsaid = wishes.wishes(yard).filter(wish => wish is :say(_, _, _))
   if dice.below(most_unsaid + 1) <= unsaid.size

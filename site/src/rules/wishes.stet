@@ -1,9 +1,10 @@
 // What the creatures have on their minds, and the trades by which they could say it.
 import ./cast { Who, Word }
+import ./loan { Loan }
 import ./troupe { LimbId }
 import ./yard { Yard, can_always_speak }
 
-pub type Wish = say(speaker: Who, listener: Who, word: Word) | eat(Who) | bud(Who)
+pub type Wish = say(speaker: Who, listener: Who, word: Word) | eat(Who) | bud(Who) | give_back(Loan)
 
 pub fn wishes(yard: Yard) -> List<Wish> {
   // Anything that's to be said is between two creatures who live here.
@@ -15,6 +16,10 @@ pub fn wishes(yard: Yard) -> List<Wish> {
 
   everyone = yard.troupe.everyone()
   var all = List<Wish>()
+  for loan in yard.loans {
+    if loan.is_due(yard.moment) { all.push(:give_back(loan)) }
+  }
+
   for who in everyone {
     if yard.creature(who).mood != :glum { continue }
     friend = comforter(yard, who)
@@ -79,5 +84,6 @@ pub fn sunny_trades(yard: Yard, speaker: Who, listener: Who) -> List<(LimbId, Li
 pub fn Wish.owner(self) -> Who {
   match self {
     :say(who, _, _) | :eat(who) | :bud(who) => who
+    :give_back(loan) => loan.borrower
   }
 }

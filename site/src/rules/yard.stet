@@ -222,7 +222,9 @@ pub fn Yard.is_on_loan(self, id: LimbId) -> Bool {
 }
 
 // Whose limb this is, if it's a borrowed one.
-pub fn Yard.lender_of(self, id: LimbId) -> Who? { @loans.first_where(loan => loan.lent == id)?.lender }
+pub fn Yard.lender_of(self, id: LimbId) -> Who? {
+  @loans.first_where(loan => loan.lent == id)?.lender
+}
 
 // What the wearer of `given` would look like with `taken` in its place, and any loan given back.
 pub fn Yard.build_later(self, given: LimbId, taken: LimbId) -> Build {

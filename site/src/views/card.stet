@@ -129,7 +129,10 @@ view ChoreRow(chore: Chore) {
 
 view LoanNote(loan: Loan) {
   <section class="loan dye-{loan.lender.name}" aria-label="Loan">
-    <p>{advice.tell_loan(game.yard, loan)}</p>
+    <p>
+      <span>{advice.tell_loan(game.yard, loan)}</span>" "
+      <span class="term">{advice.tell_term(loan, game.yard.moment)}</span>
+    </p>
     if loan.borrower == game.who {
       <button on.click={game.play(moves.giving_back(game.yard, loan))}>
         <Icon name={icons.undo_2}/>

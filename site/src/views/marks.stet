@@ -53,5 +53,6 @@ pub fn wish_icon(wish: Wish) -> icons.Drawing {
     :say(_, _, _) => icons.gift
     :eat(_) => icons.cherry
     :bud(_) => icons.sprout
+    :give_back(_) => icons.undo_2
   }
 }

@@ -15,7 +15,7 @@ pub view Minds() {
     for wish in @all key wish {
       <button class="dye-{wish.owner().name}" on.click={attend_to(wish)}>
         <Icon name={wish_icon(wish)}/>
-        {advice.tell_wish(wish)}
+        {advice.tell_wish(game.yard, wish)}
       </button>
     }
     if @all.is_empty() {
@@ -30,5 +30,6 @@ fn attend_to(wish: Wish) {
     :say(speaker, listener, _) => trading.open(Draft { speaker, listener })
     :eat(who) => game.play(:feed(who))
     :bud(who) => game.play(moves.budding(game.yard, who))
+    :give_back(loan) => game.play(moves.giving_back(game.yard, loan))
   }
 }

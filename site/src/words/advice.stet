@@ -1,7 +1,7 @@
 // Sentences that tell the player what a choice would lead to.
 import ../rules/anatomy { Build, Kind, berry_height }
 import ../rules/cast { Chore, Who, Word }
-import ../rules/loan { Loan }
+import ../rules/loan { Loan, loan_length }
 import ../rules/troupe { LimbId, lesson_points }
 import ../rules/wishes { Wish }
 import ../rules/yard { Yard }
@@ -120,11 +120,12 @@ pub fn budding(yard: Yard, who: Who) -> Text {
   }
 }
 
-pub fn tell_wish(wish: Wish) -> Text {
+pub fn tell_wish(yard: Yard, wish: Wish) -> Text {
   match wish {
     :say(speaker, listener, word) => "Help {speaker.title} {verb_for(word)} {listener.title}"
     :eat(who) => "Feed {who.title}"
     :bud(who) => "Let {who.title} bud"
+    :give_back(loan) => "Help {loan.borrower.title} give {yard.troupe.limbs[loan.lent].name.title()} back"
   }
 }
 
@@ -142,4 +143,9 @@ pub fn tell_loan(yard: Yard, loan: Loan) -> Text {
   (lender, borrower) = (loan.lender.title, loan.borrower.title)
   "{borrower} has {lender}’s {yard.troupe.limbs[loan.lent].name.title()} on loan, and "
     + "{lender} has {borrower}’s {yard.troupe.limbs[loan.stand_in].name.title()} as a stand-in."
+}
+
+pub fn tell_term(loan: Loan, now: Size) -> Text {
+  if loan.is_due(now) { return "It’s due back." }
+  "It falls due in {(loan_length + 1 - (now - loan.moment)).with_noun("moment", "moments")}."
 }
