@@ -50,8 +50,8 @@ claim never uses game.save_move except [
   pottering.potter,
 ]
 
-// The player's only way to swap is to press Swap, and to lend is to press Lend. Each trades the pair
-// that was chosen.
+// The player's only way to swap is to press Swap, and to lend is to press Lend. Each trades the
+// pair that was chosen.
 claim never uses trading.chosen_pair except [trade_dialog.SwapButton, trade_dialog.LendButton]
 
 claim before game.save_move(move, _) {
@@ -64,7 +64,8 @@ claim never uses trading.swap except [trade_dialog.SwapButton]
 claim never uses trading.lend except [trade_dialog.LendButton]
 
 claim before game.save_move(move, _) {
-  (if move is :trade(_, _) { trading.swap called }) and (if move is :lend(_, _) { trading.lend called })
+  (if move is :trade(_, _) { trading.swap called })
+    and (if move is :lend(_, _) { trading.lend called })
 }
 
 view Page() {

@@ -9,12 +9,14 @@ fn opens_chapter(entry: Entry) -> Bool {
   match entry.event {
     :grew | :budded(_, _) | :arrived(_, _, _) => true
     :lent(_, _) | :stood_in(_, _) | :given_back(_, _, _) => true
-    :learned(_, _) | :soaked_up(_) => false
+    :learned(_, _) | :soaked_up(_) | :dreamed(_) => false
   }
 }
 
-// A lesson or a drop of a mood, which a limb picks up during a stay.
-spec fn is_picked_up(entry: Entry) -> Bool { entry.event is :learned(_, _) | :soaked_up(_) }
+// A lesson, a drop of a mood or a dream, which a limb picks up during a stay.
+spec fn is_picked_up(entry: Entry) -> Bool {
+  entry.event is :learned(_, _) | :soaked_up(_) | :dreamed(_)
+}
 
 pub fn chapters(limb: Limb) -> List<Chapter> {
   // A biography leaves nothing out, makes nothing up, and keeps the order.

@@ -20,6 +20,13 @@ pub table Word | saying: Str {
   give_back    | "All yours again"
 }
 
+// Every creature has three dreams, which come true in this order, and need this much practice.
+pub table Turn | practice: Int {
+  first        | 5
+  second       | 10
+  third        | 15
+}
+
 pub const founder_count = 5
 
 // The founders come first, and then the babies in the order in which they'll bud.
@@ -63,5 +70,6 @@ pub table Pattern | title: Str  | kind: Kind | grower: Who | mood: Mood {
 pub Chore is Json
 pub Mood is Json
 pub Word is Json
+pub Turn is Json
 pub Who is Json
 pub Pattern is Json

@@ -1,6 +1,6 @@
-// The three ways in which limbs may change, each as a comparison of the troupe before and after.
+// The four ways in which limbs may change, each as a comparison of the troupe before and after.
 // Only claims use these, so that a yard and a player's move are held to the same words.
-import ./cast { Chore, Who }
+import ./cast { Chore, Mood, Who }
 import ./troupe { LimbId, Troupe, is_copy }
 
 // The two limbs have changed places, no limb's practice has changed, and the rest are untouched.
@@ -32,6 +32,20 @@ pub spec fn is_lesson(was: Troupe, now: Troupe, worker: LimbId, chore: Chore) ->
       }
 
       now.limbs[worker].practice(other) == was.limbs[worker].practice(other) + gain
+    })
+}
+
+// One limb has gained a cheery drop, and no practice or other mood, and the rest are untouched.
+pub spec fn is_dreaming(was: Troupe, now: Troupe, borrowed: LimbId) -> Bool {
+  now.places == was.places
+    and borrowed < was.limbs.size
+    and (every id, limb in was.limbs { id == borrowed or now.limbs[id] == limb })
+    and (every chore: Chore {
+      now.limbs[borrowed].practice(chore) == was.limbs[borrowed].practice(chore)
+    })
+    and (every mood: Mood {
+      gain = if mood == :cheery { 1 } else { 0 }
+      now.limbs[borrowed].drops(mood) == was.limbs[borrowed].drops(mood) + gain
     })
 }
 

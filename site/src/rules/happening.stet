@@ -1,6 +1,7 @@
 // The things that can happen in the yard, as its diary keeps them.
 import json { Json }
 import ./cast { Chore, Mood, Who, Word }
+import ./dreams { Pennant }
 import ./keepsakes { Keepsake }
 import ./limb { Name, Points }
 import ./troupe { Terms }
@@ -55,6 +56,7 @@ pub type Happening =
   | worked(Work)
   | budded(parent: Who, baby: Who)
   | befell(Chance)
+  | dreamed(Pennant)
 
 pub Happening is Json
 

@@ -2,7 +2,7 @@
 // behind on a wearer.
 import json { Json }
 import ./anatomy { Kind }
-import ./cast { Chore, Mood, Pattern, Who, Word }
+import ./cast { Chore, Mood, Pattern, Turn, Who, Word }
 
 // One wearer can give one limb only this many lessons in a chore.
 pub const lessons_per_wearer = 3
@@ -34,6 +34,7 @@ pub type Event =
   | lent(from: Who, stand_in: Name)
   | stood_in(from: Who, lent: Name)
   | given_back(from: Who, word: Word, in_exchange_for: Name)
+  | dreamed(turn: Turn)
 
 pub Event is Json
 
@@ -145,6 +146,12 @@ pub fn Limb.learn(edit self, teacher: Who, chore: Chore, points: Points, mood: M
 
   @remember(Entry { day, wearer: teacher, event: :learned(chore, points) })
   @remember(Entry { day, wearer: teacher, event: :soaked_up(mood) })
+}
+
+// A dream leaves a drop of cheer in a limb, and no practice.
+pub fn Limb.live_dream(edit self, dreamer: Who, turn: Turn, day: Int) {
+  @remember(Entry { day, wearer: dreamer, event: :dreamed(turn) })
+  @remember(Entry { day, wearer: dreamer, event: :soaked_up(:cheery) })
 }
 
 // A limb takes a drop of its old wearer's mood with it.

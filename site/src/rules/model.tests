@@ -1,7 +1,8 @@
 // A plain version of the game, to compare the yard with. It keeps running totals where the yard
 // keeps stories, and shares only the cast's tables with it, so don't merge the two.
 import random { Rng }
-import ./cast { Chore, Mood, Pattern, Who, Word }
+import ./cast { Chore, Mood, Pattern, Turn, Who, Word }
+import ./dreams { Dream, Pennant }
 import ./happening { Aside, Chance, Happening, Trade, Work }
 import ./keepsakes { Find, Keepsake }
 import ./limb { Name }
@@ -13,14 +14,21 @@ type Step =
   | trade(Size, Size)
   | lend(Size, Size)
   | give_back(Who)
+  | dream(Who)
   | bud(Who)
   | befall(Chance)
 
 data Part { name: Name, practice: [Int; 3], drops: [Int; 4], lessons: List<(Who, Chore)> = [] }
-data Body { mood: Mood, belly: Int, hearts: Int, grown_at: Int = 0 }
+data Body { mood: Mood, belly: Int, hearts: Int, grown_at: Int = 0, dreams: Int = 0 }
 
 // A lent limb and its stand-in, and where in `worn` each came from.
-data Iou { lent: Size, stand_in: Size, lent_from: Int, stand_in_from: Int }
+data Iou {
+  lent: Size,
+  stand_in: Size,
+  lent_from: Int,
+  stand_in_from: Int,
+  has_served: Bool = false,
+}
 
 // `worn` has the limb in each socket, four to a creature.
 data Model {
@@ -31,6 +39,7 @@ data Model {
   finds: List<Find> = [],
   moment: Int = 0,
   ious: List<Iou> = [],
+  pennants: List<Pennant> = [],
 }
 
 fn first_morning() -> Model {
@@ -186,7 +195,32 @@ fn Model.give_back(edit self, who: Who) -> Happening? {
   iou = @ious.remove(at)
   trade = @exchange(iou.lent, iou.stand_in) else panic("a loan can always be given back")
   @send_home(iou)
-  :traded(Trade { ..trade, word: :give_back, terms: :giving_back })
+  if iou.has_served { @give_hearts(trade) }
+  :traded(Trade {
+    ..trade,
+    word: if iou.has_served { :thanks } else { :give_back },
+    terms: :giving_back,
+  })
+}
+
+const makes = ["claw paw flipper", "tentacle twig wing spring", "hand hoof boot stilt"]
+
+fn Model.dream(edit self, who: Who) -> Happening? {
+  at = try @ious.find_where(iou => @wearer(iou.lent) == who)
+  (iou, done) = (copy @ious[at], @bodies[Int(who)].dreams)
+  (part, chore) = (copy @parts[iou.lent], (Int(who.knack) + done) % 3)
+  is_fit =
+    makes[chore].contains(part.name.pattern.kind.noun) and part.practice[chore] >= 5 * (done + 1)
+  if done == 3 or not is_fit or @bodies[Int(who)].belly == 0 { return none }
+
+  @bodies[Int(who)].belly -= 1
+  @bodies[Int(who)].dreams += 1
+  @parts[iou.lent].drops[Int(Mood.cheery)] += 1
+  @ious[at].has_served = true
+  dream = Dream { who, turn: Turn.all[done] }
+  pennant = Pennant { dream, limb: part.name, lender: @wearer(iou.stand_in), moment: @moment }
+  @pennants.push(pennant)
+  :dreamed(pennant)
 }
 
 fn Model.bud(edit self, parent: Who) -> Happening? {
@@ -233,6 +267,7 @@ fn Model.after(take self, step: Step) -> (Model, Happening)? {
     :trade(given, taken) => @trade(given, taken)
     :lend(given, taken) => @lend(given, taken)
     :give_back(who) => @give_back(who)
+    :dream(who) => @dream(who)
     :bud(who) => @bud(who)
     :befall(chance) => @befall(chance)
   }
@@ -242,6 +277,7 @@ fn Model.after(take self, step: Step) -> (Model, Happening)? {
     for edit body in @bodies { body.tire() }
   }
 
+  if step is :dream(who) { @bodies[Int(who)].mood = :cheery }
   (self, happening)
 }
 
@@ -252,17 +288,19 @@ fn take_step(edit yard: Yard, step: Step) {
     :trade(given, taken) => yard.trade(given, taken)
     :lend(given, taken) => yard.lend(given, taken)
     :give_back(who) => yard.give_back(who)
+    :dream(who) => yard.live_dream(who)
     :bud(who) => yard.bud(who)
     :befall(chance) => yard.befall(chance)
   }
 }
 
-// Most chores go to the first two limbs, so that they use up their lessons and find the keepsakes.
+// Most steps go to a twig, a paw and a boot, so that they use up their lessons, find the keepsakes,
+// and grow fit for every sort of dream.
 fn any_step(model: Model, edit dice: Rng) -> Step {
-  id = dice.below(if dice.chance(0.7) { 2 } else { model.parts.size })
+  id: Size = if dice.chance(0.7) { [0, 1, 3][dice.below(3)] } else { dice.below(model.parts.size) }
   who = model.wearer(id)
   other = Who.all[(Int(who) + 1 + dice.below(model.bodies.size - 1)) % model.bodies.size]
-  match dice.below(24) {
+  match dice.below(32) {
     0..=5 => :work(id, Chore.all[dice.below(3)], if dice.chance(0.5) { other } else { none })
     6..=11 => :trade(id, dice.below(model.parts.size))
     12..=13 => :feed(who)
@@ -270,9 +308,10 @@ fn any_step(model: Model, edit dice: Rng) -> Step {
     16 => :befall(:clouded(other))
     17 => :befall(:tripped(who, other))
     18 => :befall(:shared(other, who))
-    19..=20 => :lend(id, dice.below(model.parts.size))
-    21 => :give_back(who)
-    22 => :give_back(other)
+    19..=22 => :lend(id, dice.below(model.parts.size))
+    23..=24 => :give_back(who)
+    25 => :give_back(other)
+    26..=30 => :dream(who)
     else => :befall(:swayed(who, model.parts[id].name, Mood.all[dice.below(4)]))
   }
 }
@@ -281,7 +320,7 @@ fn expect_alike(yard: Yard, model: Model) {
   expect yard.creatures.map(it => (it.mood, Int(it.belly), Int(it.hearts)))
     == model.bodies.map(it => (it.mood, it.belly, it.hearts))
   expect yard.troupe.outfits.flat_map(outfit => outfit) == model.worn
-  expect yard.debts == model.debts and yard.finds == model.finds
+  expect yard.debts == model.debts and yard.finds == model.finds and yard.pennants == model.pennants
   expect yard.loans.map(it => (it.lent, it.stand_in))
     == model.ious.map(it => (it.lent, it.stand_in))
 }
@@ -316,7 +355,8 @@ test "the yard agrees with the plain version, whatever happens" (seed: u32) {
   _ = compare(seed, 200)
 }
 
-test "they still agree once the yard is full, and every keepsake has been found" {
-  yard = compare(each(1, 2, 3), 1500)
+test "they still agree once the yard is full, every keepsake is found, and third dreams come true" {
+  yard = compare(each(1, 2, 3), 4000)
   expect yard.creatures.size == 10 and yard.finds.size == 12
+  expect every turn in Turn.all { yard.pennants.any(pennant => pennant.dream.turn == turn) }
 }

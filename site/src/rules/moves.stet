@@ -1,7 +1,7 @@
 // Everything that a player can ask for.
 import random { Rng }
 import ./cast { Chore, Who }
-import ./changes { is_budding, is_lesson, is_swap }
+import ./changes { is_budding, is_dreaming, is_lesson, is_swap }
 import ./happening { Happening }
 import ./limb { Name }
 import ./loan { Loan }
@@ -16,6 +16,7 @@ pub type Move =
   | trade(given: Worn, taken: Worn)
   | lend(given: Worn, taken: Worn)
   | give_back(borrowed: Worn, stand_in: Worn)
+  | dream(borrowed: Worn)
   | bud(parent: Who, wearing: List<Name>)
   | wait
 
@@ -28,6 +29,8 @@ pub fn budding(yard: Yard, parent: Who) -> Move { :bud(parent, yard.troupe.names
 pub fn giving_back(yard: Yard, loan: Loan) -> Move {
   :give_back(yard.troupe.worn(loan.lent), yard.troupe.worn(loan.stand_in))
 }
+
+pub fn dreaming(yard: Yard, loan: Loan) -> Move { :dream(yard.troupe.worn(loan.lent)) }
 
 pub fn play(edit yard: Yard, move: Move, luck: u32) {
   // A move is made whenever the rules allow it, and one that's refused changes nothing.
@@ -42,6 +45,11 @@ pub fn play(edit yard: Yard, move: Move, luck: u32) {
   claim if succeeds {
     yard.diary.last() is some(note) and is_as_asked(move, note.happening)
   }
+
+  // Only the player lends or lives a dream, and a loan ends only when the player gives it back, or
+  // when it's the oldest and is due.
+  claim if succeeds { are_loans_as_asked(move, old yard, yard) }
+  claim if move is not :dream(_) { yard.pennants == old yard.pennants }
 
   // No yard that loads can make a move crash, until its clock overflows.
   claim never panics except [happening.next_moment]
@@ -69,6 +77,10 @@ pub fn play(edit yard: Yard, move: Move, luck: u32) {
       }
 
       yard.give_back(loan.borrower)
+    }
+    :dream(borrowed) => {
+      if yard.borrowing(borrowed.wearer)?.lent != id_of(yard, borrowed) { fail NotHere {} }
+      yard.live_dream(borrowed.wearer)
     }
     :wait => match whims.choose(yard, edit dice) {
       :work(id, chore) => yard.work(id, chore, bystander(yard, id, edit dice))
@@ -103,6 +115,8 @@ spec fn is_allowed(yard: Yard, move: Move) -> Bool {
     :give_back(borrowed, stand_in) => any loan in yard.loans {
       troupe.locate(borrowed) == loan.lent and troupe.locate(stand_in) == loan.stand_in
     }
+    :dream(borrowed) => yard.can_live_dream(borrowed.wearer)
+      and any loan in yard.loans { troupe.locate(borrowed) == loan.lent }
     :bud(who, wearing) => Int(who) < yard.creatures.size
       and troupe.names_on(who) == wearing
       and yard.bar_to_budding(who) is none
@@ -119,6 +133,7 @@ spec fn is_carried_out(move: Move, was: Troupe, now: Troupe) -> Bool {
         is some(one)
       and was.locate(taken) is some(other)
       and is_swap(was, now, one, other)
+    :dream(borrowed) => was.locate(borrowed) is some(id) and is_dreaming(was, now, id)
     :bud(who, _) => is_budding(was, now, who)
     :wait => now == was
       or (any id: LimbId {
@@ -130,6 +145,22 @@ spec fn is_carried_out(move: Move, was: Troupe, now: Troupe) -> Bool {
   }
 }
 
+spec fn are_loans_as_asked(move: Move, was: Yard, now: Yard) -> Bool {
+  match move {
+    :lend(given, taken) => now.loans.last() is some(loan)
+      and now.loans == was.loans + [loan]
+      and (loan.lender, loan.borrower, loan.moment) == (given.wearer, taken.wearer, was.moment)
+      and was.troupe.locate(given) == loan.lent
+      and was.troupe.locate(taken) == loan.stand_in
+    :give_back(borrowed, _) =>
+      now.loans == was.loans.filter(loan => loan.borrower != borrowed.wearer)
+    :wait if was.loans.first() is some(oldest) and oldest.is_due(was.moment) => now.loans
+        == was.loans.filter(loan => loan.borrower != oldest.borrower)
+      and is_swap(was.troupe, now.troupe, oldest.lent, oldest.stand_in)
+    else => now.loans == was.loans
+  }
+}
+
 spec fn is_as_asked(move: Move, happening: Happening) -> Bool {
   match move {
     :feed(who) => happening == :ate(who)
@@ -138,6 +169,8 @@ spec fn is_as_asked(move: Move, happening: Happening) -> Bool {
     :trade(given, taken) => is_trade_of(given, taken, :for_keeps, happening)
     :lend(given, taken) => is_trade_of(given, taken, :loan, happening)
     :give_back(given, taken) => is_trade_of(given, taken, :giving_back, happening)
+    :dream(borrowed) => happening is :dreamed(pennant)
+      and (pennant.dream.who, pennant.limb) == (borrowed.wearer, borrowed.name)
     :bud(who, _) => happening is :budded(parent, _) and parent == who
     :wait => true
   }

@@ -9,6 +9,7 @@ type Step =
   | trade(u8, Socket, u8, Socket)
   | lend(u8, Socket, u8, Socket)
   | give_back(u8)
+  | dream(u8, Socket)
   | bud(u8)
   | wait
 
@@ -28,6 +29,7 @@ fn move_for(yard: Yard, step: Step) -> Move {
       :lend(yard.troupe.worn(worn(yard, a, own)), yard.troupe.worn(worn(yard, b, other)))
     :give_back(_) if yard.loans.is_empty() => :wait
     :give_back(number) => giving_back(yard, yard.loans[Int(number) % yard.loans.size])
+    :dream(who, socket) => :dream(yard.troupe.worn(worn(yard, who, socket)))
     :bud(who) => budding(yard, resident(yard, who))
     :wait => :wait
   }

@@ -2,7 +2,7 @@
 // one or write in its story.
 import json { Json }
 import ./anatomy { Build, Socket, can_reach_food }
-import ./cast { Chore, Mood, Pattern, Who, Word }
+import ./cast { Chore, Mood, Pattern, Turn, Who, Word }
 import ./limb { Entry, Limb, Name, Passage, Points }
 
 // A limb's position in the troupe's list, which never changes.
@@ -285,6 +285,25 @@ pub fn Troupe.teach(edit self, worker: LimbId, chore: Chore, mood: Mood, day: In
 
   teacher = @wearer(worker)
   @limbs[worker].learn(teacher, chore, lesson_points(teacher, chore), mood, day)
+}
+
+// The limb's wearer lives a dream with it.
+pub fn Troupe.live_dream(edit self, id: LimbId, turn: Turn, day: Int) {
+  require id < @limbs.size
+
+  spec wearer = (old @places[id]).wearer
+  claim @limbs[id].story
+    == old @limbs[id].story + [
+      Entry { day, wearer, event: :dreamed(turn) },
+      Entry { day, wearer, event: :soaked_up(:cheery) },
+    ]
+
+  claim every chore: Chore { @limbs[id].practice(chore) == old @limbs[id].practice(chore) }
+  claim every other, was in old @limbs { other == id or @limbs[other] == was }
+  claim every other, was in old @limbs { is_continued(was, @limbs[other]) }
+  claim @places == old @places and @outfits == old @outfits
+
+  @limbs[id].live_dream(@wearer(id), turn, day)
 }
 
 pub fn Troupe.has_room(self) -> Bool { @outfits.size < Who.all.size }

@@ -2,8 +2,9 @@
 import json { Json }
 import ./anatomy { Build, can_reach_food }
 import ./cast { Chore, Who, Word }
-import ./changes { is_budding, is_lesson, is_swap }
+import ./changes { is_budding, is_dreaming, is_lesson, is_swap }
 import ./creature { Birth, Creature, full_belly, hearts_to_bud }
+import ./dreams { Dream, Pennant, is_fit, is_next }
 import ./happening {
   Aside, Chance, Happening, Note, Trade, Work, day_of, moments_per_day, next_moment,
 }
@@ -26,6 +27,7 @@ pub type Yard {
   pub readonly moment: Size = 0,
   pub readonly diary: List<Note> = [],
   pub readonly loans: List<Loan> = [],  // The oldest comes first.
+  pub readonly pennants: List<Pennant> = [],
 }
   claim @creatures.size == @troupe.outfits.size
   claim every debt in @debts { @troupe.has(debt.from) and @troupe.has(debt.to) }
@@ -54,6 +56,16 @@ pub type Yard {
         and @loans[earlier].moment <= loan.moment
     }
   }
+  // A dream comes true only once, and in its turn.
+  // allow(slow-guard): it stops at the first repeat, and there are only thirty dreams.
+  claim every i, pennant in @pennants { is_next(@pennants[..i], pennant.dream) }
+  claim every pennant in @pennants { @troupe.has(pennant.dream.who) and pennant.moment <= @moment }
+  // The two limbs of a loan stay in each other's sockets for as long as it's out.
+  claim every method { keeps_loans_in_place(old self, self) }
+  // A pennant stays up for good, and goes up only for a borrowed limb that's fit for its dream.
+  claim every method {
+    @pennants == old @pennants or has_earned_pennant(old self, self)
+  }
   // Whatever happens, no limb is lost, and none forgets anything.
   claim every method { keeps_every_limb(old @troupe, @troupe) }
   // Each happening takes one moment, and a refusal changes nothing.
@@ -72,10 +84,32 @@ pub type Refusal =
   | too_few_hearts
   | wont_lend
   | nothing_borrowed
+  | no_dream_left
+  | unfit_limb
 
 pub spec fn keeps_every_limb(was: Troupe, now: Troupe) -> Bool {
   was.limbs.size <= now.limbs.size
     and every id, limb in was.limbs { is_continued(limb, now.limbs[id]) }
+}
+
+spec fn keeps_loans_in_place(was: Yard, now: Yard) -> Bool {
+  every loan in was.loans {
+    if now.loans.has(loan) {
+      now.troupe.places[loan.lent] == was.troupe.places[loan.lent]
+        and now.troupe.places[loan.stand_in] == was.troupe.places[loan.stand_in]
+    }
+  }
+}
+
+spec fn has_earned_pennant(was: Yard, now: Yard) -> Bool {
+  now.pennants.last() is some(pennant)
+    and now.pennants == was.pennants + [pennant]
+    and pennant.moment == was.moment
+    and any loan in was.loans {
+      limb = was.troupe.limbs[loan.lent]
+      (pennant.dream.who, pennant.lender, pennant.limb) == (loan.borrower, loan.lender, limb.name)
+        and is_fit(limb, pennant.dream)
+    }
 }
 
 // The first morning has a little of everything in it, so that there's something to do at once.
@@ -309,10 +343,22 @@ pub fn Yard.give_back(edit self, borrower: Who) {
   // Nothing can stand in a borrower's way.
   claim succeeds == any loan in old @loans { loan.borrower == borrower }
   claim @debts == old @debts
+  claim every loan in old @loans {
+    if loan.borrower == borrower {
+      is_traded(old self, self, loan.lent, loan.stand_in, old @parting_word(loan), :giving_back)
+    }
+  }
 
   loan = @borrowing(borrower) else fail Refusal.nothing_borrowed
   @loans.retain(other => other.borrower != borrower)
-  @exchange(loan.lent, loan.stand_in, :give_back, :giving_back)
+  @exchange(loan.lent, loan.stand_in, @parting_word(loan), :giving_back)
+}
+
+// A borrower says thank you if a dream came true on this loan.
+fn Yard.parting_word(self, loan: Loan) -> Word {
+  has_dreamed =
+    @pennants.any(pennant => pennant.dream.who == loan.borrower and pennant.moment > loan.moment)
+  if has_dreamed { :thanks } else { :give_back }
 }
 
 // The two limbs have changed places. Each left with a drop of its own wearer's mood, and remembers
@@ -360,6 +406,59 @@ fn Yard.hear(edit self, trade: Trade) {
     @creatures[Int(trade.speaker)].take_to_heart()
     @creatures[Int(trade.listener)].take_to_heart()
   }
+}
+
+pub fn Yard.dream_of(self, who: Who) -> Dream? { dreams.next_dream(@pennants, who) }
+
+// Whether a creature has borrowed a limb with the kind and the practice for its present dream.
+pub fn Yard.has_dream_in_reach(self, who: Who) -> Bool {
+  claim result == any loan in @loans {
+    loan.borrower == who
+      and @dream_of(who) is some(dream)
+      and is_fit(@troupe.limbs[loan.lent], dream)
+  }
+
+  @borrowing(who) is some(loan)
+    and @dream_of(who) is some(dream)
+    and dream.is_suited_by(@troupe.limbs[loan.lent])
+}
+
+pub fn Yard.can_live_dream(self, who: Who) -> Bool {
+  claim result == (@has_dream_in_reach(who) and @creatures[Int(who)].belly > 0)
+
+  @has_dream_in_reach(who) and @creature(who).belly > 0
+}
+
+pub fn Yard.live_dream(edit self, who: Who) {
+  claim succeeds == old @can_live_dream(who)
+  claim @loans == old @loans
+  claim if succeeds {
+    old @borrowing(who) is some(loan)
+      and is_dreaming(old @troupe, @troupe, loan.lent)
+      and @pennants.size == old @pennants.size + 1
+      and @pennants.last()?.dream == old @dream_of(who)
+      and @creatures[Int(who)].mood == :cheery
+  }
+
+  loan = @borrowing(who) else fail Refusal.nothing_borrowed
+  dream = @dream_of(who) else fail Refusal.no_dream_left
+  if not dream.is_suited_by(@troupe.limbs[loan.lent]) { fail Refusal.unfit_limb }
+  if @creature(who).belly == 0 { fail Refusal.too_hungry }
+
+  pennant = Pennant {
+    dream,
+    limb: @troupe.limbs[loan.lent].name,
+    lender: loan.lender,
+    moment: @moment,
+  }
+
+  @troupe.live_dream(loan.lent, dream.turn, @day())
+  @pennants.push(pennant)
+  @creatures[Int(who)].get_hungrier()
+  @record(:dreamed(pennant))
+
+  // This comes last, since an empty belly would make it cross, and so might the night's hunger.
+  @creatures[Int(who)].mood = :cheery
 }
 
 // A chance can only befall those who live here.

@@ -125,7 +125,8 @@ pub fn tell_wish(yard: Yard, wish: Wish) -> Text {
     :say(speaker, listener, word) => "Help {speaker.title} {verb_for(word)} {listener.title}"
     :eat(who) => "Feed {who.title}"
     :bud(who) => "Let {who.title} bud"
-    :give_back(loan) => "Help {loan.borrower.title} give {yard.troupe.limbs[loan.lent].name.title()} back"
+    :give_back(loan) =>
+      "Help {loan.borrower.title} give {yard.troupe.limbs[loan.lent].name.title()} back"
   }
 }
 

@@ -2,6 +2,7 @@
 import ../rules/cast { Chore, Mood }
 import ../rules/happening { Chance, Happening, Trade, Work }
 import ../rules/limb { Rank, rank_of }
+import ./reveries { wording }
 
 pub fn tell(happening: Happening) -> Text {
   match happening {
@@ -11,6 +12,9 @@ pub fn tell(happening: Happening) -> Text {
       "{parent.title} buds! Little {baby.title} has copies of all four limbs, "
         + "with everything that they know and feel."
     :befell(chance) => tell_chance(chance)
+    :dreamed(pennant) =>
+      "A dream comes true! With {pennant.limb.title()}, on loan from {pennant.lender.title}, "
+        + "{pennant.dream.who.title} gets to {wording(pennant.dream)}. Up goes a pennant."
     :traded(trade) => "{tell_exchange(trade)} {tell_answer(trade)}"
   }
 }
