@@ -108,3 +108,15 @@
 }
 .loan p { flex: 1 }
 .loan button { flex: none; padding-inline: .6rem }
+
+.dream {
+  display: grid;
+  gap: .2rem;
+  padding-top: .6rem;
+  border-top: 1px solid var(--rule);
+  font-size: .84rem;
+  line-height: 1.25;
+}
+.dream h3 { font-size: 1.05rem; font-style: italic; line-height: 1.2 }
+.dream-need { color: var(--muted-foreground) }
+.dream button { margin-top: .25rem }

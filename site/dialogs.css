@@ -139,6 +139,7 @@ dialog.biography {
 .chapters li:last-child { padding-bottom: 0; border-color: transparent }
 .chapters li.inherited { border-inline-start-style: dotted; font-style: italic }
 .chapters h3 { font-size: 1.1rem; line-height: 20px; margin-bottom: .2rem }
+.chapters .dreamed { font-weight: 600 }
 .chapters small, .chapters .stay { color: var(--muted-foreground); font-weight: normal }
 
 /* The guide. */

@@ -111,7 +111,7 @@ h1, h2, h3 { margin: 0; color: var(--ink); font-family: var(--font-heading) }
   border-radius: 2rem;
   background: color-mix(in srgb, var(--dye) 35%, white);
 }
-.stage .minds button:hover { background: color-mix(in srgb, var(--dye) 60%, white) }
+.stage .minds button:enabled:hover { background: color-mix(in srgb, var(--dye) 60%, white) }
 
 .mood {
   padding: .05rem .55rem;

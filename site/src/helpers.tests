@@ -44,6 +44,13 @@ pub fn lend(tab: BrowserTab, lender: Str, lent: Str, borrower: Str, stand_in: St
   tab.click("Lend")
 }
 
+// Mossop digs three times with a limb, which then has 6.
+pub fn practice_digging(tab: BrowserTab, limb: Str) {
+  pick(tab, "Mossop")
+  pick_limb(tab, limb)
+  for _ in 0..3 { tab.click("Dig") }
+}
+
 pub fn open_paused() -> BrowserTab {
   tab = open_tab("/")
   tab.click("Pause")

@@ -4,7 +4,12 @@ import ./loan { Loan }
 import ./troupe { LimbId }
 import ./yard { Yard, can_always_speak }
 
-pub type Wish = say(speaker: Who, listener: Who, word: Word) | eat(Who) | bud(Who) | give_back(Loan)
+pub type Wish =
+  | say(speaker: Who, listener: Who, word: Word)
+  | eat(Who)
+  | bud(Who)
+  | dream(Loan)
+  | give_back(Loan)
 
 pub fn wishes(yard: Yard) -> List<Wish> {
   // Anything that's to be said is between two creatures who live here.
@@ -17,6 +22,7 @@ pub fn wishes(yard: Yard) -> List<Wish> {
   everyone = yard.troupe.everyone()
   var all = List<Wish>()
   for loan in yard.loans {
+    if yard.has_dream_in_reach(loan.borrower) { all.push(:dream(loan)) }
     if loan.is_due(yard.moment) { all.push(:give_back(loan)) }
   }
 
@@ -84,6 +90,6 @@ pub fn sunny_trades(yard: Yard, speaker: Who, listener: Who) -> List<(LimbId, Li
 pub fn Wish.owner(self) -> Who {
   match self {
     :say(who, _, _) | :eat(who) | :bud(who) => who
-    :give_back(loan) => loan.borrower
+    :dream(loan) | :give_back(loan) => loan.borrower
   }
 }

@@ -95,6 +95,7 @@ view ChapterRow(chapter: Chapter, is_inherited: Bool) {
       }
     </p>
     <p class="stay">{biographer.tell_stay(chapter)}</p>
+    for i, told in biographer.tell_dreams(chapter) key i { <p class="dreamed">{told}</p> }
   </li>
 }
 

@@ -8,10 +8,13 @@ import ../reading
 import ../rules/anatomy { Socket }
 import ../rules/cast { Chore }
 import ../rules/creature { full_belly, hearts_to_bud }
+import ../rules/dreams { made_for }
 import ../rules/loan { Loan }
 import ../rules/moves
 import ../trading
 import ../words/advice
+import ../words/prospects
+import ../words/reveries { wording }
 import ./marks { MoodBadge, Pips, Skill, Talents, chore_icon }
 
 pub view Card() {
@@ -34,6 +37,7 @@ pub view Card() {
       <Outfit/>
       <PickedLimb/>
       if game.yard.loan_of(game.who) is some(loan) { <LoanNote loan={loan}/> }
+      <DreamNote/>
     </tabs.Panel>
   </aside>
 }
@@ -99,7 +103,10 @@ view PickedLimb() {
   <header class="picked-limb">
     <h3>{@limb.name.title()}</h3>
     <MoodBadge mood={@limb.mood()}/>
-    <small>{advice.describe(@limb.kind())}</small>
+    <small>
+      <span>{advice.describe(@limb.kind())}</span>
+      <span class="made-for">"Made for {made_for(@limb.kind()).activity}"</span>
+    </small>
   </header>
   <ul class="chores">
     for chore in Chore.all { <ChoreRow chore={chore}/> }
@@ -138,6 +145,24 @@ view LoanNote(loan: Loan) {
         <Icon name={icons.undo_2}/>
         "Give it back"
       </button>
+    }
+  </section>
+}
+
+view DreamNote() {
+  <section class="dream" aria-label="Dream">
+    if game.yard.dream_of(game.who) is some(dream) {
+      <h3>"{game.who.title}’s {dream.turn.name} dream is to {wording(dream)}."</h3>
+      <p class="dream-need">{prospects.tell_need(dream)}</p>
+      <p class="prospects">{prospects.tell(game.yard, dream)}</p>
+      if game.yard.has_dream_in_reach(game.who) and game.yard.borrowing(game.who) is some(loan) {
+        <button class="primary" disabled={not game.yard.can_live_dream(game.who)} on.click={game.play(moves.dreaming(game.yard, loan))}>
+          <Icon name={icons.sparkles}/>
+          "Live the dream"
+        </button>
+      }
+    } else {
+      <h3>"{game.who.title} has no dream left. All three have come true."</h3>
     }
   </section>
 }

@@ -53,6 +53,7 @@ pub fn wish_icon(wish: Wish) -> icons.Drawing {
     :say(_, _, _) => icons.gift
     :eat(_) => icons.cherry
     :bud(_) => icons.sprout
+    :dream(_) => icons.sparkles
     :give_back(_) => icons.undo_2
   }
 }

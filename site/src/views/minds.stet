@@ -13,7 +13,7 @@ pub view Minds() {
   <section class="minds" aria-label="On their minds" tabindex="-1">
     <h2>"On their minds"</h2>
     for wish in @all key wish {
-      <button class="dye-{wish.owner().name}" on.click={attend_to(wish)}>
+      <button class="dye-{wish.owner().name}" disabled={wish is :dream(loan) and not game.yard.can_live_dream(loan.borrower)} on.click={attend_to(wish)}>
         <Icon name={wish_icon(wish)}/>
         {advice.tell_wish(game.yard, wish)}
       </button>
@@ -30,6 +30,7 @@ fn attend_to(wish: Wish) {
     :say(speaker, listener, _) => trading.open(Draft { speaker, listener })
     :eat(who) => game.play(:feed(who))
     :bud(who) => game.play(moves.budding(game.yard, who))
+    :dream(loan) => game.play(moves.dreaming(game.yard, loan))
     :give_back(loan) => game.play(moves.giving_back(game.yard, loan))
   }
 }

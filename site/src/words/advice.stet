@@ -125,6 +125,7 @@ pub fn tell_wish(yard: Yard, wish: Wish) -> Text {
     :say(speaker, listener, word) => "Help {speaker.title} {verb_for(word)} {listener.title}"
     :eat(who) => "Feed {who.title}"
     :bud(who) => "Let {who.title} bud"
+    :dream(loan) => "Let {loan.borrower.title} live the dream"
     :give_back(loan) =>
       "Help {loan.borrower.title} give {yard.troupe.limbs[loan.lent].name.title()} back"
   }

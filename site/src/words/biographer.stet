@@ -1,6 +1,8 @@
 // Puts a limb's chapters into sentences.
 import ../rules/biography { Chapter }
 import ../rules/cast { Chore, Mood, Word }
+import ../rules/dreams { Dream }
+import ./reveries { wording }
 
 pub fn heading(chapter: Chapter) -> Text {
   wearer = chapter.opening.wearer.title
@@ -40,6 +42,14 @@ pub fn tell_stay(chapter: Chapter) -> Text {
   if chapter.is_over { "Nothing rubbed off on it here." } else { "Still settling in." }
 }
 
+pub fn tell_dreams(chapter: Chapter) -> List<Text> {
+  chapter.rest.filter_map(entry => {
+    :dreamed(turn) = entry.event else return none
+    dream = Dream { who: entry.wearer, turn }
+    "On day {entry.day} it made {dream.who.title}’s dream come true, which was to {wording(dream)}."
+  })
+}
+
 pub table essence(mood: Mood) -> Str {
   :cheery => "cheer"
   :calm   => "calm"
@@ -55,7 +65,7 @@ pub table habit(mood: Mood) -> Str {
 }
 
 // Joins words as in "a, b and c".
-fn listing(words: [Text]) -> Text {
+pub fn listing(words: [Text], last_by: Str = "and") -> Text {
   if words.size < 2 { return words.join("") }
-  "{words[..words.size - 1].join(", ")} and {words[words.size - 1]}"
+  "{words[..words.size - 1].join(", ")} {last_by} {words[words.size - 1]}"
 }

@@ -1,0 +1,127 @@
+// Dreams, as the player works toward them and sees them come true.
+import test_tabs { BrowserTab, css, role, wait }
+import ./helpers {
+  caption, lend, listed, open_paused, pick, pick_limb, pips, practice_digging, propose, saved_yard,
+  skills,
+}
+
+with test_tabs
+
+fn prospects(tab: BrowserTab, name: Str) -> Text {
+  pick(tab, name)
+  tab.texts(css(".prospects")).join("")
+}
+
+fn hearts(tab: BrowserTab, name: Str) -> Int {
+  pick(tab, name)
+  pips(tab, "hearts")
+}
+
+fn is_dream_offered(tab: BrowserTab) -> Bool {
+  expect tab.is_visible("Live the dream") == tab.is_visible("Let Brack live the dream")
+  tab.is_visible("Live the dream")
+}
+
+test "the card says what the picked limb is made for, and what the creature dreams of" {
+  tab = open_paused()
+  expect tab.texts(css(".dream :is(h3, p)")) == [
+    "Tansy’s first dream is to climb up and tuck the sun in.",
+    "It needs a borrowed tentacle, twig, spring or wing with 5 in climbing.",
+    "No friend has one with any practice yet.",
+  ]
+  for (limb, chore) in [("Flit", "climbing"), ("Snip", "digging"), ("Lanky", "drumming")] {
+    pick_limb(tab, limb)
+    expect tab.texts(css(".made-for")) == ["Made for {chore}"]
+  }
+}
+
+test "Brack lives its dream with Mossop's Mitten, and gives it back with thanks" {
+  tab = open_paused()
+  practice_digging(tab, "Mitten")
+  expect skills(tab)[0] == "6 · handy" and not is_dream_offered(tab)
+  expect prospects(tab, "Mossop")
+    == "Mitten is Mossop’s own, so it doesn’t count. No friend has one with any practice yet."
+  expect prospects(tab, "Brack") == "Mossop wears Mitten, which would do."
+
+  lend(tab, "Mossop", "Mitten", "Brack", "Pinch")
+  expect hearts(tab, "Mossop") == 1 and hearts(tab, "Brack") == 0
+  expect prospects(tab, "Mossop") == "No friend has one with any practice yet."
+  expect prospects(tab, "Brack") == "Mitten will do." and is_dream_offered(tab)
+
+  tab.click(each("Live the dream", "Let Brack live the dream"))
+  expect caption(tab)
+    == "A dream comes true! With Mitten, on loan from Mossop, "
+      + "Brack gets to dig a hole to keep a grudge in. Up goes a pennant."
+  expect tab.texts(css(".care h2 + .mood")) == ["cheery"] and pips(tab, "belly") == 2
+  expect skills(tab)[0] == "6 · handy" and not is_dream_offered(tab)
+  expect tab.has_text(css(".dream-need"), "with 10 in climbing.")
+
+  tab.click("Give it back")
+  expect caption(tab).starts_with("“Thank you,” says Brack to Mossop, by giving Mitten back")
+  expect listed(tab)[0] == "Pinch" and hearts(tab, "Brack") == 1 and hearts(tab, "Mossop") == 2
+  expect listed(tab)[1] == "Mitten" and tab.is_visible("Help Brack apologize to Wimple")
+
+  pick_limb(tab, "Mitten")
+  tab.click("Biography")
+  expect tab.texts(css(".chapters li:nth-child(2) :is(h3, p)")) == [
+    "On loan to Brack from day 1",
+    "Lent by Mossop to Brack, in a trade that said “Borrow mine.” Pinch stood in for it.",
+    "Soaked up 2 drops of cheer.",
+    "On day 1 it made Brack’s dream come true, which was to dig a hole to keep a grudge in.",
+  ]
+  tab.click("Close")
+  tab.click(role(:tab, "Diary"))
+  expect tab.texts(css(".diary span"))[..3].map(told => told.words().list()[..2].join(" "))
+    == ["“Thank you,”", "A dream", "“Borrow mine,”"]
+}
+
+test "a borrower can teach the limb itself, needs a meal to dream, and needn't dream at all" {
+  tab = open_paused()
+  lend(tab, "Mossop", "Mitten", "Brack", "Pinch")
+  for _ in 0..2 { tab.click("Dig") }
+  expect prospects(tab, "Brack").starts_with("Mitten has 4, and needs 1 more.")
+    and not is_dream_offered(tab)
+  tab.click("Dig")
+  expect prospects(tab, "Brack") == "Mitten will do, but Brack is too hungry."
+  expect tab.is_disabled("Live the dream") and tab.is_disabled("Let Brack live the dream")
+  tab.click("Feed")
+  expect not tab.is_disabled("Live the dream") and not tab.is_disabled("Let Brack live the dream")
+
+  tab.click("Give it back")
+  expect caption(tab).starts_with("“All yours again,” says Brack to Mossop")
+  expect hearts(tab, "Brack") == 0 and hearts(tab, "Mossop") == 1
+  pick_limb(tab, "Mitten")
+  expect skills(tab)[0] == "6 · handy"
+}
+
+test "a twig is no good for a digging dream, however well it digs" {
+  tab = open_paused()
+  practice_digging(tab, "Old Stick")
+  propose(tab, "Mossop", "Old Stick", "Brack", "Pinch")
+  expect tab.is_disabled("Lend")
+    and tab.texts(css(".reach"))[0] == "Leg 2 + arm 1 = reach 3 (needs 4)"
+  expect tab.is_visible("Mossop won’t agree, since it would fall 1 notch short of the berries.")
+  tab.click("Knuckles")
+  tab.click("Lend")
+  expect prospects(tab, "Brack")
+    .starts_with("Old Stick won’t do, since a twig is made for climbing.")
+  expect not is_dream_offered(tab)
+}
+
+test "the card names the nearest limb, and doesn't count on a stand-in or one that's tied up" {
+  tab = open_paused()
+  pick(tab, "Mossop")
+  pick_limb(tab, "Mitten")
+  tab.click("Dig")
+  expect prospects(tab, "Brack")
+    == "No friend has one that’s ready. The nearest is Mitten, on Mossop, with 2."
+  pick(tab, "Mossop")
+  for _ in 0..2 { tab.click("Dig") }
+  lend(tab, "Wimple", "Stomp", "Mossop", "Welly")
+  expect prospects(tab, "Brack") == "Mossop wears Mitten, which would do once a loan is given back."
+  pick(tab, "Mossop")
+  tab.click("Give it back")
+  lend(tab, "Brack", "Pinch", "Mossop", "Mitten")
+  expect prospects(tab, "Brack").starts_with("Mitten is only a stand-in, so it doesn’t count.")
+  expect not is_dream_offered(tab)
+}
