@@ -35,6 +35,30 @@
 .shelf b::first-letter { text-transform: uppercase }
 .shelf .link { font-size: inherit }
 
+.dreams {
+  display: grid;
+  grid-template-columns: repeat(auto-fill, minmax(min(19rem, 100%), 1fr));
+  gap: .5rem;
+  margin: 0;
+  padding: 0;
+  list-style: none;
+}
+.dreams li {
+  display: grid;
+  grid-template-columns: 2.2rem 1fr;
+  align-content: center;
+  align-items: center;
+  column-gap: .6rem;
+  margin: 0;
+  padding: .4rem .6rem;
+  border: 2px solid var(--rule);
+  border-radius: 12px;
+  background: white;
+}
+.dreams svg { grid-row: span 2; width: 2.2rem }
+.dreams b { font: 600 1.05rem/1.15 var(--font-heading) }
+.dreams .link { font-size: inherit }
+
 .limb-name { display: inline-flex; align-items: center; gap: .5rem }
 .limb-name .limb-icon { width: 30px; height: 30px }
 

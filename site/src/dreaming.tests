@@ -1,9 +1,11 @@
 // Dreams, as the player works toward them and sees them come true.
-import test_tabs { BrowserTab, css, role, wait }
+import json
+import test_tabs { BrowserTab, css, open_tab, role, wait }
 import ./helpers {
-  caption, lend, listed, open_paused, pick, pick_limb, pips, practice_digging, propose, saved_yard,
-  skills,
+  caption, drawn, lend, listed, open_paused, open_with, pick, pick_limb, pips, practice_digging,
+  propose, saved_yard, skills, yard_of_dreams,
 }
+import ./rules/cast { Who }
 
 with test_tabs
 
@@ -55,6 +57,13 @@ test "Brack lives its dream with Mossop's Mitten, and gives it back with thanks"
   expect tab.texts(css(".care h2 + .mood")) == ["cheery"] and pips(tab, "belly") == 2
   expect skills(tab)[0] == "6 · handy" and not is_dream_offered(tab)
   expect tab.has_text(css(".dream-need"), "with 10 in climbing.")
+  wait(2s)
+  expect tab.count(css(".picture .pennant")) == 1
+    and tab.count(css(".picture .pennant.dye-brack")) == 1
+  tab.click(role(:tab, "Dreams"))
+  expect tab.has_text(css(".tally"), "1 of 15 dreams come true.")
+  expect tab.texts(css(".dreams :is(b, small)"))
+    == ["Brack got to dig a hole to keep a grudge in", "Mitten, lent by Mossop, day 1"]
 
   tab.click("Give it back")
   expect caption(tab).starts_with("“Thank you,” says Brack to Mossop, by giving Mitten back")
@@ -124,4 +133,66 @@ test "the card names the nearest limb, and doesn't count on a stand-in or one th
   lend(tab, "Brack", "Pinch", "Mossop", "Mitten")
   expect prospects(tab, "Brack").starts_with("Mitten is only a stand-in, so it doesn’t count.")
   expect not is_dream_offered(tab)
+}
+
+fn open_with_mitten_lent() -> BrowserTab {
+  tab = open_paused()
+  practice_digging(tab, "Mitten")
+  lend(tab, "Mossop", "Mitten", "Brack", "Pinch")
+  tab
+}
+
+test "the loan, the ribbon, the pennant and the thanks all outlast a reload" {
+  tab = open_with_mitten_lent()
+  tab.click("Live the dream")
+  tab.reload()
+  expect tab.count(css(".picture [data-who=brack] [data-limb=Mitten] .ribbon.dye-mossop")) == 1
+  expect tab.count(css(".picture .pennant")) == 1
+  pick(tab, "Brack")
+  tab.click("Give it back")
+  expect caption(tab).starts_with("“Thank you,”")
+  wait(5s)
+  expect tab.count(css(".picture .pennant")) == 1
+}
+
+// Both windows show the button, and the second hasn't heard of the first's press. It has storage of
+// its own, since that's the only way to keep the news from it.
+fn press_in_both(first: BrowserTab, button: Str) {
+  second = open_tab("/", browser: "frozen")
+  second.store(:local, "yard", json.encode(saved_yard(first)))
+  pick(second, "Brack")
+  first.click(button)
+  second.store(:local, "yard", json.encode(saved_yard(first)), is_heard: false)
+  second.click(button)
+  expect saved_yard(second) == saved_yard(first)
+  expect second.is_visible("The yard has just changed, so that can’t be done now.")
+  second.close()
+}
+
+test "if two windows both press, the dream comes true once, and the limbs go home once" {
+  tab = open_with_mitten_lent()
+  press_in_both(tab, "Live the dream")
+  press_in_both(tab, "Give it back")
+  wait(5s)
+  expect drawn(tab, "mossop")[1] == "Mitten" and drawn(tab, "brack")[0] == "Pinch"
+  expect hearts(tab, "Mossop") == 2 and hearts(tab, "Brack") == 1
+  expect tab.count(css(".picture .pennant")) == 1
+}
+
+test "once all thirty dreams have come true, each card says so, and lending still works" {
+  set_time_limit(120s)
+  tab = open_with(yard_of_dreams())
+  for who in Who.all {
+    pick(tab, who.title)
+    expect tab.texts(css(".dream")) == ["{who.title} has no dream left. All three have come true."]
+    expect tab.count(css(".picture .pennant.dye-{who.name}")) == 3
+  }
+
+  tab.click(role(:tab, "Dreams"))
+  expect tab.count(css(".dreams li")) == 30 and tab.has_text(css(".tally"), "30 of 30 dreams")
+  (lent, stand_in) = (drawn(tab, "mossop")[3], drawn(tab, "wimple")[3])
+  lend(tab, "Mossop", lent, "Wimple", stand_in)
+  expect listed(tab)[3] == lent and not tab.is_visible("Live the dream")
+  tab.click("Give it back")
+  expect listed(tab)[3] == stand_in and caption(tab).starts_with("“All yours again,”")
 }

@@ -2,8 +2,9 @@
 import json
 import test_tabs { BrowserTab, css, open_tab, role }
 import ./art/ground
-import ./rules/cast { Chore }
+import ./rules/cast { Chore, Pattern, Who }
 import ./rules/moves
+import ./rules/troupe { LimbId }
 import ./rules/yard { Yard }
 
 pub fn pick(tab: BrowserTab, name: Str) { tab.click(role(:tab, name)) }
@@ -82,6 +83,49 @@ pub fn old_yard(turns: Int) -> Yard {
     chore = Chore.all[turn % 3]
     if yard.excuse(Int(chore), chore) is none {
       moves.play(edit yard, :work(yard.troupe.worn(Int(chore)), chore), luck)
+    }
+  }
+
+  yard
+}
+
+// The arm that a creature can best do without.
+fn weaker_arm(yard: Yard, who: Who) -> LimbId {
+  build = yard.troupe.build(who)
+  yard.troupe.outfit(who)[if build[0].as_arm() <= build[1].as_arm() { 0 } else { 1 }]
+}
+
+fn pass_on(edit yard: Yard, id: LimbId, to: Who) {
+  if yard.troupe.wearer(id) != to { yard.trade(id, weaker_arm(yard, to)) }
+}
+
+// A yard of ten that has played its way to all thirty dreams, and to all twelve keepsakes.
+pub fn yard_of_dreams() -> Yard {
+  var yard = Yard()
+  while yard.creatures.size < 10 {
+    yard.befall(:tripped(:mossop, :wimple))
+    yard.trade(yard.troupe.outfit(:mossop)[3], yard.troupe.outfit(:wimple)[3])
+    if yard.bar_to_budding(:mossop) is none { yard.bud(:mossop) }
+  }
+
+  // These are no use as arms, so anyone who wears one as an arm can spare it.
+  limbs: List<LimbId> = [Int(Pattern.flop), Int(Pattern.flit), Int(Pattern.lanky)]
+  for chore in Chore.all {
+    for who in Who.all[..5] {
+      pass_on(edit yard, limbs[Int(chore)], who)
+      if yard.creature(who).belly < 4 { yard.feed(who) }
+      for _ in 0..3 { yard.work(limbs[Int(chore)], chore, none) }
+    }
+  }
+
+  for _ in 0..3 {
+    for who in Who.all {
+      id = limbs[Int((yard.dream_of(who) else panic("it has three")).chore())]
+      if yard.troupe.wearer(id) == who { pass_on(edit yard, id, Who.all[(Int(who) + 1) % 10]) }
+      yard.lend(id, weaker_arm(yard, who))
+      if yard.creature(who).belly == 0 { yard.feed(who) }
+      yard.live_dream(who)
+      yard.give_back(who)
     }
   }
 

@@ -52,6 +52,12 @@ test "a yard of ten that was saved before there were loans opens as it was, and 
   expect drawn(tab, "tuppy") == ["Flit III", "Knuckles II", "Sigh II", "Clop II"]
   expect tab.count(css(".picture .keepsake")) == 5 and tab.is_visible("Day 4, afternoon")
   expect helpers.caption(tab) == "Pip brings berries to hungry Wimple, who wants to say thanks."
+  expect tab.count(css(":is(.pennant, .ribbon, .loan)")) == 0
+  for who in saved_yard(tab).troupe.everyone() {
+    helpers.pick(tab, who.title)
+    expect tab.has_text(css(".dream h3"), "{who.title}’s first dream")
+  }
+
   tab.click("Wait a moment")
   expect saved_yard(tab).moment == 55 and tab.stored(:local, "yard.unread") is none
 }

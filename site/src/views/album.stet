@@ -1,13 +1,15 @@
-// The album under the yard, which has the keepsakes, the limbs and the diary.
+// The album under the yard, which has the keepsakes, the dreams, the limbs and the diary.
 import widgets/tabs
 import ../game
 import ../rules/happening { day_of, time_of_day }
 import ../words/narrator
+import ./dream_list { DreamList }
 import ./register { Register }
 import ./shelf { Shelf }
 
 table Section | title: Str {
   keepsakes   | "Keepsakes"
+  dreams      | "Dreams"
   limbs       | "Every limb"
   diary       | "Diary"
 }
@@ -28,6 +30,7 @@ pub view Album() {
     <tabs.Panel id="album" class="album-panel">
       match @section {
         :keepsakes => <Shelf/>
+        :dreams => <DreamList/>
         :limbs => <Register/>
         :diary => <Diary/>
       }

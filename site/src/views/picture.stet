@@ -2,6 +2,7 @@
 // also be done on the card with the keys.
 import icons { Icon }
 import ../art/blocking { is_away, part_of }
+import ../art/bunting { Bunting }
 import ../art/effects { Effects, RainCloud }
 import ../art/figure { Figure }
 import ../art/ground
@@ -37,6 +38,7 @@ pub view Picture(yard: Yard) {
     on.pointerup={carrying.drop(event)}
   >
     <Scenery/>
+    <Bunting pennants={yard.pennants}/>
     for find in yard.finds key find.keepsake {
       <g transform={spot_of(find.keepsake).transform()}>
         <KeepsakeShape keepsake={find.keepsake}/>

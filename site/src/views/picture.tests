@@ -1,7 +1,7 @@
 import json { Json }
 import test_tabs { BoundingBox, BrowserTab, css, open_blank_tab, open_tab }
 import ../art/bodies { shoulder_width }
-import ../helpers { middle_of, old_yard, open_with }
+import ../helpers { middle_of, old_yard, open_with, yard_of_dreams }
 import ../rules/anatomy { Kind, Socket }
 import ../rules/cast { Mood, Pattern }
 import ../rules/creature { Creature, Shape }
@@ -195,4 +195,25 @@ test "a click on a name picks its creature" {
     tab.pointer_up()
     expect tab.texts(css(".care h2")) == [who.title]
   }
+}
+
+test "all thirty pennants are inside the frame and apart, and hide no name, limb or keepsake" {
+  set_time_limit(120s)
+  tab = open_with(yard_of_dreams())
+  expect tab.count(css(".picture .keepsake")) == 12
+  for width in [360, 1366] {
+    tab.resize(width, 800)
+    pennants = tab.bounding_boxes(css(".picture .pennant"))
+    others = tab.bounding_boxes(css(".picture :is(.name-tag, .figure, .thought, .keepsake)"))
+    expect pennants.size == 30 and cut_off(tab, css(".picture .pennant")) == []
+    for i, pennant in pennants {
+      expect not (others + pennants[..i]).any(other => other.overlaps(pennant))
+    }
+  }
+
+  // Nor could anyone at home get that high.
+  lowest = tab.bounding_boxes(css(".picture .pennant")).map(box => box.y + box.height).max()
+    else panic("there are thirty")
+  dress_everyone(tab, [:drizzle, :noodle, :lanky, :tiptoe], :cheery)
+  expect tab.bounding_boxes(css(".picture .figure")).all(box => box.y > lowest)
 }
