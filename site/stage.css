@@ -31,6 +31,14 @@
 .speck { opacity: 0; animation: rise .9s ease-out infinite }
 .speck.falling { animation: fall 1.4s ease-in infinite }
 
+.dreamland { animation: dawn .9s }
+.dusk { fill: #2c2458; opacity: .55 }
+.beams { fill: var(--dye); opacity: .4; animation: wheel 24s linear infinite }
+.prop, .fanfare { animation: pop .8s }
+.effects .fanfare text { font-size: 42px }
+/* The newest pennant is run up as its dream is lived. */
+.dreamland ~ .bunting > :last-child .pennant { animation: hoist 2.2s ease-out }
+
 .gloom { fill: #9aa8c0; animation: pop .6s }
 .rain {
   stroke: #4f86c2;
@@ -56,6 +64,12 @@
 @keyframes sprout {
   from { translate: -190px -130px; scale: .05 }
   45% { translate: -160px -170px; scale: .55 }
+}
+@keyframes dawn { from { opacity: 0 } }
+@keyframes wheel { to { rotate: 360deg } }
+@keyframes hoist {
+  from { translate: 0 300px; scale: 0 }
+  30% { translate: 0 220px; scale: 2.6 }
 }
 @keyframes pop { from { scale: .3; opacity: 0 } 70% { scale: 1.08 } }
 @keyframes rise { from, 70% { opacity: 1 } to { translate: var(--spread) -105px } }

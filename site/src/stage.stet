@@ -9,6 +9,7 @@ import ./sound
 // This is the time that stage.css gives a creature to walk anywhere.
 const walking_time = 900ms
 const acting_time = 2200ms
+const dreaming_time = 5s
 
 pub var scene: Scene? = none
 var before: Yard? = none
@@ -26,7 +27,8 @@ pub action perform(was: Yard, happening: Happening) {
 
   @before = none
   sound.accompany(happening)
-  await play_beat(was, happening, :acting, acting_time)
+  time = if happening is :dreamed(_) { dreaming_time } else { acting_time }
+  await play_beat(was, happening, :acting, time)
   await play_beat(was, happening, :leaving, walking_time)
   @scene = none
 }

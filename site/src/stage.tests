@@ -74,3 +74,22 @@ test "a name goes only while its creature is away from home, so a limb's sway do
     wait(1s)
   }
 }
+
+test "a dream is acted out larger and for longer than a chore, with the borrowed limb at work" {
+  tab = helpers.open_paused()
+  helpers.practice_digging(tab, "Mitten")
+  helpers.lend(tab, "Mossop", "Mitten", "Brack", "Pinch")
+  tab.click("Live the dream")
+  expect tab.count(css(".picture :is(.dreamland, .pennant)")) == 0
+  for time in [1s, 4s] {
+    wait(time)
+    expect tab.count(css(".dreamland.dye-brack")) == 1 and tab.count(css(".picture .pennant")) == 1
+    expect tab.attribute(css(".at-work"), "data-limb") == "Mitten"
+      and is_at(tab, "brack", "scale: 1.5")
+    expect tab.texts(css(".fanfare")) == ["A dream comes true!"]
+  }
+
+  wait(2s)
+  expect tab.count(css(":is(.dreamland, .fanfare, .busy)")) == 0
+    and is_at(tab, "brack", "600px 706px")
+}

@@ -1,6 +1,7 @@
 // Where each creature stands during a scene, and what it does there.
 import ../rules/anatomy { Socket }
 import ../rules/cast { Who }
+import ../rules/dreams { Pennant }
 import ../rules/happening { Happening, Trade, Work }
 import ../rules/limb { Name, rank_of }
 import ../rules/yard { Yard }
@@ -42,13 +43,15 @@ fn grown_part(yard: Yard, who: Who, scene: Scene?) -> Part {
   playing = scene else return Part { spot: home }
   part = acted_part(yard, who, playing.happening) else return Part { spot: home }
   match playing.beat {
-    :gathering => Part { spot: on_the_ground(part), pose: :walking }
+    :gathering => Part { spot: on_the_ground(part, playing.happening), pose: :walking }
     :acting => part
     :leaving => Part { spot: home, pose: :walking }
   }
 }
 
-fn on_the_ground(part: Part) -> Spot {
+fn on_the_ground(part: Part, happening: Happening) -> Spot {
+  // A dreamer walks there at its own size, and grows once the dream begins.
+  if happening is :dreamed(_) { return Spot { x: part.spot.x, y: ground.rug.y } }
   if part.pose is :working(_, :climb) { ground.tree } else { part.spot }
 }
 
@@ -58,6 +61,7 @@ fn acted_part(yard: Yard, who: Who, happening: Happening) -> Part? {
     :worked(work) if work.who == who => working_part(yard, work)
     :traded(trade) if who == trade.speaker or who == trade.listener =>
       trading_part(yard, who, trade)
+    :dreamed(pennant) if pennant.dream.who == who => dreaming_part(yard, pennant)
     :budded(parent, _) if parent == who => Part { spot: ground.rug.moved(-50.0, 4.0) }
     :budded(_, baby) if baby == who => Part { spot: ground.rug.moved(95.0, 8.0), pose: :sprouting }
     :befell(:tripped(mover, other) | :shared(mover, other)) if mover == who => beside(other, who)
@@ -89,6 +93,17 @@ fn working_part(yard: Yard, work: Work) -> Part? {
   }
 
   Part { spot, pose: :working(socket, work.chore) }
+}
+
+fn dreaming_part(yard: Yard, pennant: Pennant) -> Part? {
+  (socket, chore) = (try socket_of(yard, pennant.limb), pennant.dream.chore())
+  spot = match chore {
+    :dig => ground.dream(chore).moved(-30.0 - 100.0 * side_of(socket), 14.0)
+    :drum => ground.dream(chore).moved(-135.0 * side_of(socket), 14.0)
+    :climb => ground.dream(chore).moved(0.0, -130.0)
+  }
+
+  Part { spot, pose: :working(socket, chore) }
 }
 
 // The limb that a trader has just been given flies in from the socket that it left.

@@ -1,12 +1,15 @@
 // Draws what flies about during a scene. The motion is in stage.css.
 import ../rules/cast { Chore, Who }
+import ../rules/dreams { Dream }
 import ../rules/happening { Happening, Work }
 import ./ground { Spot }
+import ./scenery { Drum, Patch, Tree }
 
 pub view Effects(happening: Happening) {
   match happening {
     :worked(work) => <WorkEffects work={work}/>
     :traded(trade) => <Saying text={trade.word.saying}/>
+    :dreamed(pennant) => <DreamEffects dream={pennant.dream}/>
     :budded(_, _) => <Confetti/>
     :befell(:tripped(_, other)) => <Noise who={other} text="squash"/>
     :befell(:shared(_, to)) => <Noise who={to} text="munch, munch"/>
@@ -24,11 +27,7 @@ view WorkEffects(work: Work) {
   <g class="effects" transform={source_of(work.chore).transform()}>
     for i in 0..7 {
       <Speck index={i} is_falling={work.chore == :climb}>
-        match work.chore {
-          :dig => <circle class="soil lined" r={4 + i % 3}/>
-          :climb => <path class="leaves lined" d="M-9 0 q9 -12 18 0 q-9 12 -18 0Z"/>
-          :drum => <path class="note" d="M0 0 V-22 l10 5 v6 l-7 -3 V2 a7 5.5 0 1 1 -3 -4.5Z"/>
-        }
+        <Debris chore={work.chore} index={i}/>
       </Speck>
     }
     <text
@@ -41,11 +40,61 @@ view WorkEffects(work: Work) {
   </g>
 }
 
+view Debris(chore: Chore, index: Int) {
+  match chore {
+    :dig => <circle class="soil lined" r={4 + index % 3}/>
+    :climb => <path class="leaves lined" d="M-9 0 q9 -12 18 0 q-9 12 -18 0Z"/>
+    :drum => <path class="note" d="M0 0 V-22 l10 5 v6 l-7 -3 V2 a7 5.5 0 1 1 -3 -4.5Z"/>
+  }
+}
+
+// This goes behind the creatures. The yard dims, and beams in the dreamer's color wheel round.
+pub view Dreamland(dream: Dream) {
+  spot = ground.dream(dream.chore())
+  <g class="effects dreamland dye-{dream.who.name}">
+    <rect class="dusk" width={ground.width} height={ground.height}/>
+    <g transform={spot.moved(0.0, -130.0).transform()}>
+      <g class="beams">
+        for i in 0..12 { <path transform="rotate({30 * i})" d="M0 0 L-75 -640 H75Z"/> }
+      </g>
+    </g>
+    <g transform={spot.transform()}>
+      <g class="prop">
+        match dream.chore() {
+          :dig => <Patch/>
+          :climb => <g transform="scale(.75)"><Tree/></g>
+          :drum => <g transform="scale(1.2)"><Drum/></g>
+        }
+      </g>
+    </g>
+  </g>
+}
+
+view DreamEffects(dream: Dream) {
+  spot = ground.dream(dream.chore())
+  <g class="effects" transform={spot.moved(0.0, if dream.chore() == :dig { -20.0 } else { -110.0 }).transform()}>
+    for i in 0..7 { <Speck index={i}><Debris chore={dream.chore()} index={i}/></Speck> }
+  </g>
+  for i, (x, y) in [(170, 290), (430, 300), (1030, 250)] key i {
+    <g class="effects" transform="translate({x} {y}) scale(1.3)">
+      for star in 0..7 {
+        <Speck index={star}><path class="bobble" d="M0 -13 Q2 -2 13 0 Q2 2 0 13 Q-2 2 -13 0 Q-2 -2 0 -13Z"/></Speck>
+      }
+    </g>
+  }
+  <g class="effects" transform="translate(250 85)">
+    <g class="fanfare dye-{dream.who.name}">
+      <path class="skin" d="M-228 -42 H228 L204 0 L228 42 H-228 L-204 0Z"/>
+      <text y="13">"A dream comes true!"</text>
+    </g>
+  </g>
+}
+
 // The words are only a translation, so they hang between the two, and come from neither mouth.
 view Saying(text: Str) {
   <g class="effects" transform={ground.rug.moved(0.0, -285.0).transform()}>
     <g class="saying">
-      <rect class="pale" x="-112" y="-30" width="224" height="56" rx="28"/>
+      <rect class="pale" x="-124" y="-30" width="248" height="56" rx="28"/>
       <text y="7">"“{text}”"</text>
     </g>
   </g>

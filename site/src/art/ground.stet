@@ -1,5 +1,5 @@
 // Where things are in the picture of the yard.
-import ../rules/cast { Who }
+import ../rules/cast { Chore, Who }
 
 pub const width = 1200.0
 pub const height = 750.0
@@ -12,6 +12,12 @@ pub const bush = Spot { x: 400.0, y: 375.0, scale: 0.85 }
 pub const tree = Spot { x: 130.0, y: 375.0, scale: 0.85 }
 pub const drum = Spot { x: 830.0, y: 375.0, scale: 0.85 }
 pub const patch = Spot { x: 1070.0, y: 375.0, scale: 0.85 }
+
+// A dream is acted out larger than life, with its own tree, drum or patch of soil.
+pub table dream(chore: Chore) -> Spot {
+  :dig or :drum => Spot { x: 615.0, y: 530.0, scale: 1.5 }
+  :climb => Spot { x: 750.0, y: 520.0, scale: 1.5 }
+}
 
 pub table home(who: Who) -> Spot {
   :mossop  => Spot { x: 295.0, y: 545.0 }

@@ -62,7 +62,7 @@ view Lawn() {
   }
 }
 
-view Tree() {
+pub view Tree() {
   <ellipse class="shadow" rx="95" ry="13"/>
   <path
     class="bark lined"
@@ -99,14 +99,14 @@ pub view Berries() {
   <circle class="berry" cy="5" r="5.5"/>
 }
 
-view Drum() {
+pub view Drum() {
   <ellipse class="shadow" rx="52" ry="9"/>
   <path class="drum-side lined" d="M-40 -58 V-8 a40 11 0 0 0 80 0 V-58Z"/>
   <path class="drum-cord" d="M-38 -52 l11 48 l13 -43 l14 47 l14 -47 l13 43 l11 -48"/>
   <ellipse class="pale" cy="-58" rx="40" ry="11"/>
 }
 
-view Patch() {
+pub view Patch() {
   <path class="soil lined" d="M-95 4 Q-80 -24 -20 -22 Q20 -56 62 -30 Q105 -22 112 4 Q10 24 -95 4Z"/>
   <ellipse class="hole" cx="-22" cy="-4" rx="34" ry="9"/>
   <path class="detail faint" d="M40 -20 h8 M66 -6 h10 M28 0 h7"/>

@@ -1,9 +1,9 @@
 // The picture of the yard, with everyone in it. Whatever can be done here with a pointer can
 // also be done on the card with the keys.
 import icons { Icon }
-import ../art/blocking { is_away, part_of }
+import ../art/blocking { Scene, is_away, part_of }
 import ../art/bunting { Bunting }
-import ../art/effects { Effects, RainCloud }
+import ../art/effects { Dreamland, Effects, RainCloud }
 import ../art/figure { Figure }
 import ../art/ground
 import ../art/curios { KeepsakeShape, spot_of }
@@ -38,12 +38,15 @@ pub view Picture(yard: Yard) {
     on.pointerup={carrying.drop(event)}
   >
     <Scenery/>
-    <Bunting pennants={yard.pennants}/>
     for find in yard.finds key find.keepsake {
       <g transform={spot_of(find.keepsake).transform()}>
         <KeepsakeShape keepsake={find.keepsake}/>
       </g>
     }
+    if stage.scene is some(Scene { happening: :dreamed(pennant), beat: :acting, .. }) {
+      <Dreamland dream={pennant.dream}/>
+    }
+    <Bunting pennants={yard.pennants}/>
     // A name is seen above everyone, but pressed below them, so that it never takes a limb's press.
     for who in yard.troupe.everyone() {
       <NameText
