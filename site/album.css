@@ -77,6 +77,8 @@
 
 @media (max-width: 60rem) {
   .album { padding-inline: .6rem }
+  .album [role=tablist] { gap: 0 }
+  .album [role=tab] { padding-inline: .45rem; font-size: 1rem }
   .diary li { grid-template-columns: 1fr; gap: 0 }
   .shelf { grid-template-columns: 1fr 1fr }
   .shelf li { grid-template-columns: 1fr; justify-items: center; text-align: center }

@@ -39,7 +39,7 @@
 .hill-face { opacity: .6 }
 .hill-face :is(.white, .detail) { stroke-width: 1.1 }
 .hill-face .dots { stroke-width: 4 }
-.ribbon .hem { stroke: #fff6e0; stroke-width: 7; stroke-linejoin: round }
+.ribbon .hem { stroke: #fff6e0; stroke-width: 6; stroke-linejoin: round }
 .ribbon :is(.skin, .pale) { stroke-width: 1.8 }
 
 .tube path { fill: none }

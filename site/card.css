@@ -117,6 +117,7 @@
   font-size: .84rem;
   line-height: 1.25;
 }
-.dream h3 { font-size: 1.05rem; font-style: italic; line-height: 1.2 }
+.dream h3 { font-size: 1.05rem; font-style: italic; line-height: 1.2; text-wrap: pretty }
 .dream-need { color: var(--muted-foreground) }
-.dream button { margin-top: .25rem }
+.in-reach { display: flex; align-items: center; justify-content: space-between; gap: .5rem }
+.in-reach button { flex: none }

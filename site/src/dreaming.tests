@@ -29,7 +29,7 @@ test "the card says what the picked limb is made for, and what the creature drea
   expect tab.texts(css(".dream :is(h3, p)")) == [
     "Tansy’s first dream is to climb up and tuck the sun in.",
     "It needs a borrowed tentacle, twig, spring or wing with 5 in climbing.",
-    "No friend has one with any practice yet.",
+    "No friend has a practiced climbing limb yet.",
   ]
   for (limb, chore) in [("Flit", "climbing"), ("Snip", "digging"), ("Lanky", "drumming")] {
     pick_limb(tab, limb)
@@ -42,12 +42,12 @@ test "Brack lives its dream with Mossop's Mitten, and gives it back with thanks"
   practice_digging(tab, "Mitten")
   expect skills(tab)[0] == "6 · handy" and not is_dream_offered(tab)
   expect prospects(tab, "Mossop")
-    == "Mitten is Mossop’s own, so it doesn’t count. No friend has one with any practice yet."
+    == "Mitten is Mossop’s own, so it doesn’t count. No friend has a practiced digging limb yet."
   expect prospects(tab, "Brack") == "Mossop wears Mitten, which would do."
 
   lend(tab, "Mossop", "Mitten", "Brack", "Pinch")
   expect hearts(tab, "Mossop") == 1 and hearts(tab, "Brack") == 0
-  expect prospects(tab, "Mossop") == "No friend has one with any practice yet."
+  expect prospects(tab, "Mossop") == "No friend has a practiced digging limb yet."
   expect prospects(tab, "Brack") == "Mitten will do." and is_dream_offered(tab)
 
   tab.click(each("Live the dream", "Let Brack live the dream"))
@@ -123,7 +123,7 @@ test "the card names the nearest limb, and doesn't count on a stand-in or one th
   pick_limb(tab, "Mitten")
   tab.click("Dig")
   expect prospects(tab, "Brack")
-    == "No friend has one that’s ready. The nearest is Mitten, on Mossop, with 2."
+    == "No friend’s digging limb is ready. The nearest is Mitten, on Mossop, with 2."
   pick(tab, "Mossop")
   for _ in 0..2 { tab.click("Dig") }
   lend(tab, "Wimple", "Stomp", "Mossop", "Welly")

@@ -35,15 +35,17 @@ pub view LimbIcon(limb: Limb, lender: Who?) {
   </svg>
 }
 
-// The pale edge sets it off from a limb of its own color.
+// The bow is off to one side, so that it doesn't hide a short limb, and its pale edge sets it off
+// from a limb of its own color.
 view Ribbon(lender: Who) {
-  bow =
-    "M0 0 L-9 15 l6 -1 l2 4Z M0 0 L11 14 l-6 0 l-1 4Z M0 0 C-21 -17 -21 13 0 0 C21 -17 21 13 0 0Z"
-
-  <g class="ribbon dye-{lender.name}" transform="translate(0 15)">
-    <path class="hem" d={bow}/>
-    <path class="skin" d={bow}/>
-    <circle class="pale" r="3.2"/>
+  bow = "M0 0 L-13 -12 V9Z M0 0 L13 -12 V9Z"
+  <g class="ribbon dye-{lender.name}">
+    <path class="pale" d="M-9 10 H12 v5 H-9Z"/>
+    <g transform="translate(17 12) rotate(75)">
+      <path class="hem" d={bow}/>
+      <path class="skin" d={bow}/>
+      <circle class="skin" r="3.6"/>
+    </g>
   </g>
 }
 

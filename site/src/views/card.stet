@@ -153,13 +153,17 @@ view DreamNote() {
   <section class="dream" aria-label="Dream">
     if game.yard.dream_of(game.who) is some(dream) {
       <h3>"{game.who.title}’s {dream.turn.name} dream is to {wording(dream)}."</h3>
-      <p class="dream-need">{prospects.tell_need(dream)}</p>
-      <p class="prospects">{prospects.tell(game.yard, dream)}</p>
       if game.yard.has_dream_in_reach(game.who) and game.yard.borrowing(game.who) is some(loan) {
-        <button class="primary" disabled={not game.yard.can_live_dream(game.who)} on.click={game.play(moves.dreaming(game.yard, loan))}>
-          <Icon name={icons.sparkles}/>
-          "Live the dream"
-        </button>
+        <div class="in-reach">
+          <p class="prospects">{prospects.tell(game.yard, dream)}</p>
+          <button class="primary" disabled={not game.yard.can_live_dream(game.who)} on.click={game.play(moves.dreaming(game.yard, loan))}>
+            <Icon name={icons.sparkles}/>
+            "Live the dream"
+          </button>
+        </div>
+      } else {
+        <p class="dream-need">{prospects.tell_need(dream)}</p>
+        <p class="prospects">{prospects.tell(game.yard, dream)}</p>
       }
     } else {
       <h3>"{game.who.title} has no dream left. All three have come true."</h3>

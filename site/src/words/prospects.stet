@@ -57,9 +57,10 @@ fn tell_friends(yard: Yard, dream: Dream) -> Text {
     return "{wearers}, which would do{if is_free { "" } else { " once a loan is given back" }}."
   }
 
+  sort = "{dream.chore().activity} limb"
   best = of_kind.max_by(id => troupe.limbs[id].practice(dream.chore()))
-    else return "No friend has a limb of that kind to lend."
+    else return "No friend has a {sort} to lend."
   practice = troupe.limbs[best].practice(dream.chore())
-  if practice == 0 { return "No friend has one with any practice yet." }
-  "No friend has one that’s ready. The nearest is {title(yard, best)}, on {troupe.wearer(best).title}, with {practice}."
+  if practice == 0 { return "No friend has a practiced {sort} yet." }
+  "No friend’s {sort} is ready. The nearest is {title(yard, best)}, on {troupe.wearer(best).title}, with {practice}."
 }
