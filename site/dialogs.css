@@ -146,6 +146,7 @@ dialog.biography {
 dialog.guide { width: 36rem; max-width: calc(100vw - 1rem) }
 .guide h2 { outline: none }
 .guide h3 { margin: .9rem 0 .15rem; font-size: 1.1rem }
+.guide p + p { margin-top: .4rem }
 .guide p.muted { margin-top: .9rem }
 .guide footer {
   display: flex;

@@ -75,3 +75,13 @@ test "a biography marks a stay that was a loan or a stand-in's" {
   expect tab.texts(css(".chapters h3 + p"))[1]
     == "Lent by Odo to Tansy, in a trade that said “Borrow mine.” Flit stood in for it."
 }
+
+test "the guide covers dreams and loans" {
+  tab = open_tab("/")
+  tab.click("How it works")
+  expect tab.has_text(
+    css(".guide"),
+    "5 practice in its knack, 10 in the next chore and 15 in the last",
+  )
+  expect tab.has_text(css(".guide"), "Once 16 more things have happened the loan is due")
+}
