@@ -52,20 +52,25 @@ claim never uses game.save_move except [
 
 // The player's only way to swap is to press Swap, and to lend is to press Lend. Each trades the
 // pair that was chosen.
-claim never uses trading.chosen_pair except [trade_dialog.SwapButton, trade_dialog.LendButton]
+claim never uses trading.pair_to_swap except [trade_dialog.SwapButton]
+claim never uses trading.pair_to_lend except [trade_dialog.LendButton]
+
+claim before game.save_move(move, _) {
+  if move is :trade(given, taken) {
+    any trading.pair_to_swap returned some(pair) { pair == (given, taken) }
+  }
+}
+
+claim before game.save_move(move, _) {
+  if move is :lend(given, taken) {
+    any trading.pair_to_lend returned some(pair) { pair == (given, taken) }
+  }
+}
 
 claim before game.save_move(move, _) {
   if move is :trade(given, taken) | :lend(given, taken) {
     any trading.chosen_pair returned some(pair) { pair == (given, taken) }
   }
-}
-
-claim never uses trading.swap except [trade_dialog.SwapButton]
-claim never uses trading.lend except [trade_dialog.LendButton]
-
-claim before game.save_move(move, _) {
-  (if move is :trade(_, _) { trading.swap called })
-    and (if move is :lend(_, _) { trading.lend called })
 }
 
 view Page() {

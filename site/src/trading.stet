@@ -57,13 +57,18 @@ fn chosen_pair() -> (Worn, Worn)? {
   (troupe.worn(try @draft?.given), troupe.worn(try @draft?.taken))
 }
 
+// These have names of their own so that the claims in app.stet can tell a swap from a loan.
+fn pair_to_swap() -> (Worn, Worn)? { chosen_pair() }
+
+fn pair_to_lend() -> (Worn, Worn)? { chosen_pair() }
+
 pub fn swap() {
-  (given, taken) = chosen_pair() else return
+  (given, taken) = pair_to_swap() else return
   confirm(:trade(given, taken), given)
 }
 
 pub fn lend() {
-  (given, taken) = chosen_pair() else return
+  (given, taken) = pair_to_lend() else return
   confirm(:lend(given, taken), given)
 }
 

@@ -20,7 +20,10 @@ fn on_line(line: Int, along: F64) -> Spot {
 
 // Where the pennant hangs that had this many go up before it.
 fn peg(index: Int) -> Spot {
-  on_line(index / pennants_per_line, F64(index % pennants_per_line + 1) / F64(pennants_per_line + 1))
+  on_line(
+    index / pennants_per_line,
+    F64(index % pennants_per_line + 1) / F64(pennants_per_line + 1),
+  )
 }
 
 pub view Bunting(pennants: [Pennant]) {

@@ -51,6 +51,7 @@ view Debris(chore: Chore, index: Int) {
 // This goes behind the creatures. The yard dims, and beams in the dreamer's color wheel round.
 pub view Dreamland(dream: Dream) {
   spot = ground.dream(dream.chore())
+
   <g class="effects dreamland dye-{dream.who.name}">
     <rect class="dusk" width={ground.width} height={ground.height}/>
     <g transform={spot.moved(0.0, -130.0).transform()}>
@@ -72,13 +73,21 @@ pub view Dreamland(dream: Dream) {
 
 view DreamEffects(dream: Dream) {
   spot = ground.dream(dream.chore())
-  <g class="effects" transform={spot.moved(0.0, if dream.chore() == :dig { -20.0 } else { -110.0 }).transform()}>
-    for i in 0..7 { <Speck index={i}><Debris chore={dream.chore()} index={i}/></Speck> }
+
+  <g
+    class="effects"
+    transform={spot.moved(0.0, if dream.chore() == :dig { -20.0 } else { -110.0 }).transform()}
+  >
+    for i in 0..7 {
+      <Speck index={i}><Debris chore={dream.chore()} index={i}/></Speck>
+    }
   </g>
   for i, (x, y) in [(170, 290), (430, 300), (1030, 250)] key i {
     <g class="effects" transform="translate({x} {y}) scale(1.3)">
       for star in 0..7 {
-        <Speck index={star}><path class="bobble" d="M0 -13 Q2 -2 13 0 Q2 2 0 13 Q-2 2 -13 0 Q-2 -2 0 -13Z"/></Speck>
+        <Speck index={star}>
+          <path class="bobble" d="M0 -13 Q2 -2 13 0 Q2 2 0 13 Q-2 2 -13 0 Q-2 -2 0 -13Z"/>
+        </Speck>
       }
     </g>
   }

@@ -16,7 +16,7 @@ pub const patch = Spot { x: 1070.0, y: 375.0, scale: 0.85 }
 // A dream is acted out larger than life, with its own tree, drum or patch of soil.
 pub table dream(chore: Chore) -> Spot {
   :dig or :drum => Spot { x: 615.0, y: 530.0, scale: 1.5 }
-  :climb => Spot { x: 750.0, y: 520.0, scale: 1.5 }
+  :climb        => Spot { x: 750.0, y: 520.0, scale: 1.5 }
 }
 
 pub table home(who: Who) -> Spot {

@@ -39,6 +39,7 @@ pub view LimbIcon(limb: Limb, lender: Who?) {
 // from a limb of its own color.
 view Ribbon(lender: Who) {
   bow = "M0 0 L-13 -12 V9Z M0 0 L13 -12 V9Z"
+
   <g class="ribbon dye-{lender.name}">
     <path class="pale" d="M-9 10 H12 v5 H-9Z"/>
     <g transform="translate(17 12) rotate(75)">

@@ -10,7 +10,7 @@ import ./happening {
 }
 import ./keepsakes { Find }
 import ./limb { Entry, Rank, lessons_in }
-import ./loan { Loan, Objection, can_be_given_back }
+import ./loan { Loan, Objection, can_be_given_back, can_be_undone, is_rearranged, outlasts_trade }
 import ./troupe { LimbId, Swap, Terms, Troupe, is_continued, is_written_down, lesson_points }
 
 const diary_length = 60
@@ -171,6 +171,11 @@ pub fn Yard.work(edit self, worker: LimbId, chore: Chore, bystander: Who?) {
       == Entry { day: old @day(), wearer, event: :soaked_up(old @creatures[Int(wearer)].mood) }
   }
 
+  claim if succeeds {
+    @diary.last()?.happening is some(:worked(noted))
+      and (noted.who, noted.limb, noted.chore) == (wearer, old @troupe.limbs[worker].name, chore)
+  }
+
   if @excuse(worker, chore) is some(refusal) { fail refusal }
 
   who = @troupe.wearer(worker)
@@ -264,14 +269,8 @@ pub fn Yard.lender_of(self, id: LimbId) -> Who? {
 pub fn Yard.build_later(self, given: LimbId, taken: LimbId) -> Build {
   require given < @troupe.limbs.size and taken < @troupe.limbs.size
 
-  who = @troupe.wearer(given)
-  var build = @troupe.build_after(given, taken)
-  if @loan_of(who) is some(loan) {
-    (worn, own) = loan.limbs_of(who)
-    build[Int(@troupe.places[worn].socket)] = @troupe.limbs[own].kind()
-  }
-
-  build
+  loan = @loan_of(@troupe.wearer(given)) else return @troupe.build_after(given, taken)
+  loan.build_later(@troupe, given, taken)
 }
 
 // Returns why the two limbs' wearers wouldn't swap them, or none if they would.
@@ -297,6 +296,7 @@ pub fn Yard.objection(self, given: LimbId, taken: LimbId) -> Objection? {
 // Two creatures lend whatever they'd swap, unless either is in a loan already.
 pub fn Yard.can_lend(self, given: LimbId, taken: LimbId) -> Bool {
   require given < @troupe.limbs.size and taken < @troupe.limbs.size
+  claim if result { @objection(given, taken) is none }
   claim result
     == (@troupe.objection(given, taken) is none and every loan in @loans {
       not loan.binds(@troupe.wearer(given)) and not loan.binds(@troupe.wearer(taken))
@@ -329,6 +329,12 @@ pub fn Yard.lend(edit self, given: LimbId, taken: LimbId) {
   require given < @troupe.limbs.size and taken < @troupe.limbs.size
   claim succeeds == old @can_lend(given, taken)
   claim if succeeds { is_traded(old self, self, given, taken, :lend, :loan) }
+  claim if succeeds {
+    (lender, borrower) = (old @troupe.wearer(given), old @troupe.wearer(taken))
+    @loans
+      == old @loans + [Loan { lender, borrower, lent: given, stand_in: taken, moment: old @moment }]
+  }
+
   claim @debts == old @debts
 
   if not @can_lend(given, taken) { fail Refusal.wont_lend }
@@ -342,6 +348,10 @@ pub fn Yard.lend(edit self, given: LimbId, taken: LimbId) {
 pub fn Yard.give_back(edit self, borrower: Who) {
   // Nothing can stand in a borrower's way.
   claim succeeds == any loan in old @loans { loan.borrower == borrower }
+  claim if succeeds {
+    @loans == (old @loans).filter(loan => loan.borrower != borrower)
+  }
+
   claim @debts == old @debts
   claim every loan in old @loans {
     if loan.borrower == borrower {
@@ -351,6 +361,11 @@ pub fn Yard.give_back(edit self, borrower: Who) {
 
   loan = @borrowing(borrower) else fail Refusal.nothing_borrowed
   @loans.retain(other => other.borrower != borrower)
+  prove every other in @loans {
+    not other.binds(loan.lender) and not other.binds(loan.borrower)
+  }
+
+  prove @can_lend(loan.lent, loan.stand_in)
   @exchange(loan.lent, loan.stand_in, @parting_word(loan), :giving_back)
 }
 
@@ -362,7 +377,7 @@ fn Yard.parting_word(self, loan: Loan) -> Word {
 }
 
 // The two limbs have changed places. Each left with a drop of its own wearer's mood, and remembers
-// what was said, and on what terms.
+// what was said, and on what terms, as does the diary.
 spec fn is_traded(
   was: Yard,
   now: Yard,
@@ -376,12 +391,22 @@ spec fn is_traded(
   swap = Swap { given, taken, word, giver_mood, taker_mood, terms }
   is_swap(was.troupe, now.troupe, given, taken)
     and is_written_down(was.troupe, now.troupe, swap, was.day())
+    and now.diary.last()?.happening is some(:traded(noted))
+    and (noted.speaker, noted.given) == (was.troupe.wearer(given), was.troupe.limbs[given].name)
+    and (noted.listener, noted.taken) == (was.troupe.wearer(taken), was.troupe.limbs[taken].name)
+    and (noted.word, noted.terms) == (word, terms)
 }
 
 // Every trade comes through here. The wearer of `taken` catches the mood of the gift.
 fn Yard.exchange(edit self, given: LimbId, taken: LimbId, word: Word, terms: Terms) {
   proved require given < @troupe.limbs.size and taken < @troupe.limbs.size
   proved require @objection(given, taken) is none
+  claim succeeds and is_traded(old self, self, given, taken, word, terms)
+  claim @troupe.objection(given, taken) is none
+  claim @moment == old @moment + 1
+    and @loans == old @loans
+    and @pennants == old @pennants
+    and @debts == old @debts
 
   (speaker, listener) = (@troupe.wearer(given), @troupe.wearer(taken))
   trade = Trade {
@@ -396,6 +421,12 @@ fn Yard.exchange(edit self, given: LimbId, taken: LimbId, word: Word, terms: Ter
 
   (giver_mood, taker_mood) = (@creature(speaker).mood, @creature(listener).mood)
   @troupe.swap(Swap { given, taken, word, giver_mood, taker_mood, terms }, @day())
+  prove is_rearranged(old @troupe, @troupe, given, taken)
+  proof can_be_undone(old @troupe, @troupe, given, taken)
+  prove every loan in @loans { can_be_given_back(@troupe, loan) } by {
+    outlasts_trade(old @troupe, @troupe, given, taken, loan)
+  }
+
   @hear(trade)
   @record(:traded(trade))
 }
@@ -438,6 +469,8 @@ pub fn Yard.live_dream(edit self, who: Who) {
       and @pennants.size == old @pennants.size + 1
       and @pennants.last()?.dream == old @dream_of(who)
       and @creatures[Int(who)].mood == :cheery
+      and @diary.last()?.happening is some(:dreamed(noted))
+      and (noted.dream.who, noted.limb) == (who, old @troupe.limbs[loan.lent].name)
   }
 
   loan = @borrowing(who) else fail Refusal.nothing_borrowed
@@ -516,6 +549,10 @@ pub fn Yard.bud(edit self, parent: Who) {
     is_budding(old @troupe, @troupe, parent) and @creature(parent).hearts == 0
   }
 
+  claim if succeeds {
+    @diary.last()?.happening is some(:budded(noted, _)) and noted == parent
+  }
+
   if @bar_to_budding(parent) is some(refusal) { fail refusal }
 
   (day, shape) = (@day(), @creature(parent).shape)
@@ -528,6 +565,10 @@ pub fn Yard.bud(edit self, parent: Who) {
 
 // Writes the diary and moves the clock on. Everyone wakes a little hungrier.
 fn Yard.record(edit self, happening: Happening) {
+  claim @moment == old @moment + 1 and @diary.last()?.happening == happening
+  claim identical(self, Yard { ..old self, creatures: @creatures, diary: @diary, moment: @moment })
+  claim every i, creature in @creatures { creature.hearts == old @creatures[i].hearts }
+
   @diary.push(Note { moment: @moment, happening })
   if @diary.size > diary_length { _ = @diary.remove(0) }
   @moment = next_moment(@moment)
@@ -541,10 +582,34 @@ fn Yard.record(edit self, happening: Happening) {
 pub proof fn can_always_speak(yard: Yard, speaker: Who, listener: Who) {
   require yard.troupe.has(speaker) and yard.troupe.has(listener) and speaker != listener
   claim yard.objection(spare_limb(yard, speaker), spare_limb(yard, listener)) is none
+
+  can_spare(yard, speaker, spare_limb(yard, listener))
+  can_spare(yard, listener, spare_limb(yard, speaker))
+}
+
+// A creature can eat, now and later, whatever it's given for its spare limb.
+proof fn can_spare(yard: Yard, who: Who, other: LimbId) {
+  require yard.troupe.has(who) and other < yard.troupe.limbs.size
+
+  spec spare = spare_limb(yard, who)
+  claim not yard.is_on_loan(spare)
+  claim can_reach_food(yard.troupe.build_after(spare, other))
+  claim can_reach_food(yard.build_later(spare, other))
+
+  if yard.loan_of(who) is some(loan) {
+    (worn, own) = loan.limbs_of(who)
+    prove every id in yard.troupe.outfit(who) { yard.is_on_loan(id) == (id == worn) }
+    prove can_reach_food(yard.troupe.build_after(worn, own))
+  } else {
+    prove every id in yard.troupe.outfit(who) { not yard.is_on_loan(id) }
+  }
 }
 
 // This is the weaker arm, or the weaker leg if an arm is on loan.
 fn spare_limb(yard: Yard, who: Who) -> LimbId {
+  require yard.troupe.has(who)
+  claim result < yard.troupe.limbs.size and yard.troupe.wearer(result) == who
+
   (build, outfit) = (yard.troupe.build(who), yard.troupe.outfit(who))
   if yard.is_on_loan(outfit[0]) or yard.is_on_loan(outfit[1]) {
     outfit[if build[2].as_leg() <= build[3].as_leg() { 2 } else { 3 }]

@@ -156,7 +156,11 @@ view DreamNote() {
       if game.yard.has_dream_in_reach(game.who) and game.yard.borrowing(game.who) is some(loan) {
         <div class="in-reach">
           <p class="prospects">{prospects.tell(game.yard, dream)}</p>
-          <button class="primary" disabled={not game.yard.can_live_dream(game.who)} on.click={game.play(moves.dreaming(game.yard, loan))}>
+          <button
+            class="primary"
+            disabled={not game.yard.can_live_dream(game.who)}
+            on.click={game.play(moves.dreaming(game.yard, loan))}
+          >
             <Icon name={icons.sparkles}/>
             "Live the dream"
           </button>

@@ -14,7 +14,9 @@ pub view DreamList() {
   <ul class="dreams">
     for pennant in game.yard.pennants.reversed() key pennant.dream {
       <li>
-        <svg viewBox="-22 -3 44 46" aria-hidden="true"><PennantShape dreamer={pennant.dream.who}/></svg>
+        <svg viewBox="-22 -3 44 46" aria-hidden="true">
+          <PennantShape dreamer={pennant.dream.who}/>
+        </svg>
         <b>"{pennant.dream.who.title} got to {wording(pennant.dream)}"</b>
         <small>
           <button class="link" on.click={reading.open(pennant.limb)}>{pennant.limb.title()}</button>

@@ -13,7 +13,11 @@ pub view Minds() {
   <section class="minds" aria-label="On their minds" tabindex="-1">
     <h2>"On their minds"</h2>
     for wish in @all key wish {
-      <button class="dye-{wish.owner().name}" disabled={wish is :dream(loan) and not game.yard.can_live_dream(loan.borrower)} on.click={attend_to(wish)}>
+      <button
+        class="dye-{wish.owner().name}"
+        disabled={wish is :dream(loan) and not game.yard.can_live_dream(loan.borrower)}
+        on.click={attend_to(wish)}
+      >
         <Icon name={wish_icon(wish)}/>
         {advice.tell_wish(game.yard, wish)}
       </button>
