@@ -63,7 +63,7 @@ pub spec fn can_be_given_back(troupe: Troupe, loan: Loan) -> Bool {
 }
 
 // Every socket holds what it did, except that `given` and `taken` have changed places.
-pub spec fn is_rearranged(was: Troupe, now: Troupe, given: LimbId, taken: LimbId) -> Bool {
+spec fn is_rearranged(was: Troupe, now: Troupe, given: LimbId, taken: LimbId) -> Bool {
   max(given, taken) < was.limbs.size
     and now.limbs.size == was.limbs.size
     and now.outfits.size == was.outfits.size

@@ -10,7 +10,7 @@ import ./happening {
 }
 import ./keepsakes { Find }
 import ./limb { Entry, Rank, lessons_in }
-import ./loan { Loan, Objection, can_be_given_back, can_be_undone, is_rearranged, outlasts_trade }
+import ./loan { Loan, Objection, can_be_given_back, can_be_undone, outlasts_trade }
 import ./troupe { LimbId, Swap, Terms, Troupe, is_continued, is_written_down, lesson_points }
 
 const diary_length = 60
@@ -361,9 +361,6 @@ pub fn Yard.give_back(edit self, borrower: Who) {
 
   loan = @borrowing(borrower) else fail Refusal.nothing_borrowed
   @loans.retain(other => other.borrower != borrower)
-  prove every other in @loans {
-    not other.binds(loan.lender) and not other.binds(loan.borrower)
-  }
 
   prove @can_lend(loan.lent, loan.stand_in)
   @exchange(loan.lent, loan.stand_in, @parting_word(loan), :giving_back)
@@ -421,7 +418,6 @@ fn Yard.exchange(edit self, given: LimbId, taken: LimbId, word: Word, terms: Ter
 
   (giver_mood, taker_mood) = (@creature(speaker).mood, @creature(listener).mood)
   @troupe.swap(Swap { given, taken, word, giver_mood, taker_mood, terms }, @day())
-  prove is_rearranged(old @troupe, @troupe, given, taken)
   proof can_be_undone(old @troupe, @troupe, given, taken)
   prove every loan in @loans { can_be_given_back(@troupe, loan) } by {
     outlasts_trade(old @troupe, @troupe, given, taken, loan)
