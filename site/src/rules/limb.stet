@@ -42,6 +42,9 @@ pub Event is Json
 pub type Passage = swapped | lent | standing_in | given_back
 
 pub fn Passage.event(self, from: Who, word: Word, other: Name) -> Event {
+  // The claims about a swap's story are stated by way of this, so it has one of its own.
+  claim (self == :swapped) == (result == :arrived(from, word, other))
+
   match self {
     :swapped => :arrived(from, word, other)
     :lent => :lent(from, other)

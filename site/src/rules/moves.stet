@@ -129,10 +129,10 @@ spec fn is_carried_out(move: Move, was: Troupe, now: Troupe) -> Bool {
   match move {
     :feed(_) => now == was
     :work(limb, chore) => was.locate(limb) is some(id) and is_lesson(was, now, id, chore)
-    :trade(given, taken) | :lend(given, taken) | :give_back(given, taken) => was.locate(given)
-        is some(one)
-      and was.locate(taken) is some(other)
-      and is_swap(was, now, one, other)
+    :trade(given, taken) | :lend(given, taken) | :give_back(given, taken) => (
+      was.locate(given),
+      was.locate(taken),
+    ) is (some(one), some(other)) and is_swap(was, now, one, other)
     :dream(borrowed) => was.locate(borrowed) is some(id) and is_dreaming(was, now, id)
     :bud(who, _) => is_budding(was, now, who)
     :wait => now == was

@@ -62,23 +62,23 @@ pub view GuideDialog(on.close) {
     </p>
     <h3>"Dreams need a friend’s limb"</h3>
     <p>
-      "Everyone has three dreams, which come true in turn. They need {Turn.first.practice} practice in "
-      "its knack, {Turn.second.practice} in the next chore and {Turn.third.practice} in the last, in a "
-      "borrowed limb that’s made for that chore. Claws, paws and flippers dig. Tentacles, twigs, "
-      "wings and springs climb. Hands, hooves, boots and stilts drum. “Live the dream” takes a "
-      "pip of belly, and puts up a pennant for good."
+      "Everyone has three dreams, which come true in turn. They need {Turn.first.practice} "
+      "practice in its knack, {Turn.second.practice} in the next chore and {Turn.third.practice} "
+      "in the last, in a borrowed limb that’s made for that chore. Claws, paws and flippers dig. "
+      "Tentacles, twigs, wings and springs climb. Hands, hooves, boots and stilts drum. “Live "
+      "the dream” takes a pip of belly, and puts up a pennant for good."
     </p>
     <h3>"Limbs on loan"</h3>
     <p>
       "Press Lend in place of Swap, and the lender wears the friend’s limb as a stand-in. That "
-      "settles nothing and earns no heart. A creature can be in one loan at a time. Its two limbs "
-      "go on learning but can’t be traded, and neither friend will part with a limb that it’ll need "
-      "afterward."
+      "settles nothing and earns no heart. A creature can be in one loan at a time. The loan’s "
+      "two limbs go on learning but can’t be traded, and neither friend will part with a limb "
+      "that it’ll need afterward."
     </p>
     <p>
-      "“Give it back” is on the borrower’s card, and earns both a heart if a dream came true. Once "
-      "{loan_length} more things have happened the loan is due, and they’ll give it back by "
-      "themselves."
+      "“Give it back” is on the borrower’s card, and earns both a heart if a dream came true. "
+      "Once {loan_length} more things have happened the loan is due, and they’ll give it back "
+      "by themselves."
     </p>
     <p class="muted">
       "Nobody can come to harm, and the yard waits in this browser while you’re away."

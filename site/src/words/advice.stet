@@ -22,7 +22,8 @@ pub fn ask_for_limb(yard: Yard, who: Who, chosen: LimbId) -> Text {
   could = if objections.any(it => it is some(:on_loan(_))) { "is free to give" } else { "gave" }
   is_later = objections.any(it => it is some(:out_of_reach_later(_)))
   when = if is_later { ", now or once a loan is given back" } else { "" }
-  "Whatever {who.title} {could} for {name}, somebody couldn’t reach the berries{when}. Try another limb or friend."
+  "Whatever {who.title} {could} for {name}, somebody couldn’t reach the berries{when}. "
+    + "Try another limb or friend."
 }
 
 pub fn verdict(yard: Yard, given: LimbId, taken: LimbId) -> Text {
@@ -57,7 +58,8 @@ fn tell_later_shortfall(yard: Yard, own: LimbId, other: LimbId) -> Text {
 
 fn tell_held(yard: Yard, id: LimbId) -> Text {
   role = if yard.loans.any(loan => loan.lent == id) { "on loan" } else { "a stand-in" }
-  "{yard.troupe.limbs[id].name.title()} is {role}, so it can’t be traded or lent until the loan is given back."
+  "{yard.troupe.limbs[id].name.title()} is {role}, "
+    + "so it can’t be traded or lent until the loan is given back."
 }
 
 pub fn offer_to_lend(yard: Yard, given: LimbId, taken: LimbId) -> Text {

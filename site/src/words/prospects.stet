@@ -7,7 +7,8 @@ import ./biographer { listing }
 
 pub fn tell_need(dream: Dream) -> Text {
   kinds = Kind.all.filter(kind => made_for(kind) == dream.chore()).map(kind => "{kind.noun}")
-  "It needs a borrowed {listing(kinds, last_by: "or")} with {dream.turn.practice} in {dream.chore().activity}."
+  "It needs a borrowed {listing(kinds, last_by: "or")} "
+    + "with {dream.turn.practice} in {dream.chore().activity}."
 }
 
 // Says who wears a limb that would do, or what's still lacking.
@@ -33,8 +34,9 @@ fn tell_worn(yard: Yard, dream: Dream, id: LimbId) -> Text? {
     return "{name} is {role}, so it doesn’t count."
   }
 
-  if made_for(limb.kind()) != dream.chore() {
-    return "{name} won’t do, since a {limb.kind().noun} is made for {made_for(limb.kind()).activity}."
+  purpose = made_for(limb.kind())
+  if purpose != dream.chore() {
+    return "{name} won’t do, since a {limb.kind().noun} is made for {purpose.activity}."
   }
 
   practice = limb.practice(dream.chore())
@@ -62,5 +64,6 @@ fn tell_friends(yard: Yard, dream: Dream) -> Text {
     else return "No friend has a {sort} to lend."
   practice = troupe.limbs[best].practice(dream.chore())
   if practice == 0 { return "No friend has a practiced {sort} yet." }
-  "No friend’s {sort} is ready. The nearest is {title(yard, best)}, on {troupe.wearer(best).title}, with {practice}."
+  "No friend’s {sort} is ready. "
+    + "The nearest is {title(yard, best)}, on {troupe.wearer(best).title}, with {practice}."
 }
