@@ -48,7 +48,7 @@ view Debris(chore: Chore, index: Int) {
   }
 }
 
-// This goes behind the creatures. The yard dims, and beams in the dreamer's color wheel round.
+// This goes behind the creatures and their names. The yard dims, and beams in the dreamer's color wheel round.
 pub view Dreamland(dream: Dream) {
   spot = ground.dream(dream.chore())
 
@@ -68,20 +68,13 @@ pub view Dreamland(dream: Dream) {
         }
       </g>
     </g>
+    <g transform={spot.moved(0.0, if dream.chore() == :dig { -20.0 } else { -110.0 }).transform()}>
+      for i in 0..7 { <Speck index={i}><Debris chore={dream.chore()} index={i}/></Speck> }
+    </g>
   </g>
 }
 
 view DreamEffects(dream: Dream) {
-  spot = ground.dream(dream.chore())
-
-  <g
-    class="effects"
-    transform={spot.moved(0.0, if dream.chore() == :dig { -20.0 } else { -110.0 }).transform()}
-  >
-    for i in 0..7 {
-      <Speck index={i}><Debris chore={dream.chore()} index={i}/></Speck>
-    }
-  </g>
   for i, (x, y) in [(170, 290), (430, 300), (1030, 250)] key i {
     <g class="effects" transform="translate({x} {y}) scale(1.3)">
       for star in 0..7 {
