@@ -8,7 +8,9 @@ them, teach them to dig, climb and drum, and help them comfort, thank and apolog
 Pick a creature and one of its limbs, and use the card beside the yard. To trade, drag a limb onto a
 friend, with a mouse or a finger, or press **Trade it**. Practice stays in the limb, and each wearer
 has only so much to teach it, so finding all twelve keepsakes means passing limbs around. Every limb
-has a **Biography**. Left alone, the creatures trade by themselves. The yard is saved in your browser.
+has a **Biography**. Every creature has three dreams, and each needs a friend to **Lend** it a
+practiced limb of the right kind. Left alone, the creatures trade by themselves. The yard is saved in
+your browser.
 
 It's written in Stet, whose pages are experimental. It has only been tried in Chromium.
 
@@ -21,6 +23,7 @@ It's written in Stet, whose pages are experimental. It has only been tried in Ch
   window's creatures don't wait for a dialog or a held limb in another. And if a window has unsaved
   play when the save is changed from outside, it stays unsaved, with its warning, until it's reloaded
   or starts over.
+- **A window that still has the page from before loans** can't read a save that has had one.
 - **A dropped limb goes to the nearest body,** as the halo shows, so the tip of a long arm can count
   as a neighbor's.
 
@@ -33,8 +36,18 @@ which is what the page calls, and the claims below the types in [yard.stet](site
 - **A swap never creates or loses a limb.** The two limbs change places, and the rest are untouched.
 - **Each limb has exactly one wearer,** and is in exactly one socket. Its story ends with that wearer.
 - **A creature agrees to a trade only if it can still reach food.** Every creature can always reach
-  the berries, and two creatures turn a trade down for no other reason. Any two always have some
-  trade that they'd agree to, so the rule never leaves anyone speechless.
+  the berries. Two creatures turn a swap down only if one couldn't, now or once its loan is given
+  back, or if one of the limbs is on loan. Any two always have some swap that they'd agree to, so the
+  rules never leave anyone speechless.
+- **A loan can always be given back, and both creatures can then reach food.** Its two limbs stay in
+  each other's sockets until then, so each goes back to the one that it left. Two creatures lend
+  whatever they'd swap, unless either is in a loan, and nobody is ever in two. Neither lending nor
+  giving back settles a debt.
+- **A dream comes true only once, in its turn, and only by a borrowed limb that's fit for it,** in
+  kind and in practice. A borrower with such a limb can live it unless its belly is empty, and ends up
+  cheery. The limb gains one cheery drop and no practice, and the pennant is never taken down.
+- **By themselves, the creatures never lend or live a dream.** They give back the oldest loan as soon
+  as sixteen more things have happened since it was made, and none earlier.
 - **Practice always travels with the limb that earned it.** A limb's practice is the sum of the
   lessons in its story. A chore adds 1, or 2 in the wearer's knack, to the limb that did it and to no
   other, and a swap changes no limb's practice. No wearer gives a limb over three lessons in a chore.
@@ -44,7 +57,7 @@ which is what the page calls, and the claims below the types in [yard.stet](site
   chapters have all of that story, in order, with one for each stay, and all but the last are marked
   as over.
 - **A baby's limbs are copies of what its parent is wearing,** with the same kinds, practice, moods
-  and memories. The old limbs are untouched, and stay where they are.
+  and memories. The old limbs are untouched, and stay where they are. Budding changes no loan.
 - **No two limbs have one name,** and looking up a name finds the limb that has it.
 - **A move is done to the limbs and wearers that it names,** whenever the rules allow it. If another
   tab has moved one of those limbs to a new wearer, it's refused. One that's refused changes nothing.
@@ -58,7 +71,8 @@ The claims in [app.stet](site/src/app.stet) cover every handler and task, includ
 - **Starting over removes an unreadable save only after a yes,** and after trying to put it aside. If
   that fails, it's removed only if the question warned that it might be erased.
 - **Nothing in the picture makes a move,** so a drag doesn't write the saved yard.
-- **The player's only way to trade is Swap,** which asks for the pair that the dialog's draft gives.
+- **The player's only way to swap is Swap, and to lend is Lend.** Each asks for the pair that the
+  dialog's draft gives.
 
 ### Where the proofs stop
 
@@ -69,30 +83,35 @@ The claims in [app.stet](site/src/app.stet) cover every handler and task, includ
 - Telling that a save is unreadable is only tested. So is that saving a move or a new yard never
   writes over one without a copy, which Stet's storage sees to.
 - That the creatures wait while a limb is held, or while the save can't be read, is only tested.
-- The tables of kinds and of the cast count as part of the claims, and so do `Troupe.has`,
-  `Limb.kind`, `Yard.creature`, `Yard.day` and `Yard.word_for`. Those are only tested.
+- The tables of kinds, of the cast and of a trade's terms count as part of the claims, and so do
+  `Troupe.has`, `Limb.kind`, `Loan.binds`, `Yard.creature`, `Yard.day`, `Yard.word_for` and
+  `Yard.parting_word`. Those are only tested, as is how a story marks a loan or a stand-in's stay.
 - A browser can still lose a save, in the ways that the limits above give.
 
 ### What's checked as the page runs
 
 A saved yard is checked as it loads, against the rules above on wearers, reach, names, the limit on
-lessons, debts, keepsakes and the diary. If it breaks one, the page says that it couldn't be read,
-and shows a new one, or else the one that it already had open. The creatures then wait for the
-player to move or start over. Either puts the save aside in storage as `yard.unread`, `yard.unread.2`
-and so on. If there's no room for that, a move leaves it where it is, and goes unsaved. Nothing checks
-that the rest of a loaded story really happened.
+lessons, debts, keepsakes, the diary, loans and the order of dreams. If it breaks one, the page says
+that it couldn't be read, and shows a new one, or else the one that it already had open. The
+creatures then wait for the player to move or start over. Either puts the save aside in storage as
+`yard.unread`, `yard.unread.2` and so on. If there's no room for that, a move leaves it where it is,
+and goes unsaved. Nothing checks that the rest of a loaded story really happened, or that a loaded
+pennant was earned.
 
 ## What's only tested
 
 Everything else: which word a trade says, the creatures' moods, hunger and hearts, which keepsake
-turns up, the diary's wording, what creatures choose to do by themselves, and all that the page shows.
+turns up, the diary's wording, what else creatures choose to do by themselves, and all that the page
+shows, such as ribbons, pennants and the card's advice on dreams.
 [model.tests](site/src/rules/model.tests) plays thousands of random games beside a plain version of
 the rules. Page tests read back the card, the picture's limbs, the dialogs and the album, and try
 dragging by mouse and by finger, reloads, tabs that act at once or are out of date, and a phone's
 screen. [saving.tests](site/src/saving.tests) tries damaged saves and full storage, and checks that the
-warning shows just when a reload would lose something. Others measure the names and the creatures
-against the frame, and the names against all that could cover them, with the fidgeting held still and
-in one font. The fingers are Chromium's simulated ones, a mouse whose release never arrives was tried
+warning shows just when a reload would lose something. It also opens a yard of ten that was saved
+before there were loans. Others measure the names, the creatures and the pennants against the frame,
+the names against all that could cover them, and the pennants against all that they could hide, with
+the fidgeting held still and in one font.
+The fingers are Chromium's simulated ones, a mouse whose release never arrives was tried
 by hand, the animation was checked by eye, and nobody has listened to the sound.
 
     stet prove --thorough
@@ -112,8 +131,8 @@ by hand, the animation was checked by eye, and nobody has listened to the sound.
 - **Whatever a mouse can do in the picture, a finger can.** A touch that begins on a limb carries it,
   and the page stays still. A tap picks, and a swipe that begins anywhere else scrolls. Other fingers
   are ignored while one holds a limb.
-- **A drag only proposes a trade.** However it ends, every limb stays on its wearer until **Swap** is
-  pressed. Letting go away from every friend, Escape or an interrupted touch opens nothing.
+- **A drag only proposes a trade.** However it ends, every limb stays on its wearer until **Swap** or
+  **Lend** is pressed. Letting go away from every friend, Escape or an interrupted touch opens nothing.
 - **A limb is held only while its finger or button is down,** wherever the press ends.
 - **Only a limb's present stay says "Still settling in."** An earlier one in which it picked up
   nothing says "Nothing rubbed off on it here."
@@ -159,7 +178,7 @@ by hand, the animation was checked by eye, and nobody has listened to the sound.
 - **Lessons.** A wearer can give a limb three in each chore. Each is worth 1, or 2 in its knack.
 - **Moods.** A limb soaks up a drop of its wearer's mood when it works or is traded, and shows the
   one that it has most of, or the sunnier in a tie. Whoever is spoken to catches the mood of the gift.
-- **Words.** A trade says sorry if that's owed, or else comforts a glum friend, or else says any
+- **Words.** A swap says sorry if that's owed, or else comforts a glum friend, or else says any
   thanks that are owed. Otherwise it's a hello.
 - **A copy starts with the original's practice and memories,** and the original keeps its own. From
   then on they learn apart. Budding is the only way that limbs are made.
@@ -173,7 +192,7 @@ by hand, the animation was checked by eye, and nobody has listened to the sound.
 
 | In site/src | |
 |-|-|
-| rules/ | The game, with no vars or views. Begin with anatomy, limb, troupe and yard |
+| rules/ | The game, with no vars or views. Begin with anatomy, limb, troupe, loan, dreams and yard |
 | words/ | The sentences that the page says |
 | art/ | The drawings, and where everyone stands in a scene |
 | views/ | The card, the picture, the dialogs and the album |
@@ -182,5 +201,5 @@ by hand, the animation was checked by eye, and nobody has listened to the sound.
 It uses Stet's look, icons, dialogs, tabs, toasts, tooltips and data table. It leaves out
 extra/sortable, which reorders lists, and extra/gestures, which pans and zooms, since dragging a limb
 does neither. The warning of unsaved play isn't a toast, since any toast can be dismissed. A biography
-is a flat list, so it doesn't need extra/tree_view. The page keeps its paper colors in dark mode, as
-a picture book would.
+is a flat list, so it doesn't need extra/tree_view, and the album's dreams are cards like its
+keepsakes, and not a table. The page keeps its paper colors in dark mode, as a picture book would.
