@@ -48,7 +48,8 @@ view Debris(chore: Chore, index: Int) {
   }
 }
 
-// This goes behind the creatures and their names. The yard dims, and beams in the dreamer's color wheel round.
+// This goes behind the creatures and their names. The yard dims, and beams in the dreamer's color
+// wheel round.
 pub view Dreamland(dream: Dream) {
   spot = ground.dream(dream.chore())
 
@@ -69,7 +70,9 @@ pub view Dreamland(dream: Dream) {
       </g>
     </g>
     <g transform={spot.moved(0.0, if dream.chore() == :dig { -20.0 } else { -110.0 }).transform()}>
-      for i in 0..7 { <Speck index={i}><Debris chore={dream.chore()} index={i}/></Speck> }
+      for i in 0..7 {
+        <Speck index={i}><Debris chore={dream.chore()} index={i}/></Speck>
+      }
     </g>
   </g>
 }
