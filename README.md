@@ -46,8 +46,9 @@ which is what the page calls, and the claims below the types in [yard.stet](site
 - **A dream comes true only once, in its turn, and only by a borrowed limb that's fit for it,** in
   kind and in practice. A borrower with such a limb can live it unless its belly is empty, and ends up
   cheery. The limb gains one cheery drop and no practice, and the pennant is never taken down.
-- **By themselves, the creatures never lend or live a dream.** They give back the oldest loan as soon
-  as sixteen more things have happened since it was made, and none earlier.
+- **By themselves, the creatures never lend or live a dream.** Once sixteen more things have happened
+  since the oldest loan was made, the next thing that they do is to give it back. They give none back
+  earlier.
 - **Practice always travels with the limb that earned it.** A limb's practice is the sum of the
   lessons in its story. A chore adds 1, or 2 in the wearer's knack, to the limb that did it and to no
   other, and a swap changes no limb's practice. No wearer gives a limb over three lessons in a chore.
