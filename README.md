@@ -172,6 +172,23 @@ by hand, the animation was checked by eye, and nobody has listened to the sound.
 - **Pennants** are inside the frame, and hide no name, limb or keepsake.
 - **A save from before there were loans** opens with none, and with every dream to come.
 
+## Moving a limb
+
+- **Move it** offers the wearer's three other sockets, each with the limb that's there. Choose one,
+  and the two limbs change places. The moved limb stays picked. Escape or Never mind changes nothing.
+- **It takes a moment, and nothing else.** It costs no belly, a baby can do it, and it changes no
+  mood, heart or debt. Night falls as usual, and the moment counts toward a loan's sixteen.
+- **Neither limb's story changes.** A biography gives the new socket, and begins no new stay.
+- **Dinner still comes first.** A creature won't move a limb if it then couldn't reach the berries,
+  now or once its loan is given back.
+- **A borrowed limb or a stand-in stays in its socket** until the loan is given back, so it can't be
+  moved, or make way for another. The wearer's other three limbs can.
+- **A socket that can't be chosen is still shown,** with the reason under it.
+- **If another window has just moved either limb,** the page says that the yard has just changed, and
+  moves nothing. A window that hears of it in time closes its dialog if the picked limb has moved, and
+  otherwise offers the limbs that are there now.
+- **The creatures never do it by themselves,** and wait while the player is choosing.
+
 ## Where the brief was silent
 
 - **Reach** is the longest leg that stands plus the longest arm that grips, and the berries need 4.
