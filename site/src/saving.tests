@@ -62,6 +62,21 @@ test "a yard of ten that was saved before there were loans opens as it was, and 
   expect saved_yard(tab).moment == 55 and tab.stored(:local, "yard.unread") is none
 }
 
+// The page wrote this before a creature could move its own limbs, so don't bring it up to date.
+const yard_before_moving: Str = embed "yard_before_moving.json"
+
+test "a yard that was saved before limbs could be moved opens with its baby, loan and pennant" {
+  tab = open_on(yard_before_moving)
+  expect alerts(tab) == [] and helpers.caption(tab).starts_with("A dream comes true! With Mitten")
+  expect drawn(tab, "pip") == ["Flop II", "Snip II", "Tiptoe II", "Lanky II"]
+  expect drawn(tab, "brack") == ["Mitten", "Knuckles", "Clip", "Clop"]
+  expect tab.count(css(".picture .ribbon")) == 1 and tab.count(css(".picture .pennant")) == 1
+
+  helpers.pick(tab, "Brack")
+  tab.click("Give it back")
+  expect saved_yard(tab).moment == 10 and tab.stored(:local, "yard.unread") is none
+}
+
 test "starting over gets a player past an unreadable save that's too large to put aside" {
   set_time_limit(120s)
   tab = open_on(huge_nonsense())
