@@ -13,6 +13,7 @@ pub fn tune_for(happening: Happening) -> List<Tone> {
     :worked(work) => work_tune(work)
     :budded(_, _) => evenly([0, 4, 7, 12, 16, 19, 24], 0.16)
     :dreamed(_) => evenly([0, 0, 7, 7, 12, 16, 19, 16, 19, 24, 19, 24, 28, 31, 36], 0.2)
+    :shifted(_) => evenly([0, 12, 5, 5, 12, 0], 0.18)
     :befell(:clouded(_)) => evenly([3, 2, 0], 0.4)
     :befell(:tripped(_, _)) => evenly([-5, -11], 0.15)
     :befell(_) => evenly([9, 12], 0.25)

@@ -1,4 +1,4 @@
-// The four ways in which limbs may change, each as a comparison of the troupe before and after.
+// The five ways in which limbs may change, each as a comparison of the troupe before and after.
 // Only claims use these, so that a yard and a player's move are held to the same words.
 import ./cast { Chore, Mood, Who }
 import ./troupe { LimbId, Troupe, is_copy }
@@ -15,6 +15,19 @@ pub spec fn is_swap(was: Troupe, now: Troupe, given: LimbId, taken: LimbId) -> B
     and (every id, limb in was.limbs {
       every chore: Chore { now.limbs[id].practice(chore) == limb.practice(chore) }
     })
+}
+
+// Two limbs on one wearer have changed sockets, and the rest are where they were. No limb's story
+// has changed, so each has the practice, the moods and the lessons left that it had.
+pub spec fn is_shift(was: Troupe, now: Troupe, moved: LimbId, other: LimbId) -> Bool {
+  now.limbs == was.limbs
+    and now.outfits.size == was.outfits.size
+    and max(moved, other) < was.limbs.size
+    and now.places[moved].socket == was.places[other].socket
+    and now.places[other].socket == was.places[moved].socket
+    and (every id, place in was.places { now.places[id].wearer == place.wearer })
+    and (every id, place in was.places { id == moved or id == other or now.places[id] == place })
+    and was.places[moved].wearer == was.places[other].wearer
 }
 
 // One limb has gained 1 in one chore, or 2 in its wearer's knack, and the rest are untouched.

@@ -1,5 +1,6 @@
 // The things that can happen in the yard, as its diary keeps them.
 import json { Json }
+import ./anatomy { Socket }
 import ./cast { Chore, Mood, Who, Word }
 import ./dreams { Pennant }
 import ./keepsakes { Keepsake }
@@ -18,6 +19,10 @@ pub data Trade is Json {
   mood: Mood,
   terms: Terms = :for_keeps,
 }
+
+// A creature moves one of its own limbs to another socket, and the `other` goes the opposite way.
+// The page calls this moving a limb, but in the code a move is anything that a player asks for.
+pub data Shift is Json { who: Who, moved: Name, from: Socket, to: Socket, other: Name }
 
 // What a chore did to somebody who was standing by.
 pub type Aside = bothered(Who) | delighted(Who)
@@ -57,6 +62,7 @@ pub type Happening =
   | budded(parent: Who, baby: Who)
   | befell(Chance)
   | dreamed(Pennant)
+  | shifted(Shift)
 
 pub Happening is Json
 

@@ -1,7 +1,7 @@
 // A limb that's out on loan. It and its stand-in stay in each other's sockets until it's given
 // back, so swapping the two again takes both home.
 import json { Json }
-import ./anatomy { Build, can_reach_food }
+import ./anatomy { Build, Socket, can_reach_food }
 import ./cast { Who }
 import ./troupe { LimbId, SwapRefusal, Troupe }
 
@@ -51,6 +51,16 @@ pub fn Loan.build_later(self, troupe: Troupe, given: LimbId, taken: LimbId) -> B
   (worn, own) = @limbs_of(troupe.wearer(given))
   var build = troupe.build_after(given, taken)
   build[Int(troupe.places[worn].socket)] = troupe.limbs[own].kind()
+  build
+}
+
+// What one of its creatures would look like after a shift, and with this loan given back.
+pub fn Loan.build_shifted_later(self, troupe: Troupe, who: Who, from: Socket, to: Socket) -> Build {
+  proved require can_be_given_back(troupe, self) and @binds(who)
+
+  (worn, own) = @limbs_of(who)
+  var build = troupe.build_after(worn, own)
+  build.swap(Int(from), Int(to))
   build
 }
 

@@ -54,6 +54,24 @@ test "a borrower or a lender won't trade what it'll need once the loan is given 
   expect yard.trade(id(:snip), id(:sigh)) fails :out_of_reach_later(:tansy)
 }
 
+test "neither limb of a loan leaves its socket, though their wearers' other limbs can" {
+  var yard = with_noodle_lent()
+  expect yard.shift(:tansy, :left_arm, :right_arm) fails :held_by_loan(_)
+  expect yard.shift(:odo, :right_arm, :left_arm) fails :held_by_loan(_)
+  yard.shift(:tansy, :left_leg, :right_leg)
+  yard.give_back(:tansy)
+  expect yard.troupe.outfit(:tansy) == [id(:flit), id(:snip), id(:lanky), id(:tiptoe)]
+}
+
+test "a borrower or a lender won't shift what it'll need once the loan is given back" {
+  var yard = with_noodle_lent()
+  expect yard.shift(:tansy, :right_arm, :left_leg) fails :too_short_later(_)
+
+  yard = Yard()
+  yard.lend(id(:flit), id(:noodle))
+  expect yard.shift(:tansy, :left_leg, :right_arm) fails :too_short_later(_)
+}
+
 test "whatever has been lent, any two creatures have a trade that they'd agree to" {
   for given in 0..20 {
     for taken in 0..20 {

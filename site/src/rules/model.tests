@@ -1,9 +1,10 @@
 // A plain version of the game, to compare the yard with. It keeps running totals where the yard
 // keeps stories, and shares only the cast's tables with it, so don't merge the two.
 import random { Rng }
+import ./anatomy { Socket }
 import ./cast { Chore, Mood, Pattern, Turn, Who, Word }
 import ./dreams { Dream, Pennant }
-import ./happening { Aside, Chance, Happening, Trade, Work }
+import ./happening { Aside, Chance, Happening, Shift, Trade, Work }
 import ./keepsakes { Find, Keepsake }
 import ./limb { Name }
 import ./yard { Debt, Yard }
@@ -15,6 +16,7 @@ type Step =
   | lend(Size, Size)
   | give_back(Who)
   | dream(Who)
+  | shift(Who, Socket, Socket)
   | bud(Who)
   | befall(Chance)
 
@@ -223,6 +225,17 @@ fn Model.dream(edit self, who: Who) -> Happening? {
   :dreamed(pennant)
 }
 
+fn Model.shift(edit self, who: Who, from: Socket, to: Socket) -> Happening? {
+  (here, there) = (4 * Int(who) + Int(from), 4 * Int(who) + Int(to))
+  (moved, other) = (@parts[@worn[here]].name, @parts[@worn[there]].name)
+  kept = @ious.flat_map(iou => [iou.lent_from, iou.stand_in_from])
+  if here == there or kept.has(here) or kept.has(there) { return none }
+
+  @worn.swap(here, there)
+  if not @is_fed() { return none }
+  :shifted(Shift { who, moved, from, to, other })
+}
+
 fn Model.bud(edit self, parent: Who) -> Happening? {
   baby = try Who.all.get(@bodies.size)
   if @bodies[Int(parent)].hearts < 3 or @moment < @bodies[Int(parent)].grown_at { return none }
@@ -268,6 +281,7 @@ fn Model.after(take self, step: Step) -> (Model, Happening)? {
     :lend(given, taken) => @lend(given, taken)
     :give_back(who) => @give_back(who)
     :dream(who) => @dream(who)
+    :shift(who, from, to) => @shift(who, from, to)
     :bud(who) => @bud(who)
     :befall(chance) => @befall(chance)
   }
@@ -289,6 +303,7 @@ fn take_step(edit yard: Yard, step: Step) {
     :lend(given, taken) => yard.lend(given, taken)
     :give_back(who) => yard.give_back(who)
     :dream(who) => yard.live_dream(who)
+    :shift(who, from, to) => yard.shift(who, from, to)
     :bud(who) => yard.bud(who)
     :befall(chance) => yard.befall(chance)
   }
@@ -300,7 +315,7 @@ fn any_step(model: Model, edit dice: Rng) -> Step {
   id: Size = if dice.chance(0.7) { [0, 1, 3][dice.below(3)] } else { dice.below(model.parts.size) }
   who = model.wearer(id)
   other = Who.all[(Int(who) + 1 + dice.below(model.bodies.size - 1)) % model.bodies.size]
-  match dice.below(32) {
+  match dice.below(36) {
     0..=5 => :work(id, Chore.all[dice.below(3)], if dice.chance(0.5) { other } else { none })
     6..=11 => :trade(id, dice.below(model.parts.size))
     12..=13 => :feed(who)
@@ -312,6 +327,7 @@ fn any_step(model: Model, edit dice: Rng) -> Step {
     23..=24 => :give_back(who)
     25 => :give_back(other)
     26..=30 => :dream(who)
+    31..=34 => :shift(who, Socket.all[dice.below(4)], Socket.all[dice.below(4)])
     else => :befall(:swayed(who, model.parts[id].name, Mood.all[dice.below(4)]))
   }
 }
@@ -356,7 +372,8 @@ test "the yard agrees with the plain version, whatever happens" (seed: u32) {
 }
 
 test "they still agree once the yard is full, every keepsake is found, and third dreams come true" {
-  yard = compare(each(1, 2, 3), 4000)
+  // About one game in three gets as far as a third dream, and these are the first that do.
+  yard = compare(each(2, 4, 11), 4000)
   expect yard.creatures.size == 10 and yard.finds.size == 12
   expect every turn in Turn.all { yard.pennants.any(pennant => pennant.dream.turn == turn) }
 }

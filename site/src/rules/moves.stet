@@ -1,8 +1,8 @@
 // Everything that a player can ask for.
 import random { Rng }
 import ./cast { Chore, Who }
-import ./changes { is_budding, is_dreaming, is_lesson, is_swap }
-import ./happening { Happening }
+import ./changes { is_budding, is_dreaming, is_lesson, is_shift, is_swap }
+import ./happening { Happening, Shift }
 import ./limb { Name }
 import ./loan { Loan }
 import ./troupe { LimbId, Terms, Troupe, Worn }
@@ -17,10 +17,11 @@ pub type Move =
   | lend(given: Worn, taken: Worn)
   | give_back(borrowed: Worn, stand_in: Worn)
   | dream(borrowed: Worn)
+  | shift(Shift)
   | bud(parent: Who, wearing: List<Name>)
   | wait
 
-// The move names a baby, a limb or a loan that isn't here, or a limb that has changed wearers.
+// The move names a baby, a limb or a loan that isn't here, or a limb that isn't where it was seen.
 pub data NotHere {}
 
 // The move by which a creature buds in the limbs that it has on now.
@@ -82,6 +83,11 @@ pub fn play(edit yard: Yard, move: Move, luck: u32) {
       if yard.borrowing(borrowed.wearer)?.lent != id_of(yard, borrowed) { fail NotHere {} }
       yard.live_dream(borrowed.wearer)
     }
+    :shift(seen) => {
+      (who, from, to) = (seen.who, seen.from, seen.to)
+      if not yard.troupe.has(who) or yard.shift_between(who, from, to) != seen { fail NotHere {} }
+      yard.shift(who, from, to)
+    }
     :wait => match whims.choose(yard, edit dice) {
       :work(id, chore) => yard.work(id, chore, bystander(yard, id, edit dice))
       :trade(given, taken) => yard.trade(given, taken)
@@ -117,6 +123,10 @@ spec fn is_allowed(yard: Yard, move: Move) -> Bool {
     }
     :dream(borrowed) => yard.can_live_dream(borrowed.wearer)
       and any loan in yard.loans { troupe.locate(borrowed) == loan.lent }
+    :shift(seen) => Int(seen.who) < yard.creatures.size
+      and troupe.names_on(seen.who)[Int(seen.from)] == seen.moved
+      and troupe.names_on(seen.who)[Int(seen.to)] == seen.other
+      and yard.hindrance(seen.who, seen.from, seen.to) is none
     :bud(who, wearing) => Int(who) < yard.creatures.size
       and troupe.names_on(who) == wearing
       and yard.bar_to_budding(who) is none
@@ -134,6 +144,9 @@ spec fn is_carried_out(move: Move, was: Troupe, now: Troupe) -> Bool {
       was.locate(taken),
     ) is (some(one), some(other)) and is_swap(was, now, one, other)
     :dream(borrowed) => was.locate(borrowed) is some(id) and is_dreaming(was, now, id)
+    :shift(seen) => was.find(seen.moved) is some(moved)
+      and was.find(seen.other) is some(other)
+      and is_shift(was, now, moved, other)
     :bud(who, _) => is_budding(was, now, who)
     :wait => now == was
       or (any id: LimbId {
@@ -171,6 +184,7 @@ spec fn is_as_asked(move: Move, happening: Happening) -> Bool {
     :give_back(given, taken) => is_trade_of(given, taken, :giving_back, happening)
     :dream(borrowed) => happening is :dreamed(pennant)
       and (pennant.dream.who, pennant.limb) == (borrowed.wearer, borrowed.name)
+    :shift(seen) => happening == :shifted(seen)
     :bud(who, _) => happening is :budded(parent, _) and parent == who
     :wait => true
   }

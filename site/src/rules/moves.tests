@@ -10,6 +10,7 @@ type Step =
   | lend(u8, Socket, u8, Socket)
   | give_back(u8)
   | dream(u8, Socket)
+  | shift(u8, Socket, Socket)
   | bud(u8)
   | wait
 
@@ -30,6 +31,7 @@ fn move_for(yard: Yard, step: Step) -> Move {
     :give_back(_) if yard.loans.is_empty() => :wait
     :give_back(number) => giving_back(yard, yard.loans[Int(number) % yard.loans.size])
     :dream(who, socket) => :dream(yard.troupe.worn(worn(yard, who, socket)))
+    :shift(who, from, to) => :shift(yard.shift_between(resident(yard, who), from, to))
     :bud(who) => budding(yard, resident(yard, who))
     :wait => :wait
   }
@@ -141,4 +143,21 @@ test "by themselves the creatures give loans back as they fall due, oldest first
   expect yard.loans == both[1..]
   play(edit yard, :wait, luck)
   expect yard.loans == []
+}
+
+test "a shift is refused once either of its limbs has left its socket, but not for the other two" {
+  var yard = Yard()
+  seen = Move.shift(yard.shift_between(:odo, :left_arm, :left_leg))
+  for (from, to) in [(Socket.left_arm, Socket.right_arm), (:left_leg, :right_leg)] {
+    yard.shift(:odo, from, to)
+    expect play(edit yard, seen, 0) fails NotHere {}
+    yard.shift(:odo, from, to)
+  }
+
+  yard.trade(worn(yard, 2, :right_leg), worn(yard, 4, :right_leg))
+  expect play(edit yard, seen, 0) succeeds
+  expect play(edit yard, seen, 0) fails NotHere {}
+
+  unborn = Shift { ..yard.shift_between(:odo, :left_leg, :right_leg), who: :pip }
+  expect play(edit yard, :shift(unborn), 0) fails NotHere {}
 }

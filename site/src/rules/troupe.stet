@@ -252,6 +252,24 @@ pub fn Troupe.swap(edit self, swap: Swap, day: Int) {
   }
 }
 
+// What a creature would look like with the limbs in two of its sockets the other way round.
+pub fn Troupe.build_shifted(self, who: Who, from: Socket, to: Socket) -> Build {
+  require @has(who)
+
+  var build = @build(who)
+  build.swap(Int(from), Int(to))
+  build
+}
+
+// The limbs in two of a creature's sockets change places, which goes in neither's story.
+pub fn Troupe.shift(edit self, who: Who, from: Socket, to: Socket) {
+  proved require @has(who) and can_reach_food(@build_shifted(who, from, to))
+
+  (moved, other) = (@outfit(who)[Int(from)], @outfit(who)[Int(to)])
+  (@places[moved].socket, @places[other].socket) = (to, from)
+  @outfits[Int(who)].swap(Int(from), Int(to))
+}
+
 // A lesson is worth double in the teacher's knack.
 pub fn lesson_points(teacher: Who, chore: Chore) -> Points {
   if teacher.knack == chore { 2 } else { 1 }

@@ -1,12 +1,12 @@
 // The whole game: the creatures, what they wear, and what they have yet to say to each other.
 import json { Json }
-import ./anatomy { Build, can_reach_food }
+import ./anatomy { Build, Socket, can_reach_food }
 import ./cast { Chore, Who, Word }
 import ./changes { is_budding, is_dreaming, is_lesson, is_swap }
 import ./creature { Birth, Creature, full_belly, hearts_to_bud }
 import ./dreams { Dream, Pennant, is_fit, is_next }
 import ./happening {
-  Aside, Chance, Happening, Note, Trade, Work, day_of, moments_per_day, next_moment,
+  Aside, Chance, Happening, Note, Shift, Trade, Work, day_of, moments_per_day, next_moment,
 }
 import ./keepsakes { Find }
 import ./limb { Entry, Rank, lessons_in }
@@ -86,6 +86,9 @@ pub type Refusal =
   | nothing_borrowed
   | no_dream_left
   | unfit_limb
+
+// Why a creature won't shift a limb. A build is the one in which it couldn't reach food.
+pub type Hindrance = same_socket | held_by_loan(LimbId) | too_short(Build) | too_short_later(Build)
 
 pub spec fn keeps_every_limb(was: Troupe, now: Troupe) -> Bool {
   was.limbs.size <= now.limbs.size
@@ -433,6 +436,41 @@ fn Yard.hear(edit self, trade: Trade) {
     @creatures[Int(trade.speaker)].take_to_heart()
     @creatures[Int(trade.listener)].take_to_heart()
   }
+}
+
+// The shift between two of a creature's sockets, with the limbs that are in them now.
+pub fn Yard.shift_between(self, who: Who, from: Socket, to: Socket) -> Shift {
+  require @troupe.has(who)
+
+  names = @troupe.names_on(who)
+  Shift { who, moved: names[Int(from)], from, to, other: names[Int(to)] }
+}
+
+// Returns why the limbs in two of a creature's sockets can't change places, or none if they can.
+pub fn Yard.hindrance(self, who: Who, from: Socket, to: Socket) -> Hindrance? {
+  require @troupe.has(who)
+
+  if from == to { return :same_socket }
+
+  (moved, other) = (@troupe.outfit(who)[Int(from)], @troupe.outfit(who)[Int(to)])
+  if @is_on_loan(moved) { return :held_by_loan(moved) }
+  if @is_on_loan(other) { return :held_by_loan(other) }
+
+  now = @troupe.build_shifted(who, from, to)
+  if not can_reach_food(now) { return :too_short(now) }
+
+  later = (try @loan_of(who)).build_shifted_later(@troupe, who, from, to)
+  if can_reach_food(later) { none } else { :too_short_later(later) }
+}
+
+pub fn Yard.shift(edit self, who: Who, from: Socket, to: Socket) {
+  require @troupe.has(who)
+
+  if @hindrance(who, from, to) is some(hindrance) { fail hindrance }
+
+  shift = @shift_between(who, from, to)
+  @troupe.shift(who, from, to)
+  @record(:shifted(shift))
 }
 
 pub fn Yard.dream_of(self, who: Who) -> Dream? { dreams.next_dream(@pennants, who) }

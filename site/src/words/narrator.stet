@@ -15,6 +15,9 @@ pub fn tell(happening: Happening) -> Text {
     :dreamed(pennant) =>
       "A dream comes true! With {pennant.limb.title()}, on loan from {pennant.lender.title}, "
         + "{pennant.dream.who.title} gets to {wording(pennant.dream)}. Up goes a pennant."
+    :shifted(shift) =>
+      "{shift.who.title} moves {shift.moved.title()} to its {shift.to.title.lower_ascii()}, "
+        + "and {shift.other.title()} to its {shift.from.title.lower_ascii()}."
     :traded(trade) => "{tell_exchange(trade)} {tell_answer(trade)}"
   }
 }
