@@ -69,8 +69,8 @@
 .talents svg { width: 11px; height: 11px }
 
 .picked-limb h3 { font-size: 1.2rem }
-.limb-buttons { display: flex; gap: .5rem }
-.limb-buttons button { flex: 1 }
+.limb-buttons { display: flex; flex-wrap: wrap; gap: .35rem }
+.limb-buttons button { flex: auto; gap: .3rem; padding-inline: .3rem }
 
 .chores { display: grid; gap: .45rem; margin: 0; padding: 0; list-style: none }
 .chores li {

@@ -60,6 +60,28 @@ dialog.trade {
   .offers .limb-icon { width: 38px; height: 38px }
 }
 
+/* Moving a limb to another socket. */
+dialog.shift { width: 25rem; max-width: calc(100vw - 1rem); padding: 1.1rem 1.2rem 1rem }
+.shift > p { margin-top: .2rem }
+.sockets { display: grid; gap: .5rem; margin: .8rem 0; padding: 0; list-style: none }
+.sockets li { margin: 0 }
+.sockets .tile {
+  grid-template-columns: auto auto 1fr;
+  justify-items: start;
+  align-items: baseline;
+  column-gap: .6rem;
+  width: 100%;
+  padding-inline: .5rem;
+  font-size: 1rem;
+  text-align: start;
+}
+.sockets .tile:disabled { border-color: var(--rule); opacity: 1 }
+.sockets .limb-icon { grid-row: span 2; align-self: center }
+.sockets :is(b, span) { padding-top: .4rem }
+.sockets .tile small { grid-column: span 2; font-size: .8rem }
+.sockets p { margin: .2rem .3rem 0; color: #a8321f; font-size: .88rem; line-height: 1.25 }
+.shift footer { display: flex; justify-content: end; margin: 0 }
+
 /* A limb's biography. It hangs from the top, so that its buttons stay put as pages turn. */
 dialog.biography {
   width: 38rem;

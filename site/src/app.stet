@@ -6,6 +6,7 @@ import ./carrying
 import ./game
 import ./pottering
 import ./reading
+import ./shifting
 import ./stage
 import ./trading
 import ./views/album { Album }
@@ -15,6 +16,7 @@ import ./views/guide_dialog { GuideDialog }
 import ./views/masthead { Masthead }
 import ./views/minds { Minds }
 import ./views/picture { Picture }
+import ./views/shift_dialog { ShiftDialog }
 import ./views/trade_dialog { TradeDialog }
 import ./words/narrator
 
@@ -47,6 +49,7 @@ claim never uses game.save_move except [
   Masthead,
   trade_dialog.SwapButton,
   trade_dialog.LendButton,
+  shift_dialog.SocketRow,
   pottering.potter,
 ]
 
@@ -104,6 +107,7 @@ view Page() {
       <Album/>
     </main>
     if trading.draft is some(draft) { <TradeDialog draft={draft}/> }
+    if shifting.place is some(place) { <ShiftDialog place={place}/> }
     if reading.limb_id is some(id) { <BiographyDialog id={id}/> }
     if reading.is_guide_open { <GuideDialog on.close={reading.show_guide(false)}/> }
     <dialog.ConfirmDialog/>

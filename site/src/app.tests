@@ -218,7 +218,7 @@ test "a full yard and its dialogs fit a phone" {
   tab.resize(360, 740)
   expect not tab.overflows_horizontally(css("html"))
   expect not tab.overflows_horizontally(css(".album [role=tablist]"))
-  for button in ["Trade it", "Biography", "How it works"] {
+  for button in ["Trade it", "Move it", "Biography", "How it works"] {
     tab.click(button)
     expect not tab.overflows_horizontally(css("dialog"))
     tab.press("escape")

@@ -81,13 +81,15 @@ pub fn start_over(may_erase: Bool) {
 pub fn play(move: Move) {
   luck = u32(Random.below(1_000_000_000))
   was = save_move(move, luck) catch _ {
-    toasts.show("The yard has just changed, so that can’t be done now.")
+    own_up_to_change()
     return
   }
 
   pottering.save_pause_if_failed()
   if @yard.diary.last() is some(note) { stage.perform(was, note.happening) }
 }
+
+pub fn own_up_to_change() { toasts.show("The yard has just changed, so that can’t be done now.") }
 
 // The claims in app.stet let only the functions below write a yard to storage, and can't see what
 // they write, so keep them this small.

@@ -45,6 +45,13 @@ pub fn lend(tab: BrowserTab, lender: Str, lent: Str, borrower: Str, stand_in: St
   tab.click("Lend")
 }
 
+pub fn shift(tab: BrowserTab, who: Str, limb: Str, socket: Str) {
+  pick(tab, who)
+  pick_limb(tab, limb)
+  tab.click("Move it")
+  tab.click(css(".sockets b", text: socket))
+}
+
 // Mossop digs three times with a limb, which then has 6.
 pub fn practice_digging(tab: BrowserTab, limb: Str) {
   pick(tab, "Mossop")

@@ -3,6 +3,7 @@ import storage
 import ./carrying
 import ./game
 import ./reading
+import ./shifting
 import ./trading
 
 const quiet_time = 10s
@@ -42,6 +43,7 @@ task potter {
     and not @is_dozing
     and not carrying.is_held
     and trading.draft is none
+    and shifting.place is none
     and not reading.is_anything_open
   restart on @touches
 

@@ -11,6 +11,7 @@ import ../rules/creature { full_belly, hearts_to_bud }
 import ../rules/dreams { made_for }
 import ../rules/loan { Loan }
 import ../rules/moves
+import ../shifting
 import ../trading
 import ../words/advice
 import ../words/prospects
@@ -116,6 +117,7 @@ view PickedLimb() {
       <Icon name={icons.arrow_left_right}/>
       "Trade it"
     </button>
+    <button on.click={shifting.open(game.limb_id)}><Icon name={icons.shuffle}/>"Move it"</button>
     <button on.click={reading.open(@limb.name)}><Icon name={icons.book_open}/>"Biography"</button>
   </div>
 }

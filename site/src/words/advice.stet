@@ -4,7 +4,7 @@ import ../rules/cast { Chore, Who, Word }
 import ../rules/loan { Loan, loan_length }
 import ../rules/troupe { LimbId, lesson_points }
 import ../rules/wishes { Wish }
-import ../rules/yard { Yard }
+import ../rules/yard { Hindrance, Yard }
 
 pub fn reach_sum(build: Build) -> Text {
   (leg, arm) = (anatomy.best_leg(build), anatomy.best_arm(build))
@@ -56,10 +56,23 @@ fn tell_later_shortfall(yard: Yard, own: LimbId, other: LimbId) -> Text {
     + "and the berries need {berry_height}."
 }
 
-fn tell_held(yard: Yard, id: LimbId) -> Text {
+fn tell_role(yard: Yard, id: LimbId) -> Text {
   role = if yard.loans.any(loan => loan.lent == id) { "on loan" } else { "a stand-in" }
-  "{yard.troupe.limbs[id].name.title()} is {role}, "
-    + "so it can’t be traded or lent until the loan is given back."
+  "{yard.troupe.limbs[id].name.title()} is {role}"
+}
+
+fn tell_held(yard: Yard, id: LimbId) -> Text {
+  "{tell_role(yard, id)}, so it can’t be traded or lent until the loan is given back."
+}
+
+pub fn tell_hindrance(yard: Yard, who: Who, hindrance: Hindrance) -> Text {
+  match hindrance {
+    :same_socket => "It’s there already."
+    :held_by_loan(id) =>
+      "{tell_role(yard, id)}, so it stays in its socket until the loan is given back."
+    :too_short(build) => "{who.title} would {shortfall(build)}."
+    :too_short_later(build) => "Once the loan is given back, {who.title} would {shortfall(build)}."
+  }
 }
 
 pub fn offer_to_lend(yard: Yard, given: LimbId, taken: LimbId) -> Text {
