@@ -14,6 +14,7 @@
   animation: tumble 1.1s ease-in-out;
   animation-delay: 0s !important;
 }
+.figure.juggling .upright { animation: hop .55s ease-in-out 2 }
 .figure.sprouting { animation: sprout 1.4s cubic-bezier(.3, 1.4, .5, 1) }
 
 .effects { pointer-events: none }
@@ -56,6 +57,7 @@
 }
 @keyframes waddle { from { rotate: -5deg } to { rotate: 5deg; translate: 0 -5px } }
 @keyframes munch { to { scale: .97 1.05 } }
+@keyframes hop { 50% { translate: 0 -18px } }
 @keyframes fly {
   from { translate: var(--from-x) var(--from-y) }
   50% { translate: calc(var(--from-x) / 2) calc(var(--from-y) / 2 - 110px + var(--from-x) / 8) }

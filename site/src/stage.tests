@@ -19,6 +19,24 @@ test "two friends walk to the rug in their old limbs, swap there, and go home" {
   expect is_at(tab, "odo", "165px 700px") and tab.count(css(".saying")) == 0
 }
 
+test "a creature walks to the rug as it was, juggles two limbs without a word, and goes home" {
+  tab = open_tab("/")
+  helpers.shift(tab, "Mossop", "Mitten", "Left leg")
+  expect is_at(tab, "mossop", "600px 509px") and tab.count(css(".busy")) == 1
+  expect drawn(tab, "mossop")[1] == "Mitten" and tab.count(css(".in-flight")) == 0
+  wait(1s)
+  expect drawn(tab, "mossop") == ["Old Stick", "Muffin", "Mitten", "Welly"]
+  expect tab.count(css(".in-flight")) == 2 and tab.count(css(".saying")) == 0
+
+  // Each sets out from the other's socket, and a shoulder is 40 above a hip.
+  for (limb, start) in [("Mitten", "--from-y: -40"), ("Muffin", "--from-y: 40")] {
+    expect (tab.attribute(css(".in-flight[data-limb={limb}]"), "style") else "").contains(start)
+  }
+
+  wait(4s)
+  expect is_at(tab, "mossop", "295px 545px") and tab.count(css(":is(.busy, .in-flight)")) == 0
+}
+
 test "the limb that's drawn at work is the one that gains the practice" {
   tab = open_tab("/")
   pick(tab, "Odo")

@@ -17,6 +17,7 @@ pub type Pose =
   | stirred(socket: Socket)
   | working(socket: Socket, chore: Chore)
   | catching(socket: Socket, right: F64, down: F64)
+  | juggling(one: Socket, other: Socket)
 
 // An arm shows its own mood by how high it's held, in degrees from hanging straight down.
 table arm_lift(mood: Mood) -> F64 {
@@ -46,12 +47,25 @@ fn lift_of(look: Look, socket: Socket, pose: Pose) -> F64 {
   min(look.hip_height() / length, 1.0).acos() * 180.0 / math.pi
 }
 
+// How far right and down of its socket a limb starts, if it's flying there.
+fn flight_of(look: Look, socket: Socket, pose: Pose) -> (F64, F64)? {
+  match pose {
+    :catching(caught, right, down) if caught == socket => (right, down)
+    :juggling(one, other) if socket == one or socket == other => {
+      (from, to) = (look.joint(if socket == one { other } else { one }), look.joint(socket))
+      (from.0 - to.0, from.1 - to.1)
+    }
+    else => none
+  }
+}
+
 pub view Figure(look: Look, pose: Pose = :resting, on.limb: LimbId, on.grab: (Name, PointerEvent)) {
   <g
     class="figure"
     class.walking={pose is :walking}
     class.reaching={pose is :reaching}
     class.sprouting={pose is :sprouting}
+    class.juggling={pose is :juggling(_, _)}
     class.climb={pose is :working(_, :climb)}
     data-who={look.who.name}
   >
@@ -82,10 +96,7 @@ view WornLimb(
 ) {
   live limb = look.limbs[Int(socket)]
   live joint = look.joint(socket)
-  live flight = match pose {
-    :catching(caught, right, down) if caught == socket => some((right, down))
-    else => none
-  }
+  live flight = flight_of(look, socket, pose)
 
   <g
     class="limb feels-{@limb.mood.name}"
