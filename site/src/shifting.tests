@@ -257,3 +257,9 @@ test "the creatures wait while the player is choosing, and then go on" {
   wait(31s)
   expect saved_yard(tab).moment == 1
 }
+
+test "How it works mentions moving" {
+  tab = open_tab("/")
+  tab.click("How it works")
+  expect tab.has_text(css(".guide"), "Press “Move it,” and a creature moves a limb")
+}

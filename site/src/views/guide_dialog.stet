@@ -55,6 +55,12 @@ pub view GuideDialog(on.close) {
       "to get them, and nobody agrees to a trade that would leave it short. Work makes creatures "
       "hungry, and so does each night."
     </p>
+    <h3>"A hoof for an arm?"</h3>
+    <p>
+      "Press “Move it,” and a creature moves a limb to another of its own sockets, where it changes "
+      "places with the one that’s there. That takes a moment, costs no belly and says nothing. It "
+      "won’t if it then couldn’t reach the berries."
+    </p>
     <h3>"Kindness makes babies"</h3>
     <p>
       "Comfort, thanks and apologies earn both friends a heart, unless the gift is glum. With three "
@@ -72,8 +78,8 @@ pub view GuideDialog(on.close) {
     <p>
       "Press Lend in place of Swap, and the lender wears the friend’s limb as a stand-in. That "
       "settles nothing and earns no heart. A creature can be in one loan at a time. The loan’s "
-      "two limbs go on learning but can’t be traded, and neither friend will part with a limb "
-      "that it’ll need afterward."
+      "two limbs go on learning but can’t be traded or moved, and neither friend will part with "
+      "or move a limb that it’ll need afterward."
     </p>
     <p>
       "“Give it back” is on the borrower’s card, and earns both a heart if a dream came true. "
