@@ -89,7 +89,9 @@ pub fn play(move: Move) {
   if @yard.diary.last() is some(note) { stage.perform(was, note.happening) }
 }
 
-pub fn own_up_to_change() { toasts.show("The yard has just changed, so that can’t be done now.") }
+pub fn own_up_to_change() {
+  toasts.show("The yard has just changed, so that can’t be done now.")
+}
 
 // The claims in app.stet let only the functions below write a yard to storage, and can't see what
 // they write, so keep them this small.

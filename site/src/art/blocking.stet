@@ -62,8 +62,10 @@ fn acted_part(yard: Yard, who: Who, happening: Happening) -> Part? {
     :traded(trade) if who == trade.speaker or who == trade.listener =>
       trading_part(yard, who, trade)
     :dreamed(pennant) if pennant.dream.who == who => dreaming_part(yard, pennant)
-    :shifted(shift) if shift.who == who =>
-      Part { spot: ground.rug.moved(0.0, 4.0), pose: :juggling(shift.from, shift.to) }
+    :shifted(shift) if shift.who == who => Part {
+      spot: ground.rug.moved(0.0, 4.0),
+      pose: :juggling(shift.from, shift.to),
+    }
     :budded(parent, _) if parent == who => Part { spot: ground.rug.moved(-50.0, 4.0) }
     :budded(_, baby) if baby == who => Part { spot: ground.rug.moved(95.0, 8.0), pose: :sprouting }
     :befell(:tripped(mover, other) | :shared(mover, other)) if mover == who => beside(other, who)

@@ -3,6 +3,7 @@
 import json { Json }
 import ./anatomy { Build, Socket, can_reach_food }
 import ./cast { Who }
+import ./changes { is_shift }
 import ./troupe { LimbId, SwapRefusal, Troupe }
 
 // A loan falls due once this many more things have happened.
@@ -57,6 +58,11 @@ pub fn Loan.build_later(self, troupe: Troupe, given: LimbId, taken: LimbId) -> B
 // What one of its creatures would look like after a shift, and with this loan given back.
 pub fn Loan.build_shifted_later(self, troupe: Troupe, who: Who, from: Socket, to: Socket) -> Build {
   proved require can_be_given_back(troupe, self) and @binds(who)
+  claim every socket in Socket.all {
+    source = if socket == from { to } else if socket == to { from } else { socket }
+    id = troupe.outfit(who)[Int(source)]
+    result[Int(socket)] == troupe.limbs[switched(id, @lent, @stand_in)].kind()
+  }
 
   (worn, own) = @limbs_of(who)
   var build = troupe.build_after(worn, own)
@@ -151,5 +157,58 @@ proof fn build_going_home(
     prove every socket in 0..4 {
       now.build_after(worn, own)[socket] == was.build_after(worn, own)[socket]
     }
+  }
+}
+
+// So does a shift, if it leaves the loan's limbs alone, and its creature has looked ahead.
+pub proof fn outlasts_shift(
+  was: Troupe,
+  now: Troupe,
+  who: Who,
+  from: Socket,
+  to: Socket,
+  loan: Loan,
+) {
+  require was.has(who) and can_be_given_back(was, loan)
+
+  spec moved = was.outfit(who)[Int(from)]
+  spec other = was.outfit(who)[Int(to)]
+
+  require is_shift(was, now, moved, other) and not loan.holds(moved) and not loan.holds(other)
+  require if loan.binds(who) { can_reach_food(loan.build_shifted_later(was, who, from, to)) }
+
+  claim can_be_given_back(now, loan)
+
+  shifted_going_home(was, now, who, from, to, loan, loan.lent, loan.stand_in)
+  shifted_going_home(was, now, who, from, to, loan, loan.stand_in, loan.lent)
+}
+
+proof fn shifted_going_home(
+  was: Troupe,
+  now: Troupe,
+  who: Who,
+  from: Socket,
+  to: Socket,
+  loan: Loan,
+  worn: LimbId,
+  own: LimbId,
+) {
+  require was.has(who) and can_be_given_back(was, loan)
+
+  spec moved = was.outfit(who)[Int(from)]
+  spec other = was.outfit(who)[Int(to)]
+
+  require is_shift(was, now, moved, other) and not loan.holds(moved) and not loan.holds(other)
+  require loan.holds(worn) and loan.holds(own) and worn != own
+
+  claim if was.wearer(worn) == who {
+    now.build_after(worn, own) == loan.build_shifted_later(was, who, from, to)
+  } else {
+    now.build_after(worn, own) == was.build_after(worn, own)
+  }
+
+  prove now.wearer(worn) == was.wearer(worn)
+  prove every socket, id in was.outfit(was.wearer(worn)) {
+    now.outfit(was.wearer(worn))[socket] == switched(id, moved, other)
   }
 }

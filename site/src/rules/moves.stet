@@ -7,7 +7,7 @@ import ./limb { Name }
 import ./loan { Loan }
 import ./troupe { LimbId, Terms, Troupe, Worn }
 import ./whims
-import ./yard { Yard, keeps_every_limb }
+import ./yard { Yard, is_unruffled, keeps_every_limb }
 
 // A move says what the player saw, as another tab may have changed the yard since then.
 pub type Move =
@@ -51,6 +51,15 @@ pub fn play(edit yard: Yard, move: Move, luck: u32) {
   // when it's the oldest and is due.
   claim if succeeds { are_loans_as_asked(move, old yard, yard) }
   claim if move is not :dream(_) { yard.pennants == old yard.pennants }
+
+  // Only the player moves a limb about on its wearer, and that upsets nobody.
+  claim if move is :shift(_) {
+    is_unruffled(old yard, yard)
+  } else {
+    every id, was in old yard.troupe.places {
+      yard.troupe.places[id] == was or yard.troupe.places[id].wearer != was.wearer
+    }
+  }
 
   // No yard that loads can make a move crash, until its clock overflows.
   claim never panics except [happening.next_moment]

@@ -255,6 +255,10 @@ pub fn Troupe.swap(edit self, swap: Swap, day: Int) {
 // What a creature would look like with the limbs in two of its sockets the other way round.
 pub fn Troupe.build_shifted(self, who: Who, from: Socket, to: Socket) -> Build {
   require @has(who)
+  claim every socket in Socket.all {
+    source = if socket == from { to } else if socket == to { from } else { socket }
+    result[Int(socket)] == @limbs[@outfit(who)[Int(source)]].kind()
+  }
 
   var build = @build(who)
   build.swap(Int(from), Int(to))
@@ -264,6 +268,17 @@ pub fn Troupe.build_shifted(self, who: Who, from: Socket, to: Socket) -> Build {
 // The limbs in two of a creature's sockets change places, which goes in neither's story.
 pub fn Troupe.shift(edit self, who: Who, from: Socket, to: Socket) {
   proved require @has(who) and can_reach_food(@build_shifted(who, from, to))
+  claim @limbs == old @limbs and @outfits.size == old @outfits.size
+  claim every id, was in old @places {
+    @places[id]
+      == if was == Place { wearer: who, socket: from } {
+        Place { wearer: who, socket: to }
+      } else if was == Place { wearer: who, socket: to } {
+        Place { wearer: who, socket: from }
+      } else {
+        was
+      }
+  }
 
   (moved, other) = (@outfit(who)[Int(from)], @outfit(who)[Int(to)])
   (@places[moved].socket, @places[other].socket) = (to, from)

@@ -2,7 +2,7 @@
 import json { Json }
 import ./anatomy { Build, Socket, can_reach_food }
 import ./cast { Chore, Who, Word }
-import ./changes { is_budding, is_dreaming, is_lesson, is_swap }
+import ./changes { is_budding, is_dreaming, is_lesson, is_shift, is_swap }
 import ./creature { Birth, Creature, full_belly, hearts_to_bud }
 import ./dreams { Dream, Pennant, is_fit, is_next }
 import ./happening {
@@ -10,7 +10,7 @@ import ./happening {
 }
 import ./keepsakes { Find }
 import ./limb { Entry, Rank, lessons_in }
-import ./loan { Loan, Objection, can_be_given_back, can_be_undone, outlasts_trade }
+import ./loan { Loan, Objection, can_be_given_back, can_be_undone, outlasts_shift, outlasts_trade }
 import ./troupe { LimbId, Swap, Terms, Troupe, is_continued, is_written_down, lesson_points }
 
 const diary_length = 60
@@ -450,6 +450,18 @@ pub fn Yard.shift_between(self, who: Who, from: Socket, to: Socket) -> Shift {
 pub fn Yard.hindrance(self, who: Who, from: Socket, to: Socket) -> Hindrance? {
   require @troupe.has(who)
 
+  // It's refused only for a limb that's on loan, or for the sake of its dinner, now or later.
+  claim (result is none)
+    == (from != to
+      and not @is_on_loan(@troupe.outfit(who)[Int(from)])
+      and not @is_on_loan(@troupe.outfit(who)[Int(to)])
+      and can_reach_food(@troupe.build_shifted(who, from, to))
+      and every loan in @loans {
+        if loan.binds(who) {
+          can_reach_food(loan.build_shifted_later(@troupe, who, from, to))
+        }
+      })
+
   if from == to { return :same_socket }
 
   (moved, other) = (@troupe.outfit(who)[Int(from)], @troupe.outfit(who)[Int(to)])
@@ -465,12 +477,37 @@ pub fn Yard.hindrance(self, who: Who, from: Socket, to: Socket) -> Hindrance? {
 
 pub fn Yard.shift(edit self, who: Who, from: Socket, to: Socket) {
   require @troupe.has(who)
+  claim succeeds == (old @hindrance(who, from, to) is none)
+
+  spec outfit = old @troupe.outfit(who)
+  claim if succeeds {
+    is_shift(old @troupe, @troupe, outfit[Int(from)], outfit[Int(to)])
+  }
+
+  claim if succeeds {
+    @diary.last()?.happening == :shifted(old @shift_between(who, from, to))
+  }
+
+  claim is_unruffled(old self, self)
 
   if @hindrance(who, from, to) is some(hindrance) { fail hindrance }
 
   shift = @shift_between(who, from, to)
   @troupe.shift(who, from, to)
+  prove every loan in @loans { can_be_given_back(@troupe, loan) } by {
+    outlasts_shift(old @troupe, @troupe, who, from, to, loan)
+  }
+
   @record(:shifted(shift))
+}
+
+// No heart, debt or loan has changed, and nor has any mood or belly, unless night has just fallen.
+pub spec fn is_unruffled(was: Yard, now: Yard) -> Bool {
+  now.debts == was.debts
+    and now.loans == was.loans
+    and now.creatures.size == was.creatures.size
+    and (every i, creature in was.creatures { now.creatures[i].hearts == creature.hearts })
+    and (now.moment % 16 == 0 or now.creatures == was.creatures)
 }
 
 pub fn Yard.dream_of(self, who: Who) -> Dream? { dreams.next_dream(@pennants, who) }
@@ -602,6 +639,7 @@ fn Yard.record(edit self, happening: Happening) {
   claim @moment == old @moment + 1 and @diary.last()?.happening == happening
   claim identical(self, Yard { ..old self, creatures: @creatures, diary: @diary, moment: @moment })
   claim every i, creature in @creatures { creature.hearts == old @creatures[i].hearts }
+  claim @moment % 16 == 0 or @creatures == old @creatures
 
   @diary.push(Note { moment: @moment, happening })
   if @diary.size > diary_length { _ = @diary.remove(0) }
