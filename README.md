@@ -9,8 +9,8 @@ Pick a creature and one of its limbs, and use the card beside the yard. To trade
 friend, with a mouse or a finger, or press **Trade it**. Practice stays in the limb, and each wearer
 has only so much to teach it, so finding all twelve keepsakes means passing limbs around. Every limb
 has a **Biography**. Every creature has three dreams, and each needs a friend to **Lend** it a
-practiced limb of the right kind. Left alone, the creatures trade by themselves. The yard is saved in
-your browser.
+practiced limb of the right kind. **Move it** puts a limb in another of its wearer's sockets. Left
+alone, the creatures trade by themselves. The yard is saved in your browser.
 
 It's written in Stet, whose pages are experimental. It has only been tried in Chromium.
 
@@ -23,7 +23,8 @@ It's written in Stet, whose pages are experimental. It has only been tried in Ch
   window's creatures don't wait for a dialog or a held limb in another. And if a window has unsaved
   play when the save is changed from outside, it stays unsaved, with its warning, until it's reloaded
   or starts over.
-- **A window that still has the page from before loans** can't read a save that has had one.
+- **A window that still has the page from before loans** can't read a save that has had one. One
+  from before Move it can't read a save whose diary tells of a moved limb.
 - **A dropped limb goes to the nearest body,** as the halo shows, so the tip of a long arm can count
   as a neighbor's.
 
@@ -49,6 +50,13 @@ which is what the page calls, and the claims below the types in [yard.stet](site
 - **By themselves, the creatures never lend or live a dream.** Once sixteen more things have happened
   since the oldest loan was made, the next thing that they do is to give it back. They give none back
   earlier.
+- **Moving a limb changes the sockets of the two chosen limbs, and of no others.** Every limb keeps
+  its wearer and its whole story, and so its practice, its moods and the lessons that it has left. No
+  heart, debt or loan changes, and nor does any creature's mood or belly unless night falls.
+- **A creature can move any limb to any other of its sockets,** unless one of the two limbs is on
+  loan, or it then couldn't reach food, now or once its loan is given back. It's refused if either
+  limb isn't in the socket where the player saw it. Nothing else, waiting included, takes a limb to
+  another socket of the same wearer.
 - **Practice always travels with the limb that earned it.** A limb's practice is the sum of the
   lessons in its story. A chore adds 1, or 2 in the wearer's knack, to the limb that did it and to no
   other, and a swap changes no limb's practice. No wearer gives a limb over three lessons in a chore.
@@ -79,11 +87,12 @@ The claims in [app.stet](site/src/app.stet) cover every handler and task, includ
 
 - Five small functions may write to storage, and what they write is only tested: `save_move`,
   `save_new_yard`, `remove_save` and `put_aside` in game.stet, and `set_paused`. So is the way from a
-  press to its move: that the card and the dialog name the limbs that were picked, and that
+  press to its move: that the card and the dialogs name the limbs that were picked, and that
   `game.play` passes the move on.
 - Telling that a save is unreadable is only tested. So is that saving a move or a new yard never
   writes over one without a copy, which Stet's storage sees to.
-- That the creatures wait while a limb is held, or while the save can't be read, is only tested.
+- That the creatures wait while a limb is held, while a dialog is open, or while the save can't be
+  read, is only tested. So is that waiting is all that their timer asks for.
 - The tables of kinds, of the cast and of a trade's terms count as part of the claims, and so do
   `Troupe.has`, `Limb.kind`, `Loan.binds`, `Yard.creature`, `Yard.day`, `Yard.word_for` and
   `Yard.parting_word`. Those are only tested, as is how a story marks a loan or a stand-in's stay.
@@ -101,7 +110,7 @@ pennant was earned.
 
 ## What's only tested
 
-Everything else: which word a trade says, the creatures' moods, hunger and hearts, which keepsake
+Everything else: which word a trade says, how moods, hunger and hearts change, which keepsake
 turns up, the diary's wording, what else creatures choose to do by themselves, and all that the page
 shows, such as ribbons, pennants and the card's advice on dreams.
 [model.tests](site/src/rules/model.tests) plays thousands of random games beside a plain version of
@@ -109,9 +118,10 @@ the rules. Page tests read back the card, the picture's limbs, the dialogs and t
 dragging by mouse and by finger, reloads, tabs that act at once or are out of date, and a phone's
 screen. [saving.tests](site/src/saving.tests) tries damaged saves and full storage, and checks that the
 warning shows just when a reload would lose something. It also opens a yard of ten that was saved
-before there were loans. Others measure the names, the creatures and the pennants against the frame,
-the names against all that could cover them, and the pennants against all that they could hide, with
-the fidgeting held still and in one font.
+before there were loans, and one with a loan that was saved before limbs could be moved. Others
+measure the names, the creatures and the pennants against the frame, the names against all that could
+cover them, and the pennants against all that they could hide, with the fidgeting held still and in
+one font.
 The fingers are Chromium's simulated ones, a mouse whose release never arrives was tried
 by hand, the animation was checked by eye, and nobody has listened to the sound.
 
@@ -155,9 +165,9 @@ by hand, the animation was checked by eye, and nobody has listened to the sound.
 - **Lending** is a trade that says "Borrow mine", settles no debt and earns no heart. The lender wears
   the friend's limb as a stand-in. A creature is in one loan at most, on either side.
 - **While a loan is out,** the borrowed limb wears a ribbon in the lender's color. Its two limbs take
-  lessons, but can't be traded or lent. **Trade it** or a drag still opens the dialog, which says why.
-  The two creatures trade their other limbs only if they'd also reach food once it's given back. A
-  baby's copies are on no loan.
+  lessons, but can't be traded, lent or moved. **Trade it** or a drag still opens the dialog, which
+  says why. The two creatures trade their other limbs only if they'd also reach food once it's given
+  back. A baby's copies are on no loan.
 - **Living a dream** takes a moment and a pip of belly. With an empty belly, its button and its wish
   are shown but can't be pressed. The limb gains a cheery drop, and a pennant goes up for good. The
   dreamer ends up cheery, even if the dream, or the night that it ends, leaves its belly empty.
@@ -216,8 +226,11 @@ by hand, the animation was checked by eye, and nobody has listened to the sound.
 | views/ | The card, the picture, the dialogs and the album |
 | the rest | The page's state, such as the saved game, the scene that's playing and the trade that's being arranged |
 
+A *move* in the code is anything that the player asks for, so moving a limb is called a *shift*.
+
 It uses Stet's look, icons, dialogs, tabs, toasts, tooltips and data table. It leaves out
 extra/sortable, which reorders lists, and extra/gestures, which pans and zooms, since dragging a limb
 does neither. The warning of unsaved play isn't a toast, since any toast can be dismissed. A biography
 is a flat list, so it doesn't need extra/tree_view, and the album's dreams are cards like its
-keepsakes, and not a table. The page keeps its paper colors in dark mode, as a picture book would.
+keepsakes, and not a table. Move it opens a dialog and not a menu, since it needs room for its reasons
+and for Never mind. The page keeps its paper colors in dark mode, as a picture book would.
