@@ -19,7 +19,7 @@ It's written in Stet, whose pages are experimental. It has only been tried in Ch
 - **A browser that's killed may lose its last minute** of saves.
 - **Biographies are never trimmed to make room.** A save grows by about 220 bytes a happening, and
   fills a browser's 5 MB after some 20,000. Play then goes on unsaved, and the page says so.
-- **Several windows may play at once,** but two saves in the same instant may lose a move. One
+- **Several windows may play at once,** but if two save in the same instant, one save may be lost. One
   window's creatures don't wait for a dialog or a held limb in another. And if a window has unsaved
   play when the save is changed from outside, it stays unsaved, with its warning, until it's reloaded
   or starts over.
@@ -30,83 +30,115 @@ It's written in Stet, whose pages are experimental. It has only been tried in Ch
 
 ## The rules, and what's proved
 
-`stet prove` proves these for every yard. Begin with `play` in [moves.stet](site/src/rules/moves.stet),
-which is what the page calls, and the claims below the types in [yard.stet](site/src/rules/yard.stet),
-[troupe.stet](site/src/rules/troupe.stet) and [limb.stet](site/src/rules/limb.stet).
+`stet prove` proves these for every yard. What the page shows of a yard is only tested. An *action* is
+anything that the player can ask for in the yard, such as a meal, a chore, a trade or a moment's wait.
+Starting over isn't one, since it replaces the whole yard.
+
+### Trades
 
 - **A swap never creates or loses a limb.** The two limbs change places, and the rest are untouched.
 - **Each limb has exactly one wearer,** and is in exactly one socket. Its story ends with that wearer.
-- **A creature agrees to a trade only if it can still reach food.** Every creature can always reach
-  the berries. Two creatures turn a swap down only if one couldn't, now or once its loan is given
-  back, or if one of the limbs is on loan. Any two always have some swap that they'd agree to, so the
-  rules never leave anyone speechless.
-- **A loan can always be given back, and both creatures can then reach food.** Its two limbs stay in
-  each other's sockets until then, so each goes back to the one that it left. Two creatures lend
-  whatever they'd swap, unless either is in a loan, and nobody is ever in two. Neither lending nor
-  giving back settles a debt.
-- **A dream comes true only once, in its turn, and only by a borrowed limb that's fit for it,** in
-  kind and in practice. A borrower with such a limb can live it unless its belly is empty, and ends up
-  cheery. The limb gains one cheery drop and no practice, and the pennant is never taken down.
-- **By themselves, the creatures never lend or live a dream.** Once sixteen more things have happened
-  since the oldest loan was made, the next thing that they do is to give it back. They give none back
-  earlier.
-- **Moving a limb changes the sockets of the two chosen limbs, and of no others.** Every limb keeps
-  its wearer and its whole story, and so its practice, its moods and the lessons that it has left. No
-  heart, debt or loan changes, and nor does any creature's mood or belly unless night falls.
-- **A creature can move any limb to any other of its sockets,** unless one of the two limbs is on
-  loan, or it then couldn't reach food, now or once its loan is given back. It's refused if either
-  limb isn't in the socket where the player saw it. Nothing else, waiting included, takes a limb to
-  another socket of the same wearer.
-- **Practice always travels with the limb that earned it.** A limb's practice is the sum of the
-  lessons in its story. A chore adds 1, or 2 in the wearer's knack, to the limb that did it and to no
-  other, and a swap changes no limb's practice. No wearer gives a limb over three lessons in a chore.
-- **A limb keeps its wearers' moods.** It takes a drop of its own wearer's mood when it works or is
-  traded, and shows the one that it has most of.
-- **A limb forgets nothing.** No move removes a limb, or anything from its story. A biography's
-  chapters have all of that story, in order, with one for each stay, and all but the last are marked
-  as over.
+- **A creature agrees to a trade only if it can still reach food,** now and once any loan that it's in
+  is given back. Every creature can always reach the berries.
+- **A swap is turned down only for the sake of food,** or because one of its limbs is part of a loan.
+  Any two creatures always have some swap that they'd agree to.
+
+### Limbs
+
+- **Practice always travels with the limb that earned it.** A chore adds 1, or 2 in the wearer's
+  knack, to the limb that did it and to no other. A swap changes no limb's practice. No wearer gives a
+  limb over three lessons in a chore.
+- **A limb keeps its wearers' moods.** It takes a drop of its wearer's mood when it works or is
+  traded, and its own mood is the one that it has most of.
+- **A limb forgets nothing.** No action removes a limb, or anything from its story. Its biography has
+  all of that story, in order, with one chapter for each stay on a wearer.
 - **A baby's limbs are copies of what its parent is wearing,** with the same kinds, practice, moods
-  and memories. The old limbs are untouched, and stay where they are. Budding changes no loan.
-- **No two limbs have one name,** and looking up a name finds the limb that has it.
-- **A move is done to the limbs and wearers that it names,** whenever the rules allow it. If another
-  tab has moved one of those limbs to a new wearer, it's refused. One that's refused changes nothing.
-  Waiting is never refused, and leads to one trade or one chore at most.
-- **No move panics,** unless the clock overflows, which takes an edited save.
-- **Nothing is owed twice or to oneself,** no keepsake is found twice, and the diary skips no moment.
+  and memories. Budding changes no other limb, and no loan.
+- **No two limbs have one name.** How a name is spelled out, as in "Flop II", is only tested.
 
-The claims in [app.stet](site/src/app.stet) cover every handler and task, including any added later.
+### Move it
 
-- **The saved yard changes only by a move, or by starting over** once the player has said yes.
-- **Starting over removes an unreadable save only after a yes,** and after trying to put it aside. If
-  that fails, it's removed only if the question warned that it might be erased.
-- **Nothing in the picture makes a move,** so a drag doesn't write the saved yard.
-- **The player's only way to swap is Swap, and to lend is Lend.** Each asks for the pair that the
-  dialog's draft gives.
+- **Moving a limb changes the sockets of the two chosen limbs, and of no others.** Every limb keeps
+  its wearer, its practice, its moods and the lessons that it has left.
+- **It upsets nobody.** No heart, debt or loan changes. Nor does any creature's mood or belly, unless
+  night falls.
+- **A creature can move any limb to any other of its sockets,** unless one of the two limbs is part
+  of a loan, or the creature then couldn't reach food, now or once its loan is given back.
+- **The creatures never do it by themselves.**
+
+### Loans and dreams
+
+A loan is a swap that's later undone. Its two limbs are the borrowed one, and the *stand-in* that the
+lender wears meanwhile.
+
+- **A loan can always be given back, and both creatures can then reach food.** Each of its limbs goes
+  back to the socket that it left.
+- **Two creatures will lend whatever they'd swap,** unless either is in a loan already. Nobody is
+  ever in two. Neither lending nor giving back settles any thanks or apology that's owed.
+- **A dream comes true only once, in its turn, and only by a borrowed limb that's fit for it,** in
+  kind and in practice.
+- **A borrower with such a limb can live its dream,** unless its belly is empty. It ends up cheery,
+  the limb gains one cheery drop and no practice, and a pennant goes up for good.
+- **By themselves, the creatures never lend or live a dream.** They give a loan back only once sixteen
+  more things have happened since it was made. That's then the next thing that they do by themselves,
+  beginning with the oldest loan.
+
+### Every action
+
+- **An action is done to the limbs and wearers that it names,** whenever the rules allow it. It's
+  refused if one of those limbs has a new wearer by then, or for Move it, a new socket. An action
+  that's refused changes nothing.
+- **Waiting is never refused,** and leads to one trade or one chore at most.
+- **No action crashes the rules,** unless a save was edited so that its clock overflows.
+- **No thanks or apology is owed twice, or to oneself.** No keepsake is found twice, and the diary has
+  all of the last sixty happenings.
+
+### The page and its save
+
+These cover all of the page's code, including any that's added later.
+
+- **The saved yard changes only by an action, or by starting over** once the player has said yes.
+- **Starting over removes an unreadable save only after a yes,** and after trying to put a copy aside.
+  If there's no room for one, it's removed only if the question warned that it might be erased.
+- **A click or a drag in the picture never changes the saved yard.**
+- **Only Swap asks for a swap, and only Lend asks for a loan.**
+
+To read the claims, begin with `play` in [moves.stet](site/src/rules/moves.stet), which is what the
+page calls. Go on to those below the types in [yard.stet](site/src/rules/yard.stet),
+[troupe.stet](site/src/rules/troupe.stet) and [limb.stet](site/src/rules/limb.stet). The page's own
+are in [app.stet](site/src/app.stet).
 
 ### Where the proofs stop
 
-- Five small functions may write to storage, and what they write is only tested: `save_move`,
-  `save_new_yard`, `remove_save` and `put_aside` in game.stet, and `set_paused`. So is the way from a
-  press to its move: that the card and the dialogs name the limbs that were picked, and that
-  `game.play` passes the move on.
-- Telling that a save is unreadable is only tested. So is that saving a move or a new yard never
-  writes over one without a copy, which Stet's storage sees to.
-- That the creatures wait while a limb is held, while a dialog is open, or while the save can't be
-  read, is only tested. So is that waiting is all that their timer asks for.
-- The tables of kinds, of the cast and of a trade's terms count as part of the claims, and so do
-  `Troupe.has`, `Limb.kind`, `Loan.binds`, `Yard.creature`, `Yard.day`, `Yard.word_for` and
-  `Yard.parting_word`. Those are only tested, as is how a story marks a loan or a stand-in's stay.
-- A browser can still lose a save, in the ways that the limits above give.
+- **Other windows.** An action is judged against the newest save that its window can see. If two
+  windows act in the same instant, neither is refused, and one action may be lost without a word. A
+  browser can also lose a save in the other ways that the limits above give.
+- **From a press to its action.** It's only tested that the card and the dialogs ask for the limbs
+  that the player picked, and that the request reaches the rules unchanged.
+- **Saving.** Five small functions may write to storage, and what they write is only tested. They're
+  `save_move`, `save_new_yard`, `remove_save` and `put_aside` in game.stet, and `set_paused` in
+  pottering.stet. It's also only tested that the page notices an unreadable save, and that an action
+  never saves over one without a copy.
+- **Left alone.** It's only tested that the creatures' timer asks for nothing but a moment's wait, and
+  that it stops while a limb is held, a dialog is open or the save can't be read.
+- **Two ways of refusing too much.** It's only tested that a creature in a loan turns down no more
+  swaps than it has to (`Yard.build_later`), and that a borrower is always offered its next dream
+  (`Yard.dream_of`).
+- **What the claims take on trust.** They rely on the tables of limb kinds, of the cast and of a
+  trade's terms, and on `Troupe.has`, `Limb.kind`, `Loan.binds`, `Yard.creature`, `Yard.day`,
+  `Yard.word_for` and `Yard.parting_word`. Those are only tested, as is how a story marks a loan or a
+  stand-in's stay.
 
 ### What's checked as the page runs
 
 A saved yard is checked as it loads, against the rules above on wearers, reach, names, the limit on
-lessons, debts, keepsakes, the diary, loans and the order of dreams. If it breaks one, the page says
-that it couldn't be read, and shows a new one, or else the one that it already had open. The
-creatures then wait for the player to move or start over. Either puts the save aside in storage as
-`yard.unread`, `yard.unread.2` and so on. If there's no room for that, a move leaves it where it is,
-and goes unsaved. Nothing checks that the rest of a loaded story really happened, or that a loaded
-pennant was earned.
+lessons, debts, keepsakes, the diary, loans and the order of dreams. Nothing checks that the rest of a
+limb's story really happened, or that a pennant was earned.
+
+If a save breaks a rule, the page says that it couldn't be read, and shows a new yard, or else the one
+that it already had open. The creatures then wait for the player to act or start over. Either puts the
+save aside in storage as `yard.unread`, `yard.unread.2` and so on, and the page has no way to bring it
+back. If there's no room for that copy, an action leaves the save where it is, and goes unsaved.
 
 ## What's only tested
 
@@ -226,7 +258,7 @@ by hand, the animation was checked by eye, and nobody has listened to the sound.
 | views/ | The card, the picture, the dialogs and the album |
 | the rest | The page's state, such as the saved game, the scene that's playing and the trade that's being arranged |
 
-A *move* in the code is anything that the player asks for, so moving a limb is called a *shift*.
+The code calls any action a *move*, so it calls moving a limb a *shift*.
 
 It uses Stet's look, icons, dialogs, tabs, toasts, tooltips and data table. It leaves out
 extra/sortable, which reorders lists, and extra/gestures, which pans and zooms, since dragging a limb
