@@ -2,6 +2,7 @@
 // Reads the page from its pixels with forced colors on, as in a Windows contrast theme.
 import assert from "node:assert/strict"
 import { test } from "./lib/chromium.mjs"
+import { crowdedSave, tour } from "./lib/tour.mjs"
 
 // This runs in the page, on a picture of the window. It looks at the top dialog if one is open.
 async function readPixels(png) {
@@ -88,5 +89,20 @@ for (const forcedTheme of ["light", "dark"]) {
     assert.deepEqual(seen.faint, [])
     assert.deepEqual(missing(["Tansy", "Mitten", "Flit", "calm", "cheery"], seen.readable), [])
     assert.deepEqual(seen.picked, { standing: ["Trade with Tansy", "Mitten", "Flit"], lost: [] })
+  })
+
+  test(`every word, pick and pip on every screen can be seen in the ${forcedTheme} theme`, async tab => {
+    await tab.open({ forcedTheme, save: crowdedSave() })
+    await tab.resize(1100, 2400)
+    const faults = await tour(tab, async () => {
+      const { readable, faint, picked, pips } = await look(tab)
+      assert.notDeepEqual(readable, [])
+      return [
+        ...faint.map(words => `"${words}" is too faint`),
+        ...picked.lost.map(name => `${name} doesn't stand out as picked`),
+        ...pips.filter(row => row.seen != row.meant).map(row => `${row.meant} looks like "${row.seen}"`),
+      ]
+    })
+    assert.deepEqual(faults, [])
   })
 }
