@@ -179,6 +179,9 @@ by hand, the animation was checked by eye, and nobody has listened to the sound.
 - **A limb is held only while its finger or button is down,** wherever the press ends.
 - **Only a limb's present stay says "Still settling in."** An earlier one in which it picked up
   nothing says "Nothing rubbed off on it here."
+- **With forced colors on,** in a light theme or a dark one, every word can be read, even on a button
+  that can't be pressed. What's picked has the theme's highlight. A full pip is solid, and an empty
+  one is an outline. The drawings keep their own colors.
 - **A creature at home is wholly inside the picture,** whatever it wears.
 - **The names are at least 11 pixels tall** in a window that's 360 wide or more. While everyone is at
   home, they're inside the frame and clear of each other.

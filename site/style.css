@@ -162,3 +162,32 @@ h1, h2, h3 { margin: 0; color: var(--ink); font-family: var(--font-heading) }
 @media (prefers-reduced-motion: reduce) {
   svg, svg * { animation: none !important; transition: none !important }
 }
+
+/* A contrast theme takes away every background that isn't one of its own colors. So what's picked
+   takes the theme's highlight, over any colors that it has otherwise. */
+@media (forced-colors: active) {
+  [aria-selected=true], [aria-pressed=true], [aria-current=page] {
+    forced-color-adjust: none;
+    border-color: CanvasText !important;
+    outline-color: CanvasText !important;
+    background: Highlight !important;
+    box-shadow: none !important;
+    color: HighlightText !important;
+  }
+  :is([aria-selected=true], [aria-pressed=true]) :is(small, span) { background: none; color: inherit }
+  button:disabled { opacity: 1 }
+  .unsaved { border-top: 2px solid }
+
+  /* A full pip is solid, and an empty one is an outline. */
+  :is(.pips, .bar) i { border: 1px solid; background: Canvas }
+  :is(.pips, .bar) .filled, .hearts.pips i { background: CanvasText }
+  .hearts.pips i { border: none }
+  .hearts.pips i:not(.filled)::after {
+    content: "";
+    display: block;
+    height: 100%;
+    background: Canvas;
+    clip-path: inherit;
+    scale: .75;
+  }
+}
