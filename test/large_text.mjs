@@ -2,6 +2,7 @@
 // Measures the page in narrow windows, with the browser's own font size turned up.
 import assert from "node:assert/strict"
 import { test } from "./lib/chromium.mjs"
+import { crowdedSave, tour } from "./lib/tour.mjs"
 
 // This runs in the page, and says what doesn't fit. It looks at the top dialog if one is open.
 function findMisfits() {
@@ -82,5 +83,19 @@ for (const [width, text] of [[360, 20], [360, 24], [390, 20], [390, 24], [320, 1
     assert.deepEqual(await tab.run(findMisfits), [])
     await tab.press("Mossop", "Mitten, Right arm", "Trade it", "Trade with Tansy", "Flit")
     assert.deepEqual(await tab.run(findMisfits), [])
+  })
+}
+
+// The layout changes at 40 and at 60 times the text's size, and is tightest just past those.
+const windows = [
+  [320, 568, 16], [360, 640, 16], [360, 640, 20], [360, 640, 24], [390, 844, 24], [480, 800, 24],
+  [740, 360, 24], [641, 800, 16], [961, 800, 24], [961, 800, 16], [1366, 768, 24], [1441, 800, 24],
+]
+
+for (const [width, height, text] of windows) {
+  test(`every screen fits ${width} by ${height} pixels, with text of ${text}`, async tab => {
+    await tab.open({ save: crowdedSave() })
+    await tab.resize(width, height, text)
+    assert.deepEqual(await tour(tab, () => tab.run(findMisfits)), [])
   })
 }
