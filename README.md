@@ -25,6 +25,9 @@ It's written in Stet, whose pages are experimental. It has only been tried in Ch
   or starts over.
 - **A window that still has the page from before loans** can't read a save that has had one. One
   from before Move it can't read a save whose diary tells of a moved limb.
+- **The card, the dialogs and the album fit** a window from 360 pixels wide with text of up to 24
+  pixels, and from 320 with ordinary text of 16. They grow taller to do so. The row of wishes, the row
+  of friends in a trade and the table of limbs may scroll sideways, and nothing else does.
 - **A dropped limb goes to the nearest body,** as the halo shows, so the tip of a long arm can count
   as a neighbor's.
 

@@ -1,5 +1,5 @@
 /* The album under the yard. */
-.album { margin-top: 1rem; padding: .6rem 1.1rem 1.1rem }
+.album { container-type: inline-size; margin-top: 1rem; padding: .6rem 1.1rem 1.1rem }
 .album [role=tab] { font: 600 1.1rem var(--font-heading) }
 .album-panel { min-height: 19rem; padding-top: .8rem }
 
@@ -76,10 +76,13 @@
 .diary span { font: 1.05rem/1.35 var(--font-heading) }
 
 @media (max-width: 60rem) {
-  .album { padding-inline: .6rem }
-  .album [role=tablist] { gap: 0 }
+  /* The table of limbs reaches this far into the padding. */
+  .album { padding-inline: .625rem }
+  .album [role=tablist] { flex-wrap: wrap; gap: 0 }
   .album [role=tab] { padding-inline: .45rem; font-size: 1rem }
   .diary li { grid-template-columns: 1fr; gap: 0 }
   .shelf { grid-template-columns: 1fr 1fr }
   .shelf li { grid-template-columns: 1fr; justify-items: center; text-align: center }
 }
+
+@container (width < 16rem) { .shelf { grid-template-columns: 1fr } }

@@ -1,4 +1,5 @@
 /* The card for looking after one creature. */
+.care { container-type: inline-size }
 .roster {
   display: grid;
   grid-template-columns: repeat(5, 1fr);
@@ -54,7 +55,7 @@
 }
 .tile:hover { border-color: #b9a37c }
 .tile[aria-pressed=true] { border-color: var(--ink); background: #fff1c9 }
-.tile .limb-icon { width: 52px; height: 52px }
+.tile .limb-icon { width: 3.25rem; height: 3.25rem }
 .tile small { color: var(--muted-foreground); font-size: .74rem }
 .talents {
   position: absolute;
@@ -121,3 +122,20 @@
 .dream-need { color: var(--muted-foreground) }
 .in-reach { display: flex; align-items: center; justify-content: space-between; gap: .5rem }
 .in-reach button { flex: none }
+
+/* In a very narrow window, or on a phone with large text, the rows are broken up. */
+@container (width < 20rem) {
+  .roster { grid-template-columns: repeat(auto-fit, minmax(3.25rem, 1fr)) }
+  .care-panel { padding-inline: .6rem }
+  .care-panel > header { flex-wrap: wrap; row-gap: .1rem }
+  .care-panel > header small { flex-basis: 100%; text-align: start }
+  .needs { grid-template-columns: 1fr }
+  .need .pips { min-width: 65px }
+  .budding { grid-column: auto }
+  .outfit { grid-template-columns: 1fr 1fr }
+  .chores { gap: .7rem }
+  .chores button { grid-row: auto }
+  .chores .skill { grid-area: 2 / span 2 }
+  .loan, .in-reach { flex-wrap: wrap }
+  .loan p { flex-basis: 100% }
+}

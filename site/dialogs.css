@@ -5,6 +5,7 @@ dialog {
   color: var(--ink);
 }
 dialog h2 { font-size: 1.4rem }
+dialog:is(.trade, .shift, .biography) { container-type: inline-size }
 
 /* Arranging a trade. */
 dialog.trade {
@@ -57,7 +58,7 @@ dialog.trade {
   .sides { gap: .5rem }
   .side .reach { font-size: .78rem }
   .offers { grid-template-columns: 1fr 1fr }
-  .offers .limb-icon { width: 38px; height: 38px }
+  .offers .limb-icon { width: 2.375rem; height: 2.375rem }
 }
 
 /* Moving a limb to another socket. */
@@ -177,3 +178,24 @@ dialog.guide { width: 36rem; max-width: calc(100vw - 1rem) }
   gap: .5rem;
   margin-top: 1rem;
 }
+
+/* In a very narrow window, or on a phone with large text, the rows are broken up. */
+@container (width < 18.5rem) {
+  .offers { grid-template-columns: 1fr }
+  .sockets .tile { grid-template-columns: auto 1fr }
+  .sockets .limb-icon { grid-row: span 3 }
+  .sockets span { padding-top: 0 }
+  .sockets .tile small { grid-column: auto }
+  .biography nav { flex-wrap: wrap }
+}
+@container (width < 17rem) {
+  .frontispiece { flex-direction: column; align-items: start; gap: .4rem }
+  .frontispiece .limb-icon { width: 4.5rem; height: 4.5rem }
+  .totals dl { grid-template-columns: 1fr }
+  .drops { display: grid; flex: 1; grid-template-columns: 1fr 1fr }
+  .drops li { width: auto }
+}
+
+/* A verdict that would fill much of the window scrolls with the rest. */
+@container (width < 15rem) { .trade footer { position: static } }
+@media (max-height: 20rem) { .trade footer { position: static } }

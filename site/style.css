@@ -65,7 +65,11 @@ h1, h2, h3 { margin: 0; color: var(--ink); font-family: var(--font-heading) }
   line-height: 1.25;
   text-align: center;
 }
-:root:has(.unsaved) { --warning-height: 3rem; scroll-padding-bottom: 3.5rem }
+:root:has(.unsaved) {
+  --warning-height: 3rem;
+  scroll-padding-bottom: calc(var(--warning-height) + .5rem);
+}
+@media (max-width: 19rem) { :root:has(.unsaved) { --warning-height: 4rem } }
 :root:has(.unsaved) dialog {
   bottom: var(--warning-height);
   max-height: calc(95dvh - var(--warning-height) - .5rem);
@@ -119,6 +123,7 @@ h1, h2, h3 { margin: 0; color: var(--ink); font-family: var(--font-heading) }
   background: var(--mood);
   font-size: .82rem;
   font-weight: 600;
+  white-space: nowrap;
 }
 .mood-cheery { --mood: #ffdf7e }
 .mood-calm { --mood: #bfe3b4 }

@@ -71,6 +71,9 @@ function findMisfits() {
     }
   }
 
+  const warning = document.querySelector(".unsaved")
+  if (dialog && warning && boxOf(dialog).bottom > boxOf(warning).top) faults.add("the warning is covered")
+
   dialog?.scrollTo(0, 0)
   return [...faults]
 }
