@@ -1,4 +1,5 @@
-import ./cast { Pattern }
+import ./cast { Mood, Pattern }
+import ./limb { Name }
 
 fn id(pattern: Pattern) -> LimbId { Int(pattern) }
 
@@ -49,6 +50,14 @@ test "everyone wakes hungrier, and the diary keeps the last sixty happenings" {
   expect yard.creature(:tansy).mood == :grumpy
   for _ in 0..50 { yard.trade(id(:stomp), id(:welly)) }
   expect yard.diary.map(note => Int(note.moment)) == List.filled_by(60, i => i + 6)
+}
+
+test "a hungry creature turns to the mood that its limb remembers, even at nightfall" {
+  mood = each(Mood.all)
+  var yard = Yard()
+  for _ in 0..15 { yard.shift(:wimple, :left_leg, :right_leg) }
+  yard.befall(:swayed(:tansy, Name { pattern: :flit }, mood))
+  expect yard.day() == 2 and yard.creature(:tansy).belly == 0 and yard.creature(:tansy).mood == mood
 }
 
 test "a wearer gives three lessons in a chore, and then the limb needs another" {

@@ -1,0 +1,51 @@
+// What's said of a mood in the day's last moment still holds in the morning.
+import test_tabs { BrowserTab, css }
+import ./helpers { caption, lend, open_paused, pick, pips, propose, shift, trade }
+
+with test_tabs
+
+fn pass_time(tab: BrowserTab, moments: Int) {
+  for _ in 0..moments {
+    pick(tab, "Wimple")
+    is_left = helpers.listed(tab)[2] == "Boing"
+    shift(tab, "Wimple", "Boing", if is_left { "Right leg" } else { "Left leg" })
+  }
+}
+
+fn mood_and_belly(tab: BrowserTab, who: Str) -> Text {
+  pick(tab, who)
+  "{tab.texts(css(".care h2 + .mood")).join("")} {pips(tab, "belly")}"
+}
+
+test "hungry Tansy catches Mitten's calm at nightfall, by a swap or a loan" {
+  tab = open_paused()
+  pass_time(tab, 15)
+  propose(tab, "Mossop", "Mitten", "Tansy", "Flit")
+  expect tab.texts(css(".verdict")) == ["Both agree. Tansy will catch Mitten’s calm mood."]
+  tab.click(each("Swap", "Lend"))
+  for _ in 0..2 {
+    expect tab.is_visible("Day 2, morning")
+    expect caption(tab).ends_with("Tansy settles into Mitten’s calm.")
+    expect mood_and_belly(tab, "Tansy") == "calm 0" and pips(tab, "hearts") == 1
+    expect mood_and_belly(tab, "Mossop") == "calm 3" and mood_and_belly(tab, "Odo") == "glum 2"
+    tab.reload()
+  }
+}
+
+test "the night still makes a hungry speaker grumpy" {
+  tab = open_paused()
+  pass_time(tab, 15)
+  trade(tab, "Tansy", "Flit", "Mossop", "Mitten")
+  expect mood_and_belly(tab, "Mossop") == "cheery 3" and mood_and_belly(tab, "Tansy") == "grumpy 0"
+}
+
+test "a lender catches its limb's mood when that's given back at nightfall, until the next night" {
+  tab = open_paused()
+  lend(tab, "Tansy", "Flit", "Mossop", "Mitten")
+  pass_time(tab, 14)
+  pick(tab, "Mossop")
+  tab.click("Give it back")
+  expect tab.is_visible("Day 2, morning") and mood_and_belly(tab, "Tansy") == "cheery 0"
+  pass_time(tab, 16)
+  expect tab.is_visible("Day 3, morning") and mood_and_belly(tab, "Tansy") == "grumpy 0"
+}
