@@ -137,7 +137,7 @@ fn Model.work(edit self, id: Size, chore: Chore, bystander: Who?) -> Happening? 
   :worked(Work { who, limb, chore, points, practice, aside, found })
 }
 
-// Swaps two limbs, with what that does to moods, and says hello.
+// Swaps two limbs, which soak up their wearers' moods, and says hello.
 fn Model.exchange(edit self, given: Size, taken: Size) -> Trade? {
   (speaker, listener, mood) = (@wearer(given), @wearer(taken), @parts[given].mood())
   if @ious.any(iou => [given, taken].any(id => id == iou.lent or id == iou.stand_in)) {
@@ -149,7 +149,6 @@ fn Model.exchange(edit self, given: Size, taken: Size) -> Trade? {
 
   @parts[given].drops[Int(@bodies[Int(speaker)].mood)] += 1
   @parts[taken].drops[Int(@bodies[Int(listener)].mood)] += 1
-  @bodies[Int(listener)].mood = mood
   Trade {
     speaker,
     listener,
@@ -255,7 +254,7 @@ fn Model.bud(edit self, parent: Who) -> Happening? {
 fn Model.befall(edit self, chance: Chance) -> Happening? {
   match chance {
     :clouded(who) => @bodies[Int(who)].mood = :glum
-    :swayed(who, _, mood) => @bodies[Int(who)].mood = mood
+    :swayed(_, _, _) => {}
     :tripped(who, other) => @bother(who, other)
     :shared(from, to) => {
       @bodies[Int(to)].eat(to)
@@ -291,7 +290,10 @@ fn Model.after(take self, step: Step) -> (Model, Happening)? {
     for edit body in @bodies { body.tire() }
   }
 
+  // These three keep their new mood, whatever the night has done.
   if step is :dream(who) { @bodies[Int(who)].mood = :cheery }
+  if step is :befall(:swayed(who, _, mood)) { @bodies[Int(who)].mood = mood }
+  if happening is :traded(trade) { @bodies[Int(trade.listener)].mood = trade.mood }
   (self, happening)
 }
 

@@ -7,7 +7,7 @@ import ./limb { Name }
 import ./loan { Loan }
 import ./troupe { LimbId, Terms, Troupe, Worn }
 import ./whims
-import ./yard { Yard, is_unruffled, keeps_every_limb }
+import ./yard { Yard, is_mood_as_told, is_unruffled, keeps_every_limb }
 
 // A move says what the player saw, as another tab may have changed the yard since then.
 pub type Move =
@@ -46,6 +46,9 @@ pub fn play(edit yard: Yard, move: Move, luck: u32) {
   claim if succeeds {
     yard.diary.last() is some(note) and is_as_asked(move, note.happening)
   }
+
+  // Any mood that the diary gives is the one that its creature is left in.
+  claim if succeeds { is_mood_as_told(yard) }
 
   // Only the player lends or lives a dream, and a loan ends only when the player gives it back, or
   // when it's the oldest and is due.

@@ -1,7 +1,7 @@
 // The whole game: the creatures, what they wear, and what they have yet to say to each other.
 import json { Json }
 import ./anatomy { Build, Socket, can_reach_food }
-import ./cast { Chore, Who, Word }
+import ./cast { Chore, Mood, Who, Word }
 import ./changes { is_budding, is_dreaming, is_lesson, is_shift, is_swap }
 import ./creature { Birth, Creature, full_belly, hearts_to_bud }
 import ./dreams { Dream, Pennant, is_fit, is_next }
@@ -72,6 +72,8 @@ pub type Yard {
   claim every pub method {
     if fails { identical(self, old self) } else { @moment == old @moment + 1 }
   }
+  // Whoever is said to catch a mood, or to turn to one, ends up in it, even if night then falls.
+  claim every pub method { if succeeds { is_mood_as_told(self) } }
 
 pub Yard is Json
 
@@ -112,6 +114,30 @@ spec fn has_earned_pennant(was: Yard, now: Yard) -> Bool {
       limb = was.troupe.limbs[loan.lent]
       (pennant.dream.who, pennant.lender, pennant.limb) == (loan.borrower, loan.lender, limb.name)
         and is_fit(limb, pennant.dream)
+    }
+}
+
+pub spec fn is_mood_as_told(yard: Yard) -> Bool {
+  match yard.diary.last()?.happening {
+    some(:traded(trade)) => yard.creatures[Int(trade.listener)].mood == trade.mood
+    some(:befell(:swayed(who, _, mood))) => yard.creatures[Int(who)].mood == mood
+    some(:befell(:clouded(who))) => yard.creatures[Int(who)].mood == :glum
+    some(:dreamed(pennant)) => yard.creatures[Int(pennant.dream.who)].mood == :cheery
+    else => true
+  }
+}
+
+// If night has just fallen, it has taken a pip from every belly, and anyone but `spared` whom it
+// left empty is grumpy, unless it's glum. No other belly or mood has changed, but for `spared`'s.
+spec fn is_night_as_usual(was: Yard, now: Yard, spared: Who) -> Bool {
+  is_night = now.moment % 16 == 0
+  now.creatures.size == was.creatures.size
+    and every i, creature in was.creatures {
+      belly = if is_night and creature.belly > 0 { creature.belly - 1 } else { creature.belly }
+      is_cross = is_night and belly == 0 and creature.mood != :glum
+      now.creatures[i].belly == belly
+        and (i == Int(spared)
+          or now.creatures[i].mood == if is_cross { Mood.grumpy } else { creature.mood })
     }
 }
 
@@ -377,7 +403,7 @@ fn Yard.parting_word(self, loan: Loan) -> Word {
 }
 
 // The two limbs have changed places. Each left with a drop of its own wearer's mood, and remembers
-// what was said, and on what terms, as does the diary.
+// what was said, and on what terms, as does the diary. The listener has the mood that the gift had.
 spec fn is_traded(
   was: Yard,
   now: Yard,
@@ -395,6 +421,9 @@ spec fn is_traded(
     and (noted.speaker, noted.given) == (was.troupe.wearer(given), was.troupe.limbs[given].name)
     and (noted.listener, noted.taken) == (was.troupe.wearer(taken), was.troupe.limbs[taken].name)
     and (noted.word, noted.terms) == (word, terms)
+    and noted.mood == was.troupe.limbs[given].mood()
+    and is_mood_as_told(now)
+    and is_night_as_usual(was, now, noted.listener)
 }
 
 // Every trade comes through here. The wearer of `taken` catches the mood of the gift.
@@ -576,6 +605,7 @@ pub fn Yard.can_befall(self, chance: Chance) -> Bool {
 pub fn Yard.befall(edit self, chance: Chance) {
   require @can_befall(chance)
   claim @troupe == old @troupe
+  claim if chance is :swayed(who, _, _) { is_night_as_usual(old self, self, who) }
 
   match chance {
     :clouded(who) => @creatures[Int(who)].mood = :glum
