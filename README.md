@@ -45,6 +45,9 @@ Starting over isn't one, since it replaces the whole yard.
   is given back. Every creature can always reach the berries.
 - **A swap is turned down only for the sake of food,** or because one of its limbs is part of a loan.
   Any two creatures always have some swap that they'd agree to.
+- **Whoever is spoken to ends up in the gift's mood,** which is the one that the diary records, even if
+  night then empties its belly. That goes for a swap, a loan and giving back, whoever began it. Night
+  still takes a pip from every belly, and makes anyone else whom it leaves empty grumpy, unless glum.
 
 ### Limbs
 
@@ -53,6 +56,8 @@ Starting over isn't one, since it replaces the whole yard.
   limb over three lessons in a chore.
 - **A limb keeps its wearers' moods.** It takes a drop of its wearer's mood when it works or is
   traded, and its own mood is the one that it has most of.
+- **When a limb remembers something, its wearer ends up in the mood that the diary records,** even at
+  nightfall, which is as usual for everyone else.
 - **A limb forgets nothing.** No action removes a limb, or anything from its story. Its biography has
   all of that story, in order, with one chapter for each stay on a wearer.
 - **A baby's limbs are copies of what its parent is wearing,** with the same kinds, practice, moods
@@ -145,8 +150,8 @@ back. If there's no room for that copy, an action leaves the save where it is, a
 
 ## What's only tested
 
-Everything else: which word a trade says, how moods, hunger and hearts change, which keepsake
-turns up, the diary's wording, what else creatures choose to do by themselves, and all that the page
+Everything else: which word a trade says, how else moods, hunger and hearts change, which keepsake
+turns up, the wording of the diary, the caption and a trade's verdict, what else creatures choose to do by themselves, and all that the page
 shows, such as ribbons, pennants and the card's advice on dreams.
 [model.tests](site/src/rules/model.tests) plays thousands of random games beside a plain version of
 the rules. Page tests read back the card, the picture's limbs, the dialogs and the album, and try

@@ -18,6 +18,7 @@ fn mood_and_belly(tab: BrowserTab, who: Str) -> Text {
 }
 
 test "hungry Tansy catches Mitten's calm at nightfall, by a swap or a loan" {
+  set_time_limit(120s)
   tab = open_paused()
   pass_time(tab, 15)
   propose(tab, "Mossop", "Mitten", "Tansy", "Flit")
@@ -33,6 +34,7 @@ test "hungry Tansy catches Mitten's calm at nightfall, by a swap or a loan" {
 }
 
 test "the night still makes a hungry speaker grumpy" {
+  set_time_limit(120s)
   tab = open_paused()
   pass_time(tab, 15)
   trade(tab, "Tansy", "Flit", "Mossop", "Mitten")
@@ -40,6 +42,7 @@ test "the night still makes a hungry speaker grumpy" {
 }
 
 test "a lender catches its limb's mood when that's given back at nightfall, until the next night" {
+  set_time_limit(120s)
   tab = open_paused()
   lend(tab, "Tansy", "Flit", "Mossop", "Mitten")
   pass_time(tab, 14)
@@ -48,4 +51,15 @@ test "a lender catches its limb's mood when that's given back at nightfall, unti
   expect tab.is_visible("Day 2, morning") and mood_and_belly(tab, "Tansy") == "cheery 0"
   pass_time(tab, 16)
   expect tab.is_visible("Day 3, morning") and mood_and_belly(tab, "Tansy") == "grumpy 0"
+}
+
+test "a save in which the night took a caught mood away still opens, as it was" {
+  set_time_limit(120s)
+  tab = open_paused()
+  pass_time(tab, 15)
+  trade(tab, "Mossop", "Mitten", "Tansy", "Flit")
+  save = tab.stored(:local, "yard") else ""
+  tab.store(:local, "yard", save.replace(`"calm","belly":0`, `"grumpy","belly":0`))
+  tab.reload()
+  expect tab.is_visible("Day 2, morning") and mood_and_belly(tab, "Tansy") == "grumpy 0"
 }

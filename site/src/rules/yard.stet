@@ -73,7 +73,9 @@ pub type Yard {
     if fails { identical(self, old self) } else { @moment == old @moment + 1 }
   }
   // Whoever is said to catch a mood, or to turn to one, ends up in it, even if night then falls.
-  claim every pub method { if succeeds { is_mood_as_told(self) } }
+  claim every pub method {
+    if succeeds { is_mood_as_told(self) }
+  }
 
 pub Yard is Json
 
@@ -129,16 +131,15 @@ pub spec fn is_mood_as_told(yard: Yard) -> Bool {
 
 // If night has just fallen, it has taken a pip from every belly, and anyone but `spared` whom it
 // left empty is grumpy, unless it's glum. No other belly or mood has changed, but for `spared`'s.
-spec fn is_night_as_usual(was: Yard, now: Yard, spared: Who) -> Bool {
+spec fn is_night_as_usual(was: Yard, now: Yard, spared: Who?) -> Bool {
   is_night = now.moment % 16 == 0
-  now.creatures.size == was.creatures.size
-    and every i, creature in was.creatures {
-      belly = if is_night and creature.belly > 0 { creature.belly - 1 } else { creature.belly }
-      is_cross = is_night and belly == 0 and creature.mood != :glum
-      now.creatures[i].belly == belly
-        and (i == Int(spared)
-          or now.creatures[i].mood == if is_cross { Mood.grumpy } else { creature.mood })
-    }
+  now.creatures.size == was.creatures.size and every i, creature in was.creatures {
+    belly = if is_night and creature.belly > 0 { creature.belly - 1 } else { creature.belly }
+    is_cross = is_night and belly == 0 and creature.mood != :glum
+    now.creatures[i].belly == belly
+      and ((spared is some(who) and i == Int(who))
+        or now.creatures[i].mood == if is_cross { Mood.grumpy } else { creature.mood })
+  }
 }
 
 // The first morning has a little of everything in it, so that there's something to do at once.
@@ -455,11 +456,18 @@ fn Yard.exchange(edit self, given: LimbId, taken: LimbId, word: Word, terms: Ter
     outlasts_trade(old @troupe, @troupe, given, taken, loan)
   }
 
-  @hear(trade)
+  // The trade is heard last, so that the night's hunger can't take away the mood that it gives.
   @record(:traded(trade))
+  @hear(trade)
 }
 
 fn Yard.hear(edit self, trade: Trade) {
+  claim @creatures[Int(trade.listener)].mood == trade.mood
+  claim every i, was in old @creatures {
+    @creatures[i].belly == was.belly
+      and (i == Int(trade.listener) or @creatures[i].mood == was.mood)
+  }
+
   @creatures[Int(trade.listener)].mood = trade.mood
   if trade.is_heartfelt() {
     @creatures[Int(trade.speaker)].take_to_heart()
@@ -609,7 +617,7 @@ pub fn Yard.befall(edit self, chance: Chance) {
 
   match chance {
     :clouded(who) => @creatures[Int(who)].mood = :glum
-    :swayed(who, _, mood) => @creatures[Int(who)].mood = mood
+    :swayed(_, _, _) => {}
     :tripped(who, other) => @feel(:bothered(other), who)
     :shared(from, to) => {
       @creatures[Int(to)].eat(to)
@@ -618,6 +626,9 @@ pub fn Yard.befall(edit self, chance: Chance) {
   }
 
   @record(:befell(chance))
+
+  // This comes last, since the night's hunger might make it cross.
+  if chance is :swayed(who, _, mood) { @creatures[Int(who)].mood = mood }
 }
 
 pub fn Yard.is_baby(self, who: Who) -> Bool {
@@ -670,6 +681,7 @@ fn Yard.record(edit self, happening: Happening) {
   claim identical(self, Yard { ..old self, creatures: @creatures, diary: @diary, moment: @moment })
   claim every i, creature in @creatures { creature.hearts == old @creatures[i].hearts }
   claim @moment % 16 == 0 or @creatures == old @creatures
+  claim is_night_as_usual(old self, self, none)
 
   @diary.push(Note { moment: @moment, happening })
   if @diary.size > diary_length { _ = @diary.remove(0) }
