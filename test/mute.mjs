@@ -89,3 +89,30 @@ test("Play sounds brings back none of that tune, and the next one is played whol
   await tab.until(() => !!document.querySelector(".picture .reaching"))
   assert.equal(await countNotes(tab, fed, await now(tab) + 1.5), 4)
 })
+
+// Each has the time after which Mute is pressed. The actors walk for 0.9 before their tune begins.
+const happenings = [
+  [1.2, "Feed Tansy"],
+  [1, "Mossop", "Drum"],
+  [.95, "Tansy", "Trade it", "Flop", "Swap"],
+  [1.1, "Wimple", "Boing, Left leg", "Move it", "Right leg, with Stomp"],
+  [.3, "Wait a moment"],
+]
+
+for (const [delay, ...presses] of happenings) {
+  test(`the page is silent for as long as it's muted: ${presses.join(", ")}`, async tab => {
+    await openWithSound(tab)
+    await tab.press(...presses)
+    await waitUntil(tab, await now(tab) + delay)
+
+    // The button's own note is cut short too, and a tune that begins meanwhile is never heard.
+    await tab.press("Mute", "Play sounds")
+    const muted = await pressTimed(tab, "Mute")
+    await tab.press("Brack", "Drum")
+    await tab.until(() => !!document.querySelector("[data-who=brack] .at-work"))
+    await waitUntil(tab, await now(tab) + .3)
+    const resumed = await pressTimed(tab, "Play sounds")
+    assert.equal(await loudest(tab, muted + .2, resumed - .05), 0)
+    assert.equal(await countNotes(tab, muted + .2, resumed + 1.5), 1)
+  })
+}
