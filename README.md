@@ -190,6 +190,8 @@ by hand, the animation was checked by eye, and nobody has listened to the sound.
 - **With forced colors on,** in a light theme or a dark one, every word can be read, even on a button
   that can't be pressed. What's picked has the theme's highlight. A full pip is solid, and an empty
   one is an outline. The drawings keep their own colors.
+- **While the page is muted, it makes no sound.** Mute silences it within a fifth of a second. Play
+  sounds plays one note of its own, and no part of a tune that had already begun.
 - **A creature at home is wholly inside the picture,** whatever it wears.
 - **The names are at least 11 pixels tall** in a window that's 360 wide or more. While everyone is at
   home, they're inside the frame and clear of each other.
