@@ -75,12 +75,12 @@ class Tab {
   constructor(send) { this.send = send }
 
   // Opens a paused yard, which is a new one unless there's a save. `prepare` runs in the page first.
-  async open({ save, forcedTheme, prepare = () => {} } = {}) {
+  async open({ save, forcedTheme, isAnimated, prepare = () => {} } = {}) {
     await this.send("Page.enable")
     await this.resize(1366, 768)
     await this.send("Emulation.setEmulatedMedia", {
       features: [
-        { name: "prefers-reduced-motion", value: "reduce" },
+        { name: "prefers-reduced-motion", value: isAnimated ? "no-preference" : "reduce" },
         { name: "forced-colors", value: forcedTheme ? "active" : "none" },
         { name: "prefers-color-scheme", value: forcedTheme ?? "light" },
       ],
