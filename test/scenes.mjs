@@ -2,6 +2,7 @@
 // Measures what a scene says and shows against the names of those at home, all through its motion.
 import assert from "node:assert/strict"
 import { saved, test } from "./lib/chromium.mjs"
+import { crowdedSave } from "./lib/tour.mjs"
 
 // This runs in the page. The actors take no time to walk, and then act until they're interrupted.
 function holdScenes() {
@@ -88,4 +89,66 @@ test("berries for Odo or Wimple, or treading on them, hides neither Dumpkin's na
   }
 
   assert.deepEqual(faults, [])
+})
+
+// The names are largest in the narrowest picture, and stop shrinking once that's 650 pixels wide.
+async function faultsAtAnyWidth(tab, scene) {
+  await tab.until(() => !document.querySelector(".figure.walking"))
+  const faults = []
+  for (const width of [320, 360, 480, 1366]) {
+    await tab.resize(width, 768)
+    const seen = await tab.run(findHidden)
+    assert(seen.names.length >= 5)
+    faults.push(...seen.faults.map(fault => `${scene}, at ${width}: ${fault}`))
+  }
+  return faults
+}
+
+test("whoever a chance befalls, its words and the names keep clear of each other", async tab => {
+  await tab.open({ save: quietSave(4), isAnimated: true, prepare: holdScenes })
+  const faults = []
+  for (const host of ["mossop", "tansy", "odo", "brack", "wimple", "pip", "nib", "dumpkin", "fen", "tuppy"]) {
+    for (const chance of [berries, treading]) {
+      // The visitor's own name goes with it, so it's one that's far from the host's.
+      await bringAbout(tab, ...chance(["tuppy", "brack"].includes(host) ? "(odo|wimple)" : "(tuppy|brack)", host))
+      await tab.until(() => !!document.querySelector(".effects text"))
+      faults.push(...await faultsAtAnyWidth(tab, `${chance.name} for ${host}`))
+    }
+  }
+
+  assert.deepEqual(faults, [])
+})
+
+const scenes = {
+  "a meal": ["Fen", "Feed"],
+  "digging": ["Knuckles VIII, Right arm", "Dig"],
+  "climbing": ["Climb"],
+  "drumming": ["Drum"],
+  "moving a limb": ["Move it", "Left leg, with Knuckles IX"],
+  "a loan": ["Mossop", "Mitten, Left leg", "Trade it", "Trade with Brack", "Sigh", "Lend"],
+  "a dream of digging": ["Live the dream"],
+  "another loan": ["Tansy", "Old Stick, Left arm", "Trade it", "Trade with Fen", "Old Stick V", "Lend"],
+  "a dream of climbing": ["Live the dream"],
+  "a third loan": ["Pip", "Tiptoe III, Right leg", "Trade it", "Trade with Wimple", "Lanky", "Lend"],
+  "a dream of drumming": ["Live the dream"],
+  "giving back": ["Give it back"],
+}
+
+test("nothing in any other scene lies over a name, or over the scene's words", async tab => {
+  await tab.open({ save: crowdedSave(), isAnimated: true, prepare: holdScenes })
+  const faults = []
+  for (const [scene, presses] of Object.entries(scenes)) {
+    await tab.press(...presses)
+    faults.push(...await faultsAtAnyWidth(tab, scene))
+  }
+
+  assert.deepEqual(faults, [])
+})
+
+test("nor does anything when a baby buds", async tab => {
+  const yard = JSON.parse(saved("yard_before_moving"))
+  yard.creatures[2].hearts = 3
+  await tab.open({ save: JSON.stringify(yard), isAnimated: true, prepare: holdScenes })
+  await tab.press("Let Odo bud")
+  assert.deepEqual(await faultsAtAnyWidth(tab, "budding"), [])
 })

@@ -186,6 +186,16 @@ test "a limb under a name can be tapped and dragged, by a mouse or a finger" {
   expect tried > 0
 }
 
+test "a limb that's carried over a name passes behind it" {
+  tab = open_tab("/")
+  (x, y) = middle_of(tab, css(".picture [data-limb=Snip]"))
+  tab.point_at(css(".picture"), x, y)
+  tab.pointer_down()
+  (over_x, over_y) = middle_of(tab, css(".name-tag", text: "Mossop"))
+  tab.point_at(css(".picture"), over_x, over_y)
+  expect tab.count(css(".carried ~ .name-tag")) == 5
+}
+
 test "a click on a name picks its creature" {
   tab = open_tab("/")
   for who in [Who.odo, Who.mossop] {
