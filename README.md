@@ -195,8 +195,10 @@ by hand, the animation was checked by eye, and nobody has listened to the sound.
 - **A creature at home is wholly inside the picture,** whatever it wears.
 - **The names are at least 11 pixels tall** in a window that's 360 wide or more. While everyone is at
   home, they're inside the frame and clear of each other.
-- **Every letter of a name can be read while its creature is at home.** Names are drawn above every
-  creature, with a pale edge, and no thought bubble meets one.
+- **Every letter of a name can be read while its creature is at home,** during any scene too. Names
+  are drawn above everything else, with a pale edge, and no thought bubble meets one. Nor do a scene's
+  words, so "munch, munch" and "squash" are at the feet of Odo and Wimple, and over anyone else's head.
+  On a phone those grow with the names.
 - **A name never gets in the way of a limb.** A press there goes to the limb. Elsewhere on the name,
   it picks the creature.
 

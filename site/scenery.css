@@ -52,10 +52,8 @@
 .theater { container-type: inline-size }
 /* A px here is one of the picture's 1200 units. So once the picture is narrower than 650 pixels,
    the names take more of them, which keeps their type over 11 pixels on the screen. */
-.name-tag, .name-target {
-  font: 600 max(21px, 62px - 6.3cqw) var(--font-heading);
-  text-anchor: middle;
-}
+.picture { --name-size: max(21px, 62px - 6.3cqw) }
+.name-tag, .name-target { font: 600 var(--name-size) var(--font-heading); text-anchor: middle }
 /* The pale edge keeps the letters apart from whatever is behind them. */
 .name-tag {
   fill: var(--ink);

@@ -21,11 +21,13 @@
 .effects text { font: italic 600 28px var(--font-heading); fill: var(--ink); text-anchor: middle }
 .effects .gain {
   stroke: #fffaf0;
-  stroke-width: 7;
+  stroke-width: .25em;
   stroke-linejoin: round;
   paint-order: stroke;
   animation: pop .4s;
 }
+/* In a small picture, a noise grows as the names do. */
+.effects .noise { font-size: max(28px, var(--name-size)) }
 .picture .keepsake { animation: pop .8s }
 .saying { animation: pop .5s }
 .note { fill: var(--ink) }

@@ -82,6 +82,7 @@ test("berries for Odo or Wimple, or treading on them, hides neither Dumpkin's na
         await tab.resize(width, 768)
         const seen = await tab.run(findHidden)
         assert.deepEqual(seen.words, [noise])
+        assert(await tab.run(() => document.querySelector(".effects text").getBoundingClientRect().height) >= 11)
         assert(seen.names.includes("Dumpkin") && seen.names.includes("Fen"))
         faults.push(...seen.faults.map(fault => `${host}, at ${width}: ${fault}`))
       }

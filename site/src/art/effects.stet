@@ -106,8 +106,8 @@ view Saying(text: Str) {
 }
 
 view Noise(who: Who, text: Str) {
-  <g class="effects" transform={ground.home(who).moved(0.0, -185.0).transform()}>
-    <text class="gain">{text}</text>
+  <g class="effects" transform={ground.noise_spot(who).transform()}>
+    <text class="gain noise">{text}</text>
   </g>
 }
 

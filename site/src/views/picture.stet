@@ -66,9 +66,6 @@ pub view Picture(yard: Yard) {
         is_hovered={@hovered_name == who}
       />
     }
-    for who in yard.troupe.everyone() if not is_away(yard, who, stage.scene) {
-      <NameText who={who} class="name-tag"/>
-    }
     if stage.scene is some(scene) and scene.beat == :acting {
       <Effects key={scene.moment} happening={scene.happening}/>
     }
@@ -77,6 +74,10 @@ pub view Picture(yard: Yard) {
       <g class="carried" transform="translate({limb.x} {limb.y}) scale(1.3)">
         <g class="dangle"><LimbShape name={limb.name} rank={:untried} lender={lender}/></g>
       </g>
+    }
+    // These come last, so that nothing is ever painted over them.
+    for who in yard.troupe.everyone() if not is_away(yard, who, stage.scene) {
+      <NameText who={who} class="name-tag"/>
     }
   </svg>
 }
