@@ -16,13 +16,14 @@ It's written in Stet, whose pages are experimental. It has only been tried in Ch
 
 ## Limits
 
-- **A browser that's killed may lose its last minute** of saves.
+- **A browser that's killed may lose its last minute** of saves, without a word.
 - **Biographies are never trimmed to make room.** A save grows by about 220 bytes a happening, and
   fills a browser's 5 MB after some 20,000. Play then goes on unsaved, and the page says so.
-- **Several windows may play at once,** but if two save in the same instant, one save may be lost. One
-  window's creatures don't wait for a dialog or a held limb in another. And if a window has unsaved
-  play when the save is changed from outside, it stays unsaved, with its warning, until it's reloaded
-  or starts over.
+- **Several windows may play at once,** but if two act in the same instant, one action may be lost
+  without a word. One window's creatures don't wait for a dialog or a held limb in another. And if a
+  window has unsaved play when the save is changed from outside, it stays unsaved, with its warning,
+  until it's reloaded or starts over.
+- **An unreadable save that's put aside** stays in storage, and the page can neither open nor remove it.
 - **A window that still has the page from before loans** can't read a save that has had one. One
   from before Move it can't read a save whose diary tells of a moved limb.
 - **The card, the dialogs and the album fit** a window from 360 pixels wide with text of up to 24
@@ -162,8 +163,15 @@ before there were loans, and one with a loan that was saved before limbs could b
 measure the names, the creatures and the pennants against the frame, the names against all that could
 cover them, and the pennants against all that they could hide, with the fidgeting held still and in
 one font.
-The fingers are Chromium's simulated ones, a mouse whose release never arrives was tried
-by hand, the animation was checked by eye, and nobody has listened to the sound.
+
+The scripts in [test/](test) drive the built page in Chromium, for what a page test can't set or ask.
+They read every kind of screen from its pixels with forced colors on, measure each in twelve windows
+with text of 16 to 24 pixels, and measure every kind of scene against the names all through its motion.
+One records what reaches the speakers around Mute. They need node, and `chromium` or CHROME_PATH.
+
+The contrast themes are Chromium's emulated ones, and the fingers are its simulated ones. A mouse whose
+release never arrives was tried by hand, the animation was checked by eye, and nobody has listened to
+the sound.
 
     stet prove --thorough
     stet test --thorough --scripts
@@ -243,8 +251,9 @@ by hand, the animation was checked by eye, and nobody has listened to the sound.
 - **A socket that can't be chosen is still shown,** with the reason under it.
 - **If another window has just moved either limb,** the page says that the yard has just changed, and
   moves nothing. A window that hears of it in time closes its dialog if the picked limb has moved, and
-  otherwise offers the limbs that are there now.
-- **The creatures never do it by themselves,** and wait while the player is choosing.
+  otherwise offers the limbs that are there now. If both act in the same instant, neither says
+  anything, and one move may be lost.
+- **The creatures never do it by themselves,** and wait while the player is choosing in their window.
 
 ## Where the brief was silent
 
@@ -252,15 +261,18 @@ by hand, the animation was checked by eye, and nobody has listened to the sound.
   Any limb fits any socket, but a hoof is no use as an arm. A baby's size doesn't count.
 - **Lessons.** A wearer can give a limb three in each chore. Each is worth 1, or 2 in its knack.
 - **Moods.** A limb soaks up a drop of its wearer's mood when it works or is traded, and shows the
-  one that it has most of, or the sunnier in a tie. Whoever is spoken to catches the mood of the gift.
+  one that it has most of, or the sunnier in a tie. Whoever is spoken to catches the mood of the gift,
+  as it was before that trade's drop.
 - **Words.** A swap says sorry if that's owed, or else comforts a glum friend, or else says any
   thanks that are owed. Otherwise it's a hello.
-- **A copy starts with the original's practice and memories,** and the original keeps its own. From
-  then on they learn apart. Budding is the only way that limbs are made.
+- **A copy starts with the original's practice and memories,** and the original keeps its own. It
+  remembers the lessons too, so a wearer who gave the original three in a chore has none left for the
+  copy. From then on they learn apart. Budding is the only way that limbs are made.
 - **Budding** takes three hearts and one parent. A baby grows up in two days, and the yard holds ten.
 - **Time** passes only when something happens, and sixteen happenings make a day. After ten quiet
   seconds the creatures act by themselves, unless a limb is being held, or the yard is paused, hidden
-  or behind a dialog. They doze off after 24 such whims. Nobody starves.
+  or behind a dialog. In a new yard, where nothing has happened yet, they first act after thirty. They
+  doze off after 24 such whims. Nobody starves.
 - **The diary** keeps the last 60 happenings.
 
 ## The code
