@@ -152,17 +152,17 @@ back. If there's no room for that copy, an action leaves the save where it is, a
 ## What's only tested
 
 Everything else: which word a trade says, how else moods, hunger and hearts change, which keepsake
-turns up, the wording of the diary, the caption and a trade's verdict, what else creatures choose to do by themselves, and all that the page
-shows, such as ribbons, pennants and the card's advice on dreams.
-[model.tests](site/src/rules/model.tests) plays thousands of random games beside a plain version of
-the rules. Page tests read back the card, the picture's limbs, the dialogs and the album, and try
-dragging by mouse and by finger, reloads, tabs that act at once or are out of date, and a phone's
-screen. [saving.tests](site/src/saving.tests) tries damaged saves and full storage, and checks that the
-warning shows just when a reload would lose something. It also opens a yard of ten that was saved
-before there were loans, and one with a loan that was saved before limbs could be moved. Others
-measure the names, the creatures and the pennants against the frame, the names against all that could
-cover them, and the pennants against all that they could hide, with the fidgeting held still and in
-one font.
+turns up, the wording of the diary, the caption and a trade's verdict, what else creatures choose to
+do by themselves, and all that the page shows, such as ribbons, pennants and the card's advice on
+dreams. [model.tests](site/src/rules/model.tests) plays thousands of random games beside a plain
+version of the rules. Page tests read back the card, the picture's limbs, the dialogs and the album,
+and try dragging by mouse and by finger, reloads, tabs that act at once or are out of date, and a
+phone's screen. [saving.tests](site/src/saving.tests) tries damaged saves and full storage, and
+checks that the warning shows just when a reload would lose something. It also opens a yard of ten
+that was saved before there were loans, and one with a loan that was saved before limbs could be
+moved. Others measure the names, the creatures and the pennants against the frame, the names against
+all that could cover them, and the pennants against all that they could hide, with the fidgeting held
+still and in one font.
 
 The scripts in [test/](test) drive the built page in Chromium, for what a page test can't set or ask.
 They read every kind of screen from its pixels with forced colors on, measure each in twelve windows

@@ -41,8 +41,8 @@ pub fn thought_spot(who: Who, crown: F64) -> Spot {
   }
 }
 
-// Where the noise is written when something befalls a creature at home. That's overhead, but Odo and
-// Wimple have a name there, so theirs is at their feet. It leaves room for its words in the frame.
+// Where the noise is written when something befalls a creature at home, well inside the frame. It's
+// overhead, but Odo and Wimple have a name there, so theirs is at their feet.
 pub fn noise_spot(who: Who) -> Spot {
   spot = home(who).moved(0.0, if who is :odo | :wimple { -24.0 } else { -185.0 })
   Spot { ..spot, x: spot.x.clamp(200.0, width - 200.0) }
