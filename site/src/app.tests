@@ -1,8 +1,9 @@
 import test_tabs { css, open_tab, wait }
 import ./helpers {
-  caption, drawn, fill_tansys_hearts, listed, old_yard, open_with, pick, pick_limb, pips, skills,
-  trade,
+  ask_to_start_over, caption, drawn, fill_tansys_hearts, listed, mood, old_yard, open_with, pick,
+  pick_limb, picked_creature, picked_limb, pips, saved_yard, skills, trade,
 }
+import ./rules/cast { Chore, Pattern }
 
 with test_tabs
 
@@ -16,12 +17,12 @@ test "a creature is picked from the roster, or by its body or a limb in the pict
   tab = open_tab("/")
   pick(tab, "Brack")
   expect listed(tab) == ["Pinch", "Knuckles", "Clip", "Clop"]
-  expect tab.texts(css(".care h2 + .mood")) == ["grumpy"]
+  expect mood(tab) == "grumpy"
   tab.click(css(".picture [data-who=odo] .body"))
-  expect tab.texts(css(".care h2")) == ["Odo"]
+  expect picked_creature(tab) == "Odo"
   tab.click(css(".picture [data-limb=Stomp]"))
-  expect tab.texts(css(".care h2")) == ["Wimple"]
-  expect tab.texts(css(".outfit [aria-pressed=true] b")) == ["Stomp"]
+  expect picked_creature(tab) == "Wimple"
+  expect picked_limb(tab) == "Stomp"
 }
 
 test "a meal fills the belly, and is still there after a reload" {
@@ -33,10 +34,18 @@ test "a meal fills the belly, and is still there after a reload" {
   expect pips(tab, "belly") == 4 and tab.is_disabled("Full")
 }
 
-test "a second tab sees the same yard" {
-  (first, second) = (open_tab("/"), open_tab("/"))
-  first.click("Feed")
-  expect pips(second, "belly") == 4
+// No claim follows a press on the card as far as the rules, so this tries every limb.
+test "a chore's button teaches the picked limb that chore, and no other limb" {
+  tab = open_tab("/")
+  pattern = each(Pattern.all)
+  (id, chore) = (Int(pattern), Chore.all[Int(pattern) % 3])
+  pick(tab, pattern.grower.title)
+  pick_limb(tab, pattern.title)
+  tab.click(chore.verb)
+  for other, limb in saved_yard(tab).troupe.limbs {
+    known = Chore.all.filter(it => limb.practice(it) > 0)
+    expect known == Chore.all.filter(it => other == id and it == chore)
+  }
 }
 
 test "practice stays in the limb that did the work, and goes where it goes" {
@@ -143,15 +152,14 @@ test "a new yard is only started once the player is sure, and other tabs follow"
   pick(other, "Pip")
   other.click("Trade it")
 
-  tab.click("How it works")
-  tab.click("Start a new yard")
+  ask_to_start_over(tab)
   tab.click("Keep this one")
   expect tab.count(css(".roster [role=tab]")) == 6
   tab.click("Start a new yard")
   tab.click("Start over")
   expect tab.count(css("dialog")) == 0 and listed(tab) == ["Flit", "Snip", "Tiptoe", "Lanky"]
   expect other.count(css("dialog")) == 0 and other.count(css(".picture .figure")) == 5
-  expect other.texts(css(".care h2")) == ["Mossop"]
+  expect picked_creature(other) == "Mossop"
 
   // The trade that was being arranged for the old Pip doesn't come back with the new one.
   fill_tansys_hearts(tab)

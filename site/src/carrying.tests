@@ -1,6 +1,9 @@
 import test_tabs { BrowserTab, css, open_blank_tab, open_tab, wait }
 import ./art/ground
-import ./helpers { drawn, fill_tansys_hearts, middle_of, trade }
+import ./helpers {
+  drawn, fill_tansys_hearts, lend, middle_of, open_paused, picked_creature, picked_limb, start_over,
+  trade,
+}
 import ./rules/cast { Pattern }
 
 with test_tabs
@@ -28,8 +31,8 @@ test "a limb that's dropped on a friend is offered to it, but not yet traded" {
 }
 
 test "a limb that's on loan can't be traded by a drag, and the dialog says why" {
-  tab = helpers.open_paused()
-  helpers.lend(tab, "Odo", "Noodle", "Tansy", "Flit")
+  tab = open_paused()
+  lend(tab, "Odo", "Noodle", "Tansy", "Flit")
   wait(5s)
   for (limb, role) in [("Noodle", "on loan"), ("Flit", "a stand-in")] {
     lift(tab, limb)
@@ -119,10 +122,10 @@ test "a swipe from the rug, the grass or the sky scrolls the page, and a tap sti
   expect scrolled(tab) > 0.0 and is_all_put_back(tab)
   tab.finger_up()
   tab.tap(joint_of("Dainty"))
-  expect tab.texts(css(".care h2")) == ["Wimple"] and is_all_put_back(tab)
-  expect tab.texts(css(".outfit [aria-pressed=true] b")) == ["Dainty"]
+  expect picked_creature(tab) == "Wimple" and is_all_put_back(tab)
+  expect picked_limb(tab) == "Dainty"
   tab.tap(body_of("odo"))
-  expect tab.texts(css(".care h2")) == ["Odo"] and is_all_put_back(tab)
+  expect picked_creature(tab) == "Odo" and is_all_put_back(tab)
 }
 
 test "an interrupted touch puts the limb back, and the next one works" {
@@ -200,7 +203,7 @@ test "a tap that slips by 8 pixels, in any direction, is still a tap" {
     tab.finger_move(css(".picture"), x + slip * F64(right), y + slip * F64(down))
     expect is_all_put_back(tab)
     tab.finger_up()
-    expect is_all_put_back(tab) and tab.texts(css(".outfit [aria-pressed=true] b")) == [limb]
+    expect is_all_put_back(tab) and picked_limb(tab) == limb
   }
 }
 
@@ -279,7 +282,7 @@ test "a baby's limb that's gone by the time it's dropped opens nothing" {
   lift(tab, "Tiptoe II")
   tab.hover(body_of("mossop"))
   expect tab.count(css(".wanted")) == 1
-  for button in ["How it works", "Start a new yard", "Start over"] { other.click(button) }
+  start_over(other)
   tab.pointer_up()
   expect is_all_put_back(tab) and tab.count(css(".picture .limb")) == 20
 }
@@ -292,11 +295,11 @@ test "a finger that lifts outside the picture lets go of a baby's limb that's go
   wait(5s)
   touch(tab, joint_of("Tiptoe II"))
   slide_to(tab, css(".rug-middle"))
-  for button in ["How it works", "Start a new yard", "Start over"] { other.click(button) }
+  start_over(other)
   slide_to(tab, css(".caption"))
   tab.finger_up()
   tab.tap(body_of("brack"))
-  expect tab.texts(css(".care h2")) == ["Brack"] and is_all_put_back(tab)
+  expect picked_creature(tab) == "Brack" and is_all_put_back(tab)
 }
 
 // Pip wears a copy and a founder's limb, so a new yard takes away the limb, or just its wearer.

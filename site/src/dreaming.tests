@@ -2,8 +2,8 @@
 import json
 import test_tabs { BrowserTab, css, open_tab, role, wait }
 import ./helpers {
-  caption, drawn, lend, listed, open_paused, open_with, pick, pick_limb, pips, practice_digging,
-  propose, saved_yard, skills, yard_of_dreams,
+  caption, diary, drawn, lend, listed, mood, open_paused, open_with, out_of_date, pick, pick_limb,
+  pips, practice_digging, propose, save_unheard, saved_yard, skills, yard_of_dreams,
 }
 import ./rules/cast { Who }
 
@@ -54,7 +54,7 @@ test "Brack lives its dream with Mossop's Mitten, and gives it back with thanks"
   expect caption(tab)
     == "A dream comes true! With Mitten, on loan from Mossop, "
       + "Brack gets to dig a hole to keep a grudge in. Up goes a pennant."
-  expect tab.texts(css(".care h2 + .mood")) == ["cheery"] and pips(tab, "belly") == 2
+  expect mood(tab) == "cheery" and pips(tab, "belly") == 2
   expect skills(tab)[0] == "6 · handy" and not is_dream_offered(tab)
   expect tab.has_text(css(".dream-need"), "with 10 in climbing.")
   wait(2s)
@@ -79,8 +79,7 @@ test "Brack lives its dream with Mossop's Mitten, and gives it back with thanks"
     "On day 1 it made Brack’s dream come true, which was to dig a hole to keep a grudge in.",
   ]
   tab.click("Close")
-  tab.click(role(:tab, "Diary"))
-  expect tab.texts(css(".diary span"))[..3].map(told => told.words().list()[..2].join(" "))
+  expect diary(tab)[..3].map(told => told.words().list()[..2].join(" "))
     == ["“Thank you,”", "A dream", "“Borrow mine,”"]
 }
 
@@ -162,10 +161,10 @@ fn press_in_both(first: BrowserTab, button: Str) {
   second.store(:local, "yard", json.encode(saved_yard(first)))
   pick(second, "Brack")
   first.click(button)
-  second.store(:local, "yard", json.encode(saved_yard(first)), is_heard: false)
+  save_unheard(second, saved_yard(first))
   second.click(button)
   expect saved_yard(second) == saved_yard(first)
-  expect second.is_visible("The yard has just changed, so that can’t be done now.")
+  expect second.is_visible(out_of_date)
   second.close()
 }
 

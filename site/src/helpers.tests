@@ -7,9 +7,33 @@ import ./rules/moves
 import ./rules/troupe { LimbId }
 import ./rules/yard { Yard }
 
+pub const out_of_date = "The yard has just changed, so that can’t be done now."
+
 pub fn pick(tab: BrowserTab, name: Str) { tab.click(role(:tab, name)) }
 
-pub fn caption(tab: BrowserTab) -> Text { tab.texts(css(".caption")).join("") }
+fn only_text(tab: BrowserTab, selector: Str) -> Text {
+  texts = tab.texts(css(selector))
+  expect texts.size == 1
+  texts[0]
+}
+
+pub fn caption(tab: BrowserTab) -> Text { only_text(tab, ".caption") }
+
+pub fn picked_creature(tab: BrowserTab) -> Text { only_text(tab, ".care h2") }
+
+pub fn picked_limb(tab: BrowserTab) -> Text { only_text(tab, ".outfit [aria-pressed=true] b") }
+
+// The picked creature's mood.
+pub fn mood(tab: BrowserTab) -> Text { only_text(tab, ".care h2 + .mood") }
+
+// What the trade dialog says about the swap.
+pub fn verdict(tab: BrowserTab) -> Text { only_text(tab, ".verdict") }
+
+// Turns the album to the diary, and returns what it tells, with the latest first.
+pub fn diary(tab: BrowserTab) -> List<Text> {
+  pick(tab, "Diary")
+  tab.texts(css(".diary span"))
+}
 
 // The limbs on the card.
 pub fn listed(tab: BrowserTab) -> List<Text> { tab.texts(css(".outfit b")) }
@@ -45,11 +69,25 @@ pub fn lend(tab: BrowserTab, lender: Str, lent: Str, borrower: Str, stand_in: St
   tab.click("Lend")
 }
 
-pub fn shift(tab: BrowserTab, who: Str, limb: Str, socket: Str) {
+pub fn begin_shift(tab: BrowserTab, who: Str, limb: Str) {
   pick(tab, who)
   pick_limb(tab, limb)
   tab.click("Move it")
+}
+
+pub fn shift(tab: BrowserTab, who: Str, limb: Str, socket: Str) {
+  begin_shift(tab, who, limb)
   tab.click(css(".sockets b", text: socket))
+}
+
+pub fn ask_to_start_over(tab: BrowserTab) {
+  tab.click("How it works")
+  tab.click("Start a new yard")
+}
+
+pub fn start_over(tab: BrowserTab) {
+  ask_to_start_over(tab)
+  tab.click("Start over")
 }
 
 // Mossop digs three times with a limb, which then has 6.
@@ -147,6 +185,11 @@ pub fn open_with(yard: Yard) -> BrowserTab {
 }
 
 pub fn saved_yard(tab: BrowserTab) -> Yard { json.decode<Yard>(tab.stored(:local, "yard") else "") }
+
+// A tab that's frozen doesn't hear of another's saves, so it goes on showing its old buttons.
+pub fn save_unheard(tab: BrowserTab, newer: Yard) {
+  tab.store(:local, "yard", json.encode(newer), is_heard: false)
+}
 
 // This is in the picture's units.
 pub fn middle_of(tab: BrowserTab, target: Str) -> (F64, F64) {

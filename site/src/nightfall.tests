@@ -1,13 +1,13 @@
 // What's said of a mood in the day's last moment still holds in the morning.
 import test_tabs { BrowserTab, css }
-import ./helpers { caption, lend, open_paused, pick, pips, propose, shift, trade }
+import ./helpers { caption, lend, listed, open_paused, pick, pips, propose, shift, trade, verdict }
 
 with test_tabs
 
 fn pass_time(tab: BrowserTab, moments: Int) {
   for _ in 0..moments {
     pick(tab, "Wimple")
-    is_left = helpers.listed(tab)[2] == "Boing"
+    is_left = listed(tab)[2] == "Boing"
     shift(tab, "Wimple", "Boing", if is_left { "Right leg" } else { "Left leg" })
   }
 }
@@ -22,7 +22,7 @@ test "hungry Tansy catches Mitten's calm at nightfall, by a swap or a loan" {
   tab = open_paused()
   pass_time(tab, 15)
   propose(tab, "Mossop", "Mitten", "Tansy", "Flit")
-  expect tab.texts(css(".verdict")) == ["Both agree. Tansy will catch Mitten’s calm mood."]
+  expect verdict(tab) == "Both agree. Tansy will catch Mitten’s calm mood."
   tab.click(each("Swap", "Lend"))
   for _ in 0..2 {
     expect tab.is_visible("Day 2, morning")

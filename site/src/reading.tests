@@ -1,5 +1,5 @@
 import test_tabs { css, open_tab }
-import ./helpers { fill_tansys_hearts, pick, trade }
+import ./helpers { fill_tansys_hearts, lend, pick, trade }
 
 with test_tabs
 
@@ -59,7 +59,7 @@ test "a copy isn't still settling in with its original's wearer, though the orig
 
 test "a biography marks a stay that was a loan or a stand-in's" {
   tab = open_tab("/")
-  helpers.lend(tab, "Odo", "Noodle", "Tansy", "Flit")
+  lend(tab, "Odo", "Noodle", "Tansy", "Flit")
   tab.click("Give it back")
   tab.click("Biography")
   expect tab.texts(css(".chapters h3"))

@@ -2,7 +2,10 @@
 import json
 import random
 import test_tabs { BoundingBox, BrowserTab, css, open_blank_tab, open_tab, role, wait }
-import ./helpers { drawn, old_yard, open_with, saved_yard, trade }
+import ./helpers {
+  ask_to_start_over, caption, diary, drawn, old_yard, open_with, pick, saved_yard, start_over,
+  trade,
+}
 import ./rules/yard { Yard }
 import ./words/narrator
 
@@ -28,16 +31,6 @@ fn open_on(save: Str) -> BrowserTab {
 
 fn alerts(tab: BrowserTab) -> List<Text> { tab.texts(role(:alert)) }
 
-fn ask_to_start_over(tab: BrowserTab) {
-  tab.click("How it works")
-  tab.click("Start a new yard")
-}
-
-fn start_over(tab: BrowserTab) {
-  ask_to_start_over(tab)
-  tab.click("Start over")
-}
-
 fn warns_of_erasing(tab: BrowserTab) -> Bool {
   tab.has_text(css("dialog.confirm"), erasing_warning)
 }
@@ -51,10 +44,10 @@ test "a yard of ten that was saved before there were loans opens as it was, and 
   expect drawn(tab, "mossop") == ["Noodle", "Pinch", "Mitten", "Lanky II"]
   expect drawn(tab, "tuppy") == ["Flit III", "Knuckles II", "Sigh II", "Clop II"]
   expect tab.count(css(".picture .keepsake")) == 5 and tab.is_visible("Day 4, afternoon")
-  expect helpers.caption(tab) == "Pip brings berries to hungry Wimple, who wants to say thanks."
+  expect caption(tab) == "Pip brings berries to hungry Wimple, who wants to say thanks."
   expect tab.count(css(":is(.pennant, .ribbon, .loan)")) == 0
   for who in saved_yard(tab).troupe.everyone() {
-    helpers.pick(tab, who.title)
+    pick(tab, who.title)
     expect tab.has_text(css(".dream h3"), "{who.title}’s first dream")
   }
 
@@ -67,12 +60,12 @@ const yard_before_moving: Str = embed "yard_before_moving.json"
 
 test "a yard that was saved before limbs could be moved opens with its baby, loan and pennant" {
   tab = open_on(yard_before_moving)
-  expect alerts(tab) == [] and helpers.caption(tab).starts_with("A dream comes true! With Mitten")
+  expect alerts(tab) == [] and caption(tab).starts_with("A dream comes true! With Mitten")
   expect drawn(tab, "pip") == ["Flop II", "Snip II", "Tiptoe II", "Lanky II"]
   expect drawn(tab, "brack") == ["Mitten", "Knuckles", "Clip", "Clop"]
   expect tab.count(css(".picture .ribbon")) == 1 and tab.count(css(".picture .pennant")) == 1
 
-  helpers.pick(tab, "Brack")
+  pick(tab, "Brack")
   tab.click("Give it back")
   expect saved_yard(tab).moment == 10 and tab.stored(:local, "yard.unread") is none
 }
@@ -165,11 +158,6 @@ test "two tabs that both start over put the save aside once, and share the new y
   expect first.stored_keys(:local) == ["yard", "yard.unread"]
   expect copies_of(first, "not a yard") == ["yard.unread"]
   expect saved_yard(first) == Yard() and alerts(first) + alerts(second) == []
-}
-
-fn diary(tab: BrowserTab) -> List<Text> {
-  tab.click(role(:tab, "Diary"))
-  tab.texts(css(".diary li"))
 }
 
 fn is_in_view(box: BoundingBox, width: Int, height: Int) -> Bool {
@@ -315,12 +303,13 @@ test "whatever an open page has been through, it says that it kept its yard when
     }
   }
 
-  (before, others) = (diary(tab), alerts(tab))
+  pick(tab, "Diary")
+  (before, others) = (tab.texts(css(".diary li")), alerts(tab))
   tab.store(:local, "yard", "not a yard", is_heard)
 
   // A tab that was frozen finds out when its creatures next look.
   if not is_heard { wait(31s) }
-  expect diary(tab) == before and alerts(tab) == [kept_yard_notice] + others
+  expect tab.texts(css(".diary li")) == before and alerts(tab) == [kept_yard_notice] + others
 }
 
 test "a yard that was started in place of an unreadable save is called new, even once it's played" {

@@ -1,41 +1,24 @@
 // Moving a limb to another of its wearer's sockets, as the player does it and sees it.
-import json
 import test_tabs { BrowserTab, css, open_blank_tab, open_tab, wait }
 import ./helpers {
-  caption, drawn, fill_tansys_hearts, lend, listed, open_paused, pick, pick_limb, pips,
-  practice_digging, saved_yard, shift, skills, trade,
+  begin_shift, caption, diary, drawn, fill_tansys_hearts, lend, listed, mood, open_paused,
+  out_of_date, pick, pick_limb, picked_limb, pips, practice_digging, save_unheard, saved_yard,
+  shift, skills, start_over, trade,
 }
 import ./rules/yard { Yard }
 
 with test_tabs
-
-const out_of_date = "The yard has just changed, so that can’t be done now."
-
-fn begin(tab: BrowserTab, who: Str, limb: Str) {
-  pick(tab, who)
-  pick_limb(tab, limb)
-  tab.click("Move it")
-}
-
-fn picked(tab: BrowserTab) -> List<Text> { tab.texts(css(".outfit [aria-pressed=true] b")) }
-
-fn mood(tab: BrowserTab) -> List<Text> { tab.texts(css(".care h2 + .mood")) }
 
 // Each socket that's offered, followed by its limb.
 fn offers(tab: BrowserTab) -> List<Text> { tab.texts(css(".sockets :is(b, span)")) }
 
 fn reasons(tab: BrowserTab) -> List<Text> { tab.texts(css(".sockets p")) }
 
-fn diary(tab: BrowserTab) -> List<Text> {
-  pick(tab, "Diary")
-  tab.texts(css(".diary span"))
-}
-
 test "a moved limb keeps its practice, its moods and its one stay, and all that outlasts a reload" {
   tab = open_paused()
   practice_digging(tab, "Mitten")
   shift(tab, "Mossop", "Mitten", "Left leg")
-  expect picked(tab) == ["Mitten"]
+  expect picked_limb(tab) == "Mitten"
   wait(5s)
   if each(false, true) {
     tab.reload()
@@ -47,7 +30,7 @@ test "a moved limb keeps its practice, its moods and its one stay, and all that 
   expect caption(tab) == told and diary(tab)[0] == told
   expect listed(tab) == ["Old Stick", "Muffin", "Mitten", "Welly"]
   expect drawn(tab, "mossop") == listed(tab)
-  expect mood(tab) == ["calm"] and pips(tab, "belly") == 1 and pips(tab, "hearts") == 1
+  expect mood(tab) == "calm" and pips(tab, "belly") == 1 and pips(tab, "hearts") == 1
   expect skills(tab)[0] == "6 · handy"
   expect tab.texts(css(".chores small"))[0] == "Needs a new wearer to learn more"
 
@@ -74,7 +57,7 @@ test "a creature with an empty belly can move a limb, and stays as it was" {
   tab.click("Climb")
   shift(tab, "Tansy", "Flit", "Right arm")
   expect listed(tab) == ["Snip", "Flit", "Tiptoe", "Lanky"]
-  expect mood(tab) == ["grumpy"] and pips(tab, "belly") == 0 and skills(tab)[1] == "2 · clumsy"
+  expect mood(tab) == "grumpy" and pips(tab, "belly") == 0 and skills(tab)[1] == "2 · clumsy"
   tab.click("Feed")
   expect tab.texts(css(".chores small"))[1] == "2 lessons of +2 left with Tansy"
 }
@@ -108,11 +91,11 @@ test "a baby copies its parent's limbs where they are now, and can move its own"
 
 test "a move that would leave its wearer short of the berries is refused, with the reason" {
   tab = open_paused()
-  begin(tab, "Tansy", "Snip")
+  begin_shift(tab, "Tansy", "Snip")
   expect reasons(tab) == List.filled(2, "Tansy would have no arm that can pick berries.")
   expect tab.is_disabled("Left leg, with Tiptoe") and not tab.is_disabled("Left arm, with Flit")
   tab.click("Never mind")
-  begin(tab, "Brack", "Clop")
+  begin_shift(tab, "Brack", "Clop")
   expect reasons(tab) == ["Brack would fall 1 notch short of the berries."]
   expect tab.is_disabled("Right arm, with Knuckles") and tab.count(css(".sockets :disabled")) == 1
 }
@@ -121,15 +104,15 @@ test "a loan keeps its two limbs in their sockets, and its creatures fed, and th
   tab = open_paused()
   lend(tab, "Odo", "Noodle", "Tansy", "Flit")
   held = "so it stays in its socket until the loan is given back."
-  begin(tab, "Tansy", "Noodle")
+  begin_shift(tab, "Tansy", "Noodle")
   expect reasons(tab) == List.filled(3, "Noodle is on loan, {held}")
   expect tab.count(css(".sockets :disabled")) == 3
   tab.press("escape")
-  begin(tab, "Odo", "Flip")
+  begin_shift(tab, "Odo", "Flip")
   expect reasons(tab)
     == ["Flit is a stand-in, {held}", "Odo would have no arm that can pick berries."]
   tab.press("escape")
-  begin(tab, "Tansy", "Tiptoe")
+  begin_shift(tab, "Tansy", "Tiptoe")
   expect reasons(tab) == [
     "Noodle is on loan, {held}",
     "Once the loan is given back, Tansy would have no arm that can pick berries.",
@@ -143,31 +126,31 @@ test "a loan keeps its two limbs in their sockets, and its creatures fed, and th
 
 test "of two windows that make the same move, the second says that the yard has just changed" {
   (first, second) = (open_paused(), open_tab("/", browser: "frozen"))
-  begin(first, "Brack", "Pinch")
-  begin(second, "Brack", "Pinch")
+  begin_shift(first, "Brack", "Pinch")
+  begin_shift(second, "Brack", "Pinch")
   first.click("Right arm, with Knuckles")
-  second.store(:local, "yard", json.encode(saved_yard(first)), is_heard: false)
+  save_unheard(second, saved_yard(first))
   second.click("Right arm, with Knuckles")
   expect second.is_visible(out_of_date) and not first.is_visible(out_of_date)
   for tab in [first, second] {
-    expect listed(tab) == ["Knuckles", "Pinch", "Clip", "Clop"] and picked(tab) == ["Pinch"]
+    expect listed(tab) == ["Knuckles", "Pinch", "Clip", "Clop"] and picked_limb(tab) == "Pinch"
     expect diary(tab).size == 1
   }
 }
 
 test "a window that's out of date won't change places with a limb that it didn't show" {
   tab = open_paused()
-  begin(tab, "Odo", "Noodle")
+  begin_shift(tab, "Odo", "Noodle")
   var newer = Yard()
   newer.shift(:odo, :left_leg, :right_leg)
-  tab.store(:local, "yard", json.encode(newer), is_heard: false)
+  save_unheard(tab, newer)
   tab.click("Left leg, with Flip")
   expect tab.is_visible(out_of_date) and saved_yard(tab) == newer
 }
 
 test "a window that hears of a move offers what's there now, or gives up if its own limb has gone" {
   (tab, other) = (open_paused(), open_tab("/"))
-  begin(tab, "Brack", "Pinch")
+  begin_shift(tab, "Brack", "Pinch")
   shift(other, "Brack", "Clip", "Right leg")
   expect offers(tab) == ["Right arm", "Knuckles", "Left leg", "Clop", "Right leg", "Clip"]
   expect not tab.is_visible(out_of_date)
@@ -182,11 +165,11 @@ test "the dialog gives up if its baby is gone, because another window has starte
   (tab, other) = (open_paused(), open_tab("/"))
   fill_tansys_hearts(tab)
   tab.click("Bud")
-  begin(tab, "Pip", "Flop II")
+  begin_shift(tab, "Pip", "Flop II")
   if each(true, false) {
-    for button in ["How it works", "Start a new yard", "Start over"] { other.click(button) }
+    start_over(other)
   } else {
-    tab.store(:local, "yard", json.encode(Yard()), is_heard: false)
+    save_unheard(tab, Yard())
     tab.click("Right arm, with Snip II")
   }
 
@@ -197,7 +180,7 @@ test "the dialog gives up if its baby is gone, because another window has starte
 test "on a phone the three other sockets are offered, and Never mind or Escape changes nothing" {
   tab = open_paused()
   tab.resize(360, 740)
-  begin(tab, "Odo", "Flip")
+  begin_shift(tab, "Odo", "Flip")
   expect offers(tab) == ["Left arm", "Noodle", "Right arm", "Drizzle", "Right leg", "Flop"]
   for target in ["html", "dialog", ".care", ".limb-buttons"] {
     expect not tab.overflows_horizontally(css(target))
@@ -209,7 +192,7 @@ test "on a phone the three other sockets are offered, and Never mind or Escape c
 
   if each(true, false) { tab.click("Never mind") } else { tab.press("escape") }
   expect tab.count(css("dialog")) == 0 and diary(tab) == []
-  expect listed(tab) == ["Noodle", "Drizzle", "Flip", "Flop"] and picked(tab) == ["Flip"]
+  expect listed(tab) == ["Noodle", "Drizzle", "Flip", "Flop"] and picked_limb(tab) == "Flip"
 }
 
 test "Move it shares one row with Trade it and Biography, on a laptop or a phone" {

@@ -1,5 +1,8 @@
 import test_tabs { BrowserTab, css, open_tab, wait }
-import ./helpers { drawn, fill_tansys_hearts, listed, pick, saved_yard, trade }
+import ./helpers {
+  drawn, fill_tansys_hearts, lend, listed, open_paused, pick, practice_digging, saved_yard, shift,
+  start_over, trade,
+}
 
 with test_tabs
 
@@ -21,7 +24,7 @@ test "two friends walk to the rug in their old limbs, swap there, and go home" {
 
 test "a creature walks to the rug as it was, juggles two limbs without a word, and goes home" {
   tab = open_tab("/")
-  helpers.shift(tab, "Mossop", "Mitten", "Left leg")
+  shift(tab, "Mossop", "Mitten", "Left leg")
   expect is_at(tab, "mossop", "600px 509px") and tab.count(css(".busy")) == 1
   expect drawn(tab, "mossop")[1] == "Mitten" and tab.count(css(".in-flight")) == 0
   wait(1s)
@@ -74,7 +77,7 @@ test "a scene stops when another tab starts a new yard, so nobody is drawn in a 
   tab.click("Bud")
   trade(tab, "Pip", "Flop II", "Wimple", "Sigh")
   expect tab.count(css(".picture .limb")) == 24 and tab.count(css(".busy")) == 2
-  for button in ["How it works", "Start a new yard", "Start over"] { other.click(button) }
+  start_over(other)
   expect tab.count(css(".picture .limb")) == 20 and tab.count(css(".busy")) == 0
 }
 
@@ -94,9 +97,9 @@ test "a name goes only while its creature is away from home, so a limb's sway do
 }
 
 test "a dream is acted out larger and for longer than a chore, with the borrowed limb at work" {
-  tab = helpers.open_paused()
-  helpers.practice_digging(tab, "Mitten")
-  helpers.lend(tab, "Mossop", "Mitten", "Brack", "Pinch")
+  tab = open_paused()
+  practice_digging(tab, "Mitten")
+  lend(tab, "Mossop", "Mitten", "Brack", "Pinch")
   tab.click("Live the dream")
   expect tab.count(css(".picture :is(.dreamland, .pennant)")) == 0
   for time in [1s, 4s] {

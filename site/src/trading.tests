@@ -1,9 +1,7 @@
 import test_tabs { BrowserTab, css, open_tab, wait }
-import ./helpers { caption, drawn, listed, pick, propose, trade }
+import ./helpers { caption, drawn, listed, pick, picked_limb, propose, trade, verdict }
 
 with test_tabs
-
-fn verdict(tab: BrowserTab) -> Text { tab.texts(css(".verdict")).join("") }
 
 test "Tansy comforts Odo with a wing" {
   tab = open_tab("/")
@@ -18,7 +16,7 @@ test "Tansy comforts Odo with a wing" {
     == "“There, there,” says Tansy to Odo, by trading Flit for Flop. "
       + "Odo catches Flit’s good cheer."
   expect listed(tab) == ["Noodle", "Drizzle", "Flip", "Flit"] and drawn(tab, "odo") == listed(tab)
-  expect tab.texts(css(".outfit [aria-pressed=true] b")) == ["Flit"]
+  expect picked_limb(tab) == "Flit"
   expect drawn(tab, "tansy") == ["Flop", "Snip", "Tiptoe", "Lanky"]
 }
 

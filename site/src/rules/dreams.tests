@@ -1,12 +1,8 @@
 import json
 import ./cast { Mood, Pattern }
+import ./helpers { hearts, id }
 import ./moves
-import ./troupe { LimbId }
 import ./yard { Debt, Yard }
-
-fn id(pattern: Pattern) -> LimbId { Int(pattern) }
-
-fn hearts(yard: Yard, who: Who) -> Int { yard.creature(who).hearts }
 
 // Mossop digs three times with a limb, which then has 6.
 fn with_practiced(pattern: Pattern) -> Yard {
@@ -75,7 +71,7 @@ test "thanks for a dream earn both a heart though the limb is glum, and settle n
   yard.live_dream(:brack)
   yard.befall(:shared(:odo, :brack))
   yard.give_back(:brack)
-  expect yard.creature(:odo).mood == :glum and hearts(yard, :odo) == 1 and hearts(yard, :brack) == 1
+  expect yard.creature(:odo).mood == :glum and hearts(yard) == [1, 1, 1, 1, 1]
   expect yard.debts.has(Debt { from: :brack, to: :odo, word: :thanks })
 }
 
@@ -86,7 +82,7 @@ test "a later loan of the same limb isn't thanked for an earlier one's dream" {
   yard.lend(id(:mitten), id(:pinch))
   yard.give_back(:brack)
   expect yard.diary.last()?.happening is some(:traded(trade)) and trade.word == :give_back
-  expect hearts(yard, :mossop) == 2 and hearts(yard, :brack) == 1
+  expect hearts(yard) == [2, 1, 0, 1, 1]
 }
 
 test "by themselves the creatures never live a dream, but do say thanks for one" (luck: u16) {

@@ -1,11 +1,8 @@
 import json
 import ./cast { Mood, Pattern }
+import ./helpers { hearts, id }
 import ./wishes
 import ./yard { Debt, Yard }
-
-fn id(pattern: Pattern) -> LimbId { Int(pattern) }
-
-fn hearts(yard: Yard) -> List<Int> { yard.creatures.map(creature => Int(creature.hearts)) }
 
 fn with_noodle_lent() -> Yard {
   var yard = Yard()

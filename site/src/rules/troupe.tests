@@ -1,6 +1,5 @@
 import json
-
-fn id(pattern: Pattern) -> LimbId { Int(pattern) }
+import ./helpers { id }
 
 fn hello(given: Pattern, taken: Pattern) -> Swap {
   Swap { given: id(given), taken: id(taken), word: :hello, giver_mood: :glum, taker_mood: :calm }

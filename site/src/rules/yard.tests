@@ -1,9 +1,6 @@
 import ./cast { Mood, Pattern }
+import ./helpers { hearts, id }
 import ./limb { Name }
-
-fn id(pattern: Pattern) -> LimbId { Int(pattern) }
-
-fn hearts(yard: Yard) -> List<Int> { yard.creatures.map(creature => Int(creature.hearts)) }
 
 test "a meal fills a belly, and a full one refuses more" {
   var yard = Yard()

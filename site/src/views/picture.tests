@@ -1,7 +1,9 @@
 import json { Json }
 import test_tabs { BoundingBox, BrowserTab, css, open_blank_tab, open_tab }
 import ../art/bodies { shoulder_width }
-import ../helpers { middle_of, old_yard, open_with, yard_of_dreams }
+import ../helpers {
+  drawn, middle_of, old_yard, open_with, pick, picked_creature, picked_limb, yard_of_dreams,
+}
 import ../rules/anatomy { Kind, Socket }
 import ../rules/cast { Mood, Pattern }
 import ../rules/creature { Creature, Shape }
@@ -151,7 +153,7 @@ test "a limb under a name can be tapped and dragged, by a mouse or a finger" {
   names = tab.bounding_boxes(css(".name-tag"))
   var tried = 0
   for who in Who.all {
-    for i, limb in helpers.drawn(tab, who.name)[..2] {
+    for i, limb in drawn(tab, who.name)[..2] {
       suckers = css(".picture [data-who={who.name}] .limb:nth-child({i + 2}) .suckers")
       box = tab.bounding_box(suckers)
       middle = BoundingBox {
@@ -166,7 +168,7 @@ test "a limb under a name can be tapped and dragged, by a mouse or a finger" {
       tried += 1
       (x, y) = middle_of(tab, suckers)
       for is_drag in [false, true] {
-        helpers.pick(tab, "Tuppy")
+        pick(tab, "Tuppy")
         if is_finger {
           tab.finger_down(css(".picture"), x, y)
           if is_drag { tab.finger_move(css(".picture"), 600.0, 60.0) }
@@ -178,7 +180,7 @@ test "a limb under a name can be tapped and dragged, by a mouse or a finger" {
 
         expect (tab.count(css(".carried")) == 1) == is_drag
         if is_finger { tab.finger_up() } else { tab.pointer_up() }
-        expect tab.texts(css(".outfit [aria-pressed=true] b")) == [limb]
+        expect picked_limb(tab) == limb
       }
     }
   }
@@ -203,7 +205,7 @@ test "a click on a name picks its creature" {
     tab.point_at(css(".picture"), x, y)
     tab.pointer_down()
     tab.pointer_up()
-    expect tab.texts(css(".care h2")) == [who.title]
+    expect picked_creature(tab) == who.title
   }
 }
 

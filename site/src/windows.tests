@@ -1,31 +1,23 @@
+// Several windows on one yard, and windows that are out of date.
 import json
 import test_tabs { BrowserTab, css, open_tab, wait }
-import ./helpers { drawn, fill_tansys_hearts, propose, saved_yard }
-import ./rules/cast { Chore, Pattern }
+import ./helpers {
+  caption, drawn, fill_tansys_hearts, out_of_date, pick, pick_limb, pips, propose, save_unheard,
+  saved_yard, start_over,
+}
+import ./rules/cast { Pattern, Who }
 import ./rules/limb { Name }
+import ./rules/moves
+import ./rules/troupe { LimbId }
 import ./rules/wishes
+import ./rules/yard { Yard }
 
 with test_tabs
 
-// No claim follows a press on the card as far as the rules, so this tries every limb.
-test "a chore's button teaches the picked limb that chore, and no other limb" {
-  tab = open_tab("/")
-  pattern = each(Pattern.all)
-  (id, chore) = (Int(pattern), Chore.all[Int(pattern) % 3])
-  helpers.pick(tab, pattern.grower.title)
-  helpers.pick_limb(tab, pattern.title)
-  tab.click(chore.verb)
-  for other, limb in saved_yard(tab).troupe.limbs {
-    known = Chore.all.filter(it => limb.practice(it) > 0)
-    expect known == Chore.all.filter(it => other == id and it == chore)
-  }
-}
-
-const out_of_date = "The yard has just changed, so that can’t be done now."
-
-// A tab that's frozen doesn't hear of another's saves, so it goes on showing its old buttons.
-fn save_unheard(tab: BrowserTab, newer: Yard) {
-  tab.store(:local, "yard", json.encode(newer), is_heard: false)
+test "a second tab sees the same yard" {
+  (first, second) = (open_tab("/"), open_tab("/"))
+  first.click("Feed")
+  expect pips(second, "belly") == 4
 }
 
 test "a tab that's out of date adds its move to the newest yard" {
@@ -68,7 +60,7 @@ test "a tab that's out of date doesn't trade for creatures that its dialog didn'
   newer.trade(Int(Pattern.flop), Int(Pattern.mitten))
   save_unheard(tab, newer)
   tab.click("Swap")
-  expect helpers.caption(tab).contains("trading Flop for Mitten")
+  expect caption(tab).contains("trading Flop for Mitten")
   expect tab.is_visible(out_of_date) and saved_yard(tab) == newer
 }
 
@@ -76,8 +68,8 @@ test "a lesson for an old baby's limb doesn't go to a new baby's" {
   tab = open_tab("/")
   fill_tansys_hearts(tab)
   tab.click("Bud")
-  helpers.pick(tab, "Pip")
-  helpers.pick_limb(tab, "Flop II")
+  pick(tab, "Pip")
+  pick_limb(tab, "Flop II")
 
   // In the new yard, Tansy buds while wearing Sigh.
   var newer = Yard()
@@ -89,7 +81,7 @@ test "a lesson for an old baby's limb doesn't go to a new baby's" {
   newer.bud(:tansy)
   save_unheard(tab, newer)
   tab.click("Dig")
-  expect helpers.caption(tab).starts_with("Tansy buds!")
+  expect caption(tab).starts_with("Tansy buds!")
   expect tab.is_visible(out_of_date) and saved_yard(tab) == newer
 }
 
@@ -121,10 +113,10 @@ test "a copy's biography closes for good when another tab starts a new yard" {
   (tab, other) = (open_tab("/"), open_tab("/"))
   fill_tansys_hearts(tab)
   tab.click("Bud")
-  helpers.pick(other, "Pip")
+  pick(other, "Pip")
   other.click("Biography")
   expect other.is_visible("The life of Flop II")
-  for button in ["How it works", "Start a new yard", "Start over"] { tab.click(button) }
+  start_over(tab)
   fill_tansys_hearts(tab)
   tab.click("Bud")
   expect drawn(other, "pip")[0] == "Flop II" and other.count(css("dialog")) == 0
@@ -160,11 +152,11 @@ type Press = dig | swap | bud | wish_to_bud
 // Gets ready for a press, and returns its button and the limbs that the page shows for it.
 fn prepare(tab: BrowserTab, yard: Yard, who: Who, press: Press) -> (Text, List<LimbId>)? {
   troupe = yard.troupe
-  helpers.pick(tab, who.title)
+  pick(tab, who.title)
   match press {
     :dig => {
       id = try troupe.outfit(who).first_where(id => yard.excuse(id, :dig) is none)
-      helpers.pick_limb(tab, troupe.limbs[id].name.title())
+      pick_limb(tab, troupe.limbs[id].name.title())
       ("Dig", [id])
     }
     :swap => {
