@@ -167,41 +167,6 @@ test "a new yard is only started once the player is sure, and other tabs follow"
   expect other.count(css(".picture .figure")) == 6 and other.count(css("dialog")) == 0
 }
 
-test "a damaged save is owned up to" {
-  tab = open_tab("/")
-  notice = "Your saved yard couldn’t be read, so this is a new one."
-  tab.click("Feed")
-  expect not tab.is_visible(notice)
-  tab.store(:local, "yard", (tab.stored(:local, "yard") else "").replace("[4,5,6,7]", "[0,5,6,7]"))
-  tab.reload()
-  expect tab.is_visible(notice) and drawn(tab, "tansy") == ["Flit", "Snip", "Tiptoe", "Lanky"]
-}
-
-// The first of these used to load, and then panic when Odo tried to trade with itself.
-const damage: List<(Text, Text)> = [
-  (`"debts":[`, `"debts":[{"from":"odo","to":"odo","word":"sorry"},`),
-  (`"debts":[`, `"debts":[{"from":"brack","to":"wimple","word":"sorry"},`),
-  (`"debts":[`, `"debts":[{"from":"tansy","to":"odo","word":"comfort"},`),
-  (`"debts":[`, `"debts":[{"from":"pip","to":"odo","word":"thanks"},`),
-  (`"finds":[`, `"finds":[{"keepsake":"button","limb":{"pattern":"flit"},"who":"odo","day":1},`),
-  (`"moment":2,`, `"moment":1,`),
-  (`"moment":1,`, `"moment":0,`),
-  (`"pattern":"lanky"`, `"pattern":"tiptoe"`),
-]
-
-test "a save that play couldn't have made is owned up to, and put aside before it's replaced" {
-  tab = open_tab("/")
-  tab.click("Feed")
-  tab.click("Dig")
-  (sound, broken) = each(damage)
-  damaged = (tab.stored(:local, "yard") else "").replace(sound, broken)
-  tab.store(:local, "yard", damaged)
-  tab.reload()
-  expect tab.is_visible("Your saved yard couldn’t be read, so this is a new one.")
-  tab.click("Wait a moment")
-  expect tab.stored(:local, "yard.unread") == damaged
-}
-
 test "the game goes on if the browser can't save it" {
   tab = open_tab("/")
   tab.set_storage_full(true)

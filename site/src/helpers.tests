@@ -1,6 +1,6 @@
 // Steps and questions that the page's tests share.
 import json
-import test_tabs { BrowserTab, css, open_tab, role }
+import test_tabs { BrowserTab, css, open_blank_tab, open_tab, role }
 import ./art/ground
 import ./rules/cast { Chore, Pattern, Who }
 import ./rules/moves
@@ -8,6 +8,7 @@ import ./rules/troupe { LimbId }
 import ./rules/yard { Yard }
 
 pub const out_of_date = "The yard has just changed, so that can’t be done now."
+pub const unsaved_warning = "This yard isn’t being saved, so a reload will lose what happens now."
 
 pub fn pick(tab: BrowserTab, name: Str) { tab.click(role(:tab, name)) }
 
@@ -18,6 +19,8 @@ fn only_text(tab: BrowserTab, selector: Str) -> Text {
 }
 
 pub fn caption(tab: BrowserTab) -> Text { only_text(tab, ".caption") }
+
+pub fn alerts(tab: BrowserTab) -> List<Text> { tab.texts(role(:alert)) }
 
 pub fn picked_creature(tab: BrowserTab) -> Text { only_text(tab, ".care h2") }
 
@@ -177,6 +180,13 @@ pub fn yard_of_dreams() -> Yard {
   yard
 }
 
+pub fn open_on(save: Str) -> BrowserTab {
+  tab = open_blank_tab()
+  tab.store(:local, "yard", save)
+  tab.visit("/")
+  tab
+}
+
 pub fn open_with(yard: Yard) -> BrowserTab {
   tab = open_tab("/")
   tab.store(:local, "yard", json.encode(yard))
@@ -185,6 +195,10 @@ pub fn open_with(yard: Yard) -> BrowserTab {
 }
 
 pub fn saved_yard(tab: BrowserTab) -> Yard { json.decode<Yard>(tab.stored(:local, "yard") else "") }
+
+pub fn moments_passed(tab: BrowserTab) -> Int {
+  json.decode<Yard>(tab.stored(:local, "yard") else return 0).moment
+}
 
 // A tab that's frozen doesn't hear of another's saves, so it goes on showing its old buttons.
 pub fn save_unheard(tab: BrowserTab, newer: Yard) {

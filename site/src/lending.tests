@@ -1,9 +1,6 @@
 // Loans, as the player makes them and sees them.
 import test_tabs { BrowserTab, css, wait }
-import ./helpers {
-  caption, drawn, fill_tansys_hearts, lend, listed, open_paused, pick, pick_limb, pips, propose,
-  saved_yard, trade,
-}
+import ./helpers { caption, drawn, fill_tansys_hearts, lend, listed, open_paused, pick, pick_limb, pips, propose, saved_yard, trade }
 
 with test_tabs
 

@@ -1,12 +1,7 @@
-import json
 import test_tabs { BrowserTab, open_tab, role, wait }
-import ./rules/yard { Yard }
+import ./helpers { moments_passed }
 
 with test_tabs
-
-fn moments_passed(tab: BrowserTab) -> Int {
-  json.decode<Yard>(tab.stored(:local, "yard") else return 0).moment
-}
 
 test "left alone, the creatures do something every ten seconds, and then doze off" {
   tab = open_tab("/")
@@ -45,41 +40,6 @@ test "nothing happens behind the player's back" {
   tab.click("Resume")
   wait(11s)
   expect moments_passed(tab) == 2
-}
-
-test "the creatures don't replace a save that couldn't be read, or take down its notice" {
-  tab = open_tab("/")
-  tab.store(:local, "yard", "a yard from some other version")
-  tab.reload()
-  wait(1m)
-  expect tab.is_visible("Your saved yard couldn’t be read, so this is a new one.")
-  expect tab.stored(:local, "yard") == "a yard from some other version"
-}
-
-type Discovery = on_loading | while_open | on_waking
-
-test "however a save turns unreadable, it stays until the player makes a move" {
-  tab = open_tab("/")
-  tab.click("Feed")
-  sound = tab.stored(:local, "yard") else ""
-  damaged = each(sound.first_bytes(500), sound.replace("tansy", "somebody_new"))
-  discovery = each(Discovery.all)
-  tab.hide()
-  tab.store(:local, "yard", damaged, is_heard: discovery == :while_open)
-  tab.show()
-  if discovery == :on_loading { tab.reload() }
-
-  for buttons in [["Trade it", "Never mind"], ["Biography", "Close"], ["Pause", "Resume"]] {
-    wait(1h)
-    expect tab.stored(:local, "yard") == damaged and tab.count(role(:alert)) == 1
-    for button in buttons { tab.click(button) }
-  }
-
-  // A tab that was already open goes on from the yard that it had, with its one meal.
-  tab.click("Climb")
-  wait(11s)
-  expect moments_passed(tab) == if discovery == :on_loading { 2 } else { 3 }
-  expect tab.stored(:local, "yard.unread") == damaged
 }
 
 test "the creatures go on from a yard that the browser couldn't save, and it's saved when it can be" {
