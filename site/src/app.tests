@@ -1,7 +1,7 @@
 import test_tabs { css, open_tab, wait }
 import ./helpers {
-  ask_to_start_over, caption, drawn, fill_tansys_hearts, listed, mood, old_yard, open_with, pick,
-  pick_limb, picked_creature, picked_limb, pips, saved_yard, skills, trade,
+  ask_to_start_over, caption, drawn, fill_tansys_hearts, listed, listed_wishes, mood, old_yard,
+  open_with, pick, pick_limb, picked_creature, picked_limb, pips, saved_yard, skills, trade,
 }
 import ./rules/cast { Chore, Pattern }
 
@@ -103,7 +103,7 @@ test "a baby buds with copies of the borrowed limbs, and of their practice" {
 
 test "each wish has a button that sees to it, and goes once it's met" {
   tab = open_tab("/")
-  expect tab.texts(css(".minds button"))
+  expect listed_wishes(tab)
     == ["Help Tansy comfort Odo", "Help Brack apologize to Wimple", "Feed Tansy"]
   expect tab.count(css("[data-resident=odo] .gloom")) == 1 and tab.count(css(".thought")) == 2
   tab.click("Feed Tansy")

@@ -1,6 +1,9 @@
 import test_tabs { BrowserTab, css, open_blank_tab, open_tab, wait }
 import ./art/ground
-import ./helpers { drawn, fill_tansys_hearts, lend, middle_of, open_paused, picked_creature, picked_limb, start_over, trade }
+import ./helpers {
+  drawn, fill_tansys_hearts, lend, middle_of, open_paused, picked_creature, picked_limb, start_over,
+  trade,
+}
 import ./rules/cast { Pattern }
 
 with test_tabs

@@ -1,7 +1,10 @@
 // Dreams, as the player works toward them and sees them come true.
 import json
 import test_tabs { BrowserTab, css, open_tab, role, wait }
-import ./helpers { caption, diary, drawn, lend, listed, mood, open_paused, open_with, out_of_date, pick, pick_limb, pips, practice_digging, propose, save_unheard, saved_yard, skills, yard_of_dreams }
+import ./helpers {
+  caption, diary, drawn, hearts, lend, listed, mood, open_paused, open_with, out_of_date, pick,
+  pick_limb, pips, practice_digging, propose, save_unheard, saved_yard, skills, yard_of_dreams,
+}
 import ./rules/cast { Who }
 
 with test_tabs
@@ -9,11 +12,6 @@ with test_tabs
 fn prospects(tab: BrowserTab, name: Str) -> Text {
   pick(tab, name)
   tab.texts(css(".prospects")).join("")
-}
-
-fn hearts(tab: BrowserTab, name: Str) -> Int {
-  pick(tab, name)
-  pips(tab, "hearts")
 }
 
 fn is_dream_offered(tab: BrowserTab) -> Bool {

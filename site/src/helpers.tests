@@ -32,6 +32,8 @@ pub fn mood(tab: BrowserTab) -> Text { only_text(tab, ".care h2 + .mood") }
 // What the trade dialog says about the swap.
 pub fn verdict(tab: BrowserTab) -> Text { only_text(tab, ".verdict") }
 
+pub fn listed_wishes(tab: BrowserTab) -> List<Text> { tab.texts(css(".minds button")) }
+
 // Turns the album to the diary, and returns what it tells, with the latest first.
 pub fn diary(tab: BrowserTab) -> List<Text> {
   pick(tab, "Diary")
@@ -50,6 +52,12 @@ pub fn drawn(tab: BrowserTab, who: Str) -> List<Text> {
 }
 
 pub fn pips(tab: BrowserTab, kind: Str) -> Int { tab.count(css(".care .{kind} .filled")) }
+
+// Picks a creature, and counts the hearts on its card.
+pub fn hearts(tab: BrowserTab, name: Str) -> Int {
+  pick(tab, name)
+  pips(tab, "hearts")
+}
 
 pub fn pick_limb(tab: BrowserTab, name: Str) { tab.click(css(".outfit b", text: name)) }
 

@@ -1,6 +1,9 @@
 // Loans, as the player makes them and sees them.
 import test_tabs { BrowserTab, css, wait }
-import ./helpers { caption, drawn, fill_tansys_hearts, lend, listed, open_paused, pick, pick_limb, pips, propose, saved_yard, trade }
+import ./helpers {
+  caption, drawn, fill_tansys_hearts, hearts, lend, listed, open_paused, pick, pick_limb, pips,
+  propose, saved_yard, trade,
+}
 
 with test_tabs
 
@@ -94,6 +97,24 @@ test "a loan ties up its two limbs and its two creatures, and the dialog says wh
   pick(tab, "Tansy")
   tab.click("Give it back")
   expect listed(tab) == ["Flit", "Snip", "Tiptoe", "Stomp"]
+}
+
+test "a loan's two creatures can swap other limbs with each other, if both could still eat" {
+  tab = open_paused()
+  lend(tab, "Odo", "Noodle", "Tansy", "Flit")
+  propose(tab, "Tansy", "Snip", "Odo", "Drizzle")
+  expect is_refused(tab)
+    and verdicts(tab) == [
+      "Odo won’t agree, since it would fall 2 notches short of the berries.",
+      "Tansy is already in a loan, so it can’t lend.",
+    ]
+  tab.click("Never mind")
+
+  trade(tab, "Tansy", "Lanky", "Odo", "Flop")
+  pick(tab, "Tansy")
+  tab.click("Give it back")
+  expect hearts(tab, "Tansy") == 2 and listed(tab) == ["Flit", "Snip", "Tiptoe", "Flop"]
+  expect hearts(tab, "Odo") == 1 and listed(tab) == ["Noodle", "Drizzle", "Flip", "Lanky"]
 }
 
 test "the dialog says so when a loan leaves nothing that could be given for a limb" {

@@ -1,6 +1,9 @@
-// What's said of a mood in the day's last moment still holds in the morning.
+// What the night does to whoever took part in the day's last happening.
 import test_tabs { BrowserTab, css }
-import ./helpers { caption, lend, listed, open_paused, pick, pips, propose, shift, trade, verdict }
+import ./helpers {
+  caption, fill_tansys_hearts, lend, listed, listed_wishes, open_paused, pick, pick_limb, pips,
+  propose, shift, trade, verdict,
+}
 
 with test_tabs
 
@@ -39,6 +42,33 @@ test "the night still makes a hungry speaker grumpy" {
   pass_time(tab, 15)
   trade(tab, "Tansy", "Flit", "Mossop", "Mitten")
   expect mood_and_belly(tab, "Mossop") == "cheery 3" and mood_and_belly(tab, "Tansy") == "grumpy 0"
+}
+
+test "a meal at nightfall loses a pip to the night" {
+  set_time_limit(120s)
+  tab = open_paused()
+  pass_time(tab, 15)
+  tab.click("Feed Tansy")
+  expect tab.is_visible("Day 2, morning") and mood_and_belly(tab, "Tansy") == "cheery 3"
+  tab.click("Feed")
+  expect mood_and_belly(tab, "Tansy") == "cheery 4"
+}
+
+test "a baby that buds at nightfall is born on that day, and the night tells on it and its parent" {
+  set_time_limit(120s)
+  tab = open_paused()
+  fill_tansys_hearts(tab)
+  pass_time(tab, 12)
+  pick(tab, "Tansy")
+  tab.click("Bud")
+  expect tab.is_visible("Day 2, morning")
+  expect mood_and_belly(tab, "Tansy") == "grumpy 0" and pips(tab, "hearts") == 0
+  expect mood_and_belly(tab, "Pip") == "cheery 1"
+  expect tab.is_visible("Pip is still a baby, and too young to bud.")
+  expect listed_wishes(tab) == ["Help Brack apologize to Wimple", "Feed Tansy", "Feed Pip"]
+  pick_limb(tab, "Flop II")
+  tab.click("Biography")
+  expect tab.texts(css(".chapters h3")).last() == "With Pip from day 1"
 }
 
 test "a lender catches its limb's mood when that's given back at nightfall, until the next night" {

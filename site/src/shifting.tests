@@ -1,6 +1,10 @@
 // Moving a limb to another of its wearer's sockets, as the player does it and sees it.
 import test_tabs { BrowserTab, css, open_blank_tab, open_tab, wait }
-import ./helpers { begin_shift, caption, diary, drawn, fill_tansys_hearts, lend, listed, mood, open_paused, out_of_date, pick, pick_limb, picked_limb, pips, practice_digging, save_unheard, saved_yard, shift, skills, start_over, trade }
+import ./helpers {
+  begin_shift, caption, diary, drawn, fill_tansys_hearts, lend, listed, mood, open_paused,
+  out_of_date, pick, pick_limb, picked_limb, pips, practice_digging, save_unheard, saved_yard,
+  shift, skills, start_over, trade,
+}
 import ./rules/yard { Yard }
 
 with test_tabs

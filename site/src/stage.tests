@@ -1,5 +1,8 @@
 import test_tabs { BrowserTab, css, open_tab, wait }
-import ./helpers { drawn, fill_tansys_hearts, lend, listed, open_paused, pick, practice_digging, saved_yard, shift, start_over, trade }
+import ./helpers {
+  drawn, fill_tansys_hearts, lend, listed, open_paused, pick, practice_digging, saved_yard, shift,
+  start_over, trade,
+}
 
 with test_tabs
 

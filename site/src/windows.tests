@@ -1,7 +1,10 @@
 // Several windows on one yard, and windows that are out of date.
 import json
 import test_tabs { BrowserTab, css, open_tab, wait }
-import ./helpers { caption, drawn, fill_tansys_hearts, out_of_date, pick, pick_limb, pips, propose, save_unheard, saved_yard, start_over }
+import ./helpers {
+  caption, drawn, fill_tansys_hearts, out_of_date, pick, pick_limb, pips, propose, save_unheard,
+  saved_yard, start_over,
+}
 import ./rules/cast { Pattern, Who }
 import ./rules/limb { Name }
 import ./rules/moves

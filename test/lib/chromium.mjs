@@ -57,6 +57,11 @@ export const sleep = ms => new Promise(resolve => setTimeout(resolve, ms))
 // One of the saves that the page tests keep.
 export const saved = name => readFileSync(new URL(`../../site/src/${name}.json`, import.meta.url), "utf8")
 
+// This runs in the page, where every later save then fails.
+export function fillStorage() {
+  Storage.prototype.setItem = () => { throw new Error("storage is full") }
+}
+
 // The body gets a tab with storage of its own, and no page yet.
 export function test(title, body) {
   nodeTest(title, { timeout: 300_000 }, async () => {

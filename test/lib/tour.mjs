@@ -1,5 +1,5 @@
 // Visits every kind of screen that the page has, with the longest names and the largest numbers.
-import { saved } from "./chromium.mjs"
+import { fillStorage, saved } from "./chromium.mjs"
 
 // A yard of ten in which every limb is masterly at everything, and the babies' have long names.
 export function crowdedSave() {
@@ -50,7 +50,7 @@ export async function tour(tab, inspect) {
     await stop(name)
   }
 
-  await tab.run(() => { Storage.prototype.setItem = () => { throw new Error("storage is full") } })
+  await tab.run(fillStorage)
   await tab.press("Keep this one", "Back to the yard", "Keepsakes", "Feed")
   await tab.until(() => !!document.querySelector(".unsaved"))
   await stop("the warning of unsaved play")

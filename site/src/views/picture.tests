@@ -1,7 +1,9 @@
 import json { Json }
 import test_tabs { BoundingBox, BrowserTab, css, open_blank_tab, open_tab }
 import ../art/bodies { shoulder_width }
-import ../helpers { drawn, middle_of, old_yard, open_with, pick, picked_creature, picked_limb, yard_of_dreams }
+import ../helpers {
+  drawn, middle_of, old_yard, open_with, pick, picked_creature, picked_limb, yard_of_dreams,
+}
 import ../rules/anatomy { Kind, Socket }
 import ../rules/cast { Mood, Pattern }
 import ../rules/creature { Creature, Shape }
