@@ -1,0 +1,74 @@
+// Move it, by which a creature shifts a limb to another of its own sockets.
+part of yard
+
+// The shift between two of a creature's sockets, with the limbs that are in them now.
+pub fn Yard.shift_between(self, who: Who, from: Socket, to: Socket) -> Shift {
+  require @troupe.has(who)
+
+  names = @troupe.names_on(who)
+  Shift { who, moved: names[Int(from)], from, to, other: names[Int(to)] }
+}
+
+// Returns why the limbs in two of a creature's sockets can't change places, or none if they can.
+pub fn Yard.hindrance(self, who: Who, from: Socket, to: Socket) -> Hindrance? {
+  require @troupe.has(who)
+
+  // It's refused only for a limb that's on loan, or for the sake of its dinner, now or later.
+  claim (result is none)
+    == (from != to
+      and not @is_on_loan(@troupe.outfit(who)[Int(from)])
+      and not @is_on_loan(@troupe.outfit(who)[Int(to)])
+      and can_reach_food(@troupe.build_shifted(who, from, to))
+      and every loan in @loans {
+        if loan.binds(who) {
+          can_reach_food(loan.build_shifted_later(@troupe, who, from, to))
+        }
+      })
+
+  if from == to { return :same_socket }
+
+  (moved, other) = (@troupe.outfit(who)[Int(from)], @troupe.outfit(who)[Int(to)])
+  if @is_on_loan(moved) { return :held_by_loan(moved) }
+  if @is_on_loan(other) { return :held_by_loan(other) }
+
+  now = @troupe.build_shifted(who, from, to)
+  if not can_reach_food(now) { return :too_short(now) }
+
+  later = (try @loan_of(who)).build_shifted_later(@troupe, who, from, to)
+  if can_reach_food(later) { none } else { :too_short_later(later) }
+}
+
+pub fn Yard.shift(edit self, who: Who, from: Socket, to: Socket) {
+  require @troupe.has(who)
+  claim succeeds == (old @hindrance(who, from, to) is none)
+
+  spec outfit = old @troupe.outfit(who)
+  claim if succeeds {
+    is_shift(old @troupe, @troupe, outfit[Int(from)], outfit[Int(to)])
+  }
+
+  claim if succeeds {
+    @diary.last()?.happening == :shifted(old @shift_between(who, from, to))
+  }
+
+  claim is_unruffled(old self, self)
+
+  if @hindrance(who, from, to) is some(hindrance) { fail hindrance }
+
+  shift = @shift_between(who, from, to)
+  @troupe.shift(who, from, to)
+  prove every loan in @loans { can_be_given_back(@troupe, loan) } by {
+    outlasts_shift(old @troupe, @troupe, who, from, to, loan)
+  }
+
+  @record(:shifted(shift))
+}
+
+// No heart, debt or loan has changed, and nor has any mood or belly, unless night has just fallen.
+pub spec fn is_unruffled(was: Yard, now: Yard) -> Bool {
+  now.debts == was.debts
+    and now.loans == was.loans
+    and now.creatures.size == was.creatures.size
+    and (every i, creature in was.creatures { now.creatures[i].hearts == creature.hearts })
+    and (now.moment % 16 == 0 or now.creatures == was.creatures)
+}
