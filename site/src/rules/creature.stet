@@ -28,8 +28,10 @@ pub fn Creature.eat(edit self, who: Who) {
   if @mood != :glum { @mood = who.temperament }
 }
 
+pub fn Creature.lose_pip(edit self) { @belly = max(@belly - 1, 0) }
+
 pub fn Creature.get_hungrier(edit self) {
-  @belly = max(@belly - 1, 0)
+  @lose_pip()
   if @belly == 0 { @get_cross() }
 }
 

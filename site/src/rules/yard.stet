@@ -118,7 +118,7 @@ pub spec fn keeps_every_limb(was: Troupe, now: Troupe) -> Bool {
     and every id, limb in was.limbs { is_continued(limb, now.limbs[id]) }
 }
 
-spec fn keeps_loans_in_place(was: Yard, now: Yard) -> Bool {
+pub spec fn keeps_loans_in_place(was: Yard, now: Yard) -> Bool {
   every loan in was.loans {
     if now.loans.has(loan) {
       now.troupe.places[loan.lent] == was.troupe.places[loan.lent]
@@ -127,7 +127,7 @@ spec fn keeps_loans_in_place(was: Yard, now: Yard) -> Bool {
   }
 }
 
-spec fn has_earned_pennant(was: Yard, now: Yard) -> Bool {
+pub spec fn has_earned_pennant(was: Yard, now: Yard) -> Bool {
   now.pennants.last() is some(pennant)
     and now.pennants == was.pennants + [pennant]
     and pennant.moment == was.moment

@@ -44,5 +44,5 @@ pub fn Yard.bud(edit self, parent: Who) {
   baby = @troupe.bud(parent, day)
   @creatures.push(Creature { shape, mood: baby.temperament, belly: 2, birth })
   @creatures[Int(parent)].hearts = 0
-  @record(:budded(parent, baby))
+  @pass_moment(:budded(parent, baby))
 }

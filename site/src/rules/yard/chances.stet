@@ -16,7 +16,7 @@ pub fn Yard.befall(edit self, chance: Chance) {
 
   match chance {
     :clouded(who) => @creatures[Int(who)].mood = :glum
-    :swayed(_, _, _) => {}
+    :swayed(who, _, mood) => @creatures[Int(who)].mood = mood
     :tripped(who, other) => @feel(:bothered(other), who)
     :shared(from, to) => {
       @creatures[Int(to)].eat(to)
@@ -24,8 +24,5 @@ pub fn Yard.befall(edit self, chance: Chance) {
     }
   }
 
-  @record(:befell(chance))
-
-  // This comes last, since the night's hunger might make it cross.
-  if chance is :swayed(who, _, mood) { @creatures[Int(who)].mood = mood }
+  @pass_moment(:befell(chance))
 }

@@ -46,7 +46,7 @@ pub fn Yard.work(edit self, worker: LimbId, chore: Chore, bystander: Who?) {
   if found is some(keepsake) { @finds.push(Find { keepsake, limb, who, day: @day() }) }
 
   points = lesson_points(who, chore)
-  @record(:worked(Work { who, limb, chore, points, practice, aside, found }))
+  @pass_moment(:worked(Work { who, limb, chore, points, practice, aside, found }))
 }
 
 // It's a pleasure to watch a skilled limb at work, unless that limb has a temper.

@@ -49,9 +49,7 @@ pub fn Yard.live_dream(edit self, who: Who) {
 
   @troupe.live_dream(loan.lent, dream.turn, @day())
   @pennants.push(pennant)
-  @creatures[Int(who)].get_hungrier()
-  @record(:dreamed(pennant))
-
-  // This comes last, since an empty belly would make it cross, and so might the night's hunger.
+  @creatures[Int(who)].lose_pip()
   @creatures[Int(who)].mood = :cheery
+  @pass_moment(:dreamed(pennant))
 }

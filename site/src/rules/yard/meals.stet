@@ -8,5 +8,5 @@ pub fn Yard.feed(edit self, who: Who) {
 
   if @creature(who).belly == full_belly { fail Refusal.not_hungry }
   @creatures[Int(who)].eat(who)
-  @record(:ate(who))
+  @pass_moment(:ate(who))
 }

@@ -61,14 +61,13 @@ pub fn Yard.shift(edit self, who: Who, from: Socket, to: Socket) {
     outlasts_shift(old @troupe, @troupe, who, from, to, loan)
   }
 
-  @record(:shifted(shift))
+  @pass_moment(:shifted(shift))
 }
 
-// No heart, debt or loan has changed, and nor has any mood or belly, unless night has just fallen.
+// No heart, debt or loan has changed, and only the night has changed any mood or belly.
 pub spec fn is_unruffled(was: Yard, now: Yard) -> Bool {
   now.debts == was.debts
     and now.loans == was.loans
-    and now.creatures.size == was.creatures.size
-    and (every i, creature in was.creatures { now.creatures[i].hearts == creature.hearts })
-    and (now.moment % 16 == 0 or now.creatures == was.creatures)
+    and changes_only_bellies_and_moods(was, now)
+    and is_night_as_usual(was, now, none)
 }

@@ -67,9 +67,8 @@ fn Yard.exchange(edit self, given: LimbId, taken: LimbId, word: Word, terms: Ter
     outlasts_trade(old @troupe, @troupe, given, taken, loan)
   }
 
-  // The trade is heard last, so that the night's hunger can't take away the mood that it gives.
-  @record(:traded(trade))
   @hear(trade)
+  @pass_moment(:traded(trade))
 }
 
 fn Yard.hear(edit self, trade: Trade) {
