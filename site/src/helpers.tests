@@ -131,13 +131,13 @@ pub fn old_yard(turns: Int) -> Yard {
   var yard = Yard()
   for turn in 0..turns {
     luck = u32(turn)
-    parent = yard.troupe.everyone().first_where(who => yard.bar_to_budding(who) is none)
+    parent = yard.troupe.everyone().first_where(who => yard.refusal_to_bud(who) is none)
     if parent is some(who) { moves.play(edit yard, moves.budding(yard, who), luck) }
     moves.play(edit yard, :wait, luck)
 
     // The first three limbs each take every lesson that they can in one chore.
     chore = Chore.all[turn % 3]
-    if yard.excuse(Int(chore), chore) is none {
+    if yard.refusal_to_work(Int(chore), chore) is none {
       moves.play(edit yard, :work(yard.troupe.worn(Int(chore)), chore), luck)
     }
   }
@@ -161,7 +161,7 @@ pub fn yard_of_dreams() -> Yard {
   while yard.creatures.size < 10 {
     yard.befall(:tripped(:mossop, :wimple))
     yard.trade(yard.troupe.outfit(:mossop)[3], yard.troupe.outfit(:wimple)[3])
-    if yard.bar_to_budding(:mossop) is none { yard.bud(:mossop) }
+    if yard.refusal_to_bud(:mossop) is none { yard.bud(:mossop) }
   }
 
   // These are no use as arms, so anyone who wears one as an arm can spare it.

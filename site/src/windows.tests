@@ -126,7 +126,7 @@ test "a copy's biography closes for good when another tab starts a new yard" {
 fn lived_in(take yard: Yard, turns: Int, seed: Int) -> Yard {
   for turn in 0..turns {
     moves.play(edit yard, :wait, u32(100 * seed + turn))
-    parent = yard.troupe.everyone().first_where(who => yard.bar_to_budding(who) is none)
+    parent = yard.troupe.everyone().first_where(who => yard.refusal_to_bud(who) is none)
     if yard.creatures.size == 5 and parent is some(who) { yard.bud(who) }
   }
 
@@ -155,7 +155,7 @@ fn prepare(tab: BrowserTab, yard: Yard, who: Who, press: Press) -> (Text, List<L
   pick(tab, who.title)
   match press {
     :dig => {
-      id = try troupe.outfit(who).first_where(id => yard.excuse(id, :dig) is none)
+      id = try troupe.outfit(who).first_where(id => yard.refusal_to_work(id, :dig) is none)
       pick_limb(tab, troupe.limbs[id].name.title())
       ("Dig", [id])
     }
@@ -167,7 +167,7 @@ fn prepare(tab: BrowserTab, yard: Yard, who: Who, press: Press) -> (Text, List<L
       ("Swap", [given, taken])
     }
     :bud | :wish_to_bud => {
-      if yard.bar_to_budding(who) is not none { return none }
+      if yard.refusal_to_bud(who) is not none { return none }
       (if press == :bud { "Bud" } else { "Let {who.title} bud" }, copy troupe.outfit(who))
     }
   }

@@ -4,16 +4,13 @@ import json { Json }
 import ./anatomy { Build, Socket, can_reach_food }
 import ./cast { Who }
 import ./changes { is_shift }
-import ./troupe { LimbId, SwapRefusal, Troupe }
+import ./troupe { LimbId, Troupe }
 
 // A loan falls due once this many more things have happened.
 pub const loan_length = 16
 
 // `moment` is the one in which the limb was lent.
 pub data Loan is Json { lender: Who, borrower: Who, lent: LimbId, stand_in: LimbId, moment: Size }
-
-// Why two creatures won't swap two limbs.
-pub type Objection = as_usual(SwapRefusal) | on_loan(LimbId) | out_of_reach_later(Who)
 
 pub fn Loan.binds(self, who: Who) -> Bool { who == @lender or who == @borrower }
 
@@ -75,7 +72,7 @@ pub spec fn can_be_given_back(troupe: Troupe, loan: Loan) -> Bool {
   max(loan.lent, loan.stand_in) < troupe.limbs.size
     and troupe.places[loan.lent].wearer == loan.borrower
     and troupe.places[loan.stand_in].wearer == loan.lender
-    and troupe.objection(loan.lent, loan.stand_in) is none
+    and troupe.refusal_to_swap(loan.lent, loan.stand_in) is none
 }
 
 // Every socket holds what it did, except that `given` and `taken` have changed places.
@@ -103,7 +100,7 @@ proof fn outfit_after(was: Troupe, now: Troupe, given: LimbId, taken: LimbId, wh
 // Swapping back gives both creatures the builds that they had, in which they could eat.
 pub proof fn can_be_undone(was: Troupe, now: Troupe, given: LimbId, taken: LimbId) {
   require is_rearranged(was, now, given, taken)
-  claim now.objection(given, taken) is none
+  claim now.refusal_to_swap(given, taken) is none
 
   outfit_after(was, now, given, taken, was.wearer(given))
   outfit_after(was, now, given, taken, was.wearer(taken))

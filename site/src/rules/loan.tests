@@ -43,18 +43,18 @@ test "neither limb of a loan can move, and neither creature can be in another" {
 
 test "a borrower or a lender won't trade what it'll need once the loan is given back" {
   var yard = with_noodle_lent()
-  expect yard.trade(id(:snip), id(:sigh)) fails :out_of_reach_later(:tansy)
-  expect yard.trade(id(:sigh), id(:snip)) fails :out_of_reach_later(:tansy)
+  expect yard.trade(id(:snip), id(:sigh)) fails :out_of_reach_later(:tansy, _)
+  expect yard.trade(id(:sigh), id(:snip)) fails :out_of_reach_later(:tansy, _)
 
   yard = Yard()
   yard.lend(id(:flit), id(:noodle))
-  expect yard.trade(id(:snip), id(:sigh)) fails :out_of_reach_later(:tansy)
+  expect yard.trade(id(:snip), id(:sigh)) fails :out_of_reach_later(:tansy, _)
 }
 
 test "neither limb of a loan leaves its socket, though their wearers' other limbs can" {
   var yard = with_noodle_lent()
-  expect yard.shift(:tansy, :left_arm, :right_arm) fails :held_by_loan(_)
-  expect yard.shift(:odo, :right_arm, :left_arm) fails :held_by_loan(_)
+  expect yard.shift(:tansy, :left_arm, :right_arm) fails :on_loan(_)
+  expect yard.shift(:odo, :right_arm, :left_arm) fails :on_loan(_)
   yard.shift(:tansy, :left_leg, :right_leg)
   yard.give_back(:tansy)
   expect yard.troupe.outfit(:tansy) == [id(:flit), id(:snip), id(:lanky), id(:tiptoe)]
@@ -62,11 +62,11 @@ test "neither limb of a loan leaves its socket, though their wearers' other limb
 
 test "a borrower or a lender won't shift what it'll need once the loan is given back" {
   var yard = with_noodle_lent()
-  expect yard.shift(:tansy, :right_arm, :left_leg) fails :too_short_later(_)
+  expect yard.shift(:tansy, :right_arm, :left_leg) fails :out_of_reach_later(:tansy, _)
 
   yard = Yard()
   yard.lend(id(:flit), id(:noodle))
-  expect yard.shift(:tansy, :left_leg, :right_arm) fails :too_short_later(_)
+  expect yard.shift(:tansy, :left_leg, :right_arm) fails :out_of_reach_later(:tansy, _)
 }
 
 test "whatever has been lent, any two creatures have a trade that they'd agree to" {

@@ -123,10 +123,11 @@ spec fn is_allowed(yard: Yard, move: Move) -> Bool {
   troupe = yard.troupe
   match move {
     :feed(who) => Int(who) < yard.creatures.size and yard.creatures[Int(who)].belly < 4
-    :work(limb, chore) => troupe.locate(limb) is some(id) and yard.excuse(id, chore) is none
+    :work(limb, chore) =>
+      troupe.locate(limb) is some(id) and yard.refusal_to_work(id, chore) is none
     :trade(given, taken) => troupe.locate(given) is some(one)
       and troupe.locate(taken) is some(other)
-      and yard.objection(one, other) is none
+      and yard.refusal_to_swap(one, other) is none
     :lend(given, taken) => troupe.locate(given) is some(one)
       and troupe.locate(taken) is some(other)
       and yard.can_lend(one, other)
@@ -138,10 +139,10 @@ spec fn is_allowed(yard: Yard, move: Move) -> Bool {
     :shift(seen) => Int(seen.who) < yard.creatures.size
       and troupe.names_on(seen.who)[Int(seen.from)] == seen.moved
       and troupe.names_on(seen.who)[Int(seen.to)] == seen.other
-      and yard.hindrance(seen.who, seen.from, seen.to) is none
+      and yard.refusal_to_shift(seen.who, seen.from, seen.to) is none
     :bud(who, wearing) => Int(who) < yard.creatures.size
       and troupe.names_on(who) == wearing
-      and yard.bar_to_budding(who) is none
+      and yard.refusal_to_bud(who) is none
     :wait => true
   }
 }

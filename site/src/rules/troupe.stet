@@ -4,6 +4,7 @@ import json { Json }
 import ./anatomy { Build, Socket, can_reach_food }
 import ./cast { Chore, Mood, Pattern, Turn, Who, Word }
 import ./limb { Entry, Limb, Name, Passage, Points }
+import ./refusal { Refusal }
 
 // A limb's position in the troupe's list, which never changes.
 pub type LimbId = Size
@@ -60,8 +61,6 @@ pub data Swap {
   taker_mood: Mood,
   terms: Terms = :for_keeps,
 }
-
-pub type SwapRefusal = same_wearer | out_of_reach(Who)
 
 fn build_of(limbs: [Limb], outfit: Outfit) -> Build {
   claim every socket, id in outfit { result[socket] == limbs[id].kind() }
@@ -162,20 +161,22 @@ pub fn Troupe.build_after(self, given: LimbId, taken: LimbId) -> Build {
 }
 
 // Returns why the two limbs' wearers wouldn't swap them, or none if they would.
-pub fn Troupe.objection(self, given: LimbId, taken: LimbId) -> SwapRefusal? {
+pub fn Troupe.refusal_to_swap(self, given: LimbId, taken: LimbId) -> Refusal? {
   // Two creatures refuse only for the sake of a dinner, and it's the one that would go without.
   spec giver = @places[given].wearer
   spec taker = @places[taken].wearer
   spec giver_eats = can_reach_food(@build_after(given, taken))
   spec taker_eats = can_reach_food(@build_after(taken, given))
   claim (result is none) == (giver != taker and giver_eats and taker_eats)
-  claim if result is some(:out_of_reach(who)) {
+  claim if result is some(:out_of_reach(who, _)) {
     (who == giver and not giver_eats) or (who == taker and not taker_eats)
   }
 
   if @wearer(given) == @wearer(taken) { return :same_wearer }
-  if not can_reach_food(@build_after(given, taken)) { return :out_of_reach(@wearer(given)) }
-  if not can_reach_food(@build_after(taken, given)) { return :out_of_reach(@wearer(taken)) }
+
+  (giver_build, taker_build) = (@build_after(given, taken), @build_after(taken, given))
+  if not can_reach_food(giver_build) { return :out_of_reach(@wearer(given), giver_build) }
+  if not can_reach_food(taker_build) { return :out_of_reach(@wearer(taken), taker_build) }
   none
 }
 
@@ -214,7 +215,7 @@ pub fn Troupe.swap(edit self, swap: Swap, day: Int) {
   }
 
   (given, taken, word, terms) = (swap.given, swap.taken, swap.word, swap.terms)
-  if @objection(given, taken) is some(refusal) { fail refusal }
+  if @refusal_to_swap(given, taken) is some(refusal) { fail refusal }
 
   (from, to) = (@places[given], @places[taken])
   (gift, other) = (@limbs[given].name, @limbs[taken].name)

@@ -31,15 +31,15 @@ test "each limb takes a drop of its old wearer's mood" {
 
 test "either side refuses a swap that would put the berries out of its reach" {
   var troupe = Troupe()
-  expect troupe.swap(hello(:snip, :flop), 1) fails :out_of_reach(:tansy)
-  expect troupe.swap(hello(:flit, :knuckles), 1) fails :out_of_reach(:brack)
+  expect troupe.swap(hello(:snip, :flop), 1) fails :out_of_reach(:tansy, _)
+  expect troupe.swap(hello(:flit, :knuckles), 1) fails :out_of_reach(:brack, _)
   expect troupe.swap(hello(:flit, :snip), 1) fails :same_wearer
 }
 
 test "a spare limb stops being spare once its twin has gone" {
   var troupe = Troupe()
   troupe.swap(hello(:noodle, :flit), 1)
-  expect troupe.swap(hello(:drizzle, :sigh), 1) fails :out_of_reach(:odo)
+  expect troupe.swap(hello(:drizzle, :sigh), 1) fails :out_of_reach(:odo, _)
 }
 
 test "a save isn't loaded if a limb has two wearers, or if somebody can't eat" {

@@ -19,8 +19,8 @@ spec fn is_allowed(yard: Yard, whim: Whim) -> Bool {
   troupe = yard.troupe
   match whim {
     :trade(given, taken) =>
-      max(given, taken) < troupe.limbs.size and yard.objection(given, taken) is none
-    :work(id, chore) => id < troupe.limbs.size and yard.excuse(id, chore) is none
+      max(given, taken) < troupe.limbs.size and yard.refusal_to_swap(given, taken) is none
+    :work(id, chore) => id < troupe.limbs.size and yard.refusal_to_work(id, chore) is none
     :befall(chance) => yard.can_befall(chance)
     :give_back(borrower) => yard.borrowing(borrower) is not none
   }
@@ -83,7 +83,7 @@ fn itch(yard: Yard, who: Who, edit dice: Rng) -> Whim? {
   for id in yard.troupe.outfit(who) {
     for chore in Chore.all {
       is_known = yard.troupe.limbs[id].practice(chore) > 0
-      if is_known and yard.excuse(id, chore) is none { choices.push(:work(id, chore)) }
+      if is_known and yard.refusal_to_work(id, chore) is none { choices.push(:work(id, chore)) }
     }
   }
 

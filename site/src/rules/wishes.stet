@@ -41,7 +41,7 @@ pub fn wishes(yard: Yard) -> List<Wish> {
 
   for who in everyone {
     if yard.creature(who).belly <= 1 { all.push(:eat(who)) }
-    if yard.bar_to_budding(who) is none { all.push(:bud(who)) }
+    if yard.refusal_to_bud(who) is none { all.push(:bud(who)) }
   }
 
   all
@@ -63,7 +63,8 @@ fn comforter(yard: Yard, who: Who) -> Who {
 pub fn agreeable_trades(yard: Yard, speaker: Who, listener: Who) -> List<(LimbId, LimbId)> {
   require yard.troupe.has(speaker) and yard.troupe.has(listener)
   claim every trade in result {
-    max(trade.0, trade.1) < yard.troupe.limbs.size and yard.objection(trade.0, trade.1) is none
+    max(trade.0, trade.1) < yard.troupe.limbs.size
+      and yard.refusal_to_swap(trade.0, trade.1) is none
   }
 
   claim result.is_empty() == (speaker == listener)
@@ -72,7 +73,7 @@ pub fn agreeable_trades(yard: Yard, speaker: Who, listener: Who) -> List<(LimbId
   var trades = List<(LimbId, LimbId)>()
   for given in yard.troupe.outfit(speaker) {
     for taken in yard.troupe.outfit(listener) {
-      if yard.objection(given, taken) is none { trades.push((given, taken)) }
+      if yard.refusal_to_swap(given, taken) is none { trades.push((given, taken)) }
     }
   }
 

@@ -11,7 +11,8 @@ import ./happening {
 }
 import ./keepsakes { Find }
 import ./limb { Entry, Rank, lessons_in }
-import ./loan { Loan, Objection, can_be_given_back, can_be_undone, outlasts_shift, outlasts_trade }
+import ./loan { Loan, can_be_given_back, can_be_undone, outlasts_shift, outlasts_trade }
+import ./refusal { Refusal }
 import ./troupe { LimbId, Swap, Terms, Troupe, is_continued, is_written_down, lesson_points }
 
 part yard/clock, yard/meals, yard/chores, yard/debts, yard/trades, yard/loans
@@ -76,21 +77,6 @@ pub type Yard {
   }
 
 pub Yard is Json
-
-pub type Refusal =
-  | not_hungry
-  | too_hungry
-  | no_lessons_left
-  | no_room
-  | too_young
-  | too_few_hearts
-  | wont_lend
-  | nothing_borrowed
-  | no_dream_left
-  | unfit_limb
-
-// Why a creature won't shift a limb. A build is the one in which it couldn't reach food.
-pub type Hindrance = same_socket | held_by_loan(LimbId) | too_short(Build) | too_short_later(Build)
 
 // The first morning has a little of everything in it, so that there's something to do at once.
 pub fn Yard.new() -> Yard {

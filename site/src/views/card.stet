@@ -45,7 +45,7 @@ pub view Card() {
 
 view Portrait() {
   live creature = game.yard.creature(game.who)
-  live can_bud = game.yard.bar_to_budding(game.who) is none
+  live can_bud = game.yard.refusal_to_bud(game.who) is none
 
   <header>
     <h2>{game.who.title}</h2>
@@ -125,7 +125,7 @@ view PickedLimb() {
 view ChoreRow(chore: Chore) {
   <li data-chore={chore.name}>
     <button
-      disabled={game.yard.excuse(game.limb_id, chore) is not none}
+      disabled={game.yard.refusal_to_work(game.limb_id, chore) is not none}
       on.click={game.play(:work(game.yard.troupe.worn(game.limb_id), chore))}
     >
       <Icon name={chore_icon(chore)}/>

@@ -31,15 +31,15 @@ pub view ShiftDialog(place: Place) {
 view SocketRow(shift: Shift) {
   live id = game.yard.troupe.outfit(shift.who)[Int(shift.to)]
   live limb = game.yard.troupe.limbs[@id]
-  live hindrance = game.yard.hindrance(shift.who, shift.from, shift.to)
+  live refusal = game.yard.refusal_to_shift(shift.who, shift.from, shift.to)
 
   <li>
     <button
       class="plain tile"
-      class.refused={@hindrance is not none}
-      disabled={@hindrance is not none}
+      class.refused={@refusal is not none}
+      disabled={@refusal is not none}
       aria-label="{shift.to.title}, with {shift.other.title()}"
-      aria-describedby={if @hindrance is none { none } else { "why-not-{shift.to.name}" }}
+      aria-describedby={if @refusal is none { none } else { "why-not-{shift.to.name}" }}
       on.click={shifting.confirm(shift)}
     >
       <LimbIcon limb={@limb} lender={game.yard.lender_of(@id)}/>
@@ -47,8 +47,8 @@ view SocketRow(shift: Shift) {
       <span>{shift.other.title()}</span>
       <small>{advice.describe(@limb.kind())}</small>
     </button>
-    if @hindrance is some(why) {
-      <p id="why-not-{shift.to.name}">{advice.tell_hindrance(game.yard, shift.who, why)}</p>
+    if @refusal is some(refusal) {
+      <p id="why-not-{shift.to.name}">{advice.why_not_shift(game.yard, refusal)}</p>
     }
   </li>
 }

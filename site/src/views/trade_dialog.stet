@@ -81,7 +81,7 @@ view ReachTest(look: Look) {
 view Offer(id: LimbId, is_chosen: Bool, other: LimbId?) {
   live limb = game.yard.troupe.limbs[id]
   live is_refused = game.yard.is_on_loan(id)
-    or (other is some(partner) and game.yard.objection(id, partner) is not none)
+    or (other is some(partner) and game.yard.refusal_to_swap(id, partner) is not none)
 
   <button
     class="plain tile"
@@ -101,7 +101,7 @@ view Offer(id: LimbId, is_chosen: Bool, other: LimbId?) {
 view Verdict(draft: Draft) {
   live is_agreed = draft.given is some(given)
     and draft.taken is some(taken)
-    and game.yard.objection(given, taken) is none
+    and game.yard.refusal_to_swap(given, taken) is none
   live is_lendable =
     draft.given is some(given) and draft.taken is some(taken) and game.yard.can_lend(given, taken)
 

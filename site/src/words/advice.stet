@@ -2,9 +2,10 @@
 import ../rules/anatomy { Build, Kind, berry_height }
 import ../rules/cast { Chore, Who, Word }
 import ../rules/loan { Loan, loan_length }
+import ../rules/refusal { Refusal }
 import ../rules/troupe { LimbId, lesson_points }
 import ../rules/wishes { Wish }
-import ../rules/yard { Hindrance, Yard }
+import ../rules/yard { Yard }
 
 pub fn reach_sum(build: Build) -> Text {
   (leg, arm) = (anatomy.best_leg(build), anatomy.best_arm(build))
@@ -16,11 +17,11 @@ pub fn ask_for_limb(yard: Yard, who: Who, chosen: LimbId) -> Text {
   if yard.is_on_loan(chosen) { return tell_held(yard, chosen) }
 
   name = yard.troupe.limbs[chosen].name.title()
-  objections = yard.troupe.outfit(who).map(id => yard.objection(id, chosen))
-  if objections.has(none) { return "Choose a limb for {who.title} to give for {name}." }
+  refusals = yard.troupe.outfit(who).map(id => yard.refusal_to_swap(id, chosen))
+  if refusals.has(none) { return "Choose a limb for {who.title} to give for {name}." }
 
-  could = if objections.any(it => it is some(:on_loan(_))) { "is free to give" } else { "gave" }
-  is_later = objections.any(it => it is some(:out_of_reach_later(_)))
+  could = if refusals.any(it => it is some(:on_loan(_))) { "is free to give" } else { "gave" }
+  is_later = refusals.any(it => it is some(:out_of_reach_later(_, _)))
   when = if is_later { ", now or once a loan is given back" } else { "" }
   "Whatever {who.title} {could} for {name}, somebody couldn’t reach the berries{when}. "
     + "Try another limb or friend."
@@ -28,17 +29,15 @@ pub fn ask_for_limb(yard: Yard, who: Who, chosen: LimbId) -> Text {
 
 pub fn verdict(yard: Yard, given: LimbId, taken: LimbId) -> Text {
   troupe = yard.troupe
-  match yard.objection(given, taken) {
-    some(:as_usual(:same_wearer)) => "It takes two to trade."
-    some(:as_usual(:out_of_reach(who))) => {
+  match yard.refusal_to_swap(given, taken) {
+    some(:same_wearer) => "It takes two to trade."
+    some(:out_of_reach(who, build)) => "{who.title} won’t agree, since it would {shortfall(build)}."
+    some(:out_of_reach_later(who, later)) => {
       (own, other) = if who == troupe.wearer(given) { (given, taken) } else { (taken, given) }
-      "{who.title} won’t agree, since it would {shortfall(troupe.build_after(own, other))}."
-    }
-    some(:out_of_reach_later(who)) => {
-      (own, other) = if who == troupe.wearer(given) { (given, taken) } else { (taken, given) }
-      tell_later_shortfall(yard, own, other)
+      tell_later_shortfall(yard, who, troupe.build_after(own, other), later)
     }
     some(:on_loan(id)) => tell_held(yard, id)
+    some(_) => panic("refusal_to_swap proves that it gives no other reason")
     none => {
       gift = troupe.limbs[given]
       "Both agree. {troupe.wearer(taken).title} will catch {gift.name.title()}’s {gift.mood().name} mood."
@@ -46,14 +45,11 @@ pub fn verdict(yard: Yard, given: LimbId, taken: LimbId) -> Text {
   }
 }
 
-fn tell_later_shortfall(yard: Yard, own: LimbId, other: LimbId) -> Text {
-  who = yard.troupe.wearer(own)
+fn tell_later_shortfall(yard: Yard, who: Who, now: Build, later: Build) -> Text {
   loan = yard.loan_of(who) else panic("without a loan, its reach would stay as it is")
   returning = yard.troupe.limbs[loan.limbs_of(who).1].name.title()
-  now = anatomy.reach(yard.troupe.build_after(own, other))
-  later = anatomy.reach(yard.build_later(own, other))
-  "{who.title} won’t agree. Its reach would be {now} now, but {later} with {returning} back, "
-    + "and the berries need {berry_height}."
+  "{who.title} won’t agree. Its reach would be {anatomy.reach(now)} now, "
+    + "but {anatomy.reach(later)} with {returning} back, and the berries need {berry_height}."
 }
 
 fn tell_role(yard: Yard, id: LimbId) -> Text {
@@ -65,13 +61,14 @@ fn tell_held(yard: Yard, id: LimbId) -> Text {
   "{tell_role(yard, id)}, so it can’t be traded or lent until the loan is given back."
 }
 
-pub fn tell_hindrance(yard: Yard, who: Who, hindrance: Hindrance) -> Text {
-  match hindrance {
+pub fn why_not_shift(yard: Yard, refusal: Refusal) -> Text {
+  match refusal {
     :same_socket => "It’s there already."
-    :held_by_loan(id) =>
-      "{tell_role(yard, id)}, so it stays in its socket until the loan is given back."
-    :too_short(build) => "{who.title} would {shortfall(build)}."
-    :too_short_later(build) => "Once the loan is given back, {who.title} would {shortfall(build)}."
+    :on_loan(id) => "{tell_role(yard, id)}, so it stays in its socket until the loan is given back."
+    :out_of_reach(who, build) => "{who.title} would {shortfall(build)}."
+    :out_of_reach_later(who, build) =>
+      "Once the loan is given back, {who.title} would {shortfall(build)}."
+    else => panic("refusal_to_shift proves that it gives no other reason")
   }
 }
 
@@ -118,7 +115,7 @@ pub fn describe(kind: Kind) -> Text {
 pub fn next_lesson(yard: Yard, id: LimbId, chore: Chore) -> Text {
   who = yard.troupe.wearer(id)
   left = yard.troupe.limbs[id].lessons_left(who, chore)
-  match yard.excuse(id, chore) {
+  match yard.refusal_to_work(id, chore) {
     some(:no_lessons_left) => "Needs a new wearer to learn more"
     some(_) => "{who.title} is too hungry to work"
     none =>
@@ -127,7 +124,7 @@ pub fn next_lesson(yard: Yard, id: LimbId, chore: Chore) -> Text {
 }
 
 pub fn budding(yard: Yard, who: Who) -> Text {
-  match yard.bar_to_budding(who) {
+  match yard.refusal_to_bud(who) {
     some(:no_room) => "The yard is full, so there’s no room for another baby."
     some(:too_young) => "{who.title} is still a baby, and too young to bud."
     some(_) => "Kind trades earn hearts, and three make a baby."

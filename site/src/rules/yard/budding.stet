@@ -10,7 +10,7 @@ pub fn Yard.is_baby(self, who: Who) -> Bool {
 }
 
 // Returns why this creature can't bud now, or none if it can.
-pub fn Yard.bar_to_budding(self, who: Who) -> Refusal? {
+pub fn Yard.refusal_to_bud(self, who: Who) -> Refusal? {
   require @troupe.has(who)
 
   // It takes three hearts, room for a tenth, and two days of sixteen happenings to grow up.
@@ -28,7 +28,7 @@ pub fn Yard.bar_to_budding(self, who: Who) -> Refusal? {
 
 pub fn Yard.bud(edit self, parent: Who) {
   require @troupe.has(parent)
-  claim succeeds == (old @bar_to_budding(parent) is none)
+  claim succeeds == (old @refusal_to_bud(parent) is none)
   claim if succeeds {
     is_budding(old @troupe, @troupe, parent) and @creature(parent).hearts == 0
   }
@@ -37,7 +37,7 @@ pub fn Yard.bud(edit self, parent: Who) {
     @diary.last()?.happening is some(:budded(noted, _)) and noted == parent
   }
 
-  if @bar_to_budding(parent) is some(refusal) { fail refusal }
+  if @refusal_to_bud(parent) is some(refusal) { fail refusal }
 
   (day, shape) = (@day(), @creature(parent).shape)
   birth = Birth { parent, moment: @moment }

@@ -2,7 +2,7 @@
 part of yard
 
 // Returns why the limb's wearer can't do this chore with it now, or none if it can.
-pub fn Yard.excuse(self, worker: LimbId, chore: Chore) -> Refusal? {
+pub fn Yard.refusal_to_work(self, worker: LimbId, chore: Chore) -> Refusal? {
   spec wearer = @troupe.places[worker].wearer
   claim (result is none)
     == (lessons_in(@troupe.limbs[worker].story, wearer, chore) < 3
@@ -17,7 +17,7 @@ pub fn Yard.excuse(self, worker: LimbId, chore: Chore) -> Refusal? {
 pub fn Yard.work(edit self, worker: LimbId, chore: Chore, bystander: Who?) {
   require worker < @troupe.limbs.size
   require if bystander is some(other) { @troupe.has(other) }
-  claim succeeds == (old @excuse(worker, chore) is none)
+  claim succeeds == (old @refusal_to_work(worker, chore) is none)
   claim if succeeds { is_lesson(old @troupe, @troupe, worker, chore) }
 
   // The limb soaks up the mood that its wearer began in.
@@ -32,7 +32,7 @@ pub fn Yard.work(edit self, worker: LimbId, chore: Chore, bystander: Who?) {
       and (noted.who, noted.limb, noted.chore) == (wearer, old @troupe.limbs[worker].name, chore)
   }
 
-  if @excuse(worker, chore) is some(refusal) { fail refusal }
+  if @refusal_to_work(worker, chore) is some(refusal) { fail refusal }
 
   who = @troupe.wearer(worker)
   aside = bystander.map(other => @aside_for(other, worker, chore))

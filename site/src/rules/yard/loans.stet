@@ -44,15 +44,15 @@ pub fn Yard.build_later(self, given: LimbId, taken: LimbId) -> Build {
 // Two creatures lend whatever they'd swap, unless either is in a loan already.
 pub fn Yard.can_lend(self, given: LimbId, taken: LimbId) -> Bool {
   require given < @troupe.limbs.size and taken < @troupe.limbs.size
-  claim if result { @objection(given, taken) is none }
+  claim if result { @refusal_to_swap(given, taken) is none }
   claim result
-    == (@troupe.objection(given, taken) is none and every loan in @loans {
+    == (@troupe.refusal_to_swap(given, taken) is none and every loan in @loans {
       not loan.binds(@troupe.wearer(given)) and not loan.binds(@troupe.wearer(taken))
     })
 
   @loan_of(@troupe.wearer(given)) is none
     and @loan_of(@troupe.wearer(taken)) is none
-    and @objection(given, taken) is none
+    and @refusal_to_swap(given, taken) is none
 }
 
 // The wearer of `given` lends it, and wears `taken` as a stand-in.

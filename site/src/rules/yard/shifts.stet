@@ -10,7 +10,7 @@ pub fn Yard.shift_between(self, who: Who, from: Socket, to: Socket) -> Shift {
 }
 
 // Returns why the limbs in two of a creature's sockets can't change places, or none if they can.
-pub fn Yard.hindrance(self, who: Who, from: Socket, to: Socket) -> Hindrance? {
+pub fn Yard.refusal_to_shift(self, who: Who, from: Socket, to: Socket) -> Refusal? {
   require @troupe.has(who)
 
   // It's refused only for a limb that's on loan, or for the sake of its dinner, now or later.
@@ -25,22 +25,27 @@ pub fn Yard.hindrance(self, who: Who, from: Socket, to: Socket) -> Hindrance? {
         }
       })
 
+  // The dialog for Move it has words for just these reasons.
+  claim if result is some(refusal) {
+    refusal is :same_socket | :on_loan(_) | :out_of_reach(_, _) | :out_of_reach_later(_, _)
+  }
+
   if from == to { return :same_socket }
 
   (moved, other) = (@troupe.outfit(who)[Int(from)], @troupe.outfit(who)[Int(to)])
-  if @is_on_loan(moved) { return :held_by_loan(moved) }
-  if @is_on_loan(other) { return :held_by_loan(other) }
+  if @is_on_loan(moved) { return :on_loan(moved) }
+  if @is_on_loan(other) { return :on_loan(other) }
 
   now = @troupe.build_shifted(who, from, to)
-  if not can_reach_food(now) { return :too_short(now) }
+  if not can_reach_food(now) { return :out_of_reach(who, now) }
 
   later = (try @loan_of(who)).build_shifted_later(@troupe, who, from, to)
-  if can_reach_food(later) { none } else { :too_short_later(later) }
+  if can_reach_food(later) { none } else { :out_of_reach_later(who, later) }
 }
 
 pub fn Yard.shift(edit self, who: Who, from: Socket, to: Socket) {
   require @troupe.has(who)
-  claim succeeds == (old @hindrance(who, from, to) is none)
+  claim succeeds == (old @refusal_to_shift(who, from, to) is none)
 
   spec outfit = old @troupe.outfit(who)
   claim if succeeds {
@@ -53,7 +58,7 @@ pub fn Yard.shift(edit self, who: Who, from: Socket, to: Socket) {
 
   claim is_unruffled(old self, self)
 
-  if @hindrance(who, from, to) is some(hindrance) { fail hindrance }
+  if @refusal_to_shift(who, from, to) is some(refusal) { fail refusal }
 
   shift = @shift_between(who, from, to)
   @troupe.shift(who, from, to)

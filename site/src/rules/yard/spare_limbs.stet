@@ -5,7 +5,7 @@ part of yard
 // no way to speak. They never do, since each always has a limb to spare.
 pub proof fn can_always_speak(yard: Yard, speaker: Who, listener: Who) {
   require yard.troupe.has(speaker) and yard.troupe.has(listener) and speaker != listener
-  claim yard.objection(spare_limb(yard, speaker), spare_limb(yard, listener)) is none
+  claim yard.refusal_to_swap(spare_limb(yard, speaker), spare_limb(yard, listener)) is none
 
   can_spare(yard, speaker, spare_limb(yard, listener))
   can_spare(yard, listener, spare_limb(yard, speaker))

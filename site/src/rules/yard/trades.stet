@@ -2,35 +2,41 @@
 part of yard
 
 // Returns why the two limbs' wearers wouldn't swap them, or none if they would.
-pub fn Yard.objection(self, given: LimbId, taken: LimbId) -> Objection? {
+pub fn Yard.refusal_to_swap(self, given: LimbId, taken: LimbId) -> Refusal? {
   require given < @troupe.limbs.size and taken < @troupe.limbs.size
   claim (result is none)
-    == (@troupe.objection(given, taken) is none
+    == (@troupe.refusal_to_swap(given, taken) is none
       and not @is_on_loan(given)
       and not @is_on_loan(taken)
       and can_reach_food(@build_later(given, taken))
       and can_reach_food(@build_later(taken, given)))
 
+  // The trade dialog has words for just these reasons.
+  claim if result is some(refusal) {
+    refusal is :same_wearer | :on_loan(_) | :out_of_reach(_, _) | :out_of_reach_later(_, _)
+  }
+
   if @is_on_loan(given) { return :on_loan(given) }
   if @is_on_loan(taken) { return :on_loan(taken) }
-  if @troupe.objection(given, taken) is some(refusal) { return :as_usual(refusal) }
+  if @troupe.refusal_to_swap(given, taken) is some(refusal) { return refusal }
 
   (giver, taker) = (@troupe.wearer(given), @troupe.wearer(taken))
-  if not can_reach_food(@build_later(given, taken)) { return :out_of_reach_later(giver) }
-  if not can_reach_food(@build_later(taken, given)) { return :out_of_reach_later(taker) }
+  (giver_build, taker_build) = (@build_later(given, taken), @build_later(taken, given))
+  if not can_reach_food(giver_build) { return :out_of_reach_later(giver, giver_build) }
+  if not can_reach_food(taker_build) { return :out_of_reach_later(taker, taker_build) }
   none
 }
 
 // The wearer of `given` speaks to the wearer of `taken`, and each keeps the other's limb.
 pub fn Yard.trade(edit self, given: LimbId, taken: LimbId) {
   require given < @troupe.limbs.size and taken < @troupe.limbs.size
-  claim succeeds == (old @objection(given, taken) is none)
+  claim succeeds == (old @refusal_to_swap(given, taken) is none)
   claim @loans == old @loans
 
   spec said = old @word_for(@troupe.wearer(given), @troupe.wearer(taken))
   claim if succeeds { is_traded(old self, self, given, taken, said, :for_keeps) }
 
-  if @objection(given, taken) is some(objection) { fail objection }
+  if @refusal_to_swap(given, taken) is some(refusal) { fail refusal }
 
   (speaker, listener) = (@troupe.wearer(given), @troupe.wearer(taken))
   word = @word_for(speaker, listener)
@@ -41,9 +47,9 @@ pub fn Yard.trade(edit self, given: LimbId, taken: LimbId) {
 // Every trade comes through here. The wearer of `taken` catches the mood of the gift.
 fn Yard.exchange(edit self, given: LimbId, taken: LimbId, word: Word, terms: Terms) {
   proved require given < @troupe.limbs.size and taken < @troupe.limbs.size
-  proved require @objection(given, taken) is none
+  proved require @refusal_to_swap(given, taken) is none
   claim succeeds and is_traded(old self, self, given, taken, word, terms)
-  claim @troupe.objection(given, taken) is none
+  claim @troupe.refusal_to_swap(given, taken) is none
   claim @moment == old @moment + 1
     and @loans == old @loans
     and @pennants == old @pennants
