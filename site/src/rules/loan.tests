@@ -37,8 +37,8 @@ test "neither limb of a loan can move, and neither creature can be in another" {
   expect yard.trade(id(:noodle), id(:dainty)) fails :on_loan(_)
   expect yard.trade(id(:sigh), id(:flit)) fails :on_loan(_)
   expect yard.trade(id(:noodle), id(:flit)) fails :on_loan(_)
-  expect yard.lend(id(:flop), id(:stomp)) fails :wont_lend
-  expect yard.lend(id(:stomp), id(:lanky)) fails :wont_lend
+  expect yard.lend(id(:flop), id(:stomp)) fails :already_in_loan(:odo)
+  expect yard.lend(id(:stomp), id(:lanky)) fails :already_in_loan(:tansy)
 }
 
 test "a borrower or a lender won't trade what it'll need once the loan is given back" {

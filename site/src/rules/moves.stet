@@ -130,11 +130,11 @@ spec fn is_allowed(yard: Yard, move: Move) -> Bool {
       and yard.refusal_to_swap(one, other) is none
     :lend(given, taken) => troupe.locate(given) is some(one)
       and troupe.locate(taken) is some(other)
-      and yard.can_lend(one, other)
+      and yard.refusal_to_lend(one, other) is none
     :give_back(borrowed, stand_in) => any loan in yard.loans {
       troupe.locate(borrowed) == loan.lent and troupe.locate(stand_in) == loan.stand_in
     }
-    :dream(borrowed) => yard.can_live_dream(borrowed.wearer)
+    :dream(borrowed) => yard.refusal_to_dream(borrowed.wearer) is none
       and any loan in yard.loans { troupe.locate(borrowed) == loan.lent }
     :shift(seen) => Int(seen.who) < yard.creatures.size
       and troupe.names_on(seen.who)[Int(seen.from)] == seen.moved

@@ -13,7 +13,7 @@ pub type Refusal =
   | out_of_reach(Who, Build)        // It couldn't reach food in the build that it would have.
   | out_of_reach_later(Who, Build)  // Or in the one that it would have once its loan is given back.
   | on_loan(LimbId)                 // The limb has been lent, or is standing in for one that has.
-  | wont_lend
+  | already_in_loan(Who)
   | nothing_borrowed
   | no_dream_left
   | unfit_limb

@@ -45,6 +45,7 @@ pub view Card() {
 
 view Portrait() {
   live creature = game.yard.creature(game.who)
+  live is_full = game.yard.refusal_to_eat(game.who) is not none
   live can_bud = game.yard.refusal_to_bud(game.who) is none
 
   <header>
@@ -58,9 +59,9 @@ view Portrait() {
   <div class="needs">
     <div class="need">
       <Pips class="belly" label="Belly" count={@creature.belly} most={full_belly}/>
-      <button disabled={@creature.belly == full_belly} on.click={game.play(:feed(game.who))}>
+      <button disabled={@is_full} on.click={game.play(:feed(game.who))}>
         <Icon name={icons.cherry}/>
-        if @creature.belly == full_belly { "Full" } else { "Feed" }
+        if @is_full { "Full" } else { "Feed" }
       </button>
     </div>
     <div class="need">
@@ -160,7 +161,7 @@ view DreamNote() {
           <p class="prospects">{prospects.tell(game.yard, dream)}</p>
           <button
             class="primary"
-            disabled={not game.yard.can_live_dream(game.who)}
+            disabled={game.yard.refusal_to_dream(game.who) is not none}
             on.click={game.play(moves.dreaming(game.yard, loan))}
           >
             <Icon name={icons.sparkles}/>

@@ -15,7 +15,7 @@ pub view Minds() {
     for wish in @all key wish {
       <button
         class="dye-{wish.owner().name}"
-        disabled={wish is :dream(loan) and not game.yard.can_live_dream(loan.borrower)}
+        disabled={wish is :dream(loan) and game.yard.refusal_to_dream(loan.borrower) is not none}
         on.click={attend_to(wish)}
       >
         <Icon name={wish_icon(wish)}/>

@@ -102,8 +102,9 @@ view Verdict(draft: Draft) {
   live is_agreed = draft.given is some(given)
     and draft.taken is some(taken)
     and game.yard.refusal_to_swap(given, taken) is none
-  live is_lendable =
-    draft.given is some(given) and draft.taken is some(taken) and game.yard.can_lend(given, taken)
+  live is_lendable = draft.given is some(given)
+    and draft.taken is some(taken)
+    and game.yard.refusal_to_lend(given, taken) is none
 
   <footer>
     <div role="status" class="verdicts">
@@ -119,7 +120,7 @@ view Verdict(draft: Draft) {
         if @is_lendable and draft.given is some(given) and draft.taken is some(taken) {
           {advice.offer_to_lend(game.yard, given, taken)}
         } else {
-          {advice.bar_to_lending(game.yard, draft.speaker, draft.listener)}
+          {advice.why_not_lend(game.yard, draft.speaker, draft.listener)}
         }
       </p>
     </div>

@@ -79,13 +79,9 @@ pub fn offer_to_lend(yard: Yard, given: LimbId, taken: LimbId) -> Text {
 }
 
 // This is empty if they could lend any limbs that they could swap.
-pub fn bar_to_lending(yard: Yard, lender: Who, borrower: Who) -> Text {
-  if yard.loan_of(lender) is not none {
-    return "{lender.title} is already in a loan, so it can’t lend."
-  }
-
-  if yard.loan_of(borrower) is none { return "" }
-  "{borrower.title} is already in a loan, so it can’t borrow."
+pub fn why_not_lend(yard: Yard, lender: Who, borrower: Who) -> Text {
+  some(:already_in_loan(who)) = yard.refusal_to_enter_loan(lender, borrower) else return ""
+  "{who.title} is already in a loan, so it can’t {if who == lender { "lend" } else { "borrow" }}."
 }
 
 fn shortfall(build: Build) -> Text {

@@ -15,7 +15,7 @@ pub fn tell_need(dream: Dream) -> Text {
 pub fn tell(yard: Yard, dream: Dream) -> Text {
   who = dream.who
   if yard.has_dream_in_reach(who) and yard.borrowing(who) is some(loan) {
-    but = if yard.can_live_dream(who) { "" } else { ", but {who.title} is too hungry" }
+    but = if yard.refusal_to_dream(who) is none { "" } else { ", but {who.title} is too hungry" }
     return "{title(yard, loan.lent)} will do{but}."
   }
 

@@ -3,6 +3,8 @@ part of yard
 
 // Returns why the limb's wearer can't do this chore with it now, or none if it can.
 pub fn Yard.refusal_to_work(self, worker: LimbId, chore: Chore) -> Refusal? {
+  require worker < @troupe.limbs.size
+
   spec wearer = @troupe.places[worker].wearer
   claim (result is none)
     == (lessons_in(@troupe.limbs[worker].story, wearer, chore) < 3
@@ -51,6 +53,8 @@ pub fn Yard.work(edit self, worker: LimbId, chore: Chore, bystander: Who?) {
 
 // It's a pleasure to watch a skilled limb at work, unless that limb has a temper.
 fn Yard.aside_for(self, bystander: Who, worker: LimbId, chore: Chore) -> Aside {
+  require worker < @troupe.limbs.size
+
   limb = @troupe.limbs[worker]
   is_graceful = limb.practice(chore) >= Rank.handy.practice and limb.mood() != :grumpy
   if is_graceful { :delighted(bystander) } else { :bothered(bystander) }

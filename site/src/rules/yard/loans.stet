@@ -41,24 +41,31 @@ pub fn Yard.build_later(self, given: LimbId, taken: LimbId) -> Build {
   loan.build_later(@troupe, given, taken)
 }
 
+// Returns why these two can't make a loan of any limbs, or none if they can.
+pub fn Yard.refusal_to_enter_loan(self, lender: Who, borrower: Who) -> Refusal? {
+  if @loan_of(lender) is not none { return :already_in_loan(lender) }
+  if @loan_of(borrower) is not none { return :already_in_loan(borrower) }
+  none
+}
+
 // Two creatures lend whatever they'd swap, unless either is in a loan already.
-pub fn Yard.can_lend(self, given: LimbId, taken: LimbId) -> Bool {
+pub fn Yard.refusal_to_lend(self, given: LimbId, taken: LimbId) -> Refusal? {
   require given < @troupe.limbs.size and taken < @troupe.limbs.size
-  claim if result { @refusal_to_swap(given, taken) is none }
-  claim result
+  claim if result is none { @refusal_to_swap(given, taken) is none }
+  claim (result is none)
     == (@troupe.refusal_to_swap(given, taken) is none and every loan in @loans {
       not loan.binds(@troupe.wearer(given)) and not loan.binds(@troupe.wearer(taken))
     })
 
-  @loan_of(@troupe.wearer(given)) is none
-    and @loan_of(@troupe.wearer(taken)) is none
-    and @refusal_to_swap(given, taken) is none
+  (lender, borrower) = (@troupe.wearer(given), @troupe.wearer(taken))
+  if @refusal_to_enter_loan(lender, borrower) is some(refusal) { return refusal }
+  @refusal_to_swap(given, taken)
 }
 
 // The wearer of `given` lends it, and wears `taken` as a stand-in.
 pub fn Yard.lend(edit self, given: LimbId, taken: LimbId) {
   require given < @troupe.limbs.size and taken < @troupe.limbs.size
-  claim succeeds == old @can_lend(given, taken)
+  claim succeeds == (old @refusal_to_lend(given, taken) is none)
   claim if succeeds { is_traded(old self, self, given, taken, :lend, :loan) }
   claim if succeeds {
     (lender, borrower) = (old @troupe.wearer(given), old @troupe.wearer(taken))
@@ -68,7 +75,7 @@ pub fn Yard.lend(edit self, given: LimbId, taken: LimbId) {
 
   claim @debts == old @debts
 
-  if not @can_lend(given, taken) { fail Refusal.wont_lend }
+  if @refusal_to_lend(given, taken) is some(refusal) { fail refusal }
 
   (lender, borrower) = (@troupe.wearer(given), @troupe.wearer(taken))
   loan = Loan { lender, borrower, lent: given, stand_in: taken, moment: @moment }
@@ -93,7 +100,7 @@ pub fn Yard.give_back(edit self, borrower: Who) {
   loan = @borrowing(borrower) else fail Refusal.nothing_borrowed
   @loans.retain(other => other.borrower != borrower)
 
-  prove @can_lend(loan.lent, loan.stand_in)
+  prove @refusal_to_lend(loan.lent, loan.stand_in) is none
   @exchange(loan.lent, loan.stand_in, @parting_word(loan), :giving_back)
 }
 
