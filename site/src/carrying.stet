@@ -4,6 +4,7 @@ import browser
 import ./art/blocking { part_of }
 import ./art/ground
 import ./game
+import ./picking
 import ./rules/cast { Who }
 import ./rules/limb { Name }
 import ./stage
@@ -51,7 +52,7 @@ pub fn drop(event: PointerEvent) {
   friend = @target
   cancel()
   given = game.yard.troupe.find(held.name) else return
-  game.pick_limb(given)
+  picking.pick_limb(given)
   listener = friend else return
   trading.open(Draft { speaker: game.yard.troupe.wearer(given), listener, given })
 }

@@ -1,10 +1,10 @@
-// The saved yard, and which creature and limb the player is looking at.
+// The saved yard.
 import json
 import storage
 import widgets/toasts
+import ./picking
 import ./pottering
-import ./rules/anatomy { Socket }
-import ./rules/cast { Who }
+import ./rules/limb { Name }
 import ./rules/moves { Move }
 import ./rules/troupe { LimbId }
 import ./rules/yard { Yard }
@@ -29,20 +29,6 @@ task forget_standing_in {
   run while @is_stand_in and not @is_save_unreadable
 
   @is_stand_in = false
-}
-
-var picked = Who.tansy
-pub var socket = Socket.left_arm
-
-// A baby that was picked may be gone, if a new yard has been started since.
-pub live who = if @yard.troupe.has(@picked) { @picked } else { Who.mossop }
-pub live limb_id = @yard.troupe.outfit(@who)[Int(@socket)]
-
-pub fn pick(creature: Who) { @picked = creature }
-
-pub fn pick_limb(id: LimbId) {
-  place = @yard.troupe.places[id]
-  (@picked, @socket) = (place.wearer, place.socket)
 }
 
 // This looks in storage, since a tab that has been frozen may not have heard of the latest save.
@@ -74,7 +60,7 @@ pub fn start_over(may_erase: Bool) {
   look_at_save()
   @is_stand_in = @is_save_unreadable
   pottering.save_pause_if_failed()
-  (@picked, @socket) = (Who.tansy, Socket.left_arm)
+  picking.reset()
 }
 
 // The page only offers moves that the rules allow, so a refusal means that it was out of date.
@@ -87,6 +73,14 @@ pub fn play(move: Move) {
 
   pottering.save_pause_if_failed()
   if @yard.diary.last() is some(note) { stage.perform(was, note.happening) }
+}
+
+// The card follows the limb to its new socket, or to its new wearer, who may have more to teach it.
+pub fn play_and_follow(move: Move, limb: Name) {
+  play(move)
+
+  // A tab that was out of date may only now have learned that a new yard was started.
+  if @yard.troupe.find(limb) is some(id) { picking.pick_limb(id) }
 }
 
 pub fn own_up_to_change() {

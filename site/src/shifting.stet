@@ -31,11 +31,7 @@ pub fn open(id: LimbId) {
 
 pub fn close() { @started = none }
 
-// The card follows the limb to its new socket.
 pub fn confirm(shift: Shift) {
   close()
-  game.play(:shift(shift))
-
-  // A tab that was out of date may only now have learned that a new yard was started.
-  if game.yard.troupe.find(shift.moved) is some(id) { game.pick_limb(id) }
+  game.play_and_follow(:shift(shift), shift.moved)
 }

@@ -64,19 +64,12 @@ fn pair_to_lend() -> (Worn, Worn)? { chosen_pair() }
 
 pub fn swap() {
   (given, taken) = pair_to_swap() else return
-  confirm(:trade(given, taken), given)
+  close()
+  game.play_and_follow(:trade(given, taken), given.name)
 }
 
 pub fn lend() {
   (given, taken) = pair_to_lend() else return
-  confirm(:lend(given, taken), given)
-}
-
-// The card follows the gift to its new wearer, who may have more to teach it.
-fn confirm(move: Move, given: Worn) {
   close()
-  game.play(move)
-
-  // A tab that was out of date may only now have learned that a new yard was started.
-  if game.yard.troupe.find(given.name) is some(id) { game.pick_limb(id) }
+  game.play_and_follow(:lend(given, taken), given.name)
 }

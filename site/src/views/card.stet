@@ -4,6 +4,7 @@ import widgets/tabs
 import ../art/bodies { FaceIcon }
 import ../art/limbs { LimbIcon }
 import ../game
+import ../picking
 import ../reading
 import ../rules/anatomy { Socket }
 import ../rules/cast { Chore }
@@ -25,8 +26,8 @@ pub view Card() {
       class="roster"
       aria-label="Creatures"
       items={game.yard.troupe.everyone()}
-      selected={game.who}
-      on.select={game.pick(value)}
+      selected={picking.who}
+      on.select={picking.pick(value)}
     >
       view label(who) {
         <FaceIcon who={who} creature={game.yard.creature(who)}/>
@@ -37,29 +38,29 @@ pub view Card() {
       <Portrait/>
       <Outfit/>
       <PickedLimb/>
-      if game.yard.loan_of(game.who) is some(loan) { <LoanNote loan={loan}/> }
+      if game.yard.loan_of(picking.who) is some(loan) { <LoanNote loan={loan}/> }
       <DreamNote/>
     </tabs.Panel>
   </aside>
 }
 
 view Portrait() {
-  live creature = game.yard.creature(game.who)
-  live is_full = game.yard.refusal_to_eat(game.who) is not none
-  live can_bud = game.yard.refusal_to_bud(game.who) is none
+  live creature = game.yard.creature(picking.who)
+  live is_full = game.yard.refusal_to_eat(picking.who) is not none
+  live can_bud = game.yard.refusal_to_bud(picking.who) is none
 
   <header>
-    <h2>{game.who.title}</h2>
+    <h2>{picking.who.title}</h2>
     <MoodBadge mood={@creature.mood}/>
     <small>
       if @creature.birth is some(birth) { <span>"Budded from {birth.parent.title}"</span> }
-      <span>"Has a knack for {game.who.knack.activity}"</span>
+      <span>"Has a knack for {picking.who.knack.activity}"</span>
     </small>
   </header>
   <div class="needs">
     <div class="need">
       <Pips class="belly" label="Belly" count={@creature.belly} most={full_belly}/>
-      <button disabled={@is_full} on.click={game.play(:feed(game.who))}>
+      <button disabled={@is_full} on.click={game.play(:feed(picking.who))}>
         <Icon name={icons.cherry}/>
         if @is_full { "Full" } else { "Feed" }
       </button>
@@ -69,26 +70,26 @@ view Portrait() {
       <button
         class.primary={@can_bud}
         disabled={not @can_bud}
-        on.click={game.play(moves.budding(game.yard, game.who))}
+        on.click={game.play(moves.budding(game.yard, picking.who))}
       >
         <Icon name={icons.sprout}/>
         "Bud"
       </button>
     </div>
-    <small class="budding">{advice.budding(game.yard, game.who)}</small>
+    <small class="budding">{advice.budding(game.yard, picking.who)}</small>
   </div>
 }
 
 view Outfit() {
   <div class="outfit" role="group" aria-label="Limbs">
     for socket in Socket.all {
-      id = game.yard.troupe.outfit(game.who)[Int(socket)]
+      id = game.yard.troupe.outfit(picking.who)[Int(socket)]
       limb = game.yard.troupe.limbs[id]
       <button
         class="plain tile"
         aria-label="{limb.name.title()}, {socket.title}"
-        aria-pressed={socket == game.socket}
-        on.click={game.pick_limb(id)}
+        aria-pressed={socket == picking.socket}
+        on.click={picking.pick_limb(id)}
       >
         <LimbIcon limb={limb} lender={game.yard.lender_of(id)}/>
         <Talents limb={limb}/>
@@ -100,7 +101,7 @@ view Outfit() {
 }
 
 view PickedLimb() {
-  live limb = game.yard.troupe.limbs[game.limb_id]
+  live limb = game.yard.troupe.limbs[picking.limb_id]
 
   <header class="picked-limb">
     <h3>{@limb.name.title()}</h3>
@@ -114,11 +115,11 @@ view PickedLimb() {
     for chore in Chore.all { <ChoreRow chore={chore}/> }
   </ul>
   <div class="limb-buttons">
-    <button class="primary" on.click={trading.offer(game.limb_id)}>
+    <button class="primary" on.click={trading.offer(picking.limb_id)}>
       <Icon name={icons.arrow_left_right}/>
       "Trade it"
     </button>
-    <button on.click={shifting.open(game.limb_id)}><Icon name={icons.shuffle}/>"Move it"</button>
+    <button on.click={shifting.open(picking.limb_id)}><Icon name={icons.shuffle}/>"Move it"</button>
     <button on.click={reading.open(@limb.name)}><Icon name={icons.book_open}/>"Biography"</button>
   </div>
 }
@@ -126,14 +127,14 @@ view PickedLimb() {
 view ChoreRow(chore: Chore) {
   <li data-chore={chore.name}>
     <button
-      disabled={game.yard.refusal_to_work(game.limb_id, chore) is not none}
-      on.click={game.play(:work(game.yard.troupe.worn(game.limb_id), chore))}
+      disabled={game.yard.refusal_to_work(picking.limb_id, chore) is not none}
+      on.click={game.play(:work(game.yard.troupe.worn(picking.limb_id), chore))}
     >
       <Icon name={chore_icon(chore)}/>
       {chore.verb}
     </button>
-    <Skill practice={game.yard.troupe.limbs[game.limb_id].practice(chore)}/>
-    <small>{advice.next_lesson(game.yard, game.limb_id, chore)}</small>
+    <Skill practice={game.yard.troupe.limbs[picking.limb_id].practice(chore)}/>
+    <small>{advice.next_lesson(game.yard, picking.limb_id, chore)}</small>
   </li>
 }
 
@@ -143,7 +144,7 @@ view LoanNote(loan: Loan) {
       <span>{advice.tell_loan(game.yard, loan)}</span>" "
       <span class="term">{advice.tell_term(loan, game.yard.moment)}</span>
     </p>
-    if loan.borrower == game.who {
+    if loan.borrower == picking.who {
       <button on.click={game.play(moves.giving_back(game.yard, loan))}>
         <Icon name={icons.undo_2}/>
         "Give it back"
@@ -154,14 +155,15 @@ view LoanNote(loan: Loan) {
 
 view DreamNote() {
   <section class="dream" aria-label="Dream">
-    if game.yard.dream_of(game.who) is some(dream) {
-      <h3>"{game.who.title}’s {dream.turn.name} dream is to {wording(dream)}."</h3>
-      if game.yard.has_dream_in_reach(game.who) and game.yard.borrowing(game.who) is some(loan) {
+    if game.yard.dream_of(picking.who) is some(dream) {
+      <h3>"{picking.who.title}’s {dream.turn.name} dream is to {wording(dream)}."</h3>
+      if game.yard.has_dream_in_reach(picking.who)
+          and game.yard.borrowing(picking.who) is some(loan) {
         <div class="in-reach">
           <p class="prospects">{prospects.tell(game.yard, dream)}</p>
           <button
             class="primary"
-            disabled={game.yard.refusal_to_dream(game.who) is not none}
+            disabled={game.yard.refusal_to_dream(picking.who) is not none}
             on.click={game.play(moves.dreaming(game.yard, loan))}
           >
             <Icon name={icons.sparkles}/>
@@ -173,7 +175,7 @@ view DreamNote() {
         <p class="prospects">{prospects.tell(game.yard, dream)}</p>
       }
     } else {
-      <h3>"{game.who.title} has no dream left. All three have come true."</h3>
+      <h3>"{picking.who.title} has no dream left. All three have come true."</h3>
     }
   </section>
 }

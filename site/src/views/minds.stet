@@ -1,6 +1,7 @@
 // The row of buttons under the picture, with one for each thing that somebody wishes for.
 import icons { Icon }
 import ../game
+import ../picking
 import ../rules/moves
 import ../rules/wishes { Wish }
 import ../trading { Draft }
@@ -29,7 +30,7 @@ pub view Minds() {
 }
 
 fn attend_to(wish: Wish) {
-  game.pick(wish.owner())
+  picking.pick(wish.owner())
   match wish {
     :say(speaker, listener, _) => trading.open(Draft { speaker, listener })
     :eat(who) => game.play(:feed(who))

@@ -12,6 +12,7 @@ import ../art/look { look_of }
 import ../art/scenery { Scenery }
 import ../carrying
 import ../game
+import ../picking
 import ../pottering
 import ../rules/cast { Who }
 import ../rules/happening { time_of_day }
@@ -53,7 +54,7 @@ pub view Picture(yard: Yard) {
         who={who}
         class="name-target"
         role="presentation"
-        on.click={game.pick(who)}
+        on.click={picking.pick(who)}
         on.pointerenter={@hovered_name = who}
         on.pointerleave={@hovered_name = none}
       />
@@ -99,10 +100,10 @@ view Resident(yard: Yard, who: Who, wish: Wish?, is_hovered: Bool) {
     class.wanted={carrying.target == who}
     class.busy={@part.pose != :resting}
     class.hovered={is_hovered}
-    class.picked={who == game.who}
+    class.picked={who == picking.who}
     data-resident={who.name}
     role="presentation"
-    on.click={game.pick(who)}
+    on.click={picking.pick(who)}
     style.translate="{@part.spot.x}px {@part.spot.y}px"
     style.scale={@part.spot.scale}
     style.--offbeat="{-730 * Int(who)}ms"
@@ -111,7 +112,7 @@ view Resident(yard: Yard, who: Who, wish: Wish?, is_hovered: Bool) {
     <Figure
       look={@look}
       pose={@part.pose}
-      on.limb={game.pick_limb(value)}
+      on.limb={picking.pick_limb(value)}
       on.grab={carrying.grab(value.0, value.1)}
     />
     if yard.creature(who).mood == :glum { <g transform="translate(0 {@crown})"><RainCloud/></g> }
