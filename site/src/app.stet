@@ -6,6 +6,7 @@ import ./carrying
 import ./game
 import ./pottering
 import ./reading
+import ./saving
 import ./shifting
 import ./stage
 import ./trading
@@ -24,26 +25,26 @@ import ./words/narrator
 
 // The saved yard changes only by a move, or by starting over once the player has said yes.
 claim never uses Storage.set except [
-  game.save_move,
-  game.save_new_yard,
-  game.remove_save,
-  game.put_aside,
-  pottering.set_paused,
+  saving.save_move,
+  saving.save_new_yard,
+  saving.remove_save,
+  saving.put_aside,
+  saving.set_paused,
 ]
 
-claim before game.save_new_yard() { dialog.confirm returned true }
+claim before saving.save_new_yard() { dialog.confirm returned true }
 
 // A save is removed only after a yes, and a try at putting it aside. If that failed, the question
 // must have warned that it might be erased.
-claim before game.remove_save() { dialog.confirm returned true and game.put_aside called }
+claim before saving.remove_save() { dialog.confirm returned true and saving.put_aside called }
 
-claim before game.remove_save() {
-  game.put_aside returned true
+claim before saving.remove_save() {
+  saving.put_aside returned true
     or dialog.confirm(detail: guide_dialog.loss_with_erasing) returned true
 }
 
 // Nothing in the picture makes a move, so a drag leaves the saved yard alone.
-claim never uses game.save_move except [
+claim never uses saving.save_move except [
   Card,
   Minds,
   Masthead,
@@ -58,19 +59,19 @@ claim never uses game.save_move except [
 claim never uses trading.pair_to_swap except [trade_dialog.SwapButton]
 claim never uses trading.pair_to_lend except [trade_dialog.LendButton]
 
-claim before game.save_move(move, _) {
+claim before saving.save_move(move, _) {
   if move is :trade(given, taken) {
     any trading.pair_to_swap returned some(pair) { pair == (given, taken) }
   }
 }
 
-claim before game.save_move(move, _) {
+claim before saving.save_move(move, _) {
   if move is :lend(given, taken) {
     any trading.pair_to_lend returned some(pair) { pair == (given, taken) }
   }
 }
 
-claim before game.save_move(move, _) {
+claim before saving.save_move(move, _) {
   if move is :trade(given, taken) | :lend(given, taken) {
     any trading.chosen_pair returned some(pair) { pair == (given, taken) }
   }
@@ -79,16 +80,16 @@ claim before game.save_move(move, _) {
 view Page() {
   <div class="light page" role="presentation" on.keydown.escape={carrying.cancel()}>
     <Masthead/>
-    if game.is_save_unreadable {
+    if saving.is_unreadable {
       <p class="alert warning" role="alert">
-        if game.is_stand_in {
+        if saving.is_fresh_start {
           "Your saved yard couldn’t be read, so this is a new one."
         } else {
           "Your saved yard couldn’t be read, so this is the one that was already open."
         }
       </p>
     }
-    if game.has_save_failed or pottering.has_save_failed {
+    if saving.has_failed {
       <p class="unsaved" role="alert">
         "This yard isn’t being saved, so a reload will lose what happens now."
       </p>

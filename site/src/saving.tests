@@ -1,12 +1,10 @@
 // Saves from older pages, and what the page does and says when the yard can't be saved.
-import json
 import random
 import test_tabs { BoundingBox, BrowserTab, css, open_blank_tab, open_tab, role, wait }
 import ./helpers {
   alerts, caption, diary, drawn, old_yard, open_on, open_with, pick, saved_yard, start_over, trade,
   unsaved_warning,
 }
-import ./rules/yard { Yard }
 import ./words/narrator
 
 with test_tabs

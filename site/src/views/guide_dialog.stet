@@ -5,6 +5,7 @@ import ../rules/anatomy { berry_height }
 import ../rules/cast { Turn }
 import ../rules/limb { lessons_per_wearer }
 import ../rules/loan { loan_length }
+import ../saving
 
 const loss = "Every baby, keepsake and biography in this one will be gone for good."
 pub const loss_with_erasing = loss + " The save that couldn’t be read may be erased too."
@@ -15,9 +16,9 @@ pub view GuideDialog(on.close) {
   // The question is put afresh if the save turns unreadable, or is mended, while it's open.
   task ask_to_start_over {
     run while @is_asking
-    restart on game.is_save_unreadable
+    restart on saving.is_unreadable
 
-    may_erase = game.unreadable_save() is not none
+    may_erase = saving.needs_erasing_warning()
     is_sure = await dialog.confirm(
       "Start a new yard?",
       detail: if may_erase { loss_with_erasing } else { loss },

@@ -1,9 +1,9 @@
 // The title, the time of day, and the controls that are about the whole yard.
 import icons { Icon }
 import ../game
-import ../pottering
 import ../reading
 import ../rules/happening { time_of_day }
+import ../saving
 import ../sound
 
 pub view Masthead() {
@@ -13,9 +13,9 @@ pub view Masthead() {
     <div class="controls">
       <Control icon={icons.hourglass} label="Wait a moment" on.press={game.play(:wait)}/>
       <Control
-        icon={if pottering.is_paused { icons.play } else { icons.pause }}
-        label={if pottering.is_paused { "Resume" } else { "Pause" }}
-        on.press={pottering.set_paused(not pottering.is_paused)}
+        icon={if saving.is_paused { icons.play } else { icons.pause }}
+        label={if saving.is_paused { "Resume" } else { "Pause" }}
+        on.press={saving.set_paused(not saving.is_paused)}
       />
       <Control
         icon={if sound.is_on { icons.volume_x } else { icons.volume_2 }}
