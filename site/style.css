@@ -70,12 +70,12 @@ h1, h2, h3 { margin: 0; color: var(--ink); font-family: var(--font-heading) }
   scroll-padding-bottom: calc(var(--warning-height) + .5rem);
 }
 @media (max-width: 19rem) { :root:has(.unsaved) { --warning-height: 4rem } }
-:root:has(.unsaved) dialog {
+.page.has-warning dialog {
   bottom: var(--warning-height);
   max-height: calc(95dvh - var(--warning-height) - .5rem);
 }
-:root:has(.unsaved) dialog::backdrop { bottom: var(--warning-height) }
-:root:has(.unsaved) .toasts { --toasts-inset: auto 1rem calc(var(--warning-height) + 1rem) auto }
+.page.has-warning dialog::backdrop { bottom: var(--warning-height) }
+.page.has-warning .toasts { --toasts-inset: auto 1rem calc(var(--warning-height) + 1rem) auto }
 
 .playground {
   display: grid;

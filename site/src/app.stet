@@ -78,7 +78,12 @@ claim before saving.save_move(move, _) {
 }
 
 view Page() {
-  <div class="light page" role="presentation" on.keydown.escape={carrying.cancel()}>
+  <div
+    class="light page"
+    class.has-warning={saving.has_failed}
+    role="presentation"
+    on.keydown.escape={carrying.cancel()}
+  >
     <Masthead/>
     if saving.is_unreadable {
       <p class="alert warning" role="alert">
