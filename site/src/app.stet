@@ -23,9 +23,9 @@ import ./words/narrator
 
 // These cover every handler, action and task, including any that's added later.
 
-// The saved yard changes only by a move, or by starting over once the player has said yes.
+// The saved yard changes only by an action, or by starting over once the player has said yes.
 claim never uses Storage.set except [
-  saving.save_move,
+  saving.save_action,
   saving.save_new_yard,
   saving.remove_save,
   saving.put_aside,
@@ -43,8 +43,8 @@ claim before saving.remove_save() {
     or dialog.confirm(detail: guide_dialog.loss_with_erasing) returned true
 }
 
-// Nothing in the picture makes a move, so a drag leaves the saved yard alone.
-claim never uses saving.save_move except [
+// Nothing in the picture asks for an action, so a drag leaves the saved yard alone.
+claim never uses saving.save_action except [
   Card,
   Minds,
   Masthead,
@@ -59,20 +59,20 @@ claim never uses saving.save_move except [
 claim never uses trading.pair_to_swap except [trade_dialog.SwapButton]
 claim never uses trading.pair_to_lend except [trade_dialog.LendButton]
 
-claim before saving.save_move(move, _) {
-  if move is :trade(given, taken) {
+claim before saving.save_action(action, _) {
+  if action is :trade(given, taken) {
     any trading.pair_to_swap returned some(pair) { pair == (given, taken) }
   }
 }
 
-claim before saving.save_move(move, _) {
-  if move is :lend(given, taken) {
+claim before saving.save_action(action, _) {
+  if action is :lend(given, taken) {
     any trading.pair_to_lend returned some(pair) { pair == (given, taken) }
   }
 }
 
-claim before saving.save_move(move, _) {
-  if move is :trade(given, taken) | :lend(given, taken) {
+claim before saving.save_action(action, _) {
+  if action is :trade(given, taken) | :lend(given, taken) {
     any trading.chosen_pair returned some(pair) { pair == (given, taken) }
   }
 }

@@ -131,7 +131,7 @@ test "the creatures don't replace a save that couldn't be read, or take down its
 
 type Discovery = on_loading | while_open | on_waking
 
-test "however a save turns unreadable, it stays until the player makes a move" {
+test "however a save turns unreadable, it stays until the player acts" {
   tab = open_tab("/")
   tab.click("Feed")
   sound = tab.stored(:local, "yard") else ""
@@ -155,7 +155,7 @@ test "however a save turns unreadable, it stays until the player makes a move" {
   expect tab.stored(:local, "yard.unread") == damaged
 }
 
-test "a move leaves a huge unreadable save alone, and the page owns up to both troubles" {
+test "an action leaves a huge unreadable save alone, and the page owns up to both troubles" {
   set_time_limit(120s)
   tab = open_on(huge_nonsense())
   ask_to_start_over(tab)

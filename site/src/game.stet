@@ -1,8 +1,8 @@
 // The yard that's being played, and the only ways in which the page changes it.
 import widgets/toasts
 import ./picking
+import ./rules/actions { Action }
 import ./rules/limb { Name }
-import ./rules/moves { Move }
 import ./saving
 import ./stage
 
@@ -14,10 +14,10 @@ pub fn start_over(may_erase: Bool) {
   picking.reset()
 }
 
-// The page only offers moves that the rules allow, so a refusal means that it was out of date.
-pub fn play(move: Move) {
+// The page only offers actions that the rules allow, so a refusal means that it was out of date.
+pub fn play(action: Action) {
   luck = u32(Random.below(1_000_000_000))
-  was = saving.play(move, luck) catch _ {
+  was = saving.play(action, luck) catch _ {
     own_up_to_change()
     return
   }
@@ -26,8 +26,8 @@ pub fn play(move: Move) {
 }
 
 // The card follows the limb to its new socket, or to its new wearer, who may have more to teach it.
-pub fn play_and_follow(move: Move, limb: Name) {
-  play(move)
+pub fn play_and_follow(action: Action, limb: Name) {
+  play(action)
 
   // A tab that was out of date may only now have learned that a new yard was started.
   if @yard.troupe.find(limb) is some(id) { picking.pick_limb(id) }

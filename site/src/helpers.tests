@@ -2,8 +2,8 @@
 import json
 import test_tabs { BrowserTab, css, open_blank_tab, open_tab, role }
 import ./art/ground
+import ./rules/actions
 import ./rules/cast { Chore, Pattern, Who }
-import ./rules/moves
 import ./rules/troupe { LimbId }
 import ./rules/yard { Yard }
 
@@ -132,13 +132,13 @@ pub fn old_yard(turns: Int) -> Yard {
   for turn in 0..turns {
     luck = u32(turn)
     parent = yard.troupe.everyone().first_where(who => yard.refusal_to_bud(who) is none)
-    if parent is some(who) { moves.play(edit yard, moves.budding(yard, who), luck) }
-    moves.play(edit yard, :wait, luck)
+    if parent is some(who) { actions.play(edit yard, actions.budding(yard, who), luck) }
+    actions.play(edit yard, :wait, luck)
 
     // The first three limbs each take every lesson that they can in one chore.
     chore = Chore.all[turn % 3]
     if yard.refusal_to_work(Int(chore), chore) is none {
-      moves.play(edit yard, :work(yard.troupe.worn(Int(chore)), chore), luck)
+      actions.play(edit yard, :work(yard.troupe.worn(Int(chore)), chore), luck)
     }
   }
 

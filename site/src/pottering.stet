@@ -39,7 +39,7 @@ task potter {
   loop {
     await sleep(if game.yard.moment == 0 { first_quiet_time } else { quiet_time })
 
-    // A move takes the place of a save that can't be read, so the first is left to the player.
+    // An action takes the place of a save that can't be read, so the first is left to the player.
     saving.catch_up()
     if saving.is_unreadable { continue }
 

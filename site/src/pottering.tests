@@ -1,4 +1,4 @@
-import test_tabs { BrowserTab, open_tab, role, wait }
+import test_tabs { open_tab, role, wait }
 import ./helpers { moments_passed }
 
 with test_tabs

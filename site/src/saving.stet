@@ -2,7 +2,7 @@
 // wrong with that, and `has_failed` and `is_unreadable` say whether they have.
 import json
 import storage
-import ./rules/moves { Move }
+import ./rules/actions { Action }
 import ./rules/yard { Yard }
 import ./stage
 
@@ -69,8 +69,8 @@ pub fn replace_yard(may_erase: Bool) {
 }
 
 // Does an action to the newest yard, and saves it. Returns the yard as it was before.
-pub fn play(move: Move, luck: u32) -> Yard {
-  was = save_move(move, luck)
+pub fn play(action: Action, luck: u32) -> Yard {
+  was = save_action(action, luck)
   save_pause_if_failed()
   was
 }
@@ -88,7 +88,7 @@ fn save_new_yard() { @yard_slot.set(Yard()) }
 
 fn remove_save() { _ = Storage.set(:local, save_key, none) }
 
-// Copies a save to where a move would have put it. Returns false if there's no room.
+// Copies a save to where an action would have put it. Returns false if there's no room.
 fn put_aside(text: Str) -> Bool {
   var key = "{save_key}.unread", number = 1
   while Storage.get(:local, key) is some(earlier) {
@@ -100,10 +100,10 @@ fn put_aside(text: Str) -> Bool {
   Storage.set(:local, key, text)
 }
 
-fn save_move(move: Move, luck: u32) -> Yard {
+fn save_action(action: Action, luck: u32) -> Yard {
   @yard_slot.change(it => {
     before = copy it
-    moves.play(edit it, move, luck)
+    actions.play(edit it, action, luck)
     before
   })
 }

@@ -1,6 +1,6 @@
 // Saves from older pages, and what the page does and says when the yard can't be saved.
 import random
-import test_tabs { BoundingBox, BrowserTab, css, open_blank_tab, open_tab, role, wait }
+import test_tabs { BoundingBox, BrowserTab, css, open_tab, role, wait }
 import ./helpers {
   alerts, caption, diary, drawn, old_yard, open_on, open_with, pick, saved_yard, start_over, trade,
   unsaved_warning,
@@ -74,7 +74,7 @@ test "the warning stays in view from a failed save until one works, which keeps 
   expect diary(tab).size == 13
 }
 
-type Step = move | whim | pause_or_resume | start_over | fill_or_free
+type Step = act | whim | pause_or_resume | start_over | fill_or_free
 
 // Whether a reload would bring back what the page shows.
 fn is_all_stored(tab: BrowserTab) -> Bool {
@@ -92,7 +92,7 @@ test "as storage fills and empties, the page warns just when a reload would lose
   for _ in 0..40 {
     step = Step.all[luck.below(Step.all.size)]
     match step {
-      :move => tab.click("Wait a moment")
+      :act => tab.click("Wait a moment")
       :whim => wait(10s)
       :pause_or_resume => tab.click(if tab.is_visible("Pause") { "Pause" } else { "Resume" })
       :start_over => start_over(tab)
@@ -103,7 +103,7 @@ test "as storage fills and empties, the page warns just when a reload would lose
     }
 
     expect alerts(tab) == if is_all_stored(tab) { [] } else { [unsaved_warning] }
-    if step is :move | :start_over and not is_full { expect alerts(tab) == [] }
+    if step is :act | :start_over and not is_full { expect alerts(tab) == [] }
     warnings += alerts(tab).size
   }
 

@@ -1,7 +1,6 @@
 // The trade that the player is arranging.
 import ./game
 import ./rules/cast { Who }
-import ./rules/moves { Move }
 import ./rules/troupe { LimbId, Worn }
 
 pub data Draft { speaker: Who, listener: Who, given: LimbId? = none, taken: LimbId? = none }

@@ -1,4 +1,4 @@
-import test_tabs { BrowserTab, css, open_tab, wait }
+import test_tabs { css, open_tab, wait }
 import ./helpers {
   begin_shift, caption, drawn, hearts, listed, listed_wishes, mood, open_paused, pick, pick_limb,
   picked_limb, propose, trade, verdict,

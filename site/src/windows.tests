@@ -5,9 +5,9 @@ import ./helpers {
   caption, drawn, fill_tansys_hearts, out_of_date, pick, pick_limb, pips, propose, save_unheard,
   saved_yard, start_over,
 }
+import ./rules/actions
 import ./rules/cast { Pattern, Who }
 import ./rules/limb { Name }
-import ./rules/moves
 import ./rules/troupe { LimbId }
 import ./rules/wishes
 import ./rules/yard { Yard }
@@ -20,7 +20,7 @@ test "a second tab sees the same yard" {
   expect pips(second, "belly") == 4
 }
 
-test "a tab that's out of date adds its move to the newest yard" {
+test "a tab that's out of date adds its action to the newest yard" {
   tab = open_tab("/")
   var newer = Yard()
   newer.trade(Int(Pattern.mitten), Int(Pattern.sigh))
@@ -125,7 +125,7 @@ test "a copy's biography closes for good when another tab starts a new yard" {
 // Lets the creatures live by themselves for a while, and have one baby.
 fn lived_in(take yard: Yard, turns: Int, seed: Int) -> Yard {
   for turn in 0..turns {
-    moves.play(edit yard, :wait, u32(100 * seed + turn))
+    actions.play(edit yard, :wait, u32(100 * seed + turn))
     parent = yard.troupe.everyone().first_where(who => yard.refusal_to_bud(who) is none)
     if yard.creatures.size == 5 and parent is some(who) { yard.bud(who) }
   }

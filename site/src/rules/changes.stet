@@ -1,5 +1,5 @@
 // The five ways in which limbs may change, each as a comparison of the troupe before and after.
-// Only claims use these, so that a yard and a player's move are held to the same words.
+// Only claims use these, so that a yard and a player's action are held to the same words.
 import ./cast { Chore, Mood, Who }
 import ./troupe { LimbId, Troupe, is_copy }
 

@@ -1,7 +1,7 @@
 import json
-import ./cast { Mood, Pattern }
+import ./actions
+import ./cast { Pattern }
 import ./helpers { hearts, id }
-import ./moves
 import ./yard { Debt, Yard }
 
 // Mossop digs three times with a limb, which then has 6.
@@ -89,7 +89,7 @@ test "by themselves the creatures never live a dream, but do say thanks for one"
   var yard = with_mitten_lent()
   has_dreamed = each(false, true)
   if has_dreamed { yard.live_dream(:brack) }
-  while not yard.loans.is_empty() { moves.play(edit yard, :wait, u32(luck) + u32(yard.moment)) }
+  while not yard.loans.is_empty() { actions.play(edit yard, :wait, u32(luck) + u32(yard.moment)) }
 
   expect yard.pennants.size == (if has_dreamed { 1 } else { 0 }) and yard.moment == 21
   expect yard.diary.last()?.happening is some(:traded(trade))

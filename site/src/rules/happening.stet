@@ -21,7 +21,7 @@ pub data Trade is Json {
 }
 
 // A creature moves one of its own limbs to another socket, and the `other` goes the opposite way.
-// The page calls this moving a limb, but in the code a move is anything that a player asks for.
+// This is what the button called Move it does.
 pub data Shift is Json { who: Who, moved: Name, from: Socket, to: Socket, other: Name }
 
 // What a chore did to somebody who was standing by.
@@ -69,7 +69,7 @@ pub Happening is Json
 // Time is counted in moments, and each happening takes one.
 pub data Note is Json { key moment: Size, happening: Happening }
 
-// This is a function of its own so that it can be the one exception to a move's `never panics`.
+// This is a function of its own so that it can be the one exception to an action's `never panics`.
 pub fn next_moment(moment: Size) -> Size { moment + 1 }
 
 pub fn day_of(moment: Size) -> Int { moment / moments_per_day + 1 }

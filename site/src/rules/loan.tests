@@ -1,5 +1,5 @@
 import json
-import ./cast { Mood, Pattern }
+import ./cast { Mood }
 import ./helpers { hearts, id }
 import ./wishes
 import ./yard { Debt, Yard }

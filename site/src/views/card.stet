@@ -6,12 +6,12 @@ import ../art/limbs { LimbIcon }
 import ../game
 import ../picking
 import ../reading
+import ../rules/actions
 import ../rules/anatomy { Socket }
 import ../rules/cast { Chore }
 import ../rules/creature { full_belly, hearts_to_bud }
 import ../rules/dreams { made_for }
 import ../rules/loan { Loan }
-import ../rules/moves
 import ../shifting
 import ../trading
 import ../words/advice
@@ -70,7 +70,7 @@ view Portrait() {
       <button
         class.primary={@can_bud}
         disabled={not @can_bud}
-        on.click={game.play(moves.budding(game.yard, picking.who))}
+        on.click={game.play(actions.budding(game.yard, picking.who))}
       >
         <Icon name={icons.sprout}/>
         "Bud"
@@ -145,7 +145,7 @@ view LoanNote(loan: Loan) {
       <span class="term">{advice.tell_term(loan, game.yard.moment)}</span>
     </p>
     if loan.borrower == picking.who {
-      <button on.click={game.play(moves.giving_back(game.yard, loan))}>
+      <button on.click={game.play(actions.giving_back(game.yard, loan))}>
         <Icon name={icons.undo_2}/>
         "Give it back"
       </button>
@@ -164,7 +164,7 @@ view DreamNote() {
           <button
             class="primary"
             disabled={game.yard.refusal_to_dream(picking.who) is not none}
-            on.click={game.play(moves.dreaming(game.yard, loan))}
+            on.click={game.play(actions.dreaming(game.yard, loan))}
           >
             <Icon name={icons.sparkles}/>
             "Live the dream"

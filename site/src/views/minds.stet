@@ -2,7 +2,7 @@
 import icons { Icon }
 import ../game
 import ../picking
-import ../rules/moves
+import ../rules/actions
 import ../rules/wishes { Wish }
 import ../trading { Draft }
 import ../words/advice
@@ -34,8 +34,8 @@ fn attend_to(wish: Wish) {
   match wish {
     :say(speaker, listener, _) => trading.open(Draft { speaker, listener })
     :eat(who) => game.play(:feed(who))
-    :bud(who) => game.play(moves.budding(game.yard, who))
-    :dream(loan) => game.play(moves.dreaming(game.yard, loan))
-    :give_back(loan) => game.play(moves.giving_back(game.yard, loan))
+    :bud(who) => game.play(actions.budding(game.yard, who))
+    :dream(loan) => game.play(actions.dreaming(game.yard, loan))
+    :give_back(loan) => game.play(actions.giving_back(game.yard, loan))
   }
 }

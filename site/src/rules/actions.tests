@@ -2,7 +2,7 @@ import json
 import ./anatomy { Socket }
 import ./wishes
 
-// A move whose limbs are given by who wears them, so that generated ones mostly make sense.
+// An action whose limbs are given by who wears them, so that generated ones mostly make sense.
 type Step =
   | feed(u8)
   | work(u8, Socket, Chore)
@@ -20,7 +20,7 @@ fn worn(yard: Yard, number: u8, socket: Socket) -> LimbId {
   yard.troupe.outfit(resident(yard, number))[Int(socket)]
 }
 
-fn move_for(yard: Yard, step: Step) -> Move {
+fn action_for(yard: Yard, step: Step) -> Action {
   match step {
     :feed(who) => :feed(resident(yard, who))
     :work(who, socket, chore) => :work(yard.troupe.worn(worn(yard, who, socket)), chore)
@@ -52,13 +52,13 @@ fn check(yard: Yard) {
   expect json.try_decode<Yard>(json.encode(yard)) == yard
 }
 
-test "any run of moves leaves a sound yard, and a refused move changes nothing" (
+test "any run of actions leaves a sound yard, and a refused action changes nothing" (
   steps: List<(Step, u32)>,
 ) {
   var yard = Yard()
   for (step, luck) in steps {
     was = copy yard
-    play(edit yard, move_for(yard, step), luck) catch _ {
+    play(edit yard, action_for(yard, step), luck) catch _ {
       expect step is not :wait | :give_back(_) and yard == was
       continue
     }
@@ -84,7 +84,7 @@ test "left to themselves, creatures say every kind of thing, and keep up with wh
   check(yard)
 }
 
-test "a move that names somebody who isn't here is refused" {
+test "an action that names somebody who isn't here is refused" {
   var yard = Yard()
   expect play(edit yard, :feed(:pip), 0) fails NotHere {}
   expect play(edit yard, :bud(:pip, yard.troupe.names_on(:tansy)), 0) fails NotHere {}
@@ -136,7 +136,7 @@ test "by themselves the creatures give loans back as they fall due, oldest first
     expect yard.loans == both
   }
 
-  // The player's move leaves both due at once.
+  // The player's action leaves both due at once.
   yard.befall(:clouded(:wimple))
   expect wishes.wishes(yard)[..2] == [:give_back(both[0]), :give_back(both[1])]
   play(edit yard, :wait, luck)
@@ -147,7 +147,7 @@ test "by themselves the creatures give loans back as they fall due, oldest first
 
 test "a shift is refused once either of its limbs has left its socket, but not for the other two" {
   var yard = Yard()
-  seen = Move.shift(yard.shift_between(:odo, :left_arm, :left_leg))
+  seen = Action.shift(yard.shift_between(:odo, :left_arm, :left_leg))
   for (from, to) in [(Socket.left_arm, Socket.right_arm), (:left_leg, :right_leg)] {
     yard.shift(:odo, from, to)
     expect play(edit yard, seen, 0) fails NotHere {}

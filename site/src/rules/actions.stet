@@ -9,8 +9,8 @@ import ./troupe { LimbId, Terms, Troupe, Worn }
 import ./whims
 import ./yard { Yard, is_mood_as_told, is_unruffled, keeps_every_limb }
 
-// A move says what the player saw, as another tab may have changed the yard since then.
-pub type Move =
+// An action says what the player saw, as another tab may have changed the yard since then.
+pub type Action =
   | feed(Who)
   | work(Worn, Chore)
   | trade(given: Worn, taken: Worn)
@@ -21,30 +21,30 @@ pub type Move =
   | bud(parent: Who, wearing: List<Name>)
   | wait
 
-// The move names a baby, a limb or a loan that isn't here, or a limb that isn't where it was seen.
+// An action names a baby, limb or loan that isn't here, or a limb that isn't where it was seen.
 pub data NotHere {}
 
-// The move by which a creature buds in the limbs that it has on now.
-pub fn budding(yard: Yard, parent: Who) -> Move { :bud(parent, yard.troupe.names_on(parent)) }
+// The action by which a creature buds in the limbs that it has on now.
+pub fn budding(yard: Yard, parent: Who) -> Action { :bud(parent, yard.troupe.names_on(parent)) }
 
-pub fn giving_back(yard: Yard, loan: Loan) -> Move {
+pub fn giving_back(yard: Yard, loan: Loan) -> Action {
   :give_back(yard.troupe.worn(loan.lent), yard.troupe.worn(loan.stand_in))
 }
 
-pub fn dreaming(yard: Yard, loan: Loan) -> Move { :dream(yard.troupe.worn(loan.lent)) }
+pub fn dreaming(yard: Yard, loan: Loan) -> Action { :dream(yard.troupe.worn(loan.lent)) }
 
-pub fn play(edit yard: Yard, move: Move, luck: u32) {
-  // A move is made whenever the rules allow it, and one that's refused changes nothing.
-  claim succeeds == is_allowed(old yard, move)
+pub fn play(edit yard: Yard, action: Action, luck: u32) {
+  // An action is done whenever the rules allow it, and one that's refused changes nothing.
+  claim succeeds == is_allowed(old yard, action)
   claim if fails { identical(yard, old yard) } else { yard.moment == old yard.moment + 1 }
 
   // It's done to the limbs that the player chose, and to no others.
-  claim if succeeds { is_carried_out(move, old yard.troupe, yard.troupe) }
+  claim if succeeds { is_carried_out(action, old yard.troupe, yard.troupe) }
   claim keeps_every_limb(old yard.troupe, yard.troupe)
 
   // The diary agrees with the player about who ate, worked, spoke, listened or budded.
   claim if succeeds {
-    yard.diary.last() is some(note) and is_as_asked(move, note.happening)
+    yard.diary.last() is some(note) and is_as_asked(action, note.happening)
   }
 
   // Any mood that the diary gives is the one that its creature is left in.
@@ -52,11 +52,11 @@ pub fn play(edit yard: Yard, move: Move, luck: u32) {
 
   // Only the player lends or lives a dream, and a loan ends only when the player gives it back, or
   // when it's the oldest and is due.
-  claim if succeeds { are_loans_as_asked(move, old yard, yard) }
-  claim if move is not :dream(_) { yard.pennants == old yard.pennants }
+  claim if succeeds { are_loans_as_asked(action, old yard, yard) }
+  claim if action is not :dream(_) { yard.pennants == old yard.pennants }
 
   // Only the player moves a limb about on its wearer, and that upsets nobody.
-  claim if move is :shift(_) {
+  claim if action is :shift(_) {
     is_unruffled(old yard, yard)
   } else {
     every id, was in old yard.troupe.places {
@@ -64,11 +64,11 @@ pub fn play(edit yard: Yard, move: Move, luck: u32) {
     }
   }
 
-  // No yard that loads can make a move crash, until its clock overflows.
+  // No yard that loads can make an action crash, until its clock overflows.
   claim never panics except [happening.next_moment]
 
   var dice = random.new(luck)
-  match move {
+  match action {
     :feed(who) => {
       if not yard.troupe.has(who) { fail NotHere {} }
       yard.feed(who)
@@ -119,9 +119,9 @@ fn bystander(yard: Yard, id: LimbId, edit dice: Rng) -> Who? {
 
 fn id_of(yard: Yard, limb: Worn) -> LimbId { yard.troupe.locate(limb) else fail NotHere {} }
 
-spec fn is_allowed(yard: Yard, move: Move) -> Bool {
+spec fn is_allowed(yard: Yard, action: Action) -> Bool {
   troupe = yard.troupe
-  match move {
+  match action {
     :feed(who) => Int(who) < yard.creatures.size and yard.creatures[Int(who)].belly < 4
     :work(limb, chore) =>
       troupe.locate(limb) is some(id) and yard.refusal_to_work(id, chore) is none
@@ -148,8 +148,8 @@ spec fn is_allowed(yard: Yard, move: Move) -> Bool {
 }
 
 // Left to themselves, the creatures make one trade or do one chore at most, and never bud.
-spec fn is_carried_out(move: Move, was: Troupe, now: Troupe) -> Bool {
-  match move {
+spec fn is_carried_out(action: Action, was: Troupe, now: Troupe) -> Bool {
+  match action {
     :feed(_) => now == was
     :work(limb, chore) => was.locate(limb) is some(id) and is_lesson(was, now, id, chore)
     :trade(given, taken) | :lend(given, taken) | :give_back(given, taken) => (
@@ -171,8 +171,8 @@ spec fn is_carried_out(move: Move, was: Troupe, now: Troupe) -> Bool {
   }
 }
 
-spec fn are_loans_as_asked(move: Move, was: Yard, now: Yard) -> Bool {
-  match move {
+spec fn are_loans_as_asked(action: Action, was: Yard, now: Yard) -> Bool {
+  match action {
     :lend(given, taken) => now.loans.last() is some(loan)
       and now.loans == was.loans + [loan]
       and (loan.lender, loan.borrower, loan.moment) == (given.wearer, taken.wearer, was.moment)
@@ -187,8 +187,8 @@ spec fn are_loans_as_asked(move: Move, was: Yard, now: Yard) -> Bool {
   }
 }
 
-spec fn is_as_asked(move: Move, happening: Happening) -> Bool {
-  match move {
+spec fn is_as_asked(action: Action, happening: Happening) -> Bool {
+  match action {
     :feed(who) => happening == :ate(who)
     :work(limb, chore) => happening is :worked(work)
       and (work.who, work.limb, work.chore) == (limb.wearer, limb.name, chore)
