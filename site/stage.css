@@ -19,7 +19,7 @@
 
 .effects { pointer-events: none }
 .effects text { font: italic 600 28px var(--font-heading); fill: var(--ink); text-anchor: middle }
-.effects .gain {
+.effects :is(.gain, .noise) {
   stroke: #fffaf0;
   stroke-width: .25em;
   stroke-linejoin: round;

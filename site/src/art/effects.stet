@@ -107,7 +107,7 @@ view Saying(text: Str) {
 
 view Noise(who: Who, text: Str) {
   <g class="effects" transform={ground.noise_spot(who).transform()}>
-    <text class="gain noise">{text}</text>
+    <text class="noise">{text}</text>
   </g>
 }
 

@@ -108,6 +108,8 @@ view WornLimb(
     role="presentation"
     on.click={on.limb(@limb.id)}
     on.pointerdown={if event.button == 0 { on.grab((@limb.name, event)) }}
+    // An element with both handlers keeps the pointer until it's released, so the picture goes on
+    // hearing of a drag that leaves its frame.
     on.pointermove={}
     data-limb={@limb.name.title()}
     transform="translate({@joint.0} {@joint.1}) scale({side_of(socket)} 1)"

@@ -24,7 +24,8 @@ pub fn Dream.is_suited_by(self, limb: Limb) -> Bool {
   made_for(limb.kind()) == @chore() and limb.practice(@chore()) >= @turn.practice
 }
 
-// The rule in the ticket's words, which shares neither the tables nor the sums above.
+// Whether a limb has the kind and the practice for a dream. It checks the tables and the sums
+// above, so it spells out its own kinds and numbers, and mustn't share theirs.
 pub spec fn is_fit(limb: Limb, dream: Dream) -> Bool {
   kind = limb.name.pattern.kind
   needed = match dream.turn {
