@@ -1,7 +1,8 @@
 import test_tabs { css, open_tab, wait }
 import ./helpers {
-  ask_to_start_over, caption, drawn, fill_tansys_hearts, listed, listed_wishes, mood, old_yard,
-  open_with, pick, pick_limb, picked_creature, picked_limb, pips, saved_yard, skills, trade,
+  ask_to_start_over, caption, drawn, fill_tansys_hearts, hearts, listed, listed_wishes, mood,
+  old_yard, open_paused, open_with, pick, pick_limb, picked_creature, picked_limb, pips,
+  practice_digging, saved_yard, skills, start_over, trade,
 }
 import ./rules/cast { Chore, Pattern }
 
@@ -11,6 +12,34 @@ test "five creatures are drawn, each in its own four limbs" {
   tab = open_tab("/")
   expect tab.count(css(".picture .figure")) == 5 and tab.count(css(".picture .limb")) == 20
   expect drawn(tab, "odo") == ["Noodle", "Drizzle", "Flip", "Flop"]
+}
+
+test "the first game in README.md goes as it's shown" {
+  tab = open_paused()
+  if each(false, true) {
+    tab.click("Wait a moment")
+    start_over(tab)
+  }
+
+  tab.click("Feed Tansy")
+  expect pips(tab, "belly") == 4
+
+  for button in ["Help Tansy comfort Odo", "Flit", "Flop", "Swap"] { tab.click(button) }
+  expect caption(tab).ends_with("Odo catches Flit’s good cheer.")
+
+  practice_digging(tab, "Mitten")
+  expect skills(tab)[0] == "6 · handy" and tab.count(css(".shelf .found")) == 2
+
+  for button in ["Trade it", "Trade with Brack", "Pinch", "Lend"] { tab.click(button) }
+  expect picked_creature(tab) == "Brack" and picked_limb(tab) == "Mitten"
+
+  tab.click("Live the dream")
+  wait(2s)
+  expect caption(tab).starts_with("A dream comes true!")
+  expect tab.count(css(".picture .pennant")) == 1
+
+  tab.click("Give it back")
+  expect caption(tab).starts_with("“Thank you,” says Brack") and hearts(tab, "Brack") == 1
 }
 
 test "a creature is picked from the roster, or by its body or a limb in the picture" {
